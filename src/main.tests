@@ -1,0 +1,20 @@
+// Tests that cover every route.
+import server/access_test { Customer }
+import server/request_search
+import server/scenarios
+import ./scenes { join, log_in, with_server }
+
+with scenarios
+
+fn set_up_neighbor(name: Str) -> Customer {
+  Customer { people: [join(name)], staff: [log_in("meg")], staff_only: ["/machines/*"] }
+}
+
+test "each route keeps neighbors apart, and out of the quarry's own routes" {
+  set_time_limit(5m)
+  access_test.run(with_server, set_up_neighbor)
+}
+
+test "no sequence of requests breaks a rule or panics" (seed: request_search.Seed) {
+  request_search.run(with_server, seed, set_up_neighbor)
+}

@@ -1,0 +1,32 @@
+// The stored data, and the rules that every change to it has to follow.
+import server/saved_state { Tx }
+import server/store
+import ./access { manager_role }
+import ./site { Machine, max_machines }
+
+pub type State { pub machines: store.Table<Text, Machine> = store.Table() }
+pub State is store.Tables
+
+pub const database = saved_state.Database<State>.new()
+
+pub State is saved_state.Stored {
+  keeps_members = true
+
+  fn rules(before: State, after: State, edit tx: Tx) {
+    // A new table won't compile until it's listed here.
+    State { machines: _ } = after
+    figure_rules(before, after, edit tx)
+  }
+}
+
+inline fn figure_rules(before: State, after: State, edit tx: Tx) {
+  unchanged = after.machines.all_changes(before.machines, (_, _, _) => false)
+  tx.guard_rule("only the manager changes the figures", unchanged or tx.role >= manager_role)
+
+  within_limits = after.machines.size() <= max_machines
+  tx.guard_rule(
+    "the site stays within its size limits",
+    within_limits,
+    message: "A site has at most 200 machines.",
+  )
+}
