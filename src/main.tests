@@ -2,12 +2,18 @@
 import server/access_test { Customer }
 import server/request_search
 import server/scenarios
-import ./scenes { join, log_in, with_server }
+import ./scenes { join, log_in, with_quarry }
 
 with scenarios
 
+fn with_server(scene: fn()) { with_quarry(_ => scene()) }
+
 fn set_up_neighbor(name: Str) -> Customer {
-  Customer { people: [join(name)], staff: [log_in("meg")], staff_only: ["/machines/*"] }
+  Customer {
+    people: [join(name)],
+    staff: [log_in("meg")],
+    staff_only: ["/figures", "/machines/*", "/faces/*", "/homes/:id"],
+  }
 }
 
 test "each route keeps neighbors apart, and out of the quarry's own routes" {

@@ -1,5 +1,6 @@
 // Helpers for the tests that run the real server on a simulated network, disk and clock. A scene
 // begins on 2027-03-01, just after 09:00 UTC.
+import json
 import server/scenarios { TestClient, anonymous, as_user }
 import ./main
 
@@ -12,4 +13,42 @@ pub fn log_in(name: Str) -> TestClient { enter("/login", name) }
 
 fn enter(path: Str, name: Str) -> TestClient {
   as_user(name).with_login(anonymous().post(path, "name={name}&password={name}+password", :form))
+}
+
+// The drill reaches the nearer home at 60 dB, so it can run for 144 minutes under a limit of 50 dB.
+// It reaches the other at 35 dB. The breaker is 10 dB louder, and the crusher is as loud.
+pub fn with_quarry(scene: fn(TestClient)) {
+  with_server(() => {
+    manager = log_in("meg")
+    for (kind, level) in [("drill", 80), ("breaker", 90), ("crusher", 80)] {
+      expect manager.put("/machines/{kind}", machine(kind, level)).status() == 200
+    }
+
+    for face in ["north", "south"] {
+      expect manager.put("/faces/{face}", `{"description":"A face"}`).status() == 200
+    }
+
+    expect manager.put("/homes/mill", home(near: "north")).status() == 200
+    expect manager.put("/homes/farm", home(near: "south")).status() == 200
+    scene(manager)
+  })
+}
+
+pub fn machine(kind: Str, level_db: Int) -> Text {
+  json.object().put("kind", kind).put("level_db", level_db).finish()
+}
+
+pub fn home(near: Str, limit_db: Int = 50, loud_days: Int = 1) -> Text {
+  far = if near == "north" { "south" } else { "north" }
+  paths = json
+    .object()
+    .object(near, json.object().put("distance_m", 100))
+    .object(far, json.object().put("distance_m", 1000).put("screening_db", 5))
+
+  json.object()
+    .put("address", "By the {near} face")
+    .put("limit_db", limit_db)
+    .put("loud_days_per_year", loud_days)
+    .object("paths", paths)
+    .finish()
 }

@@ -1,6 +1,6 @@
 // The manager's figures, which describe the quarry and its surroundings.
 import json { Json }
-import ./sound { MachineLevel }
+import ./sound { DailyLimit, MachineLevel, SoundPath }
 
 // The manager chooses these ids, such as "north-face".
 pub type Name = Text
@@ -10,4 +10,21 @@ pub type Name = Text
 pub type MachineKind = drill | breaker | crusher
 pub data Machine is Json { kind: MachineKind, level_db: MachineLevel }
 
+pub type Label = Text
+  where not it.is_blank() and it.char_count() <= 200, "must be 1 to 200 characters"
+
+pub data Face is Json { description: Label }
+
+pub type Allowance = Int where 0 <= it <= 366
+
+pub data Home is Json {
+  address: Label,
+  limit_db: DailyLimit,
+  loud_days_per_year: Allowance,
+  paths: Map<Text, SoundPath>,  // by face
+}
+
+// These keep it quick to add up every upcoming day again when a figure changes.
 pub const max_machines = 200
+pub const max_faces = 50
+pub const max_homes = 100

@@ -2,9 +2,14 @@
 import server/saved_state { Tx }
 import server/store
 import ./access { manager_role }
-import ./site { Machine, max_machines }
+import ./site { Face, Home, Machine, max_faces, max_homes, max_machines }
 
-pub type State { pub machines: store.Table<Text, Machine> = store.Table() }
+pub type State {
+  pub machines: store.Table<Text, Machine> = store.Table(),
+  pub faces: store.Table<Text, Face> = store.Table(),
+  pub homes: store.Table<Text, Home> = store.Table(),
+}
+
 pub State is store.Tables
 
 pub const database = saved_state.Database<State>.new()
@@ -14,19 +19,23 @@ pub State is saved_state.Stored {
 
   fn rules(before: State, after: State, edit tx: Tx) {
     // A new table won't compile until it's listed here.
-    State { machines: _ } = after
+    State { machines: _, faces: _, homes: _ } = after
     figure_rules(before, after, edit tx)
   }
 }
 
 inline fn figure_rules(before: State, after: State, edit tx: Tx) {
   unchanged = after.machines.all_changes(before.machines, (_, _, _) => false)
+    and after.faces.all_changes(before.faces, (_, _, _) => false)
+    and after.homes.all_changes(before.homes, (_, _, _) => false)
   tx.guard_rule("only the manager changes the figures", unchanged or tx.role >= manager_role)
 
   within_limits = after.machines.size() <= max_machines
+    and after.faces.size() <= max_faces
+    and after.homes.size() <= max_homes
   tx.guard_rule(
     "the site stays within its size limits",
     within_limits,
-    message: "A site has at most 200 machines.",
+    message: "A site has at most 200 machines, 50 faces and 100 homes.",
   )
 }

@@ -1,7 +1,15 @@
 // These tests break each rule in `State.rules` on purpose. The routes never do, so nothing else
 // would notice if a rule were weakened or removed.
+import ./sound { SoundPath }
 
 const drill = Machine { kind: :drill, level_db: 90 }
+
+const mill: Home = Home {
+  address: "The Mill",
+  limit_db: 50,
+  loud_days_per_year: 1,
+  paths: Map.of_pairs([("north", SoundPath { distance_m: 100 })]),
+}
 
 fn is_allowed(before: State, role: Int, make_edit: fn(edit State)) -> Bool {
   var after = copy before, tx = saved_state.fake_tx("ann", Moment.epoch(), role)
@@ -10,17 +18,31 @@ fn is_allowed(before: State, role: Int, make_edit: fn(edit State)) -> Bool {
   tx.broken_rule is none
 }
 
-fn add_machines(edit state: State, count: Int) {
-  for i in 0..count { state.machines.put("m{i}", drill) }
+table Figure | limit: Int {
+  machine    | 200
+  face       | 50
+  home       | 100
+}
+
+fn add_figures(edit state: State, figure: Figure, count: Int) {
+  for i in 0..count {
+    match figure {
+      :machine => state.machines.put("{i}", drill)
+      :face => state.faces.put("{i}", Face { description: "North" })
+      :home => state.homes.put("{i}", mill)
+    }
+  }
 }
 
 test "only the manager changes the figures" {
-  role = each(0..=manager_role)
-  expect is_allowed(State {}, role, state => add_machines(edit state, 1)) == (role == manager_role)
+  (role, figure) = (each(0..=manager_role), each(Figure.all))
+  allowed = is_allowed(State {}, role, state => add_figures(edit state, figure, 1))
+  expect allowed == (role == manager_role)
 }
 
 test "the site stays within its size limits" {
-  extra = each(0, 1)
-  fits = extra == 0
-  expect is_allowed(State {}, manager_role, state => add_machines(edit state, 200 + extra)) == fits
+  figure = each(Figure.all)
+  count = each(figure.limit, figure.limit + 1)
+  allowed = is_allowed(State {}, manager_role, state => add_figures(edit state, figure, count))
+  expect allowed == (count == figure.limit)
 }
