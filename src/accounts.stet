@@ -1,10 +1,17 @@
-// Joining, and logging in and out.
+// Anyone may join, but can do nothing until the manager makes them a foreman or gives them a home.
+import error
+import json { Json }
 import server/http { Anyone, NoLimit, Request, Response, SignedIn }
 import server/members
 import server/verbs { Verbs }
-import ./state { database }
+import ./access { Manager, foreman_role, manager_role }
+import ./paging { Page, PageQuery }
+import ./state { database, State }
 
 pub fn add_routes(edit router: http.Router<Text>) {
+  router.read("GET /me", show_self)
+  router.read("GET /members", list)
+  router.write("PUT /members/:id", set_rights)
   router.write("POST /logout", log_out)
 
   // These hash a password, so they get a longer time limit.
@@ -25,4 +32,45 @@ fn log_in(_: Anyone<NoLimit>, request: Request) -> Response {
 
 fn log_out(caller: SignedIn<Text>, request: Request) -> Response {
   members.log_out(request, caller, database)
+}
+
+data MemberView { id: Text, name: Text, is_manager: Bool, is_foreman: Bool, home: Text? }
+MemberView is Json { writes_null = true }
+
+fn view(state: State, member: members.Member) -> MemberView {
+  MemberView {
+    id: member.id,
+    name: member.name,
+    is_manager: member.role == manager_role,
+    is_foreman: member.role == foreman_role,
+    home: state.residents.get(member.id),
+  }
+}
+
+fn show_self(caller: SignedIn<Text>) -> MemberView {
+  view(database.state(), error.found(database.members().get(caller.id)))
+}
+
+fn list(_: Manager, query: PageQuery) -> Page<MemberView> {
+  (page, state) = (database.members().list(query.cursor, query.limit), database.state())
+  Page { items: page.items.map(member => view(state, member)), next: page.next }
+}
+
+data Rights is Json { is_foreman: Bool = false, home: Text? }
+
+// Replaces both rights, so an empty object takes them away.
+fn set_rights(caller: Manager, request: Request, id: Str, rights: Rights) -> Response {
+  database.write(request, caller, (state, tx) => {
+    role = if rights.is_foreman { foreman_role } else { 0 }
+    members.set_role(edit tx, id, role, members.as_staff(caller), database)
+    if rights.home is some(home) {
+      error.check(state.homes.has(home), "There's no such home.", code: "unknown_home")
+      state.residents.put(id, home)
+    } else {
+      state.residents.remove(id)
+    }
+
+    tx.withhold_stored_responses(id)
+    http.json_of(200, view(state, error.found(tx.members.get(id))))
+  })
 }

@@ -2,17 +2,20 @@
 import server/access_test { Customer }
 import server/request_search
 import server/scenarios
-import ./scenes { join, log_in, with_quarry }
+import ./scenes { log_in, neighbor, with_quarry }
 
 with scenarios
 
 fn with_server(scene: fn()) { with_quarry(_ => scene()) }
 
 fn set_up_neighbor(name: Str) -> Customer {
+  manager = log_in("meg")
+  figures = scenes.home(near: "north").replace("By the", "{name} by the")
+  expect manager.put("/homes/{name}", figures).status() == 200
   Customer {
-    people: [join(name)],
-    staff: [log_in("meg")],
-    staff_only: ["/figures", "/machines/*", "/faces/*", "/homes/:id"],
+    people: [neighbor(manager, name, home_id: name)],
+    staff: [manager],
+    staff_only: ["/figures", "/machines/*", "/faces/*", "/homes/:id", "/members/*"],
   }
 }
 

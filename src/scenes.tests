@@ -15,8 +15,23 @@ fn enter(path: Str, name: Str) -> TestClient {
   as_user(name).with_login(anonymous().post(path, "name={name}&password={name}+password", :form))
 }
 
+pub fn member_path(member: TestClient) -> Text { "/members/{member.get("/me").text_at("id")}" }
+
+pub fn foreman(manager: TestClient, name: Str) -> TestClient {
+  member = join(name)
+  expect manager.put(member_path(member), `{"is_foreman":true}`).status() == 200
+  member
+}
+
+pub fn neighbor(manager: TestClient, name: Str, home_id: Str) -> TestClient {
+  member = join(name)
+  rights = json.object().put("home", home_id).finish()
+  expect manager.put(member_path(member), rights).status() == 200
+  member
+}
+
 // The drill reaches the nearer home at 60 dB, so it can run for 144 minutes under a limit of 50 dB.
-// It reaches the other at 35 dB. The breaker is 10 dB louder, and the crusher is as loud.
+// It reaches the other at 35 dB. The crusher is just as loud, and the breaker is 10 dB louder.
 pub fn with_quarry(scene: fn(TestClient)) {
   with_server(() => {
     manager = log_in("meg")

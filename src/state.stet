@@ -8,6 +8,7 @@ pub type State {
   pub machines: store.Table<Text, Machine> = store.Table(),
   pub faces: store.Table<Text, Face> = store.Table(),
   pub homes: store.Table<Text, Home> = store.Table(),
+  pub residents: store.Table<Text, Text> = store.Table(),  // each neighbor's home, by member id
 }
 
 pub State is store.Tables
@@ -19,7 +20,14 @@ pub State is saved_state.Stored {
 
   fn rules(before: State, after: State, edit tx: Tx) {
     // A new table won't compile until it's listed here.
-    State { machines: _, faces: _, homes: _ } = after
+    State { machines: _, faces: _, homes: _, residents } = after
+
+    same_residents = residents.all_changes(before.residents, (_, _, _) => false)
+    tx.guard_rule(
+      "only the manager says who lives where",
+      same_residents or tx.role >= manager_role,
+    )
+
     figure_rules(before, after, edit tx)
   }
 }

@@ -46,3 +46,9 @@ test "the site stays within its size limits" {
   allowed = is_allowed(State {}, manager_role, state => add_figures(edit state, figure, count))
   expect allowed == (count == figure.limit)
 }
+
+test "only the manager says who lives where" {
+  role = each(0..=manager_role)
+  allowed = is_allowed(State {}, role, state => state.residents.put("ann", "mill"))
+  expect allowed == (role == manager_role)
+}

@@ -1,0 +1,48 @@
+import server/scenarios
+import ./scenes { foreman, member_path, neighbor, with_quarry }
+
+with scenarios
+
+test "joining gives no rights" {
+  with_quarry(_ => {
+    ann = scenes.join("ann")
+    expect ann.get("/me").json_at("home") == "null"
+    expect ann.get("/figures").status() == 403
+    expect ann.put(member_path(ann), `{"home":"mill"}`).status() == 403
+  })
+}
+
+test "a foreman reads the figures until they're dismissed, and never changes them" {
+  with_quarry(manager => {
+    fred = foreman(manager, "fred")
+    expect fred.get("/figures").status() == 200
+    expect fred.put("/machines/drill", scenes.machine("drill", 40)).status() == 403
+    expect manager.put(member_path(fred), `{}`).status() == 200
+    expect fred.get("/figures").status() == 403
+  })
+}
+
+test "a neighbor is given a home that exists" {
+  with_quarry(manager => {
+    ann = neighbor(manager, "ann", "mill")
+    expect manager.put(member_path(ann), `{"home":"inn","is_foreman":true}`).status() == 400
+    expect ann.get("/me").text_at("home") == "mill"
+    expect ann.get("/me").json_at("is_foreman") == "false"
+  })
+}
+
+test "the manager can't lose their role" {
+  with_quarry(manager => {
+    expect manager.put(member_path(manager), `{}`).status() == 403
+  })
+}
+
+test "members are listed a page at a time" {
+  with_quarry(manager => {
+    for name in ["ann", "bo"] { _ = scenes.join(name) }
+    first = manager.get("/members?limit=2")
+    second = manager.get("/members?limit=2&cursor={first.text_at("next")}")
+    expect first.int_at("items.size") == 2 and second.int_at("items.size") == 1
+    expect second.json_at("next") == "null"
+  })
+}
