@@ -1,0 +1,50 @@
+// The quarry's own date and time, which may not be the server's.
+import error
+import settings
+import time { Date, TimeOfDay }
+import tzdata
+import zone { LocalTime, Zone }
+import ./hours { Hours, Minute }
+
+pub const max_days_ahead = 366
+
+pub fn zone_from_settings() -> Zone {
+  settings.parsed("TIME_ZONE", tzdata.load, "a zone such as Europe/London") else Zone.new_utc()
+}
+
+// `minute` is the first one that isn't already under way.
+pub data Now { today: Date, minute: Minute }
+
+pub fn at(moment: Moment) -> Now {
+  local = settings.Given<Zone>.get().to_local(moment)
+  Now { today: local.date, minute: local.time.ms_since_midnight().ceil_div(60_000) }
+}
+
+pub fn Now.has_begun(self, date: Date, hours: Hours) -> Bool {
+  date < @today or (date == @today and hours.start < @minute)
+}
+
+pub fn Now.has_ended(self, date: Date, hours: Hours) -> Bool {
+  date < @today or (date == @today and hours.end <= @minute)
+}
+
+pub fn Now.check_upcoming(self, date: Date, hours: Hours) {
+  error.check(not @has_begun(date, hours), "That time has already begun.", code: "in_the_past")
+  error.check(
+    time.days_between(@today, date) <= max_days_ahead,
+    "The diary only runs {max_days_ahead} days ahead.",
+    code: "too_far_ahead",
+  )
+}
+
+// Hours that the clocks skip or repeat don't last as long as they seem to, so their noise would be
+// miscounted.
+pub fn check_no_clock_change(date: Date, hours: Hours) {
+  quarry_zone = settings.Given<Zone>.get()
+  for minute in hours.start..hours.end {
+    local = LocalTime { date, time: TimeOfDay.from_ms_since_midnight(minute * 60_000) }
+    if quarry_zone.to_moment(local) is not :unique(_) {
+      fail error.bad_request("The clocks change during those hours.", code: "clock_change")
+    }
+  }
+}
