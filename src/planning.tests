@@ -1,0 +1,31 @@
+// This home has room for 100 minutes of the work, less what it has heard.
+fn listener(home: Str, has_loud_day_left: Bool, heard: Energy = 0) -> Listener {
+  Listener { home, heard, budget: 100, per_minute: 1, has_loud_day_left }
+}
+
+fn first(minutes: Minute) -> Hours { Hours { start: 0, end: minutes } }
+
+test "work that just reaches a limit needs no loud day" {
+  situation = Situation { listeners: [listener("mill", has_loud_day_left: false, heard: 40)] }
+  expect situation.refusal(first(60)) is none
+  expect situation.refusal(first(61)) == :no_loud_days_left
+}
+
+test "one home with no loud day left is enough to refuse" {
+  situation = Situation { listeners: [listener("farm", true), listener("mill", false)] }
+  expect situation.refusal(first(101)) == :no_loud_days_left
+  expect situation.homes_made_loud(first(101)) == ["farm", "mill"]
+  expect situation.homes_refusing(first(101)) == ["mill"]
+}
+
+test "a day that's already loud needs no second loud day" {
+  situation = Situation { listeners: [listener("mill", has_loud_day_left: false, heard: 101)] }
+  expect situation.refusal(first(500)) is none
+  expect situation.homes_made_loud(first(500)).is_empty()
+}
+
+test "a machine may begin one job as it finishes another" {
+  situation = Situation { listeners: [], busy: [Hours { start: 60, end: 120 }] }
+  expect situation.refusal(first(60)) is none
+  expect situation.refusal(first(61)) == :machine_busy
+}
