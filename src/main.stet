@@ -10,12 +10,15 @@ import server/members
 import server/saved_state
 import ./access { manager_role }
 import ./accounts
+import ./bookings
+import ./calendar
 import ./figures
 import ./state { database }
 
 fn add_routes(edit router: http.Router<Text>) {
   accounts.add_routes(edit router)
   figures.add_routes(edit router)
+  bookings.add_routes(edit router)
   router.health("/healthz", () => true)
 }
 
@@ -27,11 +30,12 @@ fn main() {
   system.private_file_modes()  // so that this machine's other users can't read what it saves
   host = settings.host("HOST") else "127.0.0.1"
   port = settings.port("PORT") else 8080
+  quarry_zone = calendar.zone_from_settings()
   http_config = http.Config { max_body: 65_536, staff_role: manager_role, logged_params: ["id"] }
 
   // Check the settings first, since opening the data may upgrade it, and that can't be undone.
   http_config.validate(host)
-  with saved_state.Store = database.open() {
+  with settings.Given = settings.give(quarry_zone), saved_state.Store = database.open() {
     members.add_admin_from_env("MANAGER_NAME", "MANAGER_PASSWORD", database, manager_role)
     cores.each(config.core_count(port), _ => {
       http.serve(

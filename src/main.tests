@@ -2,7 +2,7 @@
 import server/access_test { Customer }
 import server/request_search
 import server/scenarios
-import ./scenes { log_in, neighbor, with_quarry }
+import ./scenes { book, log_in, neighbor, tomorrow, with_quarry, work }
 
 with scenarios
 
@@ -12,10 +12,15 @@ fn set_up_neighbor(name: Str) -> Customer {
   manager = log_in("meg")
   figures = scenes.home(near: "north").replace("By the", "{name} by the")
   expect manager.put("/homes/{name}", figures).status() == 200
+  expect manager.put("/machines/{name}", scenes.machine("drill", 80)).status() == 200
+  _ = book(manager, work(name, "north", "08:00", "10:00"))
+  expect manager.get("/days/{tomorrow}").status() == 200
   Customer {
     people: [neighbor(manager, name, home_id: name)],
     staff: [manager],
-    staff_only: ["/figures", "/machines/*", "/faces/*", "/homes/:id", "/members/*"],
+    staff_only: [
+      "/figures", "/machines/*", "/faces/*", "/homes/:id", "/members/*", "/bookings/*", "/days/*",
+    ],
   }
 }
 

@@ -1,11 +1,18 @@
 // Helpers for the tests that run the real server on a simulated network, disk and clock. A scene
 // begins on 2027-03-01, just after 09:00 UTC.
 import json
-import server/scenarios { TestClient, anonymous, as_user }
+import server/scenarios { Reply, TestClient, anonymous, as_user }
 import ./main
 
+pub const today = "2027-03-01"
+pub const tomorrow = "2027-03-02"
+
 pub fn with_server(scene: fn()) {
-  scenarios.run(main.main, settings: ["MANAGER_NAME=meg", "MANAGER_PASSWORD=meg password"], scene)
+  scenarios.run(
+    main.main,
+    settings: ["MANAGER_NAME=meg", "MANAGER_PASSWORD=meg password", "TIME_ZONE=Europe/London"],
+    scene,
+  )
 }
 
 pub fn join(name: Str) -> TestClient { enter("/join", name) }
@@ -66,4 +73,21 @@ pub fn home(near: Str, limit_db: Int = 50, loud_days: Int = 1) -> Text {
     .put("loud_days_per_year", loud_days)
     .object("paths", paths)
     .finish()
+}
+
+pub fn work(machine_id: Str, face: Str, start: Str, end: Str, date: Str = tomorrow) -> Text {
+  json.object()
+    .put("machine", machine_id)
+    .put("face", face)
+    .put("date", date)
+    .put("start", start)
+    .put("end", end)
+    .finish()
+}
+
+// Books work that has to be accepted.
+pub fn book(staff: TestClient, body: Str) -> Reply {
+  reply = staff.post("/bookings", body)
+  expect reply.status() == 201
+  reply
 }

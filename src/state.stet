@@ -1,26 +1,67 @@
 // The stored data, and the rules that every change to it has to follow.
+import time { Date }
 import server/saved_state { Tx }
 import server/store
-import ./access { manager_role }
+import ./access { foreman_role, manager_role }
+import ./hours { Hours }
 import ./site { Face, Home, Machine, max_faces, max_homes, max_machines }
+import ./sound { DailyLimit, Energy }
+
+pub data Booking { date: Date, hours: Hours, machine: Text, face: Text, foreman: Text }
+pub data BookingIndexes { date: store.Index<Date> }
+
+pub BookingIndexes is store.Indexes<Text, Booking> {
+  fn add_keys(edit self, _id: Text, booking: Booking) { @date.add(booking.date) }
+}
+
+const max_bookings_per_day = 100
+
+// What one home hears over one day. It keeps the limit, so that a later change to the home's
+// figures doesn't rewrite a day that's past.
+pub data Exposure { energy: Energy, limit_db: DailyLimit }
+
+pub fn Exposure.is_loud(self) -> Bool { @energy > sound.daily_budget(@limit_db) }
+
+// There's no counter of loud days that could drift. They're the rows in this index, and a home has
+// one row for each day.
+pub data ExposureIndexes { loud: store.Index<(Text, Int)> }  // by home and year
+
+pub ExposureIndexes is store.Indexes<(Text, Date), Exposure> {
+  fn add_keys(edit self, key: (Text, Date), exposure: Exposure) {
+    (home, date) = key
+    if exposure.is_loud() { @loud.add((home, date.year)) }
+  }
+}
 
 pub type State {
   pub machines: store.Table<Text, Machine> = store.Table(),
   pub faces: store.Table<Text, Face> = store.Table(),
   pub homes: store.Table<Text, Home> = store.Table(),
   pub residents: store.Table<Text, Text> = store.Table(),  // each neighbor's home, by member id
+  pub bookings: store.Table<Text, Booking, store.InMemory, BookingIndexes> = store.Table(),
+  pub exposures: store.Table<(Text, Date), Exposure, store.InMemory, ExposureIndexes> =
+    store.Table(),
 }
 
 pub State is store.Tables
 
 pub const database = saved_state.Database<State>.new()
 
+pub fn State.bookings_on(self, date: Date) -> List<Booking> {
+  @bookings.all_with_key(it => it.date, date).values()
+}
+
+// This counts the loud days that are booked, as well as those that are past.
+pub fn State.loud_days_used(self, home: Str, year: Int) -> Int {
+  @exposures.count_by(it => it.loud, (home, year))
+}
+
 pub State is saved_state.Stored {
   keeps_members = true
 
   fn rules(before: State, after: State, edit tx: Tx) {
     // A new table won't compile until it's listed here.
-    State { machines: _, faces: _, homes: _, residents } = after
+    State { machines: _, faces: _, homes: _, residents, bookings: _, exposures: _ } = after
 
     same_residents = residents.all_changes(before.residents, (_, _, _) => false)
     tx.guard_rule(
@@ -29,6 +70,8 @@ pub State is saved_state.Stored {
     )
 
     figure_rules(before, after, edit tx)
+    booking_rules(before, after, edit tx)
+    loud_day_rules(before, after, edit tx)
   }
 }
 
@@ -46,4 +89,30 @@ inline fn figure_rules(before: State, after: State, edit tx: Tx) {
     within_limits,
     message: "A site has at most 200 machines, 50 faces and 100 homes.",
   )
+}
+
+inline fn booking_rules(before: State, after: State, edit tx: Tx) {
+  by_foreman = after.bookings.all_changes(before.bookings, (_, _, _) => tx.role >= foreman_role)
+  tx.guard_rule("only a foreman or the manager books work", by_foreman)
+
+  within_limit = after.bookings.all_new_values(
+    before.bookings,
+    booking => booking.date,
+    date => after.bookings.count_by(it => it.date, date) <= max_bookings_per_day,
+  )
+  tx.guard_rule(
+    "a day has at most 100 bookings",
+    within_limit,
+    message: "That day already has 100 bookings.",
+  )
+}
+
+inline fn loud_day_rules(before: State, after: State, edit tx: Tx) {
+  within_allowance = after.exposures.all_changes(before.exposures, ((id, date), _, exposure) => {
+    if exposure?.is_loud() != true { return true }
+    after.homes.get(id) is some(home)
+      and after.loud_days_used(id, date.year) <= home.loud_days_per_year
+  })
+
+  tx.guard_rule("a loud day is within its home's allowance", within_allowance)
 }

@@ -1,5 +1,6 @@
 // These tests break each rule in `State.rules` on purpose. The routes never do, so nothing else
 // would notice if a rule were weakened or removed.
+import ./hours { Minute }
 import ./sound { SoundPath }
 
 const drill = Machine { kind: :drill, level_db: 90 }
@@ -51,4 +52,39 @@ test "only the manager says who lives where" {
   role = each(0..=manager_role)
   allowed = is_allowed(State {}, role, state => state.residents.put("ann", "mill"))
   expect allowed == (role == manager_role)
+}
+
+fn march(day: Int) -> Date { Date.of(2027, 3, day) else panic("it's a date") }
+
+fn drilling(start: Minute, end: Minute) -> Booking {
+  Booking {
+    date: march(2),
+    hours: Hours { start, end },
+    machine: "drill",
+    face: "north",
+    foreman: "fred",
+  }
+}
+
+fn add_bookings(edit state: State, count: Minute) {
+  for i in 0..count { state.bookings.put("{i}", drilling(i, i + 1)) }
+}
+
+test "only a foreman or the manager books work, up to 100 times a day" {
+  expect not is_allowed(State {}, 0, state => add_bookings(edit state, 1))
+  expect is_allowed(State {}, foreman_role, state => add_bookings(edit state, 100))
+  expect not is_allowed(State {}, foreman_role, state => add_bookings(edit state, 101))
+}
+
+test "a loud day is within its home's allowance" {
+  at_limit = Exposure { energy: sound.daily_budget(50), limit_db: 50 }
+  loud = Exposure { ..at_limit, energy: at_limit.energy + 1 }
+  var before = State {}
+  before.homes.put("mill", mill)
+  expect is_allowed(before, foreman_role, state => state.exposures.put(("mill", march(2)), loud))
+
+  before.exposures.put(("mill", march(2)), loud)
+  second = ("mill", march(3))
+  expect is_allowed(before, foreman_role, state => state.exposures.put(second, at_limit))
+  expect not is_allowed(before, foreman_role, state => state.exposures.put(second, loud))
 }

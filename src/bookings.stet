@@ -1,0 +1,104 @@
+// The foremen's routes.
+import error
+import json { Json }
+import time { Date }
+import server/http { Request, Response }
+import server/verbs { Verbs }
+import ./access { Foreman }
+import ./calendar
+import ./diary
+import ./hours { ClockTime, Hours }
+import ./planning { Refusal }
+import ./sound { Decibels }
+import ./state { Booking, database, State }
+
+pub fn add_routes(edit router: http.Router<Text>) {
+  router.write("POST /bookings", create)
+  router.read("GET /days/:date", show_day)
+}
+
+data BookingView is Json {
+  id: Text,
+  date: Date,
+  start: ClockTime,
+  end: ClockTime,
+  machine: Text,
+  face: Text,
+  foreman: Text,
+}
+
+fn view(id: Str, booking: Booking) -> BookingView {
+  Booking { date, hours, machine, face, foreman } = booking
+  BookingView {
+    id,
+    date,
+    start: ClockTime(hours.start),
+    end: ClockTime(hours.end),
+    machine,
+    face,
+    foreman,
+  }
+}
+
+data NewBooking is Json { date: Date, start: ClockTime, end: ClockTime, machine: Text, face: Text }
+data Accepted is Json { booking: BookingView, uses_loud_day_at: List<Text> }
+
+fn create(foreman: Foreman, request: Request, new: NewBooking) -> Response {
+  NewBooking { date, start, end, machine, face } = new
+  hours = Hours.from_request(start, end)
+  calendar.check_no_clock_change(date, hours)
+  database.write(request, foreman.caller, (state, tx) => {
+    calendar.at(tx.now).check_upcoming(date, hours)
+    error.check(state.machines.has(machine), "There's no such machine.", code: "unknown_machine")
+    error.check(state.faces.has(face), "There's no such face.", code: "unknown_face")
+
+    id = tx.new_id()
+    booking = Booking { date, hours, machine, face, foreman: tx.user_id }
+    match diary.book(edit state, id, booking) {
+      :accepted(homes) =>
+        http.json_of(201, Accepted { booking: view(id, booking), uses_loud_day_at: homes })
+      :refused(refusal) => refuse(state, booking, refusal)
+    }
+  })
+}
+
+data Refused is Json { error: Refusal, message: Text, homes: List<Text> }
+
+fn refuse(state: State, wanted: Booking, refusal: Refusal) -> Response {
+  situation = diary.situation(state, wanted.date, wanted.machine, wanted.face)
+  refused = Refused {
+    error: refusal,
+    message: explain(refusal),
+    homes: situation.homes_refusing(wanted.hours),
+  }
+
+  http.json(409, json.encode(refused))
+}
+
+table explain(refusal: Refusal) -> Str {
+  :machine_busy      => "That machine is already booked then."
+  :no_loud_days_left => "That would go over the limit at a home with no loud days left."
+}
+
+data HomeTotal { level_db: Decibels?, limit_db: Decibels, is_loud: Bool }
+HomeTotal is Json { writes_null = true }
+
+data DayView is Json { bookings: List<BookingView>, homes: Map<Text, HomeTotal> }
+
+fn show_day(_: Foreman, request: Request, date: Date) -> DayView {
+  database.read(request, state => {
+    var homes = Map<Text, HomeTotal>()
+    for id in state.homes.all().keys() {
+      exposure = state.exposures.get((id, date)) else continue
+      homes[id] = HomeTotal {
+        level_db: sound.daily_level(exposure.energy),
+        limit_db: exposure.limit_db,
+        is_loud: exposure.is_loud(),
+      }
+    }
+
+    bookings =
+      state.bookings.all_with_key(it => it.date, date).map(row => view(row.key(), row.value()))
+    DayView { bookings: bookings.sorted_by(booking => booking.start.minute), homes }
+  })
+}

@@ -1,0 +1,58 @@
+// Adds up what each home hears, and books work against those totals.
+import error
+import time { Date }
+import ./planning { Listener, Refusal, Situation }
+import ./site { Home }
+import ./sound { Energy }
+import ./state { Booking, Exposure, State }
+
+pub fn situation(state: State, date: Date, machine: Str, face: Str) -> Situation {
+  var listeners = List<Listener>()
+  for (id, home) in state.homes.all().to_list() {
+    listeners.push(Listener {
+      home: id,
+      heard: state.exposures.get((id, date))?.energy else 0,
+      budget: sound.daily_budget(home.limit_db),
+      per_minute: energy_per_minute(state, machine, face, home),
+      has_loud_day_left: state.loud_days_used(id, date.year) < home.loud_days_per_year,
+    })
+  }
+
+  same_machine = state.bookings_on(date).filter(booking => booking.machine == machine)
+  Situation { listeners, busy: same_machine.map(booking => booking.hours) }
+}
+
+fn energy_per_minute(state: State, machine: Str, face: Str, home: Home) -> Energy {
+  level = state.machines.get(machine)?.level_db else panic("only a known machine is booked")
+  path = home.paths.get(face) else fail error.conflict(
+    "Every home needs a distance from each face that has work.",
+    code: "missing_path",
+  )
+  sound.energy_per_minute(level, path)
+}
+
+// An accepted booking comes with the homes at which it uses a loud day.
+pub type Outcome = accepted(List<Text>) | refused(Refusal)
+
+pub fn book(edit state: State, id: Str, booking: Booking) -> Outcome {
+  facts = situation(state, booking.date, booking.machine, booking.face)
+  if facts.refusal(booking.hours) is some(refusal) { return :refused(refusal) }
+
+  state.bookings.insert(id, booking)
+  total_day(edit state, booking.date)
+  :accepted(facts.homes_made_loud(booking.hours))
+}
+
+// Works out each home's total afresh from the day's bookings.
+fn total_day(edit state: State, date: Date) {
+  bookings = state.bookings_on(date)
+  for (id, home) in state.homes.all().to_list() {
+    var energy: Energy = 0
+    for booking in bookings {
+      energy += energy_per_minute(state, booking.machine, booking.face, home)
+        * booking.hours.minutes()
+    }
+
+    state.exposures.put((id, date), Exposure { energy, limit_db: home.limit_db })
+  }
+}
