@@ -1,6 +1,9 @@
 // Who may do what.
+import error
 import server/http
+import server/saved_state { Tx }
 import server/verbs
+import ./state { Booking }
 
 // A higher role may do all that a lower one may. Everyone else, such as a neighbor, has role 0.
 pub const foreman_role = 1
@@ -8,3 +11,9 @@ pub const manager_role = 2
 
 pub type Manager = http.Staff<Text>
 pub type Foreman = verbs.HasRole<Text, foreman_role>
+
+pub fn check_may_cancel(tx: Tx, booking: Booking) {
+  if booking.foreman != tx.user_id and tx.role < manager_role {
+    fail error.forbidden("That's another foreman's booking.", code: "not_yours")
+  }
+}

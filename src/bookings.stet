@@ -14,6 +14,7 @@ import ./state { Booking, database, State }
 
 pub fn add_routes(edit router: http.Router<Text>) {
   router.write("POST /bookings", create)
+  router.write("DELETE /bookings/:id", cancel)
   router.read("GET /days/:date", show_day)
 }
 
@@ -78,6 +79,14 @@ fn refuse(state: State, wanted: Booking, refusal: Refusal) -> Response {
 table explain(refusal: Refusal) -> Str {
   :machine_busy      => "That machine is already booked then."
   :no_loud_days_left => "That would go over the limit at a home with no loud days left."
+}
+
+fn cancel(foreman: Foreman, request: Request, id: Str) -> Response {
+  database.write(request, foreman.caller, (state, tx) => {
+    access.check_may_cancel(tx, error.found(state.bookings.get(id)))
+    done = diary.cancel(edit state, calendar.at(tx.now), id) else return http.empty(204)
+    http.json_of(200, view(id, done))
+  })
 }
 
 data HomeTotal { level_db: Decibels?, limit_db: Decibels, is_loud: Bool }

@@ -1,6 +1,6 @@
 import tasks
 import server/scenarios { TestClient }
-import ./scenes { book, foreman, home, today, tomorrow, with_quarry, work }
+import ./scenes { book, booking_path, foreman, home, today, tomorrow, with_quarry, work }
 
 with scenarios
 
@@ -109,5 +109,41 @@ test "hours are read by the quarry's clock" {
     scenarios.move_clock(28 * 24h)  // It's now summer time, and just after 10:00.
     late = manager.post("/bookings", work("drill", "north", "09:30", "10:30", "2027-03-29"))
     expect late.text_at("error") == "in_the_past"
+  })
+}
+
+test "a loud day comes back once its day is within the limit again" {
+  with_quarry(manager => {
+    morning = book(manager, work("breaker", "north", "08:00", "12:00"))
+    afternoon = book(manager, work("breaker", "north", "13:00", "17:00"))
+    another_day = work("breaker", "north", "08:00", "12:00", "2027-03-03")
+    for booked in [morning, afternoon] {
+      expect manager.post("/bookings", another_day).status() == 409
+      expect manager.delete(booking_path(booked)).status() == 204
+    }
+
+    expect level_at_mill(manager) == "null"
+    _ = book(manager, another_day)
+  })
+}
+
+test "only its foreman or the manager cancels a booking" {
+  with_quarry(manager => {
+    fred = foreman(manager, "fred")
+    path = booking_path(book(fred, work("drill", "north", "08:00", "09:00")))
+    expect foreman(manager, "gus").delete(path).status() == 403
+    expect [fred, manager][each(0, 1)].delete(path).status() == 204
+    expect fred.delete(path).status() == 404
+  })
+}
+
+test "work that's under way is cut short, and its noise still counts" {
+  with_quarry(manager => {
+    path = booking_path(book(manager, work("breaker", "north", "10:00", "16:00", today)))
+    scenarios.move_clock(2h)
+    expect manager.delete(path).text_at("end") == "11:01"
+    expect manager.delete(path).text_at("error") == "already_worked"
+    expect level_at_mill(manager, today) == "56.3"
+    expect manager.post("/bookings", work("breaker", "north", "08:00", "12:00")).status() == 409
   })
 }

@@ -1,6 +1,7 @@
 // Adds up what each home hears, and books work against those totals.
 import error
 import time { Date }
+import ./calendar { Now }
 import ./planning { Listener, Refusal, Situation }
 import ./site { Home }
 import ./sound { Energy }
@@ -41,6 +42,19 @@ pub fn book(edit state: State, id: Str, booking: Booking) -> Outcome {
   state.bookings.insert(id, booking)
   total_day(edit state, booking.date)
   :accepted(facts.homes_made_loud(booking.hours))
+}
+
+// Work that's under way is cut short, and the part that was done is kept and returned.
+pub fn cancel(edit state: State, now: Now, id: Str) -> Booking? {
+  booking = error.found(state.bookings.get(id))
+  if now.has_ended(booking.date, booking.hours) {
+    fail error.conflict("That work has been done.", code: "already_worked")
+  }
+
+  done = booking.part_done(now)
+  if done is some(part) { state.bookings.put(id, part) } else { state.bookings.remove(id) }
+  total_day(edit state, booking.date)
+  done
 }
 
 // Works out each home's total afresh from the day's bookings.

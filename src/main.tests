@@ -13,6 +13,8 @@ fn set_up_neighbor(name: Str) -> Customer {
   figures = scenes.home(near: "north").replace("By the", "{name} by the")
   expect manager.put("/homes/{name}", figures).status() == 200
   expect manager.put("/machines/{name}", scenes.machine("drill", 80)).status() == 200
+  canceled = book(manager, work("drill", "north", "08:00", "08:01"))
+  expect manager.delete(scenes.booking_path(canceled)).status() == 204
   _ = book(manager, work(name, "north", "08:00", "10:00"))
   expect manager.get("/days/{tomorrow}").status() == 200
   Customer {

@@ -91,3 +91,5 @@ pub fn book(staff: TestClient, body: Str) -> Reply {
   expect reply.status() == 201
   reply
 }
+
+pub fn booking_path(accepted: Reply) -> Text { "/bookings/{accepted.text_at("booking.id")}" }

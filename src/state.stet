@@ -3,11 +3,19 @@ import time { Date }
 import server/saved_state { Tx }
 import server/store
 import ./access { foreman_role, manager_role }
+import ./calendar { Now }
 import ./hours { Hours }
 import ./site { Face, Home, Machine, max_faces, max_homes, max_machines }
 import ./sound { DailyLimit, Energy }
 
 pub data Booking { date: Date, hours: Hours, machine: Text, face: Text, foreman: Text }
+
+pub fn Booking.part_done(self, now: Now) -> Booking? {
+  if not now.has_begun(@date, @hours) { return none }
+  if now.has_ended(@date, @hours) { return self }
+  Booking { ..self, hours: Hours { start: @hours.start, end: now.minute } }
+}
+
 pub data BookingIndexes { date: store.Index<Date> }
 
 pub BookingIndexes is store.Indexes<Text, Booking> {
@@ -72,6 +80,7 @@ pub State is saved_state.Stored {
     figure_rules(before, after, edit tx)
     booking_rules(before, after, edit tx)
     loud_day_rules(before, after, edit tx)
+    history_rules(before, after, edit tx)
   }
 }
 
@@ -115,4 +124,17 @@ inline fn loud_day_rules(before: State, after: State, edit tx: Tx) {
   })
 
   tx.guard_rule("a loud day is within its home's allowance", within_allowance)
+}
+
+inline fn history_rules(before: State, after: State, edit tx: Tx) {
+  now = calendar.at(tx.now)
+  same_work = after.bookings.all_changes(before.bookings, (_, earlier, later) => {
+    earlier?.part_done(now) == later?.part_done(now)
+  })
+
+  tx.guard_rule("work that has been done never changes", same_work)
+
+  same_totals =
+    after.exposures.all_changes(before.exposures, ((_, date), _, _) => date >= now.today)
+  tx.guard_rule("a past day's totals never change", same_totals)
 }

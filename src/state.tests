@@ -1,7 +1,11 @@
 // These tests break each rule in `State.rules` on purpose. The routes never do, so nothing else
 // would notice if a rule were weakened or removed.
+import settings
+import zone
 import ./hours { Minute }
 import ./sound { SoundPath }
+
+with settings.Given = settings.give(zone.Zone.new_utc())
 
 const drill = Machine { kind: :drill, level_db: 90 }
 
@@ -12,8 +16,13 @@ const mill: Home = Home {
   paths: Map.of_pairs([("north", SoundPath { distance_m: 100 })]),
 }
 
-fn is_allowed(before: State, role: Int, make_edit: fn(edit State)) -> Bool {
-  var after = copy before, tx = saved_state.fake_tx("ann", Moment.epoch(), role)
+fn is_allowed(
+  before: State,
+  role: Int,
+  now: Moment = Moment.epoch(),
+  make_edit: fn(edit State),
+) -> Bool {
+  var after = copy before, tx = saved_state.fake_tx("ann", now, role)
   make_edit(edit after)
   saved_state.run_rules(before, after, edit tx)
   tx.broken_rule is none
@@ -87,4 +96,29 @@ test "a loud day is within its home's allowance" {
   second = ("mill", march(3))
   expect is_allowed(before, foreman_role, state => state.exposures.put(second, at_limit))
   expect not is_allowed(before, foreman_role, state => state.exposures.put(second, loud))
+}
+
+test "work that has been done never changes" {
+  var before = State {}
+  before.bookings.put("a", drilling(0, 120))
+  now = march(2).start_of_day() + 1h
+  expect is_allowed(before, manager_role, now, state => state.bookings.put("a", drilling(0, 60)))
+  expect not is_allowed(
+    before,
+    manager_role,
+    now,
+    state => state.bookings.put("a", drilling(0, 59)),
+  )
+  expect not is_allowed(before, manager_role, now, state => state.bookings.remove("a"))
+}
+
+test "a past day's totals never change" {
+  var before = State {}
+  before.exposures.put(("mill", march(2)), Exposure { energy: 1, limit_db: 50 })
+  day = each(2, 3)
+  allowed = is_allowed(before, manager_role, march(day).start_of_day(), state => {
+    state.exposures.remove(("mill", march(2)))
+  })
+
+  expect allowed == (day == 2)
 }
