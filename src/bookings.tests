@@ -122,7 +122,7 @@ test "a loud day comes back once its day is within the limit again" {
       expect manager.delete(booking_path(booked)).status() == 204
     }
 
-    expect level_at_mill(manager) == "null"
+    expect manager.get("/days/{tomorrow}").json_at("homes") == `{}`
     _ = book(manager, another_day)
   })
 }

@@ -40,7 +40,7 @@ pub fn book(edit state: State, id: Str, booking: Booking) -> Outcome {
   if facts.refusal(booking.hours) is some(refusal) { return :refused(refusal) }
 
   state.bookings.insert(id, booking)
-  total_day(edit state, booking.date)
+  total_day(edit state, booking.date, state.homes.all().to_list())
   :accepted(facts.homes_made_loud(booking.hours))
 }
 
@@ -53,20 +53,43 @@ pub fn cancel(edit state: State, now: Now, id: Str) -> Booking? {
 
   done = booking.part_done(now)
   if done is some(part) { state.bookings.put(id, part) } else { state.bookings.remove(id) }
-  total_day(edit state, booking.date)
+  total_day(edit state, booking.date, state.homes.all().to_list())
   done
 }
 
+// Adds up today and every later day again at these homes, after a change to the figures. It fails
+// if the booked work no longer fits, and the manager then has to cancel some of it first.
+pub fn reassess(edit state: State, today: Date, homes: [(Text, Home)]) {
+  upcoming = state.bookings.all_by(it => it.date).from(today)
+  for date in Set.of(upcoming.map(row => row.value().date)) { total_day(edit state, date, homes) }
+
+  // This waits until every day is done, since one may give back the loud day that another needs.
+  for (id, home) in homes {
+    for ((_, date), exposure) in state.exposures.all().under(id).from((id, today)).to_list() {
+      if exposure.is_loud() and state.loud_days_used(id, date.year) > home.loud_days_per_year {
+        refusal = error.conflict(
+          "The work booked in {date.year} would need more loud days than this home allows.",
+          code: "no_loud_days_left",
+        )
+        fail error.with_field(refusal, "homes.{id}")
+      }
+    }
+  }
+}
+
 // Works out each home's total afresh from the day's bookings.
-fn total_day(edit state: State, date: Date) {
+fn total_day(edit state: State, date: Date, homes: [(Text, Home)]) {
   bookings = state.bookings_on(date)
-  for (id, home) in state.homes.all().to_list() {
+  for (id, home) in homes {
     var energy: Energy = 0
-    for booking in bookings {
-      energy += energy_per_minute(state, booking.machine, booking.face, home)
-        * booking.hours.minutes()
+    for Booking { machine, face, hours, .. } in bookings {
+      energy += energy_per_minute(state, machine, face, home) * hours.minutes()
     }
 
-    state.exposures.put((id, date), Exposure { energy, limit_db: home.limit_db })
+    if bookings.is_empty() {
+      state.exposures.remove((id, date))
+    } else {
+      state.exposures.put((id, date), Exposure { energy, limit_db: home.limit_db })
+    }
   }
 }

@@ -4,6 +4,8 @@ import json { Json }
 import server/http { Request, Response }
 import server/verbs { Verbs }
 import ./access { Foreman, Manager }
+import ./calendar
+import ./diary
 import ./site { Face, Home, Machine, Name }
 import ./state { database }
 
@@ -35,8 +37,9 @@ fn show(_: Foreman, request: Request) -> Figures {
 }
 
 fn put_machine(caller: Manager, request: Request, id: Name, machine: Machine) -> Response {
-  database.write(request, caller, (state, _) => {
+  database.write(request, caller, (state, tx) => {
     state.machines.put(id, machine)
+    diary.reassess(edit state, calendar.at(tx.now).today, state.homes.all().to_list())
     http.json_of(200, machine)
   })
 }
@@ -49,10 +52,11 @@ fn put_face(caller: Manager, request: Request, id: Name, face: Face) -> Response
 }
 
 fn put_home(caller: Manager, request: Request, id: Name, home: Home) -> Response {
-  database.write(request, caller, (state, _) => {
+  database.write(request, caller, (state, tx) => {
     has_known_faces = home.paths.all((face, _) => state.faces.has(face))
     error.check(has_known_faces, "A path is from an unknown face.", code: "unknown_face")
     state.homes.put(id, home)
+    diary.reassess(edit state, calendar.at(tx.now).today, [(id, home)])
     http.json_of(200, home)
   })
 }

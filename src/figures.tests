@@ -1,5 +1,5 @@
 import server/scenarios { anonymous, kill, start }
-import ./scenes { home, join, log_in, with_quarry, with_server }
+import ./scenes { book, home, join, log_in, machine, tomorrow, with_quarry, with_server, work }
 
 with scenarios
 
@@ -46,5 +46,53 @@ test "the figures survive a crash" {
     expect saved.text_at("machines.breaker.kind") == "breaker"
     expect saved.text_at("faces.south.description") == "A face"
     expect saved.json_at("homes.mill.paths.south") == `{"distance_m":1000,"screening_db":5.0}`
+  })
+}
+
+test "new figures apply to work that's already booked" {
+  with_quarry(manager => {
+    _ = book(manager, work("drill", "north", "08:00", "10:24"))
+    expect manager.put("/homes/inn", home(near: "south")).status() == 200
+    expect manager.get("/days/{tomorrow}").json_at("homes.inn.level_db") == "25.0"
+
+    expect manager.put("/machines/drill", machine("drill", 83)).status() == 200
+    expect manager.get("/days/{tomorrow}").json_at("homes.mill")
+      == `{"level_db":53.0,"limit_db":50.0,"is_loud":true}`
+
+    expect manager.put("/homes/mill", home(near: "north", limit_db: 53)).status() == 200
+    expect manager.get("/days/{tomorrow}").json_at("homes.mill.is_loud") == "false"
+  })
+}
+
+test "figures are refused if the booked work would no longer fit" {
+  with_quarry(manager => {
+    _ = book(manager, work("drill", "north", "08:00", "10:24"))
+    _ = book(manager, work("breaker", "north", "08:00", "12:00", "2027-03-03"))
+    figures = manager.get("/figures").body
+    for (path, body) in [
+      ("/machines/drill", machine("drill", 81)),
+      ("/homes/mill", home(near: "north", limit_db: 49)),
+      ("/homes/mill", home(near: "north", loud_days: 0)),
+    ] {
+      refused = manager.put(path, body)
+      expect refused.text_at("error") == "no_loud_days_left"
+      expect refused.text_at("field") == "homes.mill"
+    }
+
+    unmeasured = `{"address":"The Inn","limit_db":50,"loud_days_per_year":1,"paths":{}}`
+    expect manager.put("/homes/inn", unmeasured).text_at("error") == "missing_path"
+    expect manager.get("/figures").body == figures
+  })
+}
+
+test "a loud day that's past stays used, whatever the figures become" {
+  with_quarry(manager => {
+    _ = book(manager, work("drill", "north", "08:00", "12:00"))
+    scenarios.move_clock(48h)
+    relaxed = home(near: "north", limit_db: 55, loud_days: each(0, 1))
+    expect manager.put("/homes/mill", relaxed).status() == 200
+    expect manager.get("/days/{tomorrow}").json_at("homes.mill.is_loud") == "true"
+    loud_work = work("breaker", "north", "08:00", "12:00", "2027-03-04")
+    expect manager.post("/bookings", loud_work).status() == 409
   })
 }

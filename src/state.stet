@@ -31,7 +31,7 @@ pub data Exposure { energy: Energy, limit_db: DailyLimit }
 pub fn Exposure.is_loud(self) -> Bool { @energy > sound.daily_budget(@limit_db) }
 
 // There's no counter of loud days that could drift. They're the rows in this index, and a home has
-// one row for each day.
+// one row for each day with work.
 pub data ExposureIndexes { loud: store.Index<(Text, Int)> }  // by home and year
 
 pub ExposureIndexes is store.Indexes<(Text, Date), Exposure> {
