@@ -9,8 +9,9 @@ import ./calendar
 import ./diary
 import ./hours { ClockTime, Hours }
 import ./planning { Refusal }
+import ./proposals { ProposalKind }
 import ./sound { Decibels }
-import ./state { Booking, database, State }
+import ./state { Booking, database, max_bookings_per_day, State }
 
 pub fn add_routes(edit router: http.Router<Text>) {
   router.write("POST /bookings", create)
@@ -41,44 +42,78 @@ fn view(id: Str, booking: Booking) -> BookingView {
   }
 }
 
-data NewBooking is Json { date: Date, start: ClockTime, end: ClockTime, machine: Text, face: Text }
+data NewBooking is Json {
+  date: Date,
+  start: ClockTime,
+  end: ClockTime,
+  machine: Text,
+  face: Text,
+  may_use_loud_days: Bool = true,
+}
+
 data Accepted is Json { booking: BookingView, uses_loud_day_at: List<Text> }
 
 fn create(foreman: Foreman, request: Request, new: NewBooking) -> Response {
-  NewBooking { date, start, end, machine, face } = new
+  NewBooking { date, start, end, machine, face, may_use_loud_days } = new
   hours = Hours.from_request(start, end)
   calendar.check_no_clock_change(date, hours)
   database.write(request, foreman.caller, (state, tx) => {
     calendar.at(tx.now).check_upcoming(date, hours)
     error.check(state.machines.has(machine), "There's no such machine.", code: "unknown_machine")
     error.check(state.faces.has(face), "There's no such face.", code: "unknown_face")
+    if state.bookings.count_by(it => it.date, date) >= max_bookings_per_day {
+      fail error.conflict("That day already has {max_bookings_per_day} bookings.", code: "day_full")
+    }
 
     id = tx.new_id()
     booking = Booking { date, hours, machine, face, foreman: tx.user_id }
-    match diary.book(edit state, id, booking) {
+    match diary.book(edit state, id, booking, may_use_loud_days) {
       :accepted(homes) =>
         http.json_of(201, Accepted { booking: view(id, booking), uses_loud_day_at: homes })
-      :refused(refusal) => refuse(state, booking, refusal)
+      :refused(refusal) => refuse(state, booking, may_use_loud_days, refusal)
     }
   })
 }
 
-data Refused is Json { error: Refusal, message: Text, homes: List<Text> }
+data ProposalView is Json {
+  kind: ProposalKind,
+  face: Text,
+  start: ClockTime,
+  end: ClockTime,
+  uses_loud_day_at: List<Text>,
+}
 
-fn refuse(state: State, wanted: Booking, refusal: Refusal) -> Response {
-  situation = diary.situation(state, wanted.date, wanted.machine, wanted.face)
-  refused = Refused {
-    error: refusal,
-    message: explain(refusal),
-    homes: situation.homes_refusing(wanted.hours),
+data Refused is Json {
+  error: Refusal,
+  message: Text,
+  homes: List<Text>,
+  proposals: List<ProposalView>,
+}
+
+fn refuse(state: State, wanted: Booking, may_use_loud_days: Bool, refusal: Refusal) -> Response {
+  situation = diary.situation(state, wanted, may_use_loud_days)
+  homes = match refusal {
+    :no_loud_days_left => situation.homes_refusing(wanted.hours)
+    :needs_loud_day => situation.homes_made_loud(wanted.hours)
+    :machine_busy => []
   }
 
+  offers = proposals.instead_of(state, wanted, may_use_loud_days).map(proposal => ProposalView {
+    kind: proposal.kind,
+    face: proposal.face,
+    start: ClockTime(proposal.hours.start),
+    end: ClockTime(proposal.hours.end),
+    uses_loud_day_at: proposal.homes_made_loud,
+  })
+
+  refused = Refused { error: refusal, message: explain(refusal), homes, proposals: offers }
   http.json(409, json.encode(refused))
 }
 
 table explain(refusal: Refusal) -> Str {
   :machine_busy      => "That machine is already booked then."
   :no_loud_days_left => "That would go over the limit at a home with no loud days left."
+  :needs_loud_day    => "That would use a loud day."
 }
 
 fn cancel(foreman: Foreman, request: Request, id: Str) -> Response {

@@ -7,7 +7,8 @@ import ./site { Home }
 import ./sound { Energy }
 import ./state { Booking, Exposure, State }
 
-pub fn situation(state: State, date: Date, machine: Str, face: Str) -> Situation {
+pub fn situation(state: State, wanted: Booking, may_use_loud_days: Bool) -> Situation {
+  Booking { date, machine, face, .. } = wanted
   var listeners = List<Listener>()
   for (id, home) in state.homes.all().to_list() {
     listeners.push(Listener {
@@ -20,7 +21,7 @@ pub fn situation(state: State, date: Date, machine: Str, face: Str) -> Situation
   }
 
   same_machine = state.bookings_on(date).filter(booking => booking.machine == machine)
-  Situation { listeners, busy: same_machine.map(booking => booking.hours) }
+  Situation { listeners, busy: same_machine.map(booking => booking.hours), may_use_loud_days }
 }
 
 fn energy_per_minute(state: State, machine: Str, face: Str, home: Home) -> Energy {
@@ -35,8 +36,8 @@ fn energy_per_minute(state: State, machine: Str, face: Str, home: Home) -> Energ
 // An accepted booking comes with the homes at which it uses a loud day.
 pub type Outcome = accepted(List<Text>) | refused(Refusal)
 
-pub fn book(edit state: State, id: Str, booking: Booking) -> Outcome {
-  facts = situation(state, booking.date, booking.machine, booking.face)
+pub fn book(edit state: State, id: Str, booking: Booking, may_use_loud_days: Bool) -> Outcome {
+  facts = situation(state, booking, may_use_loud_days)
   if facts.refusal(booking.hours) is some(refusal) { return :refused(refusal) }
 
   state.bookings.insert(id, booking)

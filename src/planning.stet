@@ -20,13 +20,19 @@ fn Listener.needs_loud_day(self, minutes: Minute) -> Bool {
 pub data Situation {
   listeners: List<Listener>,
   busy: List<Hours> = [],  // when the machine is already booked, at any face
+  may_use_loud_days: Bool = true,
 }
 
-pub type Refusal = machine_busy | no_loud_days_left
+pub type Refusal = machine_busy | no_loud_days_left | needs_loud_day
 
 pub fn Situation.refusal(self, hours: Hours) -> Refusal? {
   if @busy.any(booked => booked.overlaps(hours)) { return :machine_busy }
   if @listeners.any(listener => listener.refuses(hours.minutes())) { return :no_loud_days_left }
+  if not @may_use_loud_days
+      and @listeners.any(listener => listener.needs_loud_day(hours.minutes())) {
+    return :needs_loud_day
+  }
+
   none
 }
 
@@ -44,4 +50,19 @@ pub fn Situation.homes_made_loud(self, hours: Hours) -> List<Text> {
 // Those of them that have no loud day left.
 pub fn Situation.homes_refusing(self, hours: Hours) -> List<Text> {
   @listeners.filter(listener => listener.refuses(hours.minutes())).map(listener => listener.home)
+}
+
+// The longest part of these hours that would be accepted, and the earliest if several tie.
+pub fn Situation.longest_part(self, wanted: Hours) -> Hours? {
+  var best: Hours? = none
+  for start in wanted.start..wanted.end {
+    // Only a longer part is of interest. If that's refused, so is any that ends later.
+    var end = start + (best?.minutes() else 0) + 1
+    while end <= wanted.end and @refusal(Hours { start, end }) is none {
+      best = Hours { start, end }
+      end += 1
+    }
+  }
+
+  best
 }

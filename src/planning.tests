@@ -29,3 +29,31 @@ test "a machine may begin one job as it finishes another" {
   expect situation.refusal(first(60)) is none
   expect situation.refusal(first(61)) == :machine_busy
 }
+
+test "a foreman may choose to keep the loud days" {
+  situation = Situation { listeners: [listener("mill", true)], may_use_loud_days: false }
+  expect situation.refusal(first(101)) == :needs_loud_day
+  expect situation.longest_part(first(500)) == first(100)
+}
+
+type Few = Int where 0 <= it <= 20
+
+test "the longest part is the one that trying every part finds" (
+  jobs: List<(Few, Few)>,
+  room: Few,
+) {
+  situation = Situation {
+    listeners: [listener("mill", has_loud_day_left: false, heard: 100 - room)],
+    busy: jobs.map(((start, extra)) => Hours { start, end: start + extra / 4 + 1 }),
+  }
+
+  var accepted = List<Hours>()
+  for start in 2..22 {
+    for end in start + 1..=22 {
+      if situation.refusal(Hours { start, end }) is none { accepted.push(Hours { start, end }) }
+    }
+  }
+
+  expect situation.longest_part(Hours { start: 2, end: 22 })
+    == accepted.min_by(part => (-part.minutes(), part.start))
+}

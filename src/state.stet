@@ -22,7 +22,7 @@ pub BookingIndexes is store.Indexes<Text, Booking> {
   fn add_keys(edit self, _id: Text, booking: Booking) { @date.add(booking.date) }
 }
 
-const max_bookings_per_day = 100
+pub const max_bookings_per_day = 100
 
 // What one home hears over one day. It keeps the limit, so that a later change to the home's
 // figures doesn't rewrite a day that's past.
@@ -109,11 +109,7 @@ inline fn booking_rules(before: State, after: State, edit tx: Tx) {
     booking => booking.date,
     date => after.bookings.count_by(it => it.date, date) <= max_bookings_per_day,
   )
-  tx.guard_rule(
-    "a day has at most 100 bookings",
-    within_limit,
-    message: "That day already has 100 bookings.",
-  )
+  tx.guard_rule("a day has at most 100 bookings", within_limit)
 }
 
 inline fn loud_day_rules(before: State, after: State, edit tx: Tx) {
