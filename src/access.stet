@@ -3,7 +3,7 @@ import error
 import server/http
 import server/saved_state { Tx }
 import server/verbs
-import ./state { Booking }
+import ./state { Booking, QuietPeriod, State }
 
 // A higher role may do all that a lower one may. Everyone else, such as a neighbor, has role 0.
 pub const foreman_role = 1
@@ -16,4 +16,14 @@ pub fn check_may_cancel(tx: Tx, booking: Booking) {
   if booking.foreman != tx.user_id and tx.role < manager_role {
     fail error.forbidden("That's another foreman's booking.", code: "not_yours")
   }
+}
+
+pub fn own_home(state: State, member_id: Str) -> Text {
+  state.residents.get(member_id)
+    else fail error.forbidden("The manager hasn't said where you live.", code: "not_a_neighbor")
+}
+
+// A request stops being someone's own when they move away.
+pub fn is_own_request(state: State, member_id: Str, period: QuietPeriod) -> Bool {
+  period.requester == member_id and state.residents.get(member_id) == period.home
 }

@@ -13,12 +13,14 @@ import ./accounts
 import ./bookings
 import ./calendar
 import ./figures
+import ./quiet
 import ./state { database }
 
 fn add_routes(edit router: http.Router<Text>) {
   accounts.add_routes(edit router)
   figures.add_routes(edit router)
   bookings.add_routes(edit router)
+  quiet.add_routes(edit router)
   router.health("/healthz", () => true)
 }
 

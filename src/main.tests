@@ -17,8 +17,10 @@ fn set_up_neighbor(name: Str) -> Customer {
   expect manager.delete(scenes.booking_path(canceled)).status() == 204
   _ = book(manager, work(name, "north", "08:00", "10:00"))
   expect manager.get("/days/{tomorrow}").status() == 200
+  resident = neighbor(manager, name, home_id: name)
+  _ = scenes.request_quiet(resident, "12:00", "14:00")
   Customer {
-    people: [neighbor(manager, name, home_id: name)],
+    people: [resident],
     staff: [manager],
     staff_only: [
       "/figures", "/machines/*", "/faces/*", "/homes/:id", "/members/*", "/bookings/*", "/days/*",

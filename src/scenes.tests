@@ -93,3 +93,17 @@ pub fn book(staff: TestClient, body: Str) -> Reply {
 }
 
 pub fn booking_path(accepted: Reply) -> Text { "/bookings/{accepted.text_at("booking.id")}" }
+
+pub fn quiet_hours(start: Str, end: Str, date: Str = tomorrow) -> Text {
+  json.object()
+    .put("date", date)
+    .put("start", start)
+    .put("end", end)
+    .put("reason", "A wedding")
+    .finish()
+}
+
+// Returns the new request's path.
+pub fn request_quiet(member: TestClient, start: Str, end: Str, date: Str = tomorrow) -> Text {
+  "/quiet-periods/{member.post("/quiet-periods", quiet_hours(start, end, date)).text_at("id")}"
+}

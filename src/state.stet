@@ -41,6 +41,26 @@ pub ExposureIndexes is store.Indexes<(Text, Date), Exposure> {
   }
 }
 
+pub type Reason = Text where it.char_count() <= 500
+pub type QuietStatus = requested | granted | declined
+
+pub data QuietPeriod {
+  date: Date,
+  hours: Hours,
+  home: Text,
+  requester: Text,
+  reason: Reason,
+  status: QuietStatus,
+}
+
+pub data QuietIndexes { requester: store.Index<(Text, Date)> }
+
+pub QuietIndexes is store.Indexes<Text, QuietPeriod> {
+  fn add_keys(edit self, _id: Text, period: QuietPeriod) {
+    @requester.add((period.requester, period.date))
+  }
+}
+
 pub type State {
   pub machines: store.Table<Text, Machine> = store.Table(),
   pub faces: store.Table<Text, Face> = store.Table(),
@@ -49,6 +69,7 @@ pub type State {
   pub bookings: store.Table<Text, Booking, store.InMemory, BookingIndexes> = store.Table(),
   pub exposures: store.Table<(Text, Date), Exposure, store.InMemory, ExposureIndexes> =
     store.Table(),
+  pub quiet_periods: store.Table<Text, QuietPeriod, store.InMemory, QuietIndexes> = store.Table(),
 }
 
 pub State is store.Tables
@@ -69,7 +90,15 @@ pub State is saved_state.Stored {
 
   fn rules(before: State, after: State, edit tx: Tx) {
     // A new table won't compile until it's listed here.
-    State { machines: _, faces: _, homes: _, residents, bookings: _, exposures: _ } = after
+    State {
+      machines: _,
+      faces: _,
+      homes: _,
+      residents,
+      bookings: _,
+      exposures: _,
+      quiet_periods: _,
+    } = after
 
     same_residents = residents.all_changes(before.residents, (_, _, _) => false)
     tx.guard_rule(
@@ -80,6 +109,7 @@ pub State is saved_state.Stored {
     figure_rules(before, after, edit tx)
     booking_rules(before, after, edit tx)
     loud_day_rules(before, after, edit tx)
+    quiet_rules(before, after, edit tx)
     history_rules(before, after, edit tx)
   }
 }
@@ -120,6 +150,17 @@ inline fn loud_day_rules(before: State, after: State, edit tx: Tx) {
   })
 
   tx.guard_rule("a loud day is within its home's allowance", within_allowance)
+}
+
+inline fn quiet_rules(before: State, after: State, edit tx: Tx) {
+  by_requester = after.quiet_periods.all_changes(before.quiet_periods, (_, earlier, later) => {
+    match (earlier, later) {
+      (none, some(period)) | (some(period), none) => period.requester == tx.user_id
+      else => true
+    }
+  })
+
+  tx.guard_rule("only its requester adds or withdraws a quiet period", by_requester)
 }
 
 inline fn history_rules(before: State, after: State, edit tx: Tx) {

@@ -122,3 +122,17 @@ test "a past day's totals never change" {
 
   expect allowed == (day == 2)
 }
+
+fn quiet_hour(status: QuietStatus, requester: Str = "ann") -> QuietPeriod {
+  hours = Hours { start: 60, end: 120 }
+  QuietPeriod { date: march(2), hours, home: "mill", requester, reason: "", status }
+}
+
+test "only its requester adds or withdraws a quiet period" {
+  period = quiet_hour(:requested, each("ann", "bo"))
+  is_own = period.requester == "ann"
+  var before = State {}
+  expect is_allowed(before, 0, state => state.quiet_periods.put("q", period)) == is_own
+  before.quiet_periods.put("q", period)
+  expect is_allowed(before, 0, state => state.quiet_periods.remove("q")) == is_own
+}
