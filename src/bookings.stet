@@ -95,7 +95,7 @@ fn refuse(state: State, wanted: Booking, may_use_loud_days: Bool, refusal: Refus
   homes = match refusal {
     :no_loud_days_left => situation.homes_refusing(wanted.hours)
     :needs_loud_day => situation.homes_made_loud(wanted.hours)
-    :machine_busy => []
+    :quiet_period | :machine_busy => []
   }
 
   offers = proposals.instead_of(state, wanted, may_use_loud_days).map(proposal => ProposalView {
@@ -111,6 +111,7 @@ fn refuse(state: State, wanted: Booking, may_use_loud_days: Bool, refusal: Refus
 }
 
 table explain(refusal: Refusal) -> Str {
+  :quiet_period      => "A quiet period has been granted then."
   :machine_busy      => "That machine is already booked then."
   :no_loud_days_left => "That would go over the limit at a home with no loud days left."
   :needs_loud_day    => "That would use a loud day."
@@ -127,7 +128,13 @@ fn cancel(foreman: Foreman, request: Request, id: Str) -> Response {
 data HomeTotal { level_db: Decibels?, limit_db: Decibels, is_loud: Bool }
 HomeTotal is Json { writes_null = true }
 
-data DayView is Json { bookings: List<BookingView>, homes: Map<Text, HomeTotal> }
+data QuietHours is Json { start: ClockTime, end: ClockTime, home: Text }
+
+data DayView is Json {
+  bookings: List<BookingView>,
+  quiet_periods: List<QuietHours>,
+  homes: Map<Text, HomeTotal>,
+}
 
 fn show_day(_: Foreman, request: Request, date: Date) -> DayView {
   database.read(request, state => {
@@ -143,6 +150,14 @@ fn show_day(_: Foreman, request: Request, date: Date) -> DayView {
 
     bookings =
       state.bookings.all_with_key(it => it.date, date).map(row => view(row.key(), row.value()))
-    DayView { bookings: bookings.sorted_by(booking => booking.start.minute), homes }
+    quiet_periods = state.granted_on(date)
+      .sorted_by(period => period.hours.start)
+      .map(period => QuietHours {
+        start: ClockTime(period.hours.start),
+        end: ClockTime(period.hours.end),
+        home: period.home,
+      })
+
+    DayView { bookings: bookings.sorted_by(booking => booking.start.minute), quiet_periods, homes }
   })
 }

@@ -21,7 +21,9 @@ pub fn situation(state: State, wanted: Booking, may_use_loud_days: Bool) -> Situ
   }
 
   same_machine = state.bookings_on(date).filter(booking => booking.machine == machine)
-  Situation { listeners, busy: same_machine.map(booking => booking.hours), may_use_loud_days }
+  busy = same_machine.map(booking => booking.hours)
+  quiet = state.granted_on(date).map(period => period.hours)
+  Situation { listeners, quiet, busy, may_use_loud_days }
 }
 
 fn energy_per_minute(state: State, machine: Str, face: Str, home: Home) -> Energy {

@@ -24,6 +24,7 @@ fn set_up_neighbor(name: Str) -> Customer {
     staff: [manager],
     staff_only: [
       "/figures", "/machines/*", "/faces/*", "/homes/:id", "/members/*", "/bookings/*", "/days/*",
+      "/quiet-periods/waiting", "/quiet-periods/:id/grant", "/quiet-periods/:id/decline",
     ],
   }
 }

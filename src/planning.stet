@@ -19,13 +19,15 @@ fn Listener.needs_loud_day(self, minutes: Minute) -> Bool {
 // All that decides when one machine may work at one face on one day.
 pub data Situation {
   listeners: List<Listener>,
-  busy: List<Hours> = [],  // when the machine is already booked, at any face
+  quiet: List<Hours> = [],  // the granted quiet periods, at any home
+  busy: List<Hours> = [],   // when the machine is already booked, at any face
   may_use_loud_days: Bool = true,
 }
 
-pub type Refusal = machine_busy | no_loud_days_left | needs_loud_day
+pub type Refusal = quiet_period | machine_busy | no_loud_days_left | needs_loud_day
 
 pub fn Situation.refusal(self, hours: Hours) -> Refusal? {
+  if @quiet.any(period => period.overlaps(hours)) { return :quiet_period }
   if @busy.any(booked => booked.overlaps(hours)) { return :machine_busy }
   if @listeners.any(listener => listener.refuses(hours.minutes())) { return :no_loud_days_left }
   if not @may_use_loud_days

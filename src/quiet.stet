@@ -4,16 +4,19 @@ import json { Json }
 import time { Date }
 import server/http { Request, Response, SignedIn }
 import server/verbs { Verbs }
-import ./access
+import ./access { Manager }
 import ./calendar
 import ./hours { ClockTime, Hours }
 import ./paging { Page, PageQuery }
-import ./state { database, QuietPeriod, QuietStatus, Reason }
+import ./state { database, QuietPeriod, QuietStatus, Reason, State }
 
 pub fn add_routes(edit router: http.Router<Text>) {
   router.write("POST /quiet-periods", create)
   router.read("GET /quiet-periods", list_own)
   router.write("DELETE /quiet-periods/:id", withdraw)
+  router.read("GET /quiet-periods/waiting", list_waiting)
+  router.write("POST /quiet-periods/:id/grant", grant)
+  router.write("POST /quiet-periods/:id/decline", decline)
 }
 
 data QuietView is Json {
@@ -80,5 +83,52 @@ fn withdraw(caller: SignedIn<Text>, request: Request, id: Str) -> Response {
     if not access.is_own_request(state, tx.user_id, period) { fail error.not_found() }
     state.quiet_periods.remove(id)
     http.empty(204)
+  })
+}
+
+fn list_waiting(_: Manager, request: Request, query: PageQuery) -> Page<QuietView> {
+  today = calendar.at(Clock.now()).today
+  database.read(request, state => {
+    waiting = state.quiet_periods.all_by(it => it.waiting).from(today)
+    page = waiting.page(query.cursor, query.limit, (id, period) => view(id, period))
+    Page { items: page.items, next: page.next }
+  })
+}
+
+// A decision is final, so a neighbor can rely on quiet that has been granted.
+fn undecided(state: State, id: Str) -> QuietPeriod {
+  period = error.found(state.quiet_periods.get(id))
+  if period.status is not :requested {
+    fail error.conflict("That request has been decided.", code: "already_decided")
+  }
+
+  period
+}
+
+fn grant(caller: Manager, request: Request, id: Str) -> Response {
+  database.write(request, caller, (state, tx) => {
+    period = QuietPeriod { ..undecided(state, id), status: :granted }
+    if calendar.at(tx.now).has_ended(period.date, period.hours) {
+      fail error.conflict("Those hours are over.", code: "in_the_past")
+    }
+
+    if not access.is_own_request(state, period.requester, period) {
+      fail error.conflict("Whoever asked no longer lives there.", code: "moved_away")
+    }
+
+    if state.bookings_on(period.date).any(booking => booking.hours.overlaps(period.hours)) {
+      fail error.conflict("Work is booked then. Cancel it first.", code: "work_booked")
+    }
+
+    state.quiet_periods.put(id, period)
+    http.json_of(200, view(id, period))
+  })
+}
+
+fn decline(caller: Manager, request: Request, id: Str) -> Response {
+  database.write(request, caller, (state, _) => {
+    period = QuietPeriod { ..undecided(state, id), status: :declined }
+    state.quiet_periods.put(id, period)
+    http.json_of(200, view(id, period))
   })
 }

@@ -1,5 +1,8 @@
+import tasks
 import server/scenarios
-import ./scenes { member_path, neighbor, quiet_hours, request_quiet, today, with_quarry }
+import ./scenes {
+  book, member_path, neighbor, quiet_hours, request_quiet, today, with_quarry, work,
+}
 
 with scenarios
 
@@ -33,6 +36,7 @@ test "a neighbor who has moved has no say over their old home's quiet" {
     expect manager.put(member_path(ann), `{"home":"farm"}`).status() == 200
     expect ann.get("/quiet-periods").int_at("items.size") == 0
     expect ann.delete(path).status() == 404
+    expect manager.post("{path}/grant", "").text_at("error") == "moved_away"
   })
 }
 
@@ -43,5 +47,71 @@ test "a neighbor has at most 400 upcoming requests" {
     expect ann.post("/quiet-periods", quiet_hours("12:00", "14:00")).status() == 409
     scenarios.move_clock(24h)
     _ = request_quiet(ann, "12:00", "14:00")
+  })
+}
+
+test "a granted period admits no work at any face, even on a loud day" {
+  with_quarry(manager => {
+    path = request_quiet(neighbor(manager, "ann", "mill"), "12:00", "14:00")
+    expect manager.post("{path}/grant", "").text_at("status") == "granted"
+    _ = book(manager, work("breaker", "north", "08:00", "12:00"))
+
+    refused = manager.post("/bookings", work("drill", each("north", "south"), "11:00", "16:00"))
+    expect refused.text_at("error") == "quiet_period" and refused.int_at("proposals.size") == 1
+    expect refused.text_at("proposals.0.start") == "14:00"
+
+    day = manager.get("/days/{scenes.tomorrow}")
+    expect day.json_at("quiet_periods") == `[{"start":"12:00","end":"14:00","home":"mill"}]`
+  })
+}
+
+test "booked work has to be canceled before quiet is granted" {
+  with_quarry(manager => {
+    path = request_quiet(neighbor(manager, "ann", "mill"), "12:00", "14:00")
+    booked = book(manager, work("drill", "south", "13:59", "15:00"))
+    expect manager.post("{path}/grant", "").text_at("error") == "work_booked"
+    expect manager.delete(scenes.booking_path(booked)).status() == 204
+    expect manager.post("{path}/grant", "").status() == 200
+  })
+}
+
+test "only the manager decides, and only once" {
+  with_quarry(manager => {
+    path = request_quiet(neighbor(manager, "ann", "mill"), "12:00", "14:00")
+    (first, second) = each(("grant", "decline"), ("decline", "grant"))
+    fred = scenes.foreman(manager, "fred")
+    expect fred.post("{path}/{first}", "").status() == 403
+    expect fred.get("/quiet-periods/waiting").status() == 403
+    expect manager.get("/quiet-periods/waiting").int_at("items.size") == 1
+    expect manager.post("{path}/{first}", "").status() == 200
+    expect manager.post("{path}/{second}", "").text_at("error") == "already_decided"
+    expect manager.get("/quiet-periods/waiting").int_at("items.size") == 0
+  })
+}
+
+test "hours that are over can't be granted" {
+  with_quarry(manager => {
+    path = request_quiet(neighbor(manager, "ann", "mill"), "12:00", "14:00", today)
+    scenarios.move_clock(5h)
+    expect manager.post("{path}/grant", "").text_at("error") == "in_the_past"
+  })
+}
+
+test "when a grant races a booking, only one succeeds" {
+  with_quarry(manager => {
+    path = request_quiet(neighbor(manager, "ann", "mill"), "12:00", "14:00")
+    fred = scenes.foreman(manager, "fred")
+    drilling = work("drill", "north", "12:00", "13:00")
+    statuses = simulate(only: [], () => tasks.map_index(2, i => {
+      reply = if i == 0 {
+        manager.post("{path}/grant", "")
+      } else {
+        fred.post("/bookings", drilling)
+      }
+
+      reply.status()
+    }))
+
+    expect statuses == [200, 409] or statuses == [409, 201]
   })
 }

@@ -53,11 +53,17 @@ pub data QuietPeriod {
   status: QuietStatus,
 }
 
-pub data QuietIndexes { requester: store.Index<(Text, Date)> }
+pub data QuietIndexes {
+  requester: store.Index<(Text, Date)>,
+  waiting: store.Index<Date>,
+  granted: store.Index<Date>,
+}
 
 pub QuietIndexes is store.Indexes<Text, QuietPeriod> {
   fn add_keys(edit self, _id: Text, period: QuietPeriod) {
     @requester.add((period.requester, period.date))
+    if period.status is :requested { @waiting.add(period.date) }
+    if period.status is :granted { @granted.add(period.date) }
   }
 }
 
@@ -78,6 +84,10 @@ pub const database = saved_state.Database<State>.new()
 
 pub fn State.bookings_on(self, date: Date) -> List<Booking> {
   @bookings.all_with_key(it => it.date, date).values()
+}
+
+pub fn State.granted_on(self, date: Date) -> List<QuietPeriod> {
+  @quiet_periods.all_with_key(it => it.granted, date).values()
 }
 
 // This counts the loud days that are booked, as well as those that are past.
@@ -161,6 +171,28 @@ inline fn quiet_rules(before: State, after: State, edit tx: Tx) {
   })
 
   tx.guard_rule("only its requester adds or withdraws a quiet period", by_requester)
+
+  by_manager = after.quiet_periods.all_changes(before.quiet_periods, (_, earlier, later) => {
+    later is none or (earlier is none and later?.status == :requested) or tx.role >= manager_role
+  })
+
+  tx.guard_rule("only the manager decides on a quiet period", by_manager)
+
+  // Either may be saved first, so this takes two rules.
+  work_is_clear = after.bookings.all_changes(before.bookings, (_, _, saved) => {
+    booking = saved else return true
+    after.granted_on(booking.date).all(period => not period.hours.overlaps(booking.hours))
+  })
+
+  tx.guard_rule("no work is booked in a granted quiet period", work_is_clear)
+
+  quiet_is_clear = after.quiet_periods.all_changes(before.quiet_periods, (_, _, saved) => {
+    period = saved else return true
+    period.status is not :granted
+      or after.bookings_on(period.date).all(booking => not booking.hours.overlaps(period.hours))
+  })
+
+  tx.guard_rule("no quiet period is granted over booked work", quiet_is_clear)
 }
 
 inline fn history_rules(before: State, after: State, edit tx: Tx) {

@@ -136,3 +136,21 @@ test "only its requester adds or withdraws a quiet period" {
   before.quiet_periods.put("q", period)
   expect is_allowed(before, 0, state => state.quiet_periods.remove("q")) == is_own
 }
+
+test "only the manager decides on a quiet period" {
+  var before = State {}
+  if each(false, true) { before.quiet_periods.put("q", quiet_hour(:requested)) }
+  role = each(0..=manager_role)
+  allowed = is_allowed(before, role, state => state.quiet_periods.put("q", quiet_hour(:granted)))
+  expect allowed == (role == manager_role)
+}
+
+test "work and granted quiet never overlap, whichever is saved first" {
+  (booking, period) = (drilling(0, each(60, 61)), quiet_hour(:granted))
+  is_clear = booking.hours.end == 60
+  var granted = State {}, booked = State {}
+  granted.quiet_periods.put("q", period)
+  booked.bookings.put("b", booking)
+  expect is_allowed(granted, manager_role, state => state.bookings.put("b", booking)) == is_clear
+  expect is_allowed(booked, manager_role, state => state.quiet_periods.put("q", period)) == is_clear
+}
