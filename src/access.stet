@@ -3,6 +3,7 @@ import error
 import server/http
 import server/saved_state { Tx }
 import server/verbs
+import ./site { Home }
 import ./state { Booking, QuietPeriod, State }
 
 // A higher role may do all that a lower one may. Everyone else, such as a neighbor, has role 0.
@@ -26,4 +27,11 @@ pub fn own_home(state: State, member_id: Str) -> Text {
 // A request stops being someone's own when they move away.
 pub fn is_own_request(state: State, member_id: Str, period: QuietPeriod) -> Bool {
   period.requester == member_id and state.residents.get(member_id) == period.home
+}
+
+// Someone else's home gets 404, as if it didn't exist.
+pub fn home_to_forecast(state: State, caller: http.SignedIn<Text>, id: Str) -> Home {
+  lives_there = state.residents.get(caller.id) is some(home) and home == id
+  if not lives_there and caller.role < foreman_role { fail error.not_found() }
+  error.found(state.homes.get(id))
 }

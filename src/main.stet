@@ -13,6 +13,7 @@ import ./accounts
 import ./bookings
 import ./calendar
 import ./figures
+import ./forecast
 import ./quiet
 import ./state { database }
 
@@ -21,6 +22,7 @@ fn add_routes(edit router: http.Router<Text>) {
   figures.add_routes(edit router)
   bookings.add_routes(edit router)
   quiet.add_routes(edit router)
+  forecast.add_routes(edit router)
   router.health("/healthz", () => true)
 }
 

@@ -1,0 +1,88 @@
+// What one home can expect to hear. It says nothing about any other home.
+import error
+import json { Json }
+import time { Date }
+import server/http { Request, SignedIn }
+import server/verbs { Verbs }
+import ./access
+import ./calendar { max_days_ahead }
+import ./hours { ClockTime }
+import ./site { MachineKind }
+import ./sound { Decibels }
+import ./state { database, State }
+
+pub fn add_routes(edit router: http.Router<Text>) { router.read("GET /homes/:id/forecast", show) }
+
+data Work { kind: MachineKind, face: Text, start: ClockTime, end: ClockTime }
+data Quiet { start: ClockTime, end: ClockTime }
+
+data Day {
+  date: Date,
+  level_db: Decibels?,
+  is_loud: Bool,
+  work: List<Work>,
+  quiet_periods: List<Quiet>,
+}
+
+Day is Json { writes_null = true }
+
+data LoudDays { year: Int, allowed: Int, used: List<Date>, left: Int }
+
+data Forecast is Json {
+  address: Text,
+  limit_db: Decibels,
+  loud_days: List<LoudDays>,
+  days: List<Day>,
+}
+
+type DayCount = Int where 1 <= it <= 31
+data Wanted is http.Query { from: Date?, days: DayCount = 7 }
+
+fn show(caller: SignedIn<Text>, request: Request, id: Str, wanted: Wanted) -> Forecast {
+  dates = wanted.dates(calendar.at(Clock.now()).today)
+  years = Set.of(dates.map(date => date.year)).keys()
+  database.read(request, state => {
+    home = access.home_to_forecast(state, caller, id)
+    Forecast {
+      address: home.address,
+      limit_db: home.limit_db,
+      loud_days: years.map(year => loud_days(state, id, year, home.loud_days_per_year)),
+      days: dates.map(date => day(state, id, date)),
+    }
+  })
+}
+
+fn Wanted.dates(self, today: Date) -> List<Date> {
+  first = @from else today
+  error.check(
+    0 <= time.days_between(today, first) <= max_days_ahead,
+    "A forecast begins today, or up to {max_days_ahead} days ahead.",
+    code: "bad_date",
+  )
+  first.through(first.plus_days(@days - 1) else panic("it's not yet the year 9998"))
+}
+
+fn loud_days(state: State, home: Str, year: Int, allowed: Int) -> LoudDays {
+  used = state.exposures.all_with_key(it => it.loud, (home, year)).keys().map(((_, date)) => date)
+
+  // The allowance may have been lowered after those days were used.
+  LoudDays { year, allowed, used, left: max(allowed - used.size, 0) }
+}
+
+fn day(state: State, home: Str, date: Date) -> Day {
+  work = state.bookings_on(date).sorted_by(booking => booking.hours.start).map(booking => Work {
+    kind: state.machines.get(booking.machine)?.kind else panic("upcoming work has a known machine"),
+    face: booking.face,
+    start: ClockTime(booking.hours.start),
+    end: ClockTime(booking.hours.end),
+  })
+
+  granted = state.granted_on(date).filter(period => period.home == home).map(period => period.hours)
+  quiet_periods = granted
+    .sorted_by(hours => hours.start)
+    .map(hours => Quiet { start: ClockTime(hours.start), end: ClockTime(hours.end) })
+
+  exposure = state.exposures.get((home, date))  // A day with no work has none.
+  level_db = sound.daily_level(exposure?.energy else 0)
+  Day { date, level_db, is_loud: exposure?.is_loud() else false, work, quiet_periods }
+}
