@@ -63,8 +63,8 @@ pub fn cancel(edit state: State, now: Now, id: Str) -> Booking? {
 // Adds up today and every later day again at these homes, after a change to the figures. It fails
 // if the booked work no longer fits, and the manager then has to cancel some of it first.
 pub fn reassess(edit state: State, today: Date, homes: [(Text, Home)]) {
-  upcoming = state.bookings.all_by(it => it.date).from(today)
-  for date in Set.of(upcoming.map(row => row.value().date)) { total_day(edit state, date, homes) }
+  dates = Set.of(state.bookings_from(today).map(booking => booking.date))
+  for date in dates { total_day(edit state, date, homes) }
 
   // This waits until every day is done, since one may give back the loud day that another needs.
   for (id, home) in homes {

@@ -7,7 +7,7 @@ import ./access { Foreman, Manager }
 import ./calendar
 import ./diary
 import ./site { Face, Home, Machine, Name }
-import ./state { database }
+import ./state { Booking, database, State }
 
 pub fn add_routes(edit router: http.Router<Text>) {
   router.read("GET /figures", show)
@@ -20,6 +20,10 @@ pub fn add_routes(edit router: http.Router<Text>) {
 
   // allow(mass-assignment): the manager sets every figure
   router.write("PUT /homes/:id", put_home)
+
+  router.write("DELETE /machines/:id", remove_machine)
+  router.write("DELETE /faces/:id", remove_face)
+  router.write("DELETE /homes/:id", remove_home)
 }
 
 data Figures is Json {
@@ -58,5 +62,51 @@ fn put_home(caller: Manager, request: Request, id: Name, home: Home) -> Response
     state.homes.put(id, home)
     diary.reassess(edit state, calendar.at(tx.now).today, [(id, home)])
     http.json_of(200, home)
+  })
+}
+
+// Today's finished work counts too, since today may yet be added up again.
+fn check_not_booked(state: State, now: Moment, uses_it: fn(Booking) -> Bool) {
+  if state.bookings_from(calendar.at(now).today).any(uses_it) {
+    fail error.conflict("It has work booked for today or later.", code: "in_use")
+  }
+}
+
+fn remove_machine(caller: Manager, request: Request, id: Name) -> Response {
+  database.write(request, caller, (state, tx) => {
+    if not state.machines.has(id) { fail error.not_found() }
+    check_not_booked(state, tx.now, booking => booking.machine == id)
+    state.machines.remove(id)
+    http.empty(204)
+  })
+}
+
+fn remove_face(caller: Manager, request: Request, id: Name) -> Response {
+  database.write(request, caller, (state, tx) => {
+    if not state.faces.has(id) { fail error.not_found() }
+    check_not_booked(state, tx.now, booking => booking.face == id)
+    state.faces.remove(id)
+
+    // A later face with the same name mustn't inherit its distances.
+    for home_id in state.homes.all().keys() {
+      _ = state.homes.update(home_id, home => home.paths.retain((face, _) => face != id))
+    }
+
+    http.empty(204)
+  })
+}
+
+// Its past days are kept, so adding the home again doesn't renew its loud days.
+fn remove_home(caller: Manager, request: Request, id: Name) -> Response {
+  database.write(request, caller, (state, tx) => {
+    if not state.homes.has(id) { fail error.not_found() }
+    if state.residents.all().values().has(id) {
+      fail error.conflict("A neighbor lives there.", code: "in_use")
+    }
+
+    state.homes.remove(id)
+    upcoming = state.exposures.all().under(id).from((id, calendar.at(tx.now).today)).keys()
+    for key in upcoming { state.exposures.remove(key) }
+    http.empty(204)
   })
 }

@@ -96,3 +96,38 @@ test "a loud day that's past stays used, whatever the figures become" {
     expect manager.post("/bookings", loud_work).status() == 409
   })
 }
+
+test "a machine or a face is removed once its last day of work is over" {
+  with_quarry(manager => {
+    path = each("/machines/drill", "/faces/north")
+    _ = book(manager, work("drill", "north", "08:00", "08:30"))
+    for status in [409, 409, 204, 404] {
+      expect manager.delete(path).status() == status
+      scenarios.move_clock(24h)
+    }
+
+    expect manager.get("/days/{tomorrow}").int_at("bookings.size") == 1
+  })
+}
+
+test "a new face doesn't inherit an old one's distances" {
+  with_quarry(manager => {
+    expect manager.delete("/faces/north").status() == 204
+    expect manager.put("/faces/north", `{"description":"A new bench"}`).status() == 200
+    refused = manager.post("/bookings", work("drill", "north", "08:00", "09:00"))
+    expect refused.text_at("error") == "missing_path"
+  })
+}
+
+test "only an empty home is removed, and that doesn't renew its loud days" {
+  with_quarry(manager => {
+    ann = scenes.neighbor(manager, "ann", "mill")
+    _ = book(manager, work("breaker", "north", "08:00", "12:00"))
+    scenarios.move_clock(48h)
+    expect manager.delete("/homes/mill").status() == 409
+    expect manager.put(scenes.member_path(ann), `{}`).status() == 200
+    expect manager.delete("/homes/mill").status() == 204
+    expect manager.put("/homes/mill", home(near: "north")).status() == 200
+    expect manager.get("/homes/mill/forecast").int_at("loud_days.0.left") == 0
+  })
+}

@@ -86,6 +86,10 @@ pub fn State.bookings_on(self, date: Date) -> List<Booking> {
   @bookings.all_with_key(it => it.date, date).values()
 }
 
+pub fn State.bookings_from(self, first: Date) -> List<Booking> {
+  @bookings.all_by(it => it.date).from(first).values()
+}
+
 pub fn State.granted_on(self, date: Date) -> List<QuietPeriod> {
   @quiet_periods.all_with_key(it => it.granted, date).values()
 }
