@@ -2,20 +2,22 @@
 import error
 import time { Date }
 import ./calendar { Now }
+import ./hours { Minute }
 import ./planning { Listener, Refusal, Situation }
 import ./site { Home }
-import ./sound { Energy }
+import ./sound { Energy, MachineLevel }
 import ./state { Booking, Exposure, State }
 
 pub fn situation(state: State, wanted: Booking, may_use_loud_days: Bool) -> Situation {
   Booking { date, machine, face, .. } = wanted
+  level = level_of(state, machine)
   var listeners = List<Listener>()
   for (id, home) in state.homes.all().to_list() {
     listeners.push(Listener {
       home: id,
       heard: state.exposures.get((id, date))?.energy else 0,
       budget: sound.daily_budget(home.limit_db),
-      per_minute: energy_per_minute(state, machine, face, home),
+      per_minute: energy_per_minute(level, face, home),
       has_loud_day_left: state.loud_days_used(id, date.year) < home.loud_days_per_year,
     })
   }
@@ -26,8 +28,11 @@ pub fn situation(state: State, wanted: Booking, may_use_loud_days: Bool) -> Situ
   Situation { listeners, quiet, busy, may_use_loud_days }
 }
 
-fn energy_per_minute(state: State, machine: Str, face: Str, home: Home) -> Energy {
-  level = state.machines.get(machine)?.level_db else panic("only a known machine is booked")
+fn level_of(state: State, machine: Str) -> MachineLevel {
+  state.machines.get(machine)?.level_db else panic("only a known machine is booked")
+}
+
+fn energy_per_minute(level: MachineLevel, face: Str, home: Home) -> Energy {
   path = home.paths.get(face) else fail error.conflict(
     "Every home needs a distance from each face that has work.",
     code: "missing_path",
@@ -80,16 +85,23 @@ pub fn reassess(edit state: State, today: Date, homes: [(Text, Home)]) {
   }
 }
 
+data Source { level: MachineLevel, face: Text, minutes: Minute }
+
 // Works out each home's total afresh from the day's bookings.
 fn total_day(edit state: State, date: Date, homes: [(Text, Home)]) {
-  bookings = state.bookings_on(date)
+  sources = state.bookings_on(date).map(booking => Source {
+    level: level_of(state, booking.machine),
+    face: booking.face,
+    minutes: booking.hours.minutes(),
+  })
+
   for (id, home) in homes {
     var energy: Energy = 0
-    for Booking { machine, face, hours, .. } in bookings {
-      energy += energy_per_minute(state, machine, face, home) * hours.minutes()
+    for Source { level, face, minutes } in sources {
+      energy += energy_per_minute(level, face, home) * minutes
     }
 
-    if bookings.is_empty() {
+    if sources.is_empty() {
       state.exposures.remove((id, date))
     } else {
       state.exposures.put((id, date), Exposure { energy, limit_db: home.limit_db })

@@ -12,8 +12,11 @@ import ./state { Booking, database, State }
 pub fn add_routes(edit router: http.Router<Text>) {
   router.read("GET /figures", show)
 
-  // allow(mass-assignment): the manager sets every figure
-  router.write("PUT /machines/:id", put_machine)
+  // This may add up a full year again at every home.
+  router.with(http.Options { cpu: 5s }, group => {
+    // allow(mass-assignment): the manager sets every figure
+    group.write("PUT /machines/:id", put_machine)
+  })
 
   // allow(mass-assignment): the manager sets every figure
   router.write("PUT /faces/:id", put_face)

@@ -40,12 +40,15 @@ fn set_up_neighbor(name: Str) -> Customer {
   expect resident.get("/homes/{name}/forecast").status() == 200
   expect manager.post("{request_quiet(resident, "12:00", "14:00")}/grant", "").status() == 200
   _ = request_quiet(resident, "09:00", "11:00")
+  expect manager.put("/faces/spare", `{"description":"Worked out"}`).status() == 200
   Customer { people: [resident], staff: [manager], staff_only: staff_routes }
 }
 
 test "each route keeps neighbors apart, and out of the quarry's own routes" {
   set_time_limit(5m)
-  access_test.run(with_server, set_up_neighbor)
+
+  // This test can't repeat a sign-up, since the name is then taken. accounts.tests covers joining.
+  access_test.run(with_server, set_up_neighbor, [:untested("POST /join")])
 }
 
 test "no sequence of requests breaks a rule or panics" (seed: request_search.Seed) {

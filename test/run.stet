@@ -1,9 +1,13 @@
-// Tries the built server, with real sockets and files. It's run in an empty folder, with the
-// program's path in PROGRAM, a free port in PORT, and its address in URL.
+// Fills the built server to its limits, with real sockets and files. It's run in an empty folder,
+// with the program's path in PROGRAM, a free port in PORT, and its address in URL.
 import exec
 import json { Json }
 import settings
+import tasks
+import time { Date }
 import web
+
+const days = 365
 
 data Session is Json { token: Text }
 
@@ -29,12 +33,67 @@ fn put(api: web.Client, path: Url, body: Str) {
   _ = api.request(path, web.Request { method: "PUT", body: :bytes("application/json", body) })
 }
 
+fn set_up_site(api: web.Client) {
+  for i in 0..200 { put(api, "/machines/m{i}", `{"kind":"drill","level_db":70}`) }
+  for i in 0..50 { put(api, "/faces/f{i}", `{"description":"A face"}`) }
+  paths = List.filled_by(50, i => "\"f{i}\":" + `{"distance_m":100}`).join(",")
+  home = `{"address":"A home","limit_db":60,"loud_days_per_year":0,"paths":{` + paths + `}}`
+  for i in 0..100 { put(api, "/homes/h{i}", home) }
+}
+
+fn book(api: web.Client, date: Date, machine: Int, end: Str) -> web.Response {
+  body = json.object()
+    .put("machine", "m{machine}")
+    .put("face", "f{machine % 50}")
+    .put("date", "{date}")
+    .put("start", "00:00")
+    .put("end", end)
+    .finish()
+  request = web.Request { method: "POST", body: :bytes("application/json", body) }
+  :response(response) = api.send("/bookings", request) else panic("the server didn't answer")
+  response
+}
+
+fn day(first: Date, offset: Int) -> Date { first.plus_days(offset) else panic("it's a date") }
+
+fn timed<E>(name: Str, step: fn() fails E) {
+  began = Clock.monotonic()
+  step()
+  Console.print("{name}: {Clock.monotonic() - began}")
+}
+
+fn fill_diary(api: web.Client, first: Date) {
+  // A hundred machines at 50 dB, each for a tenth of the day, come to exactly 60 dB.
+  timed("a full year of bookings", () => {
+    for offset in 1..days {
+      statuses = tasks.map_index(100, i => book(api, day(first, offset), i, "02:24").status)
+      if statuses.any(status => status != 201) { panic("a booking was refused") }
+    }
+  })
+
+  if book(api, day(first, 1), 100, "00:01").json().at("error").text() != "day_full" {
+    panic("a day took a 101st booking")
+  }
+
+  timed("a new figure", () => put(api, "/machines/m199", `{"kind":"breaker","level_db":90}`))
+  timed("a refusal", () => {
+    refusal = book(api, first, 199, "24:00").json()
+    if refusal.at("proposals").item(0).at("end").text() != "02:24" { panic("a wrong proposal") }
+  })
+}
+
 fn main() {
   url = settings.url("URL") else panic("URL isn't set")
-  var api = web.Client { site: web.site(url) }
-  server = start()
+  var api = web.Client { site: web.site(url) }, server = start()
   session = api.post_json<Session>("/login", `{"name":"meg","password":"a long password"}`)
   api.auth = web.bearer_from_secret(copy session.token, url)
-  put(api, "/machines/drill", `{"kind":"drill","level_db":90}`)
+  first = day(time.date(Clock.now()), 2)  // It's still to come if midnight passes meanwhile.
+  set_up_site(api)
+  fill_diary(api, first)
+
+  _ = exec.stop(server, :kill, 0s)
+  server = start()
+  forecast = api.get("/homes/h99/forecast?from={day(first, days - 1)}").json()
+  if forecast.at("days").item(0).at("level_db").float() != 60 { panic("some work is lost") }
   if exec.stop(server, :term, 10s) is not :exited(0) { panic("the server didn't stop cleanly") }
 }
