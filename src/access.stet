@@ -31,6 +31,11 @@ pub fn is_own_request(state: State, member_id: Str, period: QuietPeriod) -> Bool
 
 // Someone else's home gets 404, as if it didn't exist.
 pub fn home_to_forecast(state: State, caller: http.SignedIn<Text>, id: Str) -> Home {
+  claim succeeds
+    == (state.homes.has(id)
+      and (caller.role >= foreman_role
+        or (state.residents.get(caller.id) is some(own) and own == id)))
+
   lives_there = state.residents.get(caller.id) is some(home) and home == id
   if not lives_there and caller.role < foreman_role { fail error.not_found() }
   error.found(state.homes.get(id))

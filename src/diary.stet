@@ -9,6 +9,16 @@ import ./sound { Energy, MachineLevel }
 import ./state { Booking, Exposure, State }
 
 pub fn situation(state: State, wanted: Booking, may_use_loud_days: Bool) -> Situation {
+  claim if succeeds {
+    every id: Text {
+      if state.quiet_periods.row(id) is some(period)
+          and period.date == wanted.date
+          and period.status is :granted {
+        result.quiet.has(period.hours)
+      }
+    }
+  }
+
   Booking { date, machine, face, .. } = wanted
   level = level_of(state, machine)
   var listeners = List<Listener>()
@@ -68,6 +78,8 @@ pub fn cancel(edit state: State, now: Now, id: Str) -> Booking? {
 // Adds up today and every later day again at these homes, after a change to the figures. It fails
 // if the booked work no longer fits, and the manager then has to cancel some of it first.
 pub fn reassess(edit state: State, today: Date, homes: [(Text, Home)]) {
+  claim identical(state, State { ..old state, exposures: state.exposures })
+
   dates = Set.of(state.bookings_from(today).map(booking => booking.date))
   for date in dates { total_day(edit state, date, homes) }
 
@@ -89,6 +101,8 @@ data Source { level: MachineLevel, face: Text, minutes: Minute }
 
 // Works out each home's total afresh from the day's bookings.
 fn total_day(edit state: State, date: Date, homes: [(Text, Home)]) {
+  claim identical(state, State { ..old state, exposures: state.exposures })
+
   sources = state.bookings_on(date).map(booking => Source {
     level: level_of(state, booking.machine),
     face: booking.face,
@@ -96,15 +110,26 @@ fn total_day(edit state: State, date: Date, homes: [(Text, Home)]) {
   })
 
   for (id, home) in homes {
-    var energy: Energy = 0
-    for Source { level, face, minutes } in sources {
-      energy += energy_per_minute(level, face, home) * minutes
-    }
-
-    if sources.is_empty() {
-      state.exposures.remove((id, date))
-    } else {
-      state.exposures.put((id, date), Exposure { energy, limit_db: home.limit_db })
-    }
+    exposure = Exposure { energy: total_energy(sources, home), limit_db: home.limit_db }
+    state.set_exposure(id, date, if sources.is_empty() { none } else { exposure })
   }
+}
+
+fn total_energy(sources: [Source], home: Home) -> Energy {
+  claim succeeds == sources.all(source => home.paths.has(source.face))
+  claim if succeeds { result == sources.sum(source => source.energy_at(home)) }
+
+  var energy: Energy = 0
+  for at, source in sources {
+    invariant energy == sources[..at].sum(earlier => earlier.energy_at(home))
+
+    energy += energy_per_minute(source.level, source.face, home) * source.minutes
+  }
+
+  energy
+}
+
+spec fn Source.energy_at(self, home: Home) -> Int {
+  path = home.paths.get(@face) else return 0
+  sound.energy_per_minute(@level, path) * @minutes
 }

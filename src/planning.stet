@@ -24,9 +24,37 @@ pub data Situation {
   may_use_loud_days: Bool = true,
 }
 
+// The agreement, written without the code's helpers.
+spec fn Situation.allows(self, start: Int, end: Int) -> Bool {
+  (every period in @quiet { end <= period.start or period.end <= start })
+    and (every booked in @busy { end <= booked.start or booked.end <= start })
+    and every home in @listeners {
+      home.heard + home.per_minute * (end - start) <= home.budget
+        or home.heard > home.budget
+        or (home.has_loud_day_left and @may_use_loud_days)
+    }
+}
+
 pub type Refusal = quiet_period | machine_busy | no_loud_days_left | needs_loud_day
 
 pub fn Situation.refusal(self, hours: Hours) -> Refusal? {
+  claim (result is none) == @allows(hours.start, hours.end)
+
+  // The harms: a noisy minute in a quiet period, or a loud day at a home that has none to give.
+  claim if result is none {
+    every period in @quiet {
+      every minute in hours.start..hours.end { not (period.start <= minute < period.end) }
+    }
+  }
+
+  claim if result is none {
+    every home in @listeners {
+      if home.heard <= home.budget and not home.has_loud_day_left {
+        home.heard + home.per_minute * (hours.end - hours.start) <= home.budget
+      }
+    }
+  }
+
   if @quiet.any(period => period.overlaps(hours)) { return :quiet_period }
   if @busy.any(booked => booked.overlaps(hours)) { return :machine_busy }
   if @listeners.any(listener => listener.refuses(hours.minutes())) { return :no_loud_days_left }
@@ -56,8 +84,26 @@ pub fn Situation.homes_refusing(self, hours: Hours) -> List<Text> {
 
 // The longest part of these hours that would be accepted, and the earliest if several tie.
 pub fn Situation.longest_part(self, wanted: Hours) -> Hours? {
+  claim if result is some(part) {
+    wanted.start <= part.start and part.end <= wanted.end and @allows(part.start, part.end)
+  }
+
+  claim every start in wanted.start..wanted.end {
+    every end in start + 1..=wanted.end {
+      if @allows(start, end) {
+        result is some(part) and end - start <= part.end - part.start
+      }
+    }
+  }
+
   var best: Hours? = none
   for start in wanted.start..wanted.end {
+    invariant every first in wanted.start..start {
+      every last in first + 1..=wanted.end {
+        if @allows(first, last) { last - first <= (best?.minutes() else 0) }
+      }
+    }
+
     // Only a longer part is of interest. If that's refused, so is any that ends later.
     var end = start + (best?.minutes() else 0) + 1
     while end <= wanted.end and @refusal(Hours { start, end }) is none {

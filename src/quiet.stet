@@ -116,7 +116,7 @@ fn grant(caller: Manager, request: Request, id: Str) -> Response {
       fail error.conflict("Whoever asked no longer lives there.", code: "moved_away")
     }
 
-    if state.bookings_on(period.date).any(booking => booking.hours.overlaps(period.hours)) {
+    if not state.is_free_of_work(period.date, period.hours) {
       fail error.conflict("Work is booked then. Cancel it first.", code: "work_booked")
     }
 

@@ -16,6 +16,10 @@ pub fn Booking.part_done(self, now: Now) -> Booking? {
   Booking { ..self, hours: Hours { start: @hours.start, end: now.minute } }
 }
 
+fn Booking.is_part_of(self, whole: Booking) -> Bool {
+  @date == whole.date and whole.hours.start <= @hours.start and @hours.end <= whole.hours.end
+}
+
 pub data BookingIndexes { date: store.Index<Date> }
 
 pub BookingIndexes is store.Indexes<Text, Booking> {
@@ -83,6 +87,12 @@ pub State is store.Tables
 pub const database = saved_state.Database<State>.new()
 
 pub fn State.bookings_on(self, date: Date) -> List<Booking> {
+  claim every id: Text {
+    if @bookings.row(id) is some(booking) and booking.date == date { result.has(booking) }
+  }
+
+  claim every booking in result { booking.date == date }
+
   @bookings.all_with_key(it => it.date, date).values()
 }
 
@@ -91,12 +101,67 @@ pub fn State.bookings_from(self, first: Date) -> List<Booking> {
 }
 
 pub fn State.granted_on(self, date: Date) -> List<QuietPeriod> {
+  claim every id: Text {
+    if @quiet_periods.row(id) is some(period)
+        and period.date == date
+        and period.status is :granted {
+      result.has(period)
+    }
+  }
+
   @quiet_periods.all_with_key(it => it.granted, date).values()
+}
+
+pub fn State.is_free_of_work(self, date: Date, hours: Hours) -> Bool {
+  claim result == every id: Text {
+    if @bookings.row(id) is some(booking) and booking.date == date {
+      not booking.hours.overlaps(hours)
+    }
+  }
+
+  @bookings
+    .all_with_key(it => it.date, date)
+    .to_list()
+    .all(((_, booking)) => not booking.hours.overlaps(hours))
+}
+
+pub fn State.is_free_of_quiet(self, date: Date, hours: Hours) -> Bool {
+  claim result == every id: Text {
+    if @quiet_periods.row(id) is some(period)
+        and period.date == date
+        and period.status is :granted {
+      not period.hours.overlaps(hours)
+    }
+  }
+
+  @quiet_periods
+    .all_with_key(it => it.granted, date)
+    .to_list()
+    .all(((_, period)) => not period.hours.overlaps(hours))
 }
 
 // This counts the loud days that are booked, as well as those that are past.
 pub fn State.loud_days_used(self, home: Str, year: Int) -> Int {
   @exposures.count_by(it => it.loud, (home, year))
+}
+
+pub fn State.set_exposure(edit self, home: Str, date: Date, exposure: Exposure?) {
+  // A day counts once if it's loud, and otherwise not at all, however often it's saved.
+  claim if (old self).loud_days_used(home, date.year) <= 366 {
+    @loud_days_used(home, date.year) - loud_days_in(exposure)
+      == (old self).loud_days_used(home, date.year)
+        - loud_days_in((old @exposures).row((home, date)))
+  }
+
+  if exposure is some(total) {
+    @exposures.put((home, date), total)
+  } else {
+    @exposures.remove((home, date))
+  }
+}
+
+spec fn loud_days_in(exposure: Exposure?) -> Int {
+  if exposure is some(total) and total.energy > sound.daily_budget(total.limit_db) { 1 } else { 0 }
 }
 
 pub State is saved_state.Stored {
@@ -125,6 +190,26 @@ pub State is saved_state.Stored {
     loud_day_rules(before, after, edit tx)
     quiet_rules(before, after, edit tx)
     history_rules(before, after, edit tx)
+
+    // Work or quiet may be saved first, so this takes two rules. They're only proved of each route
+    // if they stand here, and not in a helper.
+    work_is_clear = after.bookings.all_changes(before.bookings, (_, earlier, saved) => {
+      booking = saved else return true
+      if earlier is some(whole) and booking.is_part_of(whole) { return true }
+      after.is_free_of_quiet(booking.date, booking.hours)
+    })
+
+    kept_work_is_clear = tx.keeps_rule("no work is booked in a granted quiet period", work_is_clear)
+    proved require kept_work_is_clear
+
+    quiet_is_clear = after.quiet_periods.all_changes(before.quiet_periods, (_, _, saved) => {
+      period = saved else return true
+      period.status is not :granted or after.is_free_of_work(period.date, period.hours)
+    })
+
+    kept_quiet_is_clear =
+      tx.keeps_rule("no quiet period is granted over booked work", quiet_is_clear)
+    proved require kept_quiet_is_clear
   }
 }
 
@@ -181,22 +266,6 @@ inline fn quiet_rules(before: State, after: State, edit tx: Tx) {
   })
 
   tx.guard_rule("only the manager decides on a quiet period", by_manager)
-
-  // Either may be saved first, so this takes two rules.
-  work_is_clear = after.bookings.all_changes(before.bookings, (_, _, saved) => {
-    booking = saved else return true
-    after.granted_on(booking.date).all(period => not period.hours.overlaps(booking.hours))
-  })
-
-  tx.guard_rule("no work is booked in a granted quiet period", work_is_clear)
-
-  quiet_is_clear = after.quiet_periods.all_changes(before.quiet_periods, (_, _, saved) => {
-    period = saved else return true
-    period.status is not :granted
-      or after.bookings_on(period.date).all(booking => not booking.hours.overlaps(period.hours))
-  })
-
-  tx.guard_rule("no quiet period is granted over booked work", quiet_is_clear)
 }
 
 inline fn history_rules(before: State, after: State, edit tx: Tx) {
