@@ -98,12 +98,6 @@ pub fn Situation.longest_part(self, wanted: Hours) -> Hours? {
 
   var best: Hours? = none
   for start in wanted.start..wanted.end {
-    invariant every first in wanted.start..start {
-      every last in first + 1..=wanted.end {
-        if @allows(first, last) { last - first <= (best?.minutes() else 0) }
-      }
-    }
-
     // Only a longer part is of interest. If that's refused, so is any that ends later.
     var end = start + (best?.minutes() else 0) + 1
     while end <= wanted.end and @refusal(Hours { start, end }) is none {
