@@ -7,6 +7,9 @@
   limit further work on it.
 - **What counts as noisy in a quiet period?** Every machine at every face, however far away.
 - **When does a year's allowance begin?** On 1 January, and nothing is carried over.
+- **May the manager take back quiet that's been granted?** No. A decision is final, even a mistaken one.
+- **Are password changes and closing accounts wanted?** The spec doesn't ask, so there are none. Someone
+  who loses their password joins again, and the manager moves their rights.
 
 ## What must always hold
 1. What my home hears in a day is the sum of every booking's sound energy. Decibels are never added,
@@ -20,3 +23,28 @@
 6. No other neighbor can read my forecast or my requests, and only the manager changes the figures
    or grants quiet.
 7. Noise that has been made stays in the diary.
+
+## Other rules
+- A day exactly at a limit is within it. Levels are shown rounded up to 0.1 dB, so one reads as over
+  a limit only if it is. A level under 0 dB is shown as 0.0, and a forecast's silent day as null.
+- A loud day is used as soon as it's booked, and comes back if the day falls within the limit again
+  before it's over.
+- Bookings and quiet periods are whole minutes within one day. They can't have begun, and are at most
+  366 days ahead. Work can't include the hour that the clocks skip or repeat.
+- A machine works at one face at a time. Several may share a face.
+- A face can't be booked until every home has a distance from it.
+- Only its foreman or the manager cancels a booking. A dismissed foreman's bookings stand.
+- Proposals follow the request's `may_use_loud_days`, and those that use the fewest come first. They
+  reserve nothing.
+- A new figure applies to all of today and to later days. It's refused if work on those days would then
+  lack a distance, or need more loud days than a home allows. Past days keep their totals.
+- A machine or a face can't be removed while it has work today or later, nor a home while it has a
+  neighbor. A home that's added again under its old id keeps the loud days that it has used.
+- A request for quiet blocks nothing until it's granted. It can't be granted over booked work, which
+  has to be canceled first, or once its hours are over or its requester has moved.
+- Only a request's own neighbor can withdraw it, while they live at that home. Its reason is shown
+  only to them and the manager, and a forecast shows only its own home's quiet periods.
+- Anyone may join, and has no rights until the manager gives some. The manager has to check who they
+  are by other means.
+- A site has at most 200 machines, 50 faces and 100 homes, a day 100 bookings, and a neighbor 400
+  upcoming requests.
