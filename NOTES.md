@@ -40,6 +40,7 @@
   lack a distance, or need more loud days than a home allows. Past days keep their totals.
 - A machine or a face can't be removed while it has work today or later, nor a home while it has a
   neighbor. A home that's added again under its old id keeps the loud days that it has used.
+  The day that it's removed counts as it was booked then, unless the home is back before it's over.
 - A request for quiet blocks nothing until it's granted. It can't be granted over booked work, which
   has to be canceled first, or once its hours are over or its requester has moved.
 - Only a request's own neighbor can withdraw it, while they live at that home. Its reason is shown

@@ -80,7 +80,8 @@ pub fn cancel(edit state: State, now: Now, id: Str) -> Booking? {
 pub fn reassess(edit state: State, today: Date, homes: [(Text, Home)]) {
   claim identical(state, State { ..old state, exposures: state.exposures })
 
-  dates = Set.of(state.bookings_from(today).map(booking => booking.date))
+  var dates = Set.of(state.bookings_from(today).map(booking => booking.date))
+  dates.add(today)  // A home that was removed earlier today still has its total from then.
   for date in dates { total_day(edit state, date, homes) }
 
   // This waits until every day is done, since one may give back the loud day that another needs.

@@ -99,7 +99,8 @@ fn remove_face(caller: Manager, request: Request, id: Name) -> Response {
   })
 }
 
-// Its past days are kept, so adding the home again doesn't renew its loud days.
+// Its totals up to and including today's are kept, so adding the home again doesn't renew its loud
+// days.
 fn remove_home(caller: Manager, request: Request, id: Name) -> Response {
   database.write(request, caller, (state, tx) => {
     if not state.homes.has(id) { fail error.not_found() }
@@ -108,7 +109,7 @@ fn remove_home(caller: Manager, request: Request, id: Name) -> Response {
     }
 
     state.homes.remove(id)
-    upcoming = state.exposures.all().under(id).from((id, calendar.at(tx.now).today)).keys()
+    upcoming = state.exposures.all().under(id).after((id, calendar.at(tx.now).today)).keys()
     for key in upcoming { state.exposures.remove(key) }
     http.empty(204)
   })

@@ -1,5 +1,7 @@
 import server/scenarios { anonymous, kill, start }
-import ./scenes { book, home, join, log_in, machine, tomorrow, with_quarry, with_server, work }
+import ./scenes {
+  book, home, join, log_in, machine, today, tomorrow, with_quarry, with_server, work,
+}
 
 with scenarios
 
@@ -129,5 +131,30 @@ test "only an empty home is removed, and that doesn't renew its loud days" {
     expect manager.delete("/homes/mill").status() == 204
     expect manager.put("/homes/mill", home(near: "north")).status() == 200
     expect manager.get("/homes/mill/forecast").int_at("loud_days.0.left") == 0
+  })
+}
+
+test "removing a home keeps the loud day that it has had today, and gives back later ones" {
+  with_quarry(manager => {
+    expect manager.put("/homes/mill", home(near: "north", loud_days: 2)).status() == 200
+    _ = book(manager, work("breaker", "north", "10:00", "12:00", today))
+    later = book(manager, work("breaker", "north", "10:00", "12:00", "2027-03-05"))
+    scenarios.move_clock(8h)
+    expect manager.delete("/homes/mill").status() == 204
+    expect manager.delete(scenes.booking_path(later)).status() == 204
+
+    scenarios.move_clock(each(1h, 24h))
+    expect manager.put("/homes/mill", home(near: "north")).status() == 200
+    expect manager.get("/homes/mill/forecast").json_at("loud_days.0.used") == `["2027-03-01"]`
+  })
+}
+
+test "a home that's back the same day isn't charged for work that was canceled meanwhile" {
+  with_quarry(manager => {
+    booked = book(manager, work("breaker", "north", "10:00", "12:00", today))
+    expect manager.delete("/homes/mill").status() == 204
+    expect manager.delete(scenes.booking_path(booked)).status() == 204
+    expect manager.put("/homes/mill", home(near: "north")).status() == 200
+    expect manager.get("/homes/mill/forecast").json_at("loud_days.0.used") == "[]"
   })
 }

@@ -279,4 +279,10 @@ inline fn history_rules(before: State, after: State, edit tx: Tx) {
   same_totals =
     after.exposures.all_changes(before.exposures, ((_, date), _, _) => date >= now.today)
   tx.guard_rule("a past day's totals never change", same_totals)
+
+  keeps_today = after.exposures.all_changes(before.exposures, ((id, date), _, _) => {
+    date != now.today or after.homes.has(id)
+  })
+
+  tx.guard_rule("a home that's removed keeps today's total", keeps_today)
 }

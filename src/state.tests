@@ -114,6 +114,7 @@ test "work that has been done never changes" {
 
 test "a past day's totals never change" {
   var before = State {}
+  before.homes.put("mill", mill)
   before.exposures.put(("mill", march(2)), Exposure { energy: 1, limit_db: 50 })
   day = each(2, 3)
   allowed = is_allowed(before, manager_role, march(day).start_of_day(), state => {
@@ -121,6 +122,19 @@ test "a past day's totals never change" {
   })
 
   expect allowed == (day == 2)
+}
+
+test "a home that's removed keeps today's total" {
+  var before = State {}
+  before.homes.put("mill", mill)
+  before.exposures.put(("mill", march(2)), Exposure { energy: 1, limit_db: 50 })
+  day = each(1, 2)
+  allowed = is_allowed(before, manager_role, march(day).start_of_day(), state => {
+    state.homes.remove("mill")
+    state.exposures.remove(("mill", march(2)))
+  })
+
+  expect allowed == (day == 1)
 }
 
 fn quiet_hour(status: QuietStatus, requester: Str = "ann") -> QuietPeriod {
