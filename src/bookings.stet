@@ -61,7 +61,7 @@ fn create(foreman: Foreman, request: Request, new: NewBooking) -> Response {
     calendar.at(tx.now).check_upcoming(date, hours)
     error.check(state.machines.has(machine), "There's no such machine.", code: "unknown_machine")
     error.check(state.faces.has(face), "There's no such face.", code: "unknown_face")
-    if state.bookings.count_by(it => it.date, date) >= max_bookings_per_day {
+    if state.bookings.count_by(it => it.day, date.day_number()) >= max_bookings_per_day {
       fail error.conflict("That day already has {max_bookings_per_day} bookings.", code: "day_full")
     }
 
@@ -148,8 +148,7 @@ fn show_day(_: Foreman, request: Request, date: Date) -> DayView {
       }
     }
 
-    bookings =
-      state.bookings.all_with_key(it => it.date, date).map(row => view(row.key(), row.value()))
+    bookings = state.booking_rows_on(date).map(((id, booking)) => view(id, booking))
     quiet_periods = state.granted_on(date)
       .sorted_by(period => period.hours.start)
       .map(period => QuietHours {

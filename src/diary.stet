@@ -1,6 +1,7 @@
 // Adds up what each home hears, and books work against those totals.
 import error
 import time { Date }
+import ./agreement { adds_up, is_total }
 import ./calendar { Now }
 import ./hours { Minute }
 import ./planning { Listener, Refusal, Situation }
@@ -54,16 +55,29 @@ fn energy_per_minute(level: MachineLevel, face: Str, home: Home) -> Energy {
 pub type Outcome = accepted(List<Text>) | refused(Refusal)
 
 pub fn book(edit state: State, id: Str, booking: Booking, may_use_loud_days: Bool) -> Outcome {
+  claim every today: Date {
+    if succeeds and adds_up(old state, today) { adds_up(state, today) }
+  }
+
   facts = situation(state, booking, may_use_loud_days)
   if facts.refusal(booking.hours) is some(refusal) { return :refused(refusal) }
 
   state.bookings.insert(id, booking)
+  proof agreement.other_days_stand(
+    state.machines,
+    old state.bookings,
+    state.bookings,
+    id,
+    booking.date,
+  )
   total_day(edit state, booking.date, state.homes.all().to_list())
   :accepted(facts.homes_made_loud(booking.hours))
 }
 
 // Work that's under way is cut short, and the part that was done is kept and returned.
 pub fn cancel(edit state: State, now: Now, id: Str) -> Booking? {
+  claim if succeeds and adds_up(old state, now.today) { adds_up(state, now.today) }
+
   booking = error.found(state.bookings.get(id))
   if now.has_ended(booking.date, booking.hours) {
     fail error.conflict("That work has been done.", code: "already_worked")
@@ -71,6 +85,13 @@ pub fn cancel(edit state: State, now: Now, id: Str) -> Booking? {
 
   done = booking.part_done(now)
   if done is some(part) { state.bookings.put(id, part) } else { state.bookings.remove(id) }
+  proof agreement.other_days_stand(
+    state.machines,
+    old state.bookings,
+    state.bookings,
+    id,
+    booking.date,
+  )
   total_day(edit state, booking.date, state.homes.all().to_list())
   done
 }
@@ -78,11 +99,28 @@ pub fn cancel(edit state: State, now: Now, id: Str) -> Booking? {
 // Adds up today and every later day again at these homes, after a change to the figures. It fails
 // if the booked work no longer fits, and the manager then has to cancel some of it first.
 pub fn reassess(edit state: State, today: Date, homes: [(Text, Home)]) {
+  proved require are_saved(state, homes)
   claim identical(state, State { ..old state, exposures: state.exposures })
+  claim every date: Date {
+    if succeeds and is_due(state, today, date) { are_totaled(state, homes, date) }
+  }
 
-  var dates = Set.of(state.bookings_from(today).map(booking => booking.date))
-  dates.add(today)  // A home that was removed earlier today still has its total from then.
-  for date in dates { total_day(edit state, date, homes) }
+  claim every key: (Text, Date) {
+    (is_among(homes, key.0) and is_due(state, today, key.1))
+      or state.exposures.row(key) == (old state).exposures.row(key)
+  }
+
+  dates = dates_due(state, today)
+  for at, date in dates {
+    invariant identical(state, State { ..old state, exposures: state.exposures })
+    invariant every day in dates[..at] { are_totaled(state, homes, day) }
+    invariant every key: (Text, Date) {
+      (is_among(homes, key.0) and dates.has(key.1))
+        or state.exposures.row(key) == (old state).exposures.row(key)
+    }
+
+    total_day(edit state, date, homes)
+  }
 
   // This waits until every day is done, since one may give back the loud day that another needs.
   for (id, home) in homes {
@@ -98,21 +136,71 @@ pub fn reassess(edit state: State, today: Date, homes: [(Text, Home)]) {
   }
 }
 
+// Today is due even if it has no work, since a home that was removed earlier today still has its
+// total from then.
+spec fn is_due(state: State, today: Date, date: Date) -> Bool {
+  date == today or (date > today and agreement.has_work(state.bookings, date))
+}
+
+fn dates_due(state: State, today: Date) -> List<Date> {
+  claim every date: Date { result.has(date) == is_due(state, today, date) }
+
+  var dates = Set.of(state.bookings_from(today).map(booking => booking.date))
+  dates.add(today)
+  dates.keys()
+}
+
+spec fn is_among(homes: [(Text, Home)], id: Text) -> Bool {
+  any row in homes { row.0 == id }
+}
+
+spec fn are_saved(state: State, homes: [(Text, Home)]) -> Bool {
+  every (id, home) in homes { identical(state.homes.row(id), some(home)) }
+}
+
+spec fn are_totaled(state: State, homes: [(Text, Home)], date: Date) -> Bool {
+  every (id, home) in homes {
+    is_total(state.exposures.row((id, date)), state.machines, state.bookings, home, date)
+  }
+}
+
 data Source { level: MachineLevel, face: Text, minutes: Minute }
 
 // Works out each home's total afresh from the day's bookings.
 fn total_day(edit state: State, date: Date, homes: [(Text, Home)]) {
+  proved require are_saved(state, homes)
   claim identical(state, State { ..old state, exposures: state.exposures })
+  claim if succeeds { are_totaled(state, homes, date) }
+  claim every key: (Text, Date) {
+    (is_among(homes, key.0) and key.1 == date)
+      or state.exposures.row(key) == (old state).exposures.row(key)
+  }
 
-  sources = state.bookings_on(date).map(booking => Source {
+  rows = state.booking_rows_on(date)
+  sources = rows.map(((_, booking)) => Source {
     level: level_of(state, booking.machine),
     face: booking.face,
     minutes: booking.hours.minutes(),
   })
 
-  for (id, home) in homes {
+  for at, (id, home) in homes {
+    invariant identical(state, State { ..old state, exposures: state.exposures })
+    invariant are_totaled(state, homes[..at], date)
+    invariant every key: (Text, Date) {
+      (is_among(homes, key.0) and key.1 == date)
+        or state.exposures.row(key) == (old state).exposures.row(key)
+    }
+
     exposure = Exposure { energy: total_energy(sources, home), limit_db: home.limit_db }
-    state.set_exposure(id, date, if sources.is_empty() { none } else { exposure })
+    total = if sources.is_empty() { none } else { some(exposure) }
+    proof agreement.day_is_heard(state, rows, home, date)
+    prove every i in 0..rows.size {
+      sources[i].energy_at(home) == agreement.noise(state.machines, rows[i].1, home)
+    }
+
+    prove exposure.energy == rows.sum(row => agreement.noise(state.machines, row.1, home))
+    prove is_total(total, state.machines, state.bookings, home, date)
+    state.set_exposure(id, date, total)
   }
 }
 

@@ -1,9 +1,11 @@
 // The routes for the manager's figures.
 import error
 import json { Json }
+import time { Date }
 import server/http { Request, Response }
 import server/verbs { Verbs }
 import ./access { Foreman, Manager }
+import ./agreement { adds_up }
 import ./calendar
 import ./diary
 import ./site { Face, Home, Machine, Name }
@@ -45,10 +47,16 @@ fn show(_: Foreman, request: Request) -> Figures {
 
 fn put_machine(caller: Manager, request: Request, id: Name, machine: Machine) -> Response {
   database.write(request, caller, (state, tx) => {
-    state.machines.put(id, machine)
-    diary.reassess(edit state, calendar.at(tx.now).today, state.homes.all().to_list())
+    save_machine(edit state, calendar.at(tx.now).today, id, machine)
     http.json_of(200, machine)
   })
+}
+
+fn save_machine(edit state: State, today: Date, id: Str, machine: Machine) {
+  claim if succeeds and adds_up(old state, today) { adds_up(state, today) }
+
+  state.machines.put(id, machine)
+  diary.reassess(edit state, today, state.homes.all().to_list())
 }
 
 fn put_face(caller: Manager, request: Request, id: Name, face: Face) -> Response {
@@ -60,57 +68,98 @@ fn put_face(caller: Manager, request: Request, id: Name, face: Face) -> Response
 
 fn put_home(caller: Manager, request: Request, id: Name, home: Home) -> Response {
   database.write(request, caller, (state, tx) => {
-    has_known_faces = home.paths.all((face, _) => state.faces.has(face))
-    error.check(has_known_faces, "A path is from an unknown face.", code: "unknown_face")
-    state.homes.put(id, home)
-    diary.reassess(edit state, calendar.at(tx.now).today, [(id, home)])
+    save_home(edit state, calendar.at(tx.now).today, id, home)
     http.json_of(200, home)
   })
 }
 
+fn save_home(edit state: State, today: Date, id: Str, home: Home) {
+  claim if succeeds and adds_up(old state, today) { adds_up(state, today) }
+
+  has_known_faces = home.paths.all((face, _) => state.faces.has(face))
+  error.check(has_known_faces, "A path is from an unknown face.", code: "unknown_face")
+  state.homes.put(id, home)
+  diary.reassess(edit state, today, [(id, home)])
+}
+
 // Today's finished work counts too, since today may yet be added up again.
-fn check_not_booked(state: State, now: Moment, uses_it: fn(Booking) -> Bool) {
-  if state.bookings_from(calendar.at(now).today).any(uses_it) {
+fn check_not_booked(state: State, today: Date, uses_it: fn(Booking) -> Bool) {
+  if state.bookings_from(today).any(uses_it) {
     fail error.conflict("It has work booked for today or later.", code: "in_use")
   }
 }
 
 fn remove_machine(caller: Manager, request: Request, id: Name) -> Response {
   database.write(request, caller, (state, tx) => {
-    if not state.machines.has(id) { fail error.not_found() }
-    check_not_booked(state, tx.now, booking => booking.machine == id)
-    state.machines.remove(id)
+    drop_machine(edit state, calendar.at(tx.now).today, id)
     http.empty(204)
   })
 }
 
+fn drop_machine(edit state: State, today: Date, id: Str) {
+  claim if succeeds and adds_up(old state, today) { adds_up(state, today) }
+
+  if not state.machines.has(id) { fail error.not_found() }
+  check_not_booked(state, today, booking => booking.machine == id)
+  state.machines.remove(id)
+  proof agreement.unused_figures_may_change(old state, state, today)
+}
+
 fn remove_face(caller: Manager, request: Request, id: Name) -> Response {
   database.write(request, caller, (state, tx) => {
-    if not state.faces.has(id) { fail error.not_found() }
-    check_not_booked(state, tx.now, booking => booking.face == id)
-    state.faces.remove(id)
+    drop_face(edit state, calendar.at(tx.now).today, id)
+    http.empty(204)
+  })
+}
 
-    // A later face with the same name mustn't inherit its distances.
-    for home_id in state.homes.all().keys() {
-      _ = state.homes.update(home_id, home => home.paths.retain((face, _) => face != id))
-    }
+fn drop_face(edit state: State, today: Date, id: Str) {
+  claim if succeeds and adds_up(old state, today) { adds_up(state, today) }
 
+  if not state.faces.has(id) { fail error.not_found() }
+  check_not_booked(state, today, booking => booking.face == id)
+  state.faces.remove(id)
+
+  // A later face with the same name mustn't inherit its distances.
+  for home_id in state.homes.all().keys() {
+    invariant agreement.sounds_the_same(old state, state, today)
+
+    _ = state.homes.update(home_id, home => home.paths.retain((face, _) => face != id))
+  }
+
+  proof agreement.unused_figures_may_change(old state, state, today)
+}
+
+fn remove_home(caller: Manager, request: Request, id: Name) -> Response {
+  database.write(request, caller, (state, tx) => {
+    drop_home(edit state, calendar.at(tx.now).today, id)
     http.empty(204)
   })
 }
 
 // Its totals up to and including today's are kept, so adding the home again doesn't renew its loud
 // days.
-fn remove_home(caller: Manager, request: Request, id: Name) -> Response {
-  database.write(request, caller, (state, tx) => {
-    if not state.homes.has(id) { fail error.not_found() }
-    if state.residents.all().values().has(id) {
-      fail error.conflict("A neighbor lives there.", code: "in_use")
+fn drop_home(edit state: State, today: Date, id: Str) {
+  claim if succeeds and adds_up(old state, today) { adds_up(state, today) }
+
+  if not state.homes.has(id) { fail error.not_found() }
+  if state.residents.all().values().has(id) {
+    fail error.conflict("A neighbor lives there.", code: "in_use")
+  }
+
+  state.homes.remove(id)
+  keys = state.exposures.all().under(id).keys()
+  for at, (_, date) in keys {
+    invariant identical(state, State {
+      ..old state,
+      homes: state.homes,
+      exposures: state.exposures,
+    })
+
+    invariant every key: (Text, Date) {
+      state.exposures.row(key)
+        == if key.1 > today and keys[..at].has(key) { none } else { (old state).exposures.row(key) }
     }
 
-    state.homes.remove(id)
-    upcoming = state.exposures.all().under(id).after((id, calendar.at(tx.now).today)).keys()
-    for key in upcoming { state.exposures.remove(key) }
-    http.empty(204)
-  })
+    if date > today { state.exposures.remove((id, date)) }
+  }
 }

@@ -3,6 +3,7 @@ import time { Date }
 import server/saved_state { Tx }
 import server/store
 import ./access { foreman_role, manager_role }
+import ./agreement { adds_up }
 import ./calendar { Now }
 import ./hours { Hours }
 import ./site { Face, Home, Machine, max_faces, max_homes, max_machines }
@@ -20,10 +21,11 @@ fn Booking.is_part_of(self, whole: Booking) -> Bool {
   @date == whole.date and whole.hours.start <= @hours.start and @hours.end <= whole.hours.end
 }
 
-pub data BookingIndexes { date: store.Index<Date> }
+// This is by day number, since a proof can follow a range of integers but not one of dates.
+pub data BookingIndexes { day: store.Index<Int> }
 
 pub BookingIndexes is store.Indexes<Text, Booking> {
-  fn add_keys(edit self, _id: Text, booking: Booking) { @date.add(booking.date) }
+  fn add_keys(edit self, _id: Text, booking: Booking) { @day.add(booking.date.day_number()) }
 }
 
 pub const max_bookings_per_day = 100
@@ -71,12 +73,15 @@ pub QuietIndexes is store.Indexes<Text, QuietPeriod> {
   }
 }
 
+pub type Machines = store.Table<Text, Machine>
+pub type Bookings = store.Table<Text, Booking, store.InMemory, BookingIndexes>
+
 pub type State {
-  pub machines: store.Table<Text, Machine> = store.Table(),
+  pub machines: Machines = store.Table(),
   pub faces: store.Table<Text, Face> = store.Table(),
   pub homes: store.Table<Text, Home> = store.Table(),
   pub residents: store.Table<Text, Text> = store.Table(),  // each neighbor's home, by member id
-  pub bookings: store.Table<Text, Booking, store.InMemory, BookingIndexes> = store.Table(),
+  pub bookings: Bookings = store.Table(),
   pub exposures: store.Table<(Text, Date), Exposure, store.InMemory, ExposureIndexes> =
     store.Table(),
   pub quiet_periods: store.Table<Text, QuietPeriod, store.InMemory, QuietIndexes> = store.Table(),
@@ -93,11 +98,25 @@ pub fn State.bookings_on(self, date: Date) -> List<Booking> {
 
   claim every booking in result { booking.date == date }
 
-  @bookings.all_with_key(it => it.date, date).values()
+  @bookings.all_with_key(it => it.day, date.day_number()).values()
+}
+
+// The same, each with its id.
+pub fn State.booking_rows_on(self, date: Date) -> List<(Text, Booking)> {
+  claim agreement.has_distinct_ids(result)
+  claim every row in result { row.1.date == date and @bookings.entries().has(row) }
+  claim every row in @bookings.entries() { row.1.date != date or result.has(row) }
+
+  @bookings.all_with_key(it => it.day, date.day_number()).to_list()
 }
 
 pub fn State.bookings_from(self, first: Date) -> List<Booking> {
-  @bookings.all_by(it => it.date).from(first).values()
+  claim every row in @bookings.entries() { row.1.date < first or result.has(row.1) }
+  claim every booking in result {
+    booking.date >= first and agreement.has_work(@bookings, booking.date)
+  }
+
+  @bookings.all_by(it => it.day).from(first.day_number()).values()
 }
 
 pub fn State.granted_on(self, date: Date) -> List<QuietPeriod> {
@@ -120,7 +139,7 @@ pub fn State.is_free_of_work(self, date: Date, hours: Hours) -> Bool {
   }
 
   @bookings
-    .all_with_key(it => it.date, date)
+    .all_with_key(it => it.day, date.day_number())
     .to_list()
     .all(((_, booking)) => not booking.hours.overlaps(hours))
 }
@@ -210,6 +229,12 @@ pub State is saved_state.Stored {
     kept_quiet_is_clear =
       tx.keeps_rule("no quiet period is granted over booked work", quiet_is_clear)
     proved require kept_quiet_is_clear
+
+    // Checking this as the server runs would mean adding up each day twice, so it's only proved.
+    today = calendar.at(tx.now).today
+    if not tx.skips_proof {
+      proved require if adds_up(before, today) { adds_up(after, today) }
+    }
   }
 }
 
@@ -236,7 +261,7 @@ inline fn booking_rules(before: State, after: State, edit tx: Tx) {
   within_limit = after.bookings.all_new_values(
     before.bookings,
     booking => booking.date,
-    date => after.bookings.count_by(it => it.date, date) <= max_bookings_per_day,
+    date => after.bookings.count_by(it => it.day, date.day_number()) <= max_bookings_per_day,
   )
   tx.guard_rule("a day has at most 100 bookings", within_limit)
 }

@@ -1,0 +1,151 @@
+// Lemmas about sums over the bookings.
+part of agreement
+
+pub spec fn has_distinct_ids(rows: [(Text, Booking)]) -> Bool {
+  every i in 0..rows.size {
+    every j in 0..i { rows[j].0 != rows[i].0 }
+  }
+}
+
+// Two lists have the same sum if they have the same rows, apart from those that add nothing.
+pub proof fn same_rows_same_sum(
+  a: [(Text, Booking)],
+  b: [(Text, Booking)],
+  f: fn((Text, Booking)) -> Int,
+) {
+  require has_distinct_ids(a), has_distinct_ids(b)
+  require every row in a { f(row) == 0 or b.has(row) }
+  require every row in b { f(row) == 0 or a.has(row) }
+  claim a.sum(f) == b.sum(f)
+  decreases a.size
+
+  if a.last() is some(row) {
+    if b.find(row) is some(at) {
+      sum_without(b, at, f)
+      same_rows_same_sum(a[..a.size - 1], b.without(at), f)
+    } else {
+      same_rows_same_sum(a[..a.size - 1], b, f)
+    }
+  } else {
+    sum_bounds(b, f, 0, 0)
+  }
+}
+
+// The sum over one day's rows is what's heard on that day.
+pub proof fn day_is_heard(state: State, rows: [(Text, Booking)], home: Home, date: Date) {
+  require has_distinct_ids(rows)
+  require every row in rows { row.1.date == date and state.bookings.entries().has(row) }
+  require every row in state.bookings.entries() { row.1.date != date or rows.has(row) }
+  claim rows.sum(row => noise(state.machines, row.1, home))
+    == heard(state.machines, state.bookings, home, date)
+
+  same_rows_same_sum(
+    rows,
+    state.bookings.entries(),
+    row => noise_on(state.machines, row.1, home, date),
+  )
+}
+
+// A change to one booking leaves the totals of other days right.
+pub proof fn other_days_stand(
+  machines: Machines,
+  before: Bookings,
+  after: Bookings,
+  id: Str,
+  changed: Date,
+) {
+  require after.differs_only_at(before, id)
+  require if before.row(id) is some(booking) { booking.date == changed }
+  require if after.row(id) is some(booking) { booking.date == changed }
+  claim every saved: Exposure? {
+    every home: Home {
+      every date: Date {
+        if date != changed and is_total(saved, machines, before, home, date) {
+          is_total(saved, machines, after, home, date)
+        }
+      }
+    }
+  } by {
+    same_rows_same_sum(
+      before.entries(),
+      after.entries(),
+      row => noise_on(machines, row.1, home, date),
+    )
+  }
+}
+
+// A total stays right when figures change that its day's work doesn't use.
+pub proof fn total_stands(
+  saved: Exposure?,
+  bookings: Bookings,
+  date: Date,
+  machines: Machines,
+  home: Home,
+  new_machines: Machines,
+  new_home: Home,
+) {
+  require is_total(saved, machines, bookings, home, date)
+  require new_home.limit_db == home.limit_db
+  require every row in bookings.entries() {
+    if row.1.date == date {
+      new_machines.row(row.1.machine) == machines.row(row.1.machine)
+        and new_home.paths.get(row.1.face) == home.paths.get(row.1.face)
+    }
+  }
+
+  claim is_total(saved, new_machines, bookings, new_home, date)
+
+  sum_same(
+    bookings.entries(),
+    row => noise_on(machines, row.1, home, date),
+    row => noise_on(new_machines, row.1, new_home, date),
+  )
+}
+
+// Whether two states differ at most in figures that no work uses from today on.
+pub spec fn sounds_the_same(before: State, after: State, today: Date) -> Bool {
+  identical(after.bookings, before.bookings)
+    and identical(after.exposures, before.exposures)
+    and (every row in before.bookings.entries() {
+      row.1.date < today or after.machines.row(row.1.machine) == before.machines.row(row.1.machine)
+    })
+    and every id: Text {
+      if before.homes.row(id) is some(home) {
+        after.homes.row(id) is some(later)
+          and later.limit_db == home.limit_db
+          and every row in before.bookings.entries() {
+            row.1.date < today or later.paths.get(row.1.face) == home.paths.get(row.1.face)
+          }
+      } else {
+        after.homes.row(id) is none
+      }
+    }
+}
+
+pub proof fn unused_figures_may_change(before: State, after: State, today: Date) {
+  require sounds_the_same(before, after, today)
+  claim if adds_up(before, today) { adds_up(after, today) }
+
+  if not adds_up(before, today) { return }
+  prove every id: Text {
+    every date: Date {
+      if date >= today and after.homes.row(id) is some(later) {
+        is_total(after.exposures.row((id, date)), after.machines, after.bookings, later, date)
+      }
+    }
+  } by {
+    if date >= today
+        and before.homes.row(id) is some(home)
+        and after.homes.row(id) is some(changed) {
+      total_stands(
+        before.exposures.row((id, date)),
+        before.bookings,
+        date,
+        before.machines,
+        home,
+        after.machines,
+        changed,
+      )
+    }
+  }
+}
