@@ -3,19 +3,29 @@
 part proofs/sums
 
 import time { Date }
+import server/store
 import ./site { Home }
 import ./sound
-import ./state { Booking, Bookings, Exposure, Machines, State }
+import ./state { Booking, Bookings, Exposure, ExposureIndexes, Machines, State }
+
+pub type Exposures = store.Table<(Text, Date), Exposure, store.InMemory, ExposureIndexes>
 
 pub spec fn has_figures(machines: Machines, booking: Booking, home: Home) -> Bool {
   machines.row(booking.machine) is not none and home.paths.has(booking.face)
 }
 
-// The sound energy that one booking brings to a home. `is_total` rules out a missing figure.
-pub spec fn noise(machines: Machines, booking: Booking, home: Home) -> Int {
+// The sound energy that each minute of a booking brings to a home. `is_total` rules out a missing
+// figure.
+pub spec fn noise_per_minute(machines: Machines, booking: Booking, home: Home) -> Int {
   machine = machines.row(booking.machine) else return 0
   path = home.paths.get(booking.face) else return 0
-  sound.energy_per_minute(machine.level_db, path) * (booking.hours.end - booking.hours.start)
+  sound.energy_per_minute(machine.level_db, path)
+}
+
+pub spec fn noise(machines: Machines, booking: Booking, home: Home) -> Int {
+  claim result >= 0
+
+  noise_per_minute(machines, booking, home) * (booking.hours.end - booking.hours.start)
 }
 
 pub spec fn noise_on(machines: Machines, booking: Booking, home: Home, date: Date) -> Int {
@@ -65,10 +75,53 @@ pub spec fn adds_up(state: State, today: Date) -> Bool {
   }
 }
 
-// `State.rules` proves that each change keeps it so. These cover the time before and between them.
-pub proof fn new_diary_adds_up(today: Date) { claim adds_up(State {}, today) }
+pub spec fn is_over(saved: Exposure?) -> Bool {
+  saved is some(total) and total.energy > sound.daily_budget(total.limit_db)
+}
 
-pub proof fn still_adds_up_later(state: State, today: Date, later: Date) {
-  require adds_up(state, today), today <= later
-  claim adds_up(state, later)
+pub spec fn loud_days(exposures: Exposures, id: Text, year: Int) -> Int {
+  opaque
+  exposures.entries().count(row => row.0.0 == id and row.0.1.year == year and is_over(row.1))
+}
+
+spec fn loud_days_in(saved: Exposure?) -> Int {
+  if is_over(saved) { 1 } else { 0 }
+}
+
+// A home used one loud day if this date went over its limit, and got one back if it came within it.
+// No other home's count moved, and no other year's.
+pub spec fn counts_follow(before: Exposures, after: Exposures, date: Date) -> Bool {
+  every id: Text {
+    every year: Int {
+      loud_days(after, id, year) - loud_days(before, id, year)
+        == if year == date.year {
+          loud_days_in(after.row((id, date))) - loud_days_in(before.row((id, date)))
+        } else {
+          0
+        }
+    }
+  }
+}
+
+// Past days alone may be more than the allowance, if the manager has lowered it since.
+pub spec fn keeps_allowance(exposures: Exposures, id: Text, home: Home, today: Date) -> Bool {
+  every date: Date {
+    if date >= today and is_over(exposures.row((id, date))) {
+      loud_days(exposures, id, date.year) <= home.loud_days_per_year
+    }
+  }
+}
+
+pub spec fn is_kept(state: State, today: Date) -> Bool {
+  adds_up(state, today) and every id: Text {
+    if state.homes.row(id) is some(home) { keeps_allowance(state.exposures, id, home, today) }
+  }
+}
+
+// `State.rules` proves that each change keeps it. These cover the time before and between them.
+pub proof fn kept_by_new_diary(today: Date) { claim is_kept(State {}, today) }
+
+pub proof fn still_kept_later(state: State, today: Date, later: Date) {
+  require is_kept(state, today), today <= later
+  claim is_kept(state, later)
 }

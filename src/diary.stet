@@ -1,7 +1,7 @@
 // Adds up what each home hears, and books work against those totals.
 import error
 import time { Date }
-import ./agreement { adds_up, is_total }
+import ./agreement { is_kept, is_total, loud_days }
 import ./calendar { Now }
 import ./hours { Minute }
 import ./planning { Listener, Refusal, Situation }
@@ -20,10 +20,22 @@ pub fn situation(state: State, wanted: Booking, may_use_loud_days: Bool) -> Situ
     }
   }
 
+  claim if succeeds {
+    result.listeners.size == state.homes.entries().size
+      and every i, (id, home) in state.homes.entries() {
+        is_standing(result.listeners[i], state, wanted, id, home)
+      }
+  }
+
   Booking { date, machine, face, .. } = wanted
   level = level_of(state, machine)
   var listeners = List<Listener>()
-  for (id, home) in state.homes.all().to_list() {
+  homes = state.homes.all().to_list()
+  for at, (id, home) in homes {
+    invariant listeners.size == at and every i in 0..at {
+      is_standing(listeners[i], state, wanted, homes[i].0, homes[i].1)
+    }
+
     listeners.push(Listener {
       home: id,
       heard: state.exposures.get((id, date))?.energy else 0,
@@ -37,6 +49,21 @@ pub fn situation(state: State, wanted: Booking, may_use_loud_days: Bool) -> Situ
   busy = same_machine.map(booking => booking.hours)
   quiet = state.granted_on(date).map(period => period.hours)
   Situation { listeners, quiet, busy, may_use_loud_days }
+}
+
+spec fn is_standing(
+  listener: Listener,
+  state: State,
+  wanted: Booking,
+  id: Text,
+  home: Home,
+) -> Bool {
+  listener.home == id
+    and listener.heard == (state.exposures.row((id, wanted.date))?.energy else 0)
+    and listener.budget == sound.daily_budget(home.limit_db)
+    and listener.per_minute == agreement.noise_per_minute(state.machines, wanted, home)
+    and listener.has_loud_day_left
+      == (loud_days(state.exposures, id, wanted.date.year) < home.loud_days_per_year)
 }
 
 fn level_of(state: State, machine: Str) -> MachineLevel {
@@ -56,7 +83,7 @@ pub type Outcome = accepted(List<Text>) | refused(Refusal)
 
 pub fn book(edit state: State, id: Str, booking: Booking, may_use_loud_days: Bool) -> Outcome {
   claim every today: Date {
-    if succeeds and adds_up(old state, today) { adds_up(state, today) }
+    if succeeds and today <= booking.date and is_kept(old state, today) { is_kept(state, today) }
   }
 
   facts = situation(state, booking, may_use_loud_days)
@@ -71,12 +98,27 @@ pub fn book(edit state: State, id: Str, booking: Booking, may_use_loud_days: Boo
     booking.date,
   )
   total_day(edit state, booking.date, state.homes.all().to_list())
+  prove every home: Home {
+    agreement.heard(state.machines, state.bookings, home, booking.date)
+      == agreement.heard(state.machines, old state.bookings, home, booking.date)
+        + agreement.noise(state.machines, booking, home)
+  } by {
+    agreement.heard_follows(
+      state.machines,
+      old state.bookings,
+      state.bookings,
+      id,
+      home,
+      booking.date,
+    )
+  }
+
   :accepted(facts.homes_made_loud(booking.hours))
 }
 
 // Work that's under way is cut short, and the part that was done is kept and returned.
 pub fn cancel(edit state: State, now: Now, id: Str) -> Booking? {
-  claim if succeeds and adds_up(old state, now.today) { adds_up(state, now.today) }
+  claim if succeeds and is_kept(old state, now.today) { is_kept(state, now.today) }
 
   booking = error.found(state.bookings.get(id))
   if now.has_ended(booking.date, booking.hours) {
@@ -93,6 +135,20 @@ pub fn cancel(edit state: State, now: Now, id: Str) -> Booking? {
     booking.date,
   )
   total_day(edit state, booking.date, state.homes.all().to_list())
+  prove every home: Home {
+    agreement.heard(state.machines, state.bookings, home, booking.date)
+      <= agreement.heard(state.machines, old state.bookings, home, booking.date)
+  } by {
+    agreement.heard_follows(
+      state.machines,
+      old state.bookings,
+      state.bookings,
+      id,
+      home,
+      booking.date,
+    )
+  }
+
   done
 }
 
@@ -110,6 +166,23 @@ pub fn reassess(edit state: State, today: Date, homes: [(Text, Home)]) {
       or state.exposures.row(key) == (old state).exposures.row(key)
   }
 
+  claim every id: Text {
+    every year: Int {
+      is_among(homes, id)
+        or loud_days(state.exposures, id, year) == loud_days(old state.exposures, id, year)
+    }
+  }
+
+  claim if succeeds {
+    every (id, home) in homes {
+      every date: Date {
+        if is_due(state, today, date) and agreement.is_over(state.exposures.row((id, date))) {
+          loud_days(state.exposures, id, date.year) <= home.loud_days_per_year
+        }
+      }
+    }
+  }
+
   dates = dates_due(state, today)
   for at, date in dates {
     invariant identical(state, State { ..old state, exposures: state.exposures })
@@ -119,19 +192,35 @@ pub fn reassess(edit state: State, today: Date, homes: [(Text, Home)]) {
         or state.exposures.row(key) == (old state).exposures.row(key)
     }
 
+    invariant every id: Text {
+      every year: Int {
+        is_among(homes, id)
+          or loud_days(state.exposures, id, year) == loud_days(old state.exposures, id, year)
+      }
+    }
+
     total_day(edit state, date, homes)
   }
 
   // This waits until every day is done, since one may give back the loud day that another needs.
-  for (id, home) in homes {
-    for ((_, date), exposure) in state.exposures.all().under(id).from((id, today)).to_list() {
-      if exposure.is_loud() and state.loud_days_used(id, date.year) > home.loud_days_per_year {
-        refusal = error.conflict(
-          "The work booked in {date.year} would need more loud days than this home allows.",
-          code: "no_loud_days_left",
-        )
-        fail error.with_field(refusal, "homes.{id}")
-      }
+  for (id, home) in homes { check_allowance(state, id, home, dates) }
+}
+
+fn check_allowance(state: State, id: Str, home: Home, dates: [Date]) {
+  claim succeeds == every date in dates {
+    if agreement.is_over(state.exposures.row((id, date))) {
+      loud_days(state.exposures, id, date.year) <= home.loud_days_per_year
+    }
+  }
+
+  for date in dates {
+    is_loud = state.exposures.get((id, date))?.is_loud() else false
+    if is_loud and state.loud_days_used(id, date.year) > home.loud_days_per_year {
+      refusal = error.conflict(
+        "The work booked in {date.year} would need more loud days than this home allows.",
+        code: "no_loud_days_left",
+      )
+      fail error.with_field(refusal, "homes.{id}")
     }
   }
 }
@@ -171,6 +260,7 @@ fn total_day(edit state: State, date: Date, homes: [(Text, Home)]) {
   proved require are_saved(state, homes)
   claim identical(state, State { ..old state, exposures: state.exposures })
   claim if succeeds { are_totaled(state, homes, date) }
+  claim agreement.counts_follow(old state.exposures, state.exposures, date)
   claim every key: (Text, Date) {
     (is_among(homes, key.0) and key.1 == date)
       or state.exposures.row(key) == (old state).exposures.row(key)
@@ -186,8 +276,9 @@ fn total_day(edit state: State, date: Date, homes: [(Text, Home)]) {
   for at, (id, home) in homes {
     invariant identical(state, State { ..old state, exposures: state.exposures })
     invariant are_totaled(state, homes[..at], date)
+    invariant agreement.counts_follow(old state.exposures, state.exposures, date)
     invariant every key: (Text, Date) {
-      (is_among(homes, key.0) and key.1 == date)
+      (is_among(homes[..at], key.0) and key.1 == date)
         or state.exposures.row(key) == (old state).exposures.row(key)
     }
 

@@ -5,7 +5,7 @@ import time { Date }
 import server/http { Request, Response }
 import server/verbs { Verbs }
 import ./access { Foreman, Manager }
-import ./agreement { adds_up }
+import ./agreement { is_kept }
 import ./calendar
 import ./diary
 import ./site { Face, Home, Machine, Name }
@@ -53,7 +53,7 @@ fn put_machine(caller: Manager, request: Request, id: Name, machine: Machine) ->
 }
 
 fn save_machine(edit state: State, today: Date, id: Str, machine: Machine) {
-  claim if succeeds and adds_up(old state, today) { adds_up(state, today) }
+  claim if succeeds and is_kept(old state, today) { is_kept(state, today) }
 
   state.machines.put(id, machine)
   diary.reassess(edit state, today, state.homes.all().to_list())
@@ -74,7 +74,7 @@ fn put_home(caller: Manager, request: Request, id: Name, home: Home) -> Response
 }
 
 fn save_home(edit state: State, today: Date, id: Str, home: Home) {
-  claim if succeeds and adds_up(old state, today) { adds_up(state, today) }
+  claim if succeeds and is_kept(old state, today) { is_kept(state, today) }
 
   has_known_faces = home.paths.all((face, _) => state.faces.has(face))
   error.check(has_known_faces, "A path is from an unknown face.", code: "unknown_face")
@@ -97,7 +97,7 @@ fn remove_machine(caller: Manager, request: Request, id: Name) -> Response {
 }
 
 fn drop_machine(edit state: State, today: Date, id: Str) {
-  claim if succeeds and adds_up(old state, today) { adds_up(state, today) }
+  claim if succeeds and is_kept(old state, today) { is_kept(state, today) }
 
   if not state.machines.has(id) { fail error.not_found() }
   check_not_booked(state, today, booking => booking.machine == id)
@@ -113,7 +113,7 @@ fn remove_face(caller: Manager, request: Request, id: Name) -> Response {
 }
 
 fn drop_face(edit state: State, today: Date, id: Str) {
-  claim if succeeds and adds_up(old state, today) { adds_up(state, today) }
+  claim if succeeds and is_kept(old state, today) { is_kept(state, today) }
 
   if not state.faces.has(id) { fail error.not_found() }
   check_not_booked(state, today, booking => booking.face == id)
@@ -139,7 +139,7 @@ fn remove_home(caller: Manager, request: Request, id: Name) -> Response {
 // Its totals up to and including today's are kept, so adding the home again doesn't renew its loud
 // days.
 fn drop_home(edit state: State, today: Date, id: Str) {
-  claim if succeeds and adds_up(old state, today) { adds_up(state, today) }
+  claim if succeeds and is_kept(old state, today) { is_kept(state, today) }
 
   if not state.homes.has(id) { fail error.not_found() }
   if state.residents.all().values().has(id) {
@@ -160,6 +160,14 @@ fn drop_home(edit state: State, today: Date, id: Str) {
         == if key.1 > today and keys[..at].has(key) { none } else { (old state).exposures.row(key) }
     }
 
-    if date > today { state.exposures.remove((id, date)) }
+    invariant every other: Text {
+      every year: Int {
+        other == id
+          or agreement.loud_days(state.exposures, other, year)
+            == agreement.loud_days(old state.exposures, other, year)
+      }
+    }
+
+    if date > today { state.set_exposure(id, date, none) }
   }
 }

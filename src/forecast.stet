@@ -63,7 +63,7 @@ fn Wanted.dates(self, today: Date) -> List<Date> {
 }
 
 fn loud_days(state: State, home: Str, year: Int, allowed: Int) -> LoudDays {
-  used = state.exposures.all_with_key(it => it.loud, (home, year)).keys().map(((_, date)) => date)
+  used = state.loud_dates(home, year)
 
   // The allowance may have been lowered after those days were used.
   LoudDays { year, allowed, used, left: max(allowed - used.size, 0) }

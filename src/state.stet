@@ -3,7 +3,7 @@ import time { Date }
 import server/saved_state { Tx }
 import server/store
 import ./access { foreman_role, manager_role }
-import ./agreement { adds_up }
+import ./agreement { is_kept, is_over, loud_days }
 import ./calendar { Now }
 import ./hours { Hours }
 import ./site { Face, Home, Machine, max_faces, max_homes, max_machines }
@@ -161,26 +161,37 @@ pub fn State.is_free_of_quiet(self, date: Date, hours: Hours) -> Bool {
 
 // This counts the loud days that are booked, as well as those that are past.
 pub fn State.loud_days_used(self, home: Str, year: Int) -> Int {
-  @exposures.count_by(it => it.loud, (home, year))
+  claim result == min(loud_days(@exposures, home, year), 1 << 50)  // The store counts no higher.
+
+  used = @exposures.count_by(it => it.loud, (home, year))
+  proof agreement.index_counts_loud_days(@exposures, home, year)
+  used
+}
+
+pub fn State.loud_dates(self, home: Str, year: Int) -> List<Date> {
+  claim every date: Date {
+    result.has(date) == (date.year == year and is_over(@exposures.row((home, date))))
+  }
+
+  claim result.size == loud_days(@exposures, home, year)
+
+  keys = @exposures.all_with_key(it => it.loud, (home, year)).keys()
+  proof agreement.index_counts_loud_days(@exposures, home, year)
+  keys.map(((_, date)) => date)
 }
 
 pub fn State.set_exposure(edit self, home: Str, date: Date, exposure: Exposure?) {
   // A day counts once if it's loud, and otherwise not at all, however often it's saved.
-  claim if (old self).loud_days_used(home, date.year) <= 366 {
-    @loud_days_used(home, date.year) - loud_days_in(exposure)
-      == (old self).loud_days_used(home, date.year)
-        - loud_days_in((old @exposures).row((home, date)))
-  }
+  claim agreement.counts_follow(old @exposures, @exposures, date)
+  claim @exposures.row((home, date)) == exposure
+  claim identical(self, State { ..old self, exposures: @exposures })
+  claim @exposures.differs_only_at(old @exposures, (home, date))
 
   if exposure is some(total) {
     @exposures.put((home, date), total)
   } else {
     @exposures.remove((home, date))
   }
-}
-
-spec fn loud_days_in(exposure: Exposure?) -> Int {
-  if exposure is some(total) and total.energy > sound.daily_budget(total.limit_db) { 1 } else { 0 }
 }
 
 pub State is saved_state.Stored {
@@ -233,7 +244,7 @@ pub State is saved_state.Stored {
     // Checking this as the server runs would mean adding up each day twice, so it's only proved.
     today = calendar.at(tx.now).today
     if not tx.skips_proof {
-      proved require if adds_up(before, today) { adds_up(after, today) }
+      proved require if is_kept(before, today) { is_kept(after, today) }
     }
   }
 }

@@ -149,3 +149,97 @@ pub proof fn unused_figures_may_change(before: State, after: State, today: Date)
     }
   }
 }
+
+spec fn noise_of(machines: Machines, row: Booking?, home: Home, date: Date) -> Int {
+  if row is some(booking) { noise_on(machines, booking, home, date) } else { 0 }
+}
+
+// A change to one booking moves what's heard by just that booking's noise.
+pub proof fn heard_follows(
+  machines: Machines,
+  before: Bookings,
+  after: Bookings,
+  id: Text,
+  home: Home,
+  date: Date,
+) {
+  require after.differs_only_at(before, id)
+  claim heard(machines, after, home, date) - noise_of(machines, after.row(id), home, date)
+    == heard(machines, before, home, date) - noise_of(machines, before.row(id), home, date)
+
+  heard_apart_from(machines, before, id, home, date)
+  heard_apart_from(machines, after, id, home, date)
+  same_rows_same_sum(before.entries(), after.entries(), row => if row.0 == id {
+    0
+  } else {
+    noise_on(machines, row.1, home, date)
+  })
+}
+
+proof fn heard_apart_from(
+  machines: Machines,
+  bookings: Bookings,
+  id: Text,
+  home: Home,
+  date: Date,
+) {
+  claim heard(machines, bookings, home, date) - noise_of(machines, bookings.row(id), home, date)
+    == bookings.entries()
+      .sum(row => if row.0 == id { 0 } else { noise_on(machines, row.1, home, date) })
+
+  if bookings.entries().find_where(row => row.0 == id) is some(at) {
+    sum_differs_at(
+      bookings.entries(),
+      at,
+      row => noise_on(machines, row.1, home, date),
+      row => if row.0 == id { 0 } else { noise_on(machines, row.1, home, date) },
+    )
+  } else {
+    sum_same(
+      bookings.entries(),
+      row => noise_on(machines, row.1, home, date),
+      row => if row.0 == id { 0 } else { noise_on(machines, row.1, home, date) },
+    )
+  }
+}
+
+// The saved energy is what's heard, and the day is loud exactly if that's over the home's limit.
+pub proof fn total_is_heard(
+  saved: Exposure?,
+  machines: Machines,
+  bookings: Bookings,
+  home: Home,
+  date: Date,
+) {
+  about is_total(saved, machines, bookings, home, date)
+
+  require is_total(saved, machines, bookings, home, date)
+
+  claim (saved?.energy else 0) == heard(machines, bookings, home, date)
+  claim is_over(saved)
+    == (heard(machines, bookings, home, date) > sound.daily_budget(home.limit_db))
+
+  if saved is none {
+    sum_bounds(bookings.entries(), row => noise_on(machines, row.1, home, date), 0, 0)
+  }
+}
+
+// An index that has just a home's days over its limit has as many rows as there are such days.
+pub proof fn index_counts_loud_days(exposures: Exposures, id: Text, year: Int) {
+  require every key: (Text, Date) {
+    exposures.rows_with(it => it.loud, (id, year)).has(key)
+      == (key.0 == id and key.1.year == year and is_over(exposures.row(key)))
+  }
+
+  claim exposures.rows_with(it => it.loud, (id, year)).size() == loud_days(exposures, id, year)
+
+  indexed = exposures.rows_with(it => it.loud, (id, year)).keys()
+  over = exposures.entries()
+    .filter(row => row.0.0 == id and row.0.1.year == year and is_over(row.1))
+    .map(row => row.0)
+  prove over.all_distinct(key => key)
+  prove every key in over { indexed.has(key) }
+  prove every key in indexed { over.has(key) }
+  pigeonhole(over, key => key, indexed)
+  pigeonhole(indexed, key => key, over)
+}
