@@ -4,6 +4,7 @@ part proofs/sums
 
 import time { Date }
 import server/store
+import ./hours { Hours }
 import ./site { Home }
 import ./sound
 import ./state { Booking, Bookings, Exposure, ExposureIndexes, Machines, State }
@@ -116,6 +117,45 @@ pub spec fn is_kept(state: State, today: Date) -> Bool {
   adds_up(state, today) and every id: Text {
     if state.homes.row(id) is some(home) { keeps_allowance(state.exposures, id, home, today) }
   }
+}
+
+// `is_kept` gives this for today and every later day.
+pub spec fn day_adds_up(state: State, date: Date) -> Bool {
+  every (id, home) in state.homes.entries() {
+    is_total(state.exposures.row((id, date)), state.machines, state.bookings, home, date)
+  }
+}
+
+pub spec fn is_measured(state: State, face: Text) -> Bool {
+  every (_, home) in state.homes.entries() { home.paths.has(face) }
+}
+
+pub spec fn needs_loud_day(state: State, wanted: Booking, home: Home) -> Bool {
+  already = heard(state.machines, state.bookings, home, wanted.date)
+  already <= sound.daily_budget(home.limit_db) < already + noise(state.machines, wanted, home)
+}
+
+pub spec fn homes_made_loud(state: State, wanted: Booking) -> [Text] {
+  state.homes.entries().filter(row => needs_loud_day(state, wanted, row.1)).map(row => row.0)
+}
+
+spec fn is_apart(wanted: Booking, date: Date, hours: Hours) -> Bool {
+  date != wanted.date or hours.end <= wanted.hours.start or wanted.hours.end <= hours.start
+}
+
+pub spec fn allows(state: State, wanted: Booking, may_use_loud_days: Bool) -> Bool {
+  (every (_, period) in state.quiet_periods.entries() {
+    period.status is not :granted or is_apart(wanted, period.date, period.hours)
+  })
+    and (every (_, other) in state.bookings.entries() {
+      other.machine != wanted.machine or is_apart(wanted, other.date, other.hours)
+    })
+    and every (id, home) in state.homes.entries() {
+      if needs_loud_day(state, wanted, home) {
+        may_use_loud_days
+          and loud_days(state.exposures, id, wanted.date.year) < home.loud_days_per_year
+      }
+    }
 }
 
 // `State.rules` proves that each change keeps it. These cover the time before and between them.

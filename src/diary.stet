@@ -1,15 +1,18 @@
 // Adds up what each home hears, and books work against those totals.
+part proofs/situation
+
 import error
 import time { Date }
-import ./agreement { is_kept, is_total, loud_days }
+import ./agreement { allows, day_adds_up, is_kept, is_measured, is_total, loud_days }
 import ./calendar { Now }
-import ./hours { Minute }
+import ./hours { Hours, Minute }
 import ./planning { Listener, Refusal, Situation }
 import ./site { Home }
 import ./sound { Energy, MachineLevel }
 import ./state { Booking, Exposure, State }
 
 pub fn situation(state: State, wanted: Booking, may_use_loud_days: Bool) -> Situation {
+  claim succeeds == is_measured(state, wanted.face)
   claim if succeeds {
     every id: Text {
       if state.quiet_periods.row(id) is some(period)
@@ -20,12 +23,45 @@ pub fn situation(state: State, wanted: Booking, may_use_loud_days: Bool) -> Situ
     }
   }
 
-  claim if succeeds {
-    result.listeners.size == state.homes.entries().size
-      and every i, (id, home) in state.homes.entries() {
-        is_standing(result.listeners[i], state, wanted, id, home)
-      }
+  claim every hours: Hours {
+    if succeeds and day_adds_up(state, wanted.date) {
+      decides_as_agreed(result, state, Booking { ..wanted, hours }, may_use_loud_days)
+    }
   }
+
+  Booking { date, machine, .. } = wanted
+  listeners = listeners_to(state, wanted)
+  same_machine = state.bookings_on(date).filter(booking => booking.machine == machine)
+  busy = same_machine.map(booking => booking.hours)
+  quiet = state.granted_on(date).map(period => period.hours)
+  prove are_quiet_hours(quiet, state, date)
+  prove are_busy_hours(busy, state, date, machine)
+  facts = Situation { listeners, quiet, busy, may_use_loud_days }
+  prove every hours: Hours {
+    if day_adds_up(state, date) {
+      decides_as_agreed(facts, state, Booking { ..wanted, hours }, may_use_loud_days)
+    }
+  } by {
+    facts_are_enough(facts, state, wanted, hours)
+  }
+
+  facts
+}
+
+// Deciding on this work from these facts is the same as deciding from the whole diary.
+pub spec fn decides_as_agreed(
+  facts: Situation,
+  state: State,
+  work: Booking,
+  may_use_loud_days: Bool,
+) -> Bool {
+  facts.allows(work.hours.start, work.hours.end) == allows(state, work, may_use_loud_days)
+    and facts.made_loud(work.hours.end - work.hours.start) == agreement.homes_made_loud(state, work)
+}
+
+fn listeners_to(state: State, wanted: Booking) -> List<Listener> {
+  claim succeeds == is_measured(state, wanted.face)
+  claim if succeeds { are_standings(result, state, wanted) }
 
   Booking { date, machine, face, .. } = wanted
   level = level_of(state, machine)
@@ -45,25 +81,7 @@ pub fn situation(state: State, wanted: Booking, may_use_loud_days: Bool) -> Situ
     })
   }
 
-  same_machine = state.bookings_on(date).filter(booking => booking.machine == machine)
-  busy = same_machine.map(booking => booking.hours)
-  quiet = state.granted_on(date).map(period => period.hours)
-  Situation { listeners, quiet, busy, may_use_loud_days }
-}
-
-spec fn is_standing(
-  listener: Listener,
-  state: State,
-  wanted: Booking,
-  id: Text,
-  home: Home,
-) -> Bool {
-  listener.home == id
-    and listener.heard == (state.exposures.row((id, wanted.date))?.energy else 0)
-    and listener.budget == sound.daily_budget(home.limit_db)
-    and listener.per_minute == agreement.noise_per_minute(state.machines, wanted, home)
-    and listener.has_loud_day_left
-      == (loud_days(state.exposures, id, wanted.date.year) < home.loud_days_per_year)
+  listeners
 }
 
 fn level_of(state: State, machine: Str) -> MachineLevel {
@@ -84,6 +102,33 @@ pub type Outcome = accepted(List<Text>) | refused(Refusal)
 pub fn book(edit state: State, id: Str, booking: Booking, may_use_loud_days: Bool) -> Outcome {
   claim every today: Date {
     if succeeds and today <= booking.date and is_kept(old state, today) { is_kept(state, today) }
+  }
+
+  claim if day_adds_up(old state, booking.date) { succeeds == is_measured(old state, booking.face) }
+
+  claim if succeeds and day_adds_up(old state, booking.date) {
+    (result is :accepted(_)) == allows(old state, booking, may_use_loud_days)
+  }
+
+  claim if succeeds and result is :refused(_) { identical(state, old state) }
+  claim if succeeds and result is :accepted(_) {
+    (old state).bookings.row(id) is none
+      and state.bookings.row(id) == booking
+      and state.bookings.differs_only_at(old state.bookings, id)
+  }
+
+  claim if succeeds and day_adds_up(old state, booking.date) and result is :accepted(homes) {
+    homes == agreement.homes_made_loud(old state, booking)
+  }
+
+  // Each of the homes that it names uses exactly one loud day, and no other home uses any.
+  claim if succeeds and day_adds_up(old state, booking.date) and result is :accepted(homes) {
+    every home: Text {
+      every year: Int {
+        loud_days(state.exposures, home, year) - loud_days(old state.exposures, home, year)
+          == if homes.has(home) and year == booking.date.year { 1 } else { 0 }
+      }
+    }
   }
 
   facts = situation(state, booking, may_use_loud_days)
@@ -260,6 +305,14 @@ fn total_day(edit state: State, date: Date, homes: [(Text, Home)]) {
   proved require are_saved(state, homes)
   claim identical(state, State { ..old state, exposures: state.exposures })
   claim if succeeds { are_totaled(state, homes, date) }
+  claim if (every (_, home) in homes {
+    every (_, booking) in state.bookings.entries() {
+      booking.date != date or home.paths.has(booking.face)
+    }
+  }) {
+    succeeds
+  }
+
   claim agreement.counts_follow(old state.exposures, state.exposures, date)
   claim every key: (Text, Date) {
     (is_among(homes, key.0) and key.1 == date)

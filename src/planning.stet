@@ -25,7 +25,7 @@ pub data Situation {
 }
 
 // The agreement, written without the code's helpers.
-spec fn Situation.allows(self, start: Int, end: Int) -> Bool {
+pub spec fn Situation.allows(self, start: Int, end: Int) -> Bool {
   (every period in @quiet { end <= period.start or period.end <= start })
     and (every booked in @busy { end <= booked.start or booked.end <= start })
     and every home in @listeners {
@@ -33,6 +33,14 @@ spec fn Situation.allows(self, start: Int, end: Int) -> Bool {
         or home.heard > home.budget
         or (home.has_loud_day_left and @may_use_loud_days)
     }
+}
+
+pub spec fn Situation.made_loud(self, minutes: Int) -> [Text] {
+  @listeners
+    .filter(
+      home => home.heard <= home.budget and home.heard + home.per_minute * minutes > home.budget
+    )
+    .map(home => home.home)
 }
 
 pub type Refusal = quiet_period | machine_busy | no_loud_days_left | needs_loud_day
@@ -72,6 +80,8 @@ fn Listener.refuses(self, minutes: Minute) -> Bool {
 
 // The homes that this work would take over their limits.
 pub fn Situation.homes_made_loud(self, hours: Hours) -> List<Text> {
+  claim result == @made_loud(hours.end - hours.start)
+
   @listeners
     .filter(listener => listener.needs_loud_day(hours.minutes()))
     .map(listener => listener.home)

@@ -96,7 +96,9 @@ pub fn State.bookings_on(self, date: Date) -> List<Booking> {
     if @bookings.row(id) is some(booking) and booking.date == date { result.has(booking) }
   }
 
-  claim every booking in result { booking.date == date }
+  claim every booking in result {
+    booking.date == date and any row in @bookings.entries() { row.1 == booking }
+  }
 
   @bookings.all_with_key(it => it.day, date.day_number()).values()
 }
@@ -126,6 +128,12 @@ pub fn State.granted_on(self, date: Date) -> List<QuietPeriod> {
         and period.status is :granted {
       result.has(period)
     }
+  }
+
+  claim every period in result {
+    period.date == date
+      and period.status is :granted
+      and any row in @quiet_periods.entries() { row.1 == period }
   }
 
   @quiet_periods.all_with_key(it => it.granted, date).values()
