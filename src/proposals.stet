@@ -1,4 +1,5 @@
 // Finds what could be booked in place of work that was refused.
+import ./agreement { allows, day_adds_up, is_measured }
 import ./diary
 import ./hours { Hours }
 import ./state { Booking, State }
@@ -6,8 +7,74 @@ import ./state { Booking, State }
 pub type ProposalKind = shorter_hours | another_face
 pub data Proposal { kind: ProposalKind, face: Text, hours: Hours, homes_made_loud: List<Text> }
 
+// Whether this could stand in for the work that was wanted, as a proposal of that kind.
+spec fn would_do(
+  state: State,
+  wanted: Booking,
+  may_use_loud_days: Bool,
+  kind: ProposalKind,
+  face: Text,
+  hours: Hours,
+) -> Bool {
+  is_of_its_kind = match kind {
+    :shorter_hours =>
+      face == wanted.face and wanted.hours.start <= hours.start and hours.end <= wanted.hours.end
+    :another_face =>
+      face != wanted.face and state.faces.row(face) is not none and hours == wanted.hours
+  }
+
+  is_of_its_kind
+    and is_measured(state, face)
+    and allows(state, Booking { ..wanted, face, hours }, may_use_loud_days)
+}
+
+// Each would be accepted, and names just the homes that it would make loud.
+spec fn are_sound(
+  proposals: [Proposal],
+  state: State,
+  wanted: Booking,
+  may_use_loud_days: Bool,
+) -> Bool {
+  every offer in proposals {
+    would_do(state, wanted, may_use_loud_days, offer.kind, offer.face, offer.hours)
+      and offer.homes_made_loud == agreement.homes_made_loud(state, Booking {
+        ..wanted,
+        face: offer.face,
+        hours: offer.hours,
+      })
+  }
+}
+
 // Those that use the fewest loud days come first.
 pub fn instead_of(state: State, wanted: Booking, may_use_loud_days: Bool) -> List<Proposal> {
+  spec adds_up = day_adds_up(state, wanted.date)
+  claim succeeds == is_measured(state, wanted.face)
+  claim if succeeds and adds_up { are_sound(result, state, wanted, may_use_loud_days) }
+  claim if succeeds {
+    every i in 1..result.size {
+      result[i - 1].homes_made_loud.size <= result[i].homes_made_loud.size
+    }
+  }
+
+  // No face that would do is left out, and no longer part of the hours would do.
+  claim every face: Text {
+    if succeeds
+        and adds_up
+        and would_do(state, wanted, may_use_loud_days, :another_face, face, wanted.hours) {
+      any proposal in result { proposal.face == face }
+    }
+  }
+
+  claim every hours: Hours {
+    if succeeds
+        and adds_up
+        and would_do(state, wanted, may_use_loud_days, :shorter_hours, wanted.face, hours) {
+      any proposal in result {
+        proposal.kind is :shorter_hours and proposal.hours.minutes() >= hours.minutes()
+      }
+    }
+  }
+
   var found = List<Proposal>()
   here = diary.situation(state, wanted, may_use_loud_days)
   if here.longest_part(wanted.hours) is some(hours) {
@@ -15,10 +82,25 @@ pub fn instead_of(state: State, wanted: Booking, may_use_loud_days: Bool) -> Lis
     found.push(Proposal { kind: :shorter_hours, face: wanted.face, hours, homes_made_loud })
   }
 
+  spec shorter = found
   homes = state.homes.all().values()
-  for face in state.faces.all().keys() {
+  faces = state.faces.all().keys()
+  for at, face in faces {
+    invariant shorter.is_prefix_of(found)
+    invariant if adds_up { are_sound(found, state, wanted, may_use_loud_days) }
+    invariant every earlier in faces[..at] {
+      if adds_up
+          and would_do(state, wanted, may_use_loud_days, :another_face, earlier, wanted.hours) {
+        any proposal in found { proposal.face == earlier }
+      }
+    }
+
     if face == wanted.face or not homes.all(home => home.paths.has(face)) { continue }
     there = diary.situation(state, Booking { ..wanted, face }, may_use_loud_days)
+    prove if adds_up {
+      diary.decides_as_agreed(there, state, Booking { ..wanted, face }, may_use_loud_days)
+    }
+
     if there.refusal(wanted.hours) is none {
       homes_made_loud = there.homes_made_loud(wanted.hours)
       found.push(Proposal { kind: :another_face, face, hours: wanted.hours, homes_made_loud })
