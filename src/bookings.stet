@@ -5,7 +5,8 @@ import time { Date }
 import server/http { Request, Response }
 import server/verbs { Verbs }
 import ./access { Foreman }
-import ./calendar
+import ./agreement { is_kept }
+import ./calendar { Now }
 import ./diary
 import ./hours { ClockTime, Hours }
 import ./planning { Refusal }
@@ -58,21 +59,52 @@ fn create(foreman: Foreman, request: Request, new: NewBooking) -> Response {
   hours = Hours.from_request(start, end)
   calendar.check_no_clock_change(date, hours)
   database.write(request, foreman.caller, (state, tx) => {
-    calendar.at(tx.now).check_upcoming(date, hours)
-    error.check(state.machines.has(machine), "There's no such machine.", code: "unknown_machine")
-    error.check(state.faces.has(face), "There's no such face.", code: "unknown_face")
-    if state.bookings.count_by(it => it.day, date.day_number()) >= max_bookings_per_day {
-      fail error.conflict("That day already has {max_bookings_per_day} bookings.", code: "day_full")
-    }
-
-    id = tx.new_id()
     booking = Booking { date, hours, machine, face, foreman: tx.user_id }
-    match diary.book(edit state, id, booking, may_use_loud_days) {
-      :accepted(homes) =>
-        http.json_of(201, Accepted { booking: view(id, booking), uses_loud_day_at: homes })
-      :refused(refusal) => refuse(state, booking, may_use_loud_days, refusal)
-    }
+    place(edit state, calendar.at(tx.now), tx.new_id(), booking, may_use_loud_days)
   })
+}
+
+// What NOTES.md asks of any booking, before its noise is considered.
+spec fn is_in_order(state: State, now: Now, booking: Booking) -> Bool {
+  (booking.date > now.today or (booking.date == now.today and booking.hours.start >= now.minute))
+    and booking.date.day_number() - now.today.day_number() <= 366
+    and state.machines.row(booking.machine) is not none
+    and state.faces.row(booking.face) is not none
+    and agreement.is_measured(state, booking.face)
+    and state.bookings.count_by(it => it.day, booking.date.day_number()) < 100
+}
+
+fn place(
+  edit state: State,
+  now: Now,
+  id: Str,
+  booking: Booking,
+  may_use_loud_days: Bool,
+) -> Response {
+  claim if is_kept(old state, now.today) { succeeds == is_in_order(old state, now, booking) }
+  claim if succeeds and is_kept(old state, now.today) {
+    is_kept(state, now.today)
+      and if agreement.allows(old state, booking, may_use_loud_days) {
+        result.status == 201 and state.bookings.row(id) == booking
+      } else {
+        result.status == 409 and identical(state, old state)
+      }
+  }
+
+  Booking { date, hours, machine, face, .. } = booking
+  now.check_upcoming(date, hours)
+  error.check(state.machines.has(machine), "There's no such machine.", code: "unknown_machine")
+  error.check(state.faces.has(face), "There's no such face.", code: "unknown_face")
+  if state.bookings.count_by(it => it.day, date.day_number()) >= max_bookings_per_day {
+    fail error.conflict("That day already has {max_bookings_per_day} bookings.", code: "day_full")
+  }
+
+  prove if is_kept(state, now.today) { agreement.day_adds_up(state, date) }
+  match diary.book(edit state, id, booking, may_use_loud_days) {
+    :accepted(homes) =>
+      http.json_of(201, Accepted { booking: view(id, booking), uses_loud_day_at: homes })
+    :refused(refusal) => refuse(state, booking, may_use_loud_days, refusal)
+  }
 }
 
 data ProposalView is Json {
