@@ -4,6 +4,7 @@ part proofs/sums
 
 import time { Date }
 import server/store
+import ./calendar { Now }
 import ./hours { Hours }
 import ./site { Home }
 import ./sound
@@ -117,6 +118,34 @@ pub spec fn is_kept(state: State, today: Date) -> Bool {
   adds_up(state, today) and every id: Text {
     if state.homes.row(id) is some(home) { keeps_allowance(state.exposures, id, home, today) }
   }
+}
+
+pub spec fn minutes_worked(booking: Booking, now: Now) -> Int {
+  Hours { start, end } = booking.hours
+  if booking.date == now.today { return max(min(end, now.minute) - start, 0) }
+  if booking.date < now.today { end - start } else { 0 }
+}
+
+spec fn noise_made_today(machines: Machines, booking: Booking, home: Home, now: Now) -> Int {
+  if booking.date != now.today { return 0 }
+  noise_per_minute(machines, booking, home) * minutes_worked(booking, now)
+}
+
+pub spec fn same_work_done(before: Bookings, after: Bookings, now: Now) -> Bool {
+  every id: Text {
+    before.row(id)?.part_done(now) == after.row(id)?.part_done(now)
+  }
+}
+
+// After a change, today's total at each home still has all the work that had been done before it.
+// That's by the figures as they now are, since a new one applies to all of today.
+pub proof fn noise_made_stays(before: State, after: State, now: Now, id: Text, home: Home) {
+  require is_kept(after, now.today), same_work_done(before.bookings, after.bookings, now)
+  require identical(after.homes.row(id), some(home))
+  claim before.bookings.entries().sum(row => noise_made_today(after.machines, row.1, home, now))
+    <= (after.exposures.row((id, now.today))?.energy else 0)
+
+  noise_made_is_heard(after.machines, before.bookings, after.bookings, home, now)
 }
 
 // `is_kept` gives this for today and every later day.

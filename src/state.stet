@@ -12,6 +12,12 @@ import ./sound { DailyLimit, Energy }
 pub data Booking { date: Date, hours: Hours, machine: Text, face: Text, foreman: Text }
 
 pub fn Booking.part_done(self, now: Now) -> Booking? {
+  claim if result is some(part) {
+    part == Booking { ..self, hours: part.hours } and part.hours.start == @hours.start
+  }
+
+  claim (result?.hours.minutes() else 0) == agreement.minutes_worked(self, now)
+
   if not now.has_begun(@date, @hours) { return none }
   if now.has_ended(@date, @hours) { return self }
   Booking { ..self, hours: Hours { start: @hours.start, end: now.minute } }
@@ -227,7 +233,6 @@ pub State is saved_state.Stored {
     booking_rules(before, after, edit tx)
     loud_day_rules(before, after, edit tx)
     quiet_rules(before, after, edit tx)
-    history_rules(before, after, edit tx)
 
     // Work or quiet may be saved first, so this takes two rules. They're only proved of each route
     // if they stand here, and not in a helper.
@@ -249,10 +254,31 @@ pub State is saved_state.Stored {
       tx.keeps_rule("no quiet period is granted over booked work", quiet_is_clear)
     proved require kept_quiet_is_clear
 
-    // Checking this as the server runs would mean adding up each day twice, so it's only proved.
-    today = calendar.at(tx.now).today
+    now = calendar.at(tx.now)
+    same_work = after.bookings.all_changes(before.bookings, (_, earlier, later) => {
+      earlier?.part_done(now) == later?.part_done(now)
+    })
+
+    kept_same_work = tx.keeps_rule("work that has been done never changes", same_work)
+    proved require kept_same_work
+
+    same_totals =
+      after.exposures.all_changes(before.exposures, ((_, date), _, _) => date >= now.today)
+    kept_same_totals = tx.keeps_rule("a past day's totals never change", same_totals)
+    proved require kept_same_totals
+
+    keeps_today = after.exposures.all_changes(before.exposures, ((id, date), _, _) => {
+      date != now.today or after.homes.has(id)
+    })
+
+    kept_today = tx.keeps_rule("a home that's removed keeps today's total", keeps_today)
+    proved require kept_today
+
+    // Checking the totals as the server runs would mean adding up each day twice, so that's only
+    // proved. `agreement.noise_made_stays` draws rule 7 for today's totals from these two lines.
     if not tx.skips_proof {
-      proved require if is_kept(before, today) { is_kept(after, today) }
+      proved require if is_kept(before, now.today) { is_kept(after, now.today) }
+      proved require agreement.same_work_done(before.bookings, after.bookings, now)
     }
   }
 }
@@ -310,23 +336,4 @@ inline fn quiet_rules(before: State, after: State, edit tx: Tx) {
   })
 
   tx.guard_rule("only the manager decides on a quiet period", by_manager)
-}
-
-inline fn history_rules(before: State, after: State, edit tx: Tx) {
-  now = calendar.at(tx.now)
-  same_work = after.bookings.all_changes(before.bookings, (_, earlier, later) => {
-    earlier?.part_done(now) == later?.part_done(now)
-  })
-
-  tx.guard_rule("work that has been done never changes", same_work)
-
-  same_totals =
-    after.exposures.all_changes(before.exposures, ((_, date), _, _) => date >= now.today)
-  tx.guard_rule("a past day's totals never change", same_totals)
-
-  keeps_today = after.exposures.all_changes(before.exposures, ((id, date), _, _) => {
-    date != now.today or after.homes.has(id)
-  })
-
-  tx.guard_rule("a home that's removed keeps today's total", keeps_today)
 }

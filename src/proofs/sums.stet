@@ -243,3 +243,74 @@ pub proof fn index_counts_loud_days(exposures: Exposures, id: Text, year: Int) {
   pigeonhole(over, key => key, indexed)
   pigeonhole(indexed, key => key, over)
 }
+
+// One sum is at most another if each of its terms is covered by the term with the same id.
+proof fn covered_sum(
+  a: [(Text, Booking)],
+  b: [(Text, Booking)],
+  f: fn((Text, Booking)) -> Int,
+  g: fn((Text, Booking)) -> Int,
+) {
+  require has_distinct_ids(a), has_distinct_ids(b), every row in b { g(row) >= 0 }
+  require every row in a {
+    f(row) == 0 or any other in b { other.0 == row.0 and f(row) <= g(other) }
+  }
+
+  claim a.sum(f) <= b.sum(g)
+  decreases a.size
+
+  if a.last() is some(row) {
+    if b.find_where(other => other.0 == row.0) is some(at) {
+      sum_without(b, at, g)
+      covered_sum(a[..a.size - 1], b.without(at), f, g)
+    } else {
+      covered_sum(a[..a.size - 1], b, f, g)
+    }
+  } else {
+    sum_le(b, _ => 0, g)
+  }
+}
+
+proof fn noise_made_is_heard(
+  machines: Machines,
+  before: Bookings,
+  after: Bookings,
+  home: Home,
+  now: Now,
+) {
+  require same_work_done(before, after, now)
+  claim before.entries().sum(row => noise_made_today(machines, row.1, home, now))
+    <= heard(machines, after, home, now.today)
+
+  prove every row in before.entries() {
+    noise_made_today(machines, row.1, home, now) == 0
+      or (after.row(row.0) is some(later)
+        and noise_made_today(machines, row.1, home, now)
+          <= noise_on(machines, later, home, now.today))
+  } by {
+    part_done_is_heard(machines, row.1, after.row(row.0), home, now)
+  }
+
+  prove has_distinct_ids(before.entries()) and has_distinct_ids(after.entries())
+
+  covered_sum(
+    before.entries(),
+    after.entries(),
+    row => noise_made_today(machines, row.1, home, now),
+    row => noise_on(machines, row.1, home, now.today),
+  )
+}
+
+proof fn part_done_is_heard(
+  machines: Machines,
+  booking: Booking,
+  later: Booking?,
+  home: Home,
+  now: Now,
+) {
+  require booking.part_done(now) == later?.part_done(now)
+  claim noise_made_today(machines, booking, home, now) == 0
+    or (later is some(kept)
+      and noise_made_today(machines, booking, home, now)
+        <= noise_on(machines, kept, home, now.today))
+}
