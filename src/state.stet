@@ -254,6 +254,15 @@ pub State is saved_state.Stored {
       tx.keeps_rule("no quiet period is granted over booked work", quiet_is_clear)
     proved require kept_quiet_is_clear
 
+    // Otherwise work could be let in by moving a granted period, or by declining it after all.
+    is_final = after.quiet_periods.all_changes(before.quiet_periods, (_, earlier, later) => {
+      (some(was), some(period)) = (earlier, later) else return true
+      was.status is :requested and period == QuietPeriod { ..was, status: period.status }
+    })
+
+    kept_final = tx.keeps_rule("a request for quiet only changes by being decided, once", is_final)
+    proved require kept_final
+
     now = calendar.at(tx.now)
     same_work = after.bookings.all_changes(before.bookings, (_, earlier, later) => {
       earlier?.part_done(now) == later?.part_done(now)

@@ -159,6 +159,18 @@ test "only the manager decides on a quiet period" {
   expect allowed == (role == manager_role)
 }
 
+test "a request for quiet only changes by being decided, once" {
+  (was, status) = (each(QuietStatus.all), each(QuietStatus.all))
+  var before = State {}
+  before.quiet_periods.put("q", quiet_hour(was))
+  decided = quiet_hour(status)
+  expect is_allowed(before, manager_role, state => state.quiet_periods.put("q", decided))
+    == (was is :requested or status == was)
+
+  moved = QuietPeriod { ..decided, date: march(3) }
+  expect not is_allowed(before, manager_role, state => state.quiet_periods.put("q", moved))
+}
+
 test "work and granted quiet never overlap, whichever is saved first" {
   (booking, period) = (drilling(0, each(60, 61)), quiet_hour(:granted))
   is_clear = booking.hours.end == 60
