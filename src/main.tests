@@ -1,7 +1,7 @@
 // Tests that cover every route.
 import server/access_test { Customer }
 import server/request_search
-import server/scenarios { anonymous }
+import server/scenarios { Reply, TestClient, anonymous }
 import server/two_worlds
 import ./scenes { book, log_in, neighbor, request_quiet, tomorrow, with_quarry, work }
 
@@ -55,14 +55,80 @@ test "no sequence of requests breaks a rule or panics" (seed: request_search.See
   request_search.run(with_server, seed, set_up_neighbor)
 }
 
-test "no other neighbor can tell that Ann has asked for quiet" {
+// Ann and Cy live at the mill, Bo lives at the farm, and Dee has only joined. Fred is a foreman.
+data People {
+  manager: TestClient,
+  ann: TestClient,
+  cy: TestClient,
+  fred: TestClient,
+  others: List<TestClient>,
+}
+
+fn people() -> People {
+  manager = log_in("meg")
+  People {
+    manager,
+    ann: neighbor(manager, "ann", "mill"),
+    cy: neighbor(manager, "cy", "mill"),
+    fred: scenes.foreman(manager, "fred"),
+    others: [neighbor(manager, "bo", "farm"), scenes.join("dee"), anonymous()],
+  }
+}
+
+fn ask_and_decide(manager: TestClient, member: TestClient, body: Str, decision: Str) -> Reply {
+  asked = member.post("/quiet-periods", body)
+  expect manager.post("/quiet-periods/{asked.text_at("id")}/{decision}", "").status() == 200
+  asked
+}
+
+const lunchtime = scenes.quiet_hours("12:00", "14:00")
+
+test "nobody but the manager can tell that Ann has asked for quiet, or been turned down" {
+  set_time_limit(5m)
+  is_declined = each(false, true)
   two_worlds.run(with_server, worlds => {
-    manager = log_in("meg")
-    (ann, bo) = (neighbor(manager, "ann", "mill"), neighbor(manager, "bo", "farm"))
+    People { manager, ann, cy, fred, others } = people()
+    _ = worlds.secretly(owner: ann, outsiders: others + [cy, fred], () => {
+      if is_declined { return ask_and_decide(manager, ann, lunchtime, "decline") }
+      ann.post("/quiet-periods", lunchtime)
+    })
+  })
+}
+
+test "no other home can tell that Ann has been granted quiet" {
+  set_time_limit(5m)
+  two_worlds.run(with_server, worlds => {
+    People { manager, ann, others, .. } = people()
     _ = worlds.secretly(
       owner: ann,
-      outsiders: [bo, anonymous()],
-      () => ann.post("/quiet-periods", scenes.quiet_hours("12:00", "14:00")),
+      outsiders: others,
+      () => ask_and_decide(manager, ann, lunchtime, "grant"),
+    )
+  })
+}
+
+test "those who see Ann's granted quiet can't tell her reason" {
+  set_time_limit(5m)
+  two_worlds.run(with_server, worlds => {
+    People { manager, ann, cy, fred, others } = people()
+    _ = worlds.secretly_either(
+      owner: ann,
+      outsiders: others + [cy, fred],
+      () => ask_and_decide(manager, ann, lunchtime, "grant"),
+      () => ask_and_decide(manager, ann, lunchtime.replace("A wedding", "Night shifts"), "grant"),
+    )
+  })
+}
+
+test "no other home can tell the mill's figures, or whether it has a loud day" {
+  set_time_limit(5m)
+  two_worlds.run(with_server, worlds => {
+    People { manager, ann, others, .. } = people()
+    _ = worlds.secretly_either(
+      owner: ann,
+      outsiders: others,
+      () => manager.put("/homes/mill", scenes.home(near: "north", limit_db: 40, loud_days: 3)),
+      () => manager.put("/homes/mill", scenes.home(near: "south", limit_db: 60, loud_days: 0)),
     )
   })
 }
