@@ -1,6 +1,6 @@
 // What the quarry has agreed to, in terms of the stored rows. Only claims use these definitions,
 // so they're slow and plain.
-part proofs/sums
+part proofs/order, proofs/sums
 
 import time { Date }
 import server/store
@@ -84,6 +84,18 @@ pub spec fn is_over(saved: Exposure?) -> Bool {
 pub spec fn loud_days(exposures: Exposures, id: Text, year: Int) -> Int {
   opaque
   exposures.entries().count(row => row.0.0 == id and row.0.1.year == year and is_over(row.1))
+}
+
+pub spec fn days_over(exposures: Exposures, id: Text, year: Int) -> [Date] {
+  claim result.size == loud_days(exposures, id, year)
+  claim result.all_distinct(date => date)
+  claim every date: Date {
+    result.has(date) == (date.year == year and is_over(exposures.row((id, date))))
+  }
+
+  exposures.entries()
+    .filter(row => row.0.0 == id and row.0.1.year == year and is_over(row.1))
+    .map(row => row.0.1)
 }
 
 spec fn loud_days_in(saved: Exposure?) -> Int {

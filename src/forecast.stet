@@ -1,4 +1,6 @@
 // What one home can expect to hear. It says nothing about any other home.
+part proofs/privacy
+
 import error
 import json { Json }
 import time { Date }
@@ -7,9 +9,9 @@ import server/verbs { Verbs }
 import ./access
 import ./calendar { max_days_ahead }
 import ./hours { ClockTime }
-import ./site { MachineKind }
+import ./site { Home, MachineKind }
 import ./sound { Decibels }
-import ./state { database, State }
+import ./state { database, Exposure, QuietPeriod, State }
 
 pub fn add_routes(edit router: http.Router<Text>) { router.read("GET /homes/:id/forecast", show) }
 
@@ -38,18 +40,27 @@ data Forecast is Json {
 type DayCount = Int where 1 <= it <= 31
 data Wanted is http.Query { from: Date?, days: DayCount = 7 }
 
+// Put any new logic in `forecast`, which proofs/privacy.stet covers.
 fn show(caller: SignedIn<Text>, request: Request, id: Str, wanted: Wanted) -> Forecast {
   dates = wanted.dates(calendar.at(Clock.now()).today)
-  years = Set.of(dates.map(date => date.year)).keys()
-  database.read(request, state => {
-    home = access.home_to_forecast(state, caller, id)
-    Forecast {
-      address: home.address,
-      limit_db: home.limit_db,
-      loud_days: years.map(year => loud_days(state, id, year, home.loud_days_per_year)),
-      days: dates.map(date => day(state, id, date)),
-    }
-  })
+  years = Set.of(dates.map(date => Int(date.year))).keys()
+  database.read(request, state => forecast(state, caller, id, dates, years))
+}
+
+fn forecast(
+  state: State,
+  caller: SignedIn<Text>,
+  id: Str,
+  dates: [Date],
+  years: [Int],
+) -> Forecast {
+  home = access.home_to_forecast(state, caller, id)
+  Forecast {
+    address: home.address,
+    limit_db: home.limit_db,
+    loud_days: years.map(year => loud_days(state, id, year, home.loud_days_per_year)),
+    days: dates.map(date => day(state, id, date)),
+  }
 }
 
 fn Wanted.dates(self, today: Date) -> List<Date> {
@@ -77,8 +88,7 @@ fn day(state: State, home: Str, date: Date) -> Day {
     end: ClockTime(booking.hours.end),
   })
 
-  granted = state.granted_on(date).filter(period => period.home == home).map(period => period.hours)
-  quiet_periods = granted
+  quiet_periods = state.quiet_at(home, date)
     .sorted_by(hours => hours.start)
     .map(hours => Quiet { start: ClockTime(hours.start), end: ClockTime(hours.end) })
 

@@ -145,6 +145,31 @@ pub fn State.granted_on(self, date: Date) -> List<QuietPeriod> {
   @quiet_periods.all_with_key(it => it.granted, date).values()
 }
 
+// The quiet that one home has been granted.
+pub fn State.quiet_at(self, home: Str, date: Date) -> List<Hours> {
+  claim result
+    == @quiet_periods.entries()
+      .filter(row => row.1.home == home and row.1.date == date and row.1.status is :granted)
+      .map(row => row.1.hours)
+
+  granted = @quiet_periods.all_with_key(it => it.granted, date).to_list()
+  own = granted.filter(row => row.1.home == home)
+  spec expected = @quiet_periods.entries()
+    .filter(row => row.1.home == home and row.1.date == date and row.1.status is :granted)
+  prove every row in granted {
+    row.1.date == date and row.1.status is :granted and @quiet_periods.entries().has(row)
+  }
+
+  prove every row in @quiet_periods.entries() {
+    if row.1.date == date and row.1.status is :granted { granted.has(row) }
+  }
+
+  prove every row in own { expected.has(row) }
+  prove every row in expected { own.has(row) }
+  proof agreement.one_order(own, expected, (a, b) => a.0 < b.0)
+  own.map(row => row.1.hours)
+}
+
 pub fn State.is_free_of_work(self, date: Date, hours: Hours) -> Bool {
   claim result == every id: Text {
     if @bookings.row(id) is some(booking) and booking.date == date {
@@ -183,15 +208,15 @@ pub fn State.loud_days_used(self, home: Str, year: Int) -> Int {
 }
 
 pub fn State.loud_dates(self, home: Str, year: Int) -> List<Date> {
-  claim every date: Date {
-    result.has(date) == (date.year == year and is_over(@exposures.row((home, date))))
-  }
+  spec over = agreement.days_over(@exposures, home, year)
+  claim result.size == over.size and result == over.sorted()
 
-  claim result.size == loud_days(@exposures, home, year)
-
-  keys = @exposures.all_with_key(it => it.loud, (home, year)).keys()
+  dates = @exposures.all_with_key(it => it.loud, (home, year)).keys().map(((_, date)) => date)
   proof agreement.index_counts_loud_days(@exposures, home, year)
-  keys.map(((_, date)) => date)
+  prove every date: Date { dates.has(date) == over.has(date) }
+  prove dates.all_distinct(date => date) and dates.size == over.size
+  proof agreement.sorts_alike(dates, over, dates.sorted(), over.sorted())
+  dates.sorted()
 }
 
 pub fn State.set_exposure(edit self, home: Str, date: Date, exposure: Exposure?) {
