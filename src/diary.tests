@@ -1,19 +1,44 @@
 // Compares the server with a plain model, which works in decibels and floats from the textbook
 // formula. It calls none of the server's code.
+import json
 import random
-import server/scenarios { TestClient }
+import server/scenarios { Reply, TestClient }
 import ./scenes
 
 with scenarios
 
 const dates: List<Text> = ["2027-12-29", "2027-12-30", "2027-12-31", "2028-01-01"]
-const machine_ids: List<Text> = ["drill", "breaker"]
-const face_ids: List<Text> = ["north", "south"]
-const home_ids: List<Text> = ["mill", "farm"]  // Each is near the face in the same position.
+const machine_ids: List<Text> = ["breaker", "crusher", "drill"]
+const face_ids: List<Text> = ["north", "south", "west"]
+const home_ids: List<Text> = ["farm", "inn", "mill"]  // Ann lives at the mill.
 
-// Times are minutes since the first date began. Days, machines, faces and homes are positions.
+table Way  | distance_m: Int | screening_db: Int | loss_db: Int {
+  near     | 100             | 0                 | 20
+  screened | 100             | 7                 | 27
+  far      | 1000            | 5                 | 45
+}
+
+data House { limit: Int = 50, allowance: Int = 1, ways: Map<Text, Way> }
+
+fn House.body(self) -> Text {
+  var paths = json.object()
+  for face, way in @ways {
+    path = json.object().put("distance_m", way.distance_m).put("screening_db", way.screening_db)
+    paths = paths.object(face, path)
+  }
+
+  json.object()
+    .put("address", "A house")
+    .put("limit_db", @limit)
+    .put("loud_days_per_year", @allowance)
+    .object("paths", paths)
+    .finish()
+}
+
+// Times are minutes since the first date began, and a day is a position in `dates`.
 data Span { start: Int, end: Int }
-data Job { span: Span, machine: Int, face: Int, path: Text = "" }
+data Job { span: Span, machine: Text, face: Text, path: Text = "" }
+data Request { span: Span, path: Text, is_granted: Bool }
 
 fn Span.day(self) -> Int { @start / 1440 }
 fn Span.meets(self, other: Span) -> Bool { max(@start, other.start) < min(@end, other.end) }
@@ -22,47 +47,68 @@ fn clock(minutes: Int) -> Text {
   "{(minutes % 1440 / 60).zero_pad(2)}:{(minutes % 60).zero_pad(2)}"
 }
 
+fn days_of_year(day: Int) -> List<Int> {
+  if day < 3 { [0, 1, 2] } else { [3] }
+}
+
+// It begins as `scenes.with_quarry` does.
 type Model {
   rng: random.Rng,
   now: Int = 9 * 60 + 1,
-  levels: List<Int> = [80, 90],
-  limits: List<Int> = [50, 50],
-  allowances: List<Int> = [1, 1],
+  levels: Map<Text, Int> = Map.of_pairs([("drill", 80), ("breaker", 90), ("crusher", 80)]),
+  faces: Set<Text> = Set.of(["north", "south"]),
+  homes: Map<Text, House> = Map.of_pairs([
+    ("mill", House { ways: Map.of_pairs([("north", Way.near), ("south", Way.far)]) }),
+    ("farm", House { ways: Map.of_pairs([("north", Way.far), ("south", Way.near)]) }),
+  ]),
   jobs: List<Job> = [],
-  quiet: List<Span> = [],
-  past_loud_days: List<(Int, Int)> = [],  // each a home and a day
+  requests: List<Request> = [],
+  // Each is a home and a day, which is over or on which the home was removed.
+  closed_loud_days: Set<(Text, Int)> = Set(),
 }
 
 fn Model.today(self) -> Int { @now / 1440 }
 
-fn Model.level(self, home: Int, day: Int) -> F64 {
-  var total = 0.0
-  for job in @jobs {
-    if job.span.day() != day { continue }
-    loss = if job.face == home { 20 } else { 45 }  // 100 m, or 1,000 m and a 5 dB bank
-    total += F64(10).pow(F64(@levels[job.machine] - loss) / 10) * F64(job.span.end - job.span.start)
-  }
-
-  10 * (total / 1440).log10()
+fn Model.level(self, house: House, day: Int, extra: [Job] = []) -> F64 {
+  energy = @jobs.sum(job => @energy(house, day, job)) + extra.sum(job => @energy(house, day, job))
+  10 * (energy / 1440).log10()
 }
 
-fn Model.is_loud(self, home: Int, day: Int) -> Bool {
-  if day < @today() { return @past_loud_days.has((home, day)) }
-  @level(home, day) > F64(@limits[home]) + 1e-9
+fn Model.energy(self, house: House, day: Int, job: Job) -> F64 {
+  if job.span.day() != day { return 0 }
+  heard = @levels[job.machine] - house.ways[job.face].loss_db
+  F64(10).pow(F64(heard) / 10) * F64(job.span.end - job.span.start)
+}
+
+fn Model.is_loud(self, home: Str, day: Int, extra: [Job] = []) -> Bool {
+  if day < @today() { return @closed_loud_days.has((home, day)) }
+  @level(@homes[home], day, extra) > F64(@homes[home].limit) + 1e-9
+}
+
+fn Model.loud_days(self, home: Str, in_year_of: Int) -> List<Int> {
+  days_of_year(in_year_of).filter(day => @is_loud(home, day))
+}
+
+fn Model.is_measured(self, face: Str) -> Bool { @homes.all((_, house) => house.ways.has(face)) }
+
+fn Model.is_quiet(self, span: Span) -> Bool {
+  @requests.any(request => request.is_granted and request.span.meets(span))
 }
 
 fn Model.keeps_agreement(self) -> Bool {
   for i, job in @jobs {
-    if @quiet.any(span => span.meets(job.span)) { return false }
+    if @is_quiet(job.span) { return false }
     if @jobs[..i].any(other => other.machine == job.machine and other.span.meets(job.span)) {
       return false
     }
+
+    is_known = @levels.has(job.machine) and @faces.has(job.face) and @is_measured(job.face)
+    if job.span.day() >= @today() and not is_known { return false }
   }
 
-  years: List<List<Int>> = [[0, 1, 2], [3]]
-  [0, 1].all(home => years.all(days => {
-    loud = days.filter(day => @is_loud(home, day))
-    loud.size <= @allowances[home] or loud.all(day => day < @today())
+  @homes.all((home, house) => [0, 3].all(day_of_year => {
+    loud = @loud_days(home, day_of_year)
+    loud.size <= house.allowance or loud.all(day => day < @today())
   }))
 }
 
@@ -74,52 +120,114 @@ fn Model.settle(edit self, take changed: Model, status: Int, success: Int) {
 
 fn Model.with_job(self, job: Job) -> Model { Model { ..self, jobs: @jobs + [job] } }
 
+fn Model.made_loud(self, job: Job) -> List<Text> {
+  day = job.span.day()
+  home_ids.filter(
+    home => @homes.has(home) and @is_loud(home, day, [job]) and not @is_loud(home, day)
+  )
+}
+
+data Objection { code: Text, homes: List<Text> = [] }
+
+fn Model.clash(self, machine: Str, span: Span) -> Objection? {
+  if @is_quiet(span) { return Objection { code: "quiet_period" } }
+  is_busy = @jobs.any(other => other.machine == machine and other.span.meets(span))
+  if is_busy { Objection { code: "machine_busy" } } else { none }
+}
+
+fn Model.excess(self, job: Job, may_use_loud_days: Bool) -> Objection? {
+  loud = @made_loud(job)
+  spent = loud.filter(home => @loud_days(home, job.span.day()).size >= @homes[home].allowance)
+  if not spent.is_empty() { return Objection { code: "no_loud_days_left", homes: spent } }
+  if may_use_loud_days or loud.is_empty() { return none }
+  Objection { code: "needs_loud_day", homes: loud }
+}
+
+fn Model.objection(self, job: Job, may_use_loud_days: Bool) -> Objection? {
+  @clash(job.machine, job.span) else @excess(job, may_use_loud_days)
+}
+
+// The earliest of the longest runs of free minutes that aren't too loud.
+fn Model.shorter(self, job: Job, may_use_loud_days: Bool) -> Job? {
+  var best: Job? = none, start = job.span.start, length = 1
+  while start + length <= job.span.end {
+    part = Job { ..job, span: Span { start, end: start + length } }
+    if @clash(job.machine, part.span) is not none {
+      start += 1
+      continue
+    }
+
+    if @excess(part, may_use_loud_days) is not none { break }
+    best = part
+    length += 1
+  }
+
+  best
+}
+
+fn Model.check_refusal(self, job: Job, may_use_loud_days: Bool, reply: Reply) {
+  if not @is_measured(job.face) {
+    expect reply.text_at("error") == "missing_path"
+    return
+  }
+
+  expect Objection {
+    code: reply.text_at("error"),
+    homes: json.decode<List<Text>>(reply.json_at("homes")),
+  } == @objection(job, may_use_loud_days)
+
+  var offers = face_ids
+    .filter(face => face != job.face and @faces.has(face) and @is_measured(face))
+    .map(face => Job { ..job, face })
+    .filter(moved => @objection(moved, may_use_loud_days) is none)
+  if @shorter(job, may_use_loud_days) is some(part) { offers.insert(0, part) }
+
+  expect reply.int_at("proposals.size") == offers.size
+  for i, offer in offers.sorted_by(offer => @made_loud(offer).size) {
+    expect @with_job(offer).keeps_agreement()
+    expect reply.json_at("proposals.{i}")
+      == json.object()
+        .put("kind", if offer.face == job.face { "shorter_hours" } else { "another_face" })
+        .put("face", offer.face)
+        .put("start", clock(offer.span.start))
+        .put("end", clock(offer.span.end))
+        .put("uses_loud_day_at", @made_loud(offer))
+        .finish()
+  }
+}
+
+fn Model.draw(edit self, ids: [Text]) -> Text { ids[@rng.below(ids.size)] }
+
 fn Model.draw_span(edit self) -> Span {
   start = (@today() + @rng.below(4 - @today())) * 1440 + (8 + @rng.below(10)) * 60
   Span { start, end: start + [10, 72, 144, 145, 300][@rng.below(5)] }
 }
 
 fn Model.try_booking(edit self, manager: TestClient) {
-  var job = Job { span: @draw_span(), machine: @rng.below(2), face: @rng.below(2) }
+  var job = Job { span: @draw_span(), machine: @draw(machine_ids), face: @draw(face_ids) }
+  if not @faces.has(job.face) { job.face = @draw(face_ids) }  // An unknown face is a dull case.
+  may_use_loud_days = @rng.below(4) > 0
   Span { start, end } = job.span
-  body = scenes.work(
-    machine_ids[job.machine],
-    face_ids[job.face],
-    clock(start),
-    clock(end),
-    dates[job.span.day()],
-  )
-  reply = manager.post("/bookings", body)
-  if start < @now {
+  body = scenes.work(job.machine, job.face, clock(start), clock(end), dates[job.span.day()])
+  reply =
+    manager.post("/bookings", if may_use_loud_days { body } else { scenes.keeping_loud_days(body) })
+  if start < @now or not @levels.has(job.machine) or not @faces.has(job.face) {
     expect reply.status() == 400
     return
   }
 
   if reply.status() == 201 {
     job.path = scenes.booking_path(reply)
+    expect reply.json_at("uses_loud_day_at") == json.encode(@made_loud(job))
   } else {
-    @check_proposals(job, reply)
+    @check_refusal(job, may_use_loud_days, reply)
   }
 
-  @settle(@with_job(job), reply.status(), 201)
-}
-
-fn Model.check_proposals(self, job: Job, reply: scenarios.Reply) {
-  var offers_other_face = false
-  for i in 0..reply.int_at("proposals.size") {
-    times = ["start", "end"].map(field => {
-      digits =
-        reply.text_at("proposals.{i}.{field}").replace(":", "").to_int() else panic("it's a time")
-      job.span.day() * 1440 + digits / 100 * 60 + digits % 100
-    })
-
-    face = face_ids.find(reply.text_at("proposals.{i}.face")) else panic("it's a face")
-    expect @with_job(Job { ..job, face, span: Span { start: times[0], end: times[1] } })
-      .keeps_agreement()
-    if face != job.face { offers_other_face = true }
+  if not may_use_loud_days and @is_measured(job.face) and not @made_loud(job).is_empty() {
+    expect reply.status() == 409
+  } else {
+    @settle(@with_job(job), reply.status(), 201)
   }
-
-  expect offers_other_face == @with_job(Job { ..job, face: 1 - job.face }).keeps_agreement()
 }
 
 fn Model.try_canceling(edit self, manager: TestClient) {
@@ -136,53 +244,125 @@ fn Model.try_quiet(edit self, manager: TestClient, resident: TestClient) {
   span = @draw_span()
   if span.start < @now { return }
   path = scenes.request_quiet(resident, clock(span.start), clock(span.end), dates[span.day()])
-  @settle(Model { ..self, quiet: @quiet + [span] }, manager.post("{path}/grant", "").status(), 200)
+  granted = Model { ..self, requests: @requests + [Request { span, path, is_granted: true }] }
+  @requests.push(Request { span, path, is_granted: false })
+  @settle(granted, manager.post("{path}/grant", "").status(), 200)
+}
+
+fn Model.try_withdrawing(edit self, resident: TestClient) {
+  if @requests.is_empty() { return }
+  request = @requests.remove(@rng.below(@requests.size))
+  expect resident.delete(request.path).status() == 204
 }
 
 fn Model.try_machine(edit self, manager: TestClient) {
-  (machine, level) = (@rng.below(2), 75 + @rng.below(35))
+  (machine, level) = (@draw(machine_ids), 75 + @rng.below(35))
   var changed = copy self
   changed.levels[machine] = level
-  reply = manager.put("/machines/{machine_ids[machine]}", scenes.machine("drill", level))
+  reply = manager.put("/machines/{machine}", scenes.machine("drill", level))
   @settle(changed, reply.status(), 200)
 }
 
+// A new face is measured at each home straight away, unless that's left until later.
+fn Model.try_face(edit self, manager: TestClient) {
+  face = @draw(face_ids.filter(id => not @faces.has(id)) + ["west"])
+  expect manager.put("/faces/{face}", `{"description":"A face"}`).status() == 200
+  @faces.add(face)
+  for home in @homes.keys() {
+    if @rng.below(8) == 0 { continue }
+    var house = copy @homes[home]
+    house.ways[face] = Way.all[@rng.below(3)]
+    @put_home(manager, home, house)
+  }
+}
+
 fn Model.try_home(edit self, manager: TestClient) {
-  (home, limit, allowance) = (@rng.below(2), 45 + @rng.below(11), @rng.below(3))
+  var house = House { limit: 45 + @rng.below(11), allowance: @rng.below(3), ways: Map() }
+  for face in @faces.keys() {
+    if @rng.below(12) > 0 { house.ways[face] = Way.all[@rng.below(3)] }
+  }
+
+  @put_home(manager, @draw(home_ids), house)
+}
+
+fn Model.put_home(edit self, manager: TestClient, home: Str, house: House) {
   var changed = copy self
-  changed.limits[home] = limit
-  changed.allowances[home] = allowance
-  reply = manager.put("/homes/{home_ids[home]}", scenes.home(face_ids[home], limit, allowance))
-  @settle(changed, reply.status(), 200)
+  changed.homes[home] = house
+  changed.closed_loud_days.swap_remove((home, @today()))
+  @settle(changed, manager.put("/homes/{home}", house.body()).status(), 200)
+}
+
+fn Model.try_removing_machine(edit self, manager: TestClient) {
+  machine = @draw(machine_ids)
+  var changed = copy self
+  status = manager.delete("/machines/{machine}").status()
+  if changed.levels.swap_remove(machine) is none {
+    expect status == 404
+  } else {
+    @settle(changed, status, 204)
+  }
+}
+
+fn Model.try_removing_face(edit self, manager: TestClient) {
+  face = @draw(face_ids)
+  status = manager.delete("/faces/{face}").status()
+  if not @faces.has(face) {
+    expect status == 404
+    return
+  }
+
+  var changed = copy self
+  changed.faces.swap_remove(face)
+  for home in @homes.keys() { changed.homes[home].ways.retain((id, _) => id != face) }
+  @settle(changed, status, 204)
+}
+
+fn Model.try_removing_home(edit self, manager: TestClient) {
+  home = @draw(home_ids)
+  status = if not @homes.has(home) { 404 } else if home == "mill" { 409 } else { 204 }
+  expect manager.delete("/homes/{home}").status() == status
+  if status == 204 {
+    @close_day(home)
+    @homes.retain((id, _) => id != home)
+  }
+}
+
+fn Model.close_day(edit self, home: Str) {
+  if @is_loud(home, @today()) { @closed_loud_days.add((home, @today())) }
 }
 
 fn Model.let_time_pass(edit self) {
   later = @now + 7 * 60
   if later / 1440 >= dates.size { return }
-  for home in 0..2 {
-    if later / 1440 > @today() and @is_loud(home, @today()) {
-      @past_loud_days.push((home, @today()))
-    }
+  if later / 1440 > @today() {
+    for home in @homes.keys() { @close_day(home) }
   }
 
   @now = later
   scenarios.move_clock(7h)
 }
 
-fn Model.check_forecast(self, manager: TestClient, home: Int) {
-  forecast = manager.get("/homes/{home_ids[home]}/forecast?days={dates.size - @today()}")
+fn Model.check_forecast(self, manager: TestClient, home: Str) {
+  forecast = manager.get("/homes/{home}/forecast?days={dates.size - @today()}")
   for day in @today()..dates.size {
     entry = "days.{day - @today()}"
     expect forecast.json_at("{entry}.is_loud") == "{@is_loud(home, day)}"
+    expect forecast.int_at("{entry}.work.size") == @jobs.count(job => job.span.day() == day)
+    granted = @requests.count(request => request.is_granted and request.span.day() == day)
+    expect forecast.int_at("{entry}.quiet_periods.size") == if home == "mill" { granted } else { 0 }
     if forecast.json_at("{entry}.level_db").to_float() is some(shown) {
-      expect -1e-6 < shown - @level(home, day) < 0.1 + 1e-6
+      expect -1e-6 < shown - @level(@homes[home], day) < 0.1 + 1e-6
     } else {
       expect not @jobs.any(job => job.span.day() == day)
     }
   }
 
-  this_year: List<Int> = if @today() < 3 { [0, 1, 2] } else { [3] }
-  expect forecast.int_at("loud_days.0.used.size") == this_year.count(day => @is_loud(home, day))
+  years: List<Int> = if @today() < 3 { [0, 3] } else { [3] }
+  for i, day_of_year in years {
+    used = @loud_days(home, day_of_year).map(day => dates[day])
+    expect forecast.json_at("loud_days.{i}.used") == json.encode(used)
+    expect forecast.int_at("loud_days.{i}.left") == max(@homes[home].allowance - used.size, 0)
+  }
 }
 
 test "the server agrees with a plain model over the new year" {
@@ -193,17 +373,22 @@ test "the server agrees with a plain model over the new year" {
     manager = scenes.log_in("meg")
     resident = scenes.neighbor(manager, "ann", "mill")
     var model = Model { rng: random.new(seed) }
-    for _ in 0..40 {
-      match model.rng.below(12) {
-        0..=4 => model.try_booking(manager)
-        5 | 6 => model.try_canceling(manager)
-        7 => model.try_quiet(manager, resident)
-        8 => model.try_machine(manager)
-        9 => model.try_home(manager)
+    for _ in 0..80 {
+      match model.rng.below(32) {
+        0..=12 => model.try_booking(manager)
+        13..=15 => model.try_canceling(manager)
+        16 | 17 => model.try_quiet(manager, resident)
+        18 => model.try_withdrawing(resident)
+        19 | 20 => model.try_machine(manager)
+        21 => model.try_face(manager)
+        22..=24 => model.try_home(manager)
+        25 => model.try_removing_machine(manager)
+        26 => model.try_removing_face(manager)
+        27 => model.try_removing_home(manager)
         else => model.let_time_pass()
       }
 
-      for home in 0..2 { model.check_forecast(manager, home) }
+      for home in model.homes.keys() { model.check_forecast(manager, home) }
     }
   })
 }

@@ -21,7 +21,7 @@ test "refused work is offered shorter hours or another face, and either can be b
 
 test "a foreman who keeps the loud days is only offered work that uses none" {
   with_quarry(manager => {
-    body = work("drill", "north", "08:00", "16:00").replace(`}`, `,"may_use_loud_days":false}`)
+    body = scenes.keeping_loud_days(work("drill", "north", "08:00", "16:00"))
     refused = manager.post("/bookings", body)
     expect refused.text_at("error") == "needs_loud_day" and refused.json_at("homes") == `["mill"]`
     expect refused.int_at("proposals.size") == 1 and refused.text_at("proposals.0.end") == "10:24"

@@ -85,6 +85,8 @@ pub fn work(machine_id: Str, face: Str, start: Str, end: Str, date: Str = tomorr
     .finish()
 }
 
+pub fn keeping_loud_days(body: Str) -> Text { body.replace(`}`, `,"may_use_loud_days":false}`) }
+
 // Books work that has to be accepted.
 pub fn book(staff: TestClient, body: Str) -> Reply {
   reply = staff.post("/bookings", body)
