@@ -1,3 +1,4 @@
+import tasks
 import server/scenarios { anonymous, kill, start }
 import ./scenes {
   book, home, join, log_in, machine, today, tomorrow, with_quarry, with_server, work,
@@ -156,5 +157,25 @@ test "a home that's back the same day isn't charged for work that was canceled m
     expect manager.delete(scenes.booking_path(booked)).status() == 204
     expect manager.put("/homes/mill", home(near: "north")).status() == 200
     expect manager.get("/homes/mill/forecast").json_at("loud_days.0.used") == "[]"
+  })
+}
+
+test "when a booking races a stricter figure that it wouldn't fit, only one succeeds" {
+  with_quarry(manager => {
+    expect manager.put("/homes/mill", home(near: "north", loud_days: 0)).status() == 200
+    fred = scenes.foreman(manager, "fred")
+    (path, figure) = each(
+      ("/machines/drill", machine("drill", 81)),
+      ("/homes/mill", home(near: "north", limit_db: 49, loud_days: 0)),
+    )
+    drilling = work("drill", "north", "08:00", "10:24")
+    statuses = simulate(only: [], () => tasks.map_index(2, i => {
+      reply = if i == 0 { manager.put(path, figure) } else { fred.post("/bookings", drilling) }
+      reply.status()
+    }))
+
+    expect statuses == [200, 409] or statuses == [409, 201]
+    level = manager.get("/homes/mill/forecast").json_at("days.1.level_db")
+    expect level == if statuses[1] == 201 { "50.0" } else { "null" }
   })
 }

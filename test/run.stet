@@ -33,12 +33,15 @@ fn put(api: web.Client, path: Url, body: Str) {
   _ = api.request(path, web.Request { method: "PUT", body: :bytes("application/json", body) })
 }
 
+fn home() -> Text {
+  paths = List.filled_by(50, i => "\"f{i}\":" + `{"distance_m":100}`).join(",")
+  `{"address":"A home","limit_db":60,"loud_days_per_year":0,"paths":{` + paths + `}}`
+}
+
 fn set_up_site(api: web.Client) {
   for i in 0..200 { put(api, "/machines/m{i}", `{"kind":"drill","level_db":70}`) }
   for i in 0..50 { put(api, "/faces/f{i}", `{"description":"A face"}`) }
-  paths = List.filled_by(50, i => "\"f{i}\":" + `{"distance_m":100}`).join(",")
-  home = `{"address":"A home","limit_db":60,"loud_days_per_year":0,"paths":{` + paths + `}}`
-  for i in 0..100 { put(api, "/homes/h{i}", home) }
+  for i in 0..100 { put(api, "/homes/h{i}", home()) }
 }
 
 fn book(api: web.Client, date: Date, machine: Int, end: Str) -> web.Response {
@@ -76,6 +79,11 @@ fn fill_diary(api: web.Client, first: Date) {
   }
 
   timed("a new figure", () => put(api, "/machines/m199", `{"kind":"breaker","level_db":90}`))
+  timed("a home that's removed and added again", () => {
+    _ = api.request("/homes/h99", web.Request { method: "DELETE" })
+    put(api, "/homes/h99", home())
+  })
+
   timed("a refusal", () => {
     refusal = book(api, first, 199, "24:00").json()
     if refusal.at("proposals").item(0).at("end").text() != "02:24" { panic("a wrong proposal") }
