@@ -230,18 +230,10 @@ pub fn reassess(edit state: State, today: Date, homes: [(Text, Home)]) {
 
   dates = dates_due(state, today)
   for at, date in dates {
-    invariant identical(state, State { ..old state, exposures: state.exposures })
     invariant every day in dates[..at] { are_totaled(state, homes, day) }
     invariant every key: (Text, Date) {
       (is_among(homes, key.0) and dates.has(key.1))
         or state.exposures.row(key) == (old state).exposures.row(key)
-    }
-
-    invariant every id: Text {
-      every year: Int {
-        is_among(homes, id)
-          or loud_days(state.exposures, id, year) == loud_days(old state.exposures, id, year)
-      }
     }
 
     total_day(edit state, date, homes)

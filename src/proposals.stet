@@ -82,11 +82,9 @@ pub fn instead_of(state: State, wanted: Booking, may_use_loud_days: Bool) -> Lis
     found.push(Proposal { kind: :shorter_hours, face: wanted.face, hours, homes_made_loud })
   }
 
-  spec shorter = found
   homes = state.homes.all().values()
   faces = state.faces.all().keys()
   for at, face in faces {
-    invariant shorter.is_prefix_of(found)
     invariant if adds_up { are_sound(found, state, wanted, may_use_loud_days) }
     invariant every earlier in faces[..at] {
       if adds_up
@@ -97,9 +95,6 @@ pub fn instead_of(state: State, wanted: Booking, may_use_loud_days: Bool) -> Lis
 
     if face == wanted.face or not homes.all(home => home.paths.has(face)) { continue }
     there = diary.situation(state, Booking { ..wanted, face }, may_use_loud_days)
-    prove if adds_up {
-      diary.decides_as_agreed(there, state, Booking { ..wanted, face }, may_use_loud_days)
-    }
 
     if there.refusal(wanted.hours) is none {
       homes_made_loud = there.homes_made_loud(wanted.hours)

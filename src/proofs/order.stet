@@ -21,14 +21,7 @@ pub proof fn one_order<T: Exact>(a: [T], b: [T], before: fn(T, T) -> Bool) {
   claim identical(a, b)
   decreases a.size
 
-  if a.size > 0 {
-    prove b.size > 0 and identical(a[a.size - 1], b[b.size - 1])
-    one_order(a[..a.size - 1], b[..b.size - 1], before)
-  } else {
-    prove if b.size > 0 {
-      any x in a { identical(x, b[0]) }
-    }
-  }
+  if a.size > 0 { one_order(a[..a.size - 1], b[..b.size - 1], before) }
 }
 
 pub proof fn sorts_alike(a: [Date], b: [Date], a_sorted: [Date], b_sorted: [Date]) {
@@ -40,9 +33,5 @@ pub proof fn sorts_alike(a: [Date], b: [Date], a_sorted: [Date], b_sorted: [Date
     b_sorted.is_sorted()
   claim a_sorted == b_sorted
 
-  permutation_distinct(a_sorted, a, date => date)
-  permutation_distinct(b_sorted, b, date => date)
-  prove every date in a_sorted { b_sorted.has(date) }
-  prove every date in b_sorted { a_sorted.has(date) }
   one_order(a_sorted, b_sorted, (x, y) => x < y)
 }

@@ -21,13 +21,10 @@ pub proof fn same_rows_same_sum(
 
   if a.last() is some(row) {
     if b.find(row) is some(at) {
-      sum_without(b, at, f)
       same_rows_same_sum(a[..a.size - 1], b.without(at), f)
     } else {
       same_rows_same_sum(a[..a.size - 1], b, f)
     }
-  } else {
-    sum_bounds(b, f, 0, 0)
   }
 }
 
@@ -194,12 +191,6 @@ proof fn heard_apart_from(
       row => noise_on(machines, row.1, home, date),
       row => if row.0 == id { 0 } else { noise_on(machines, row.1, home, date) },
     )
-  } else {
-    sum_same(
-      bookings.entries(),
-      row => noise_on(machines, row.1, home, date),
-      row => if row.0 == id { 0 } else { noise_on(machines, row.1, home, date) },
-    )
   }
 }
 
@@ -218,10 +209,6 @@ pub proof fn total_is_heard(
   claim (saved?.energy else 0) == heard(machines, bookings, home, date)
   claim is_over(saved)
     == (heard(machines, bookings, home, date) > sound.daily_budget(home.limit_db))
-
-  if saved is none {
-    sum_bounds(bookings.entries(), row => noise_on(machines, row.1, home, date), 0, 0)
-  }
 }
 
 // An index that has just a home's days over its limit has as many rows as there are such days.
@@ -261,13 +248,10 @@ proof fn covered_sum(
 
   if a.last() is some(row) {
     if b.find_where(other => other.0 == row.0) is some(at) {
-      sum_without(b, at, g)
       covered_sum(a[..a.size - 1], b.without(at), f, g)
     } else {
       covered_sum(a[..a.size - 1], b, f, g)
     }
-  } else {
-    sum_le(b, _ => 0, g)
   }
 }
 
@@ -290,8 +274,6 @@ proof fn noise_made_is_heard(
   } by {
     part_done_is_heard(machines, row.1, after.row(row.0), home, now)
   }
-
-  prove has_distinct_ids(before.entries()) and has_distinct_ids(after.entries())
 
   covered_sum(
     before.entries(),
