@@ -5,6 +5,9 @@
   (LAeq,24h). A limit that was agreed for a 10-hour working day has to be entered 3.8 dB lower.
 - **Has a loud day a ceiling?** The spec gives none. Once a day is loud at a home, that home doesn't
   limit further work on it.
+- **May a new figure lower what was heard earlier today?** Yes, since it's taken to be a correction. So
+  a lower level or a higher limit gives back today's loud day, even once the work is done. A machine
+  that has really become quieter should be entered the next day, or under a new id.
 - **What counts as noisy in a quiet period?** Every machine at every face, however far away.
 - **When does a year's allowance begin?** On 1 January, and nothing is carried over.
 - **May the manager take back quiet that's been granted?** No. A decision is final, even a mistaken one.
@@ -22,7 +25,7 @@
 5. Work that breaks no rule is accepted, and so is anything that the service proposes in its place.
 6. No other neighbor can read my forecast or my requests, and only the manager changes the figures
    or grants quiet.
-7. Noise that has been made stays in the diary.
+7. Noise that has been made stays in the diary, including today's.
 
 ## Other rules
 - A day exactly at a limit is within it. Levels are shown rounded up to 0.1 dB, so one reads as over

@@ -78,25 +78,51 @@ The manager may do all that a foreman may. An error is `{"error": code, "message
 A page takes `?limit=`, and `?cursor=` from the last page's `next`.
 
 ## What's proved and what's tested
-**Proved,** trusting the library's store:
-- No route books work in a granted quiet period, or grants one over booked work.
-- Given each home's standing on a day, work is refused exactly if it meets a quiet period, its machine
-  is busy, or it needs a loud day that a home hasn't got or the foreman won't use. Gathering the
-  homes' standings and the machine's other bookings is only tested.
-- Shorter hours lie within those asked for, pass that same decision, and are the longest that do.
-  Proposals of another face are only tested.
-- Saving a home's total counts that day as one of its loud days if it's over the limit, and otherwise
-  as none, however often it's saved.
-- Adding up a day's work for a home gives the sum of each job's energy, and fails if a distance is
-  missing. Turning decibels into energy and back, and adding up again after each change, are only
+src/agreement.stet states the agreement in terms of the stored rows, and most claims refer to it.
+
+**Proved of every route,** including any that's added later:
+- For today and each later day, a home's saved total is the sum of the energy of that day's bookings,
+  by the present figures, and none of those figures is missing.
+- A home that has a loud day today or later is within its allowance for that year. Its loud days are
+  its days over the limit, each counted once.
+- No work is booked in a granted quiet period, and none is granted over booked work. A request for
+  quiet is never moved or decided twice.
+- Finished work and past days' totals never change, and removing a home doesn't remove today's. Today's
+  total is never less than the work done so far comes to, by the present figures.
+
+**Proved of a booking:**
+- It's accepted and saved exactly if it's upcoming, its figures are known, its day isn't full, it
+  misses granted quiet and its machine's other work, and every home that it takes over the limit has
+  a loud day that the foreman will use. Work that's refused changes nothing.
+- It uses one loud day at each home that it takes over the limit, and none at any other.
+- Each proposal passes that same test of quiet, machine and noise, and names just the homes that it
+  would make loud. Those with the fewest come first. No face that would do is left out, and shorter
+  hours are the longest that would do.
+
+**Proved of a forecast:** only the home's residents and the quarry's staff get one. A neighbor's
+forecast, or its refusal, doesn't depend on another home's figures or totals, or on any request for
+quiet except those granted at their own home. That says nothing of how long a reply takes.
+
+**Where the proofs stop:**
+- They trust the library's store, and say nothing of a request that panics.
+- The totals and allowances are proved of a diary that began empty, and whose date never goes back, as
+  it could by a change to the clock or TIME_ZONE. Nothing checks the totals of data that's loaded.
+- They share with the code the functions that turn decibels into energy, and the one that reads the
+  quarry's date and time. Those are only tested, as is turning energy back into decibels.
+- They begin once a request has been read and its caller is known, and end before a reply becomes JSON.
+  Refusing the hour that the clocks change, and the reason and homes that a refusal gives, are only
   tested.
-- The check on a forecast admits just the home's residents and the quarry's staff. That the route
-  makes this check is only tested.
+- That a valid request is accepted is proved only of the code that books work. For other changes, and
+  for the checks below, it's only tested.
 
-**Checked on every change,** which isn't saved if it fails: no loud day is saved beyond a home's
-allowance; finished work and past totals never change; and only the manager changes figures, says who
-lives where or decides on quiet.
+**Checked on every change,** which isn't saved if it fails: only the manager changes figures, says who
+lives where or decides on quiet; only staff book work; only its requester adds or withdraws a request
+for quiet; and the site and each day stay within their size limits. So are the rules above on
+allowances, quiet, finished work and past totals.
 
-**Only tested:** everything else, including privacy between neighbors, races, crashes and retries.
-The whole server is compared with a plain model in decibels, and the built one is filled with a year
-of bookings at its size limits.
+**Only tested:** everything else, including races, crashes and retries.
+- The whole server is compared with a plain model in decibels, over drawn bookings, cancellations,
+  grants, withdrawals and changes to the figures. It predicts each refusal and its proposals.
+- Every route is run with and without a secret, and has to give outsiders the same replies. The secrets
+  are a waiting, declined or granted request for quiet, its reason, and a home's figures and loud day.
+- The built server is filled with a year of bookings at its size limits.

@@ -126,6 +126,7 @@ pub spec fn keeps_allowance(exposures: Exposures, id: Text, home: Home, today: D
   }
 }
 
+// What every change has to keep true of the saved totals. Rules 1 to 3 in NOTES.md rest on it.
 pub spec fn is_kept(state: State, today: Date) -> Bool {
   adds_up(state, today) and every id: Text {
     if state.homes.row(id) is some(home) { keeps_allowance(state.exposures, id, home, today) }
@@ -184,6 +185,8 @@ spec fn is_apart(wanted: Booking, date: Date, hours: Hours) -> Bool {
   date != wanted.date or hours.end <= wanted.hours.start or wanted.hours.end <= hours.start
 }
 
+// Whether this work misses granted quiet and its machine's other work, and needs no loud day that
+// it can't have.
 pub spec fn allows(state: State, wanted: Booking, may_use_loud_days: Bool) -> Bool {
   (every (_, period) in state.quiet_periods.entries() {
     period.status is not :granted or is_apart(wanted, period.date, period.hours)
