@@ -147,3 +147,16 @@ test "work that's under way is cut short, and its noise still counts" {
     expect manager.post("/bookings", work("breaker", "north", "08:00", "12:00")).status() == 409
   })
 }
+
+test "a restart without TIME_ZONE doesn't let finished work be canceled" {
+  with_quarry(manager => {
+    scenarios.start(["TIME_ZONE=Australia/Sydney"])  // It's just after 20:00 there.
+    path = booking_path(book(manager, work("breaker", "north", "21:00", "22:00", today)))
+    scenarios.move_clock(3h)
+    scenarios.start(["TIME_ZONE="])
+    expect manager.delete(path).end is not :status(204)
+
+    scenarios.start(["TIME_ZONE=Australia/Sydney"])
+    expect manager.get("/homes/mill/forecast").json_at("loud_days.0.used") == `["2027-03-01"]`
+  })
+}
