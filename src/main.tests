@@ -132,3 +132,22 @@ test "no other home can tell the mill's figures, or whether it has a loud day" {
     )
   })
 }
+
+test "whichever settings a restart leaves out, the server never runs by another time of day" {
+  (zone, hour) = each(("Asia/Tokyo", "18"), ("Europe/Paris", "10"), ("America/Denver", "02"))
+  (has_manager, has_zone) = (each(true, false), each(true, false))
+  with_quarry(manager => {
+    scenarios.start(["TIME_ZONE={zone}"])
+    booked = book(manager, work("drill", "north", "{hour}:10", "{hour}:50", scenes.today))
+    scenarios.move_clock(30m)
+
+    var left_out = List<Text>()
+    if not has_manager { left_out += ["MANAGER_NAME=", "MANAGER_PASSWORD="] }
+    if not has_zone { left_out.push("TIME_ZONE=") }
+    scenarios.start(left_out)
+    if has_zone or scenarios.program_is_running() {
+      canceled = manager.delete(scenes.booking_path(booked))
+      expect canceled.status() == 200 and canceled.text_at("end") == "{hour}:31"
+    }
+  })
+}
