@@ -21,7 +21,7 @@ Build it with `stet build`, and start it:
 
     MANAGER_NAME=meg MANAGER_PASSWORD='a long password' TIME_ZONE=Europe/London tmp/main
 
-The manager's account is made at the first start. `TIME_ZONE` is the quarry's, and is UTC if unset.
+The manager's account is made at the first start. `TIME_ZONE` is the quarry's, and every start needs it.
 `HOST`, `PORT` and `DATA` default to 127.0.0.1, 8080 and the folder data/.
 
 In another shell:

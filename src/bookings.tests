@@ -153,7 +153,10 @@ test "a restart without TIME_ZONE doesn't let finished work be canceled" {
     scenarios.start(["TIME_ZONE=Australia/Sydney"])  // It's just after 20:00 there.
     path = booking_path(book(manager, work("breaker", "north", "21:00", "22:00", today)))
     scenarios.move_clock(3h)
+    scenarios.send_sigterm()
+    since = scenarios.checkpoint()
     scenarios.start(["TIME_ZONE="])
+    expect since.exit_codes() == [2] and since.was_logged("TIME_ZONE")
     expect manager.delete(path).end is not :status(204)
 
     scenarios.start(["TIME_ZONE=Australia/Sydney"])

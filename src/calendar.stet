@@ -8,8 +8,10 @@ import ./hours { Hours, Minute }
 
 pub const max_days_ahead = 366
 
+// There's no default, since in the wrong zone, work that has been done could seem still to come.
 pub fn zone_from_settings() -> Zone {
-  settings.parsed("TIME_ZONE", tzdata.load, "a zone such as Europe/London") else Zone.new_utc()
+  settings.parsed("TIME_ZONE", tzdata.load, "a zone such as Europe/London")
+    else fail settings.invalid("TIME_ZONE", "set it to the quarry's zone, such as Europe/London")
 }
 
 // `minute` is the first one that isn't already under way.

@@ -144,10 +144,14 @@ test "whichever settings a restart leaves out, the server never runs by another 
     var left_out = List<Text>()
     if not has_manager { left_out += ["MANAGER_NAME=", "MANAGER_PASSWORD="] }
     if not has_zone { left_out.push("TIME_ZONE=") }
+    scenarios.send_sigterm()
+    since = scenarios.checkpoint()
     scenarios.start(left_out)
     if has_zone or scenarios.program_is_running() {
       canceled = manager.delete(scenes.booking_path(booked))
       expect canceled.status() == 200 and canceled.text_at("end") == "{hour}:31"
+    } else {
+      expect since.exit_codes() == [2]
     }
   })
 }

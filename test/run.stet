@@ -20,6 +20,7 @@ fn start() -> exec.Child {
     settings: [
       exec.EnvVar { name: "MANAGER_NAME", value: "meg" },
       exec.EnvVar { name: "MANAGER_PASSWORD", value: "a long password" },
+      exec.EnvVar { name: "TIME_ZONE", value: "UTC" },
     ],
     overrides: exec.any_environment(),
   }
