@@ -150,6 +150,16 @@ test "removing a home keeps the loud day that it has had today, and gives back l
   })
 }
 
+test "a past day still shows the total of a home that has since been removed" {
+  with_quarry(manager => {
+    _ = book(manager, work("breaker", "north", "08:00", "10:24"))
+    scenarios.move_clock(48h)
+    expect manager.delete("/homes/mill").status() == 204
+    expect manager.get("/days/{tomorrow}").json_at("homes.mill")
+      == `{"level_db":60.0,"limit_db":50.0,"is_loud":true}`
+  })
+}
+
 test "a home that's back the same day isn't charged for work that was canceled meanwhile" {
   with_quarry(manager => {
     booked = book(manager, work("breaker", "north", "10:00", "12:00", today))
