@@ -65,6 +65,7 @@ type Model {
   requests: List<Request> = [],
   // Each is a home and a day, which is over or on which the home was removed.
   closed_loud_days: Set<(Text, Int)> = Set(),
+  past_days: Map<Int, Text> = Map(),  // each one's work and totals, as shown when it had just ended
 }
 
 fn Model.today(self) -> Int { @now / 1440 }
@@ -365,6 +366,15 @@ fn Model.check_forecast(self, manager: TestClient, home: Str) {
   }
 }
 
+fn Model.check_past_days(edit self, manager: TestClient) {
+  for day in 0..@today() {
+    reply = manager.get("/days/{dates[day]}")
+    shown = reply.json_at("bookings") + reply.json_at("homes")
+    if not @past_days.has(day) { @past_days[day] = shown }
+    expect shown == @past_days[day]
+  }
+}
+
 test "the server agrees with a plain model over the new year" {
   set_time_limit(5m)
   seed = each(0..60)
@@ -389,6 +399,7 @@ test "the server agrees with a plain model over the new year" {
       }
 
       for home in model.homes.keys() { model.check_forecast(manager, home) }
+      model.check_past_days(manager)
     }
   })
 }
