@@ -67,7 +67,7 @@ The manager may do all that a foreman may. An error is `{"error": code, "message
 | Foreman | `GET /figures` | All of those figures |
 | Foreman | `POST /bookings` | `machine`, `face`, `date`, `start`, `end`, and optionally `may_use_loud_days: false`. Returns 201 with `uses_loud_day_at`, or 409 with `proposals` |
 | Foreman | `DELETE /bookings/:id` | Cancels it (204), or cuts it short if it's under way (200) |
-| Foreman | `GET /days/:date` | The bookings, granted quiet periods and each home's total |
+| Foreman | `GET /days/:date` | The bookings, granted quiet periods and each home's total, even if it's since been removed |
 | Neighbor | `POST /quiet-periods` | `date`, `start`, `end`, and optionally `reason` |
 | Neighbor | `GET /quiet-periods` | A page of their own upcoming requests |
 | Neighbor | `DELETE /quiet-periods/:id` | Withdraws one |

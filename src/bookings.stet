@@ -170,9 +170,9 @@ data DayView is Json {
 
 fn show_day(_: Foreman, request: Request, date: Date) -> DayView {
   database.read(request, state => {
+    // These include any home that has since been removed.
     var homes = Map<Text, HomeTotal>()
-    for id in state.homes.all().keys() {
-      exposure = state.exposures.get((id, date)) else continue
+    for ((id, _), exposure) in state.exposures.all_with_key(it => it.day, date).to_list() {
       homes[id] = HomeTotal {
         level_db: sound.daily_level(exposure.energy),
         limit_db: exposure.limit_db,

@@ -42,13 +42,17 @@ pub data Exposure { energy: Energy, limit_db: DailyLimit }
 
 pub fn Exposure.is_loud(self) -> Bool { @energy > sound.daily_budget(@limit_db) }
 
-// There's no counter of loud days that could drift. They're the rows in this index, and a home has
-// one row for each day with work.
-pub data ExposureIndexes { loud: store.Index<(Text, Int)> }  // by home and year
+// There's no counter of loud days that could drift. They're the rows in `loud`, and a home has one
+// row for each day with work.
+pub data ExposureIndexes {
+  loud: store.Index<(Text, Int)>,  // by home and year
+  day: store.Index<Date>,
+}
 
 pub ExposureIndexes is store.Indexes<(Text, Date), Exposure> {
   fn add_keys(edit self, key: (Text, Date), exposure: Exposure) {
     (home, date) = key
+    @day.add(date)
     if exposure.is_loud() { @loud.add((home, date.year)) }
   }
 }
