@@ -50,6 +50,15 @@ test "a neighbor has at most 400 upcoming requests" {
   })
 }
 
+test "requests that were left at an old home don't stop a neighbor asking at their new one" {
+  with_quarry(manager => {
+    ann = neighbor(manager, "ann", "mill")
+    for _ in 0..400 { _ = request_quiet(ann, "12:00", "14:00", "2027-12-01") }
+    expect manager.put(member_path(ann), `{"home":"farm"}`).status() == 200
+    expect ann.post("/quiet-periods", quiet_hours("12:00", "14:00")).status() == 201
+  })
+}
+
 test "a granted period admits no work at any face, even on a loud day" {
   with_quarry(manager => {
     path = request_quiet(neighbor(manager, "ann", "mill"), "12:00", "14:00")
