@@ -1,5 +1,7 @@
+import json
+import random
 import tasks
-import server/scenarios
+import server/scenarios { TestClient }
 import ./scenes {
   book, member_path, neighbor, quiet_hours, request_quiet, today, with_quarry, work,
 }
@@ -56,6 +58,45 @@ test "requests that were left at an old home don't stop a neighbor asking at the
     for _ in 0..400 { _ = request_quiet(ann, "12:00", "14:00", "2027-12-01") }
     expect manager.put(member_path(ann), `{"home":"farm"}`).status() == 200
     expect ann.post("/quiet-periods", quiet_hours("12:00", "14:00")).status() == 201
+  })
+}
+
+fn listed_ids(member: TestClient) -> List<Text> {
+  var ids = List<Text>(), cursor = ""
+  loop {
+    page = json.parse(member.get("/quiet-periods?limit=200&cursor={cursor}").body)
+    for item in page.at("items").items() { ids.push(item.at("id").text()) }
+    cursor = page.at("next").opt_text() else return ids
+  }
+}
+
+test "whatever has happened, a neighbor is refused just when they have 400 that they can see" {
+  set_time_limit(120s)
+  var rng = random.new(each(0..4))
+  with_quarry(manager => {
+    ann = neighbor(manager, "ann", "mill")
+    var day = 1
+    for _ in 0..6 {
+      for _ in listed_ids(ann).size..400 {
+        _ = request_quiet(ann, "12:00", "14:00", "2027-03-{(day + rng.below(20)).zero_pad(2)}")
+      }
+
+      extra = ann.post("/quiet-periods", quiet_hours("12:00", "14:00", "2027-04-01"))
+      expect extra.text_at("error") == "too_many_requests"
+
+      path = "/quiet-periods/{listed_ids(ann)[rng.below(400)]}"
+      match rng.below(6) {
+        0 => expect ann.delete(path).status() == 204
+        1 => expect manager.post("{path}/grant", "").status() == 200
+        2 => expect manager.post("{path}/decline", "").status() == 200
+        3 => expect manager.put(member_path(ann), `{"home":"farm"}`).status() == 200
+        4 => expect manager.put(member_path(ann), `{"home":"mill"}`).status() == 200
+        else => {
+          scenarios.move_clock(24h)
+          day += 1
+        }
+      }
+    }
   })
 }
 
