@@ -51,4 +51,4 @@
 - Anyone may join, and has no rights until the manager gives some. The manager has to check who they
   are by other means.
 - A site has at most 200 machines, 50 faces and 100 homes, a day 100 bookings, and a neighbor 400
-  upcoming requests.
+  upcoming requests at their present home.

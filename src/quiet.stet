@@ -45,8 +45,10 @@ fn create(caller: SignedIn<Text>, request: Request, new: NewRequest) -> Response
     hours = Hours.from_request(new.start, new.end)
     now = calendar.at(tx.now)
     now.check_upcoming(new.date, hours)
-    own = state.quiet_periods.all_by(it => it.requester).under(tx.user_id)
-    if own.from((tx.user_id, now.today)).count() >= max_upcoming_requests {
+    asked = state.quiet_periods.all_by(it => it.requester).under(tx.user_id)
+    upcoming = asked.from((tx.user_id, now.today)).values()
+    own_count = upcoming.count(period => access.is_own_request(state, tx.user_id, period))
+    if own_count >= max_upcoming_requests {
       fail error.conflict("You have too many upcoming requests.", code: "too_many_requests")
     }
 
