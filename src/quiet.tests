@@ -125,6 +125,15 @@ test "booked work has to be canceled before quiet is granted" {
   })
 }
 
+test "the manager isn't told to cancel work that has already run into the hours asked for" {
+  with_quarry(manager => {
+    _ = book(manager, work("drill", "north", "11:00", "16:00", today))
+    path = request_quiet(neighbor(manager, "ann", "mill"), "12:00", "16:00", today)
+    scenarios.move_clock(3h + 5m)
+    expect manager.post("{path}/grant", "").text_at("error") == "already_worked"
+  })
+}
+
 test "only the manager decides, and only once" {
   with_quarry(manager => {
     path = request_quiet(neighbor(manager, "ann", "mill"), "12:00", "14:00")
