@@ -134,6 +134,19 @@ test "the manager isn't told to cancel work that has already run into the hours 
   })
 }
 
+test "a refused grant says to cancel work exactly when that would let it through" {
+  (start, end) = (each("11:00", "12:00", "13:00"), each("13:30", "16:00"))
+  delay = each(1h, 2h + 59m, 3h, 4h + 15m, 4h + 45m, 6h)
+  with_quarry(manager => {
+    booked = book(manager, work("drill", "north", start, end, today))
+    path = request_quiet(neighbor(manager, "ann", "mill"), "12:00", "14:00", today)
+    scenarios.move_clock(delay)
+    says_to_cancel = manager.post("{path}/grant", "").text_at("error") == "work_booked"
+    _ = manager.delete(scenes.booking_path(booked))
+    expect manager.post("{path}/grant", "").status() == if says_to_cancel { 200 } else { 409 }
+  })
+}
+
 test "only the manager decides, and only once" {
   with_quarry(manager => {
     path = request_quiet(neighbor(manager, "ann", "mill"), "12:00", "14:00")
