@@ -45,7 +45,8 @@
   neighbor. A home that's added again under its old id keeps the loud days that it has used.
   The day that it's removed counts as it was booked then, unless the home is back before it's over.
 - A request for quiet blocks nothing until it's granted. It can't be granted over booked work, which
-  has to be canceled first, or once its hours are over or its requester has moved.
+  has to be canceled first, or once work has been done in its hours, they're over, or its requester
+  has moved.
 - Only a request's own neighbor can withdraw it, while they live at that home. Its reason is shown
   only to them and the manager, and a forecast shows only its own home's quiet periods.
 - Anyone may join, and has no rights until the manager gives some. The manager has to check who they

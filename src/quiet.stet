@@ -110,12 +110,21 @@ fn undecided(state: State, id: Str) -> QuietPeriod {
 fn grant(caller: Manager, request: Request, id: Str) -> Response {
   database.write(request, caller, (state, tx) => {
     period = QuietPeriod { ..undecided(state, id), status: :granted }
-    if calendar.at(tx.now).has_ended(period.date, period.hours) {
+    now = calendar.at(tx.now)
+    if now.has_ended(period.date, period.hours) {
       fail error.conflict("Those hours are over.", code: "in_the_past")
     }
 
     if not access.is_own_request(state, period.requester, period) {
       fail error.conflict("Whoever asked no longer lives there.", code: "moved_away")
+    }
+
+    worked = state.bookings_on(period.date).filter_map(booking => booking.part_done(now))
+    if worked.any(part => part.hours.overlaps(period.hours)) {
+      fail error.conflict(
+        "Work has already been done in those hours, so the neighbor has to ask for later ones.",
+        code: "already_worked",
+      )
     }
 
     if not state.is_free_of_work(period.date, period.hours) {
