@@ -180,3 +180,13 @@ test "work and granted quiet never overlap, whichever is saved first" {
   expect is_allowed(granted, manager_role, state => state.bookings.put("b", booking)) == is_clear
   expect is_allowed(booked, manager_role, state => state.quiet_periods.put("q", period)) == is_clear
 }
+
+test "booked work can't be lengthened or moved into granted quiet" {
+  var before = State {}
+  before.quiet_periods.put("q", quiet_hour(:granted))
+  next_day = Booking { ..drilling(0, 180), date: march(3) }
+  before.bookings.put("b", each(drilling(0, 60), drilling(120, 180), next_day))
+  (start, end) = each((0, 60), (0, 61), (60, 120), (119, 180), (120, 180))
+  allowed = is_allowed(before, manager_role, state => state.bookings.put("b", drilling(start, end)))
+  expect allowed == (end <= 60 or start >= 120)
+}
