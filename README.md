@@ -86,7 +86,8 @@ src/agreement.stet states the agreement in terms of the stored rows, and most cl
 - A home that has a loud day today or later is within its allowance for that year. Its loud days are
   its days over the limit, each counted once.
 - No work is booked in a granted quiet period, and none is granted over booked work. A request for
-  quiet is never moved or decided twice.
+  quiet is never moved or decided twice, and only its requester adds or withdraws it.
+- Only its foreman or the manager changes or removes a booking.
 - Finished work and past days' totals never change, and removing a home doesn't remove today's. Today's
   total is never less than the work done so far comes to, by the present figures.
 
@@ -98,10 +99,12 @@ src/agreement.stet states the agreement in terms of the stored rows, and most cl
 - Each proposal passes that same test of quiet, machine and noise, and names just the homes that it
   would make loud. Those with the fewest come first. No face that would do is left out, and shorter
   hours are the longest that would do.
+- Canceling it takes away just the part that's still to come, and touches no other booking.
 
-**Proved of a forecast:** only the home's residents and the quarry's staff get one. A neighbor's
-forecast, or its refusal, doesn't depend on another home's figures or totals, or on any request for
-quiet except those granted at their own home. That says nothing of how long a reply takes.
+**Proved of a forecast:** only the home's residents and the quarry's staff get one. Its levels and
+loud days are those of that home's saved totals. A neighbor's forecast, or its refusal, doesn't depend
+on another home's figures or totals, or on any request for quiet except those granted at their own
+home. That says nothing of how long a reply takes, or of a neighbor who is also a foreman.
 
 **Where the proofs stop:**
 - They trust the library's store, and say nothing of a request that panics.
@@ -116,9 +119,9 @@ quiet except those granted at their own home. That says nothing of how long a re
   for the checks below, it's only tested.
 
 **Checked on every change,** which isn't saved if it fails: only the manager changes figures, says who
-lives where or decides on quiet; only staff book work; only its requester adds or withdraws a request
-for quiet; and the site and each day stay within their size limits. So are the rules above on
-allowances, quiet, finished work and past totals.
+lives where or decides on quiet; only staff book work; and the site and each day stay within their
+size limits. So are the rules above on quiet, whose booking it is, finished work and past totals, and
+the allowance of any home whose total is saved as loud.
 
 **Only tested:** everything else, including races, crashes and retries.
 - The whole server is compared with a plain model in decibels, over drawn bookings, cancellations,

@@ -165,6 +165,13 @@ pub fn book(edit state: State, id: Str, booking: Booking, may_use_loud_days: Boo
 pub fn cancel(edit state: State, now: Now, id: Str) -> Booking? {
   claim if succeeds and is_kept(old state, now.today) { is_kept(state, now.today) }
 
+  // What was still to come is gone, and nobody else's work is touched.
+  claim if succeeds {
+    result == (old state).bookings.row(id)?.part_done(now)
+      and state.bookings.row(id) == result
+      and state.bookings.differs_only_at(old state.bookings, id)
+  }
+
   booking = error.found(state.bookings.get(id))
   if now.has_ended(booking.date, booking.hours) {
     fail error.conflict("That work has been done.", code: "already_worked")

@@ -292,6 +292,26 @@ pub State is saved_state.Stored {
     kept_final = tx.keeps_rule("a request for quiet only changes by being decided, once", is_final)
     proved require kept_final
 
+    // Or by deleting it.
+    by_requester = after.quiet_periods.all_changes(before.quiet_periods, (_, earlier, later) => {
+      match (earlier, later) {
+        (none, some(period)) | (some(period), none) => period.requester == tx.user_id
+        else => true
+      }
+    })
+
+    kept_by_requester =
+      tx.keeps_rule("only its requester adds or withdraws a quiet period", by_requester)
+    proved require kept_by_requester
+
+    by_own_foreman = after.bookings.all_old_rows(before.bookings, booking => {
+      booking.foreman == tx.user_id or tx.role >= manager_role
+    })
+
+    kept_by_own_foreman =
+      tx.keeps_rule("only its foreman or the manager changes a booking", by_own_foreman)
+    proved require kept_by_own_foreman
+
     now = calendar.at(tx.now)
     same_work = after.bookings.all_changes(before.bookings, (_, earlier, later) => {
       earlier?.part_done(now) == later?.part_done(now)
@@ -360,15 +380,6 @@ inline fn loud_day_rules(before: State, after: State, edit tx: Tx) {
 }
 
 inline fn quiet_rules(before: State, after: State, edit tx: Tx) {
-  by_requester = after.quiet_periods.all_changes(before.quiet_periods, (_, earlier, later) => {
-    match (earlier, later) {
-      (none, some(period)) | (some(period), none) => period.requester == tx.user_id
-      else => true
-    }
-  })
-
-  tx.guard_rule("only its requester adds or withdraws a quiet period", by_requester)
-
   by_manager = after.quiet_periods.all_changes(before.quiet_periods, (_, earlier, later) => {
     later is none or (earlier is none and later?.status == :requested) or tx.role >= manager_role
   })

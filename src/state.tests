@@ -85,6 +85,16 @@ test "only a foreman or the manager books work, up to 100 times a day" {
   expect not is_allowed(State {}, foreman_role, state => add_bookings(edit state, 101))
 }
 
+test "only its foreman or the manager changes a booking" {
+  (foreman, role) = (each("ann", "fred"), each(foreman_role, manager_role))
+  var before = State {}
+  before.bookings.put("b", Booking { ..drilling(0, 120), foreman })
+  may_change = foreman == "ann" or role == manager_role
+  taken_over = Booking { ..drilling(0, 60), foreman: "ann" }
+  expect is_allowed(before, role, state => state.bookings.put("b", taken_over)) == may_change
+  expect is_allowed(before, role, state => state.bookings.remove("b")) == may_change
+}
+
 test "a loud day is within its home's allowance" {
   at_limit = Exposure { energy: sound.daily_budget(50), limit_db: 50 }
   loud = Exposure { ..at_limit, energy: at_limit.energy + 1 }
