@@ -7,12 +7,28 @@
   limit further work on it.
 - **May a new figure lower what was heard earlier today?** Yes, since it's taken to be a correction. So
   a lower level or a higher limit gives back today's loud day, even once the work is done. A machine
-  that has really become quieter should be entered the next day, or under a new id.
+  that has really become quieter should be entered the next day, or under a new id. Nothing enforces
+  that: with a level that's lowered each evening and put back each morning, a home that allows one loud
+  day has any number, and is shown none. The alternative is for work to keep the figures that it was
+  done under, and then a mistyped one could cost a loud day for good.
+- **Should a stricter figure be accepted when today's finished work breaks it?** It's refused until
+  tomorrow if a home has no loud day left, and foremen go on booking by the old one. The alternative is
+  to accept it, and show the home as over its allowance.
+- **Should the diary follow a clock that's set back, or a new TIME_ZONE?** It does, as a correction, so
+  work in the hours that come round again can be canceled. If the date goes back, the days that reopen
+  keep their totals from the older figures until any machine is saved again. If one of their machines
+  was removed meanwhile, forecasts and changes that touch them get 500. The alternative is never to go
+  back, and then a clock that was once a year fast would close the diary for a year.
 - **What counts as noisy in a quiet period?** Every machine at every face, however far away.
 - **When does a year's allowance begin?** On 1 January, and nothing is carried over.
 - **May the manager take back quiet that's been granted?** No. A decision is final, even a mistaken one.
+  Once its requester has moved away, nobody can withdraw it, even if the home is removed. It could
+  lapse instead, or pass to whoever lives there next.
 - **Are password changes and closing accounts wanted?** The spec doesn't ask, so there are none. Someone
-  who loses their password joins again, and the manager moves their rights.
+  who loses their password joins again, and the manager moves their rights. A start with a new
+  MANAGER_NAME adds a manager, but nothing can shut out the old one, or anyone who has their password.
+- **How long are past requests for quiet kept?** Until they're withdrawn, so one neighbor could add
+  400 a day, or about 1 MB.
 
 ## What must always hold
 1. What my home hears in a day is the sum of every booking's sound energy. Decibels are never added,
@@ -25,7 +41,8 @@
 5. Work that breaks no rule is accepted, and so is anything that the service proposes in its place.
 6. No other neighbor can read my forecast or my requests, and only the manager changes the figures
    or grants quiet.
-7. Noise that has been made stays in the diary, including today's.
+7. Noise that has been made stays in the diary. Today's stays too, but is counted by the present
+   figures until the day is over.
 
 ## Other rules
 - A day exactly at a limit is within it. Levels are shown rounded up to 0.1 dB, so one reads as over
@@ -47,8 +64,9 @@
 - A request for quiet blocks nothing until it's granted. It can't be granted over booked work, which
   has to be canceled first, or once work has been done in its hours, they're over, or its requester
   has moved.
-- Only a request's own neighbor can withdraw it, while they live at that home. Its reason is shown
-  only to them and the manager, and a forecast shows only its own home's quiet periods.
+- Only a request's own neighbor can withdraw it, while they live at that home, and even once it's over.
+  Its reason is shown only to them and the manager, and a forecast shows only its own home's quiet
+  periods.
 - Anyone may join, and has no rights until the manager gives some. The manager has to check who they
   are by other means.
 - A site has at most 200 machines, 50 faces and 100 homes, a day 100 bookings, and a neighbor 400

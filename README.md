@@ -108,13 +108,15 @@ home. That says nothing of how long a reply takes, or of a neighbor who is also 
 
 **Where the proofs stop:**
 - They trust the library's store, and say nothing of a request that panics.
-- The totals and allowances are proved of a diary that began empty, and whose date never goes back, as
-  it could by a change to the clock or TIME_ZONE. Nothing checks the totals of data that's loaded.
+- The totals, allowances and finished work are proved of a diary that began empty, and whose time never
+  goes back, as it could by a change to the clock or TIME_ZONE. NOTES.md says what happens then. Nothing
+  checks the totals of data that's loaded.
 - They share with the code the functions that turn decibels into energy, and the one that reads the
   quarry's date and time. Those are only tested, as is turning energy back into decibels.
 - They begin once a request has been read and its caller is known, and end before a reply becomes JSON.
-  Refusing the hour that the clocks change, and the reason and homes that a refusal gives, are only
-  tested.
+  Refusing the hour that the clocks change is only tested. So is putting a booking's reply together:
+  a refusal's reason and homes, and that it carries the proposals for the work that was asked for. So
+  are a day's page, and a forecast's choice of dates, its lists of work and quiet, and its days left.
 - That a valid request is accepted is proved only of the code that books work. For other changes, and
   for the checks below, it's only tested.
 
@@ -125,7 +127,8 @@ the allowance of any home whose total is saved as loud.
 
 **Only tested:** everything else, including races, crashes and retries.
 - The whole server is compared with a plain model in decibels, over drawn bookings, cancellations,
-  grants, withdrawals and changes to the figures. It predicts each refusal and its proposals.
+  grants, withdrawals and changes to the figures. It predicts each refusal and its proposals, and
+  sees that a past day's work and totals always read the same.
 - Every route is run with and without a secret, and has to give outsiders the same replies. The secrets
   are a waiting, declined or granted request for quiet, its reason, and a home's figures and loud day.
 - The built server is filled with a year of bookings at its size limits.
