@@ -1,5 +1,5 @@
 // What one home can expect to hear. It says nothing about any other home.
-part proofs/privacy
+part proofs/accuracy, proofs/privacy
 
 import error
 import json { Json }
@@ -12,7 +12,6 @@ import ./hours { ClockTime }
 import ./site { Home, MachineKind }
 import ./sound { Decibels }
 import ./state { database, Exposure, QuietPeriod, State }
-import ./agreement
 
 pub fn add_routes(edit router: http.Router<Text>) { router.read("GET /homes/:id/forecast", show) }
 
@@ -48,12 +47,6 @@ fn show(caller: SignedIn<Text>, request: Request, id: Str, wanted: Wanted) -> Fo
   database.read(request, state => forecast(state, caller, id, dates, years))
 }
 
-spec fn Day.shows(self, date: Date, total: Exposure?) -> Bool {
-  @date == date
-    and @is_loud == agreement.is_over(total)
-    and @level_db == sound.daily_level(total?.energy else 0)
-}
-
 fn forecast(
   state: State,
   caller: SignedIn<Text>,
@@ -61,19 +54,6 @@ fn forecast(
   dates: [Date],
   years: [Int],
 ) -> Forecast {
-  // What a neighbor is told is what the diary holds for their own home.
-  claim if succeeds {
-    result.days.size == dates.size and every i in 0..dates.size {
-      result.days[i].shows(dates[i], state.exposures.row((id, dates[i])))
-    }
-  }
-
-  claim if succeeds {
-    result.loud_days.size == years.size and every i in 0..years.size {
-      result.loud_days[i].used == agreement.days_over(state.exposures, id, years[i]).sorted()
-    }
-  }
-
   home = access.home_to_forecast(state, caller, id)
   Forecast {
     address: home.address,
