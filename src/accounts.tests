@@ -1,5 +1,5 @@
 import server/scenarios
-import ./scenes { foreman, member_path, neighbor, with_quarry }
+import ./scenes { book, foreman, member_path, neighbor, with_quarry, work }
 
 with scenarios
 
@@ -34,6 +34,31 @@ test "a neighbor is given a home that exists" {
 test "the manager can't lose their role" {
   with_quarry(manager => {
     expect manager.put(member_path(manager), `{}`).status() == 403
+  })
+}
+
+fn restart_with_manager(name: Str) {
+  scenarios.start(["MANAGER_NAME={name}", "MANAGER_PASSWORD={name} password"])
+}
+
+test "a manager who has been replaced has only the rights that the new one gives" {
+  with_quarry(meg => {
+    _ = book(meg, work("drill", "north", "08:00", "16:00"))
+    restart_with_manager("max")
+    for former in [meg, scenes.log_in("meg")] {
+      expect former.put("/faces/west", `{"description":"A face"}`).status() == 403
+      expect former.get("/figures").status() == 403
+    }
+
+    manager = scenes.log_in("max")
+    expect manager.get("/days/{scenes.tomorrow}").int_at("bookings.size") == 1
+    expect manager.put(member_path(meg), `{"is_foreman":true}`).status() == 200
+    _ = book(meg, work("drill", "north", "16:00", "17:00"))
+
+    restart_with_manager(each("meg", ""))
+    expect manager.get("/me").json_at("is_manager") == "true"
+    expect meg.get("/me").json_at("is_manager") == "false"
+    expect meg.get("/me").json_at("is_foreman") == "true"
   })
 }
 
