@@ -1,3 +1,5 @@
+import json
+import random
 import server/scenarios
 import ./scenes { book, foreman, member_path, neighbor, with_quarry, work }
 
@@ -59,6 +61,36 @@ test "a manager who has been replaced has only the rights that the new one gives
     expect manager.get("/me").json_at("is_manager") == "true"
     expect meg.get("/me").json_at("is_manager") == "false"
     expect meg.get("/me").json_at("is_foreman") == "true"
+  })
+}
+
+test "whatever the starts, only the last manager added has that role, and others keep their rights" {
+  set_time_limit(120s)
+  var rng = random.new(each(0..8))
+  with_quarry(meg => {
+    var people = Map.of_pairs([("meg", meg), ("ann", neighbor(meg, "ann", "mill"))])
+    var manager: Text = "meg", foremen = Set<Text>()
+    for _ in 0..10 {
+      name = ["meg", "max", "mo", "ann", ""][rng.below(5)]
+      if people.has(name) and name != manager and rng.below(2) == 0 {
+        rights = json.object().put("is_foreman", true).put("home", "mill").finish()
+        expect people[manager].put(member_path(people[name]), rights).status() == 200
+        foremen.add(name)
+      } else {
+        restart_with_manager(name)
+        if name != "" and not people.has(name) {
+          people[name] = scenes.log_in(name)
+          manager = name
+        }
+      }
+
+      for who, member in people {
+        is_staff = who == manager or foremen.has(who)
+        expect (member.get("/members").status() == 200) == (who == manager)
+        expect (member.get("/figures").status() == 200) == is_staff
+        expect (member.get("/homes/mill/forecast").status() == 200) == (is_staff or who == "ann")
+      }
+    }
   })
 }
 
