@@ -24,9 +24,6 @@
 - **May the manager take back quiet that's been granted?** No. A decision is final, even a mistaken one.
   Once its requester has moved away, nobody can withdraw it, even if the home is removed. It could
   lapse instead, or pass to whoever lives there next.
-- **Are password changes and closing accounts wanted?** The spec doesn't ask, so there are none. Someone
-  who loses their password joins again, and the manager moves their rights. A start with a new
-  MANAGER_NAME adds a manager, but nothing can shut out the old one, or anyone who has their password.
 - **How long are past requests for quiet kept?** Until they're withdrawn, so one neighbor could add
   400 a day, or about 1 MB.
 
@@ -43,6 +40,7 @@
    or grants quiet.
 7. Noise that has been made stays in the diary. Today's stays too, but is counted by the present
    figures until the day is over.
+8. A manager who has been replaced has only the rights that the new one gives.
 
 ## Other rules
 - A day exactly at a limit is within it. Levels are shown rounded up to 0.1 dB, so one reads as over
@@ -69,5 +67,7 @@
   periods.
 - Anyone may join, and has no rights until the manager gives some. The manager has to check who they
   are by other means.
+- There are no password changes or closed accounts. Someone who loses their password joins again, and
+  the manager moves their rights.
 - A site has at most 200 machines, 50 faces and 100 homes, a day 100 bookings, and a neighbor 400
   upcoming requests at their present home.

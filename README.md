@@ -51,6 +51,14 @@ call "$meg" POST "/quiet-periods/$id/grant"
 call "$ann" GET "/homes/mill/forecast?from=$day&days=1"
 ```
 
+### Handing over
+Restart with the new manager's `MANAGER_NAME` and `MANAGER_PASSWORD`. That start makes every earlier
+manager an ordinary member with no rights, whatever tokens they hold. Their bookings and decisions
+stand, and so do the rights that they gave, so look through `GET /members`.
+
+The name has to be one that no member has, even a former manager. Otherwise the start adds nobody and
+changes nobody's rights, so log in and check that `GET /me` says `is_manager`.
+
 ## Routes
 The manager may do all that a foreman may. An error is `{"error": code, "message": …}`. Send an
 `Idempotency-Key` header to make a booking or any other change to the diary safe to retry.

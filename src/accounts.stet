@@ -21,6 +21,24 @@ pub fn add_routes(edit router: http.Router<Text>) {
   })
 }
 
+// A new manager replaces the earlier ones in the same change, so no crash can leave two.
+pub fn add_manager_from_settings() {
+  members.add_admin_from_env_with(
+    "MANAGER_NAME",
+    "MANAGER_PASSWORD",
+    database,
+    manager_role,
+    (draft, manager) => {
+      for member in draft.tx.members.list().items {
+        if member.role == manager_role and member.id != manager.id {
+          // No caller may lower a peer, but whoever starts the server may.
+          members.set_role(edit draft.tx, member.id, 0, members.allowed_by_app(), database)
+        }
+      }
+    },
+  )
+}
+
 // server/members limits the rate of these two itself.
 fn join(_: Anyone<NoLimit>, request: Request) -> Response {
   members.sign_up_by_name(request, database)
