@@ -42,6 +42,27 @@ test "a neighbor who has moved has no say over their old home's quiet" {
   })
 }
 
+test "quiet that was granted to someone who has left stands until the manager withdraws it" {
+  with_quarry(manager => {
+    (ann, date) = (neighbor(manager, "ann", "mill"), "2027-03-06")
+    path = request_quiet(ann, "08:00", "16:00", date)
+    expect manager.post("{path}/grant", "").status() == 200
+    day = manager.get("/days/{date}")
+    expect manager.delete(path).status() == 404
+
+    expect manager.put(member_path(ann), `{}`).status() == 200
+    drilling = work("drill", "north", "08:00", "09:00", date)
+    expect manager.post("/bookings", drilling).text_at("error") == "quiet_period"
+    expect scenes.foreman(manager, "fred").delete(path).status() == 404
+    expect neighbor(manager, "bo", "mill").delete(path).status() == 404
+    expect manager.delete(path).status() == 204
+    _ = book(manager, drilling)
+
+    // The day's page is where the manager finds it.
+    expect "/quiet-periods/{day.text_at("quiet_periods.0.id")}" == path
+  })
+}
+
 test "a neighbor has at most 400 upcoming requests" {
   with_quarry(manager => {
     ann = neighbor(manager, "ann", "mill")
