@@ -63,6 +63,43 @@ test "quiet that was granted to someone who has left stands until the manager wi
   })
 }
 
+type Fate = stays | leaves | moves | comes_back | home_removed | home_added_again
+
+test "whatever becomes of its requester, exactly one person can withdraw a request" {
+  set_time_limit(120s)
+  (decision, fate, delay) = (each("", "grant", "decline"), each(Fate.all), each(0h, 48h))
+  with_quarry(manager => {
+    ann = neighbor(manager, "ann", "mill")
+    path = request_quiet(ann, "12:00", "14:00")
+    if decision != "" { expect manager.post("{path}/{decision}", "").status() == 200 }
+    scenarios.move_clock(delay)
+
+    if fate is not :stays {
+      rights = if fate is :moves { `{"home":"farm"}` } else { `{}` }
+      expect manager.put(member_path(ann), rights).status() == 200
+    }
+
+    if fate is :comes_back {
+      expect manager.put(member_path(ann), `{"home":"mill"}`).status() == 200
+    }
+
+    if fate is :home_removed | :home_added_again {
+      expect manager.delete("/homes/mill").status() == 204
+    }
+
+    var others: List<TestClient> = [scenes.foreman(manager, "fred")]
+    if fate is not :home_removed {
+      expect manager.put("/homes/mill", scenes.home(near: "north")).status() == 200
+      others.push(neighbor(manager, "bo", "mill"))
+    }
+
+    (allowed, refused) = if fate is :stays | :comes_back { (ann, manager) } else { (manager, ann) }
+    for member in others + [refused] { expect member.delete(path).status() == 404 }
+    expect allowed.delete(path).status() == 204
+    expect manager.get("/days/{scenes.tomorrow}").json_at("quiet_periods") == "[]"
+  })
+}
+
 test "a neighbor has at most 400 upcoming requests" {
   with_quarry(manager => {
     ann = neighbor(manager, "ann", "mill")
