@@ -21,9 +21,6 @@
   back, and then a clock that was once a year fast would close the diary for a year.
 - **What counts as noisy in a quiet period?** Every machine at every face, however far away.
 - **When does a year's allowance begin?** On 1 January, and nothing is carried over.
-- **May the manager take back quiet that's been granted?** No. A decision is final, even a mistaken one.
-  Once its requester has moved away, nobody can withdraw it, even if the home is removed. It could
-  lapse instead, or pass to whoever lives there next.
 - **How long are past requests for quiet kept?** Until they're withdrawn, so one neighbor could add
   400 a day, or about 1 MB.
 
@@ -40,7 +37,8 @@
    or grants quiet.
 7. Noise that has been made stays in the diary. Today's stays too, but is counted by the present
    figures until the day is over.
-8. A manager who has been replaced has only the rights that the new one gives.
+8. While I live at my home, only I can withdraw my granted quiet.
+9. A manager who has been replaced has only the rights that the new one gives.
 
 ## Other rules
 - A day exactly at a limit is within it. Levels are shown rounded up to 0.1 dB, so one reads as over
@@ -62,9 +60,10 @@
 - A request for quiet blocks nothing until it's granted. It can't be granted over booked work, which
   has to be canceled first, or once work has been done in its hours, they're over, or its requester
   has moved.
-- Only a request's own neighbor can withdraw it, while they live at that home, and even once it's over.
-  Its reason is shown only to them and the manager, and a forecast shows only its own home's quiet
-  periods.
+- A decision on quiet is final. Only a request's own neighbor can withdraw it while they live at that
+  home, even once it's over. When they don't, it stands, and only the manager can withdraw it.
+- A request's reason is shown only to its neighbor and the manager, and a forecast shows only its own
+  home's quiet periods.
 - Anyone may join, and has no rights until the manager gives some. The manager has to check who they
   are by other means.
 - There are no password changes or closed accounts. Someone who loses their password joins again, and

@@ -75,10 +75,11 @@ The manager may do all that a foreman may. An error is `{"error": code, "message
 | Foreman | `GET /figures` | All of those figures |
 | Foreman | `POST /bookings` | `machine`, `face`, `date`, `start`, `end`, and optionally `may_use_loud_days: false`. Returns 201 with `uses_loud_day_at`, or 409 with `proposals` |
 | Foreman | `DELETE /bookings/:id` | Cancels it (204), or cuts it short if it's under way (200) |
-| Foreman | `GET /days/:date` | The bookings, granted quiet periods and each home's total, even if it's since been removed |
+| Foreman | `GET /days/:date` | The bookings and granted quiet periods, with their ids, and each home's total, even if it's since been removed |
 | Neighbor | `POST /quiet-periods` | `date`, `start`, `end`, and optionally `reason` |
 | Neighbor | `GET /quiet-periods` | A page of their own upcoming requests |
 | Neighbor | `DELETE /quiet-periods/:id` | Withdraws one |
+| Manager | `DELETE /quiet-periods/:id` | Withdraws one whose requester no longer lives at its home |
 | Manager | `GET /quiet-periods/waiting` | A page of undecided requests |
 | Manager | `POST /quiet-periods/:id/grant`, `…/decline` | |
 | Its neighbors, or a foreman | `GET /homes/:id/forecast` | `?from=` (today) and `?days=` (7, up to 31) |
@@ -94,7 +95,8 @@ src/agreement.stet states the agreement in terms of the stored rows, and most cl
 - A home that has a loud day today or later is within its allowance for that year. Its loud days are
   its days over the limit, each counted once.
 - No work is booked in a granted quiet period, and none is granted over booked work. A request for
-  quiet is never moved or decided twice, and only its requester adds or withdraws it.
+  quiet is never moved or decided twice, and only its requester adds it. Only they withdraw it while
+  they live at its home, and only the manager when they don't.
 - Only its foreman or the manager changes or removes a booking.
 - Finished work and past days' totals never change, and removing a home doesn't remove today's. Today's
   total is never less than the work done so far comes to, by the present figures.

@@ -29,6 +29,12 @@ pub fn is_own_request(state: State, member_id: Str, period: QuietPeriod) -> Bool
   period.requester == member_id and state.residents.get(member_id) == period.home
 }
 
+// Once its requester has moved away, that's left to the manager.
+pub fn may_withdraw(state: State, tx: Tx, period: QuietPeriod) -> Bool {
+  if is_own_request(state, period.requester, period) { return tx.user_id == period.requester }
+  tx.role >= manager_role
+}
+
 // Someone else's home gets 404, as if it didn't exist.
 pub fn home_to_forecast(state: State, caller: http.SignedIn<Text>, id: Str) -> Home {
   claim succeeds

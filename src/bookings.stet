@@ -160,7 +160,7 @@ fn cancel(foreman: Foreman, request: Request, id: Str) -> Response {
 data HomeTotal { level_db: Decibels?, limit_db: Decibels, is_loud: Bool }
 HomeTotal is Json { writes_null = true }
 
-data QuietHours is Json { start: ClockTime, end: ClockTime, home: Text }
+data QuietHours is Json { id: Text, start: ClockTime, end: ClockTime, home: Text }
 
 data DayView is Json {
   bookings: List<BookingView>,
@@ -181,9 +181,12 @@ fn show_day(_: Foreman, request: Request, date: Date) -> DayView {
     }
 
     bookings = state.booking_rows_on(date).map(((id, booking)) => view(id, booking))
-    quiet_periods = state.granted_on(date)
-      .sorted_by(period => period.hours.start)
-      .map(period => QuietHours {
+    quiet_periods = state.quiet_periods
+      .all_with_key(it => it.granted, date)
+      .to_list()
+      .sorted_by(((_, period)) => period.hours.start)
+      .map(((id, period)) => QuietHours {
+        id,
         start: ClockTime(period.hours.start),
         end: ClockTime(period.hours.end),
         home: period.home,

@@ -82,7 +82,7 @@ fn list_own(caller: SignedIn<Text>, request: Request, query: PageQuery) -> Page<
 fn withdraw(caller: SignedIn<Text>, request: Request, id: Str) -> Response {
   database.write(request, caller, (state, tx) => {
     period = error.found(state.quiet_periods.get(id))
-    if not access.is_own_request(state, tx.user_id, period) { fail error.not_found() }
+    if not access.may_withdraw(state, tx, period) { fail error.not_found() }
     state.quiet_periods.remove(id)
     http.empty(204)
   })

@@ -169,7 +169,9 @@ test "a granted period admits no work at any face, even on a loud day" {
     expect refused.text_at("proposals.0.start") == "14:00"
 
     day = manager.get("/days/{scenes.tomorrow}")
-    expect day.json_at("quiet_periods") == `[{"start":"12:00","end":"14:00","home":"mill"}]`
+    id = path.trim_prefix("/quiet-periods/")
+    expect day.json_at("quiet_periods")
+      == `[{"id":"` + id + `","start":"12:00","end":"14:00","home":"mill"}]`
   })
 }
 

@@ -295,13 +295,20 @@ pub State is saved_state.Stored {
     // Or by deleting it.
     by_requester = after.quiet_periods.all_changes(before.quiet_periods, (_, earlier, later) => {
       match (earlier, later) {
-        (none, some(period)) | (some(period), none) => period.requester == tx.user_id
+        (none, some(period)) => period.requester == tx.user_id
+        (some(period), none) => if before.residents.get(period.requester) == period.home {
+          period.requester == tx.user_id
+        } else {
+          tx.role >= manager_role
+        }
         else => true
       }
     })
 
-    kept_by_requester =
-      tx.keeps_rule("only its requester adds or withdraws a quiet period", by_requester)
+    kept_by_requester = tx.keeps_rule(
+      "only its requester adds or withdraws quiet, or the manager withdraws it once they've left",
+      by_requester,
+    )
     proved require kept_by_requester
 
     by_own_foreman = after.bookings.all_old_rows(before.bookings, booking => {

@@ -152,13 +152,20 @@ fn quiet_hour(status: QuietStatus, requester: Str = "ann") -> QuietPeriod {
   QuietPeriod { date: march(2), hours, home: "mill", requester, reason: "", status }
 }
 
-test "only its requester adds or withdraws a quiet period" {
-  period = quiet_hour(:requested, each("ann", "bo"))
-  is_own = period.requester == "ann"
+test "only its requester adds a quiet period" {
+  (period, role) = (quiet_hour(:requested, each("ann", "bo")), each(0..=manager_role))
+  expect is_allowed(State {}, role, state => state.quiet_periods.put("q", period))
+    == (period.requester == "ann")
+}
+
+test "only its requester withdraws a quiet period, or the manager once they've left" {
+  (period, role) = (quiet_hour(each(QuietStatus.all), each("ann", "bo")), each(0..=manager_role))
+  home = each("mill", "farm", "")
   var before = State {}
-  expect is_allowed(before, 0, state => state.quiet_periods.put("q", period)) == is_own
   before.quiet_periods.put("q", period)
-  expect is_allowed(before, 0, state => state.quiet_periods.remove("q")) == is_own
+  if home != "" { before.residents.put(period.requester, home) }
+  expect is_allowed(before, role, state => state.quiet_periods.remove("q"))
+    == if home == "mill" { period.requester == "ann" } else { role == manager_role }
 }
 
 test "only the manager decides on a quiet period" {
