@@ -1,7 +1,9 @@
+import json
 import tasks
-import server/scenarios { anonymous, kill, start }
+import server/scenarios { TestClient, anonymous, kill, start }
 import ./scenes {
-  book, home, join, log_in, machine, today, tomorrow, with_quarry, with_server, work,
+  book, home, join, log_in, machine, reading, shift_day, today, tomorrow, with_quarry, with_server,
+  with_shift, work,
 }
 
 with scenarios
@@ -187,5 +189,109 @@ test "when a booking races a stricter figure that it wouldn't fit, only one succ
     expect statuses == [200, 409] or statuses == [409, 201]
     level = manager.get("/homes/mill/forecast").json_at("days.1.level_db")
     expect level == if statuses[1] == 201 { "50.0" } else { "null" }
+  })
+}
+
+fn save_drill(manager: TestClient, level_db: Int) {
+  expect manager.put("/machines/drill", machine("drill", level_db)).status() == 200
+}
+
+fn home_at(distance_m: Int, screening_db: Int = 0, limit_db: Int = 50) -> Text {
+  path = json.object().put("distance_m", distance_m).put("screening_db", screening_db).finish()
+  home(near: "north", limit_db: limit_db).replace(`{"distance_m":100}`, path)
+}
+
+test "no new figure gives back the loud day that a shift has used" {
+  with_shift((manager, _) => {
+    scenarios.move_clock(10h)
+    for (path, body) in [
+      ("/machines/drill", machine("drill", 70)),
+      ("/homes/mill", home_at(100, screening_db: 10)),
+      ("/homes/mill", home_at(100, screening_db: 10, limit_db: 60)),
+    ] {
+      expect manager.put(path, body).status() == 200
+      expect reading(manager) == "55.3, loud, 0 left"
+      start([])
+      expect reading(manager) == "55.3, loud, 0 left"
+    }
+
+    forecast = manager.get("/homes/mill/forecast")
+    expect forecast.json_at("days.0.limit_db") == "50.0"
+    expect forecast.json_at("days.1.limit_db") == "60.0"
+    expect manager.get("/days/{shift_day}").json_at("homes.mill.limit_db") == "50.0"
+  })
+}
+
+test "a new level applies to the rest of a booking, which keeps its id and hours" {
+  with_shift((manager, booking) => {
+    booked = manager.get("/days/{shift_day}").json_at("bookings")
+    scenarios.move_clock(5h)
+    save_drill(manager, 70)
+    expect reading(manager) == "52.7, loud, 0 left"
+    expect manager.get("/days/{shift_day}").json_at("bookings") == booked
+
+    scenarios.move_clock(2h)
+    expect manager.delete(booking).text_at("end") == "14:00"
+    expect reading(manager) == "52.5, loud, 0 left"
+  })
+}
+
+test "a new level gives back a loud day that the work done so far hasn't used" {
+  with_shift((manager, _) => {
+    scenarios.move_clock(2h)
+    save_drill(manager, 70)
+    expect reading(manager) == "48.6, not loud, 1 left"
+  })
+}
+
+test "a minute that's under way keeps its level" {
+  (delay, level) = each((1h, "15.3"), (1h + 31s, "28.7"))
+  with_shift((manager, _) => {
+    scenarios.move_clock(delay)
+    save_drill(manager, 40)
+    expect reading(manager) == "{level}, not loud, 1 left"
+  })
+}
+
+test "a stricter level is accepted once the work is over, and governs the next booking" {
+  with_shift(level_db: 70, loud_days: 0, (manager, _) => {
+    scenarios.move_clock(5h)
+    refused = manager.put("/machines/drill", machine("drill", 81))
+    expect refused.status() == 409 and refused.text_at("error") == "no_loud_days_left"
+    expect manager.get("/figures").json_at("machines.drill.level_db") == "70.0"
+
+    scenarios.move_clock(5h)
+    save_drill(manager, 81)
+    expect reading(manager) == "45.3, not loud, 0 left"
+    too_long = manager.post("/bookings", work("drill", "north", "17:30", "19:30", shift_day))
+    expect too_long.status() == 409 and too_long.text_at("error") == "no_loud_days_left"
+    expect too_long.text_at("proposals.0.start") == "17:30"
+    expect too_long.text_at("proposals.0.end") == "18:46"
+    _ = book(manager, work("drill", "north", "17:30", "18:46", shift_day))
+  })
+}
+
+test "a home that's added again keeps what it heard, and a new one hears the levels of the time" {
+  with_shift((manager, _) => {
+    scenarios.move_clock(10h)
+    expect manager.delete("/homes/mill").status() == 204
+    expect manager.put("/homes/mill", home_at(1000, limit_db: 60)).status() == 200
+    expect reading(manager) == "55.3, loud, 0 left"
+    expect manager.get("/days/{shift_day}").json_at("homes.mill.limit_db") == "50.0"
+
+    save_drill(manager, 70)
+    expect manager.put("/homes/inn", home_at(1000)).status() == 200
+    expect reading(manager, "inn") == "35.3, not loud, 1 left"
+  })
+}
+
+test "a home that's removed before any work is booked comes back to that day's old limit" {
+  with_quarry(manager => {
+    expect manager.delete("/homes/mill").status() == 204
+    _ = book(manager, work("drill", "north", "10:00", "18:00", today))
+    (delay, limit) = each((30m, "60.0"), (2h, "50.0"))
+    scenarios.move_clock(delay)
+    expect manager.put("/homes/mill", home_at(100, limit_db: 60)).status() == 200
+    expect manager.get("/days/{today}").json_at("homes.mill.limit_db") == limit
   })
 }

@@ -56,6 +56,27 @@ pub fn with_quarry(scene: fn(TestClient)) {
   })
 }
 
+pub const shift_day = tomorrow
+
+// It's 07:00 on `shift_day`, and the drill is booked by the mill from 08:00 to 16:00. The scene
+// gets the manager and that booking's path. The clock is a little short, so no minute is yet under
+// way.
+pub fn with_shift(level_db: Int = 80, loud_days: Int = 1, scene: fn(TestClient, Str)) {
+  with_quarry(manager => {
+    scenarios.move_clock(22h - 30s)
+    expect manager.put("/machines/drill", machine("drill", level_db)).status() == 200
+    expect manager.put("/homes/mill", home(near: "north", loud_days: loud_days)).status() == 200
+    scene(manager, booking_path(book(manager, work("drill", "north", "08:00", "16:00", shift_day))))
+  })
+}
+
+// What a home's forecast says of today.
+pub fn reading(member: TestClient, home_id: Str = "mill") -> Text {
+  forecast = member.get("/homes/{home_id}/forecast")
+  verdict = if forecast.json_at("days.0.is_loud") == "true" { "loud" } else { "not loud" }
+  "{forecast.json_at("days.0.level_db")}, {verdict}, {forecast.int_at("loud_days.0.left")} left"
+}
+
 pub fn machine(kind: Str, level_db: Int) -> Text {
   json.object().put("kind", kind).put("level_db", level_db).finish()
 }
