@@ -40,6 +40,13 @@ data Span { start: Int, end: Int }
 data Job { span: Span, machine: Text, face: Text, path: Text = "" }
 data Request { span: Span, path: Text, is_granted: Bool }
 
+// Some minutes that were worked today, and the machine's level at the time.
+data Stint { face: Text, level: Int, minutes: Int }
+
+fn Stint.energy(self, house: House) -> F64 {
+  F64(10).pow(F64(@level - house.ways[@face].loss_db) / 10) * F64(@minutes)
+}
+
 fn Span.day(self) -> Int { @start / 1440 }
 fn Span.meets(self, other: Span) -> Bool { max(@start, other.start) < min(@end, other.end) }
 
@@ -54,6 +61,8 @@ fn days_of_year(day: Int) -> List<Int> {
 // It begins as `scenes.with_quarry` does.
 type Model {
   rng: random.Rng,
+  pace: Int,   // how many minutes pass at a time
+  reach: Int,  // how many days, from today, work and quiet are drawn from
   now: Int = 9 * 60 + 1,
   levels: Map<Text, Int> = Map.of_pairs([("drill", 80), ("breaker", 90), ("crusher", 80)]),
   faces: Set<Text> = Set.of(["north", "south"]),
@@ -63,6 +72,9 @@ type Model {
   ]),
   jobs: List<Job> = [],
   requests: List<Request> = [],
+  stints: List<Stint> = [],
+  heard: Map<Text, List<F64>> = Map(),  // the energy of each stint, at any home that has had it
+  limits_today: Map<Text, Int> = Map.of_pairs([("mill", 50), ("farm", 50)]),
   // Each is a home and a day, which is over or on which the home was removed.
   closed_loud_days: Set<(Text, Int)> = Set(),
   past_days: Map<Int, Text> = Map(),  // each one's work and totals, as shown when it had just ended
@@ -70,20 +82,41 @@ type Model {
 
 fn Model.today(self) -> Int { @now / 1440 }
 
-fn Model.level(self, house: House, day: Int, extra: [Job] = []) -> F64 {
-  energy = @jobs.sum(job => @energy(house, day, job)) + extra.sum(job => @energy(house, day, job))
-  10 * (energy / 1440).log10()
+fn Model.level(self, home: Str, day: Int, extra: [Job] = []) -> F64 {
+  so_far = if day == @today() and @heard.has(home) { @heard[home].sum() } else { 0 }
+  to_come = (@jobs + extra).sum(job => @energy_to_come(@homes[home], day, job))
+  10 * ((so_far + to_come) / 1440).log10()
 }
 
-fn Model.energy(self, house: House, day: Int, job: Job) -> F64 {
+fn Model.energy_to_come(self, house: House, day: Int, job: Job) -> F64 {
   if job.span.day() != day { return 0 }
-  heard = @levels[job.machine] - house.ways[job.face].loss_db
-  F64(10).pow(F64(heard) / 10) * F64(job.span.end - job.span.start)
+  @stint(job, until: job.span.end)?.energy(house) else 0
+}
+
+// The part of a job that's worked between now and then.
+fn Model.stint(self, job: Job, until: Int) -> Stint? {
+  minutes = min(job.span.end, until) - max(job.span.start, @now)
+  if minutes <= 0 { return none }
+  Stint { face: job.face, level: @levels[job.machine], minutes }
+}
+
+// A home hears each stint once, by the paths that it has then.
+fn Model.listen(edit self, home: Str) {
+  house = @homes[home]
+  edit heard = @heard.get_or_insert(home, [])
+  for stint in @stints[heard.size..] {
+    if not house.ways.has(stint.face) { return }  // Such a home is refused.
+    heard.push(stint.energy(house))
+  }
+}
+
+fn Model.limit(self, home: Str, day: Int) -> Int {
+  if day == @today() { @limits_today[home] } else { @homes[home].limit }
 }
 
 fn Model.is_loud(self, home: Str, day: Int, extra: [Job] = []) -> Bool {
   if day < @today() { return @closed_loud_days.has((home, day)) }
-  @level(@homes[home], day, extra) > F64(@homes[home].limit) + 1e-9
+  @level(home, day, extra) > F64(@limit(home, day)) + 1e-9
 }
 
 fn Model.loud_days(self, home: Str, in_year_of: Int) -> List<Int> {
@@ -200,7 +233,7 @@ fn Model.check_refusal(self, job: Job, may_use_loud_days: Bool, reply: Reply) {
 fn Model.draw(edit self, ids: [Text]) -> Text { ids[@rng.below(ids.size)] }
 
 fn Model.draw_span(edit self) -> Span {
-  start = (@today() + @rng.below(4 - @today())) * 1440 + (8 + @rng.below(10)) * 60
+  start = (@today() + @rng.below(min(@reach, 4 - @today()))) * 1440 + (8 + @rng.below(10)) * 60
   Span { start, end: start + [10, 72, 144, 145, 300][@rng.below(5)] }
 }
 
@@ -289,6 +322,8 @@ fn Model.try_home(edit self, manager: TestClient) {
 fn Model.put_home(edit self, manager: TestClient, home: Str, house: House) {
   var changed = copy self
   changed.homes[home] = house
+  changed.listen(home)
+  if @stints.is_empty() or not @limits_today.has(home) { changed.limits_today[home] = house.limit }
   changed.closed_loud_days.swap_remove((home, @today()))
   @settle(changed, manager.put("/homes/{home}", house.body()).status(), 200)
 }
@@ -333,14 +368,21 @@ fn Model.close_day(edit self, home: Str) {
 }
 
 fn Model.let_time_pass(edit self) {
-  later = @now + 7 * 60
+  later = @now + @pace
   if later / 1440 >= dates.size { return }
   if later / 1440 > @today() {
     for home in @homes.keys() { @close_day(home) }
+    @stints = []
+    @heard = Map()
+    @limits_today = Map.of(@homes.keys(), home => (home, @homes[home].limit))
   }
 
+  @stints += @jobs
+    .filter(job => job.span.day() == later / 1440)
+    .filter_map(job => @stint(job, until: later))
+  for home in @homes.keys() { @listen(home) }
   @now = later
-  scenarios.move_clock(7h)
+  scenarios.move_clock(1m * @pace)
 }
 
 fn Model.check_forecast(self, manager: TestClient, home: Str) {
@@ -352,7 +394,7 @@ fn Model.check_forecast(self, manager: TestClient, home: Str) {
     granted = @requests.count(request => request.is_granted and request.span.day() == day)
     expect forecast.int_at("{entry}.quiet_periods.size") == if home == "mill" { granted } else { 0 }
     if forecast.json_at("{entry}.level_db").to_float() is some(shown) {
-      expect -1e-6 < shown - @level(@homes[home], day) < 0.1 + 1e-6
+      expect -1e-6 < shown - @level(home, day) < 0.1 + 1e-6
     } else {
       expect not @jobs.any(job => job.span.day() == day)
     }
@@ -375,31 +417,40 @@ fn Model.check_past_days(edit self, manager: TestClient) {
   }
 }
 
-test "the server agrees with a plain model over the new year" {
-  set_time_limit(5m)
-  seed = each(0..60)
+fn Model.run(edit self) {
   scenes.with_quarry(_ => {
     scenarios.move_clock(303 * 24h)
     manager = scenes.log_in("meg")
     resident = scenes.neighbor(manager, "ann", "mill")
-    var model = Model { rng: random.new(seed) }
     for _ in 0..80 {
-      match model.rng.below(32) {
-        0..=12 => model.try_booking(manager)
-        13..=15 => model.try_canceling(manager)
-        16 | 17 => model.try_quiet(manager, resident)
-        18 => model.try_withdrawing(resident)
-        19 | 20 => model.try_machine(manager)
-        21 => model.try_face(manager)
-        22..=24 => model.try_home(manager)
-        25 => model.try_removing_machine(manager)
-        26 => model.try_removing_face(manager)
-        27 => model.try_removing_home(manager)
-        else => model.let_time_pass()
+      match @rng.below(32) {
+        0..=12 => @try_booking(manager)
+        13..=15 => @try_canceling(manager)
+        16 | 17 => @try_quiet(manager, resident)
+        18 => @try_withdrawing(resident)
+        19 | 20 => @try_machine(manager)
+        21 => @try_face(manager)
+        22..=24 => @try_home(manager)
+        25 => @try_removing_machine(manager)
+        26 => @try_removing_face(manager)
+        27 => @try_removing_home(manager)
+        else => @let_time_pass()
       }
 
-      for home in model.homes.keys() { model.check_forecast(manager, home) }
-      model.check_past_days(manager)
+      for home in @homes.keys() { @check_forecast(manager, home) }
+      @check_past_days(manager)
     }
   })
+}
+
+test "the server agrees with a plain model over the new year" {
+  set_time_limit(5m)
+  var model = Model { rng: random.new(each(0..60)), pace: 7 * 60, reach: 4 }
+  model.run()
+}
+
+test "the server agrees with a plain model while figures change during a day's work" {
+  set_time_limit(5m)
+  var model = Model { rng: random.new(each(60..120)), pace: 50, reach: 1 }
+  model.run()
 }
