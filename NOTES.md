@@ -5,15 +5,8 @@
   (LAeq,24h). A limit that was agreed for a 10-hour working day has to be entered 3.8 dB lower.
 - **Has a loud day a ceiling?** The spec gives none. Once a day is loud at a home, that home doesn't
   limit further work on it.
-- **May a new figure lower what was heard earlier today?** Yes, since it's taken to be a correction. So
-  a lower level or a higher limit gives back today's loud day, even once the work is done. A machine
-  that has really become quieter should be entered the next day, or under a new id. Nothing enforces
-  that: with a level that's lowered each evening and put back each morning, a home that allows one loud
-  day has any number, and is shown none. The alternative is for work to keep the figures that it was
-  done under, and then a mistyped one could cost a loud day for good.
-- **Should a stricter figure be accepted when today's finished work breaks it?** It's refused until
-  tomorrow if a home has no loud day left, and foremen go on booking by the old one. The alternative is
-  to accept it, and show the home as over its allowance.
+- **Which paths count for work that's done while a home is removed?** If it's back the same day, those
+  that it comes back with, as for a new home. What it had heard before it was removed keeps its old paths.
 - **Should the diary follow a clock that's set back, or a new TIME_ZONE?** It does, as a correction, so
   work in the hours that come round again can be canceled. If the date goes back, the days that reopen
   keep their totals from the older figures until any machine is saved again. If one of their machines
@@ -35,16 +28,16 @@
 5. Work that breaks no rule is accepted, and so is anything that the service proposes in its place.
 6. No other neighbor can read my forecast or my requests, and only the manager changes the figures
    or grants quiet.
-7. Noise that has been made stays in the diary. Today's stays too, but is counted by the present
-   figures until the day is over.
+7. Noise that has been made stays in the diary. No change of figures alters what my home has already
+   heard, or gives back a loud day that work already done has used.
 8. While I live at my home, only I can withdraw my granted quiet.
 9. A manager who has been replaced has only the rights that the new one gives.
 
 ## Other rules
 - A day exactly at a limit is within it. Levels are shown rounded up to 0.1 dB, so one reads as over
   a limit only if it is. A level under 0 dB is shown as 0.0, and a forecast's silent day as null.
-- A loud day is used as soon as it's booked, and comes back if the day falls within the limit again
-  before it's over.
+- A loud day is used as soon as it's booked, and comes back if a change to what's still to come brings
+  the day within its limit.
 - Bookings and quiet periods are whole minutes within one day. They can't have begun, and are at most
   366 days ahead. Work can't include the hour that the clocks skip or repeat.
 - A machine works at one face at a time. Several may share a face.
@@ -52,8 +45,8 @@
 - Only its foreman or the manager cancels a booking. A dismissed foreman's bookings stand.
 - Proposals follow the request's `may_use_loud_days`, and those that use the fewest come first. They
   reserve nothing.
-- A new figure applies to all of today and to later days. It's refused if work on those days would then
-  lack a distance, or need more loud days than a home allows. Past days keep their totals.
+- A new figure is refused if work today or later would then lack a distance, even if it's finished, or
+  those days would need more loud days than a home allows. Past days keep their totals.
 - A machine or a face can't be removed while it has work today or later, nor a home while it has a
   neighbor. A home that's added again under its old id keeps the loud days that it has used.
   The day that it's removed counts as it was booked then, unless the home is back before it's over.

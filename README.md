@@ -16,6 +16,15 @@ That's turned into energy, multiplied by the minutes worked, and summed over the
 day's level is that energy averaged over 24 hours. If it's above the home's `limit_db`, the day uses
 one of that home's `loud_days_per_year`.
 
+### When a figure changes
+A new level, distance or screening applies only to the minutes that are still to come, even within one
+booking. Those that are over or under way keep the figures that they were worked under, so a mistyped
+figure can cost a loud day for good. Once any work has begun today, a new `limit_db` applies from
+tomorrow. Each day of a forecast gives the `limit_db` that it's judged by.
+
+A new home counts today's earlier work by the paths that it's added with. One that's removed and added
+again keeps what it had heard and, once work has begun, today's limit.
+
 ## Running it
 Build it with `stet build`, and start it:
 

@@ -5,76 +5,141 @@ part proofs/order, proofs/sums
 import time { Date }
 import server/store
 import ./calendar { Now }
+import ./history { Figures, FormerLevels, FormerPaths, History, levels_of, paths_from }
 import ./hours { Hours }
-import ./site { Home }
-import ./sound
+import ./site { Home, Paths }
+import ./sound { DailyLimit, SoundPath }
 import ./state { Booking, Bookings, Exposure, ExposureIndexes, Machines, State }
 
 pub type Exposures = store.Table<(Text, Date), Exposure, store.InMemory, ExposureIndexes>
 
-pub spec fn has_figures(machines: Machines, booking: Booking, home: Home) -> Bool {
-  machines.row(booking.machine) is not none and home.paths.has(booking.face)
+// All that decides how loud any work is at one home. A home that's been removed has no `paths`.
+pub spec data Acoustics {
+  machines: Machines,
+  former_levels: FormerLevels,
+  paths: Paths?,
+  former_paths: FormerPaths?,
 }
 
-// The sound energy that each minute of a booking brings to a home. `is_total` rules out a missing
-// figure.
-pub spec fn noise_per_minute(machines: Machines, booking: Booking, home: Home) -> Int {
-  machine = machines.row(booking.machine) else return 0
-  path = home.paths.get(booking.face) else return 0
-  sound.energy_per_minute(machine.level_db, path)
+pub spec fn acoustics(state: State, id: Text) -> Acoustics {
+  Acoustics {
+    machines: state.machines,
+    former_levels: state.history.levels,
+    paths: state.homes.row(id)?.paths,
+    former_paths: state.history.paths.row(id),
+  }
 }
 
-pub spec fn noise(machines: Machines, booking: Booking, home: Home) -> Int {
+pub spec fn Acoustics.path(self, face: Text) -> SoundPath? {
+  paths = @paths else return none
+  paths.get(face)
+}
+
+pub spec fn Acoustics.figures(self, booking: Booking) -> Figures {
+  Figures {
+    level: @machines.row(booking.machine)?.level_db,
+    levels: levels_of(@former_levels, booking.machine),
+    path: @path(booking.face),
+    paths: paths_from(@former_paths, booking.face),
+  }
+}
+
+pub spec fn has_figures(at: Acoustics, booking: Booking) -> Bool {
+  at.machines.row(booking.machine) is not none and at.path(booking.face) is not none
+}
+
+// The sound energy that each minute of a booking brings to a home, by the present figures.
+pub spec fn noise_per_minute(at: Acoustics, booking: Booking) -> Int {
+  history.energy_of(at.machines.row(booking.machine)?.level_db, at.path(booking.face))
+}
+
+// What all of it brings, with each minute by its own figures.
+pub spec fn noise(at: Acoustics, booking: Booking) -> Int {
   claim result >= 0
 
-  noise_per_minute(machines, booking, home) * (booking.hours.end - booking.hours.start)
+  at.figures(booking).energy_until(booking, booking.hours.end)
 }
 
-pub spec fn noise_on(machines: Machines, booking: Booking, home: Home, date: Date) -> Int {
-  if booking.date == date { noise(machines, booking, home) } else { 0 }
+pub spec fn noise_on(at: Acoustics, booking: Booking, date: Date) -> Int {
+  if booking.date == date { noise(at, booking) } else { 0 }
 }
 
-pub spec fn heard(machines: Machines, bookings: Bookings, home: Home, date: Date) -> Int {
+pub spec fn heard(at: Acoustics, bookings: Bookings, date: Date) -> Int {
   opaque
-  bookings.entries().sum(entry => noise_on(machines, entry.1, home, date))
+  bookings.entries().sum(entry => noise_on(at, entry.1, date))
 }
 
 pub spec fn has_work(bookings: Bookings, date: Date) -> Bool {
   any entry in bookings.entries() { entry.1.date == date }
 }
 
-// Whether this is what should be saved for the home on that day.
-pub spec fn is_total(
-  saved: Exposure?,
-  machines: Machines,
-  bookings: Bookings,
-  home: Home,
-  date: Date,
-) -> Bool {
+pub spec fn has_work_begun(bookings: Bookings, now: Now) -> Bool {
+  any entry in bookings.entries() {
+    entry.1.date == now.today and entry.1.hours.start < now.minute
+  }
+}
+
+// Whether this has the energy that should be saved for the home on that day.
+pub spec fn is_total(saved: Exposure?, at: Acoustics, bookings: Bookings, date: Date) -> Bool {
   opaque
   total = saved else return not has_work(bookings, date)
   has_work(bookings, date)
-    and total.energy == heard(machines, bookings, home, date)
-    and total.limit_db == home.limit_db
+    and total.energy == heard(at, bookings, date)
     and every entry in bookings.entries() {
-      if entry.1.date == date { has_figures(machines, entry.1, home) }
+      if entry.1.date == date { has_figures(at, entry.1) }
     }
 }
 
-// From today on, each home's saved totals are those of the bookings, by the present figures. A home
-// that has been removed has none after today.
+// From today on, each home's saved totals are those of the bookings. A home that has been removed
+// has none after today.
 pub spec fn adds_up(state: State, today: Date) -> Bool {
   every id: Text {
     every date: Date {
       if date >= today {
-        if state.homes.row(id) is some(home) {
-          is_total(state.exposures.row((id, date)), state.machines, state.bookings, home, date)
+        if state.homes.row(id) is not none {
+          is_total(state.exposures.row((id, date)), acoustics(state, id), state.bookings, date)
         } else {
           date == today or state.exposures.row((id, date)) is none
         }
       }
     }
   }
+}
+
+pub spec fn limit_on(exposures: Exposures, id: Text, home: Home, date: Date) -> DailyLimit {
+  exposures.row((id, date))?.limit_db else home.limit_db
+}
+
+// Each day is judged by its home's present limit, apart from today once its work has begun.
+pub spec fn has_present_limits(state: State, now: Now) -> Bool {
+  every id: Text {
+    every date: Date {
+      if date >= now.today and state.homes.row(id) is some(home) {
+        limit_on(state.exposures, id, home, date) == home.limit_db
+          or (date == now.today and has_work_begun(state.bookings, now))
+      }
+    }
+  }
+}
+
+// No former figure applies to a minute that's still to come.
+pub spec fn is_all_past(record: History, now: Now) -> Bool {
+  (every machine: Text { history.is_over(levels_of(record.levels, machine), now) })
+    and every id: Text {
+      every face: Text { history.is_over(paths_from(record.paths.row(id), face), now) }
+    }
+}
+
+// Nor does one apply to work that's booked from now on, whatever the clock says.
+pub spec fn is_all_numbered(record: History) -> Bool {
+  (every machine: Text {
+    history.is_numbered(levels_of(record.levels, machine), record.next_revision)
+  })
+    and every id: Text {
+      every face: Text {
+        history.is_numbered(paths_from(record.paths.row(id), face), record.next_revision)
+      }
+    }
 }
 
 pub spec fn is_over(saved: Exposure?) -> Bool {
@@ -127,10 +192,17 @@ pub spec fn keeps_allowance(exposures: Exposures, id: Text, home: Home, today: D
 }
 
 // What every change has to keep true of the saved totals. Rules 1 to 3 in NOTES.md rest on it.
-pub spec fn is_kept(state: State, today: Date) -> Bool {
-  adds_up(state, today) and every id: Text {
-    if state.homes.row(id) is some(home) { keeps_allowance(state.exposures, id, home, today) }
-  }
+pub spec fn is_kept(state: State, now: Now) -> Bool {
+  adds_up(state, now.today)
+    and has_present_limits(state, now)
+    and is_all_past(state.history, now)
+    and is_all_numbered(state.history)
+    and (every (_, booking) in state.bookings.entries() {
+      booking.next_revision <= state.history.next_revision
+    })
+    and every id: Text {
+      if state.homes.row(id) is some(home) { keeps_allowance(state.exposures, id, home, now.today) }
+    }
 }
 
 pub spec fn minutes_worked(booking: Booking, now: Now) -> Int {
@@ -139,9 +211,13 @@ pub spec fn minutes_worked(booking: Booking, now: Now) -> Int {
   if booking.date < now.today { end - start } else { 0 }
 }
 
-spec fn noise_made_today(machines: Machines, booking: Booking, home: Home, now: Now) -> Int {
+spec fn noise_made_today(at: Acoustics, booking: Booking, now: Now) -> Int {
   if booking.date != now.today { return 0 }
-  noise_per_minute(machines, booking, home) * minutes_worked(booking, now)
+  at.figures(booking).energy_until(booking, booking.hours.start + minutes_worked(booking, now))
+}
+
+spec fn heard_so_far(at: Acoustics, bookings: Bookings, now: Now) -> Int {
+  bookings.entries().sum(row => noise_made_today(at, row.1, now))
 }
 
 pub spec fn same_work_done(before: Bookings, after: Bookings, now: Now) -> Bool {
@@ -150,21 +226,48 @@ pub spec fn same_work_done(before: Bookings, after: Bookings, now: Now) -> Bool 
   }
 }
 
-// After a change, today's total at each home still has all the work that had been done before it.
-// That's by the figures as they now are, since a new one applies to all of today.
-pub proof fn noise_made_stays(before: State, after: State, now: Now, id: Text, home: Home) {
-  require is_kept(after, now.today), same_work_done(before.bookings, after.bookings, now)
-  require identical(after.homes.row(id), some(home))
-  claim before.bookings.entries().sum(row => noise_made_today(after.machines, row.1, home, now))
+// Each minute that has been worked, on any day, keeps its level and its path to each home. That
+// includes homes that have been removed.
+pub spec fn same_figures_worked(before: State, after: State, now: Now) -> Bool {
+  (every machine: Text {
+    history.keeps_past(
+      levels_of(before.history.levels, machine),
+      before.machines.row(machine)?.level_db,
+      levels_of(after.history.levels, machine),
+      after.machines.row(machine)?.level_db,
+      now,
+      before.history.next_revision,
+    )
+  })
+    and every id: Text {
+      every face: Text {
+        history.keeps_past(
+          paths_from(before.history.paths.row(id), face),
+          acoustics(before, id).path(face),
+          paths_from(after.history.paths.row(id), face),
+          acoustics(after, id).path(face),
+          now,
+          before.history.next_revision,
+        )
+      }
+    }
+}
+
+// After a change, today's total at each home still has all that it had heard before it.
+pub proof fn noise_made_stays(before: State, after: State, now: Now, id: Text) {
+  require is_kept(before, now), is_kept(after, now), after.homes.row(id) is not none
+  require same_work_done(before.bookings, after.bookings, now),
+    same_figures_worked(before, after, now)
+  claim heard_so_far(acoustics(before, id), before.bookings, now)
     <= (after.exposures.row((id, now.today))?.energy else 0)
 
-  noise_made_is_heard(after.machines, before.bookings, after.bookings, home, now)
+  noise_made_is_heard(before, after, id, now)
 }
 
 // `is_kept` gives this for today and every later day.
 pub spec fn day_adds_up(state: State, date: Date) -> Bool {
-  every (id, home) in state.homes.entries() {
-    is_total(state.exposures.row((id, date)), state.machines, state.bookings, home, date)
+  every (id, _) in state.homes.entries() {
+    is_total(state.exposures.row((id, date)), acoustics(state, id), state.bookings, date)
   }
 }
 
@@ -172,13 +275,14 @@ pub spec fn is_measured(state: State, face: Text) -> Bool {
   every (_, home) in state.homes.entries() { home.paths.has(face) }
 }
 
-pub spec fn needs_loud_day(state: State, wanted: Booking, home: Home) -> Bool {
-  already = heard(state.machines, state.bookings, home, wanted.date)
-  already <= sound.daily_budget(home.limit_db) < already + noise(state.machines, wanted, home)
+pub spec fn needs_loud_day(state: State, wanted: Booking, id: Text, home: Home) -> Bool {
+  already = heard(acoustics(state, id), state.bookings, wanted.date)
+  more = noise_per_minute(acoustics(state, id), wanted) * (wanted.hours.end - wanted.hours.start)
+  already <= sound.daily_budget(limit_on(state.exposures, id, home, wanted.date)) < already + more
 }
 
 pub spec fn homes_made_loud(state: State, wanted: Booking) -> [Text] {
-  state.homes.entries().filter(row => needs_loud_day(state, wanted, row.1)).map(row => row.0)
+  state.homes.entries().filter(row => needs_loud_day(state, wanted, row.0, row.1)).map(row => row.0)
 }
 
 spec fn is_apart(wanted: Booking, date: Date, hours: Hours) -> Bool {
@@ -195,7 +299,7 @@ pub spec fn allows(state: State, wanted: Booking, may_use_loud_days: Bool) -> Bo
       other.machine != wanted.machine or is_apart(wanted, other.date, other.hours)
     })
     and every (id, home) in state.homes.entries() {
-      if needs_loud_day(state, wanted, home) {
+      if needs_loud_day(state, wanted, id, home) {
         may_use_loud_days
           and loud_days(state.exposures, id, wanted.date.year) < home.loud_days_per_year
       }
@@ -203,9 +307,10 @@ pub spec fn allows(state: State, wanted: Booking, may_use_loud_days: Bool) -> Bo
 }
 
 // `State.rules` proves that each change keeps it. These cover the time before and between them.
-pub proof fn kept_by_new_diary(today: Date) { claim is_kept(State {}, today) }
+pub proof fn kept_by_new_diary(now: Now) { claim is_kept(State {}, now) }
 
-pub proof fn still_kept_later(state: State, today: Date, later: Date) {
-  require is_kept(state, today), today <= later
+pub proof fn still_kept_later(state: State, now: Now, later: Now) {
+  require is_kept(state, now)
+  require now.today < later.today or (now.today == later.today and now.minute <= later.minute)
   claim is_kept(state, later)
 }

@@ -31,7 +31,7 @@ data BookingView is Json {
 }
 
 fn view(id: Str, booking: Booking) -> BookingView {
-  Booking { date, hours, machine, face, foreman } = booking
+  Booking { date, hours, machine, face, foreman, next_revision: _ } = booking
   BookingView {
     id,
     date,
@@ -59,7 +59,15 @@ fn create(foreman: Foreman, request: Request, new: NewBooking) -> Response {
   hours = Hours.from_request(start, end)
   calendar.check_no_clock_change(date, hours)
   database.write(request, foreman.caller, (state, tx) => {
-    booking = Booking { date, hours, machine, face, foreman: tx.user_id }
+    booking = Booking {
+      date,
+      hours,
+      machine,
+      face,
+      foreman: tx.user_id,
+      next_revision: state.history.next_revision,
+    }
+
     place(edit state, calendar.at(tx.now), tx.new_id(), booking, may_use_loud_days)
   })
 }
@@ -81,9 +89,10 @@ fn place(
   booking: Booking,
   may_use_loud_days: Bool,
 ) -> Response {
-  claim if is_kept(old state, now.today) { succeeds == is_in_order(old state, now, booking) }
-  claim if succeeds and is_kept(old state, now.today) {
-    is_kept(state, now.today)
+  proved require booking.next_revision == state.history.next_revision
+  claim if is_kept(old state, now) { succeeds == is_in_order(old state, now, booking) }
+  claim if succeeds and is_kept(old state, now) {
+    is_kept(state, now)
       and if agreement.allows(old state, booking, may_use_loud_days) {
         result.status == 201 and state.bookings.row(id) == booking
       } else {
@@ -99,7 +108,7 @@ fn place(
     fail error.conflict("That day already has {max_bookings_per_day} bookings.", code: "day_full")
   }
 
-  prove if is_kept(state, now.today) { agreement.day_adds_up(state, date) }
+  prove if is_kept(state, now) { agreement.day_adds_up(state, date) }
   match diary.book(edit state, id, booking, may_use_loud_days) {
     :accepted(homes) =>
       http.json_of(201, Accepted { booking: view(id, booking), uses_loud_day_at: homes })
@@ -173,6 +182,7 @@ fn show_day(_: Foreman, request: Request, date: Date) -> DayView {
     // These include any home that has since been removed.
     var homes = Map<Text, HomeTotal>()
     for ((id, _), exposure) in state.exposures.all_with_key(it => it.day, date).to_list() {
+      if exposure.energy == 0 { continue }  // It was removed with no work booked.
       homes[id] = HomeTotal {
         level_db: sound.daily_level(exposure.energy),
         limit_db: exposure.limit_db,

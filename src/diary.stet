@@ -3,12 +3,15 @@ part proofs/situation
 
 import error
 import time { Date }
-import ./agreement { allows, day_adds_up, is_kept, is_measured, is_total, loud_days }
+import ./agreement {
+  Acoustics, acoustics, allows, day_adds_up, is_kept, is_measured, is_total, loud_days,
+}
 import ./calendar { Now }
-import ./hours { Hours, Minute }
+import ./history { Former, FormerPaths }
+import ./hours { Hours }
 import ./planning { Listener, Refusal, Situation }
 import ./site { Home }
-import ./sound { Energy, MachineLevel }
+import ./sound { Energy, MachineLevel, SoundPath }
 import ./state { Booking, Exposure, State }
 
 pub fn situation(state: State, wanted: Booking, may_use_loud_days: Bool) -> Situation {
@@ -75,8 +78,8 @@ fn listeners_to(state: State, wanted: Booking) -> List<Listener> {
     listeners.push(Listener {
       home: id,
       heard: state.exposures.get((id, date))?.energy else 0,
-      budget: sound.daily_budget(home.limit_db),
-      per_minute: energy_per_minute(level, face, home),
+      budget: sound.daily_budget(state.limit_on(id, home, date)),
+      per_minute: sound.energy_per_minute(level, path_to(home, face)),
       has_loud_day_left: state.loud_days_used(id, date.year) < home.loud_days_per_year,
     })
   }
@@ -88,20 +91,20 @@ fn level_of(state: State, machine: Str) -> MachineLevel {
   state.machines.get(machine)?.level_db else panic("only a known machine is booked")
 }
 
-fn energy_per_minute(level: MachineLevel, face: Str, home: Home) -> Energy {
-  path = home.paths.get(face) else fail error.conflict(
+fn path_to(home: Home, face: Str) -> SoundPath {
+  home.paths.get(face) else fail error.conflict(
     "Every home needs a distance from each face that has work.",
     code: "missing_path",
   )
-  sound.energy_per_minute(level, path)
 }
 
 // An accepted booking comes with the homes at which it uses a loud day.
 pub type Outcome = accepted(List<Text>) | refused(Refusal)
 
 pub fn book(edit state: State, id: Str, booking: Booking, may_use_loud_days: Bool) -> Outcome {
-  claim every today: Date {
-    if succeeds and today <= booking.date and is_kept(old state, today) { is_kept(state, today) }
+  proved require booking.next_revision == state.history.next_revision
+  claim every now: Now {
+    if succeeds and now.today <= booking.date and is_kept(old state, now) { is_kept(state, now) }
   }
 
   claim if day_adds_up(old state, booking.date) { succeeds == is_measured(old state, booking.face) }
@@ -122,7 +125,10 @@ pub fn book(edit state: State, id: Str, booking: Booking, may_use_loud_days: Boo
   }
 
   // Each of the homes that it names uses exactly one loud day, and no other home uses any.
-  claim if succeeds and day_adds_up(old state, booking.date) and result is :accepted(homes) {
+  claim if succeeds
+      and day_adds_up(old state, booking.date)
+      and agreement.is_all_numbered(old state.history)
+      and result is :accepted(homes) {
     every home: Text {
       every year: Int {
         loud_days(state.exposures, home, year) - loud_days(old state.exposures, home, year)
@@ -135,25 +141,25 @@ pub fn book(edit state: State, id: Str, booking: Booking, may_use_loud_days: Boo
   if facts.refusal(booking.hours) is some(refusal) { return :refused(refusal) }
 
   state.bookings.insert(id, booking)
-  proof agreement.other_days_stand(
-    state.machines,
-    old state.bookings,
-    state.bookings,
-    id,
-    booking.date,
-  )
-  total_day(edit state, booking.date, state.homes.all().to_list())
-  prove every home: Home {
-    agreement.heard(state.machines, state.bookings, home, booking.date)
-      == agreement.heard(state.machines, old state.bookings, home, booking.date)
-        + agreement.noise(state.machines, booking, home)
+  proof agreement.other_days_stand(old state.bookings, state.bookings, id, booking.date)
+  total_day(edit state, booking.date, state.homes.all().to_list(), keeps_limits: true)
+  prove every home: Text {
+    if agreement.is_all_numbered(old state.history) {
+      agreement.heard(acoustics(old state, home), state.bookings, booking.date)
+        == agreement.heard(acoustics(old state, home), old state.bookings, booking.date)
+          + agreement.noise_per_minute(acoustics(old state, home), booking)
+            * (booking.hours.end - booking.hours.start)
+    }
   } by {
+    if agreement.is_all_numbered(old state.history) {
+      history.new_work_is_plain(acoustics(old state, home).figures(booking), booking)
+    }
+
     agreement.heard_follows(
-      state.machines,
+      acoustics(old state, home),
       old state.bookings,
       state.bookings,
       id,
-      home,
       booking.date,
     )
   }
@@ -163,7 +169,7 @@ pub fn book(edit state: State, id: Str, booking: Booking, may_use_loud_days: Boo
 
 // Work that's under way is cut short, and the part that was done is kept and returned.
 pub fn cancel(edit state: State, now: Now, id: Str) -> Booking? {
-  claim if succeeds and is_kept(old state, now.today) { is_kept(state, now.today) }
+  claim if succeeds and is_kept(old state, now) { is_kept(state, now) }
 
   // What was still to come is gone, and nobody else's work is touched.
   claim if succeeds {
@@ -179,26 +185,17 @@ pub fn cancel(edit state: State, now: Now, id: Str) -> Booking? {
 
   done = booking.part_done(now)
   if done is some(part) { state.bookings.put(id, part) } else { state.bookings.remove(id) }
-  proof agreement.other_days_stand(
-    state.machines,
-    old state.bookings,
-    state.bookings,
-    id,
-    booking.date,
-  )
-  total_day(edit state, booking.date, state.homes.all().to_list())
-  prove every home: Home {
-    agreement.heard(state.machines, state.bookings, home, booking.date)
-      <= agreement.heard(state.machines, old state.bookings, home, booking.date)
+  proof agreement.other_days_stand(old state.bookings, state.bookings, id, booking.date)
+  total_day(edit state, booking.date, state.homes.all().to_list(), keeps_limits: true)
+  prove every at: Acoustics {
+    agreement.heard(at, state.bookings, booking.date)
+      <= agreement.heard(at, old state.bookings, booking.date)
   } by {
-    agreement.heard_follows(
-      state.machines,
-      old state.bookings,
-      state.bookings,
-      id,
-      home,
-      booking.date,
-    )
+    if done is some(part) {
+      history.part_is_no_louder(at.figures(booking), part, booking)
+    }
+
+    agreement.heard_follows(at, old state.bookings, state.bookings, id, booking.date)
   }
 
   done
@@ -206,15 +203,24 @@ pub fn cancel(edit state: State, now: Now, id: Str) -> Booking? {
 
 // Adds up today and every later day again at these homes, after a change to the figures. It fails
 // if the booked work no longer fits, and the manager then has to cancel some of it first.
-pub fn reassess(edit state: State, today: Date, homes: [(Text, Home)]) {
+pub fn reassess(edit state: State, now: Now, homes: [(Text, Home)]) {
   proved require are_saved(state, homes)
   claim identical(state, State { ..old state, exposures: state.exposures })
   claim every date: Date {
-    if succeeds and is_due(state, today, date) { are_totaled(state, homes, date) }
+    if succeeds and is_due(state, now.today, date) {
+      are_totaled(state, homes, date)
+        and have_limits(
+          old state.exposures,
+          state.exposures,
+          homes,
+          date,
+          date == now.today and agreement.has_work_begun(state.bookings, now),
+        )
+    }
   }
 
   claim every key: (Text, Date) {
-    (is_among(homes, key.0) and is_due(state, today, key.1))
+    (is_among(homes, key.0) and is_due(state, now.today, key.1))
       or state.exposures.row(key) == (old state).exposures.row(key)
   }
 
@@ -228,22 +234,35 @@ pub fn reassess(edit state: State, today: Date, homes: [(Text, Home)]) {
   claim if succeeds {
     every (id, home) in homes {
       every date: Date {
-        if is_due(state, today, date) and agreement.is_over(state.exposures.row((id, date))) {
+        if is_due(state, now.today, date) and agreement.is_over(state.exposures.row((id, date))) {
           loud_days(state.exposures, id, date.year) <= home.loud_days_per_year
         }
       }
     }
   }
 
-  dates = dates_due(state, today)
+  dates = dates_due(state, now.today)
+  has_begun = state.has_work_begun(now)
   for at, date in dates {
+    invariant identical(state, State { ..old state, exposures: state.exposures })
+    invariant every (id, home) in homes {
+      if has_begun {
+        agreement.limit_on(state.exposures, id, home, now.today)
+          == agreement.limit_on(old state.exposures, id, home, now.today)
+      }
+    }
+
+    invariant every day in dates[..at] {
+      have_limits(old state.exposures, state.exposures, homes, day, has_begun and day == now.today)
+    }
+
     invariant every day in dates[..at] { are_totaled(state, homes, day) }
     invariant every key: (Text, Date) {
       (is_among(homes, key.0) and dates.has(key.1))
         or state.exposures.row(key) == (old state).exposures.row(key)
     }
 
-    total_day(edit state, date, homes)
+    total_day(edit state, date, homes, keeps_limits: has_begun and date == now.today)
   }
 
   // This waits until every day is done, since one may give back the loud day that another needs.
@@ -292,18 +311,39 @@ spec fn are_saved(state: State, homes: [(Text, Home)]) -> Bool {
 }
 
 spec fn are_totaled(state: State, homes: [(Text, Home)], date: Date) -> Bool {
-  every (id, home) in homes {
-    is_total(state.exposures.row((id, date)), state.machines, state.bookings, home, date)
+  every (id, _) in homes {
+    is_total(state.exposures.row((id, date)), acoustics(state, id), state.bookings, date)
   }
 }
 
-data Source { level: MachineLevel, face: Text, minutes: Minute }
+// Whether each of their totals has the limit that the day had before, or else the present one.
+spec fn have_limits(
+  before: agreement.Exposures,
+  after: agreement.Exposures,
+  homes: [(Text, Home)],
+  date: Date,
+  keeps_limits: Bool,
+) -> Bool {
+  every (id, home) in homes {
+    if after.row((id, date)) is some(total) {
+      total.limit_db
+        == if keeps_limits { agreement.limit_on(before, id, home, date) } else { home.limit_db }
+    }
+  }
+}
 
-// Works out each home's total afresh from the day's bookings.
-fn total_day(edit state: State, date: Date, homes: [(Text, Home)]) {
+data Source { booking: Booking, level: MachineLevel, former_levels: List<Former<MachineLevel>> }
+
+// Works out each home's total afresh from the day's bookings. Unless it keeps the limits that the
+// day has, it takes the homes' present ones.
+fn total_day(edit state: State, date: Date, homes: [(Text, Home)], keeps_limits: Bool) {
   proved require are_saved(state, homes)
   claim identical(state, State { ..old state, exposures: state.exposures })
   claim if succeeds { are_totaled(state, homes, date) }
+  claim if succeeds {
+    have_limits(old state.exposures, state.exposures, homes, date, keeps_limits)
+  }
+
   claim if (every (_, home) in homes {
     every (_, booking) in state.bookings.entries() {
       booking.date != date or home.paths.has(booking.face)
@@ -320,48 +360,78 @@ fn total_day(edit state: State, date: Date, homes: [(Text, Home)]) {
 
   rows = state.booking_rows_on(date)
   sources = rows.map(((_, booking)) => Source {
+    booking,
     level: level_of(state, booking.machine),
-    face: booking.face,
-    minutes: booking.hours.minutes(),
+    former_levels: state.history.levels.get(booking.machine) else [],
+  })
+
+  limits = homes.map(((id, home)) => if keeps_limits {
+    state.limit_on(id, home, date)
+  } else {
+    home.limit_db
   })
 
   for at, (id, home) in homes {
     invariant identical(state, State { ..old state, exposures: state.exposures })
     invariant are_totaled(state, homes[..at], date)
+    invariant have_limits(old state.exposures, state.exposures, homes[..at], date, keeps_limits)
     invariant agreement.counts_follow(old state.exposures, state.exposures, date)
     invariant every key: (Text, Date) {
       (is_among(homes[..at], key.0) and key.1 == date)
         or state.exposures.row(key) == (old state).exposures.row(key)
     }
 
-    exposure = Exposure { energy: total_energy(sources, home), limit_db: home.limit_db }
+    former_paths = state.history.paths.get(id) else Map()
+    exposure = Exposure { energy: total_energy(sources, home, former_paths), limit_db: limits[at] }
     total = if sources.is_empty() { none } else { some(exposure) }
-    proof agreement.day_is_heard(state, rows, home, date)
+    proof agreement.day_is_heard(state, rows, acoustics(state, id), date)
     prove every i in 0..rows.size {
-      sources[i].energy_at(home) == agreement.noise(state.machines, rows[i].1, home)
+      identical(sources[i].figures(home, former_paths), acoustics(state, id).figures(rows[i].1))
     }
 
-    prove exposure.energy == rows.sum(row => agreement.noise(state.machines, row.1, home))
-    prove is_total(total, state.machines, state.bookings, home, date)
+    prove every i in 0..rows.size {
+      sources[i].energy_at(home, former_paths) == agreement.noise(acoustics(state, id), rows[i].1)
+    }
+
+    prove exposure.energy == rows.sum(row => agreement.noise(acoustics(state, id), row.1))
+    prove is_total(total, acoustics(state, id), state.bookings, date)
     state.set_exposure(id, date, total)
   }
 }
 
-fn total_energy(sources: [Source], home: Home) -> Energy {
-  claim succeeds == sources.all(source => home.paths.has(source.face))
-  claim if succeeds { result == sources.sum(source => source.energy_at(home)) }
+fn total_energy(sources: [Source], home: Home, former_paths: FormerPaths) -> Energy {
+  claim succeeds == sources.all(source => home.paths.has(source.booking.face))
+  claim if succeeds {
+    result == sources.sum(source => source.energy_at(home, former_paths))
+  }
 
   var energy: Energy = 0
   for at, source in sources {
-    invariant energy == sources[..at].sum(earlier => earlier.energy_at(home))
+    invariant energy == sources[..at].sum(earlier => earlier.energy_at(home, former_paths))
 
-    energy += energy_per_minute(source.level, source.face, home) * source.minutes
+    Source { booking, level, former_levels } = source
+    path = path_to(home, booking.face)
+    energy += history.energy(
+      booking,
+      level,
+      former_levels,
+      path,
+      former_paths.get(booking.face) else [],
+    )
   }
 
   energy
 }
 
-spec fn Source.energy_at(self, home: Home) -> Int {
-  path = home.paths.get(@face) else return 0
-  sound.energy_per_minute(@level, path) * @minutes
+spec fn Source.figures(self, home: Home, former_paths: FormerPaths) -> history.Figures {
+  history.Figures {
+    level: some(@level),
+    levels: @former_levels,
+    path: home.paths.get(@booking.face),
+    paths: former_paths.get(@booking.face) else [],
+  }
+}
+
+spec fn Source.energy_at(self, home: Home, former_paths: FormerPaths) -> Int {
+  @figures(home, former_paths).energy_until(@booking, @booking.hours.end)
 }

@@ -390,6 +390,7 @@ fn Model.check_forecast(self, manager: TestClient, home: Str) {
   for day in @today()..dates.size {
     entry = "days.{day - @today()}"
     expect forecast.json_at("{entry}.is_loud") == "{@is_loud(home, day)}"
+    expect forecast.json_at("{entry}.limit_db") == "{@limit(home, day)}.0"
     expect forecast.int_at("{entry}.work.size") == @jobs.count(job => job.span.day() == day)
     granted = @requests.count(request => request.is_granted and request.span.day() == day)
     expect forecast.int_at("{entry}.quiet_periods.size") == if home == "mill" { granted } else { 0 }

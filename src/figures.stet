@@ -5,11 +5,11 @@ import time { Date }
 import server/http { Request, Response }
 import server/verbs { Verbs }
 import ./access { Foreman, Manager }
-import ./agreement { is_kept }
-import ./calendar
+import ./agreement { is_kept, same_figures_worked }
+import ./calendar { Now }
 import ./diary
 import ./site { Face, Home, Machine, Name }
-import ./state { Booking, database, State }
+import ./state { Booking, database, Exposure, State }
 
 pub fn add_routes(edit router: http.Router<Text>) {
   router.read("GET /figures", show)
@@ -47,16 +47,18 @@ fn show(_: Foreman, request: Request) -> Figures {
 
 fn put_machine(caller: Manager, request: Request, id: Name, machine: Machine) -> Response {
   database.write(request, caller, (state, tx) => {
-    save_machine(edit state, calendar.at(tx.now).today, id, machine)
+    save_machine(edit state, calendar.at(tx.now), id, machine)
     http.json_of(200, machine)
   })
 }
 
-fn save_machine(edit state: State, today: Date, id: Str, machine: Machine) {
-  claim if succeeds and is_kept(old state, today) { is_kept(state, today) }
+fn save_machine(edit state: State, now: Now, id: Str, machine: Machine) {
+  claim if succeeds and is_kept(old state, now) { is_kept(state, now) }
+  claim if succeeds { same_figures_worked(old state, state, now) }
 
+  state.history.replace_level(now, id, state.machines.get(id)?.level_db, machine.level_db)
   state.machines.put(id, machine)
-  diary.reassess(edit state, today, state.homes.all().to_list())
+  diary.reassess(edit state, now, state.homes.all().to_list())
 }
 
 fn put_face(caller: Manager, request: Request, id: Name, face: Face) -> Response {
@@ -68,18 +70,20 @@ fn put_face(caller: Manager, request: Request, id: Name, face: Face) -> Response
 
 fn put_home(caller: Manager, request: Request, id: Name, home: Home) -> Response {
   database.write(request, caller, (state, tx) => {
-    save_home(edit state, calendar.at(tx.now).today, id, home)
+    save_home(edit state, calendar.at(tx.now), id, home)
     http.json_of(200, home)
   })
 }
 
-fn save_home(edit state: State, today: Date, id: Str, home: Home) {
-  claim if succeeds and is_kept(old state, today) { is_kept(state, today) }
+fn save_home(edit state: State, now: Now, id: Str, home: Home) {
+  claim if succeeds and is_kept(old state, now) { is_kept(state, now) }
+  claim if succeeds { same_figures_worked(old state, state, now) }
 
   has_known_faces = home.paths.all((face, _) => state.faces.has(face))
   error.check(has_known_faces, "A path is from an unknown face.", code: "unknown_face")
+  state.history.replace_paths(now, id, state.homes.get(id)?.paths else Map(), home.paths)
   state.homes.put(id, home)
-  diary.reassess(edit state, today, [(id, home)])
+  diary.reassess(edit state, now, [(id, home)])
 }
 
 // Today's finished work counts too, since today may yet be added up again.
@@ -91,70 +95,112 @@ fn check_not_booked(state: State, today: Date, uses_it: fn(Booking) -> Bool) {
 
 fn remove_machine(caller: Manager, request: Request, id: Name) -> Response {
   database.write(request, caller, (state, tx) => {
-    drop_machine(edit state, calendar.at(tx.now).today, id)
+    drop_machine(edit state, calendar.at(tx.now), id)
     http.empty(204)
   })
 }
 
-fn drop_machine(edit state: State, today: Date, id: Str) {
-  claim if succeeds and is_kept(old state, today) { is_kept(state, today) }
+fn drop_machine(edit state: State, now: Now, id: Str) {
+  claim if succeeds and is_kept(old state, now) { is_kept(state, now) }
+  claim if succeeds { same_figures_worked(old state, state, now) }
 
-  if not state.machines.has(id) { fail error.not_found() }
-  check_not_booked(state, today, booking => booking.machine == id)
+  machine = error.found(state.machines.get(id))
+  check_not_booked(state, now.today, booking => booking.machine == id)
+  state.history.replace_level(now, id, machine.level_db, none)
   state.machines.remove(id)
-  proof agreement.unused_figures_may_change(old state, state, today)
+  proof agreement.unused_figures_may_change(old state, state, now.today)
 }
 
 fn remove_face(caller: Manager, request: Request, id: Name) -> Response {
   database.write(request, caller, (state, tx) => {
-    drop_face(edit state, calendar.at(tx.now).today, id)
+    drop_face(edit state, calendar.at(tx.now), id)
     http.empty(204)
   })
 }
 
-fn drop_face(edit state: State, today: Date, id: Str) {
-  claim if succeeds and is_kept(old state, today) { is_kept(state, today) }
+fn drop_face(edit state: State, now: Now, id: Str) {
+  claim if succeeds and is_kept(old state, now) { is_kept(state, now) }
+  claim if succeeds { same_figures_worked(old state, state, now) }
 
   if not state.faces.has(id) { fail error.not_found() }
-  check_not_booked(state, today, booking => booking.face == id)
+  check_not_booked(state, now.today, booking => booking.face == id)
   state.faces.remove(id)
 
   // A later face with the same name mustn't inherit its distances.
   for home_id in state.homes.all().keys() {
-    invariant agreement.sounds_the_same(old state, state, today)
+    invariant identical(state.bookings, old state.bookings)
+      and identical(state.exposures, old state.exposures)
+    invariant if is_kept(old state, now) { is_kept(state, now) }
+    invariant same_figures_worked(old state, state, now)
+    invariant state.history.next_revision >= (old state).history.next_revision
 
-    _ = state.homes.update(home_id, home => home.paths.retain((face, _) => face != id))
+    drop_path(edit state, now, home_id, id)
+  }
+}
+
+fn drop_path(edit state: State, now: Now, id: Str, face: Str) {
+  proved require every (_, booking) in state.bookings.entries() {
+    booking.date < now.today or booking.face != face
   }
 
-  proof agreement.unused_figures_may_change(old state, state, today)
+  claim if is_kept(old state, now) { is_kept(state, now) }
+  claim same_figures_worked(old state, state, now)
+  claim identical(state, State { ..old state, homes: state.homes, history: state.history })
+  claim state.history.next_revision >= (old state).history.next_revision
+
+  var home = state.homes.get(id) else return
+  state.history.replace_path(now, id, face, home.paths.get(face), none)
+  home.paths.retain((other, _) => other != face)
+  state.homes.put(id, home)
+  proof agreement.unused_figures_may_change(old state, state, now.today)
 }
 
 fn remove_home(caller: Manager, request: Request, id: Name) -> Response {
   database.write(request, caller, (state, tx) => {
-    drop_home(edit state, calendar.at(tx.now).today, id)
+    drop_home(edit state, calendar.at(tx.now), id)
     http.empty(204)
   })
 }
 
 // Its totals up to and including today's are kept, so adding the home again doesn't renew its loud
 // days.
-fn drop_home(edit state: State, today: Date, id: Str) {
-  claim if succeeds and is_kept(old state, today) { is_kept(state, today) }
+fn drop_home(edit state: State, now: Now, id: Str) {
+  claim if succeeds and is_kept(old state, now) { is_kept(state, now) }
+  claim if succeeds { same_figures_worked(old state, state, now) }
 
-  if not state.homes.has(id) { fail error.not_found() }
+  home = error.found(state.homes.get(id))
   if state.residents.all().values().has(id) {
     fail error.conflict("A neighbor lives there.", code: "in_use")
   }
 
+  state.history.replace_paths(now, id, home.paths, Map())
   state.homes.remove(id)
+  drop_later_totals(edit state, now.today, id)
+
+  // Today's limit is kept too, in case work has begun by the time that the home is back.
+  if not state.exposures.has((id, now.today)) {
+    state.set_exposure(id, now.today, Exposure { energy: 0, limit_db: home.limit_db })
+  }
+}
+
+fn drop_later_totals(edit state: State, today: Date, id: Str) {
+  claim identical(state, State { ..old state, exposures: state.exposures })
+  claim every key: (Text, Date) {
+    state.exposures.row(key)
+      == if key.0 == id and key.1 > today { none } else { (old state).exposures.row(key) }
+  }
+
+  claim every other: Text {
+    every year: Int {
+      other == id
+        or agreement.loud_days(state.exposures, other, year)
+          == agreement.loud_days(old state.exposures, other, year)
+    }
+  }
+
   keys = state.exposures.all().under(id).keys()
   for at, (_, date) in keys {
-    invariant identical(state, State {
-      ..old state,
-      homes: state.homes,
-      exposures: state.exposures,
-    })
-
+    invariant identical(state, State { ..old state, exposures: state.exposures })
     invariant every key: (Text, Date) {
       state.exposures.row(key)
         == if key.1 > today and keys[..at].has(key) { none } else { (old state).exposures.row(key) }

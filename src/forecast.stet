@@ -21,6 +21,7 @@ data Quiet { start: ClockTime, end: ClockTime }
 data Day {
   date: Date,
   level_db: Decibels?,
+  limit_db: Decibels,
   is_loud: Bool,
   work: List<Work>,
   quiet_periods: List<Quiet>,
@@ -59,7 +60,7 @@ fn forecast(
     address: home.address,
     limit_db: home.limit_db,
     loud_days: years.map(year => loud_days(state, id, year, home.loud_days_per_year)),
-    days: dates.map(date => day(state, id, date)),
+    days: dates.map(date => day(state, id, date, home.limit_db)),
   }
 }
 
@@ -80,7 +81,7 @@ fn loud_days(state: State, home: Str, year: Int, allowed: Int) -> LoudDays {
   LoudDays { year, allowed, used, left: max(allowed - used.size, 0) }
 }
 
-fn day(state: State, home: Str, date: Date) -> Day {
+fn day(state: State, home: Str, date: Date, present_limit: Decibels) -> Day {
   work = state.bookings_on(date).sorted_by(booking => booking.hours.start).map(booking => Work {
     kind: state.machines.get(booking.machine)?.kind else panic("upcoming work has a known machine"),
     face: booking.face,
@@ -94,5 +95,6 @@ fn day(state: State, home: Str, date: Date) -> Day {
 
   exposure = state.exposures.get((home, date))  // A day with no work has none.
   level_db = sound.daily_level(exposure?.energy else 0)
-  Day { date, level_db, is_loud: exposure?.is_loud() else false, work, quiet_periods }
+  limit_db = if exposure is some(total) { total.limit_db } else { present_limit }
+  Day { date, level_db, limit_db, is_loud: exposure?.is_loud() else false, work, quiet_periods }
 }

@@ -17,11 +17,13 @@ pub data Face is Json { description: Label }
 
 pub type Allowance = Int where 0 <= it <= 366
 
+pub type Paths = Map<Text, SoundPath>  // by face
+
 pub data Home is Json {
   address: Label,
   limit_db: DailyLimit,
   loud_days_per_year: Allowance,
-  paths: Map<Text, SoundPath>,  // by face
+  paths: Paths,
 }
 
 // These keep it quick to add up every upcoming day again when a figure changes.

@@ -5,11 +5,19 @@ import server/store
 import ./access { foreman_role, manager_role }
 import ./agreement { is_kept, is_over, loud_days }
 import ./calendar { Now }
+import ./history { History }
 import ./hours { Hours }
 import ./site { Face, Home, Machine, max_faces, max_homes, max_machines }
 import ./sound { DailyLimit, Energy }
 
-pub data Booking { date: Date, hours: Hours, machine: Text, face: Text, foreman: Text }
+pub data Booking {
+  date: Date,
+  hours: Hours,
+  machine: Text,
+  face: Text,
+  foreman: Text,
+  next_revision: Int = 0,  // as `History` had it when the work was booked
+}
 
 pub fn Booking.part_done(self, now: Now) -> Booking? {
   claim if result is some(part) {
@@ -37,13 +45,13 @@ pub BookingIndexes is store.Indexes<Text, Booking> {
 pub const max_bookings_per_day = 100
 
 // What one home hears over one day. It keeps the limit, so that a later change to the home's
-// figures doesn't rewrite a day that's past.
+// figures doesn't rewrite a day whose work has begun.
 pub data Exposure { energy: Energy, limit_db: DailyLimit }
 
 pub fn Exposure.is_loud(self) -> Bool { @energy > sound.daily_budget(@limit_db) }
 
 // There's no counter of loud days that could drift. They're the rows in `loud`, and a home has one
-// row for each day with work.
+// row for each day with work, and for the day that it's removed.
 pub data ExposureIndexes {
   loud: store.Index<(Text, Int)>,  // by home and year
   day: store.Index<Date>,
@@ -90,6 +98,7 @@ pub type State {
   pub machines: Machines = store.Table(),
   pub faces: store.Table<Text, Face> = store.Table(),
   pub homes: store.Table<Text, Home> = store.Table(),
+  pub history: History = History(),
   pub residents: store.Table<Text, Text> = store.Table(),  // each neighbor's home, by member id
   pub bookings: Bookings = store.Table(),
   pub exposures: store.Table<(Text, Date), Exposure, store.InMemory, ExposureIndexes> =
@@ -129,6 +138,12 @@ pub fn State.bookings_from(self, first: Date) -> List<Booking> {
   }
 
   @bookings.all_by(it => it.day).from(first.day_number()).values()
+}
+
+pub fn State.has_work_begun(self, now: Now) -> Bool {
+  claim result == agreement.has_work_begun(@bookings, now)
+
+  @bookings_on(now.today).any(booking => now.has_begun(booking.date, booking.hours))
 }
 
 pub fn State.granted_on(self, date: Date) -> List<QuietPeriod> {
@@ -223,6 +238,13 @@ pub fn State.loud_dates(self, home: Str, year: Int) -> List<Date> {
   dates.sorted()
 }
 
+// The limit that a day is judged by.
+pub fn State.limit_on(self, id: Str, home: Home, date: Date) -> DailyLimit {
+  claim result == agreement.limit_on(@exposures, id, home, date)
+
+  @exposures.get((id, date))?.limit_db else home.limit_db
+}
+
 pub fn State.set_exposure(edit self, home: Str, date: Date, exposure: Exposure?) {
   // A day counts once if it's loud, and otherwise not at all, however often it's saved.
   claim agreement.counts_follow(old @exposures, @exposures, date)
@@ -246,6 +268,7 @@ pub State is saved_state.Stored {
       machines: _,
       faces: _,
       homes: _,
+      history: _,
       residents,
       bookings: _,
       exposures: _,
@@ -332,18 +355,29 @@ pub State is saved_state.Stored {
     kept_same_totals = tx.keeps_rule("a past day's totals never change", same_totals)
     proved require kept_same_totals
 
-    keeps_today = after.exposures.all_changes(before.exposures, ((id, date), _, _) => {
-      date != now.today or after.homes.has(id)
+    keeps_today = after.exposures.all_changes(before.exposures, ((id, date), earlier, later) => {
+      date != now.today or after.homes.has(id) or (earlier is none and later?.energy == 0)
     })
 
     kept_today = tx.keeps_rule("a home that's removed keeps today's total", keeps_today)
     proved require kept_today
 
+    same_limit = after.exposures.all_changes(before.exposures, ((_, date), earlier, later) => {
+      date != now.today
+        or earlier is none
+        or later?.limit_db == earlier?.limit_db
+        or not before.has_work_begun(now)
+    })
+
+    kept_same_limit = tx.keeps_rule("once work has begun, today's limits never change", same_limit)
+    proved require kept_same_limit
+
     // Checking the totals as the server runs would mean adding up each day twice, so that's only
-    // proved. `agreement.noise_made_stays` draws rule 7 for today's totals from these two lines.
+    // proved. `agreement.noise_made_stays` draws rule 7 for today's totals from these lines.
     if not tx.skips_proof {
-      proved require if is_kept(before, now.today) { is_kept(after, now.today) }
+      proved require if is_kept(before, now) { is_kept(after, now) }
       proved require agreement.same_work_done(before.bookings, after.bookings, now)
+      proved require agreement.same_figures_worked(before, after, now)
     }
   }
 }
@@ -352,6 +386,7 @@ inline fn figure_rules(before: State, after: State, edit tx: Tx) {
   unchanged = after.machines.all_changes(before.machines, (_, _, _) => false)
     and after.faces.all_changes(before.faces, (_, _, _) => false)
     and after.homes.all_changes(before.homes, (_, _, _) => false)
+    and after.history.next_revision == before.history.next_revision
   tx.guard_rule("only the manager changes the figures", unchanged or tx.role >= manager_role)
 
   within_limits = after.machines.size() <= max_machines

@@ -50,6 +50,12 @@ test "only the manager changes the figures" {
   expect allowed == (role == manager_role)
 }
 
+test "only the manager replaces a figure" {
+  (role, now) = (each(0..=manager_role), calendar.at(Moment.epoch()))
+  allowed = is_allowed(State {}, role, state => state.history.replace_level(now, "drill", 80, 70))
+  expect allowed == (role == manager_role)
+}
+
 test "the site stays within its size limits" {
   figure = each(Figure.all)
   count = each(figure.limit, figure.limit + 1)
@@ -145,6 +151,20 @@ test "a home that's removed keeps today's total" {
   })
 
   expect allowed == (day == 1)
+}
+
+test "once work has begun, today's limits never change" {
+  var before = State {}
+  before.homes.put("mill", mill)
+  before.bookings.put("b", drilling(60, 120))
+  before.exposures.put(("mill", march(2)), Exposure { energy: 1, limit_db: 50 })
+  (time_of_day, is_removed) = (each(1h, 1h + 1s), each(false, true))
+  allowed = is_allowed(before, manager_role, march(2).start_of_day() + time_of_day, state => {
+    state.exposures.put(("mill", march(2)), Exposure { energy: 1, limit_db: 60 })
+    if is_removed { state.exposures.remove(("mill", march(2))) }
+  })
+
+  expect allowed == (time_of_day == 1h)
 }
 
 fn quiet_hour(status: QuietStatus, requester: Str = "ann") -> QuietPeriod {

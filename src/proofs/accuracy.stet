@@ -4,8 +4,9 @@ part of forecast
 
 import ../agreement
 
-spec fn Day.shows(self, date: Date, total: Exposure?) -> Bool {
+spec fn Day.shows(self, date: Date, total: Exposure?, home: Home?) -> Bool {
   @date == date
+    and some(@limit_db) == (total?.limit_db else home?.limit_db)
     and @is_loud == agreement.is_over(total)
     and @level_db == sound.daily_level(total?.energy else 0)
 }
@@ -19,7 +20,7 @@ pub fn forecast_shows_totals(
 ) -> Forecast {
   claim if succeeds {
     result.days.size == dates.size and every i in 0..dates.size {
-      result.days[i].shows(dates[i], state.exposures.row((id, dates[i])))
+      result.days[i].shows(dates[i], state.exposures.row((id, dates[i])), state.homes.row(id))
     }
   }
 

@@ -10,8 +10,9 @@ spec fn is_standing(
 ) -> Bool {
   listener.home == id
     and listener.heard == (state.exposures.row((id, wanted.date))?.energy else 0)
-    and listener.budget == sound.daily_budget(home.limit_db)
-    and listener.per_minute == agreement.noise_per_minute(state.machines, wanted, home)
+    and listener.budget
+      == sound.daily_budget(agreement.limit_on(state.exposures, id, home, wanted.date))
+    and listener.per_minute == agreement.noise_per_minute(acoustics(state, id), wanted)
     and listener.has_loud_day_left
       == (loud_days(state.exposures, id, wanted.date.year) < home.loud_days_per_year)
 }
@@ -57,7 +58,7 @@ proof fn facts_are_enough(facts: Situation, state: State, wanted: Booking, hours
   homes = state.homes.entries()
   minutes = hours.end - hours.start
   prove every i, home in facts.listeners {
-    agreement.needs_loud_day(state, work, homes[i].1)
+    agreement.needs_loud_day(state, work, homes[i].0, homes[i].1)
       == (home.heard <= home.budget < home.heard + home.per_minute * minutes)
   }
 
@@ -67,7 +68,9 @@ proof fn facts_are_enough(facts: Situation, state: State, wanted: Booking, hours
           home => home.heard <= home.budget and home.heard + home.per_minute * minutes > home.budget
         )
         .map(home => home.home)
-      == homes[..n].filter(row => agreement.needs_loud_day(state, work, row.1)).map(row => row.0)
+      == homes[..n]
+        .filter(row => agreement.needs_loud_day(state, work, row.0, row.1))
+        .map(row => row.0)
   }
 
   prove facts.made_loud(minutes) == agreement.homes_made_loud(state, work)

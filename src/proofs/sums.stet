@@ -29,45 +29,30 @@ pub proof fn same_rows_same_sum(
 }
 
 // The sum over one day's rows is what's heard on that day.
-pub proof fn day_is_heard(state: State, rows: [(Text, Booking)], home: Home, date: Date) {
+pub proof fn day_is_heard(state: State, rows: [(Text, Booking)], at: Acoustics, date: Date) {
   require has_distinct_ids(rows)
   require every row in rows { row.1.date == date and state.bookings.entries().has(row) }
   require every row in state.bookings.entries() { row.1.date != date or rows.has(row) }
-  claim rows.sum(row => noise(state.machines, row.1, home))
-    == heard(state.machines, state.bookings, home, date)
+  claim rows.sum(row => noise(at, row.1)) == heard(at, state.bookings, date)
 
-  same_rows_same_sum(
-    rows,
-    state.bookings.entries(),
-    row => noise_on(state.machines, row.1, home, date),
-  )
+  same_rows_same_sum(rows, state.bookings.entries(), row => noise_on(at, row.1, date))
 }
 
 // A change to one booking leaves the totals of other days right.
-pub proof fn other_days_stand(
-  machines: Machines,
-  before: Bookings,
-  after: Bookings,
-  id: Str,
-  changed: Date,
-) {
+pub proof fn other_days_stand(before: Bookings, after: Bookings, id: Str, changed: Date) {
   require after.differs_only_at(before, id)
   require if before.row(id) is some(booking) { booking.date == changed }
   require if after.row(id) is some(booking) { booking.date == changed }
   claim every saved: Exposure? {
-    every home: Home {
+    every at: Acoustics {
       every date: Date {
-        if date != changed and is_total(saved, machines, before, home, date) {
-          is_total(saved, machines, after, home, date)
+        if date != changed and is_total(saved, at, before, date) {
+          is_total(saved, at, after, date)
         }
       }
     }
   } by {
-    same_rows_same_sum(
-      before.entries(),
-      after.entries(),
-      row => noise_on(machines, row.1, home, date),
-    )
+    same_rows_same_sum(before.entries(), after.entries(), row => noise_on(at, row.1, date))
   }
 }
 
@@ -76,26 +61,20 @@ pub proof fn total_stands(
   saved: Exposure?,
   bookings: Bookings,
   date: Date,
-  machines: Machines,
-  home: Home,
-  new_machines: Machines,
-  new_home: Home,
+  at: Acoustics,
+  changed: Acoustics,
 ) {
-  require is_total(saved, machines, bookings, home, date)
-  require new_home.limit_db == home.limit_db
+  require is_total(saved, at, bookings, date)
   require every row in bookings.entries() {
-    if row.1.date == date {
-      new_machines.row(row.1.machine) == machines.row(row.1.machine)
-        and new_home.paths.get(row.1.face) == home.paths.get(row.1.face)
-    }
+    if row.1.date == date { identical(changed.figures(row.1), at.figures(row.1)) }
   }
 
-  claim is_total(saved, new_machines, bookings, new_home, date)
+  claim is_total(saved, changed, bookings, date)
 
   sum_same(
     bookings.entries(),
-    row => noise_on(machines, row.1, home, date),
-    row => noise_on(new_machines, row.1, new_home, date),
+    row => noise_on(at, row.1, date),
+    row => noise_on(changed, row.1, date),
   )
 }
 
@@ -103,19 +82,12 @@ pub proof fn total_stands(
 pub spec fn sounds_the_same(before: State, after: State, today: Date) -> Bool {
   identical(after.bookings, before.bookings)
     and identical(after.exposures, before.exposures)
-    and (every row in before.bookings.entries() {
-      row.1.date < today or after.machines.row(row.1.machine) == before.machines.row(row.1.machine)
-    })
     and every id: Text {
-      if before.homes.row(id) is some(home) {
-        after.homes.row(id) is some(later)
-          and later.limit_db == home.limit_db
-          and every row in before.bookings.entries() {
-            row.1.date < today or later.paths.get(row.1.face) == home.paths.get(row.1.face)
-          }
-      } else {
-        after.homes.row(id) is none
-      }
+      (before.homes.row(id) is none) == (after.homes.row(id) is none)
+        and every row in before.bookings.entries() {
+          row.1.date < today
+            or identical(acoustics(after, id).figures(row.1), acoustics(before, id).figures(row.1))
+        }
     }
 }
 
@@ -126,89 +98,65 @@ pub proof fn unused_figures_may_change(before: State, after: State, today: Date)
   if not adds_up(before, today) { return }
   prove every id: Text {
     every date: Date {
-      if date >= today and after.homes.row(id) is some(later) {
-        is_total(after.exposures.row((id, date)), after.machines, after.bookings, later, date)
+      if date >= today and after.homes.row(id) is not none {
+        is_total(after.exposures.row((id, date)), acoustics(after, id), after.bookings, date)
       }
     }
   } by {
-    if date >= today
-        and before.homes.row(id) is some(home)
-        and after.homes.row(id) is some(changed) {
+    if date >= today and before.homes.row(id) is not none {
       total_stands(
         before.exposures.row((id, date)),
         before.bookings,
         date,
-        before.machines,
-        home,
-        after.machines,
-        changed,
+        acoustics(before, id),
+        acoustics(after, id),
       )
     }
   }
 }
 
-spec fn noise_of(machines: Machines, row: Booking?, home: Home, date: Date) -> Int {
-  if row is some(booking) { noise_on(machines, booking, home, date) } else { 0 }
+spec fn noise_of(at: Acoustics, row: Booking?, date: Date) -> Int {
+  if row is some(booking) { noise_on(at, booking, date) } else { 0 }
 }
 
 // A change to one booking moves what's heard by just that booking's noise.
-pub proof fn heard_follows(
-  machines: Machines,
-  before: Bookings,
-  after: Bookings,
-  id: Text,
-  home: Home,
-  date: Date,
-) {
+pub proof fn heard_follows(at: Acoustics, before: Bookings, after: Bookings, id: Text, date: Date) {
   require after.differs_only_at(before, id)
-  claim heard(machines, after, home, date) - noise_of(machines, after.row(id), home, date)
-    == heard(machines, before, home, date) - noise_of(machines, before.row(id), home, date)
+  claim heard(at, after, date) - noise_of(at, after.row(id), date)
+    == heard(at, before, date) - noise_of(at, before.row(id), date)
 
-  heard_apart_from(machines, before, id, home, date)
-  heard_apart_from(machines, after, id, home, date)
+  heard_apart_from(at, before, id, date)
+  heard_apart_from(at, after, id, date)
   same_rows_same_sum(before.entries(), after.entries(), row => if row.0 == id {
     0
   } else {
-    noise_on(machines, row.1, home, date)
+    noise_on(at, row.1, date)
   })
 }
 
-proof fn heard_apart_from(
-  machines: Machines,
-  bookings: Bookings,
-  id: Text,
-  home: Home,
-  date: Date,
-) {
-  claim heard(machines, bookings, home, date) - noise_of(machines, bookings.row(id), home, date)
-    == bookings.entries()
-      .sum(row => if row.0 == id { 0 } else { noise_on(machines, row.1, home, date) })
+proof fn heard_apart_from(at: Acoustics, bookings: Bookings, id: Text, date: Date) {
+  claim heard(at, bookings, date) - noise_of(at, bookings.row(id), date)
+    == bookings.entries().sum(row => if row.0 == id { 0 } else { noise_on(at, row.1, date) })
 
-  if bookings.entries().find_where(row => row.0 == id) is some(at) {
+  if bookings.entries().find_where(row => row.0 == id) is some(position) {
     sum_differs_at(
       bookings.entries(),
-      at,
-      row => noise_on(machines, row.1, home, date),
-      row => if row.0 == id { 0 } else { noise_on(machines, row.1, home, date) },
+      position,
+      row => noise_on(at, row.1, date),
+      row => if row.0 == id { 0 } else { noise_on(at, row.1, date) },
     )
   }
 }
 
-// The saved energy is what's heard, and the day is loud exactly if that's over the home's limit.
-pub proof fn total_is_heard(
-  saved: Exposure?,
-  machines: Machines,
-  bookings: Bookings,
-  home: Home,
-  date: Date,
-) {
-  about is_total(saved, machines, bookings, home, date)
+// The saved energy is what's heard, and the day is loud exactly if that's over its limit.
+pub proof fn total_is_heard(saved: Exposure?, at: Acoustics, bookings: Bookings, date: Date) {
+  about is_total(saved, at, bookings, date)
 
-  require is_total(saved, machines, bookings, home, date)
+  require is_total(saved, at, bookings, date)
 
-  claim (saved?.energy else 0) == heard(machines, bookings, home, date)
+  claim (saved?.energy else 0) == heard(at, bookings, date)
   claim is_over(saved)
-    == (heard(machines, bookings, home, date) > sound.daily_budget(home.limit_db))
+    == (saved is some(total) and heard(at, bookings, date) > sound.daily_budget(total.limit_db))
 }
 
 // An index that has just a home's days over its limit has as many rows as there are such days.
@@ -255,44 +203,59 @@ proof fn covered_sum(
   }
 }
 
-proof fn noise_made_is_heard(
-  machines: Machines,
-  before: Bookings,
-  after: Bookings,
-  home: Home,
-  now: Now,
-) {
-  require same_work_done(before, after, now)
-  claim before.entries().sum(row => noise_made_today(machines, row.1, home, now))
-    <= heard(machines, after, home, now.today)
+proof fn noise_made_is_heard(before: State, after: State, id: Text, now: Now) {
+  require same_work_done(before.bookings, after.bookings, now),
+    same_figures_worked(before, after, now)
+  require every (_, booking) in before.bookings.entries() {
+    booking.next_revision <= before.history.next_revision
+  }
 
-  prove every row in before.entries() {
-    noise_made_today(machines, row.1, home, now) == 0
-      or (after.row(row.0) is some(later)
-        and noise_made_today(machines, row.1, home, now)
-          <= noise_on(machines, later, home, now.today))
+  claim heard_so_far(acoustics(before, id), before.bookings, now)
+    <= heard(acoustics(after, id), after.bookings, now.today)
+
+  (was, at) = (acoustics(before, id), acoustics(after, id))
+  prove every row in before.bookings.entries() {
+    noise_made_today(was, row.1, now) == 0
+      or (after.bookings.row(row.0) is some(later)
+        and noise_made_today(was, row.1, now) <= noise_on(at, later, now.today))
   } by {
-    part_done_is_heard(machines, row.1, after.row(row.0), home, now)
+    part_done_is_heard(before, after, id, row.1, after.bookings.row(row.0), now)
   }
 
   covered_sum(
-    before.entries(),
-    after.entries(),
-    row => noise_made_today(machines, row.1, home, now),
-    row => noise_on(machines, row.1, home, now.today),
+    before.bookings.entries(),
+    after.bookings.entries(),
+    row => noise_made_today(was, row.1, now),
+    row => noise_on(at, row.1, now.today),
   )
 }
 
 proof fn part_done_is_heard(
-  machines: Machines,
+  before: State,
+  after: State,
+  id: Text,
   booking: Booking,
   later: Booking?,
-  home: Home,
   now: Now,
 ) {
-  require booking.part_done(now) == later?.part_done(now)
-  claim noise_made_today(machines, booking, home, now) == 0
+  require booking.part_done(now) == later?.part_done(now), same_figures_worked(before, after, now)
+  require booking.next_revision <= before.history.next_revision
+  claim noise_made_today(acoustics(before, id), booking, now) == 0
     or (later is some(kept)
-      and noise_made_today(machines, booking, home, now)
-        <= noise_on(machines, kept, home, now.today))
+      and noise_made_today(acoustics(before, id), booking, now)
+        <= noise_on(acoustics(after, id), kept, now.today))
+
+  if booking.date == now.today and minutes_worked(booking, now) > 0 and later is some(kept) {
+    (was, figures) = (acoustics(before, id).figures(booking), acoustics(after, id).figures(kept))
+    end = booking.hours.start + minutes_worked(booking, now)
+    prove kept == Booking { ..booking, hours: kept.hours }
+    prove every minute in booking.hours.start..end {
+      was.energy_at(booking, minute) <= figures.energy_at(kept, minute)
+    } by {
+      history.hours_change_no_figure(figures.levels, figures.level, booking, kept, minute)
+      history.hours_change_no_figure(figures.paths, figures.path, booking, kept, minute)
+    }
+
+    history.energy_is_covered(was, booking, end, figures, kept, kept.hours.end)
+  }
 }
