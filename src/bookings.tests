@@ -163,3 +163,18 @@ test "a restart without TIME_ZONE doesn't let finished work be canceled" {
     expect manager.get("/homes/mill/forecast").json_at("loud_days.0.used") == `["2027-03-01"]`
   })
 }
+
+test "when the date goes back to a loud day that's no longer allowed, changes to it get 409" {
+  scenes.with_shift((manager, booking) => {
+    scenarios.move_clock(18h)
+    expect manager.put("/homes/mill", home(near: "north", loud_days: 0)).status() == 200
+    scenarios.move_clock(-10h)
+    more = work("crusher", "north", "17:00", "18:00", scenes.shift_day)
+    for refused in [manager.post("/bookings", more), manager.delete(booking)] {
+      expect refused.status() == 409 and refused.text_at("error") == "clock_went_back"
+    }
+
+    expect manager.put("/homes/mill", home(near: "north")).status() == 200
+    expect manager.delete(booking).text_at("end") == "15:00"
+  })
+}
