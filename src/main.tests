@@ -1,4 +1,6 @@
 // Tests that cover every route.
+import json
+import random
 import server/access_test { Customer }
 import server/request_search
 import server/scenarios { Reply, TestClient, anonymous }
@@ -152,6 +154,78 @@ test "whichever settings a restart leaves out, the server never runs by another 
       expect canceled.status() == 200 and canceled.text_at("end") == "{hour}:31"
     } else {
       expect since.exit_codes() == [2]
+    }
+  })
+}
+
+const dates: List<Text> = ["2027-03-01", "2027-03-02", "2027-03-03"]
+
+// Sends one of the changes that add a day up, or that take away a figure which that needs.
+fn draw_change(edit rng: random.Rng, manager: TestClient, date: Str) -> Reply {
+  (machine, face) = (["drill", "breaker"][rng.below(2)], ["north", "south"][rng.below(2)])
+  home = "/homes/{["mill", "farm", "inn"][rng.below(3)]}"
+  match rng.below(16) {
+    0 | 1 => manager.put("/machines/{machine}", scenes.machine("drill", 70 + rng.below(25)))
+    2 | 3 => manager.delete("/machines/{machine}")
+    4..=6 => manager.put(home, scenes.home(face, 45 + rng.below(10), rng.below(3)))
+    7 => manager.delete(home)
+    8 => manager.put("/faces/south", `{"description":"A face"}`)
+    9 => manager.delete("/faces/south")
+    10 => {
+      booked = json.parse(manager.get("/days/{date}").body)
+      manager.delete("/bookings/{booked.at("bookings").item(0).at("id").opt_text() else "none"}")
+    }
+    else => {
+      hour = 10 + rng.below(10)
+      manager.post("/bookings", work(machine, face, "{hour}:00", "{hour + 3}:00", date))
+    }
+  }
+}
+
+fn whole_diary(manager: TestClient) -> List<Text> {
+  dates.map(date => manager.get("/days/{date}").body) + [manager.get("/figures").body]
+}
+
+// Each home's level, limit and verdict on that day's page.
+fn totals(manager: TestClient, date: Str) -> Map<Text, Map<Text, json.Tree>> {
+  json.decode<Map<Text, Map<Text, json.Tree>>>(manager.get("/days/{date}").json_at("homes"))
+}
+
+test "however the clock moves, each request is answered, and finished days read the same" {
+  set_time_limit(5m)
+  var rng = random.new(each(0..40))
+  with_quarry(manager => {
+    var hour = 9  // since the first date began
+    for _ in 0..80 {
+      if rng.below(4) == 0 {
+        next = 9 + rng.below(60)
+        scenarios.move_clock(1h * (next - hour))
+        hour = next
+      }
+
+      today = dates[hour / 24]
+      (diary, heard) = (whole_diary(manager), totals(manager, today))
+      status = draw_change(edit rng, manager, today).status()
+      expect status < 500
+      if status >= 400 { expect whole_diary(manager) == diary }
+
+      page = json.parse(diary[hour / 24])
+      is_finished = status != 201 and page.at("bookings")
+        .items()
+        .all(booking => { booking.at("end").text() <= "{(hour % 24).zero_pad(2)}:00" })
+
+      (saved, figures) = (totals(manager, today), json.parse(manager.get("/figures").body))
+      for home, total in heard {
+        if is_finished { expect saved[home] == total }
+      }
+
+      for home, total in saved {
+        if figures.at("homes").at(home).at("address").opt_text() is none { continue }
+        forecast = manager.get("/homes/{home}/forecast")
+        for name, value in total {
+          expect json.decode<json.Tree>(forecast.json_at("days.0.{name}")) == value
+        }
+      }
     }
   })
 }
