@@ -7,11 +7,6 @@
   limit further work on it.
 - **Which paths count for work that's done while a home is removed?** If it's back the same day, those
   that it comes back with, as for a new home. What it had heard before it was removed keeps its old paths.
-- **Should the diary follow a clock that's set back, or a new TIME_ZONE?** It does, as a correction, so
-  work in the hours that come round again can be canceled. If the date goes back, the days that reopen
-  keep their totals from the older figures until any machine is saved again. If one of their machines
-  was removed meanwhile, forecasts and changes that touch them get 500. The alternative is never to go
-  back, and then a clock that was once a year fast would close the diary for a year.
 - **What counts as noisy in a quiet period?** Every machine at every face, however far away.
 - **When does a year's allowance begin?** On 1 January, and nothing is carried over.
 - **How long are past requests for quiet kept?** Until they're withdrawn, so one neighbor could add

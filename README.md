@@ -25,6 +25,22 @@ tomorrow. Each day of a forecast gives the `limit_db` that it's judged by.
 A new home counts today's earlier work by the paths that it's added with. One that's removed and added
 again keeps what it had heard and, once work has begun, today's limit.
 
+### When the clock goes back
+The diary follows the clock, and a new `TIME_ZONE`, so hours that come round again can be booked and
+canceled. **Work in them keeps each figure that it had, until that figure is saved again.** New bookings
+count by the present figures, and work before the time on the clock stays as it was. The limits are:
+- Canceling that work, or saving a figure, can change noise that was really made, and give back its loud day.
+- If the work's machine has been removed, the forecast gives the day's saved level and doesn't list
+  that work. A change that has to add the day up gets 409 `clock_went_back`, until the day is over or
+  the machine is back. A removed face gives 409 `missing_path` in the same way. If both have been
+  removed, wait for the day to end.
+- Booking or canceling on a reopened loud day gets 409 `clock_went_back` if the home's allowance no
+  longer covers it.
+- A home that was added later has no total for a reopened day until a change adds that day up. A
+  booking that does so isn't told of the loud day that the earlier work uses there.
+- Figures that were replaced before the diary began to keep them aren't known. A day that was worked under
+  those is added up again by the earliest that are.
+
 ## Running it
 Build it with `stet build`, and start it:
 

@@ -110,8 +110,10 @@ fn place(
 
   prove if is_kept(state, now) { agreement.day_adds_up(state, date) }
   match diary.book(edit state, id, booking, may_use_loud_days) {
-    :accepted(homes) =>
+    :accepted(homes) => {
+      diary.check_reopened_day(state, date)
       http.json_of(201, Accepted { booking: view(id, booking), uses_loud_day_at: homes })
+    }
     :refused(refusal) => refuse(state, booking, may_use_loud_days, refusal)
   }
 }

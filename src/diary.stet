@@ -67,7 +67,7 @@ fn listeners_to(state: State, wanted: Booking) -> List<Listener> {
   claim if succeeds { are_standings(result, state, wanted) }
 
   Booking { date, machine, face, .. } = wanted
-  level = level_of(state, machine)
+  level = state.machines.get(machine)?.level_db else panic("only a known machine is booked")
   var listeners = List<Listener>()
   homes = state.homes.all().to_list()
   for at, (id, home) in homes {
@@ -85,10 +85,6 @@ fn listeners_to(state: State, wanted: Booking) -> List<Listener> {
   }
 
   listeners
-}
-
-fn level_of(state: State, machine: Str) -> MachineLevel {
-  state.machines.get(machine)?.level_db else panic("only a known machine is booked")
 }
 
 fn path_to(home: Home, face: Str) -> SoundPath {
@@ -198,7 +194,27 @@ pub fn cancel(edit state: State, now: Now, id: Str) -> Booking? {
     agreement.heard_follows(at, old state.bookings, state.bookings, id, booking.date)
   }
 
+  check_reopened_day(state, booking.date)
   done
+}
+
+// An allowance may be lowered once a loud day is past, and that day may then come round again.
+pub fn check_reopened_day(state: State, date: Date) {
+  claim every now: Now {
+    if now.today <= date and is_kept(state, now) { succeeds }
+  }
+
+  for id in state.homes.all().keys() {
+    if state.exposures.get((id, date))?.is_loud() == true
+        and state.homes.get(id) is some(home)
+        and state.loud_days_used(id, date.year) > home.loud_days_per_year {
+      refusal = error.conflict(
+        "The date has gone back to a day that needs more loud days than this home now allows.",
+        code: "clock_went_back",
+      )
+      fail error.with_field(refusal, "homes.{id}")
+    }
+  }
 }
 
 // Adds up today and every later day again at these homes, after a change to the figures. It fails
@@ -334,6 +350,33 @@ spec fn have_limits(
 
 data Source { booking: Booking, level: MachineLevel, former_levels: List<Former<MachineLevel>> }
 
+spec fn Source.is_of(self, state: State, booking: Booking) -> Bool {
+  @booking == booking
+    and state.machines.row(booking.machine)?.level_db == @level
+    and identical(@former_levels, history.levels_of(state.history.levels, booking.machine))
+}
+
+fn sources_of(state: State, rows: [(Text, Booking)]) -> List<Source> {
+  claim succeeds == every (_, booking) in rows { state.machines.row(booking.machine) is not none }
+  claim if succeeds {
+    result.size == rows.size and every i in 0..rows.size { result[i].is_of(state, rows[i].1) }
+  }
+
+  var sources = List<Source>()
+  for at, (_, booking) in rows {
+    invariant sources.size == at and every i in 0..at { sources[i].is_of(state, rows[i].1) }
+
+    machine = state.machines.get(booking.machine) else fail error.conflict(
+      "The date has gone back to work whose machine has since been removed.",
+      code: "clock_went_back",
+    )
+    former_levels = state.history.levels.get(booking.machine) else []
+    sources.push(Source { booking, level: machine.level_db, former_levels })
+  }
+
+  sources
+}
+
 // Works out each home's total afresh from the day's bookings. Unless it keeps the limits that the
 // day has, it takes the homes' present ones.
 fn total_day(edit state: State, date: Date, homes: [(Text, Home)], keeps_limits: Bool) {
@@ -344,9 +387,9 @@ fn total_day(edit state: State, date: Date, homes: [(Text, Home)], keeps_limits:
     have_limits(old state.exposures, state.exposures, homes, date, keeps_limits)
   }
 
-  claim if (every (_, home) in homes {
+  claim if (every (id, _) in homes {
     every (_, booking) in state.bookings.entries() {
-      booking.date != date or home.paths.has(booking.face)
+      booking.date != date or agreement.has_figures(acoustics(state, id), booking)
     }
   }) {
     succeeds
@@ -358,13 +401,9 @@ fn total_day(edit state: State, date: Date, homes: [(Text, Home)], keeps_limits:
       or state.exposures.row(key) == (old state).exposures.row(key)
   }
 
+  if homes.is_empty() { return }
   rows = state.booking_rows_on(date)
-  sources = rows.map(((_, booking)) => Source {
-    booking,
-    level: level_of(state, booking.machine),
-    former_levels: state.history.levels.get(booking.machine) else [],
-  })
-
+  sources = sources_of(state, rows)
   limits = homes.map(((id, home)) => if keeps_limits {
     state.limit_on(id, home, date)
   } else {

@@ -81,6 +81,9 @@ fn save_home(edit state: State, now: Now, id: Str, home: Home) {
 
   has_known_faces = home.paths.all((face, _) => state.faces.has(face))
   error.check(has_known_faces, "A path is from an unknown face.", code: "unknown_face")
+
+  // It may have been removed on a later date, before the clock went back.
+  if not state.homes.has(id) { drop_later_totals(edit state, now.today, id) }
   state.history.replace_paths(now, id, state.homes.get(id)?.paths else Map(), home.paths)
   state.homes.put(id, home)
   diary.reassess(edit state, now, [(id, home)])

@@ -82,12 +82,15 @@ fn loud_days(state: State, home: Str, year: Int, allowed: Int) -> LoudDays {
 }
 
 fn day(state: State, home: Str, date: Date, present_limit: Decibels) -> Day {
-  work = state.bookings_on(date).sorted_by(booking => booking.hours.start).map(booking => Work {
-    kind: state.machines.get(booking.machine)?.kind else panic("upcoming work has a known machine"),
-    face: booking.face,
-    start: ClockTime(booking.hours.start),
-    end: ClockTime(booking.hours.end),
-  })
+  // If the date has gone back, a machine may have been removed since it worked.
+  work = state.bookings_on(date)
+    .sorted_by(booking => booking.hours.start)
+    .filter_map(booking => Work {
+      kind: try state.machines.get(booking.machine)?.kind,
+      face: booking.face,
+      start: ClockTime(booking.hours.start),
+      end: ClockTime(booking.hours.end),
+    })
 
   quiet_periods = state.quiet_at(home, date)
     .sorted_by(hours => hours.start)

@@ -159,11 +159,12 @@ test "whichever settings a restart leaves out, the server never runs by another 
 }
 
 const dates: List<Text> = ["2027-03-01", "2027-03-02", "2027-03-03"]
+const home_ids: List<Text> = ["mill", "farm", "inn"]
 
 // Sends one of the changes that add a day up, or that take away a figure which that needs.
 fn draw_change(edit rng: random.Rng, manager: TestClient, date: Str) -> Reply {
   (machine, face) = (["drill", "breaker"][rng.below(2)], ["north", "south"][rng.below(2)])
-  home = "/homes/{["mill", "farm", "inn"][rng.below(3)]}"
+  home = "/homes/{home_ids[rng.below(3)]}"
   match rng.below(16) {
     0 | 1 => manager.put("/machines/{machine}", scenes.machine("drill", 70 + rng.below(25)))
     2 | 3 => manager.delete("/machines/{machine}")
@@ -195,7 +196,8 @@ test "however the clock moves, each request is answered, and finished days read 
   set_time_limit(5m)
   var rng = random.new(each(0..40))
   with_quarry(manager => {
-    var hour = 9  // since the first date began
+    var hour = 9                      // since the first date began
+    var missed = Set<(Text, Text)>()  // each home, with any date on which it was away for some work
     for _ in 0..80 {
       if rng.below(4) == 0 {
         next = 9 + rng.below(60)
@@ -216,12 +218,19 @@ test "however the clock moves, each request is answered, and finished days read 
 
       (saved, figures) = (totals(manager, today), json.parse(manager.get("/figures").body))
       for home, total in heard {
-        if is_finished { expect saved[home] == total }
+        if is_finished and not missed.has((home, today)) { expect saved[home] == total }
       }
 
-      for home, total in saved {
-        if figures.at("homes").at(home).at("address").opt_text() is none { continue }
+      for home in home_ids {
+        if figures.at("homes").at(home).at("address").opt_text() is none {
+          if not is_finished { missed.add((home, today)) }
+          for later in dates[hour / 24 + 1..] { missed.add((home, later)) }
+          continue
+        }
+
         forecast = manager.get("/homes/{home}/forecast")
+        expect forecast.status() == 200
+        total = saved.get(home) else continue
         for name, value in total {
           expect json.decode<json.Tree>(forecast.json_at("days.0.{name}")) == value
         }
