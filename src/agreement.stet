@@ -22,11 +22,22 @@ pub spec data Acoustics {
 }
 
 pub spec fn acoustics(state: State, id: Text) -> Acoustics {
+  acoustics_from(state.machines, state.homes, state.history, id)
+}
+
+// This takes just the tables that it reads, so a proof sees at once that the others don't matter.
+spec fn acoustics_from(
+  machines: Machines,
+  homes: store.Table<Text, Home>,
+  record: History,
+  id: Text,
+) -> Acoustics {
+  opaque
   Acoustics {
-    machines: state.machines,
-    former_levels: state.history.levels,
-    paths: state.homes.row(id)?.paths,
-    former_paths: state.history.paths.row(id),
+    machines,
+    former_levels: record.levels,
+    paths: homes.row(id)?.paths,
+    former_paths: record.paths.row(id),
   }
 }
 
@@ -110,6 +121,13 @@ pub spec fn limit_on(exposures: Exposures, id: Text, home: Home, date: Date) -> 
   exposures.row((id, date))?.limit_db else home.limit_db
 }
 
+// Whether each total that was saved for that day is still there, and has the same limit.
+pub spec fn same_limits(before: Exposures, after: Exposures, date: Date) -> Bool {
+  every id: Text {
+    if before.row((id, date)) is some(total) { after.row((id, date))?.limit_db == total.limit_db }
+  }
+}
+
 // Each day is judged by its home's present limit, apart from today once its work has begun.
 pub spec fn has_present_limits(state: State, now: Now) -> Bool {
   every id: Text {
@@ -124,9 +142,9 @@ pub spec fn has_present_limits(state: State, now: Now) -> Bool {
 
 // No former figure applies to a minute that's still to come.
 pub spec fn is_all_past(record: History, now: Now) -> Bool {
-  (every machine: Text { history.is_over(levels_of(record.levels, machine), now) })
+  (every machine: Text { history.is_past(levels_of(record.levels, machine), now) })
     and every id: Text {
-      every face: Text { history.is_over(paths_from(record.paths.row(id), face), now) }
+      every face: Text { history.is_past(paths_from(record.paths.row(id), face), now) }
     }
 }
 
@@ -253,15 +271,47 @@ pub spec fn same_figures_worked(before: State, after: State, now: Now) -> Bool {
     }
 }
 
-// After a change, today's total at each home still has all that it had heard before it.
+// After a change, today's total at each home still has all that it had heard before it. If that
+// had used a loud day, the day is still loud.
 pub proof fn noise_made_stays(before: State, after: State, now: Now, id: Text) {
   require is_kept(before, now), is_kept(after, now), after.homes.row(id) is not none
   require same_work_done(before.bookings, after.bookings, now),
     same_figures_worked(before, after, now)
+  require if has_work_begun(before.bookings, now) {
+    same_limits(before.exposures, after.exposures, now.today)
+  }
+
   claim heard_so_far(acoustics(before, id), before.bookings, now)
     <= (after.exposures.row((id, now.today))?.energy else 0)
+  claim if before.exposures.row((id, now.today)) is some(total)
+      and heard_so_far(acoustics(before, id), before.bookings, now)
+        > sound.daily_budget(total.limit_db) {
+    is_over(after.exposures.row((id, now.today)))
+  }
+
+  if not has_work_begun(before.bookings, now) {
+    sum_bounds(
+      before.bookings.entries(),
+      row => noise_made_today(acoustics(before, id), row.1, now),
+      0,
+      0,
+    )
+  }
 
   noise_made_is_heard(before, after, id, now)
+}
+
+pub proof fn work_to_come_has_present_figures(
+  state: State,
+  now: Now,
+  id: Text,
+  booking: Booking,
+  minute: Int,
+) {
+  require is_kept(state, now)
+  require booking.date > now.today or (booking.date == now.today and minute >= now.minute)
+  claim acoustics(state, id).figures(booking).energy_at(booking, minute)
+    == noise_per_minute(acoustics(state, id), booking)
 }
 
 // `is_kept` gives this for today and every later day.

@@ -4,7 +4,7 @@ part proofs/situation
 import error
 import time { Date }
 import ./agreement {
-  Acoustics, acoustics, allows, day_adds_up, is_kept, is_measured, is_total, loud_days,
+  Acoustics, acoustics, allows, day_adds_up, is_kept, is_measured, is_total, loud_days, same_limits,
 }
 import ./calendar { Now }
 import ./history { Former, FormerPaths }
@@ -12,7 +12,7 @@ import ./hours { Hours }
 import ./planning { Listener, Refusal, Situation }
 import ./site { Home }
 import ./sound { Energy, MachineLevel, SoundPath }
-import ./state { Booking, Exposure, State }
+import ./state { Booking, Bookings, Exposure, Machines, State }
 
 pub fn situation(state: State, wanted: Booking, may_use_loud_days: Bool) -> Situation {
   claim succeeds == is_measured(state, wanted.face)
@@ -109,6 +109,10 @@ pub fn book(edit state: State, id: Str, booking: Booking, may_use_loud_days: Boo
     (result is :accepted(_)) == allows(old state, booking, may_use_loud_days)
   }
 
+  claim every date: Date {
+    if succeeds { same_limits(old state.exposures, state.exposures, date) }
+  }
+
   claim if succeeds and result is :refused(_) { identical(state, old state) }
   claim if succeeds and result is :accepted(_) {
     (old state).bookings.row(id) is none
@@ -136,9 +140,23 @@ pub fn book(edit state: State, id: Str, booking: Booking, may_use_loud_days: Boo
   facts = situation(state, booking, may_use_loud_days)
   if facts.refusal(booking.hours) is some(refusal) { return :refused(refusal) }
 
+  prove state.machines.row(booking.machine) is not none
+  prove every (_, home) in state.homes.entries() {
+    every (_, other) in state.bookings.entries() {
+      if day_adds_up(state, booking.date) and other.date == booking.date {
+        state.machines.row(other.machine) is not none and home.paths.has(other.face)
+      }
+    }
+  }
+
   state.bookings.insert(id, booking)
+  prove if day_adds_up(old state, booking.date) {
+    can_total(state.machines, state.bookings, state.homes.entries(), booking.date)
+  }
+
   proof agreement.other_days_stand(old state.bookings, state.bookings, id, booking.date)
   total_day(edit state, booking.date, state.homes.all().to_list(), keeps_limits: true)
+
   prove every home: Text {
     if agreement.is_all_numbered(old state.history) {
       agreement.heard(acoustics(old state, home), state.bookings, booking.date)
@@ -160,12 +178,31 @@ pub fn book(edit state: State, id: Str, booking: Booking, may_use_loud_days: Boo
     )
   }
 
+  prove agreement.has_work(state.bookings, booking.date)
+  prove every (home_id, home) in state.homes.entries() {
+    state.exposures.row((home_id, booking.date))?.limit_db
+      == agreement.limit_on(old state.exposures, home_id, home, booking.date)
+  }
+
+  prove every (home_id, home) in state.homes.entries() {
+    if day_adds_up(old state, booking.date) and agreement.is_all_numbered(old state.history) {
+      (agreement.is_over(state.exposures.row((home_id, booking.date)))
+          == (agreement.is_over((old state).exposures.row((home_id, booking.date)))
+            or agreement.needs_loud_day(old state, booking, home_id, home)))
+        and not (agreement.is_over((old state).exposures.row((home_id, booking.date)))
+          and agreement.needs_loud_day(old state, booking, home_id, home))
+    }
+  }
+
   :accepted(facts.homes_made_loud(booking.hours))
 }
 
 // Work that's under way is cut short, and the part that was done is kept and returned.
 pub fn cancel(edit state: State, now: Now, id: Str) -> Booking? {
   claim if succeeds and is_kept(old state, now) { is_kept(state, now) }
+  claim if succeeds and agreement.has_work_begun(old state.bookings, now) {
+    same_limits(old state.exposures, state.exposures, now.today)
+  }
 
   // What was still to come is gone, and nobody else's work is touched.
   claim if succeeds {
@@ -183,6 +220,7 @@ pub fn cancel(edit state: State, now: Now, id: Str) -> Booking? {
   if done is some(part) { state.bookings.put(id, part) } else { state.bookings.remove(id) }
   proof agreement.other_days_stand(old state.bookings, state.bookings, id, booking.date)
   total_day(edit state, booking.date, state.homes.all().to_list(), keeps_limits: true)
+
   prove every at: Acoustics {
     agreement.heard(at, state.bookings, booking.date)
       <= agreement.heard(at, old state.bookings, booking.date)
@@ -255,6 +293,10 @@ pub fn reassess(edit state: State, now: Now, homes: [(Text, Home)]) {
         }
       }
     }
+  }
+
+  claim if succeeds and agreement.has_work_begun(old state.bookings, now) {
+    same_limits(old state.exposures, state.exposures, now.today)
   }
 
   dates = dates_due(state, now.today)
@@ -348,6 +390,20 @@ spec fn have_limits(
   }
 }
 
+spec fn can_total(
+  machines: Machines,
+  bookings: Bookings,
+  homes: [(Text, Home)],
+  date: Date,
+) -> Bool {
+  every (_, home) in homes {
+    every (_, booking) in bookings.entries() {
+      booking.date != date
+        or (machines.row(booking.machine) is not none and home.paths.has(booking.face))
+    }
+  }
+}
+
 data Source { booking: Booking, level: MachineLevel, former_levels: List<Former<MachineLevel>> }
 
 spec fn Source.is_of(self, state: State, booking: Booking) -> Bool {
@@ -387,14 +443,7 @@ fn total_day(edit state: State, date: Date, homes: [(Text, Home)], keeps_limits:
     have_limits(old state.exposures, state.exposures, homes, date, keeps_limits)
   }
 
-  claim if (every (id, _) in homes {
-    every (_, booking) in state.bookings.entries() {
-      booking.date != date or agreement.has_figures(acoustics(state, id), booking)
-    }
-  }) {
-    succeeds
-  }
-
+  claim if can_total(state.machines, state.bookings, homes, date) { succeeds }
   claim agreement.counts_follow(old state.exposures, state.exposures, date)
   claim every key: (Text, Date) {
     (is_among(homes, key.0) and key.1 == date)

@@ -59,6 +59,10 @@ fn save_machine(edit state: State, now: Now, id: Str, machine: Machine) {
   state.history.replace_level(now, id, state.machines.get(id)?.level_db, machine.level_db)
   state.machines.put(id, machine)
   diary.reassess(edit state, now, state.homes.all().to_list())
+  prove if is_kept(old state, now) { agreement.adds_up(state, now.today) }
+  prove if is_kept(old state, now) { agreement.has_present_limits(state, now) }
+  prove if is_kept(old state, now) { agreement.is_all_past(state.history, now) }
+  prove if is_kept(old state, now) { agreement.is_all_numbered(state.history) }
 }
 
 fn put_face(caller: Manager, request: Request, id: Name, face: Face) -> Response {

@@ -10,8 +10,8 @@ import ./access
 import ./calendar { max_days_ahead }
 import ./hours { ClockTime }
 import ./site { Home, MachineKind }
-import ./sound { Decibels }
-import ./state { database, Exposure, QuietPeriod, State }
+import ./sound { DailyLimit, Decibels }
+import ./state { Booking, database, Exposure, Machines, QuietPeriod, State }
 
 pub fn add_routes(edit router: http.Router<Text>) { router.read("GET /homes/:id/forecast", show) }
 
@@ -81,23 +81,24 @@ fn loud_days(state: State, home: Str, year: Int, allowed: Int) -> LoudDays {
   LoudDays { year, allowed, used, left: max(allowed - used.size, 0) }
 }
 
-fn day(state: State, home: Str, date: Date, present_limit: Decibels) -> Day {
-  // If the date has gone back, a machine may have been removed since it worked.
-  work = state.bookings_on(date)
-    .sorted_by(booking => booking.hours.start)
-    .filter_map(booking => Work {
-      kind: try state.machines.get(booking.machine)?.kind,
-      face: booking.face,
-      start: ClockTime(booking.hours.start),
-      end: ClockTime(booking.hours.end),
-    })
+// If the date has gone back, a machine may have been removed since it worked.
+fn known_work(machines: Machines, bookings: [Booking]) -> List<Work> {
+  bookings.sorted_by(booking => booking.hours.start).filter_map(booking => Work {
+    kind: try machines.get(booking.machine)?.kind,
+    face: booking.face,
+    start: ClockTime(booking.hours.start),
+    end: ClockTime(booking.hours.end),
+  })
+}
 
+fn day(state: State, home: Str, date: Date, present_limit: DailyLimit) -> Day {
+  work = known_work(state.machines, state.bookings_on(date))
   quiet_periods = state.quiet_at(home, date)
     .sorted_by(hours => hours.start)
     .map(hours => Quiet { start: ClockTime(hours.start), end: ClockTime(hours.end) })
 
   exposure = state.exposures.get((home, date))  // A day with no work has none.
   level_db = sound.daily_level(exposure?.energy else 0)
-  limit_db = if exposure is some(total) { total.limit_db } else { present_limit }
+  limit_db = exposure?.limit_db else present_limit
   Day { date, level_db, limit_db, is_loud: exposure?.is_loud() else false, work, quiet_periods }
 }

@@ -89,7 +89,7 @@ pub spec fn Figures.energy_until(self, booking: Booking, end: Int) -> Int {
 }
 
 // Whether every minute that's still to come counts by the present figure.
-pub spec fn is_over<T: Plain + Equal>(formers: [Former<T>], now: Now) -> Bool {
+pub spec fn is_past<T: Plain + Equal>(formers: [Former<T>], now: Now) -> Bool {
   if formers.last() is some(last) {
     not is_before(now.today, now.minute, last.date, last.minute)
   } else {
@@ -132,7 +132,7 @@ pub spec fn is_replaced<T: Plain + Equal>(
   next_revision: Int,
 ) -> Bool {
   keeps_past(before, was, after, new, now, revision)
-    and (if new is not none or is_over(before, now) { is_over(after, now) })
+    and (if new is not none or is_past(before, now) { is_past(after, now) })
     and if is_numbered(before, revision) { is_numbered(after, next_revision) }
 }
 

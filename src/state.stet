@@ -378,6 +378,9 @@ pub State is saved_state.Stored {
       proved require if is_kept(before, now) { is_kept(after, now) }
       proved require agreement.same_work_done(before.bookings, after.bookings, now)
       proved require agreement.same_figures_worked(before, after, now)
+      proved require if agreement.has_work_begun(before.bookings, now) {
+        agreement.same_limits(before.exposures, after.exposures, now.today)
+      }
     }
   }
 }

@@ -1,11 +1,7 @@
 // Proves that a neighbor's forecast doesn't depend on what's private to others. Nothing calls this.
 part of forecast
 
-// One edit to something that belongs to a home, or to whoever asked for quiet there.
-pub type Secret =
-  | figures(home: Text, figures: Home?)
-  | total(home: Text, date: Date, total: Exposure?)
-  | request(id: Text, period: QuietPeriod?)
+import ../history { History }
 
 type Outcome = replied(Forecast) | refused(error.Error)
 
@@ -13,9 +9,10 @@ fn outcome(state: State, caller: SignedIn<Text>, id: Str, dates: [Date], years: 
   :replied(forecast(state, caller, id, dates, years) catch refusal { return :refused(refusal) })
 }
 
-pub fn secret_changes_no_forecast(
+pub fn other_figures_change_no_forecast(
   edit state: State,
-  secret: Secret,
+  home: Text,
+  figures: Home?,
   caller: SignedIn<Text>,
   id: Str,
   dates: [Date],
@@ -23,37 +20,83 @@ pub fn secret_changes_no_forecast(
 ) -> ProofOnly<Bool> fails nothing {
   claim result
 
-  if caller.role != 0 { return proof_only(true) }
-  own = state.residents.get(caller.id)
+  if caller.role != 0 or state.residents.get(caller.id) == home { return proof_only(true) }
   before = outcome(state, caller, id, dates, years)
-  match secret {
-    :figures(home, figures) => {
-      if own == home { return proof_only(true) }
-      if figures is some(new) { state.homes.put(home, new) } else { state.homes.remove(home) }
-    }
-    :total(home, date, total) => {
-      if own == home { return proof_only(true) }
-      if total is some(new) {
-        state.exposures.put((home, date), new)
-      } else {
-        state.exposures.remove((home, date))
-      }
-    }
-    :request(key, period) => {
-      if [state.quiet_periods.get(key), period].any(
-        it => it is some(found) and found.status is :granted and own == found.home
-      ) {
-        return proof_only(true)
-      }
+  if figures is some(new) { state.homes.put(home, new) } else { state.homes.remove(home) }
+  after = outcome(state, caller, id, dates, years)
+  proof_only(identical(before, after))
+}
 
-      if period is some(new) {
-        state.quiet_periods.put(key, new)
-      } else {
-        state.quiet_periods.remove(key)
-      }
-    }
+pub fn other_totals_change_no_forecast(
+  edit state: State,
+  home: Text,
+  date: Date,
+  total: Exposure?,
+  caller: SignedIn<Text>,
+  id: Str,
+  dates: [Date],
+  years: [Int],
+) -> ProofOnly<Bool> fails nothing {
+  claim result
+
+  if caller.role != 0 or state.residents.get(caller.id) == home { return proof_only(true) }
+  before = outcome(state, caller, id, dates, years)
+  if total is some(new) {
+    state.exposures.put((home, date), new)
+  } else {
+    state.exposures.remove((home, date))
   }
 
+  after = outcome(state, caller, id, dates, years)
+
+  // The proof is much steadier a part at a time.
+  proof {
+    prove if before is :replied(a) and after is :replied(b) { identical(a.days, b.days) }
+    prove if before is :replied(a) and after is :replied(b) { identical(a.loud_days, b.loud_days) }
+  }
+
+  proof_only(identical(before, after))
+}
+
+pub fn other_requests_change_no_forecast(
+  edit state: State,
+  key: Text,
+  period: QuietPeriod?,
+  caller: SignedIn<Text>,
+  id: Str,
+  dates: [Date],
+  years: [Int],
+) -> ProofOnly<Bool> fails nothing {
+  claim result
+
+  own = state.residents.get(caller.id)
+  is_shown = [state.quiet_periods.get(key), period].any(
+    it => it is some(found) and found.status is :granted and own == found.home
+  )
+  if caller.role != 0 or is_shown { return proof_only(true) }
+  before = outcome(state, caller, id, dates, years)
+  if period is some(new) {
+    state.quiet_periods.put(key, new)
+  } else {
+    state.quiet_periods.remove(key)
+  }
+
+  after = outcome(state, caller, id, dates, years)
+  proof_only(identical(before, after))
+}
+
+pub fn former_figures_change_no_forecast(
+  edit state: State,
+  take other: History,
+  caller: SignedIn<Text>,
+  id: Str,
+  dates: [Date],
+  years: [Int],
+) -> ProofOnly<Bool> fails nothing {
+  claim result
+
+  before = outcome(state, caller, id, dates, years)
+  state.history = other
   after = outcome(state, caller, id, dates, years)
   proof_only(identical(before, after))
 }
