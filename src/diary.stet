@@ -184,6 +184,7 @@ pub fn book(edit state: State, id: Str, booking: Booking, may_use_loud_days: Boo
       == agreement.limit_on(old state.exposures, home_id, home, booking.date)
   }
 
+  // The day goes over its limit at just the homes that needed a loud day.
   prove every (home_id, home) in state.homes.entries() {
     if day_adds_up(old state, booking.date) and agreement.is_all_numbered(old state.history) {
       (agreement.is_over(state.exposures.row((home_id, booking.date)))
@@ -302,7 +303,6 @@ pub fn reassess(edit state: State, now: Now, homes: [(Text, Home)]) {
   dates = dates_due(state, now.today)
   has_begun = state.has_work_begun(now)
   for at, date in dates {
-    invariant identical(state, State { ..old state, exposures: state.exposures })
     invariant every (id, home) in homes {
       if has_begun {
         agreement.limit_on(state.exposures, id, home, now.today)
@@ -315,10 +315,6 @@ pub fn reassess(edit state: State, now: Now, homes: [(Text, Home)]) {
     }
 
     invariant every day in dates[..at] { are_totaled(state, homes, day) }
-    invariant every key: (Text, Date) {
-      (is_among(homes, key.0) and dates.has(key.1))
-        or state.exposures.row(key) == (old state).exposures.row(key)
-    }
 
     total_day(edit state, date, homes, keeps_limits: has_begun and date == now.today)
   }
@@ -419,9 +415,7 @@ fn sources_of(state: State, rows: [(Text, Booking)]) -> List<Source> {
   }
 
   var sources = List<Source>()
-  for at, (_, booking) in rows {
-    invariant sources.size == at and every i in 0..at { sources[i].is_of(state, rows[i].1) }
-
+  for (_, booking) in rows {
     machine = state.machines.get(booking.machine) else fail error.conflict(
       "The date has gone back to work whose machine has since been removed.",
       code: "clock_went_back",

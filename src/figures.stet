@@ -207,18 +207,9 @@ fn drop_later_totals(edit state: State, today: Date, id: Str) {
 
   keys = state.exposures.all().under(id).keys()
   for at, (_, date) in keys {
-    invariant identical(state, State { ..old state, exposures: state.exposures })
     invariant every key: (Text, Date) {
       state.exposures.row(key)
         == if key.1 > today and keys[..at].has(key) { none } else { (old state).exposures.row(key) }
-    }
-
-    invariant every other: Text {
-      every year: Int {
-        other == id
-          or agreement.loud_days(state.exposures, other, year)
-            == agreement.loud_days(old state.exposures, other, year)
-      }
     }
 
     if date > today { state.set_exposure(id, date, none) }

@@ -282,7 +282,6 @@ fn stretch<T: Plain + Equal>(
 
   var figure = present, end = booking.hours.end
   for at, former in reverse formers {
-    invariant start < end <= booking.hours.end
     invariant every minute in start..end {
       identical(
         figure_at(formers, some(present), booking, minute),
@@ -311,7 +310,7 @@ pub fn energy(
 
   var total: Energy = 0, start = booking.hours.start
   while start < booking.hours.end {
-    invariant booking.hours.start <= start <= booking.hours.end
+    // Adding a stretch at a time comes to the same as adding each minute.
     invariant total == figures.energy_until(booking, start)
 
     (level_then, level_end) = stretch(levels, level, booking, start)

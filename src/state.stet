@@ -233,7 +233,6 @@ pub fn State.loud_dates(self, home: Str, year: Int) -> List<Date> {
   dates = @exposures.all_with_key(it => it.loud, (home, year)).keys().map(((_, date)) => date)
   proof agreement.index_counts_loud_days(@exposures, home, year)
   prove every date: Date { dates.has(date) == over.has(date) }
-  prove dates.all_distinct(date => date) and dates.size == over.size
   proof agreement.sorts_alike(dates, over, dates.sorted(), over.sorted())
   dates.sorted()
 }

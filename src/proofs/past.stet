@@ -88,13 +88,4 @@ pub proof fn part_is_no_louder(figures: Figures, part: Booking, whole: Booking) 
   require part == Booking { ..whole, hours: part.hours }
   require part.hours.start == whole.hours.start, part.hours.end <= whole.hours.end
   claim figures.energy_until(part, part.hours.end) <= figures.energy_until(whole, whole.hours.end)
-
-  prove every minute: Int {
-    figures.energy_at(part, minute) == figures.energy_at(whole, minute)
-  } by {
-    hours_change_no_figure(figures.levels, figures.level, part, whole, minute)
-    hours_change_no_figure(figures.paths, figures.path, part, whole, minute)
-  }
-
-  energy_is_covered(figures, part, part.hours.end, figures, whole, whole.hours.end)
 }

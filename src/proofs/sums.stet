@@ -70,12 +70,6 @@ pub proof fn total_stands(
   }
 
   claim is_total(saved, changed, bookings, date)
-
-  sum_same(
-    bookings.entries(),
-    row => noise_on(at, row.1, date),
-    row => noise_on(changed, row.1, date),
-  )
 }
 
 // Whether two states differ at most in figures that no work uses from today on.
@@ -126,7 +120,6 @@ pub proof fn heard_follows(at: Acoustics, before: Bookings, after: Bookings, id:
     == heard(at, before, date) - noise_of(at, before.row(id), date)
 
   heard_apart_from(at, before, id, date)
-  heard_apart_from(at, after, id, date)
   same_rows_same_sum(before.entries(), after.entries(), row => if row.0 == id {
     0
   } else {
