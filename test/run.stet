@@ -34,15 +34,21 @@ fn put(api: web.Client, path: Url, body: Str) {
   _ = api.request(path, web.Request { method: "PUT", body: :bytes("application/json", body) })
 }
 
-fn home() -> Text {
-  paths = List.filled_by(50, i => "\"f{i}\":" + `{"distance_m":100}`).join(",")
+fn home(distance_m: Int = 100) -> Text {
+  paths = List
+    .filled_by(50, i => "\"f{i}\":" + json.object().put("distance_m", distance_m).finish())
+    .join(",")
   `{"address":"A home","limit_db":60,"loud_days_per_year":0,"paths":{` + paths + `}}`
 }
 
+// Every level and path replaces an earlier one, so that each has a history.
 fn set_up_site(api: web.Client) {
-  for i in 0..200 { put(api, "/machines/m{i}", `{"kind":"drill","level_db":70}`) }
   for i in 0..50 { put(api, "/faces/f{i}", `{"description":"A face"}`) }
-  for i in 0..100 { put(api, "/homes/h{i}", home()) }
+  for (level, distance_m) in [(80, 200), (70, 100)] {
+    machine = json.object().put("kind", "drill").put("level_db", level).finish()
+    for i in 0..200 { put(api, "/machines/m{i}", machine) }
+    for i in 0..100 { put(api, "/homes/h{i}", home(distance_m)) }
+  }
 }
 
 fn book(api: web.Client, date: Date, machine: Int, end: Str) -> web.Response {
