@@ -1,16 +1,9 @@
 # Notes
 
 ## Open questions
-- **Over how long is a daily limit averaged?** The spec says "the whole day", so it's 24 hours
-  (LAeq,24h). A limit that was agreed for a 10-hour working day has to be entered 3.8 dB lower.
-- **Has a loud day a ceiling?** The spec gives none. Once a day is loud at a home, that home doesn't
-  limit further work on it.
 - **Which paths count for work that's done while a home is removed?** If it's back the same day, those
-  that it comes back with, as for a new home. What it had heard before it was removed keeps its old paths.
-- **What counts as noisy in a quiet period?** Every machine at every face, however far away.
-- **When does a year's allowance begin?** On 1 January, and nothing is carried over.
-- **How long are past requests for quiet kept?** Until they're withdrawn, so one neighbor could add
-  400 a day, or about 1 MB.
+  that it comes back with, as for a new home. What it had heard before it was removed stays. The
+  alternative is to keep its old paths until it's back.
 
 ## What must always hold
 1. What my home hears in a day is the sum of every booking's sound energy. Decibels are never added,
@@ -29,6 +22,11 @@
 9. A manager who has been replaced has only the rights that the new one gives.
 
 ## Other rules
+- A limit is averaged over 24 hours (LAeq,24h). One that was agreed for a 10-hour working day has to be
+  entered 3.8 dB lower.
+- A loud day has no ceiling. Once a day is loud at a home, that home doesn't limit further work on it.
+- Quiet stops every machine at every face, however far away.
+- Allowances run by calendar year, and nothing is carried over.
 - A day exactly at a limit is within it. Levels are shown rounded up to 0.1 dB, so one reads as over
   a limit only if it is. A level under 0 dB is shown as 0.0, and a forecast's silent day as null.
 - A loud day is used as soon as it's booked, and comes back if a change to what's still to come brings
@@ -50,6 +48,7 @@
   has moved.
 - A decision on quiet is final. Only a request's own neighbor can withdraw it while they live at that
   home, even once it's over. When they don't, it stands, and only the manager can withdraw it.
+- Past requests for quiet stay until they're withdrawn.
 - A request's reason is shown only to its neighbor and the manager, and a forecast shows only its own
   home's quiet periods.
 - Anyone may join, and has no rights until the manager gives some. The manager has to check who they

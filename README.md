@@ -36,6 +36,8 @@ count by the present figures, and work before the time on the clock stays as it 
   removed, wait for the day to end.
 - Booking or canceling on a reopened loud day gets 409 `clock_went_back` if the home's allowance no
   longer covers it.
+- A reopened day whose work hasn't begun, by the clock, takes a home's present limit when that home or
+  any machine is saved.
 - A home that was added later has no total for a reopened day until a change adds that day up. A
   booking that does so isn't told of the loud day that the earlier work uses there.
 - Figures that were replaced before the diary began to keep them aren't known. A day that was worked under
@@ -116,15 +118,18 @@ src/agreement.stet states the agreement in terms of the stored rows, and most cl
 
 **Proved of every route,** including any that's added later:
 - For today and each later day, a home's saved total is the sum of the energy of that day's bookings,
-  by the present figures, and none of those figures is missing.
+  minute by minute, and none of their figures is missing. Minutes still to come count by the present
+  figures. Each day is judged by the home's present limit, apart from today once work has begun.
 - A home that has a loud day today or later is within its allowance for that year. Its loud days are
   its days over the limit, each counted once.
 - No work is booked in a granted quiet period, and none is granted over booked work. A request for
   quiet is never moved or decided twice, and only its requester adds it. Only they withdraw it while
-  they live at its home, and only the manager when they don't.
+  they live at its home, and only the manager when they don't. It's the manager who says where they live.
 - Only its foreman or the manager changes or removes a booking.
-- Finished work and past days' totals never change, and removing a home doesn't remove today's. Today's
-  total is never less than the work done so far comes to, by the present figures.
+- Finished work and past days' totals never change, and removing a home doesn't remove today's.
+- A minute that has been worked keeps its level and its path to each home, even one that's removed.
+  Once work has begun, today's limits never change. So today's total is never less than a home had
+  already heard, and a loud day which that has used stays used.
 
 **Proved of a booking:**
 - It's accepted and saved exactly if it's upcoming, its figures are known, its day isn't full, it
@@ -136,34 +141,36 @@ src/agreement.stet states the agreement in terms of the stored rows, and most cl
   hours are the longest that would do.
 - Canceling it takes away just the part that's still to come, and touches no other booking.
 
-**Proved of a forecast:** only the home's residents and the quarry's staff get one. Its levels and
-loud days are those of that home's saved totals. A neighbor's forecast, or its refusal, doesn't depend
+**Proved of a forecast:** only the home's residents and the quarry's staff get one. Its levels, limits
+and loud days are those of that home's saved totals. A neighbor's forecast, or its refusal, doesn't depend
 on another home's figures or totals, or on any request for quiet except those granted at their own
 home. That says nothing of how long a reply takes, or of a neighbor who is also a foreman.
 
 **Where the proofs stop:**
 - They trust the library's store, and say nothing of a request that panics.
 - The totals, allowances and finished work are proved of a diary that began empty, and whose time never
-  goes back, as it could by a change to the clock or TIME_ZONE. NOTES.md says what happens then. Nothing
-  checks the totals of data that's loaded.
+  goes back. What happens when it does is only tested. Nothing checks the totals of data that's loaded.
 - They share with the code the functions that turn decibels into energy, and the one that reads the
   quarry's date and time. Those are only tested, as is turning energy back into decibels.
 - They begin once a request has been read and its caller is known, and end before a reply becomes JSON.
   Refusing the hour that the clocks change is only tested. So is putting a booking's reply together:
   a refusal's reason and homes, and that it carries the proposals for the work that was asked for. So
   are a day's page, and a forecast's choice of dates, its lists of work and quiet, and its days left.
+- That a home which is removed before any work is booked comes back to that day's limit is only tested.
 - That a valid request is accepted is proved only of the code that books work. For other changes, and
   for the checks below, it's only tested.
 
 **Checked on every change,** which isn't saved if it fails: only the manager changes figures, says who
 lives where or decides on quiet; only staff book work; and the site and each day stay within their
-size limits. So are the rules above on quiet, whose booking it is, finished work and past totals, and
-the allowance of any home whose total is saved as loud.
+size limits. So are the rules above on quiet, whose booking it is, finished work, past totals and
+today's limits, and the allowance of any home whose total is saved as loud.
 
 **Only tested:** everything else, including races, crashes and retries.
 - The whole server is compared with a plain model in decibels, over drawn bookings, cancellations,
   grants, withdrawals and changes to the figures. It predicts each refusal and its proposals, and
   sees that a past day's work and totals always read the same.
+- Changes are drawn while the clock jumps back and forth, and none gets 500.
+- Restarts are drawn with new and used manager names, and only the last manager added has that role.
 - Every route is run with and without a secret, and has to give outsiders the same replies. The secrets
   are a waiting, declined or granted request for quiet, its reason, and a home's figures and loud day.
 - The built server is filled with a year of bookings at its size limits.
