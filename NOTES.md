@@ -1,9 +1,9 @@
 # Notes
 
 ## Open questions
-- **Which paths count for work that's done while a home is removed?** If it's back the same day, those
-  that it comes back with, as for a new home. What it had heard before it was removed stays. The
-  alternative is to keep its old paths until it's back.
+- **Do 60 minutes in a row run across the hour that the clocks skip?** They do, since the home hears
+  them with no break. So when 01:00 becomes 02:00, 00:30 to 02:30 is one hour. The alternative is to
+  count the skipped hour as silence, which would let through up to 3 dB more on that night.
 
 ## What must always hold
 1. What my home hears in a day is the sum of every booking's sound energy. Decibels are never added,
@@ -14,21 +14,29 @@
    uses nobody's.
 4. No machine is booked during a quiet period that has been granted.
 5. Work that breaks no rule is accepted, and so is anything that the service proposes in its place.
-6. No other neighbor can read my forecast or my requests, and only the manager changes the figures
-   or grants quiet.
+6. No other neighbor can read my forecast or my requests, or learn my ceilings or what I hear. Only the
+   manager changes the figures or grants quiet.
 7. Noise that has been made stays in the diary. No change of figures alters what my home has already
    heard, or gives back a loud day that work already done has used.
 8. While I live at my home, only I can withdraw my granted quiet.
 9. A manager who has been replaced has only the rights that the new one gives.
+10. No booking or change of figures leaves work to come in an hour that's over my home's ceiling, even
+    on a loud day.
 
 ## Other rules
 - A limit is averaged over 24 hours (LAeq,24h). One that was agreed for a 10-hour working day has to be
   entered 3.8 dB lower.
-- A loud day has no ceiling. Once a day is loud at a home, that home doesn't limit further work on it.
+- Once a day is loud at a home, only that home's hourly ceilings limit further work on it.
+- Work is refused for the first of these that applies: `quiet_period`, `machine_busy`, `over_ceiling`,
+  `no_loud_days_left`, `needs_loud_day`. A figure is refused for the first of `missing_path`,
+  `over_ceiling` and `no_loud_days_left`.
+- An hour that finished work has put over a ceiling takes no more work, however faint. It blocks no
+  change of figures, and no ceiling blocks canceling.
+- A home that's saved without `ceilings` loses any that it had, and is shown with an empty list.
 - Quiet stops every machine at every face, however far away.
 - Allowances run by calendar year, and nothing is carried over.
-- A day exactly at a limit is within it. Levels are shown rounded up to 0.1 dB, so one reads as over
-  a limit only if it is. A level under 0 dB is shown as 0.0, and a forecast's silent day as null.
+- A day or an hour exactly at a limit is within it. Levels are shown rounded up to 0.1 dB, so one reads
+  as over a limit only if it is. A level under 0 dB is shown as 0.0, and a forecast's silent day as null.
 - A loud day is used as soon as it's booked, and comes back if a change to what's still to come brings
   the day within its limit.
 - Bookings and quiet periods are whole minutes within one day. They can't have begun, and are at most
@@ -43,6 +51,7 @@
 - A machine or a face can't be removed while it has work today or later, nor a home while it has a
   neighbor. A home that's added again under its old id keeps the loud days that it has used.
   The day that it's removed counts as it was booked then, unless the home is back before it's over.
+  Work that's done while it's removed counts by the paths that it comes back with.
 - A request for quiet blocks nothing until it's granted. It can't be granted over booked work, which
   has to be canceled first, or once work has been done in its hours, they're over, or its requester
   has moved.
