@@ -5,7 +5,9 @@ import server/access_test { Customer }
 import server/request_search
 import server/scenarios { Reply, TestClient, anonymous }
 import server/two_worlds
-import ./scenes { book, log_in, neighbor, request_quiet, tomorrow, with_quarry, work }
+import ./scenes {
+  book, ceiling, log_in, neighbor, request_quiet, tomorrow, with_ceilings, with_quarry, work,
+}
 
 with scenarios
 
@@ -36,7 +38,8 @@ const staff_routes: List<Text> = [
 // Makes a neighbor with a home of their own, and sends the requests that are hard to guess.
 fn set_up_neighbor(name: Str) -> Customer {
   manager = log_in("meg")
-  figures = scenes.home(near: "north").replace("By the", "{name} by the")
+  ceilings = [ceiling("07:00", "19:00", 70, ["mon", "tue"]), ceiling("00:00", "07:00", 42)]
+  figures = with_ceilings(scenes.home(near: "north").replace("By the", "{name} by the"), ceilings)
   expect manager.put("/homes/{name}", figures).status() == 200
   resident = neighbor(manager, name, home_id: name)
   expect resident.get("/homes/{name}/forecast").status() == 200

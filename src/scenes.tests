@@ -3,6 +3,7 @@
 import json
 import server/scenarios { Reply, TestClient, anonymous, as_user }
 import ./main
+import ./sound { Decibels }
 
 pub const today = "2027-03-01"
 pub const tomorrow = "2027-03-02"
@@ -94,6 +95,21 @@ pub fn home(near: Str, limit_db: Int = 50, loud_days: Int = 1) -> Text {
     .put("loud_days_per_year", loud_days)
     .object("paths", paths)
     .finish()
+}
+
+pub const every_day: List<Text> = ["mon", "tue", "wed", "thu", "fri", "sat", "sun"]
+
+pub fn ceiling(start: Str, end: Str, ceiling_db: Decibels, days: [Text] = every_day) -> Text {
+  json.object()
+    .put("days", days)
+    .put("start", start)
+    .put("end", end)
+    .put("ceiling_db", ceiling_db)
+    .finish()
+}
+
+pub fn with_ceilings(home_body: Str, ceilings: [Text]) -> Text {
+  home_body.trim_suffix("}") + `,"ceilings":[` + ceilings.join(",") + "]}"
 }
 
 pub fn work(machine_id: Str, face: Str, start: Str, end: Str, date: Str = tomorrow) -> Text {

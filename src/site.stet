@@ -1,6 +1,7 @@
 // The manager's figures, which describe the quarry and its surroundings.
 import json { Json }
-import ./sound { DailyLimit, MachineLevel, SoundPath }
+import ./hours { ClockTime }
+import ./sound { DailyLimit, HourlyLimit, MachineLevel, SoundPath, minutes_per_hour }
 
 // The manager chooses these ids, such as "north-face".
 pub type Name = Text
@@ -19,11 +20,25 @@ pub type Allowance = Int where 0 <= it <= 366
 
 pub type Paths = Map<Text, SoundPath>  // by face
 
+pub type Weekday = mon | tue | wed | thu | fri | sat | sun
+
+pub type Weekdays = List<Weekday>
+  where not it.is_empty() and Weekday.all.all(day => it.count(given => given == day) <= 1),
+    "must be one or more days, with no repeats"
+
+// On these days, it limits each 60 minutes in a row that lie wholly between its start and end.
+pub data Ceiling { days: Weekdays, start: ClockTime, end: ClockTime, ceiling_db: HourlyLimit }
+  where end.minute - start.minute >= minutes_per_hour,
+    "must end at least 60 minutes after it starts, on the same day"
+
+pub type Ceilings = List<Ceiling> where it.size <= 12, "must be at most 12 ceilings"
+
 pub data Home is Json {
   address: Label,
   limit_db: DailyLimit,
   loud_days_per_year: Allowance,
   paths: Paths,
+  ceilings: Ceilings = [],
 }
 
 // These keep it quick to add up every upcoming day again when a figure changes.

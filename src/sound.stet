@@ -12,6 +12,9 @@ pub type Meters = Int where 10 <= it <= 20_000
 // The most that a home may hear, averaged over 24 hours.
 pub type DailyLimit = Decibels where 20 <= it <= 120
 
+// The same, averaged over 60 minutes.
+pub type HourlyLimit = Decibels where 20 <= it <= 120
+
 // The way that sound travels from one face to one home.
 pub data SoundPath { distance_m: Meters, screening_db: Screening = 0 }
 
@@ -19,6 +22,7 @@ pub data SoundPath { distance_m: Meters, screening_db: Screening = 0 }
 pub type Energy = i128 where it >= 0
 
 pub const minutes_per_day = 1440
+pub const minutes_per_hour = 60
 
 const reference_distance_m = 10
 
