@@ -38,13 +38,18 @@ const staff_routes: List<Text> = [
 // Makes a neighbor with a home of their own, and sends the requests that are hard to guess.
 fn set_up_neighbor(name: Str) -> Customer {
   manager = log_in("meg")
-  ceilings = [ceiling("07:00", "19:00", 70, ["mon", "tue"]), ceiling("00:00", "07:00", 42)]
+  ceilings = [
+    ceiling("08:00", "16:00", 70, ["mon", "tue"]),
+    ceiling("00:00", "07:00", 42, ["sat", "sun"]),
+  ]
   figures = with_ceilings(scenes.home(near: "north").replace("By the", "{name} by the"), ceilings)
   expect manager.put("/homes/{name}", figures).status() == 200
   resident = neighbor(manager, name, home_id: name)
   expect resident.get("/homes/{name}/forecast").status() == 200
   expect manager.post("{request_quiet(resident, "12:00", "14:00")}/grant", "").status() == 200
   _ = request_quiet(resident, "09:00", "11:00")
+  canceled = book(manager, work("crusher", "south", "15:00", "15:10"))
+  expect manager.delete(scenes.booking_path(canceled)).status() == 204
   expect manager.put("/faces/spare", `{"description":"Worked out"}`).status() == 200
   Customer { people: [resident], staff: [manager], staff_only: staff_routes }
 }
