@@ -5,6 +5,7 @@ import time { Date, TimeOfDay }
 import tzdata
 import zone { LocalTime, Zone }
 import ./hours { Hours, Minute }
+import ./sound { minutes_per_day, minutes_per_hour }
 
 pub const max_days_ahead = 366
 
@@ -49,4 +50,46 @@ pub fn check_no_clock_change(date: Date, hours: Hours) {
       fail error.bad_request("The clocks change during those hours.", code: "clock_change")
     }
   }
+}
+
+// The times that the clocks jump over on this date, when they go forward.
+pub fn skipped_on(date: Date) -> Hours? {
+  quarry_zone = settings.Given<Zone>.get()
+
+  // No zone is as much as a day away from UTC.
+  change = try quarry_zone.next_change(date.start_of_day() - 24h)
+  if change > date.start_of_day() + 48h { return none }
+
+  skipped = List.filled_by(minutes_per_day, minute => {
+    local = LocalTime { date, time: TimeOfDay.from_ms_since_midnight(minute * 60_000) }
+    quarry_zone.to_moment(local) is :skipped(_, _)
+  })
+
+  Hours { start: try skipped.find(true), end: (try skipped.find_last_where(it => it)) + 1 }
+}
+
+// Whether these are 60 minutes in a row. Those that the clocks skip don't count, so 00:30 to 02:30
+// may be.
+pub spec fn is_an_hour(date: Date, hours: Hours) -> Bool {
+  opaque
+  hours.minutes() - (skipped_on(date)?.minutes_shared(hours) else 0) == 60
+}
+
+// Each 60 minutes in a row on this date, beginning on any minute.
+pub fn hours_on(date: Date) -> List<Hours> {
+  claim every hours: Hours { result.has(hours) == is_an_hour(date, hours) }
+
+  skipped = skipped_on(date)
+  longest = minutes_per_hour + (skipped?.minutes() else 0)
+  var found = List<Hours>()
+  for start in 0..minutes_per_day {
+    for end in start + minutes_per_hour..min(start + longest, minutes_per_day) + 1 {
+      hours = Hours { start, end }
+      if hours.minutes() - (skipped?.minutes_shared(hours) else 0) == minutes_per_hour {
+        found.push(hours)
+      }
+    }
+  }
+
+  found
 }

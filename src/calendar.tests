@@ -26,3 +26,26 @@ test "only the hour that the clocks skip or repeat is refused" {
   expect check_no_clock_change(night, Hours { start: 0, end: 61 }) fails _
   expect check_no_clock_change(night, Hours { start: 119, end: 180 }) fails _
 }
+
+test "60 minutes begin on any minute, and don't cross midnight" {
+  hours = hours_on(date(each("2027-03-27", "2027-03-29", "2027-10-31")))
+  expect hours == List.filled_by(1381, start => Hours { start, end: start + 60 })
+}
+
+test "60 minutes run across the hour that the clocks skip" {
+  hours = hours_on(date("2027-03-28"))
+  expect hours.filter(hour => hour.start == 30) == [Hours { start: 30, end: 150 }]
+  expect hours.filter(hour => hour.start == 120) == [Hours { start: 120, end: 180 }]
+}
+
+test "the skipped minutes are found in any zone" {
+  (name, day, start, end) = each(
+    ("America/Santiago", "2027-09-05", 0, 60),
+    ("America/Nuuk", "2027-03-27", 1380, 1440),
+    ("Australia/Lord_Howe", "2027-10-03", 120, 150),
+    ("Pacific/Auckland", "2027-09-26", 120, 180),
+  )
+  with settings.Given = settings.give(tzdata.load(name) else panic("it's a zone")) {
+    expect skipped_on(date(day)) == Hours { start, end }
+  }
+}

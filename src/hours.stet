@@ -16,6 +16,10 @@ pub fn Hours.overlaps(self, other: Hours) -> Bool {
   @start < other.end and other.start < @end
 }
 
+pub fn Hours.minutes_shared(self, other: Hours) -> Minute {
+  max(min(@end, other.end) - max(@start, other.start), 0)
+}
+
 // A Minute as callers write it, from "00:00" to "24:00".
 pub data ClockTime { minute: Minute }
 
