@@ -8,9 +8,10 @@ import server/http { Request, SignedIn }
 import server/verbs { Verbs }
 import ./access
 import ./calendar { max_days_ahead }
+import ./hourly { Heard }
 import ./hours { ClockTime }
-import ./site { Home, MachineKind }
-import ./sound { DailyLimit, Decibels }
+import ./site { Ceiling, Home, MachineKind }
+import ./sound { Decibels }
 import ./state { Booking, database, Exposure, Machines, QuietPeriod, State }
 
 pub fn add_routes(edit router: http.Router<Text>) { router.read("GET /homes/:id/forecast", show) }
@@ -18,11 +19,15 @@ pub fn add_routes(edit router: http.Router<Text>) { router.read("GET /homes/:id/
 data Work { kind: MachineKind, face: Text, start: ClockTime, end: ClockTime }
 data Quiet { start: ClockTime, end: ClockTime }
 
+data CeilingView { start: ClockTime, end: ClockTime, ceiling_db: Decibels, loudest_db: Decibels? }
+CeilingView is Json { writes_null = true }
+
 data Day {
   date: Date,
   level_db: Decibels?,
   limit_db: Decibels,
   is_loud: Bool,
+  ceilings: List<CeilingView>,
   work: List<Work>,
   quiet_periods: List<Quiet>,
 }
@@ -60,7 +65,7 @@ fn forecast(
     address: home.address,
     limit_db: home.limit_db,
     loud_days: years.map(year => loud_days(state, id, year, home.loud_days_per_year)),
-    days: dates.map(date => day(state, id, date, home.limit_db)),
+    days: dates.map(date => day(state, id, home, date)),
   }
 }
 
@@ -91,14 +96,28 @@ fn known_work(machines: Machines, bookings: [Booking]) -> List<Work> {
   })
 }
 
-fn day(state: State, home: Str, date: Date, present_limit: DailyLimit) -> Day {
+fn ceiling_views(ceilings: [Ceiling], heard: Heard, date: Date) -> List<CeilingView> {
+  hours = calendar.hours_on(date)
+  ceilings.map(ceiling => CeilingView {
+    start: ceiling.start,
+    end: ceiling.end,
+    ceiling_db: ceiling.ceiling_db,
+    loudest_db: sound.hourly_level(heard.loudest(ceiling, hours)),
+  })
+}
+
+fn day(state: State, id: Str, home: Home, date: Date) -> Day {
   work = known_work(state.machines, state.bookings_on(date))
-  quiet_periods = state.quiet_at(home, date)
+  quiet_periods = state.quiet_at(id, date)
     .sorted_by(hours => hours.start)
     .map(hours => Quiet { start: ClockTime(hours.start), end: ClockTime(hours.end) })
 
-  exposure = state.exposures.get((home, date))  // A day with no work has none.
+  heard = hourly.heard_at(state, id, home, hourly.sources_on(state, date))
+  ceilings = ceiling_views(home.ceilings.filter(ceiling => ceiling.is_on(date)), heard, date)
+
+  exposure = state.exposures.get((id, date))  // A day with no work has none.
   level_db = sound.daily_level(exposure?.energy else 0)
-  limit_db = exposure?.limit_db else present_limit
-  Day { date, level_db, limit_db, is_loud: exposure?.is_loud() else false, work, quiet_periods }
+  limit_db = exposure?.limit_db else home.limit_db
+  is_loud = exposure?.is_loud() else false
+  Day { date, level_db, limit_db, is_loud, ceilings, work, quiet_periods }
 }

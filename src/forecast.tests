@@ -13,7 +13,7 @@ test "a neighbor reads the week ahead at their own address" {
     expect mill.text_at("address") == "By the north face" and mill.int_at("days.size") == 7
     expect mill.json_at("loud_days") == `[{"year":2027,"allowed":1,"used":["2027-03-02"],"left":0}]`
     expect mill.json_at("days.0")
-      == `{"date":"2027-03-01","level_db":null,"limit_db":50.0,"is_loud":false,"work":[],"quiet_periods":[]}`
+      == `{"date":"2027-03-01","level_db":null,"limit_db":50.0,"is_loud":false,"ceilings":[],"work":[],"quiet_periods":[]}`
     expect mill.json_at("days.1.level_db") == "60.0" and mill.json_at("days.1.is_loud") == "true"
     expect mill.json_at("days.1.work")
       == `[{"kind":"breaker","face":"north","start":"08:00","end":"10:24"}]`

@@ -270,22 +270,22 @@ fn Former.end_for<T>(self, booking: Booking) -> Minute {
 // The figure that a booking counts by at this minute, and the minute until which it does.
 fn stretch<T: Plain + Equal>(
   formers: [Former<T>],
-  present: T,
+  present: T?,
   booking: Booking,
   start: Minute,
-) -> (T, Minute) {
+) -> (T?, Minute) {
   require start < booking.hours.end
   claim start < result.1 <= booking.hours.end
   claim every minute in start..result.1 {
-    identical(figure_at(formers, some(present), booking, minute), some(result.0))
+    identical(figure_at(formers, present, booking, minute), result.0)
   }
 
   var figure = present, end = booking.hours.end
   for at, former in reverse formers {
     invariant every minute in start..end {
       identical(
-        figure_at(formers, some(present), booking, minute),
-        figure_at(formers[..at], some(figure), booking, minute),
+        figure_at(formers, present, booking, minute),
+        figure_at(formers[..at], figure, booking, minute),
       )
     }
 
@@ -295,6 +295,29 @@ fn stretch<T: Plain + Equal>(
   }
 
   (figure, end)
+}
+
+// What each of a booking's minutes brings to one home from `start`, and the minute until which it
+// does. A figure is only missing from both the present and the former ones if the date has gone
+// back.
+pub fn steady_energy(
+  booking: Booking,
+  level: MachineLevel?,
+  levels: [Former<MachineLevel>],
+  path: SoundPath?,
+  paths: [Former<SoundPath>],
+  start: Minute,
+) -> (Energy, Minute) {
+  require start < booking.hours.end
+  spec figures = Figures { level, levels, path, paths }
+  claim start < result.1 <= booking.hours.end
+  claim every minute in start..result.1 { figures.energy_at(booking, minute) == result.0 }
+
+  (level_then, level_end) = stretch(levels, level, booking, start)
+  (path_then, path_end) = stretch(paths, path, booking, start)
+  end = min(level_end, path_end)
+  (some(known_level), some(known_path)) = (level_then, path_then) else return (0, end)
+  (sound.energy_per_minute(known_level, known_path), end)
 }
 
 // What one booking brings to one home, given the present figures and the former ones.
@@ -313,17 +336,9 @@ pub fn energy(
     // Adding a stretch at a time comes to the same as adding each minute.
     invariant total == figures.energy_until(booking, start)
 
-    (level_then, level_end) = stretch(levels, level, booking, start)
-    (path_then, path_end) = stretch(paths, path, booking, start)
-    end = min(level_end, path_end)
-    total += sound.energy_per_minute(level_then, path_then) * (end - start)
-    proof stretch_adds_up(
-      figures,
-      booking,
-      start,
-      end,
-      sound.energy_per_minute(level_then, path_then),
-    )
+    (each_minute, end) = steady_energy(booking, level, levels, path, paths, start)
+    total += each_minute * (end - start)
+    proof stretch_adds_up(figures, booking, start, end, each_minute)
     start = end
   }
 

@@ -1,6 +1,7 @@
 // The manager's figures, which describe the quarry and its surroundings.
 import json { Json }
-import ./hours { ClockTime }
+import time { Date }
+import ./hours { ClockTime, Hours }
 import ./sound { DailyLimit, HourlyLimit, MachineLevel, SoundPath, minutes_per_hour }
 
 // The manager chooses these ids, such as "north-face".
@@ -30,6 +31,12 @@ pub type Weekdays = List<Weekday>
 pub data Ceiling { days: Weekdays, start: ClockTime, end: ClockTime, ceiling_db: HourlyLimit }
   where end.minute - start.minute >= minutes_per_hour,
     "must end at least 60 minutes after it starts, on the same day"
+
+pub fn Ceiling.is_on(self, date: Date) -> Bool { @days.any(day => Int(day) + 1 == date.weekday()) }
+
+pub fn Ceiling.covers(self, hour: Hours) -> Bool {
+  @start.minute <= hour.start and hour.end <= @end.minute
+}
 
 pub type Ceilings = List<Ceiling> where it.size <= 12, "must be at most 12 ceilings"
 

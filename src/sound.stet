@@ -46,11 +46,19 @@ pub fn energy_per_minute(level: MachineLevel, path: SoundPath) -> Energy {
 // The most energy that a day can have without being over this limit.
 pub fn daily_budget(limit: DailyLimit) -> Energy { minute_energies[limit.units] * minutes_per_day }
 
-// A day's average level, or none if it's silent. It's rounded up, so that it reads as over a limit
-// exactly when the day is.
-pub fn daily_level(energy: Energy) -> Decibels? {
+// The same for 60 minutes.
+pub fn hourly_budget(limit: HourlyLimit) -> Energy {
+  minute_energies[limit.units] * minutes_per_hour
+}
+
+pub fn daily_level(energy: Energy) -> Decibels? { average_level(energy, minutes_per_day) }
+pub fn hourly_level(energy: Energy) -> Decibels? { average_level(energy, minutes_per_hour) }
+
+// It's none for silence. It's rounded up, so that it reads as over a limit exactly when the energy
+// is.
+fn average_level(energy: Energy, minutes: u16) -> Decibels? {
   if energy == 0 { return none }
-  tenths = minute_energies.find_where(minute => energy <= minute * minutes_per_day)
+  tenths = minute_energies.find_where(minute => energy <= minute * minutes)
     else panic("a day's bookings can't add up to 200 dB")
   Decibels.units(tenths)
 }

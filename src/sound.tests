@@ -23,11 +23,13 @@ test "a day that's exactly at a limit is within it, though the division isn't ex
   expect per_minute * 1296 <= daily_budget(50) < per_minute * 1297
 }
 
-test "a level reads as over a limit exactly when the day is" {
+test "a level reads as over a limit exactly when the day or the hour is" {
   for tenths in 200..=1200 {
     limit = DailyLimit.of(Decibels.units(tenths)) else panic("it's in range")
     expect daily_level(daily_budget(limit)) == limit
     expect daily_level(daily_budget(limit) + 1) == limit + 0.1
+    expect hourly_level(hourly_budget(limit)) == limit
+    expect hourly_level(hourly_budget(limit) + 1) == limit + 0.1
   }
 }
 

@@ -1,0 +1,69 @@
+// Adds up what a home hears in each 60 minutes. None of it is saved, since it would take 1,381
+// totals for each home and day.
+import time { Date }
+import ./history { Former, FormerPaths }
+import ./hours { Hours }
+import ./site { Ceiling, Home, Paths }
+import ./sound { Energy, MachineLevel, minutes_per_day }
+import ./state { Booking, State }
+
+// If the date has gone back, the machine may have been removed, and only has former levels.
+pub data Source {
+  booking: Booking,
+  level: MachineLevel?,
+  former_levels: List<Former<MachineLevel>>,
+}
+
+pub fn sources_on(state: State, date: Date) -> List<Source> {
+  state.booking_rows_on(date).map(((_, booking)) => Source {
+    booking,
+    level: state.machines.get(booking.machine)?.level_db,
+    former_levels: state.history.levels.get(booking.machine) else [],
+  })
+}
+
+// How much more energy each minute brings than the one before it. This way a long booking takes no
+// more time than a short one.
+fn rises(sources: [Source], paths: Paths, former_paths: FormerPaths) -> List<i128> {
+  var found = List.filled(minutes_per_day + 1, i128(0))
+  for Source { booking, level, former_levels } in sources {
+    path = paths.get(booking.face)
+    formers = former_paths.get(booking.face) else []
+    var start = booking.hours.start
+    while start < booking.hours.end {
+      (energy, end) = history.steady_energy(booking, level, former_levels, path, formers, start)
+      found[start] += energy
+      found[end] -= energy
+      start = end
+    }
+  }
+
+  found
+}
+
+// What one home has heard by each minute of a day, from 00:00 to 24:00.
+pub type Heard { by_minute: List<i128> }
+
+pub fn heard_at(state: State, id: Str, home: Home, sources: [Source]) -> Heard {
+  var by_minute = rises(sources, home.paths, state.history.paths.get(id) else Map())
+  var each_minute: i128 = 0, so_far: i128 = 0
+  for edit entry in by_minute {
+    each_minute += entry
+    entry = so_far
+    so_far += each_minute
+  }
+
+  Heard { by_minute }
+}
+
+fn Heard.during(self, hours: Hours) -> Energy { @by_minute[hours.end] - @by_minute[hours.start] }
+
+// The energy of the loudest of these hours that the ceiling covers.
+pub fn Heard.loudest(self, ceiling: Ceiling, hours: [Hours]) -> Energy {
+  var most: Energy = 0
+  for hour in hours {
+    if ceiling.covers(hour) { most = max(most, @during(hour)) }
+  }
+
+  most
+}
