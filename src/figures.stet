@@ -9,7 +9,7 @@ import ./agreement { is_kept, same_figures_worked }
 import ./calendar { Now }
 import ./diary
 import ./site { Face, Home, Machine, Name }
-import ./state { Booking, database, Exposure, State }
+import ./state { Booking, database, Exposure, FormerCeilings, State }
 
 pub fn add_routes(edit router: http.Router<Text>) {
   router.read("GET /figures", show)
@@ -88,9 +88,25 @@ fn save_home(edit state: State, now: Now, id: Str, home: Home) {
 
   // It may have been removed on a later date, before the clock went back.
   if not state.homes.has(id) { drop_later_totals(edit state, now.today, id) }
+  if state.has_work_begun(now) {
+    keep_ceilings(edit state, now.today, id)
+  } else {
+    state.former_ceilings.remove(id)
+  }
+
   state.history.replace_paths(now, id, state.homes.get(id)?.paths else Map(), home.paths)
   state.homes.put(id, home)
   diary.reassess(edit state, now, [(id, home)])
+}
+
+// Holds a home to the ceilings that it has had today, for the rest of the day. A new home's
+// apply at once.
+fn keep_ceilings(edit state: State, today: Date, id: Str) {
+  had = state.former_ceilings_on(id, today) else state.homes.get(id)?.ceilings
+
+  // One that was removed today, before the diary had ceilings, has only left a total.
+  if had is none and not state.exposures.has((id, today)) { return }
+  state.former_ceilings.put(id, FormerCeilings { ceilings: had else [], last_day: today })
 }
 
 // Today's finished work counts too, since today may yet be added up again.
@@ -180,11 +196,13 @@ fn drop_home(edit state: State, now: Now, id: Str) {
     fail error.conflict("A neighbor lives there.", code: "in_use")
   }
 
+  keep_ceilings(edit state, now.today, id)
   state.history.replace_paths(now, id, home.paths, Map())
   state.homes.remove(id)
   drop_later_totals(edit state, now.today, id)
 
-  // Today's limit is kept too, in case work has begun by the time that the home is back.
+  // Today's limit is kept, as its ceilings are, in case work has begun by the time that the home is
+  // back.
   if not state.exposures.has((id, now.today)) {
     state.set_exposure(id, now.today, Exposure { energy: 0, limit_db: home.limit_db })
   }

@@ -8,9 +8,9 @@ import server/http { Request, SignedIn }
 import server/verbs { Verbs }
 import ./access
 import ./calendar { max_days_ahead }
-import ./hourly { Heard }
+import ./hourly
 import ./hours { ClockTime }
-import ./site { Ceiling, Home, MachineKind }
+import ./site { Home, MachineKind }
 import ./sound { Decibels }
 import ./state { Booking, database, Exposure, Machines, QuietPeriod, State }
 
@@ -96,7 +96,10 @@ fn known_work(machines: Machines, bookings: [Booking]) -> List<Work> {
   })
 }
 
-fn ceiling_views(ceilings: [Ceiling], heard: Heard, date: Date) -> List<CeilingView> {
+fn ceiling_views(state: State, id: Str, home: Home, date: Date) -> List<CeilingView> {
+  ceilings = state.ceilings_on(id, home, date)
+  if ceilings.is_empty() { return [] }
+  heard = hourly.heard_at(state, id, home, hourly.sources_on(state, date))
   hours = calendar.hours_on(date)
   ceilings.map(ceiling => CeilingView {
     start: ceiling.start,
@@ -112,9 +115,7 @@ fn day(state: State, id: Str, home: Home, date: Date) -> Day {
     .sorted_by(hours => hours.start)
     .map(hours => Quiet { start: ClockTime(hours.start), end: ClockTime(hours.end) })
 
-  heard = hourly.heard_at(state, id, home, hourly.sources_on(state, date))
-  ceilings = ceiling_views(home.ceilings.filter(ceiling => ceiling.is_on(date)), heard, date)
-
+  ceilings = ceiling_views(state, id, home, date)
   exposure = state.exposures.get((id, date))  // A day with no work has none.
   level_db = sound.daily_level(exposure?.energy else 0)
   limit_db = exposure?.limit_db else home.limit_db

@@ -1,5 +1,5 @@
 import server/scenarios { TestClient }
-import ./scenes { book, ceiling, machine, with_ceilings, work }
+import ./scenes { book, ceiling, machine, today, tomorrow, with_ceilings, work }
 import ./sound { Decibels }
 
 with scenarios
@@ -80,10 +80,60 @@ test "no 60 minutes cross a ceiling's end" {
 
 test "when the date goes back, work whose machine and face were removed keeps its loudest hour" {
   with_mill(manager => {
-    _ = book(manager, work("drill", "north", "08:00", "16:00", scenes.today))
+    _ = book(manager, work("drill", "north", "08:00", "16:00", today))
     scenarios.move_clock(18h)
     for path in ["/machines/drill", "/faces/north"] { expect manager.delete(path).status() == 204 }
     scenarios.move_clock(-2h)
-    expect loudest(manager, scenes.today) == "60.0"
+    expect loudest(manager, today) == "60.0"
+  })
+}
+
+// The first ceiling today and tomorrow.
+fn in_force(member: TestClient, home: Str = "mill") -> List<Text> {
+  [today, tomorrow].map(date => forecast(member, date, "ceilings.0.ceiling_db", home))
+}
+
+test "once work has begun, new figures leave what's been heard, and new ceilings wait a day" {
+  with_mill(manager => {
+    _ = book(manager, work("drill", "north", "08:00", "16:00", today))
+    scenarios.move_clock(5h)
+    save(manager, "/machines/drill", machine("drill", 70))
+    expect loudest(manager, today) == "60.0"
+
+    for lowered in [mill(50), mill(45)] { save(manager, "/homes/mill", lowered) }
+    expect in_force(manager) == ["62.0", "45.0"]
+    expect manager.delete("/homes/mill").status() == 204
+    save(manager, "/homes/mill", mill(45))
+    expect in_force(manager) == ["62.0", "45.0"]
+    scenarios.start([])
+    expect in_force(manager) == ["62.0", "45.0"]
+
+    _ = book(manager, work("breaker", "north", "12:00", "13:00", today))
+    expect loudest(manager, today) == "60.5"
+  })
+}
+
+test "a home's new ceilings apply today until work begins, even if it was removed before any" {
+  is_removed = each(false, true)
+  (delay, today_db) = each((1h, "70.0"), (1h + 31s, "62.0"))
+  with_mill(manager => {
+    if is_removed { expect manager.delete("/homes/mill").status() == 204 }
+    _ = book(manager, work("drill", "north", "08:00", "16:00", today))
+    scenarios.move_clock(delay)
+    save(manager, "/homes/mill", mill(70))
+    expect in_force(manager) == [today_db, "70.0"]
+  })
+}
+
+test "a new home's ceilings apply at once, and are then today's even if it has none" {
+  (first, next) = each((mill(70), plain_mill()), (plain_mill(), mill(70)))
+  with_mill(manager => {
+    _ = book(manager, work("drill", "north", "08:00", "16:00", today))
+    scenarios.move_clock(5h)
+    save(manager, "/homes/farm", first)
+    shown = forecast(manager, today, "ceilings", "farm")
+    expect (shown == "[]") == (first == plain_mill())
+    save(manager, "/homes/farm", next)
+    expect forecast(manager, today, "ceilings", "farm") == shown
   })
 }

@@ -7,7 +7,7 @@ import ./agreement { is_kept, is_over, loud_days }
 import ./calendar { Now }
 import ./history { History }
 import ./hours { Hours }
-import ./site { Face, Home, Machine, max_faces, max_homes, max_machines }
+import ./site { Ceiling, Ceilings, Face, Home, Machine, max_faces, max_homes, max_machines }
 import ./sound { DailyLimit, Energy }
 
 pub data Booking {
@@ -65,6 +65,10 @@ pub ExposureIndexes is store.Indexes<(Text, Date), Exposure> {
   }
 }
 
+// The ceilings that a home had when it was saved after a day's work had begun, or was removed. They
+// hold until that day is over.
+pub data FormerCeilings { ceilings: Ceilings, last_day: Date }
+
 pub type Reason = Text where it.char_count() <= 500
 pub type QuietStatus = requested | granted | declined
 
@@ -99,6 +103,7 @@ pub type State {
   pub faces: store.Table<Text, Face> = store.Table(),
   pub homes: store.Table<Text, Home> = store.Table(),
   pub history: History = History(),
+  pub former_ceilings: store.Table<Text, FormerCeilings> = store.Table(),  // by home
   pub residents: store.Table<Text, Text> = store.Table(),  // each neighbor's home, by member id
   pub bookings: Bookings = store.Table(),
   pub exposures: store.Table<(Text, Date), Exposure, store.InMemory, ExposureIndexes> =
@@ -244,6 +249,16 @@ pub fn State.limit_on(self, id: Str, home: Home, date: Date) -> DailyLimit {
   @exposures.get((id, date))?.limit_db else home.limit_db
 }
 
+pub fn State.former_ceilings_on(self, id: Str, date: Date) -> Ceilings? {
+  former = try @former_ceilings.get(id)
+  if date <= former.last_day { former.ceilings } else { none }
+}
+
+// Those that are in force at a home on that day, in the order that they were given.
+pub fn State.ceilings_on(self, id: Str, home: Home, date: Date) -> List<Ceiling> {
+  (@former_ceilings_on(id, date) else home.ceilings).filter(ceiling => ceiling.is_on(date))
+}
+
 pub fn State.set_exposure(edit self, home: Str, date: Date, exposure: Exposure?) {
   // A day counts once if it's loud, and otherwise not at all, however often it's saved.
   claim agreement.counts_follow(old @exposures, @exposures, date)
@@ -268,6 +283,7 @@ pub State is saved_state.Stored {
       faces: _,
       homes: _,
       history: _,
+      former_ceilings: _,
       residents,
       bookings: _,
       exposures: _,
@@ -388,6 +404,7 @@ inline fn figure_rules(before: State, after: State, edit tx: Tx) {
   unchanged = after.machines.all_changes(before.machines, (_, _, _) => false)
     and after.faces.all_changes(before.faces, (_, _, _) => false)
     and after.homes.all_changes(before.homes, (_, _, _) => false)
+    and after.former_ceilings.all_changes(before.former_ceilings, (_, _, _) => false)
     and after.history.next_revision == before.history.next_revision
   tx.guard_rule("only the manager changes the figures", unchanged or tx.role >= manager_role)
 

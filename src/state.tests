@@ -56,6 +56,12 @@ test "only the manager replaces a figure" {
   expect allowed == (role == manager_role)
 }
 
+test "only the manager says which ceilings a day keeps" {
+  (role, former) = (each(0..=manager_role), FormerCeilings { ceilings: [], last_day: march(2) })
+  allowed = is_allowed(State {}, role, state => state.former_ceilings.put("mill", former))
+  expect allowed == (role == manager_role)
+}
+
 test "the site stays within its size limits" {
   figure = each(Figure.all)
   count = each(figure.limit, figure.limit + 1)
