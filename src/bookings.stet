@@ -134,8 +134,10 @@ data Refused is Json {
 }
 
 fn refuse(state: State, wanted: Booking, may_use_loud_days: Bool, refusal: Refusal) -> Response {
-  situation = diary.situation(state, wanted, may_use_loud_days)
+  margins = diary.margins_on(state, wanted.date)
+  situation = diary.situation(state, wanted, may_use_loud_days, margins)
   homes = match refusal {
+    :over_ceiling => situation.homes_over_ceiling(wanted.hours)
     :no_loud_days_left => situation.homes_refusing(wanted.hours)
     :needs_loud_day => situation.homes_made_loud(wanted.hours)
     :quiet_period | :machine_busy => []
@@ -156,6 +158,7 @@ fn refuse(state: State, wanted: Booking, may_use_loud_days: Bool, refusal: Refus
 table explain(refusal: Refusal) -> Str {
   :quiet_period      => "A quiet period has been granted then."
   :machine_busy      => "That machine is already booked then."
+  :over_ceiling      => "That would go over an hourly ceiling at a home."
   :no_loud_days_left => "That would go over the limit at a home with no loud days left."
   :needs_loud_day    => "That would use a loud day."
 }

@@ -8,13 +8,24 @@ import ./agreement {
 }
 import ./calendar { Now }
 import ./history { Former, FormerPaths }
+import ./hourly { Margins }
 import ./hours { Hours }
 import ./planning { Listener, Refusal, Situation }
 import ./site { Home }
 import ./sound { Energy, MachineLevel, SoundPath }
 import ./state { Booking, Bookings, Exposure, Machines, State }
 
-pub fn situation(state: State, wanted: Booking, may_use_loud_days: Bool) -> Situation {
+// Each home's, in the order of their ids.
+pub fn margins_on(state: State, date: Date) -> List<Margins> {
+  hourly.margins_on(state, state.homes.all().to_list(), date)
+}
+
+pub fn situation(
+  state: State,
+  wanted: Booking,
+  may_use_loud_days: Bool,
+  margins: [Margins],
+) -> Situation {
   claim succeeds == is_measured(state, wanted.face)
   claim if succeeds {
     every id: Text {
@@ -33,7 +44,7 @@ pub fn situation(state: State, wanted: Booking, may_use_loud_days: Bool) -> Situ
   }
 
   Booking { date, machine, .. } = wanted
-  listeners = listeners_to(state, wanted)
+  listeners = listeners_to(state, wanted, margins)
   same_machine = state.bookings_on(date).filter(booking => booking.machine == machine)
   busy = same_machine.map(booking => booking.hours)
   quiet = state.granted_on(date).map(period => period.hours)
@@ -62,7 +73,7 @@ pub spec fn decides_as_agreed(
     and facts.made_loud(work.hours.end - work.hours.start) == agreement.homes_made_loud(state, work)
 }
 
-fn listeners_to(state: State, wanted: Booking) -> List<Listener> {
+fn listeners_to(state: State, wanted: Booking, margins: [Margins]) -> List<Listener> {
   claim succeeds == is_measured(state, wanted.face)
   claim if succeeds { are_standings(result, state, wanted) }
 
@@ -81,6 +92,7 @@ fn listeners_to(state: State, wanted: Booking) -> List<Listener> {
       budget: sound.daily_budget(state.limit_on(id, home, date)),
       per_minute: sound.energy_per_minute(level, path_to(home, face)),
       has_loud_day_left: state.loud_days_used(id, date.year) < home.loud_days_per_year,
+      margins: margins[at],
     })
   }
 
@@ -137,7 +149,7 @@ pub fn book(edit state: State, id: Str, booking: Booking, may_use_loud_days: Boo
     }
   }
 
-  facts = situation(state, booking, may_use_loud_days)
+  facts = situation(state, booking, may_use_loud_days, margins_on(state, booking.date))
   if facts.refusal(booking.hours) is some(refusal) { return :refused(refusal) }
 
   prove state.machines.row(booking.machine) is not none

@@ -1,6 +1,7 @@
 // Adds up what a home hears in each 60 minutes. None of it is saved, since it would take 1,381
 // totals for each home and day.
 import time { Date }
+import ./calendar
 import ./history { Former, FormerPaths }
 import ./hours { Hours }
 import ./site { Ceiling, Home, Paths }
@@ -66,4 +67,47 @@ pub fn Heard.loudest(self, ceiling: Ceiling, hours: [Hours]) -> Energy {
   }
 
   most
+}
+
+// How much more energy an hour can take before it's over a ceiling. It's negative if it's over.
+pub data Margin { hour: Hours, spare: i128 }
+
+// The lowest of the ceilings that cover an hour is the one that it would go over first.
+fn lowest_budget(ceilings: [Ceiling], hour: Hours) -> Energy? {
+  var lowest: Energy? = none
+  for ceiling in ceilings {
+    if not ceiling.covers(hour) { continue }
+    budget = sound.hourly_budget(ceiling.ceiling_db)
+    lowest = min(lowest else budget, budget)
+  }
+
+  lowest
+}
+
+fn Heard.margins(self, ceilings: [Ceiling], hours: [Hours]) -> List<Margin> {
+  var found = List<Margin>()
+  for hour in hours {
+    budget = lowest_budget(ceilings, hour) else continue
+    found.push(Margin { hour, spare: budget - @during(hour) })
+  }
+
+  found
+}
+
+// One home's, for each hour of a day that its ceilings cover. They're the same whichever face is
+// considered, so they're shared.
+pub type Margins = Frozen<List<Margin>>
+
+// Those of each of these homes, in the same order.
+pub fn margins_on(state: State, homes: [(Text, Home)], date: Date) -> List<Margins> {
+  ceilings = homes.map(((id, home)) => state.ceilings_on(id, home, date))
+  if ceilings.all(own => own.is_empty()) { return List.filled(homes.size, Frozen.of([])) }
+
+  (sources, hours) = (sources_on(state, date), calendar.hours_on(date))
+  var found = List<Margins>()
+  for at, (id, home) in homes {
+    found.push(Frozen.of(heard_at(state, id, home, sources).margins(ceilings[at], hours)))
+  }
+
+  found
 }

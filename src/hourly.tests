@@ -1,4 +1,6 @@
-import server/scenarios { TestClient }
+import json
+import tasks
+import server/scenarios { Reply, TestClient }
 import ./scenes { book, ceiling, machine, today, tomorrow, with_ceilings, work }
 import ./sound { Decibels }
 
@@ -135,5 +137,110 @@ test "a new home's ceilings apply at once, and are then today's even if it has n
     expect (shown == "[]") == (first == plain_mill())
     save(manager, "/homes/farm", next)
     expect forecast(manager, today, "ceilings", "farm") == shown
+  })
+}
+
+fn offers(refused: Reply) -> List<Text> {
+  List.filled_by(refused.int_at("proposals.size"), i => {
+    ["face", "start", "end"].map(field => refused.text_at("proposals.{i}.{field}")).join(" ")
+  })
+}
+
+// Asks for work that has to be over a ceiling at just these homes, and returns what's offered.
+fn offers_for(staff: TestClient, body: Str, homes: [Text] = ["mill"]) -> List<Text> {
+  refused = staff.post("/bookings", body)
+  expect refused.status() == 409 and refused.text_at("error") == "over_ceiling"
+  expect refused.json_at("homes") == json.encode(homes)
+  offers(refused)
+}
+
+test "a loud day doesn't lift a ceiling, which counts 60 minutes from any minute" {
+  with_mill(manager => {
+    drilling = book(manager, work("drill", "north", "08:00", "16:00", monday))
+    expect drilling.json_at("uses_loud_day_at") == `["mill"]`
+    day = manager.get("/days/{monday}").body
+    expect offers_for(manager, work("breaker", "north", "08:00", "16:00", monday))
+      == ["north 08:00 08:35", "south 08:00 16:00"]
+    expect offers_for(manager, work("breaker", "north", "08:40", "09:20", monday))
+      == ["north 08:40 09:15", "south 08:40 09:20"]
+    expect manager.get("/days/{monday}").body == day
+    _ = book(manager, work("breaker", "north", "08:40", "09:15", monday))
+  })
+}
+
+test "night work is offered another face, or the hours after the night's ceiling" {
+  with_mill(manager => {
+    expect offers_for(manager, work("drill", "north", "02:00", "04:00", sunday))
+      == ["south 02:00 04:00"]
+    expect offers_for(manager, work("drill", "north", "06:00", "09:00", monday))
+      == ["north 07:00 09:00", "south 06:00 09:00"]
+
+    save(manager, "/homes/mill", plain_mill())
+    _ = book(manager, work("drill", "north", "02:00", "04:00", sunday))
+    expect forecast(manager, sunday, "ceilings") == "[]"
+  })
+}
+
+test "an hour that's exactly at a ceiling is within it" {
+  with_mill(manager => {
+    save(manager, "/homes/mill", mill(59.9, loud_days: 0))
+    expect offers_for(manager, work("drill", "north", "08:00", "16:00", monday))
+      == ["north 08:00 08:58", "south 08:00 16:00"]
+    save(manager, "/homes/mill", mill(60))
+    _ = book(manager, work("drill", "north", "08:00", "10:00", monday))
+  })
+}
+
+test "an hour that finished work has put over a new home's ceiling takes no more work" {
+  with_mill(manager => {
+    _ = book(manager, work("drill", "north", "08:00", "16:00", today))
+    scenarios.move_clock(9h + 10m)
+    save(manager, "/homes/farm", mill(55))
+    expect loudest(manager, today, "farm") == "60.0"
+    expect offers_for(manager, work("drill", "south", "16:10", "17:00", today), ["farm"])
+      == ["south 16:41 17:00"]
+    _ = book(manager, work("drill", "south", "16:41", "17:00", today))
+  })
+}
+
+test "ceilings that overlap each apply, and every home that's concerned is named" {
+  with_mill(manager => {
+    ceilings = [ceiling("07:00", "19:00", 70), ceiling("12:00", "13:00", 50)]
+    save(manager, "/homes/farm", with_ceilings(plain_mill(), each(ceilings, ceilings.reversed())))
+    expect offers_for(manager, work("drill", "north", "11:00", "13:00", monday), ["farm"])
+      == ["north 11:00 12:06", "south 11:00 13:00"]
+    expect offers_for(manager, work("drill", "north", "06:00", "13:00", monday), ["farm", "mill"])
+      == ["south 06:00 13:00", "north 07:00 12:06"]
+  })
+}
+
+test "what's proposed for another reason keeps the ceilings too" {
+  with_mill(manager => {
+    _ = book(manager, work("drill", "south", "07:30", "08:00", monday))
+    refused = manager.post("/bookings", work("drill", "north", "05:00", "08:00", monday))
+    expect refused.text_at("error") == "machine_busy" and offers(refused) == ["north 07:00 07:30"]
+  })
+}
+
+test "work on both sides of the hour that the clocks skip is heard in the same 60 minutes" {
+  with_mill(manager => {
+    night = "2027-03-28"
+    save(manager, "/homes/mill", with_ceilings(plain_mill(), [ceiling("00:00", "07:00", 58)]))
+    _ = book(manager, work("drill", "north", "00:30", "01:00", night))
+    expect offers_for(manager, work("drill", "north", "02:00", "02:30", night))
+      == ["north 02:00 02:07", "south 02:00 02:30"]
+    _ = book(manager, work("drill", "north", "02:00", "02:07", night))
+    expect loudest(manager, night) == "58.0"
+  })
+}
+
+test "when foremen race for an hour's last room, only one gets it" {
+  with_mill(manager => {
+    staff = [(scenes.foreman(manager, "fred"), "drill"), (manager, "breaker")]
+    statuses = simulate(only: [], () => tasks.map_index(2, i => {
+      staff[i].0.post("/bookings", work(staff[i].1, "north", "08:00", "09:00", monday)).status()
+    }))
+
+    expect statuses.sorted() == [201, 409] and loudest(manager, monday) == "60.0"
   })
 }

@@ -1,4 +1,5 @@
 // Decides whether work may be booked. diary.stet gathers the facts.
+import ./hourly { Margin, Margins }
 import ./hours { Hours, Minute }
 import ./sound { Energy }
 
@@ -9,6 +10,16 @@ pub data Listener {
   budget: Energy,      // the most that's within its limit
   per_minute: Energy,  // from the work that's being considered
   has_loud_day_left: Bool,
+  margins: Margins,
+}
+
+// An hour that finished work has put over a ceiling is only a reason to refuse work that's in it.
+fn Listener.has_room(self, margin: Margin, minutes: Minute) -> Bool {
+  minutes == 0 or @per_minute * minutes <= margin.spare
+}
+
+fn Listener.is_over_ceiling(self, hours: Hours) -> Bool {
+  @margins.any(margin => not @has_room(margin, margin.hour.minutes_shared(hours)))
 }
 
 // A day that's already over the limit has used its loud day, and doesn't use another.
@@ -28,11 +39,21 @@ pub data Situation {
 pub spec fn Situation.allows(self, start: Int, end: Int) -> Bool {
   (every period in @quiet { end <= period.start or period.end <= start })
     and (every booked in @busy { end <= booked.start or booked.end <= start })
+    and @keeps_ceilings(start, end)
     and every home in @listeners {
       home.heard + home.per_minute * (end - start) <= home.budget
         or home.heard > home.budget
         or (home.has_loud_day_left and @may_use_loud_days)
     }
+}
+
+pub spec fn Situation.keeps_ceilings(self, start: Int, end: Int) -> Bool {
+  every home in @listeners {
+    every margin in home.margins {
+      minutes = min(end, margin.hour.end) - max(start, margin.hour.start)
+      minutes <= 0 or home.per_minute * minutes <= margin.spare
+    }
+  }
 }
 
 pub spec fn Situation.made_loud(self, minutes: Int) -> [Text] {
@@ -43,7 +64,7 @@ pub spec fn Situation.made_loud(self, minutes: Int) -> [Text] {
     .map(home => home.home)
 }
 
-pub type Refusal = quiet_period | machine_busy | no_loud_days_left | needs_loud_day
+pub type Refusal = quiet_period | machine_busy | over_ceiling | no_loud_days_left | needs_loud_day
 
 pub fn Situation.refusal(self, hours: Hours) -> Refusal? {
   claim (result is none) == @allows(hours.start, hours.end)
@@ -63,8 +84,13 @@ pub fn Situation.refusal(self, hours: Hours) -> Refusal? {
     }
   }
 
+  @refusal_given(hours, @listeners.any(listener => listener.is_over_ceiling(hours)))
+}
+
+fn Situation.refusal_given(self, hours: Hours, is_over_ceiling: Bool) -> Refusal? {
   if @quiet.any(period => period.overlaps(hours)) { return :quiet_period }
   if @busy.any(booked => booked.overlaps(hours)) { return :machine_busy }
+  if is_over_ceiling { return :over_ceiling }
   if @listeners.any(listener => listener.refuses(hours.minutes())) { return :no_loud_days_left }
   if not @may_use_loud_days
       and @listeners.any(listener => listener.needs_loud_day(hours.minutes())) {
@@ -92,6 +118,24 @@ pub fn Situation.homes_refusing(self, hours: Hours) -> List<Text> {
   @listeners.filter(listener => listener.refuses(hours.minutes())).map(listener => listener.home)
 }
 
+pub fn Situation.homes_over_ceiling(self, hours: Hours) -> List<Text> {
+  @listeners.filter(listener => listener.is_over_ceiling(hours)).map(listener => listener.home)
+}
+
+// The most minutes of this work that each hour can take, at all of the homes.
+fn Situation.room(self) -> Map<Hours, Minute> {
+  var room = Map<Hours, Minute>()
+  for listener in @listeners {
+    for margin in listener.margins {
+      var minutes = room.get(margin.hour) else margin.hour.minutes()
+      while not listener.has_room(margin, minutes) { minutes -= 1 }
+      room[margin.hour] = minutes
+    }
+  }
+
+  room
+}
+
 // The longest part of these hours that would be accepted, and the earliest if several tie.
 pub fn Situation.longest_part(self, wanted: Hours) -> Hours? {
   claim if result is some(part) {
@@ -106,12 +150,16 @@ pub fn Situation.longest_part(self, wanted: Hours) -> Hours? {
     }
   }
 
+  room = @room()  // It would be too slow to ask each home about each part.
   var best: Hours? = none
   for start in wanted.start..wanted.end {
     // Only a longer part is of interest. If that's refused, so is any that ends later.
     var end = start + (best?.minutes() else 0) + 1
-    while end <= wanted.end and @refusal(Hours { start, end }) is none {
-      best = Hours { start, end }
+    while end <= wanted.end {
+      part = Hours { start, end }
+      is_over_ceiling = room.any((hour, minutes) => hour.minutes_shared(part) > minutes)
+      if @refusal_given(part, is_over_ceiling) is not none { break }
+      best = part
       end += 1
     }
   }

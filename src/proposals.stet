@@ -76,7 +76,8 @@ pub fn instead_of(state: State, wanted: Booking, may_use_loud_days: Bool) -> Lis
   }
 
   var found = List<Proposal>()
-  here = diary.situation(state, wanted, may_use_loud_days)
+  margins = diary.margins_on(state, wanted.date)
+  here = diary.situation(state, wanted, may_use_loud_days, margins)
   if here.longest_part(wanted.hours) is some(hours) {
     homes_made_loud = here.homes_made_loud(hours)
     found.push(Proposal { kind: :shorter_hours, face: wanted.face, hours, homes_made_loud })
@@ -94,7 +95,7 @@ pub fn instead_of(state: State, wanted: Booking, may_use_loud_days: Bool) -> Lis
     }
 
     if face == wanted.face or not homes.all(home => home.paths.has(face)) { continue }
-    there = diary.situation(state, Booking { ..wanted, face }, may_use_loud_days)
+    there = diary.situation(state, Booking { ..wanted, face }, may_use_loud_days, margins)
 
     if there.refusal(wanted.hours) is none {
       homes_made_loud = there.homes_made_loud(wanted.hours)
