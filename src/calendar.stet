@@ -31,6 +31,11 @@ pub fn Now.has_ended(self, date: Date, hours: Hours) -> Bool {
   date < @today or (date == @today and hours.end <= @minute)
 }
 
+// Whether any minute of this work that's still to come lies within that hour.
+pub fn Now.has_yet_to_work(self, date: Date, work: Hours, hour: Hours) -> Bool {
+  work.overlaps(hour) and not @has_ended(date, work) and not @has_ended(date, hour)
+}
+
 pub fn Now.check_upcoming(self, date: Date, hours: Hours) {
   error.check(not @has_begun(date, hours), "That time has already begun.", code: "in_the_past")
   error.check(

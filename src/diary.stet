@@ -2,7 +2,9 @@
 part proofs/situation
 
 import error
+import json { Json }
 import time { Date }
+import server/http { Response }
 import ./agreement {
   Acoustics, acoustics, allows, day_adds_up, is_kept, is_measured, is_total, loud_days, same_limits,
 }
@@ -331,8 +333,35 @@ pub fn reassess(edit state: State, now: Now, homes: [(Text, Home)]) {
     total_day(edit state, date, homes, keeps_limits: has_begun and date == now.today)
   }
 
+  check_ceilings(state, now, homes, dates)
+
   // This waits until every day is done, since one may give back the loud day that another needs.
   for (id, home) in homes { check_allowance(state, id, home, dates) }
+}
+
+data OverCeiling is Json { error: Refusal, message: Text, homes: List<Text>, dates: List<Date> }
+
+// Finished work alone is never in the way, since nobody could cancel it.
+fn check_ceilings(state: State, now: Now, homes: [(Text, Home)], dates: [Date]) {
+  over = dates.flat_map(date => hourly.homes_over(state, now, homes, date).map(id => (id, date)))
+  if over.is_empty() { return }
+
+  reply = OverCeiling {
+    error: :over_ceiling,
+    message: "Work that's still to come would go over an hourly ceiling. Cancel it first.",
+    homes: Set.of(over.map(((id, _)) => id)).keys().sorted(),
+    dates: Set.of(over.map(((_, date)) => date)).keys().sorted(),
+  }
+
+  // Only a failure can leave a change half done, and this one has no place for lists.
+  refusal = error.conflict(code: "over_ceiling")
+  fail error.with_attachment(refusal, "reply", json.encode(reply).into_bytes())
+}
+
+// Answers a refusal that came with a reply of its own, and passes any other on.
+pub fn attached_reply(refusal: error.Error) -> Response {
+  [(_, body)] = refusal.attachments() else fail refusal
+  http.json(refusal.status, body.utf8() else panic("it's JSON"))
 }
 
 fn check_allowance(state: State, id: Str, home: Home, dates: [Date]) {

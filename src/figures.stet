@@ -49,7 +49,9 @@ fn put_machine(caller: Manager, request: Request, id: Name, machine: Machine) ->
   database.write(request, caller, (state, tx) => {
     save_machine(edit state, calendar.at(tx.now), id, machine)
     http.json_of(200, machine)
-  })
+  }) catch refusal {
+    diary.attached_reply(refusal)
+  }
 }
 
 fn save_machine(edit state: State, now: Now, id: Str, machine: Machine) {
@@ -76,7 +78,9 @@ fn put_home(caller: Manager, request: Request, id: Name, home: Home) -> Response
   database.write(request, caller, (state, tx) => {
     save_home(edit state, calendar.at(tx.now), id, home)
     http.json_of(200, home)
-  })
+  }) catch refusal {
+    diary.attached_reply(refusal)
+  }
 }
 
 fn save_home(edit state: State, now: Now, id: Str, home: Home) {

@@ -1,7 +1,7 @@
 // Adds up what a home hears in each 60 minutes. None of it is saved, since it would take 1,381
 // totals for each home and day.
 import time { Date }
-import ./calendar
+import ./calendar { Now }
 import ./history { Former, FormerPaths }
 import ./hours { Hours }
 import ./site { Ceiling, Home, Paths }
@@ -107,6 +107,21 @@ pub fn margins_on(state: State, homes: [(Text, Home)], date: Date) -> List<Margi
   var found = List<Margins>()
   for at, (id, home) in homes {
     found.push(Frozen.of(heard_at(state, id, home, sources).margins(ceilings[at], hours)))
+  }
+
+  found
+}
+
+// Those of these homes at which an hour with work still to come is over a ceiling.
+pub fn homes_over(state: State, now: Now, homes: [(Text, Home)], date: Date) -> List<Text> {
+  work = state.bookings_on(date).map(booking => booking.hours)
+  var found = List<Text>()
+  for at, margins in margins_on(state, homes, date) {
+    is_over = margins.any(margin => {
+      margin.spare < 0 and work.any(hours => now.has_yet_to_work(date, hours, margin.hour))
+    })
+
+    if is_over { found.push(homes[at].0) }
   }
 
   found

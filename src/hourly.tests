@@ -244,3 +244,104 @@ test "when foremen race for an hour's last room, only one gets it" {
     expect statuses.sorted() == [201, 409] and loudest(manager, monday) == "60.0"
   })
 }
+
+// Sends a figure that has to be over a ceiling, and returns the homes and dates in the way.
+fn in_the_way(manager: TestClient, path: Str, body: Str) -> List<Text> {
+  before = [manager.get("/figures").body, manager.get("/homes/mill/forecast?days=14").body]
+  refused = manager.put(path, body)
+  expect refused.status() == 409 and refused.text_at("error") == "over_ceiling"
+  expect [manager.get("/figures").body, manager.get("/homes/mill/forecast?days=14").body] == before
+  ["homes", "dates"].flat_map(field => json.decode<List<Text>>(refused.json_at(field)))
+}
+
+test "a figure is refused if booked work would be over a ceiling, and says where and when" {
+  with_mill(manager => {
+    for date in [tuesday, monday] {
+      _ = book(manager, work("drill", "north", "08:00", "09:00", date))
+    }
+
+    expect in_the_way(manager, "/machines/drill", machine("drill", 83)) == ["mill", monday, tuesday]
+    expect in_the_way(manager, "/homes/mill", mill(59)) == ["mill", monday, tuesday]
+    expect in_the_way(manager, "/homes/farm", mill(55)) == ["farm", monday, tuesday]
+
+    save(manager, "/machines/drill", `{"kind":"drill","level_db":81.5}`)
+    expect loudest(manager, monday) == "61.5" and loudest(manager, tuesday) == "61.5"
+  })
+}
+
+test "a figure's ceilings come after its paths and before its loud days, and list each in order" {
+  with_mill(manager => {
+    save(manager, "/homes/farm", with_ceilings(plain_mill(), [
+      ceiling("08:00", "09:00", 61, ["sun"]),
+    ]))
+    for date in [sunday, monday, today] {
+      _ = book(manager, work("drill", "north", "08:00", "09:00", date))
+    }
+
+    expect in_the_way(manager, "/machines/drill", machine("drill", 100))
+      == ["farm", "mill", today, monday, sunday]
+
+    _ = book(manager, work("drill", "south", "08:00", "09:00", "2027-04-01"))
+    unmeasured = mill(50).replace(`,"south":{"distance_m":1000}`, "")
+    expect manager.put("/homes/inn", unmeasured).text_at("error") == "missing_path"
+  })
+}
+
+test "an hour blocks a figure until its last minute of work is under way" {
+  with_mill(manager => {
+    booking = scenes.booking_path(book(manager, work("drill", "north", "08:00", "16:00", today)))
+    scenarios.move_clock(8h + 59m)
+    expect in_the_way(manager, "/homes/farm", mill(55)) == ["farm", today]
+    if each(false, true) {
+      expect manager.delete(booking).text_at("end") == "15:59"
+    } else {
+      scenarios.move_clock(31s)
+    }
+
+    save(manager, "/homes/farm", mill(55))
+    save(manager, "/machines/drill", machine("drill", 140))
+  })
+}
+
+test "a home that's added again is held to today's old ceilings for work that was booked meanwhile" {
+  with_mill(manager => {
+    expect manager.delete("/homes/mill").status() == 204
+    for kind in ["drill", "breaker"] {
+      _ = book(manager, work(kind, "north", "08:00", "16:00", today))
+    }
+
+    scenarios.move_clock(2h)
+    refused = manager.put("/homes/mill", plain_mill())
+    expect refused.text_at("error") == "over_ceiling"
+      and refused.json_at("dates") == `["2027-03-01"]`
+  })
+}
+
+test "work that comes round again over a ceiling blocks figures, and can still be canceled" {
+  with_mill(manager => {
+    booking = scenes.booking_path(book(manager, work("drill", "north", "08:00", "16:00", today)))
+    scenarios.move_clock(10h)
+    save(manager, "/homes/farm", mill(55))
+    scenarios.move_clock(-5h)
+    expect in_the_way(manager, "/machines/breaker", machine("breaker", 70)) == ["farm", today]
+    expect manager.delete(booking).text_at("end") == "12:00"
+    save(manager, "/machines/breaker", machine("breaker", 70))
+  })
+}
+
+test "when a booking races a ceiling that it wouldn't fit, only one succeeds" {
+  with_mill(manager => {
+    (fred, drilling) = (scenes.foreman(manager, "fred"), work("drill", "north", "08:00", "09:00"))
+    statuses = simulate(only: [], () => tasks.map_index(2, i => {
+      reply = if i == 0 {
+        manager.put("/homes/mill", mill(59))
+      } else {
+        fred.post("/bookings", drilling)
+      }
+
+      reply.status()
+    }))
+
+    expect statuses == [200, 409] or statuses == [409, 201]
+  })
+}
