@@ -4,10 +4,12 @@ import json
 import random
 import server/scenarios { Reply, TestClient }
 import ./scenes
+import ./sound { Decibels }
 
 with scenarios
 
 const dates: List<Text> = ["2027-12-29", "2027-12-30", "2027-12-31", "2028-01-01"]
+const weekdays: List<Text> = ["wed", "thu", "fri", "sat"]
 const machine_ids: List<Text> = ["breaker", "crusher", "drill"]
 const face_ids: List<Text> = ["north", "south", "west"]
 const home_ids: List<Text> = ["farm", "inn", "mill"]  // Ann lives at the mill.
@@ -18,7 +20,10 @@ table Way  | distance_m: Int | screening_db: Int | loss_db: Int {
   far      | 1000            | 5                 | 45
 }
 
-data House { limit: Int = 50, allowance: Int = 1, ways: Map<Text, Way> }
+// A ceiling. Its times are minutes since midnight.
+data Cap { days: List<Text>, start: Int, end: Int, level: Int }
+
+data House { limit: Int = 50, allowance: Int = 1, ways: Map<Text, Way>, caps: List<Cap> = [] }
 
 fn House.body(self) -> Text {
   var paths = json.object()
@@ -27,12 +32,15 @@ fn House.body(self) -> Text {
     paths = paths.object(face, path)
   }
 
-  json.object()
+  plain = json.object()
     .put("address", "A house")
     .put("limit_db", @limit)
     .put("loud_days_per_year", @allowance)
     .object("paths", paths)
     .finish()
+  scenes.with_ceilings(plain, @caps.map(cap => {
+    scenes.ceiling(clock(cap.start), clock(cap.end), Decibels.units(cap.level * 10), cap.days)
+  }))
 }
 
 // Times are minutes since the first date began, and a day is a position in `dates`.
@@ -41,13 +49,14 @@ data Job { span: Span, machine: Text, face: Text, path: Text = "" }
 data Request { span: Span, path: Text, is_granted: Bool }
 
 // Some minutes that were worked today, and the machine's level at the time.
-data Stint { face: Text, level: Int, minutes: Int }
+data Stint { face: Text, level: Int, span: Span }
 
 fn Stint.energy(self, house: House) -> F64 {
-  F64(10).pow(F64(@level - house.ways[@face].loss_db) / 10) * F64(@minutes)
+  F64(10).pow(F64(@level - house.ways[@face].loss_db) / 10) * F64(@span.minutes())
 }
 
 fn Span.day(self) -> Int { @start / 1440 }
+fn Span.minutes(self) -> Int { @end - @start }
 fn Span.meets(self, other: Span) -> Bool { max(@start, other.start) < min(@end, other.end) }
 
 fn clock(minutes: Int) -> Text {
@@ -63,6 +72,7 @@ type Model {
   rng: random.Rng,
   pace: Int,   // how many minutes pass at a time
   reach: Int,  // how many days, from today, work and quiet are drawn from
+  has_caps: Bool = false,
   now: Int = 9 * 60 + 1,
   levels: Map<Text, Int> = Map.of_pairs([("drill", 80), ("breaker", 90), ("crusher", 80)]),
   faces: Set<Text> = Set.of(["north", "south"]),
@@ -75,6 +85,7 @@ type Model {
   stints: List<Stint> = [],
   heard: Map<Text, List<F64>> = Map(),  // the energy of each stint, at any home that has had it
   limits_today: Map<Text, Int> = Map.of_pairs([("mill", 50), ("farm", 50)]),
+  caps_today: Map<Text, List<Cap>> = Map.of_pairs([("mill", []), ("farm", [])]),
   // Each is a home and a day, which is over or on which the home was removed.
   closed_loud_days: Set<(Text, Int)> = Set(),
   past_days: Map<Int, Text> = Map(),  // each one's work and totals, as shown when it had just ended
@@ -95,9 +106,9 @@ fn Model.energy_to_come(self, house: House, day: Int, job: Job) -> F64 {
 
 // The part of a job that's worked between now and then.
 fn Model.stint(self, job: Job, until: Int) -> Stint? {
-  minutes = min(job.span.end, until) - max(job.span.start, @now)
-  if minutes <= 0 { return none }
-  Stint { face: job.face, level: @levels[job.machine], minutes }
+  span = Span { start: max(job.span.start, @now), end: min(job.span.end, until) }
+  if span.minutes() <= 0 { return none }
+  Stint { face: job.face, level: @levels[job.machine], span }
 }
 
 // A home hears each stint once, by the paths that it has then.
@@ -123,6 +134,58 @@ fn Model.loud_days(self, home: Str, in_year_of: Int) -> List<Int> {
   days_of_year(in_year_of).filter(day => @is_loud(home, day))
 }
 
+fn Model.caps(self, home: Str, day: Int) -> List<Cap> {
+  all = if day == @today() { @caps_today[home] } else { @homes[home].caps }
+  all.filter(cap => cap.days.has(weekdays[day]))
+}
+
+fn Cap.hours(self, day: Int) -> List<Span> {
+  List.filled_by(@end - @start - 59, i => {
+    start = day * 1440 + @start + i
+    Span { start, end: start + 60 }
+  })
+}
+
+// Each stint that a home has heard today or has yet to hear, with its energy.
+fn Model.sounds(self, home: Str, extra: [Job] = []) -> List<(Span, F64)> {
+  heard = @heard.get(home) else []
+  to_come = (@jobs + extra).filter_map(job => @stint(job, until: job.span.end))
+  List.filled_by(heard.size, i => (@stints[i].span, heard[i]))
+    + to_come.map(stint => (stint.span, stint.energy(@homes[home])))
+}
+
+fn hour_level(sounds: [(Span, F64)], hour: Span) -> F64 {
+  energy = sounds.sum(((span, whole)) => {
+    minutes = max(min(span.end, hour.end) - max(span.start, hour.start), 0)
+    whole * F64(minutes) / F64(span.minutes())
+  })
+
+  10 * (energy / 60).log10()
+}
+
+// Whether any 60 minutes of that day that meet these spans would be over a ceiling.
+fn Model.is_over_cap(self, home: Str, day: Int, spans: [Span], extra: [Job] = []) -> Bool {
+  @caps(home, day).any(cap => {
+    sounds = @sounds(home, extra)
+    cap.hours(day).any(hour => {
+      spans.any(span => span.meets(hour)) and hour_level(sounds, hour) > F64(cap.level) + 1e-9
+    })
+  })
+}
+
+// Each home and day at which work that's still to come is over a ceiling.
+fn Model.over_caps(self) -> List<(Text, Int)> {
+  to_come = @jobs.filter_map(job => @stint(job, until: job.span.end)?.span)
+  var found = List<(Text, Int)>()
+  for home in @homes.keys() {
+    for day in @today()..dates.size {
+      if @is_over_cap(home, day, to_come) { found.push((home, day)) }
+    }
+  }
+
+  found
+}
+
 fn Model.is_measured(self, face: Str) -> Bool { @homes.all((_, house) => house.ways.has(face)) }
 
 fn Model.is_quiet(self, span: Span) -> Bool {
@@ -140,7 +203,7 @@ fn Model.keeps_agreement(self) -> Bool {
     if job.span.day() >= @today() and not is_known { return false }
   }
 
-  @homes.all((home, house) => [0, 3].all(day_of_year => {
+  @over_caps().is_empty() and @homes.all((home, house) => [0, 3].all(day_of_year => {
     loud = @loud_days(home, day_of_year)
     loud.size <= house.allowance or loud.all(day => day < @today())
   }))
@@ -150,6 +213,27 @@ fn Model.keeps_agreement(self) -> Bool {
 fn Model.settle(edit self, take changed: Model, status: Int, success: Int) {
   expect status == if changed.keeps_agreement() { success } else { 409 }
   if status == success { self = changed }
+}
+
+// The same for a machine or a home, whose refusal has to say what's in the way.
+fn Model.settle_figure(edit self, take changed: Model, reply: Reply) {
+  if reply.status() == 409 {
+    upcoming = changed.jobs.filter(job => job.span.day() >= @today())
+    if upcoming.any(job => not changed.is_measured(job.face)) {
+      expect reply.text_at("error") == "missing_path"
+    } else if changed.over_caps().is_empty() {
+      expect reply.text_at("error") == "no_loud_days_left"
+    } else {
+      over = changed.over_caps()
+      homes = home_ids.filter(home => over.any(it => it.0 == home))
+      days = dates.filter(date => over.any(it => dates[it.1] == date))
+      expect reply.text_at("error") == "over_ceiling"
+      expect reply.json_at("homes") == json.encode(homes)
+      expect reply.json_at("dates") == json.encode(days)
+    }
+  }
+
+  @settle(changed, reply.status(), 200)
 }
 
 fn Model.with_job(self, job: Job) -> Model { Model { ..self, jobs: @jobs + [job] } }
@@ -163,10 +247,15 @@ fn Model.made_loud(self, job: Job) -> List<Text> {
 
 data Objection { code: Text, homes: List<Text> = [] }
 
-fn Model.clash(self, machine: Str, span: Span) -> Objection? {
+// The objections that depend on when the work is, and not just on how long it takes.
+fn Model.clash(self, job: Job) -> Objection? {
+  Job { machine, span, .. } = job
   if @is_quiet(span) { return Objection { code: "quiet_period" } }
   is_busy = @jobs.any(other => other.machine == machine and other.span.meets(span))
-  if is_busy { Objection { code: "machine_busy" } } else { none }
+  if is_busy { return Objection { code: "machine_busy" } }
+  homes =
+    home_ids.filter(home => @homes.has(home) and @is_over_cap(home, span.day(), [span], [job]))
+  if homes.is_empty() { none } else { Objection { code: "over_ceiling", homes } }
 }
 
 fn Model.excess(self, job: Job, may_use_loud_days: Bool) -> Objection? {
@@ -178,7 +267,7 @@ fn Model.excess(self, job: Job, may_use_loud_days: Bool) -> Objection? {
 }
 
 fn Model.objection(self, job: Job, may_use_loud_days: Bool) -> Objection? {
-  @clash(job.machine, job.span) else @excess(job, may_use_loud_days)
+  @clash(job) else @excess(job, may_use_loud_days)
 }
 
 // The earliest of the longest runs of free minutes that aren't too loud.
@@ -186,7 +275,7 @@ fn Model.shorter(self, job: Job, may_use_loud_days: Bool) -> Job? {
   var best: Job? = none, start = job.span.start, length = 1
   while start + length <= job.span.end {
     part = Job { ..job, span: Span { start, end: start + length } }
-    if @clash(job.machine, part.span) is not none {
+    if @clash(part) is not none {
       start += 1
       continue
     }
@@ -293,8 +382,7 @@ fn Model.try_machine(edit self, manager: TestClient) {
   (machine, level) = (@draw(machine_ids), 75 + @rng.below(35))
   var changed = copy self
   changed.levels[machine] = level
-  reply = manager.put("/machines/{machine}", scenes.machine("drill", level))
-  @settle(changed, reply.status(), 200)
+  @settle_figure(changed, manager.put("/machines/{machine}", scenes.machine("drill", level)))
 }
 
 // A new face is measured at each home straight away, unless that's left until later.
@@ -316,16 +404,33 @@ fn Model.try_home(edit self, manager: TestClient) {
     if @rng.below(12) > 0 { house.ways[face] = Way.all[@rng.below(3)] }
   }
 
+  if @has_caps { house.caps = @draw_caps() }
   @put_home(manager, @draw(home_ids), house)
+}
+
+fn Model.draw_caps(edit self) -> List<Cap> {
+  List.filled_by(@rng.below(4), _ => {
+    start = 7 * 60 + @rng.below(8 * 60)
+    Cap {
+      days: weekdays.filter(_ => @rng.below(4) > 0) + ["mon"],
+      start,
+      end: start + [60, 61, 200, 500][@rng.below(4)],
+      level: 50 + @rng.below(22),
+    }
+  })
 }
 
 fn Model.put_home(edit self, manager: TestClient, home: Str, house: House) {
   var changed = copy self
   changed.homes[home] = house
   changed.listen(home)
-  if @stints.is_empty() or not @limits_today.has(home) { changed.limits_today[home] = house.limit }
+  if @stints.is_empty() or not @limits_today.has(home) {
+    changed.limits_today[home] = house.limit
+    changed.caps_today[home] = house.caps
+  }
+
   changed.closed_loud_days.swap_remove((home, @today()))
-  @settle(changed, manager.put("/homes/{home}", house.body()).status(), 200)
+  @settle_figure(changed, manager.put("/homes/{home}", house.body()))
 }
 
 fn Model.try_removing_machine(edit self, manager: TestClient) {
@@ -375,6 +480,7 @@ fn Model.let_time_pass(edit self) {
     @stints = []
     @heard = Map()
     @limits_today = Map.of(@homes.keys(), home => (home, @homes[home].limit))
+    @caps_today = Map.of(@homes.keys(), home => (home, @homes[home].caps))
   }
 
   @stints += @jobs
@@ -383,6 +489,24 @@ fn Model.let_time_pass(edit self) {
   for home in @homes.keys() { @listen(home) }
   @now = later
   scenarios.move_clock(1m * @pace)
+}
+
+fn Model.check_caps(self, forecast: Reply, list: Str, home: Str, day: Int) {
+  (caps, sounds) = (@caps(home, day), @sounds(home))
+  expect forecast.int_at("{list}.size") == caps.size
+  for i, cap in caps {
+    expect forecast.text_at("{list}.{i}.start") == clock(cap.start)
+    expect forecast.text_at("{list}.{i}.end") == clock(cap.end)
+    expect forecast.json_at("{list}.{i}.ceiling_db") == "{cap.level}.0"
+
+    var loudest = -F64.infinity()
+    for hour in cap.hours(day) { loudest = max(loudest, hour_level(sounds, hour)) }
+    if forecast.json_at("{list}.{i}.loudest_db").to_float() is some(shown) {
+      expect -1e-6 < shown - loudest < 0.1 + 1e-6
+    } else {
+      expect loudest == -F64.infinity()
+    }
+  }
 }
 
 fn Model.check_forecast(self, manager: TestClient, home: Str) {
@@ -399,6 +523,8 @@ fn Model.check_forecast(self, manager: TestClient, home: Str) {
     } else {
       expect not @jobs.any(job => job.span.day() == day)
     }
+
+    @check_caps(forecast, "{entry}.ceilings", home, day)
   }
 
   years: List<Int> = if @today() < 3 { [0, 3] } else { [3] }
@@ -423,6 +549,12 @@ fn Model.run(edit self) {
     scenarios.move_clock(303 * 24h)
     manager = scenes.log_in("meg")
     resident = scenes.neighbor(manager, "ann", "mill")
+    if @has_caps {
+      for home, house in copy @homes {
+        @put_home(manager, home, House { ..house, caps: @draw_caps() })
+      }
+    }
+
     for _ in 0..80 {
       match @rng.below(32) {
         0..=12 => @try_booking(manager)
@@ -453,5 +585,12 @@ test "the server agrees with a plain model over the new year" {
 test "the server agrees with a plain model while figures change during a day's work" {
   set_time_limit(5m)
   var model = Model { rng: random.new(each(60..120)), pace: 50, reach: 1 }
+  model.run()
+}
+
+test "the server agrees with a plain model when homes have ceilings" {
+  set_time_limit(5m)
+  (pace, reach) = each((7 * 60, 4), (50, 1))
+  var model = Model { rng: random.new(each(120..160)), pace, reach, has_caps: true }
   model.run()
 }
