@@ -8,6 +8,7 @@ import server/two_worlds
 import ./scenes {
   book, ceiling, log_in, neighbor, request_quiet, tomorrow, with_ceilings, with_quarry, work,
 }
+import ./sound { Decibels }
 
 with scenarios
 
@@ -91,6 +92,10 @@ fn ask_and_decide(manager: TestClient, member: TestClient, body: Str, decision: 
   asked
 }
 
+fn capped_home(near: Str, ceiling_db: Decibels) -> Text {
+  with_ceilings(scenes.home(near), [ceiling("00:00", "24:00", ceiling_db)])
+}
+
 const lunchtime = scenes.quiet_hours("12:00", "14:00")
 
 test "nobody but the manager can tell that Ann has asked for quiet, or been turned down" {
@@ -143,6 +148,22 @@ test "no other home can tell the mill's figures, or whether it has a loud day" {
   })
 }
 
+test "no other home can tell the mill's ceilings, or its loudest hour" {
+  set_time_limit(5m)
+  two_worlds.run(with_server, worlds => {
+    People { manager, ann, others, .. } = people()
+    expect manager.put("/homes/farm", capped_home("south", 50)).status() == 200
+    _ = book(manager, work("drill", "north", "09:02", "09:10", scenes.today))
+    scenarios.move_clock(5m)
+    _ = worlds.secretly_either(
+      owner: ann,
+      outsiders: others,
+      () => manager.put("/homes/mill", capped_home("north", 61)),
+      () => manager.put("/homes/mill", scenes.home(near: "south")),
+    )
+  })
+}
+
 test "whichever settings a restart leaves out, the server never runs by another time of day" {
   (zone, hour) = each(("Asia/Tokyo", "18"), ("Europe/Paris", "10"), ("America/Denver", "02"))
   (has_manager, has_zone) = (each(true, false), each(true, false))
@@ -170,13 +191,18 @@ const dates: List<Text> = ["2027-03-01", "2027-03-02", "2027-03-03"]
 const home_ids: List<Text> = ["mill", "farm", "inn"]
 
 // Sends one of the changes that add a day up, or that take away a figure which that needs.
-fn draw_change(edit rng: random.Rng, manager: TestClient, date: Str) -> Reply {
+fn draw_change(edit rng: random.Rng, manager: TestClient, date: Str, has_ceilings: Bool) -> Reply {
   (machine, face) = (["drill", "breaker"][rng.below(2)], ["north", "south"][rng.below(2)])
   home = "/homes/{home_ids[rng.below(3)]}"
   match rng.below(16) {
     0 | 1 => manager.put("/machines/{machine}", scenes.machine("drill", 70 + rng.below(25)))
     2 | 3 => manager.delete("/machines/{machine}")
-    4..=6 => manager.put(home, scenes.home(face, 45 + rng.below(10), rng.below(3)))
+    4..=6 => {
+      plain = scenes.home(face, 45 + rng.below(10), rng.below(3))
+      if not has_ceilings { return manager.put(home, plain) }
+      ceiling_db = Decibels.units(500 + rng.below(250))
+      manager.put(home, with_ceilings(plain, [ceiling("07:00", "19:00", ceiling_db)]))
+    }
     7 => manager.delete(home)
     8 => manager.put("/faces/south", `{"description":"A face"}`)
     9 => manager.delete("/faces/south")
@@ -203,6 +229,7 @@ fn totals(manager: TestClient, date: Str) -> Map<Text, Map<Text, json.Tree>> {
 test "however the clock moves, each request is answered, and finished days read the same" {
   set_time_limit(5m)
   var rng = random.new(each(0..40))
+  has_ceilings = each(false, true)
   with_quarry(manager => {
     var hour = 9                      // since the first date began
     var missed = Set<(Text, Text)>()  // each home, with any date on which it was away for some work
@@ -215,7 +242,7 @@ test "however the clock moves, each request is answered, and finished days read 
 
       today = dates[hour / 24]
       (diary, heard) = (whole_diary(manager), totals(manager, today))
-      status = draw_change(edit rng, manager, today).status()
+      status = draw_change(edit rng, manager, today, has_ceilings).status()
       expect status < 500
       if status >= 400 { expect whole_diary(manager) == diary }
 
