@@ -14,17 +14,17 @@ import ./state { Booking, database, Exposure, FormerCeilings, State }
 pub fn add_routes(edit router: http.Router<Text>) {
   router.read("GET /figures", show)
 
-  // This may add up a full year again at every home.
-  router.with(http.Options { cpu: 5s }, group => {
+  // These may add up every hour of a full year again, and the first does so at every home.
+  router.with(http.Options { cpu: 15s }, group => {
     // allow(mass-assignment): the manager sets every figure
     group.write("PUT /machines/:id", put_machine)
+
+    // allow(mass-assignment): the manager sets every figure
+    group.write("PUT /homes/:id", put_home)
   })
 
   // allow(mass-assignment): the manager sets every figure
   router.write("PUT /faces/:id", put_face)
-
-  // allow(mass-assignment): the manager sets every figure
-  router.write("PUT /homes/:id", put_home)
 
   router.write("DELETE /machines/:id", remove_machine)
   router.write("DELETE /faces/:id", remove_face)

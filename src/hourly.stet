@@ -73,21 +73,21 @@ pub fn Heard.loudest(self, ceiling: Ceiling, hours: [Hours]) -> Energy {
 pub data Margin { hour: Hours, spare: i128 }
 
 // The lowest of the ceilings that cover an hour is the one that it would go over first.
-fn lowest_budget(ceilings: [Ceiling], hour: Hours) -> Energy? {
+fn lowest_budget(ceilings: [Ceiling], budgets: [Energy], hour: Hours) -> Energy? {
   var lowest: Energy? = none
-  for ceiling in ceilings {
-    if not ceiling.covers(hour) { continue }
-    budget = sound.hourly_budget(ceiling.ceiling_db)
-    lowest = min(lowest else budget, budget)
+  for at, ceiling in ceilings {
+    if ceiling.covers(hour) { lowest = min(lowest else budgets[at], budgets[at]) }
   }
 
   lowest
 }
 
 fn Heard.margins(self, ceilings: [Ceiling], hours: [Hours]) -> List<Margin> {
+  budgets = ceilings.map(ceiling => sound.hourly_budget(ceiling.ceiling_db))
   var found = List<Margin>()
+  found.reserve(hours.size)
   for hour in hours {
-    budget = lowest_budget(ceilings, hour) else continue
+    budget = lowest_budget(ceilings, budgets, hour) else continue
     found.push(Margin { hour, spare: budget - @during(hour) })
   }
 
@@ -112,16 +112,27 @@ pub fn margins_on(state: State, homes: [(Text, Home)], date: Date) -> List<Margi
   found
 }
 
+fn Heard.is_over(self, ceilings: [Ceiling], hours: [Hours]) -> Bool {
+  // Most ceilings are above even the loudest hour, and need no closer look.
+  var most: Energy = 0
+  for hour in hours { most = max(most, @during(hour)) }
+  ceilings.any(ceiling => {
+    budget = sound.hourly_budget(ceiling.ceiling_db)
+    most > budget and @loudest(ceiling, hours) > budget
+  })
+}
+
 // Those of these homes at which an hour with work still to come is over a ceiling.
 pub fn homes_over(state: State, now: Now, homes: [(Text, Home)], date: Date) -> List<Text> {
-  work = state.bookings_on(date).map(booking => booking.hours)
-  var found = List<Text>()
-  for at, margins in margins_on(state, homes, date) {
-    is_over = margins.any(margin => {
-      margin.spare < 0 and work.any(hours => now.has_yet_to_work(date, hours, margin.hour))
-    })
+  ceilings = homes.map(((id, home)) => state.ceilings_on(id, home, date))
+  if ceilings.all(own => own.is_empty()) { return [] }
 
-    if is_over { found.push(homes[at].0) }
+  (sources, work) = (sources_on(state, date), state.bookings_on(date).map(booking => booking.hours))
+  hours = calendar.hours_on(date)
+    .filter(hour => work.any(booked => now.has_yet_to_work(date, booked, hour)))
+  var found = List<Text>()
+  for at, (id, home) in homes {
+    if heard_at(state, id, home, sources).is_over(ceilings[at], hours) { found.push(id) }
   }
 
   found
