@@ -34,11 +34,21 @@ fn put(api: web.Client, path: Url, body: Str) {
   _ = api.request(path, web.Request { method: "PUT", body: :bytes("application/json", body) })
 }
 
+// They all cover every hour, and the lowest is 70 dB.
+fn twelve_ceilings() -> Text {
+  rest = `,"days":["mon","tue","wed","thu","fri","sat","sun"],"start":"00:00","end":"24:00"}`
+  List.filled_by(12, i => `{"ceiling_db":` + "{81 - i}" + rest).join(",")
+}
+
 fn home(distance_m: Int = 100) -> Text {
   paths = List
     .filled_by(50, i => "\"f{i}\":" + json.object().put("distance_m", distance_m).finish())
     .join(",")
-  `{"address":"A home","limit_db":60,"loud_days_per_year":0,"paths":{` + paths + `}}`
+  `{"address":"A home","limit_db":60,"loud_days_per_year":0,"paths":{`
+    + paths
+    + `},"ceilings":[`
+    + twelve_ceilings()
+    + "]}"
 }
 
 // Every level and path replaces an earlier one, so that each has a history.
@@ -72,14 +82,23 @@ fn timed<E>(name: Str, step: fn() fails E) {
   Console.print("{name}: {Clock.monotonic() - began}")
 }
 
+// A hundred machines at 50 dB, each for a tenth of the day, come to exactly 60 dB, and to exactly
+// 70 dB in each of their hours.
+fn fill_day(api: web.Client, date: Date) {
+  statuses = tasks.map_index(100, i => book(api, date, i, "02:24").status)
+  if statuses.any(status => status != 201) { panic("a booking was refused") }
+}
+
 fn fill_diary(api: web.Client, first: Date) {
-  // A hundred machines at 50 dB, each for a tenth of the day, come to exactly 60 dB.
-  timed("a full year of bookings", () => {
-    for offset in 1..days {
-      statuses = tasks.map_index(100, i => book(api, day(first, offset), i, "02:24").status)
-      if statuses.any(status => status != 201) { panic("a booking was refused") }
-    }
-  })
+  timed("a week of bookings", () => for offset in 1..8 { fill_day(api, day(first, offset)) })
+
+  // It would take minutes to check each of a year's bookings at every home.
+  for i in 1..100 {
+    _ = api.request("/homes/h{i}", web.Request { method: "DELETE" })
+  }
+
+  timed("the rest of the year", () => for offset in 8..days { fill_day(api, day(first, offset)) })
+  timed("99 homes that are added again", () => for i in 1..100 { put(api, "/homes/h{i}", home()) })
 
   if book(api, day(first, 1), 100, "00:01").json().at("error").text() != "day_full" {
     panic("a day took a 101st booking")
@@ -97,6 +116,37 @@ fn fill_diary(api: web.Client, first: Date) {
   })
 }
 
+fn check_ceilings(api: web.Client, first: Date) {
+  timed("a figure that's over them all year", () => {
+    body = `{"kind":"drill","level_db":70.1}`
+    request = web.Request { method: "PUT", body: :bytes("application/json", body) }
+    :response(response) = api.send("/machines/m0", request) else panic("the server didn't answer")
+    refusal = response.json()
+    if refusal.at("homes").items().count() != 100
+        or refusal.at("dates").items().count() != days - 1 {
+      panic("some of the work in the way isn't listed")
+    }
+  })
+
+  for i in 0..99 {
+    if book(api, first, i, "01:00").status != 201 { panic("a booking was refused") }
+  }
+
+  timed("work that's over them", () => {
+    refusal = book(api, first, 199, "24:00").json()
+    if refusal.at("error").text() != "over_ceiling" { panic("a wrong reason") }
+    if refusal.at("proposals").item(0).at("start").text() != "01:00" { panic("a wrong proposal") }
+  })
+
+  timed("a month's forecast", () => {
+    forecast = api.get("/homes/h0/forecast?from={day(first, 1)}&days=31").json()
+    loudest = forecast.at("days").item(30).at("ceilings").item(11).at("loudest_db")
+    if loudest.float() != 70 { panic("a wrong level") }
+  })
+
+  timed("the figures", () => _ = api.get("/figures"))
+}
+
 fn main() {
   url = settings.url("URL") else panic("URL isn't set")
   var api = web.Client { site: web.site(url) }, server = start()
@@ -105,6 +155,7 @@ fn main() {
   first = day(time.date(Clock.now()), 2)  // It's still to come if midnight passes meanwhile.
   set_up_site(api)
   fill_diary(api, first)
+  check_ceilings(api, first)
 
   _ = exec.stop(server, :kill, 0s)
   server = start()
