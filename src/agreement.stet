@@ -1,13 +1,14 @@
 // What the quarry has agreed to, in terms of the stored rows. Only claims use these definitions,
 // so they're slow and plain.
-part proofs/order, proofs/sums
+part proofs/hours, proofs/order, proofs/sums
 
 import time { Date }
+import zone { Zone }
 import server/store
-import ./calendar { Now }
+import ./calendar { Now, is_an_hour }
 import ./history { Figures, FormerLevels, FormerPaths, History, levels_of, paths_from }
 import ./hours { Hours }
-import ./site { Home, Paths }
+import ./site { Ceiling, Ceilings, Home, Paths }
 import ./sound { DailyLimit, SoundPath }
 import ./state { Booking, Bookings, Exposure, ExposureIndexes, Machines, State }
 
@@ -78,6 +79,34 @@ pub spec fn noise_on(at: Acoustics, booking: Booking, date: Date) -> Int {
 pub spec fn heard(at: Acoustics, bookings: Bookings, date: Date) -> Int {
   opaque
   bookings.entries().sum(entry => noise_on(at, entry.1, date))
+}
+
+pub spec fn noise_in_minute(at: Acoustics, booking: Booking, date: Date, minute: Int) -> Int {
+  claim result >= 0
+
+  if booking.date != date or minute < booking.hours.start or minute >= booking.hours.end {
+    return 0
+  }
+
+  at.figures(booking).energy_at(booking, minute)
+}
+
+pub spec fn heard_in_minute(at: Acoustics, bookings: Bookings, date: Date, minute: Int) -> Int {
+  opaque
+  bookings.entries().sum(entry => noise_in_minute(at, entry.1, date, minute))
+}
+
+// The sum over a day's minutes, from midnight until `end`.
+pub spec fn heard_until(at: Acoustics, bookings: Bookings, date: Date, end: Int) -> Int {
+  decreases end
+
+  if end <= 0 { return 0 }
+  heard_until(at, bookings, date, end - 1) + heard_in_minute(at, bookings, date, end - 1)
+}
+
+pub spec fn heard_during(at: Acoustics, bookings: Bookings, date: Date, hour: Hours) -> Int {
+  opaque
+  heard_until(at, bookings, date, hour.end) - heard_until(at, bookings, date, hour.start)
 }
 
 pub spec fn has_work(bookings: Bookings, date: Date) -> Bool {
@@ -158,6 +187,97 @@ pub spec fn is_all_numbered(record: History) -> Bool {
         history.is_numbered(paths_from(record.paths.row(id), face), record.next_revision)
       }
     }
+}
+
+// The list that a home is held to on that date, with those for other days of the week.
+pub spec fn ceilings_held(state: State, id: Text, date: Date) -> Ceilings? {
+  if state.former_ceilings.row(id) is some(former) and date <= former.last_day {
+    return former.ceilings
+  }
+
+  state.homes.row(id)?.ceilings
+}
+
+pub spec fn ceilings_on(state: State, id: Text, date: Date) -> [Ceiling] {
+  in_force(ceilings_held(state, id, date), date)
+}
+
+pub spec fn in_force(held: Ceilings?, date: Date) -> [Ceiling] {
+  opaque
+  ceilings = held else return []
+  ceilings.filter(ceiling => ceiling.is_on(date))
+}
+
+// Whether each home that had ceilings on that date, or had none, still has the same.
+pub spec fn same_ceilings(before: State, after: State, date: Date) -> Bool {
+  every id: Text {
+    ceilings_held(before, id, date) is none
+      or identical(ceilings_held(after, id, date), ceilings_held(before, id, date))
+  }
+}
+
+// Each day is judged by its home's present ceilings, apart from today once its work has begun.
+pub spec fn has_present_ceilings(state: State, now: Now) -> Bool {
+  every id: Text {
+    if state.former_ceilings.row(id) is some(former) and former.last_day >= now.today {
+      former.last_day == now.today
+        and (state.homes.row(id) is none or has_work_begun(state.bookings, now))
+    }
+  }
+}
+
+// Those two rules, for a change that saves or removes a home.
+pub spec fn follows_ceiling_rules(before: State, after: State, now: Now) -> Bool {
+  (if has_present_ceilings(before, now) { has_present_ceilings(after, now) })
+    and if has_work_begun(before.bookings, now) { same_ceilings(before, after, now.today) }
+}
+
+pub spec fn is_over_ceiling(ceilings: [Ceiling], hour: Hours, energy: Int) -> Bool {
+  opaque
+  any ceiling in ceilings {
+    ceiling.start.minute <= hour.start
+      and hour.end <= ceiling.end.minute
+      and energy > sound.hourly_budget(ceiling.ceiling_db)
+  }
+}
+
+// Whether any minute of that hour has work that isn't yet under way.
+pub spec fn has_work_to_come(bookings: Bookings, now: Now, date: Date, hour: Hours) -> Bool {
+  opaque
+  first = if date == now.today { max(hour.start, now.minute) } else { hour.start }
+  date >= now.today and any (_, booking) in bookings.entries() {
+    booking.date == date and max(first, booking.hours.start) < min(hour.end, booking.hours.end)
+  }
+}
+
+// Whether no 60 minutes of that day with work still to come are over one of these ceilings.
+pub spec fn is_within(
+  ceilings: [Ceiling],
+  at: Acoustics,
+  bookings: Bookings,
+  zone: Zone,
+  now: Now,
+  date: Date,
+) -> Bool {
+  opaque
+  every hour: Hours {
+    if is_an_hour(zone, date, hour) and has_work_to_come(bookings, now, date, hour) {
+      not is_over_ceiling(ceilings, hour, heard_during(at, bookings, date, hour))
+    }
+  }
+}
+
+pub spec fn home_is_within(state: State, zone: Zone, now: Now, id: Text, date: Date) -> Bool {
+  is_within(ceilings_on(state, id, date), acoustics(state, id), state.bookings, zone, now, date)
+}
+
+// Rule 10 in NOTES.md, which every change has to keep true.
+pub spec fn keeps_ceilings(state: State, zone: Zone, now: Now) -> Bool {
+  every id: Text {
+    every date: Date {
+      state.homes.row(id) is none or home_is_within(state, zone, now, id, date)
+    }
+  }
 }
 
 pub spec fn is_over(saved: Exposure?) -> Bool {
@@ -321,6 +441,14 @@ pub spec fn day_adds_up(state: State, date: Date) -> Bool {
   }
 }
 
+pub spec fn is_among(homes: [(Text, Home)], id: Text) -> Bool {
+  any row in homes { row.0 == id }
+}
+
+pub spec fn are_saved(state: State, homes: [(Text, Home)]) -> Bool {
+  every (id, home) in homes { identical(state.homes.row(id), some(home)) }
+}
+
 pub spec fn is_measured(state: State, face: Text) -> Bool {
   every (_, home) in state.homes.entries() { home.paths.has(face) }
 }
@@ -335,19 +463,51 @@ pub spec fn homes_made_loud(state: State, wanted: Booking) -> [Text] {
   state.homes.entries().filter(row => needs_loud_day(state, wanted, row.0, row.1)).map(row => row.0)
 }
 
+// Whether any 60 minutes that this work is in would then be over one of the home's ceilings.
+pub spec fn breaks_ceiling(state: State, zone: Zone, wanted: Booking, id: Text) -> Bool {
+  would_be_over(
+    ceilings_on(state, id, wanted.date),
+    acoustics(state, id),
+    state.bookings,
+    zone,
+    wanted,
+  )
+}
+
+pub spec fn would_be_over(
+  ceilings: [Ceiling],
+  at: Acoustics,
+  bookings: Bookings,
+  zone: Zone,
+  wanted: Booking,
+) -> Bool {
+  opaque
+  any hour: Hours {
+    minutes = min(hour.end, wanted.hours.end) - max(hour.start, wanted.hours.start)
+    is_an_hour(zone, wanted.date, hour)
+      and minutes > 0
+      and is_over_ceiling(
+        ceilings,
+        hour,
+        heard_during(at, bookings, wanted.date, hour) + noise_per_minute(at, wanted) * minutes,
+      )
+  }
+}
+
 spec fn is_apart(wanted: Booking, date: Date, hours: Hours) -> Bool {
   date != wanted.date or hours.end <= wanted.hours.start or wanted.hours.end <= hours.start
 }
 
-// Whether this work misses granted quiet and its machine's other work, and needs no loud day that
-// it can't have.
-pub spec fn allows(state: State, wanted: Booking, may_use_loud_days: Bool) -> Bool {
+// Whether this work misses granted quiet and its machine's other work, keeps every ceiling, and
+// needs no loud day that it can't have.
+pub spec fn allows(state: State, zone: Zone, wanted: Booking, may_use_loud_days: Bool) -> Bool {
   (every (_, period) in state.quiet_periods.entries() {
     period.status is not :granted or is_apart(wanted, period.date, period.hours)
   })
     and (every (_, other) in state.bookings.entries() {
       other.machine != wanted.machine or is_apart(wanted, other.date, other.hours)
     })
+    and (every (id, _) in state.homes.entries() { not breaks_ceiling(state, zone, wanted, id) })
     and every (id, home) in state.homes.entries() {
       if needs_loud_day(state, wanted, id, home) {
         may_use_loud_days
@@ -363,4 +523,30 @@ pub proof fn still_kept_later(state: State, now: Now, later: Now) {
   require is_kept(state, now)
   require now.today < later.today or (now.today == later.today and now.minute <= later.minute)
   claim is_kept(state, later)
+}
+
+pub proof fn ceilings_kept_by_new_diary(zone: Zone, now: Now) {
+  claim keeps_ceilings(State {}, zone, now) and has_present_ceilings(State {}, now)
+}
+
+pub proof fn ceilings_still_kept_later(state: State, zone: Zone, now: Now, later: Now) {
+  require now.today < later.today or (now.today == later.today and now.minute <= later.minute)
+  claim if keeps_ceilings(state, zone, now) { keeps_ceilings(state, zone, later) }
+  claim if has_present_ceilings(state, now) { has_present_ceilings(state, later) }
+
+  prove every id: Text {
+    every date: Date {
+      if home_is_within(state, zone, now, id, date) { home_is_within(state, zone, later, id, date) }
+    }
+  } by {
+    still_within(
+      ceilings_on(state, id, date),
+      acoustics(state, id),
+      state.bookings,
+      zone,
+      now,
+      later,
+      date,
+    )
+  }
 }

@@ -2,10 +2,11 @@
 import error
 import json { Json }
 import time { Date }
+import zone { Zone }
 import server/http { Request, Response }
 import server/verbs { Verbs }
 import ./access { Foreman }
-import ./agreement { is_kept }
+import ./agreement { is_kept, keeps_ceilings }
 import ./calendar { Now }
 import ./diary
 import ./hours { ClockTime, Hours }
@@ -68,7 +69,14 @@ fn create(foreman: Foreman, request: Request, new: NewBooking) -> Response {
       next_revision: state.history.next_revision,
     }
 
-    place(edit state, calendar.at(tx.now), tx.new_id(), booking, may_use_loud_days)
+    place(
+      edit state,
+      calendar.given_zone(),
+      calendar.at(tx.now),
+      tx.new_id(),
+      booking,
+      may_use_loud_days,
+    )
   })
 }
 
@@ -84,6 +92,7 @@ spec fn is_in_order(state: State, now: Now, booking: Booking) -> Bool {
 
 fn place(
   edit state: State,
+  zone: Zone,
   now: Now,
   id: Str,
   booking: Booking,
@@ -93,11 +102,15 @@ fn place(
   claim if is_kept(old state, now) { succeeds == is_in_order(old state, now, booking) }
   claim if succeeds and is_kept(old state, now) {
     is_kept(state, now)
-      and if agreement.allows(old state, booking, may_use_loud_days) {
+      and if agreement.allows(old state, zone, booking, may_use_loud_days) {
         result.status == 201 and state.bookings.row(id) == booking
       } else {
         result.status == 409 and identical(state, old state)
       }
+  }
+
+  claim if succeeds and is_kept(old state, now) and keeps_ceilings(old state, zone, now) {
+    keeps_ceilings(state, zone, now)
   }
 
   Booking { date, hours, machine, face, .. } = booking
@@ -109,12 +122,16 @@ fn place(
   }
 
   prove if is_kept(state, now) { agreement.day_adds_up(state, date) }
-  match diary.book(edit state, id, booking, may_use_loud_days) {
+  match diary.book(edit state, zone, id, booking, may_use_loud_days) {
     :accepted(homes) => {
+      proof if is_kept(old state, now) {
+        agreement.booking_keeps_ceilings(old state, state, zone, id, booking, now)
+      }
+
       diary.check_reopened_day(state, date)
       http.json_of(201, Accepted { booking: view(id, booking), uses_loud_day_at: homes })
     }
-    :refused(refusal) => refuse(state, booking, may_use_loud_days, refusal)
+    :refused(refusal) => refuse(state, zone, booking, may_use_loud_days, refusal)
   }
 }
 
@@ -133,9 +150,15 @@ data Refused is Json {
   proposals: List<ProposalView>,
 }
 
-fn refuse(state: State, wanted: Booking, may_use_loud_days: Bool, refusal: Refusal) -> Response {
-  margins = diary.margins_on(state, wanted.date)
-  situation = diary.situation(state, wanted, may_use_loud_days, margins)
+fn refuse(
+  state: State,
+  zone: Zone,
+  wanted: Booking,
+  may_use_loud_days: Bool,
+  refusal: Refusal,
+) -> Response {
+  margins = diary.margins_on(state, zone, wanted.date)
+  situation = diary.situation(state, zone, wanted, may_use_loud_days, margins)
   homes = match refusal {
     :over_ceiling => situation.homes_over_ceiling(wanted.hours)
     :no_loud_days_left => situation.homes_refusing(wanted.hours)
@@ -143,13 +166,14 @@ fn refuse(state: State, wanted: Booking, may_use_loud_days: Bool, refusal: Refus
     :quiet_period | :machine_busy => []
   }
 
-  offers = proposals.instead_of(state, wanted, may_use_loud_days).map(proposal => ProposalView {
-    kind: proposal.kind,
-    face: proposal.face,
-    start: ClockTime(proposal.hours.start),
-    end: ClockTime(proposal.hours.end),
-    uses_loud_day_at: proposal.homes_made_loud,
-  })
+  offers = proposals.instead_of(state, zone, wanted, may_use_loud_days)
+    .map(proposal => ProposalView {
+      kind: proposal.kind,
+      face: proposal.face,
+      start: ClockTime(proposal.hours.start),
+      end: ClockTime(proposal.hours.end),
+      uses_loud_day_at: proposal.homes_made_loud,
+    })
 
   refused = Refused { error: refusal, message: explain(refusal), homes, proposals: offers }
   http.json(409, json.encode(refused))

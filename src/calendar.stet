@@ -57,17 +57,18 @@ pub fn check_no_clock_change(date: Date, hours: Hours) {
   }
 }
 
-// The times that the clocks jump over on this date, when they go forward.
-pub fn skipped_on(date: Date) -> Hours? {
-  quarry_zone = settings.Given<Zone>.get()
+// A claim can't read a setting, so the functions that claims describe are given this.
+pub fn given_zone() -> Frozen<Zone> { settings.Given<Zone>.get() }
 
+// The times that the clocks jump over on this date, when they go forward.
+pub fn skipped_on(zone: Zone, date: Date) -> Hours? {
   // No zone is as much as a day away from UTC.
-  change = try quarry_zone.next_change(date.start_of_day() - 24h)
+  change = try zone.next_change(date.start_of_day() - 24h)
   if change > date.start_of_day() + 48h { return none }
 
   skipped = List.filled_by(minutes_per_day, minute => {
     local = LocalTime { date, time: TimeOfDay.from_ms_since_midnight(minute * 60_000) }
-    quarry_zone.to_moment(local) is :skipped(_, _)
+    zone.to_moment(local) is :skipped(_, _)
   })
 
   Hours { start: try skipped.find(true), end: (try skipped.find_last_where(it => it)) + 1 }
@@ -75,20 +76,30 @@ pub fn skipped_on(date: Date) -> Hours? {
 
 // Whether these are 60 minutes in a row. Those that the clocks skip don't count, so 00:30 to 02:30
 // may be.
-pub spec fn is_an_hour(date: Date, hours: Hours) -> Bool {
+pub spec fn is_an_hour(zone: Zone, date: Date, hours: Hours) -> Bool {
   opaque
-  hours.minutes() - (skipped_on(date)?.minutes_shared(hours) else 0) == 60
+  hours.minutes() - (skipped_on(zone, date)?.minutes_shared(hours) else 0) == 60
 }
 
 // Each 60 minutes in a row on this date, beginning on any minute.
-pub fn hours_on(date: Date) -> List<Hours> {
-  claim every hours: Hours { result.has(hours) == is_an_hour(date, hours) }
+pub fn hours_on(zone: Zone, date: Date) -> List<Hours> {
+  claim every hours: Hours { result.has(hours) == is_an_hour(zone, date, hours) }
 
-  skipped = skipped_on(date)
+  skipped = skipped_on(zone, date)
   longest = minutes_per_hour + (skipped?.minutes() else 0)
   var found = List<Hours>()
   for start in 0..minutes_per_day {
+    invariant every hours: Hours {
+      found.has(hours) == (hours.start < start and is_an_hour(zone, date, hours))
+    }
+
     for end in start + minutes_per_hour..min(start + longest, minutes_per_day) + 1 {
+      invariant every hours: Hours {
+        found.has(hours)
+          == ((hours.start < start or (hours.start == start and hours.end < end))
+            and is_an_hour(zone, date, hours))
+      }
+
       hours = Hours { start, end }
       if hours.minutes() - (skipped?.minutes_shared(hours) else 0) == minutes_per_hour {
         found.push(hours)

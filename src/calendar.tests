@@ -28,12 +28,12 @@ test "only the hour that the clocks skip or repeat is refused" {
 }
 
 test "60 minutes begin on any minute, and don't cross midnight" {
-  hours = hours_on(date(each("2027-03-27", "2027-03-29", "2027-10-31")))
+  hours = hours_on(given_zone(), date(each("2027-03-27", "2027-03-29", "2027-10-31")))
   expect hours == List.filled_by(1381, start => Hours { start, end: start + 60 })
 }
 
 test "60 minutes run across the hour that the clocks skip" {
-  hours = hours_on(date("2027-03-28"))
+  hours = hours_on(given_zone(), date("2027-03-28"))
   expect hours.filter(hour => hour.start == 30) == [Hours { start: 30, end: 150 }]
   expect hours.filter(hour => hour.start == 120) == [Hours { start: 120, end: 180 }]
 }
@@ -45,7 +45,5 @@ test "the skipped minutes are found in any zone" {
     ("Australia/Lord_Howe", "2027-10-03", 120, 150),
     ("Pacific/Auckland", "2027-09-26", 120, 180),
   )
-  with settings.Given = settings.give(tzdata.load(name) else panic("it's a zone")) {
-    expect skipped_on(date(day)) == Hours { start, end }
-  }
+  expect skipped_on(tzdata.load(name) else panic("it's a zone"), date(day)) == Hours { start, end }
 }

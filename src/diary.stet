@@ -4,9 +4,11 @@ part proofs/situation
 import error
 import json { Json }
 import time { Date }
+import zone { Zone }
 import server/http { Response }
 import ./agreement {
-  Acoustics, acoustics, allows, day_adds_up, is_kept, is_measured, is_total, loud_days, same_limits,
+  Acoustics, acoustics, allows, are_saved, is_among, home_is_within, keeps_ceilings, day_adds_up,
+  is_kept, is_measured, is_total, loud_days, same_limits,
 }
 import ./calendar { Now }
 import ./history { Former, FormerPaths }
@@ -18,16 +20,20 @@ import ./sound { Energy, MachineLevel, SoundPath }
 import ./state { Booking, Bookings, Exposure, Machines, State }
 
 // Each home's, in the order of their ids.
-pub fn margins_on(state: State, date: Date) -> List<Margins> {
-  hourly.margins_on(state, state.homes.all().to_list(), date)
+pub fn margins_on(state: State, zone: Zone, date: Date) -> List<Margins> {
+  claim hourly.are_all_margins(result, state, zone, state.homes.entries(), date)
+
+  hourly.margins_on(state, zone, state.homes.all().to_list(), date)
 }
 
 pub fn situation(
   state: State,
+  zone: Zone,
   wanted: Booking,
   may_use_loud_days: Bool,
   margins: [Margins],
 ) -> Situation {
+  proved require hourly.are_all_margins(margins, state, zone, state.homes.entries(), wanted.date)
   claim succeeds == is_measured(state, wanted.face)
   claim if succeeds {
     every id: Text {
@@ -41,7 +47,7 @@ pub fn situation(
 
   claim every hours: Hours {
     if succeeds and day_adds_up(state, wanted.date) {
-      decides_as_agreed(result, state, Booking { ..wanted, hours }, may_use_loud_days)
+      decides_as_agreed(result, state, zone, Booking { ..wanted, hours }, may_use_loud_days)
     }
   }
 
@@ -55,10 +61,10 @@ pub fn situation(
   facts = Situation { listeners, quiet, busy, may_use_loud_days }
   prove every hours: Hours {
     if day_adds_up(state, date) {
-      decides_as_agreed(facts, state, Booking { ..wanted, hours }, may_use_loud_days)
+      decides_as_agreed(facts, state, zone, Booking { ..wanted, hours }, may_use_loud_days)
     }
   } by {
-    facts_are_enough(facts, state, wanted, hours)
+    facts_are_enough(facts, state, zone, wanted, hours, margins)
   }
 
   facts
@@ -68,16 +74,18 @@ pub fn situation(
 pub spec fn decides_as_agreed(
   facts: Situation,
   state: State,
+  zone: Zone,
   work: Booking,
   may_use_loud_days: Bool,
 ) -> Bool {
-  facts.allows(work.hours.start, work.hours.end) == allows(state, work, may_use_loud_days)
+  facts.allows(work.hours.start, work.hours.end) == allows(state, zone, work, may_use_loud_days)
     and facts.made_loud(work.hours.end - work.hours.start) == agreement.homes_made_loud(state, work)
 }
 
 fn listeners_to(state: State, wanted: Booking, margins: [Margins]) -> List<Listener> {
+  proved require margins.size == state.homes.entries().size
   claim succeeds == is_measured(state, wanted.face)
-  claim if succeeds { are_standings(result, state, wanted) }
+  claim if succeeds { are_standings(result, state, wanted, margins) }
 
   Booking { date, machine, face, .. } = wanted
   level = state.machines.get(machine)?.level_db else panic("only a known machine is booked")
@@ -85,7 +93,7 @@ fn listeners_to(state: State, wanted: Booking, margins: [Margins]) -> List<Liste
   homes = state.homes.all().to_list()
   for at, (id, home) in homes {
     invariant listeners.size == at and every i in 0..at {
-      is_standing(listeners[i], state, wanted, homes[i].0, homes[i].1)
+      is_standing(listeners[i], state, wanted, homes[i].0, homes[i].1, margins[i])
     }
 
     listeners.push(Listener {
@@ -111,7 +119,13 @@ fn path_to(home: Home, face: Str) -> SoundPath {
 // An accepted booking comes with the homes at which it uses a loud day.
 pub type Outcome = accepted(List<Text>) | refused(Refusal)
 
-pub fn book(edit state: State, id: Str, booking: Booking, may_use_loud_days: Bool) -> Outcome {
+pub fn book(
+  edit state: State,
+  zone: Zone,
+  id: Str,
+  booking: Booking,
+  may_use_loud_days: Bool,
+) -> Outcome {
   proved require booking.next_revision == state.history.next_revision
   claim every now: Now {
     if succeeds and now.today <= booking.date and is_kept(old state, now) { is_kept(state, now) }
@@ -120,12 +134,18 @@ pub fn book(edit state: State, id: Str, booking: Booking, may_use_loud_days: Boo
   claim if day_adds_up(old state, booking.date) { succeeds == is_measured(old state, booking.face) }
 
   claim if succeeds and day_adds_up(old state, booking.date) {
-    (result is :accepted(_)) == allows(old state, booking, may_use_loud_days)
+    (result is :accepted(_)) == allows(old state, zone, booking, may_use_loud_days)
   }
 
   claim every date: Date {
     if succeeds { same_limits(old state.exposures, state.exposures, date) }
   }
+
+  claim identical(state, State {
+    ..old state,
+    bookings: state.bookings,
+    exposures: state.exposures,
+  })
 
   claim if succeeds and result is :refused(_) { identical(state, old state) }
   claim if succeeds and result is :accepted(_) {
@@ -151,10 +171,59 @@ pub fn book(edit state: State, id: Str, booking: Booking, may_use_loud_days: Boo
     }
   }
 
-  facts = situation(state, booking, may_use_loud_days, margins_on(state, booking.date))
+  facts = situation(state, zone, booking, may_use_loud_days, margins_on(state, zone, booking.date))
   if facts.refusal(booking.hours) is some(refusal) { return :refused(refusal) }
 
-  prove state.machines.row(booking.machine) is not none
+  add_work(edit state, id, booking)
+  :accepted(facts.homes_made_loud(booking.hours))
+}
+
+fn add_work(edit state: State, id: Str, booking: Booking) {
+  proved require booking.next_revision == state.history.next_revision
+  proved require state.machines.row(booking.machine) is not none
+    and is_measured(state, booking.face)
+  proved require every (home_id, home) in state.homes.entries() {
+    if day_adds_up(state, booking.date)
+        and agreement.needs_loud_day(state, booking, home_id, home) {
+      loud_days(state.exposures, home_id, booking.date.year) < home.loud_days_per_year
+    }
+  }
+
+  claim every now: Now {
+    if succeeds and now.today <= booking.date and is_kept(old state, now) { is_kept(state, now) }
+  }
+
+  claim if day_adds_up(old state, booking.date) { succeeds }
+  claim every date: Date {
+    if succeeds { same_limits(old state.exposures, state.exposures, date) }
+  }
+
+  claim identical(state, State {
+    ..old state,
+    bookings: state.bookings,
+    exposures: state.exposures,
+  })
+
+  claim (old state).bookings.row(id) is none
+    and state.bookings.row(id) == booking
+    and state.bookings.differs_only_at(old state.bookings, id)
+
+  claim if succeeds
+      and day_adds_up(old state, booking.date)
+      and agreement.is_all_numbered(old state.history) {
+    every home: Text {
+      every year: Int {
+        loud_days(state.exposures, home, year) - loud_days(old state.exposures, home, year)
+          == if agreement.homes_made_loud(old state, booking).has(home)
+              and year == booking.date.year {
+                1
+              } else {
+                0
+              }
+      }
+    }
+  }
+
   prove every (_, home) in state.homes.entries() {
     every (_, other) in state.bookings.entries() {
       if day_adds_up(state, booking.date) and other.date == booking.date {
@@ -208,8 +277,6 @@ pub fn book(edit state: State, id: Str, booking: Booking, may_use_loud_days: Boo
           and agreement.needs_loud_day(old state, booking, home_id, home))
     }
   }
-
-  :accepted(facts.homes_made_loud(booking.hours))
 }
 
 // Work that's under way is cut short, and the part that was done is kept and returned.
@@ -217,6 +284,20 @@ pub fn cancel(edit state: State, now: Now, id: Str) -> Booking? {
   claim if succeeds and is_kept(old state, now) { is_kept(state, now) }
   claim if succeeds and agreement.has_work_begun(old state.bookings, now) {
     same_limits(old state.exposures, state.exposures, now.today)
+  }
+
+  claim identical(state, State {
+    ..old state,
+    bookings: state.bookings,
+    exposures: state.exposures,
+  })
+
+  claim every zone: Zone {
+    if succeeds and keeps_ceilings(old state, zone, now) { keeps_ceilings(state, zone, now) }
+  } by {
+    if succeeds {
+      agreement.canceling_keeps_ceilings(old state, state, zone, id, now)
+    }
   }
 
   // What was still to come is gone, and nobody else's work is touched.
@@ -272,7 +353,7 @@ pub fn check_reopened_day(state: State, date: Date) {
 
 // Adds up today and every later day again at these homes, after a change to the figures. It fails
 // if the booked work no longer fits, and the manager then has to cancel some of it first.
-pub fn reassess(edit state: State, now: Now, homes: [(Text, Home)]) {
+pub fn reassess(edit state: State, zone: Zone, now: Now, homes: [(Text, Home)]) {
   proved require are_saved(state, homes)
   claim identical(state, State { ..old state, exposures: state.exposures })
   claim every date: Date {
@@ -314,6 +395,12 @@ pub fn reassess(edit state: State, now: Now, homes: [(Text, Home)]) {
     same_limits(old state.exposures, state.exposures, now.today)
   }
 
+  claim if succeeds {
+    every (id, _) in homes {
+      every date: Date { home_is_within(state, zone, now, id, date) }
+    }
+  }
+
   dates = dates_due(state, now.today)
   has_begun = state.has_work_begun(now)
   for at, date in dates {
@@ -333,7 +420,7 @@ pub fn reassess(edit state: State, now: Now, homes: [(Text, Home)]) {
     total_day(edit state, date, homes, keeps_limits: has_begun and date == now.today)
   }
 
-  check_ceilings(state, now, homes, dates)
+  check_ceilings(state, zone, now, homes, dates)
 
   // This waits until every day is done, since one may give back the loud day that another needs.
   for (id, home) in homes { check_allowance(state, id, home, dates) }
@@ -342,15 +429,31 @@ pub fn reassess(edit state: State, now: Now, homes: [(Text, Home)]) {
 data OverCeiling is Json { error: Refusal, message: Text, homes: List<Text>, dates: List<Date> }
 
 // Finished work alone is never in the way, since nobody could cancel it.
-fn check_ceilings(state: State, now: Now, homes: [(Text, Home)], dates: [Date]) {
-  over = dates.flat_map(date => hourly.homes_over(state, now, homes, date).map(id => (id, date)))
-  if over.is_empty() { return }
+fn check_ceilings(state: State, zone: Zone, now: Now, homes: [(Text, Home)], dates: [Date]) {
+  proved require are_saved(state, homes)
+  claim succeeds == every date in dates {
+    every (id, _) in homes { home_is_within(state, zone, now, id, date) }
+  }
+
+  var homes_over = Set<Text>(), dates_over = List<Date>()
+  for at, date in dates {
+    invariant dates_over.is_empty() == every done in dates[..at] {
+      every (id, _) in homes { home_is_within(state, zone, now, id, done) }
+    }
+
+    over = hourly.homes_over(state, zone, now, homes, date)
+    if over.is_empty() { continue }
+    homes_over.extend(over)
+    dates_over.push(date)
+  }
+
+  if dates_over.is_empty() { return }
 
   reply = OverCeiling {
     error: :over_ceiling,
     message: "Work that's still to come would go over an hourly ceiling. Cancel it first.",
-    homes: Set.of(over.map(((id, _)) => id)).keys().sorted(),
-    dates: Set.of(over.map(((_, date)) => date)).keys().sorted(),
+    homes: homes_over.keys().sorted(),
+    dates: dates_over.sorted(),
   }
 
   // Only a failure can leave a change half done, and this one has no place for lists.
@@ -395,14 +498,6 @@ fn dates_due(state: State, today: Date) -> List<Date> {
   var dates = Set.of(state.bookings_from(today).map(booking => booking.date))
   dates.add(today)
   dates.keys()
-}
-
-spec fn is_among(homes: [(Text, Home)], id: Text) -> Bool {
-  any row in homes { row.0 == id }
-}
-
-spec fn are_saved(state: State, homes: [(Text, Home)]) -> Bool {
-  every (id, home) in homes { identical(state.homes.row(id), some(home)) }
 }
 
 spec fn are_totaled(state: State, homes: [(Text, Home)], date: Date) -> Bool {

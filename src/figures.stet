@@ -2,10 +2,13 @@
 import error
 import json { Json }
 import time { Date }
+import zone { Zone }
 import server/http { Request, Response }
 import server/verbs { Verbs }
 import ./access { Foreman, Manager }
-import ./agreement { is_kept, same_figures_worked }
+import ./agreement {
+  follows_ceiling_rules, same_home_ceilings, is_kept, keeps_ceilings, same_figures_worked,
+}
 import ./calendar { Now }
 import ./diary
 import ./site { Face, Home, Machine, Name }
@@ -47,20 +50,21 @@ fn show(_: Foreman, request: Request) -> Figures {
 
 fn put_machine(caller: Manager, request: Request, id: Name, machine: Machine) -> Response {
   database.write(request, caller, (state, tx) => {
-    save_machine(edit state, calendar.at(tx.now), id, machine)
+    save_machine(edit state, calendar.given_zone(), calendar.at(tx.now), id, machine)
     http.json_of(200, machine)
   }) catch refusal {
     diary.attached_reply(refusal)
   }
 }
 
-fn save_machine(edit state: State, now: Now, id: Str, machine: Machine) {
+fn save_machine(edit state: State, zone: Zone, now: Now, id: Str, machine: Machine) {
   claim if succeeds and is_kept(old state, now) { is_kept(state, now) }
   claim if succeeds { same_figures_worked(old state, state, now) }
+  claim if succeeds { keeps_ceilings(state, zone, now) }
 
   state.history.replace_level(now, id, state.machines.get(id)?.level_db, machine.level_db)
   state.machines.put(id, machine)
-  diary.reassess(edit state, now, state.homes.all().to_list())
+  diary.reassess(edit state, zone, now, state.homes.all().to_list())
   prove if is_kept(old state, now) { agreement.adds_up(state, now.today) }
   prove if is_kept(old state, now) { agreement.has_present_limits(state, now) }
   prove if is_kept(old state, now) { agreement.is_all_past(state.history, now) }
@@ -76,16 +80,18 @@ fn put_face(caller: Manager, request: Request, id: Name, face: Face) -> Response
 
 fn put_home(caller: Manager, request: Request, id: Name, home: Home) -> Response {
   database.write(request, caller, (state, tx) => {
-    save_home(edit state, calendar.at(tx.now), id, home)
+    save_home(edit state, calendar.given_zone(), calendar.at(tx.now), id, home)
     http.json_of(200, home)
   }) catch refusal {
     diary.attached_reply(refusal)
   }
 }
 
-fn save_home(edit state: State, now: Now, id: Str, home: Home) {
+fn save_home(edit state: State, zone: Zone, now: Now, id: Str, home: Home) {
   claim if succeeds and is_kept(old state, now) { is_kept(state, now) }
   claim if succeeds { same_figures_worked(old state, state, now) }
+  claim if succeeds and keeps_ceilings(old state, zone, now) { keeps_ceilings(state, zone, now) }
+  claim if succeeds { follows_ceiling_rules(old state, state, now) }
 
   has_known_faces = home.paths.all((face, _) => state.faces.has(face))
   error.check(has_known_faces, "A path is from an unknown face.", code: "unknown_face")
@@ -100,7 +106,8 @@ fn save_home(edit state: State, now: Now, id: Str, home: Home) {
 
   state.history.replace_paths(now, id, state.homes.get(id)?.paths else Map(), home.paths)
   state.homes.put(id, home)
-  diary.reassess(edit state, now, [(id, home)])
+  diary.reassess(edit state, zone, now, [(id, home)])
+  proof agreement.other_homes_keep_ceilings(old state, state, zone, now, id)
 }
 
 // Holds a home to the ceilings that it has had today, for the rest of the day. A new home's
@@ -130,12 +137,20 @@ fn remove_machine(caller: Manager, request: Request, id: Name) -> Response {
 fn drop_machine(edit state: State, now: Now, id: Str) {
   claim if succeeds and is_kept(old state, now) { is_kept(state, now) }
   claim if succeeds { same_figures_worked(old state, state, now) }
+  claim every zone: Zone {
+    if succeeds and keeps_ceilings(old state, zone, now) { keeps_ceilings(state, zone, now) }
+  }
 
   machine = error.found(state.machines.get(id))
   check_not_booked(state, now.today, booking => booking.machine == id)
   state.history.replace_level(now, id, machine.level_db, none)
   state.machines.remove(id)
   proof agreement.unused_figures_may_change(old state, state, now.today)
+  prove every zone: Zone {
+    if keeps_ceilings(old state, zone, now) { keeps_ceilings(state, zone, now) }
+  } by {
+    agreement.unused_figures_keep_ceilings(old state, state, zone, now)
+  }
 }
 
 fn remove_face(caller: Manager, request: Request, id: Name) -> Response {
@@ -148,6 +163,10 @@ fn remove_face(caller: Manager, request: Request, id: Name) -> Response {
 fn drop_face(edit state: State, now: Now, id: Str) {
   claim if succeeds and is_kept(old state, now) { is_kept(state, now) }
   claim if succeeds { same_figures_worked(old state, state, now) }
+  claim if succeeds { same_home_ceilings(old state, state) }
+  claim every zone: Zone {
+    if succeeds and keeps_ceilings(old state, zone, now) { keeps_ceilings(state, zone, now) }
+  }
 
   if not state.faces.has(id) { fail error.not_found() }
   check_not_booked(state, now.today, booking => booking.face == id)
@@ -159,6 +178,11 @@ fn drop_face(edit state: State, now: Now, id: Str) {
       and identical(state.exposures, old state.exposures)
     invariant if is_kept(old state, now) { is_kept(state, now) }
     invariant same_figures_worked(old state, state, now)
+    invariant same_home_ceilings(old state, state)
+    invariant every zone: Zone {
+      if keeps_ceilings(old state, zone, now) { keeps_ceilings(state, zone, now) }
+    }
+
     invariant state.history.next_revision >= (old state).history.next_revision
 
     drop_path(edit state, now, home_id, id)
@@ -172,6 +196,11 @@ fn drop_path(edit state: State, now: Now, id: Str, face: Str) {
 
   claim if is_kept(old state, now) { is_kept(state, now) }
   claim same_figures_worked(old state, state, now)
+  claim every zone: Zone {
+    if keeps_ceilings(old state, zone, now) { keeps_ceilings(state, zone, now) }
+  }
+
+  claim same_home_ceilings(old state, state)
   claim identical(state, State { ..old state, homes: state.homes, history: state.history })
   claim state.history.next_revision >= (old state).history.next_revision
 
@@ -180,6 +209,11 @@ fn drop_path(edit state: State, now: Now, id: Str, face: Str) {
   home.paths.retain((other, _) => other != face)
   state.homes.put(id, home)
   proof agreement.unused_figures_may_change(old state, state, now.today)
+  prove every zone: Zone {
+    if keeps_ceilings(old state, zone, now) { keeps_ceilings(state, zone, now) }
+  } by {
+    agreement.unused_figures_keep_ceilings(old state, state, zone, now)
+  }
 }
 
 fn remove_home(caller: Manager, request: Request, id: Name) -> Response {
@@ -194,6 +228,10 @@ fn remove_home(caller: Manager, request: Request, id: Name) -> Response {
 fn drop_home(edit state: State, now: Now, id: Str) {
   claim if succeeds and is_kept(old state, now) { is_kept(state, now) }
   claim if succeeds { same_figures_worked(old state, state, now) }
+  claim if succeeds { follows_ceiling_rules(old state, state, now) }
+  claim every zone: Zone {
+    if succeeds and keeps_ceilings(old state, zone, now) { keeps_ceilings(state, zone, now) }
+  }
 
   home = error.found(state.homes.get(id))
   if state.residents.all().values().has(id) {
@@ -209,6 +247,12 @@ fn drop_home(edit state: State, now: Now, id: Str) {
   // back.
   if not state.exposures.has((id, now.today)) {
     state.set_exposure(id, now.today, Exposure { energy: 0, limit_db: home.limit_db })
+  }
+
+  prove every zone: Zone {
+    if keeps_ceilings(old state, zone, now) { keeps_ceilings(state, zone, now) }
+  } by {
+    agreement.other_homes_keep_ceilings(old state, state, zone, now, id)
   }
 }
 

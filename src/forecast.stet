@@ -4,13 +4,14 @@ part proofs/accuracy, proofs/privacy
 import error
 import json { Json }
 import time { Date }
+import zone { Zone }
 import server/http { Request, SignedIn }
 import server/verbs { Verbs }
 import ./access
 import ./calendar { max_days_ahead }
-import ./hourly
+import ./hourly { Heard }
 import ./hours { ClockTime }
-import ./site { Home, MachineKind }
+import ./site { Ceiling, Home, MachineKind }
 import ./sound { Decibels }
 import ./state { Booking, database, Exposure, Machines, QuietPeriod, State }
 
@@ -50,11 +51,13 @@ data Wanted is http.Query { from: Date?, days: DayCount = 7 }
 fn show(caller: SignedIn<Text>, request: Request, id: Str, wanted: Wanted) -> Forecast {
   dates = wanted.dates(calendar.at(Clock.now()).today)
   years = Set.of(dates.map(date => Int(date.year))).keys()
-  database.read(request, state => forecast(state, caller, id, dates, years))
+  zone = calendar.given_zone()
+  database.read(request, state => forecast(state, zone, caller, id, dates, years))
 }
 
 fn forecast(
   state: State,
+  zone: Zone,
   caller: SignedIn<Text>,
   id: Str,
   dates: [Date],
@@ -65,7 +68,7 @@ fn forecast(
     address: home.address,
     limit_db: home.limit_db,
     loud_days: years.map(year => loud_days(state, id, year, home.loud_days_per_year)),
-    days: dates.map(date => day(state, id, home, date)),
+    days: dates.map(date => day(state, zone, id, home, date)),
   }
 }
 
@@ -96,11 +99,8 @@ fn known_work(machines: Machines, bookings: [Booking]) -> List<Work> {
   })
 }
 
-fn ceiling_views(state: State, id: Str, home: Home, date: Date) -> List<CeilingView> {
-  ceilings = state.ceilings_on(id, home, date)
-  if ceilings.is_empty() { return [] }
-  heard = hourly.heard_at(state, id, home, hourly.sources_on(state, date))
-  hours = calendar.hours_on(date)
+fn ceiling_views(zone: Zone, date: Date, ceilings: [Ceiling], heard: Heard) -> List<CeilingView> {
+  hours = calendar.hours_on(zone, date)
   ceilings.map(ceiling => CeilingView {
     start: ceiling.start,
     end: ceiling.end,
@@ -109,13 +109,24 @@ fn ceiling_views(state: State, id: Str, home: Home, date: Date) -> List<CeilingV
   })
 }
 
-fn day(state: State, id: Str, home: Home, date: Date) -> Day {
+fn day(state: State, zone: Zone, id: Str, home: Home, date: Date) -> Day {
   work = known_work(state.machines, state.bookings_on(date))
   quiet_periods = state.quiet_at(id, date)
     .sorted_by(hours => hours.start)
     .map(hours => Quiet { start: ClockTime(hours.start), end: ClockTime(hours.end) })
 
-  ceilings = ceiling_views(state, id, home, date)
+  in_force = state.ceilings_on(id, home, date)
+  ceilings = if in_force.is_empty() {
+    List<CeilingView>()
+  } else {
+    ceiling_views(
+      zone,
+      date,
+      in_force,
+      hourly.heard_at(state, id, home, hourly.sources_on(state, date)),
+    )
+  }
+
   exposure = state.exposures.get((id, date))  // A day with no work has none.
   level_db = sound.daily_level(exposure?.energy else 0)
   limit_db = exposure?.limit_db else home.limit_db

@@ -19,6 +19,8 @@ fn Listener.has_room(self, margin: Margin, minutes: Minute) -> Bool {
 }
 
 fn Listener.is_over_ceiling(self, hours: Hours) -> Bool {
+  claim result != hourly.have_room(@margins, @per_minute, hours.start, hours.end)
+
   @margins.any(margin => not @has_room(margin, margin.hour.minutes_shared(hours)))
 }
 
@@ -48,12 +50,8 @@ pub spec fn Situation.allows(self, start: Int, end: Int) -> Bool {
 }
 
 pub spec fn Situation.keeps_ceilings(self, start: Int, end: Int) -> Bool {
-  every home in @listeners {
-    every margin in home.margins {
-      minutes = min(end, margin.hour.end) - max(start, margin.hour.start)
-      minutes <= 0 or home.per_minute * minutes <= margin.spare
-    }
-  }
+  opaque
+  every home in @listeners { hourly.have_room(home.margins, home.per_minute, start, end) }
 }
 
 pub spec fn Situation.made_loud(self, minutes: Int) -> [Text] {
@@ -123,17 +121,65 @@ pub fn Situation.homes_over_ceiling(self, hours: Hours) -> List<Text> {
 }
 
 // The most minutes of this work that each hour can take, at all of the homes.
-fn Situation.room(self) -> Map<Hours, Minute> {
-  var room = Map<Hours, Minute>()
-  for listener in @listeners {
-    for margin in listener.margins {
-      var minutes = room.get(margin.hour) else margin.hour.minutes()
-      while not listener.has_room(margin, minutes) { minutes -= 1 }
-      room[margin.hour] = minutes
+fn Situation.room(self) -> Room {
+  claim every start: Minute {
+    every end: Minute { @keeps_ceilings(start, end) == fits(result, start, end) }
+  }
+
+  var room = Room()
+  for at, listener in @listeners {
+    invariant every start: Minute {
+      every end: Minute {
+        fits(room, start, end) == every home in @listeners[..at] {
+          hourly.have_room(home.margins, home.per_minute, start, end)
+        }
+      }
     }
+
+    listener.narrow(edit room)
   }
 
   room
+}
+
+type Room = Map<Hours, Minute>
+
+spec fn fits(room: Room, start: Int, end: Int) -> Bool {
+  opaque
+  every hour: Hours {
+    if room.get(hour) is some(minutes) { min(end, hour.end) - max(start, hour.start) <= minutes }
+  }
+}
+
+fn Listener.narrow(self, edit room: Room) {
+  claim every start: Minute {
+    every end: Minute {
+      fits(room, start, end)
+        == (fits(old room, start, end) and hourly.have_room(@margins, @per_minute, start, end))
+    }
+  }
+
+  for at, margin in @margins {
+    invariant every start: Minute {
+      every end: Minute {
+        fits(room, start, end)
+          == (fits(old room, start, end)
+            and hourly.have_room(@margins[..at], @per_minute, start, end))
+      }
+    }
+
+    room[margin.hour] = @most_minutes(margin, room.get(margin.hour) else margin.hour.minutes())
+  }
+}
+
+fn Listener.most_minutes(self, margin: Margin, up_to: Minute) -> Minute {
+  claim every minutes: Minute {
+    (minutes <= result) == (minutes <= up_to and @has_room(margin, minutes))
+  }
+
+  var most = up_to
+  while not @has_room(margin, most) { most -= 1 }
+  most
 }
 
 // The longest part of these hours that would be accepted, and the earliest if several tie.

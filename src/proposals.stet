@@ -1,4 +1,5 @@
 // Finds what could be booked in place of work that was refused.
+import zone { Zone }
 import ./agreement { allows, day_adds_up, is_measured }
 import ./diary
 import ./hours { Hours }
@@ -10,6 +11,7 @@ pub data Proposal { kind: ProposalKind, face: Text, hours: Hours, homes_made_lou
 // Whether this could stand in for the work that was wanted, as a proposal of that kind.
 spec fn would_do(
   state: State,
+  zone: Zone,
   wanted: Booking,
   may_use_loud_days: Bool,
   kind: ProposalKind,
@@ -25,18 +27,19 @@ spec fn would_do(
 
   is_of_its_kind
     and is_measured(state, face)
-    and allows(state, Booking { ..wanted, face, hours }, may_use_loud_days)
+    and allows(state, zone, Booking { ..wanted, face, hours }, may_use_loud_days)
 }
 
 // Each would be accepted, and names just the homes that it would make loud.
 spec fn are_sound(
   proposals: [Proposal],
+  zone: Zone,
   state: State,
   wanted: Booking,
   may_use_loud_days: Bool,
 ) -> Bool {
   every offer in proposals {
-    would_do(state, wanted, may_use_loud_days, offer.kind, offer.face, offer.hours)
+    would_do(state, zone, wanted, may_use_loud_days, offer.kind, offer.face, offer.hours)
       and offer.homes_made_loud == agreement.homes_made_loud(state, Booking {
         ..wanted,
         face: offer.face,
@@ -46,10 +49,15 @@ spec fn are_sound(
 }
 
 // Those that use the fewest loud days come first.
-pub fn instead_of(state: State, wanted: Booking, may_use_loud_days: Bool) -> List<Proposal> {
+pub fn instead_of(
+  state: State,
+  zone: Zone,
+  wanted: Booking,
+  may_use_loud_days: Bool,
+) -> List<Proposal> {
   spec adds_up = day_adds_up(state, wanted.date)
   claim succeeds == is_measured(state, wanted.face)
-  claim if succeeds and adds_up { are_sound(result, state, wanted, may_use_loud_days) }
+  claim if succeeds and adds_up { are_sound(result, zone, state, wanted, may_use_loud_days) }
   claim if succeeds {
     every i in 1..result.size {
       result[i - 1].homes_made_loud.size <= result[i].homes_made_loud.size
@@ -60,7 +68,7 @@ pub fn instead_of(state: State, wanted: Booking, may_use_loud_days: Bool) -> Lis
   claim every face: Text {
     if succeeds
         and adds_up
-        and would_do(state, wanted, may_use_loud_days, :another_face, face, wanted.hours) {
+        and would_do(state, zone, wanted, may_use_loud_days, :another_face, face, wanted.hours) {
       any proposal in result { proposal.face == face }
     }
   }
@@ -68,7 +76,7 @@ pub fn instead_of(state: State, wanted: Booking, may_use_loud_days: Bool) -> Lis
   claim every hours: Hours {
     if succeeds
         and adds_up
-        and would_do(state, wanted, may_use_loud_days, :shorter_hours, wanted.face, hours) {
+        and would_do(state, zone, wanted, may_use_loud_days, :shorter_hours, wanted.face, hours) {
       any proposal in result {
         proposal.kind is :shorter_hours and proposal.hours.minutes() >= hours.minutes()
       }
@@ -76,8 +84,8 @@ pub fn instead_of(state: State, wanted: Booking, may_use_loud_days: Bool) -> Lis
   }
 
   var found = List<Proposal>()
-  margins = diary.margins_on(state, wanted.date)
-  here = diary.situation(state, wanted, may_use_loud_days, margins)
+  margins = diary.margins_on(state, zone, wanted.date)
+  here = diary.situation(state, zone, wanted, may_use_loud_days, margins)
   if here.longest_part(wanted.hours) is some(hours) {
     homes_made_loud = here.homes_made_loud(hours)
     found.push(Proposal { kind: :shorter_hours, face: wanted.face, hours, homes_made_loud })
@@ -86,16 +94,18 @@ pub fn instead_of(state: State, wanted: Booking, may_use_loud_days: Bool) -> Lis
   homes = state.homes.all().values()
   faces = state.faces.all().keys()
   for at, face in faces {
-    invariant if adds_up { are_sound(found, state, wanted, may_use_loud_days) }
+    invariant if adds_up { are_sound(found, zone, state, wanted, may_use_loud_days) }
     invariant every earlier in faces[..at] {
       if adds_up
-          and would_do(state, wanted, may_use_loud_days, :another_face, earlier, wanted.hours) {
+          and would_do(
+            state, zone, wanted, may_use_loud_days, :another_face, earlier, wanted.hours,
+          ) {
         any proposal in found { proposal.face == earlier }
       }
     }
 
     if face == wanted.face or not homes.all(home => home.paths.has(face)) { continue }
-    there = diary.situation(state, Booking { ..wanted, face }, may_use_loud_days, margins)
+    there = diary.situation(state, zone, Booking { ..wanted, face }, may_use_loud_days, margins)
 
     if there.refusal(wanted.hours) is none {
       homes_made_loud = there.homes_made_loud(wanted.hours)

@@ -3,7 +3,7 @@ import time { Date }
 import server/saved_state { Tx }
 import server/store
 import ./access { foreman_role, manager_role }
-import ./agreement { is_kept, is_over, loud_days }
+import ./agreement { has_present_ceilings, is_kept, is_over, keeps_ceilings, loud_days }
 import ./calendar { Now }
 import ./history { History }
 import ./hours { Hours }
@@ -256,6 +256,10 @@ pub fn State.former_ceilings_on(self, id: Str, date: Date) -> Ceilings? {
 
 // Those that are in force at a home on that day, in the order that they were given.
 pub fn State.ceilings_on(self, id: Str, home: Home, date: Date) -> List<Ceiling> {
+  claim if identical(@homes.row(id), some(home)) {
+    identical(result, agreement.ceilings_on(self, id, date))
+  }
+
   (@former_ceilings_on(id, date) else home.ceilings).filter(ceiling => ceiling.is_on(date))
 }
 
@@ -395,6 +399,16 @@ pub State is saved_state.Stored {
       proved require agreement.same_figures_worked(before, after, now)
       proved require if agreement.has_work_begun(before.bookings, now) {
         agreement.same_limits(before.exposures, after.exposures, now.today)
+      }
+
+      zone = calendar.given_zone()
+      proved require if is_kept(before, now) and keeps_ceilings(before, zone, now) {
+        keeps_ceilings(after, zone, now)
+      }
+
+      proved require if has_present_ceilings(before, now) { has_present_ceilings(after, now) }
+      proved require if agreement.has_work_begun(before.bookings, now) {
+        agreement.same_ceilings(before, after, now.today)
       }
     }
   }

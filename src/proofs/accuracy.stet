@@ -13,6 +13,7 @@ spec fn Day.shows(self, date: Date, total: Exposure?, home: Home?) -> Bool {
 
 pub fn forecast_shows_totals(
   state: State,
+  zone: Zone,
   caller: SignedIn<Text>,
   id: Str,
   dates: [Date],
@@ -30,5 +31,5 @@ pub fn forecast_shows_totals(
     }
   }
 
-  forecast(state, caller, id, dates, years)
+  forecast(state, zone, caller, id, dates, years)
 }

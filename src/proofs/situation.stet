@@ -7,8 +7,10 @@ spec fn is_standing(
   wanted: Booking,
   id: Text,
   home: Home,
+  margins: Margins,
 ) -> Bool {
   listener.home == id
+    and identical(listener.margins, margins)
     and listener.heard == (state.exposures.row((id, wanted.date))?.energy else 0)
     and listener.budget
       == sound.daily_budget(agreement.limit_on(state.exposures, id, home, wanted.date))
@@ -17,10 +19,17 @@ spec fn is_standing(
       == (loud_days(state.exposures, id, wanted.date.year) < home.loud_days_per_year)
 }
 
-spec fn are_standings(listeners: [Listener], state: State, wanted: Booking) -> Bool {
-  listeners.size == state.homes.entries().size and every i, (id, home) in state.homes.entries() {
-    is_standing(listeners[i], state, wanted, id, home)
-  }
+spec fn are_standings(
+  listeners: [Listener],
+  state: State,
+  wanted: Booking,
+  margins: [Margins],
+) -> Bool {
+  margins.size == listeners.size
+    and listeners.size == state.homes.entries().size
+    and every i, (id, home) in state.homes.entries() {
+      is_standing(listeners[i], state, wanted, id, home, margins[i])
+    }
 }
 
 spec fn are_quiet_hours(quiet: [Hours], state: State, date: Date) -> Bool {
@@ -45,12 +54,20 @@ spec fn are_busy_hours(busy: [Hours], state: State, date: Date, machine: Text) -
     }
 }
 
-proof fn facts_are_enough(facts: Situation, state: State, wanted: Booking, hours: Hours) {
-  require are_standings(facts.listeners, state, wanted)
+proof fn facts_are_enough(
+  facts: Situation,
+  state: State,
+  zone: Zone,
+  wanted: Booking,
+  hours: Hours,
+  margins: [Margins],
+) {
+  require are_standings(facts.listeners, state, wanted, margins)
+  require hourly.are_all_margins(margins, state, zone, state.homes.entries(), wanted.date)
   require are_quiet_hours(facts.quiet, state, wanted.date)
   require are_busy_hours(facts.busy, state, wanted.date, wanted.machine)
   claim if day_adds_up(state, wanted.date) {
-    decides_as_agreed(facts, state, Booking { ..wanted, hours }, facts.may_use_loud_days)
+    decides_as_agreed(facts, state, zone, Booking { ..wanted, hours }, facts.may_use_loud_days)
   }
 
   if not day_adds_up(state, wanted.date) { return }
@@ -61,6 +78,24 @@ proof fn facts_are_enough(facts: Situation, state: State, wanted: Booking, hours
     agreement.needs_loud_day(state, work, homes[i].0, homes[i].1)
       == (home.heard <= home.budget < home.heard + home.per_minute * minutes)
   }
+
+  prove every i, home in facts.listeners {
+    agreement.breaks_ceiling(state, zone, work, homes[i].0)
+      != hourly.have_room(home.margins, home.per_minute, hours.start, hours.end)
+  } by {
+    id = homes[i].0
+    hourly.margins_decide(
+      home.margins,
+      agreement.ceilings_on(state, id, work.date),
+      acoustics(state, id),
+      state.bookings,
+      zone,
+      work,
+    )
+  }
+
+  prove facts.keeps_ceilings(hours.start, hours.end)
+    == every (id, _) in homes { not agreement.breaks_ceiling(state, zone, work, id) }
 
   prove every n in 0..=homes.size {
     facts.listeners[..n]

@@ -7,6 +7,12 @@ pub spec fn has_distinct_ids(rows: [(Text, Booking)]) -> Bool {
   }
 }
 
+pub spec fn are_rows_of(rows: [(Text, Booking)], bookings: Bookings, date: Date) -> Bool {
+  has_distinct_ids(rows)
+    and (every row in rows { row.1.date == date and bookings.entries().has(row) })
+    and every row in bookings.entries() { row.1.date != date or rows.has(row) }
+}
+
 // Two lists have the same sum if they have the same rows, apart from those that add nothing.
 pub proof fn same_rows_same_sum(
   a: [(Text, Booking)],
