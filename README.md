@@ -16,20 +16,40 @@ That's turned into energy, multiplied by the minutes worked, and summed over the
 day's level is that energy averaged over 24 hours. If it's above the home's `limit_db`, the day uses
 one of that home's `loud_days_per_year`.
 
+### Hourly ceilings
+A home may also have up to 12 `ceilings`, such as
+
+    {"days": ["mon", "tue"], "start": "07:00", "end": "19:00", "ceiling_db": 62}
+
+On those days, take any 60 minutes in a row that lie wholly between the start and the end, beginning on
+any minute. The energy that the home hears in them, averaged over 60 minutes, mustn't be above
+`ceiling_db`. **No 60 minutes cross midnight or a ceiling's ends,** so work on either side of those is
+counted apart. They do run across the hour that the clocks skip. Ceilings may overlap, each applies by
+itself, and no loud day lifts one.
+
+- Work that's in any 60 minutes that would be over gets 409 `over_ceiling`, with the `homes` concerned.
+  Every proposal keeps the ceilings too.
+- Saving a machine or a home gets the same if any 60 minutes with work still to come would be over. It
+  also gives the `dates` of the work that's in the way. Finished work alone never blocks it.
+- Each day of a forecast lists the `ceilings` in force, each with the `loudest_db` of its loudest
+  60 minutes, or null if it has no work.
+
 ### When a figure changes
 A new level, distance or screening applies only to the minutes that are still to come, even within one
 booking. Those that are over or under way keep the figures that they were worked under, so a mistyped
-figure can cost a loud day for good. Once any work has begun today, a new `limit_db` applies from
-tomorrow. Each day of a forecast gives the `limit_db` that it's judged by.
+figure can cost a loud day for good. Once any work has begun today, a new `limit_db` and new `ceilings`
+apply from tomorrow. Each day of a forecast gives the `limit_db` that it's judged by.
 
-A new home counts today's earlier work by the paths that it's added with. One that's removed and added
-again keeps what it had heard and, once work has begun, today's limit.
+A new home counts today's earlier work by the paths that it's added with, and its ceilings apply at
+once. One that's removed and added again keeps what it had heard and, once work has begun, today's limit
+and ceilings.
 
 ### When the clock goes back
 The diary follows the clock, and a new `TIME_ZONE`, so hours that come round again can be booked and
 canceled. **Work in them keeps each figure that it had, until that figure is saved again.** New bookings
 count by the present figures, and work before the time on the clock stays as it was. The limits are:
-- Canceling that work, or saving a figure, can change noise that was really made, and give back its loud day.
+- Canceling that work, or saving a figure, can change noise that was really made, and give back its loud
+  day.
 - If the work's machine has been removed, the forecast gives the day's saved level and doesn't list
   that work. A change that has to add the day up gets 409 `clock_went_back`, until the day is over or
   the machine is back. A removed face gives 409 `missing_path` in the same way. If both have been
@@ -40,6 +60,14 @@ count by the present figures, and work before the time on the clock stays as it 
   any machine is saved.
 - A home that was added later has no total for a reopened day until a change adds that day up. A
   booking that does so isn't told of the loud day that the earlier work uses there.
+- A reopened day takes a home's present ceilings, unless the home was last saved once work had begun, or
+  removed, on that day or a later one. The ceilings that it had then hold until that date is over, or
+  until it's saved again.
+- So work in hours that come round again may be over a ceiling, as may work on a night that a new
+  `TIME_ZONE` shortens. It stands, but saving that home or any machine gets 409 `over_ceiling` until the
+  work is canceled, is over or fits.
+- `loudest_db` counts a removed machine or face by the figures that it had. It leaves out work that the
+  home never had a figure for, such as at a face that was removed before the home was added.
 - Figures that were replaced before the diary began to keep them aren't known. A day that was worked under
   those is added up again by the earliest that are.
 
@@ -98,7 +126,7 @@ The manager may do all that a foreman may. An error is `{"error": code, "message
 | Manager | `PUT /members/:id` | `is_foreman`, `home`. A right that's left out is taken away |
 | Manager | `PUT`, `DELETE /machines/:id` | `kind` (drill, breaker or crusher), `level_db` (40 to 140) |
 | Manager | `PUT`, `DELETE /faces/:id` | `description` |
-| Manager | `PUT`, `DELETE /homes/:id` | `address`, `limit_db` (20 to 120), `loud_days_per_year`, and `paths` by face, each with `distance_m` (10 to 20,000) and optionally `screening_db` (0 to 40) |
+| Manager | `PUT`, `DELETE /homes/:id` | `address`, `limit_db` (20 to 120), `loud_days_per_year`, and `paths` by face, each with `distance_m` (10 to 20,000) and optionally `screening_db` (0 to 40). Optionally `ceilings`, each with `days` (mon to sun, with no repeats), `start`, `end` (at least 60 minutes later) and `ceiling_db` (20 to 120) |
 | Foreman | `GET /figures` | All of those figures |
 | Foreman | `POST /bookings` | `machine`, `face`, `date`, `start`, `end`, and optionally `may_use_loud_days: false`. Returns 201 with `uses_loud_day_at`, or 409 with `proposals` |
 | Foreman | `DELETE /bookings/:id` | Cancels it (204), or cuts it short if it's under way (200) |
@@ -122,6 +150,9 @@ src/agreement.stet states the agreement in terms of the stored rows, and most cl
   figures. Each day is judged by the home's present limit, apart from today once work has begun.
 - A home that has a loud day today or later is within its allowance for that year. Its loud days are
   its days over the limit, each counted once.
+- No 60 minutes with work still to come in them are over one of a home's ceilings, loud day or not.
+  Each day is judged by the home's present ceilings, apart from today once work has begun. From then
+  on, today's never change, even at a home that's removed.
 - No work is booked in a granted quiet period, and none is granted over booked work. A request for
   quiet is never moved or decided twice, and only its requester adds it. Only they withdraw it while
   they live at its home, and only the manager when they don't. It's the manager who says where they live.
@@ -133,30 +164,37 @@ src/agreement.stet states the agreement in terms of the stored rows, and most cl
 
 **Proved of a booking:**
 - It's accepted and saved exactly if it's upcoming, its figures are known, its day isn't full, it
-  misses granted quiet and its machine's other work, and every home that it takes over the limit has
-  a loud day that the foreman will use. Work that's refused changes nothing.
+  misses granted quiet and its machine's other work, no 60 minutes that it's in would be over a
+  ceiling, and every home that it takes over the limit has a loud day that the foreman will use. Work
+  that's refused changes nothing.
 - It uses one loud day at each home that it takes over the limit, and none at any other.
-- Each proposal passes that same test of quiet, machine and noise, and names just the homes that it
-  would make loud. Those with the fewest come first. No face that would do is left out, and shorter
-  hours are the longest that would do.
+- Each proposal passes that same test of quiet, machine, ceilings and loud days, and names just the
+  homes that it would make loud. Those with the fewest come first. No face that would do is left out,
+  and shorter hours are the longest that would do.
 - Canceling it takes away just the part that's still to come, and touches no other booking.
 
 **Proved of a forecast:** only the home's residents and the quarry's staff get one. Its levels, limits
-and loud days are those of that home's saved totals. A neighbor's forecast, or its refusal, doesn't depend
-on another home's figures or totals, or on any request for quiet except those granted at their own
-home. That says nothing of how long a reply takes, or of a neighbor who is also a foreman.
+and loud days are those of that home's saved totals. The code that makes one of its days lists just the
+ceilings in force, in order, each with the level of its loudest 60 minutes. A neighbor's forecast, or
+its refusal, doesn't depend on another home's figures, ceilings or totals, present or former, or on any
+request for quiet except those granted at their own home. That says nothing of how long a reply takes,
+or of a neighbor who is also a foreman.
 
 **Where the proofs stop:**
 - They trust the library's store, and say nothing of a request that panics.
-- The totals, allowances and finished work are proved of a diary that began empty, and whose time never
-  goes back. What happens when it does is only tested. Nothing checks the totals of data that's loaded.
-- They share with the code the functions that turn decibels into energy, and the one that reads the
-  quarry's date and time. Those are only tested, as is turning energy back into decibels.
+- The totals, allowances, ceilings and finished work are proved of a diary that began empty, whose time
+  never goes back, and whose zone stays the same. What happens otherwise is only tested. Nothing checks
+  the totals of data that's loaded.
+- They share with the code the functions that turn decibels into energy, and those that find the
+  quarry's date and time, the minutes that its clocks skip, and whether a ceiling is on a date's day of
+  the week. Those are only tested, as is turning energy back into decibels.
 - They begin once a request has been read and its caller is known, and end before a reply becomes JSON.
-  Refusing the hour that the clocks change is only tested. So is putting a booking's reply together:
-  a refusal's reason and homes, and that it carries the proposals for the work that was asked for. So
-  are a day's page, and a forecast's choice of dates, its lists of work and quiet, and its days left.
-- That a home which is removed before any work is booked comes back to that day's limit is only tested.
+  Refusing the hour that the clocks change is only tested. So is putting a booking's reply together: a
+  refusal's reason and homes, and that it carries the proposals for the work that was asked for. So are
+  the homes and dates of a figure's refusal, a day's page, and a forecast's choice of dates, its lists
+  of work and quiet, and its days left.
+- That a home which is removed before any work is booked comes back to that day's limit and ceilings is
+  only tested. So is that a home which is new after work has begun has its ceilings at once.
 - That a valid request is accepted is proved only of the code that books work. For other changes, and
   for the checks below, it's only tested.
 
@@ -167,10 +205,11 @@ today's limits, and the allowance of any home whose total is saved as loud.
 
 **Only tested:** everything else, including races, crashes and retries.
 - The whole server is compared with a plain model in decibels, over drawn bookings, cancellations,
-  grants, withdrawals and changes to the figures. It predicts each refusal and its proposals, and
-  sees that a past day's work and totals always read the same.
+  grants, withdrawals and changes to the figures and ceilings. It predicts each refusal and its
+  proposals, and sees that a past day's work and totals always read the same.
 - Changes are drawn while the clock jumps back and forth, and none gets 500.
 - Restarts are drawn with new and used manager names, and only the last manager added has that role.
 - Every route is run with and without a secret, and has to give outsiders the same replies. The secrets
-  are a waiting, declined or granted request for quiet, its reason, and a home's figures and loud day.
-- The built server is filled with a year of bookings at its size limits.
+  are a waiting, declined or granted request for quiet, its reason, and a home's figures, ceilings and
+  loud day.
+- The built server is filled with a year of bookings at its size limits, with 12 ceilings at each home.

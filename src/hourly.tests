@@ -345,3 +345,15 @@ test "when a booking races a ceiling that it wouldn't fit, only one succeeds" {
     expect statuses == [200, 409] or statuses == [409, 201]
   })
 }
+
+test "a day that comes round again has the ceilings that were replaced once work had begun" {
+  with_mill(manager => {
+    _ = book(manager, work("drill", "north", "08:00", "16:00", tomorrow))
+    scenarios.move_clock(29h)
+    save(manager, "/homes/mill", mill(70))
+    scenarios.move_clock(-24h)
+    expect in_force(manager) == ["62.0", "62.0"]
+    save(manager, "/homes/mill", mill(70))
+    expect in_force(manager) == ["70.0", "70.0"]
+  })
+}
