@@ -9,6 +9,7 @@ import ./access { Foreman }
 import ./agreement { is_kept, keeps_ceilings }
 import ./calendar { Now }
 import ./diary
+import ./hourly
 import ./hours { ClockTime, Hours }
 import ./planning { Refusal }
 import ./proposals { ProposalKind }
@@ -157,7 +158,7 @@ fn refuse(
   may_use_loud_days: Bool,
   refusal: Refusal,
 ) -> Response {
-  margins = diary.margins_on(state, zone, wanted.date)
+  margins = hourly.margins_on(state, zone, wanted.date)
   situation = diary.situation(state, zone, wanted, may_use_loud_days, margins)
   homes = match refusal {
     :over_ceiling => situation.homes_over_ceiling(wanted.hours)

@@ -19,13 +19,6 @@ import ./site { Home }
 import ./sound { Energy, MachineLevel, SoundPath }
 import ./state { Booking, Bookings, Exposure, Machines, State }
 
-// Each home's, in the order of their ids.
-pub fn margins_on(state: State, zone: Zone, date: Date) -> List<Margins> {
-  claim hourly.are_all_margins(result, state, zone, state.homes.entries(), date)
-
-  hourly.margins_on(state, zone, state.homes.all().to_list(), date)
-}
-
 pub fn situation(
   state: State,
   zone: Zone,
@@ -35,6 +28,7 @@ pub fn situation(
 ) -> Situation {
   proved require hourly.are_all_margins(margins, state, zone, state.homes.entries(), wanted.date)
   claim succeeds == is_measured(state, wanted.face)
+  claim if succeeds { state.machines.row(wanted.machine) is not none }
   claim if succeeds {
     every id: Text {
       if state.quiet_periods.row(id) is some(period)
@@ -85,6 +79,7 @@ pub spec fn decides_as_agreed(
 fn listeners_to(state: State, wanted: Booking, margins: [Margins]) -> List<Listener> {
   proved require margins.size == state.homes.entries().size
   claim succeeds == is_measured(state, wanted.face)
+  claim if succeeds { state.machines.row(wanted.machine) is not none }
   claim if succeeds { are_standings(result, state, wanted, margins) }
 
   Booking { date, machine, face, .. } = wanted
@@ -171,7 +166,8 @@ pub fn book(
     }
   }
 
-  facts = situation(state, zone, booking, may_use_loud_days, margins_on(state, zone, booking.date))
+  margins = hourly.margins_on(state, zone, booking.date)
+  facts = situation(state, zone, booking, may_use_loud_days, margins)
   if facts.refusal(booking.hours) is some(refusal) { return :refused(refusal) }
 
   add_work(edit state, id, booking)

@@ -113,7 +113,7 @@ fn save_home(edit state: State, zone: Zone, now: Now, id: Str, home: Home) {
 // Holds a home to the ceilings that it has had today, for the rest of the day. A new home's
 // apply at once.
 fn keep_ceilings(edit state: State, today: Date, id: Str) {
-  had = state.former_ceilings_on(id, today) else state.homes.get(id)?.ceilings
+  had = state.ceilings_held(id, today)
 
   // One that was removed today, before the diary had ceilings, has only left a total.
   if had is none and not state.exposures.has((id, today)) { return }

@@ -367,6 +367,6 @@ test "a home that was removed today, before the diary had ceilings, gets its fir
   var state = State {}
   state.exposures.put(("mill", date), Exposure { energy: 1, limit_db: 50 })
   for id in ["mill", "farm"] { keep_ceilings(edit state, date, id) }
-  expect state.former_ceilings_on("mill", date)?.size == 0
-  expect state.former_ceilings_on("farm", date) is none
+  expect state.ceilings_held("mill", date)?.size == 0
+  expect state.ceilings_held("farm", date) is none
 }

@@ -115,7 +115,7 @@ fn day(state: State, zone: Zone, id: Str, home: Home, date: Date) -> Day {
     .sorted_by(hours => hours.start)
     .map(hours => Quiet { start: ClockTime(hours.start), end: ClockTime(hours.end) })
 
-  in_force = state.ceilings_on(id, home, date)
+  in_force = state.ceilings_on(id, date)
   ceilings = if in_force.is_empty() {
     List<CeilingView>()
   } else {

@@ -291,20 +291,32 @@ fn Heard.margins(self, ceilings: [Ceiling], hours: [Hours]) -> List<Margin> {
 // considered, so they're shared.
 pub type Margins = Frozen<List<Margin>>
 
-// Those of each of these homes, in the same order.
-pub fn margins_on(state: State, zone: Zone, homes: [(Text, Home)], date: Date) -> List<Margins> {
-  proved require agreement.are_saved(state, homes)
-  claim are_all_margins(result, state, zone, homes, date)
+// Every home's, in the order of their ids.
+pub fn margins_on(state: State, zone: Zone, date: Date) -> List<Margins> {
+  claim are_all_margins(result, state, zone, state.homes.entries(), date)
 
-  ceilings = homes.map(((id, home)) => state.ceilings_on(id, home, date))
-  if ceilings.all(own => own.is_empty()) { return List.filled(homes.size, Frozen.of([])) }
+  ids = state.homes.all().keys()
+  ceilings = ids.map(id => state.ceilings_on(id, date))
+
+  // The proof is much quicker if it knows this first.
+  prove every i, (id, _) in state.homes.entries() {
+    ids[i] == id and identical(ceilings[i], agreement.ceilings_on(state, id, date))
+  }
+
+  if ceilings.all(own => own.is_empty()) { return List.filled(ceilings.size, Frozen.of([])) }
 
   (sources, hours) = (sources_on(state, date), calendar.hours_on(zone, date))
+  homes = state.homes.all().to_list()
   var found = List<Margins>()
   for at, (id, home) in homes {
     invariant are_all_margins(found, state, zone, homes[..at], date)
 
-    found.push(Frozen.of(heard_at(state, id, home, sources).margins(ceilings[at], hours)))
+    heard = heard_at(state, id, home, sources)
+    margins = heard.margins(ceilings[at], hours)
+    prove identical(ceilings[at], agreement.ceilings_on(state, id, date))
+    prove heard.is_of(acoustics(state, id), state.bookings, date)
+    prove are_margins(margins, ceilings[at], acoustics(state, id), state.bookings, zone, date)
+    found.push(Frozen.of(margins))
   }
 
   found
@@ -354,7 +366,7 @@ pub fn homes_over(
       == (agreement.is_among(homes, id) and not home_is_within(state, zone, now, id, date))
   }
 
-  ceilings = homes.map(((id, home)) => state.ceilings_on(id, home, date))
+  ceilings = homes.map(((id, _)) => state.ceilings_on(id, date))
   if ceilings.all(own => own.is_empty()) { return [] }
 
   (sources, hours) = (sources_on(state, date), hours_to_come(state, zone, now, date))

@@ -199,12 +199,25 @@ pub fn Situation.longest_part(self, wanted: Hours) -> Hours? {
   room = @room()  // It would be too slow to ask each home about each part.
   var best: Hours? = none
   for start in wanted.start..wanted.end {
+    invariant every earlier in wanted.start..start {
+      every later in earlier + 1..=wanted.end {
+        if @allows(earlier, later) {
+          best is some(found) and later - earlier <= found.end - found.start
+        }
+      }
+    }
+
     // Only a longer part is of interest. If that's refused, so is any that ends later.
     var end = start + (best?.minutes() else 0) + 1
     while end <= wanted.end {
       part = Hours { start, end }
       is_over_ceiling = room.any((hour, minutes) => hour.minutes_shared(part) > minutes)
-      if @refusal_given(part, is_over_ceiling) is not none { break }
+      prove is_over_ceiling != fits(room, start, end)
+      if @refusal_given(part, is_over_ceiling) is not none {
+        prove every later in end..=wanted.end { not @allows(start, later) }
+        break
+      }
+
       best = part
       end += 1
     }

@@ -2,6 +2,7 @@
 import zone { Zone }
 import ./agreement { allows, day_adds_up, is_measured }
 import ./diary
+import ./hourly
 import ./hours { Hours }
 import ./state { Booking, State }
 
@@ -84,7 +85,7 @@ pub fn instead_of(
   }
 
   var found = List<Proposal>()
-  margins = diary.margins_on(state, zone, wanted.date)
+  margins = hourly.margins_on(state, zone, wanted.date)
   here = diary.situation(state, zone, wanted, may_use_loud_days, margins)
   if here.longest_part(wanted.hours) is some(hours) {
     homes_made_loud = here.homes_made_loud(hours)

@@ -249,18 +249,20 @@ pub fn State.limit_on(self, id: Str, home: Home, date: Date) -> DailyLimit {
   @exposures.get((id, date))?.limit_db else home.limit_db
 }
 
-pub fn State.former_ceilings_on(self, id: Str, date: Date) -> Ceilings? {
-  former = try @former_ceilings.get(id)
-  if date <= former.last_day { former.ceilings } else { none }
+// The list that a home is held to on that date, or none if there's no such home then.
+pub fn State.ceilings_held(self, id: Str, date: Date) -> Ceilings? {
+  if @former_ceilings.get(id) is some(former) and date <= former.last_day { return former.ceilings }
+
+  // Every booking asks, so this leaves its paths uncopied.
+  @homes.read(id, home => copy home.ceilings)
 }
 
 // Those that are in force at a home on that day, in the order that they were given.
-pub fn State.ceilings_on(self, id: Str, home: Home, date: Date) -> List<Ceiling> {
-  claim if identical(@homes.row(id), some(home)) {
-    identical(result, agreement.ceilings_on(self, id, date))
-  }
+pub fn State.ceilings_on(self, id: Str, date: Date) -> List<Ceiling> {
+  claim identical(result, agreement.ceilings_on(self, id, date))
 
-  (@former_ceilings_on(id, date) else home.ceilings).filter(ceiling => ceiling.is_on(date))
+  ceilings = @ceilings_held(id, date) else return []
+  ceilings.filter(ceiling => ceiling.is_on(date))
 }
 
 pub fn State.set_exposure(edit self, home: Str, date: Date, exposure: Exposure?) {
