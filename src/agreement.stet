@@ -533,20 +533,4 @@ pub proof fn ceilings_still_kept_later(state: State, zone: Zone, now: Now, later
   require now.today < later.today or (now.today == later.today and now.minute <= later.minute)
   claim if keeps_ceilings(state, zone, now) { keeps_ceilings(state, zone, later) }
   claim if has_present_ceilings(state, now) { has_present_ceilings(state, later) }
-
-  prove every id: Text {
-    every date: Date {
-      if home_is_within(state, zone, now, id, date) { home_is_within(state, zone, later, id, date) }
-    }
-  } by {
-    still_within(
-      ceilings_on(state, id, date),
-      acoustics(state, id),
-      state.bookings,
-      zone,
-      now,
-      later,
-      date,
-    )
-  }
 }

@@ -89,10 +89,6 @@ pub fn hours_on(zone: Zone, date: Date) -> List<Hours> {
   longest = minutes_per_hour + (skipped?.minutes() else 0)
   var found = List<Hours>()
   for start in 0..minutes_per_day {
-    invariant every hours: Hours {
-      found.has(hours) == (hours.start < start and is_an_hour(zone, date, hours))
-    }
-
     for end in start + minutes_per_hour..min(start + longest, minutes_per_day) + 1 {
       invariant every hours: Hours {
         found.has(hours)

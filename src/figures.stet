@@ -7,7 +7,7 @@ import server/http { Request, Response }
 import server/verbs { Verbs }
 import ./access { Foreman, Manager }
 import ./agreement {
-  follows_ceiling_rules, same_home_ceilings, is_kept, keeps_ceilings, same_figures_worked,
+  follows_ceiling_rules, is_kept, keeps_ceilings, same_figures_worked, same_home_ceilings,
 }
 import ./calendar { Now }
 import ./diary

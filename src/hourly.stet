@@ -30,15 +30,11 @@ pub spec fn are_sources(sources: [Source], state: State, date: Date) -> Bool {
 pub fn sources_on(state: State, date: Date) -> List<Source> {
   claim are_sources(result, state, date)
 
-  rows = state.booking_rows_on(date)
-  sources = rows.map(((_, booking)) => Source {
+  state.booking_rows_on(date).map(((_, booking)) => Source {
     booking,
     level: state.machines.get(booking.machine)?.level_db,
     former_levels: state.history.levels.get(booking.machine) else [],
   })
-
-  prove are_of_rows(sources, rows, state, date)
-  sources
 }
 
 // How much more energy each minute brings than the one before it. This way a long booking takes no
@@ -51,16 +47,7 @@ fn rises_from(sources: [Source], paths: Paths, former_paths: FormerPaths) -> Lis
   }
 
   var rises = List.filled(minutes_per_day + 1, i128(0))
-  for at, source in sources {
-    invariant rises.size == 1441
-    invariant every minute in 0..1440 {
-      energy_in(rises, minute)
-        == sources[..at].sum(earlier => earlier.energy_at(paths, former_paths, minute))
-    }
-
-    source.add_to(edit rises, paths, former_paths)
-  }
-
+  for source in sources { source.add_to(edit rises, paths, former_paths) }
   rises
 }
 
@@ -81,7 +68,6 @@ fn Source.add_to(self, edit rises: List<i128>, paths: Paths, former_paths: Forme
   formers = former_paths.get(@booking.face) else []
   var start = @booking.hours.start
   while start < @booking.hours.end {
-    invariant rises.size == 1441 and @booking.hours.start <= start <= @booking.hours.end
     invariant every minute in 0..1440 {
       energy_in(rises, minute)
         == energy_in(old rises, minute)
@@ -146,10 +132,8 @@ fn add_up(rises: [i128]) -> Heard {
 
   var by_minute = List.filled(minutes_per_day + 1, i128(0)), each_minute: i128 = 0
   for minute in 0..minutes_per_day {
-    invariant by_minute.size == 1441 and by_minute[0] == 0 and each_minute == rises[..minute].sum()
-    invariant every done in 0..minute {
-      by_minute[done + 1] == by_minute[done] + energy_in(rises, done)
-    }
+    // A minute's energy is the sum of the rises up to it.
+    invariant each_minute == rises[..minute].sum()
 
     each_minute += rises[minute]
     by_minute[minute + 1] = by_minute[minute] + each_minute
@@ -271,15 +255,7 @@ fn Heard.margins(self, ceilings: [Ceiling], hours: [Hours]) -> List<Margin> {
   budgets = ceilings.map(ceiling => sound.hourly_budget(ceiling.ceiling_db))
   var found = List<Margin>()
   found.reserve(hours.size)
-  for at, hour in hours {
-    invariant every margin in found {
-      hours.has(margin.hour) and margin.is_of(ceilings, @between(margin.hour))
-    }
-
-    invariant every done in hours[..at] {
-      is_free(ceilings, done) or any margin in found { margin.hour == done }
-    }
-
+  for hour in hours {
     budget = lowest_budget(ceilings, budgets, hour) else continue
     found.push(Margin { hour, spare: budget - @during(hour) })
   }
@@ -309,11 +285,8 @@ pub fn margins_on(state: State, zone: Zone, date: Date) -> List<Margins> {
   homes = state.homes.all().to_list()
   var found = List<Margins>()
   for at, (id, home) in homes {
-    invariant are_all_margins(found, state, zone, homes[..at], date)
-
     heard = heard_at(state, id, home, sources)
     margins = heard.margins(ceilings[at], hours)
-    prove identical(ceilings[at], agreement.ceilings_on(state, id, date))
     prove heard.is_of(acoustics(state, id), state.bookings, date)
     prove are_margins(margins, ceilings[at], acoustics(state, id), state.bookings, zone, date)
     found.push(Frozen.of(margins))
@@ -372,12 +345,6 @@ pub fn homes_over(
   (sources, hours) = (sources_on(state, date), hours_to_come(state, zone, now, date))
   var found = List<Text>()
   for at, (id, home) in homes {
-    invariant every other: Text {
-      found.has(other)
-        == (agreement.is_among(homes[..at], other)
-          and not home_is_within(state, zone, now, other, date))
-    }
-
     is_over = heard_at(state, id, home, sources).is_over(ceilings[at], hours)
     prove is_over != home_is_within(state, zone, now, id, date)
     if is_over { found.push(id) }

@@ -213,10 +213,7 @@ pub fn Situation.longest_part(self, wanted: Hours) -> Hours? {
       part = Hours { start, end }
       is_over_ceiling = room.any((hour, minutes) => hour.minutes_shared(part) > minutes)
       prove is_over_ceiling != fits(room, start, end)
-      if @refusal_given(part, is_over_ceiling) is not none {
-        prove every later in end..=wanted.end { not @allows(start, later) }
-        break
-      }
+      if @refusal_given(part, is_over_ceiling) is not none { break }
 
       best = part
       end += 1

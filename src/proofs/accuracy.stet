@@ -97,6 +97,5 @@ pub fn day_shows_ceilings(state: State, zone: Zone, id: Str, home: Home, date: D
 
   prove shown.ceilings.size == ceilings.size
   prove every i, view in shown.ceilings { view.loudest_db == sound.hourly_level(energies[i]) }
-  prove every i, view in shown.ceilings { view.shows(ceilings[i], at, state.bookings, zone, date) }
   shown
 }

@@ -1,25 +1,6 @@
 // Lemmas about what's heard in an hour, and how a change moves it.
 part of agreement
 
-proof fn still_within(
-  ceilings: [Ceiling],
-  at: Acoustics,
-  bookings: Bookings,
-  zone: Zone,
-  now: Now,
-  later: Now,
-  date: Date,
-) {
-  require now.today < later.today or (now.today == later.today and now.minute <= later.minute)
-  claim if is_within(ceilings, at, bookings, zone, now, date) {
-    is_within(ceilings, at, bookings, zone, later, date)
-  }
-
-  prove every hour: Hours {
-    if has_work_to_come(bookings, later, date, hour) { has_work_to_come(bookings, now, date, hour) }
-  }
-}
-
 pub proof fn idle_day_is_within(
   ceilings: [Ceiling],
   at: Acoustics,
@@ -128,18 +109,6 @@ proof fn quieter_is_within(
   claim if is_within(ceilings, was, before, zone, now, date) {
     is_within(ceilings, at, after, zone, now, date)
   }
-
-  prove every hour: Hours {
-    heard_during(at, after, date, hour) <= heard_during(was, before, date, hour)
-  } by {
-    minutes_gain(was, before, at, after, date, hour, 0, hour.start, hour.end)
-  }
-
-  prove every hour: Hours {
-    if is_over_ceiling(ceilings, hour, heard_during(at, after, date, hour)) {
-      is_over_ceiling(ceilings, hour, heard_during(was, before, date, hour))
-    }
-  }
 }
 
 proof fn new_work_is_within(
@@ -182,11 +151,8 @@ proof fn new_work_is_within(
     if date == booking.date and minutes > 0 {
       most = heard_during(at, before, date, hour) + noise_per_minute(at, booking) * minutes
       prove heard_during(at, after, date, hour) <= most
-      prove not is_over_ceiling(ceilings, hour, most)
     } else {
-      prove heard_during(at, after, date, hour) <= heard_during(at, before, date, hour)
       prove has_work_to_come(before, now, date, hour)
-      prove not is_over_ceiling(ceilings, hour, heard_during(at, before, date, hour))
     }
   }
 }
@@ -219,7 +185,6 @@ pub proof fn booking_keeps_ceilings(
     }
   } by {
     if before.homes.row(id) is not none {
-      prove not breaks_ceiling(before, zone, booking, id)
       new_work_is_within(
         ceilings_on(before, id, date),
         acoustics(before, id),
@@ -283,12 +248,6 @@ proof fn less_work_is_within(
     heard_in_minute(at, after, date, minute) <= heard_in_minute(at, before, date, minute)
   } by {
     minute_follows(at, before, after, id, date, minute)
-    if before.row(id) is some(whole) and after.row(id) is some(part) {
-      figures = at.figures(whole)
-      history.hours_change_no_figure(figures.levels, figures.level, whole, part, minute)
-      history.hours_change_no_figure(figures.paths, figures.path, whole, part, minute)
-      prove noise_in_minute(at, part, date, minute) <= noise_in_minute(at, whole, date, minute)
-    }
   }
 
   quieter_is_within(ceilings, at, before, at, after, zone, now, date)
@@ -313,7 +272,6 @@ pub proof fn unused_figures_keep_ceilings(before: State, after: State, zone: Zon
   } by {
     if date >= now.today {
       (was, at) = (acoustics(before, id), acoustics(after, id))
-      prove identical(ceilings_held(after, id, date), ceilings_held(before, id, date))
       same_figures_are_within(
         ceilings_on(before, id, date),
         was,
@@ -346,15 +304,7 @@ proof fn same_figures_are_within(
 
   prove every minute in 0..1440 {
     heard_in_minute(at, bookings, date, minute) == heard_in_minute(was, bookings, date, minute)
-  } by {
-    sum_same(
-      bookings.entries(),
-      row => noise_in_minute(at, row.1, date, minute),
-      row => noise_in_minute(was, row.1, date, minute),
-    )
   }
-
-  quieter_is_within(ceilings, was, bookings, at, bookings, zone, now, date)
 }
 
 // A change to one home leaves the others within their ceilings.
@@ -383,11 +333,5 @@ pub proof fn other_homes_keep_ceilings(
 
   prove every id: Text {
     id == changed or identical(acoustics(after, id), acoustics(before, id))
-  }
-
-  prove every id: Text {
-    every date: Date {
-      id == changed or identical(ceilings_held(after, id, date), ceilings_held(before, id, date))
-    }
   }
 }

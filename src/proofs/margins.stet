@@ -73,13 +73,6 @@ proof fn sources_add_up(
     identical(sources[i].figures(home.paths, former_paths), at.figures(rows[i].1))
   }
 
-  prove every i in 0..rows.size {
-    sources[i].energy_at(home.paths, former_paths, minute)
-      == agreement.noise_in_minute(at, rows[i].1, date, minute)
-  }
-
-  prove sources.sum(source => source.energy_at(home.paths, former_paths, minute))
-    == rows.sum(row => agreement.noise_in_minute(at, row.1, date, minute))
   agreement.same_rows_same_sum(
     rows,
     state.bookings.entries(),
@@ -107,32 +100,6 @@ pub proof fn margins_decide(
   require are_margins(margins, ceilings, at, bookings, zone, work.date)
   claim agreement.would_be_over(ceilings, at, bookings, zone, work)
     != have_room(margins, agreement.noise_per_minute(at, work), work.hours.start, work.hours.end)
-
-  each_minute = agreement.noise_per_minute(at, work)
-  if have_room(margins, each_minute, work.hours.start, work.hours.end) {
-    prove every hour: Hours {
-      minutes = min(hour.end, work.hours.end) - max(hour.start, work.hours.start)
-      if is_an_hour(zone, work.date, hour) and minutes > 0 {
-        not is_over_ceiling(
-          ceilings,
-          hour,
-          heard_during(at, bookings, work.date, hour) + each_minute * minutes,
-        )
-      }
-    }
-  } else {
-    prove every margin in margins {
-      minutes = min(margin.hour.end, work.hours.end) - max(margin.hour.start, work.hours.start)
-      if each_minute * minutes > margin.spare {
-        is_an_hour(zone, work.date, margin.hour)
-          and is_over_ceiling(
-            ceilings,
-            margin.hour,
-            heard_during(at, bookings, work.date, margin.hour) + each_minute * minutes,
-          )
-      }
-    }
-  }
 }
 
 proof fn minutes_add_up(
