@@ -1,9 +1,10 @@
 # Notes
 
 ## Open questions
-- **Do 60 minutes in a row run across the hour that the clocks skip?** They do, since the home hears
-  them with no break. So when 01:00 becomes 02:00, 00:30 to 02:30 is one hour. The alternative is to
-  count the skipped hour as silence, which would let through up to 3 dB more on that night.
+- **Can a booking be changed once its work has begun?** It can't, and gets 409 `already_worked`, since
+  replacing it would take noise that has been made out of the diary (rule 7). Its foreman can still cut
+  it short by canceling, and book the rest afresh. The alternative is to keep the minutes that were
+  worked as a booking of their own, under a new id, and to change only the rest.
 
 ## What must always hold
 1. What my home hears in a day is the sum of every booking's sound energy. Decibels are never added,
@@ -22,6 +23,8 @@
 9. A manager who has been replaced has only the rights that the new one gives.
 10. No booking or change of figures leaves work to come in an hour that's over my home's ceiling, even
     on a loud day.
+11. A change to my booking that's refused never costs me the booking that I had.
+12. Anything that's proposed in place of my change is accepted as a change to that booking.
 
 ## Other rules
 - A limit is averaged over 24 hours (LAeq,24h). One that was agreed for a 10-hour working day has to be
@@ -43,7 +46,10 @@
   366 days ahead. Work can't include the hour that the clocks skip or repeat.
 - A machine works at one face at a time. Several may share a face.
 - A face can't be booked until every home has a distance from it.
-- Only its foreman or the manager cancels a booking. A dismissed foreman's bookings stand.
+- Only its foreman or the manager changes or cancels a booking. A dismissed foreman's bookings stand.
+- A change to a booking is judged as a new booking would be if the old one weren't there, and counts by
+  the present figures. An unknown id, another foreman's booking and `already_worked` come before any
+  reason to refuse the new work, but after a body that can't be read.
 - Proposals follow the request's `may_use_loud_days`, and those that use the fewest come first. They
   reserve nothing.
 - A new figure is refused if work today or later would then lack a distance, even if it's finished, or
