@@ -129,6 +129,7 @@ The manager may do all that a foreman may. An error is `{"error": code, "message
 | Manager | `PUT`, `DELETE /homes/:id` | `address`, `limit_db` (20 to 120), `loud_days_per_year`, and `paths` by face, each with `distance_m` (10 to 20,000) and optionally `screening_db` (0 to 40). Optionally `ceilings`, each with `days` (mon to sun, with no repeats), `start`, `end` (at least 60 minutes later) and `ceiling_db` (20 to 120) |
 | Foreman | `GET /figures` | All of those figures |
 | Foreman | `POST /bookings` | `machine`, `face`, `date`, `start`, `end`, and optionally `may_use_loud_days: false`. Returns 201 with `uses_loud_day_at`, or 409 with `proposals` |
+| Foreman | `PUT /bookings/:id` | The same. Replaces a booking that hasn't begun, which keeps its id and its foreman (200). The new work is judged as if the old weren't there, and if it's refused, the booking stands |
 | Foreman | `DELETE /bookings/:id` | Cancels it (204), or cuts it short if it's under way (200) |
 | Foreman | `GET /days/:date` | The bookings and granted quiet periods, with their ids, and each home's total, even if it's since been removed |
 | Neighbor | `POST /quiet-periods` | `date`, `start`, `end`, and optionally `reason` |

@@ -13,7 +13,8 @@ pub const manager_role = 2
 pub type Manager = http.Staff<Text>
 pub type Foreman = verbs.HasRole<Text, foreman_role>
 
-pub fn check_may_cancel(tx: Tx, booking: Booking) {
+// Canceling is a change too.
+pub fn check_may_change(tx: Tx, booking: Booking) {
   if booking.foreman != tx.user_id and tx.role < manager_role {
     fail error.forbidden("That's another foreman's booking.", code: "not_yours")
   }

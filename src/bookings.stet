@@ -18,6 +18,7 @@ import ./state { Booking, database, max_bookings_per_day, State }
 
 pub fn add_routes(edit router: http.Router<Text>) {
   router.write("POST /bookings", create)
+  router.write("PUT /bookings/:id", change)
   router.write("DELETE /bookings/:id", cancel)
   router.read("GET /days/:date", show_day)
 }
@@ -54,12 +55,17 @@ data NewBooking is Json {
   may_use_loud_days: Bool = true,
 }
 
+fn NewBooking.checked_hours(self) -> Hours {
+  hours = Hours.from_request(@start, @end)
+  calendar.check_no_clock_change(@date, hours)
+  hours
+}
+
 data Accepted is Json { booking: BookingView, uses_loud_day_at: List<Text> }
 
 fn create(foreman: Foreman, request: Request, new: NewBooking) -> Response {
-  NewBooking { date, start, end, machine, face, may_use_loud_days } = new
-  hours = Hours.from_request(start, end)
-  calendar.check_no_clock_change(date, hours)
+  NewBooking { date, machine, face, may_use_loud_days, .. } = new
+  hours = new.checked_hours()
   database.write(request, foreman.caller, (state, tx) => {
     booking = Booking {
       date,
@@ -77,6 +83,7 @@ fn create(foreman: Foreman, request: Request, new: NewBooking) -> Response {
       tx.new_id(),
       booking,
       may_use_loud_days,
+      success: 201,
     )
   })
 }
@@ -98,13 +105,14 @@ fn place(
   id: Str,
   booking: Booking,
   may_use_loud_days: Bool,
+  success: http.Success,
 ) -> Response {
   proved require booking.next_revision == state.history.next_revision
   claim if is_kept(old state, now) { succeeds == is_in_order(old state, now, booking) }
   claim if succeeds and is_kept(old state, now) {
     is_kept(state, now)
       and if agreement.allows(old state, zone, booking, may_use_loud_days) {
-        result.status == 201 and state.bookings.row(id) == booking
+        result.status == success and state.bookings.row(id) == booking
       } else {
         result.status == 409 and identical(state, old state)
       }
@@ -130,7 +138,7 @@ fn place(
       }
 
       diary.check_reopened_day(state, date)
-      http.json_of(201, Accepted { booking: view(id, booking), uses_loud_day_at: homes })
+      http.json_of(success, Accepted { booking: view(id, booking), uses_loud_day_at: homes })
     }
     :refused(refusal) => refuse(state, zone, booking, may_use_loud_days, refusal)
   }
@@ -188,9 +196,50 @@ table explain(refusal: Refusal) -> Str {
   :needs_loud_day    => "That would use a loud day."
 }
 
+fn change(foreman: Foreman, request: Request, id: Str, new: NewBooking) -> Response {
+  NewBooking { date, machine, face, may_use_loud_days, .. } = new
+  database.write(request, foreman.caller, (state, tx) => {
+    booked = error.found(state.bookings.get(id))
+    access.check_may_change(tx, booked)
+    now = calendar.at(tx.now)
+    if now.has_begun(booked.date, booked.hours) {
+      fail error.conflict(
+        "That work has begun. Cancel any that's left, and book it afresh.",
+        code: "already_worked",
+      )
+    }
+
+    booking = Booking {
+      date,
+      hours: new.checked_hours(),
+      machine,
+      face,
+      foreman: booked.foreman,
+      next_revision: state.history.next_revision,
+    }
+
+    rebook(edit state, calendar.given_zone(), now, id, booking, may_use_loud_days)
+  })
+}
+
+// The new work is placed in a draft of the diary, so the old booking stands unless that succeeds.
+fn rebook(
+  edit state: State,
+  zone: Zone,
+  now: Now,
+  id: Str,
+  booking: Booking,
+  may_use_loud_days: Bool,
+) -> Response {
+  var draft = diary.without(state, now, id)
+  reply = place(edit draft, zone, now, id, booking, may_use_loud_days, success: 200)
+  if reply.status == 200 { state = draft }
+  reply
+}
+
 fn cancel(foreman: Foreman, request: Request, id: Str) -> Response {
   database.write(request, foreman.caller, (state, tx) => {
-    access.check_may_cancel(tx, error.found(state.bookings.get(id)))
+    access.check_may_change(tx, error.found(state.bookings.get(id)))
     done = diary.cancel(edit state, calendar.at(tx.now), id) else return http.empty(204)
     http.json_of(200, view(id, done))
   })

@@ -1,6 +1,6 @@
 import tasks
-import server/scenarios { TestClient }
-import ./scenes { book, booking_path, foreman, home, today, tomorrow, with_quarry, work }
+import server/scenarios { Reply, TestClient }
+import ./scenes { book, booking_path, foreman, home, offers, today, tomorrow, with_quarry, work }
 
 with scenarios
 
@@ -176,5 +176,184 @@ test "when the date goes back to a loud day that's no longer allowed, changes to
 
     expect manager.put("/homes/mill", home(near: "north")).status() == 200
     expect manager.delete(booking).text_at("end") == "15:00"
+  })
+}
+
+// A scene's today is a Monday too.
+const monday = "2027-03-08"
+const tuesday = "2027-03-09"
+
+fn drilling(date: Str, start: Str, end: Str) -> Text { work("drill", "north", start, end, date) }
+
+// The mill is the only home. Both machines reach it at 60 dB from the north face, and at 40 dB from
+// the south. Fred has booked the drill for `monday`, which uses the mill's one loud day. The scene
+// gets the manager, Fred and that booking's path.
+fn with_loud_monday(scene: fn(TestClient, TestClient, Str)) {
+  scenes.with_server(() => {
+    manager = scenes.log_in("meg")
+    mill = home(near: "north").replace(`,"screening_db":5`, "")
+    for (path, body) in [
+      ("/machines/drill", scenes.machine("drill", 80)),
+      ("/machines/breaker", scenes.machine("breaker", 80)),
+      ("/faces/north", `{"description":"A face"}`),
+      ("/faces/south", `{"description":"A face"}`),
+      ("/homes/mill", scenes.with_ceilings(mill, [scenes.ceiling("00:00", "07:00", 42)])),
+    ] {
+      expect manager.put(path, body).status() == 200
+    }
+
+    fred = foreman(manager, "fred")
+    scene(manager, fred, booking_path(book(fred, drilling(monday, "08:00", "16:00"))))
+  })
+}
+
+fn both_days(staff: TestClient) -> List<Text> {
+  [monday, tuesday].map(date => staff.get("/days/{date}").body)
+}
+
+// The mill's forecast for Monday and Tuesday, and the loud days that it has used.
+fn outlook(staff: TestClient) -> Text {
+  forecast = staff.get("/homes/mill/forecast?from={monday}&days=2")
+  ["days.0.level_db", "days.1.level_db", "loud_days.0.used"]
+    .map(field => forecast.json_at(field))
+    .join(" ")
+}
+
+// Sends a change that has to be refused for this reason, and to leave both days as they were.
+fn refused_change(staff: TestClient, path: Str, body: Str, status: Int, code: Str) -> Reply {
+  before = both_days(staff)
+  reply = staff.put(path, body)
+  expect reply.status() == status and reply.text_at("error") == code
+  expect both_days(staff) == before
+  reply
+}
+
+test "a change can take over its booking's hours and loud day" {
+  with_loud_monday((_, fred, path) => {
+    changed = fred.put(path, drilling(monday, "09:00", "17:00"))
+    expect changed.status() == 200 and booking_path(changed) == path
+    expect changed.json_at("uses_loud_day_at") == `["mill"]`
+    expect changed.text_at("booking.start") == "09:00" and changed.text_at("booking.end") == "17:00"
+    expect fred.get("/days/{monday}").json_at("bookings") == "[{changed.json_at("booking")}]"
+    expect level_at_mill(fred, monday) == "55.3"
+
+    again = fred.put(path, drilling(monday, "09:00", "17:00"))
+    expect again.status() == 200 and again.body == changed.body
+
+    longer = scenes.keeping_loud_days(drilling(monday, "09:00", "18:00"))
+    refused = refused_change(fred, path, longer, 409, "needs_loud_day")
+    expect offers(refused) == ["north 09:00 11:24", "south 09:00 18:00"]
+  })
+}
+
+test "a loud day moves with its booking, and comes back when the work is quieter" {
+  with_loud_monday((_, fred, path) => {
+    expect fred.put(path, drilling(tuesday, "08:00", "16:00")).status() == 200
+    expect outlook(fred) == `null 55.3 ["2027-03-09"]`
+
+    quieter = fred.put(path, work("breaker", "south", "08:00", "16:00", tuesday))
+    expect quieter.status() == 200 and quieter.json_at("uses_loud_day_at") == "[]"
+    if each(false, true) { scenarios.start([]) }
+    expect outlook(fred) == "null 35.3 []"
+    expect fred.get("/homes/mill/forecast").int_at("loud_days.0.left") == 1
+    expect fred.get("/days/{tuesday}").json_at("bookings") == "[{quieter.json_at("booking")}]"
+  })
+}
+
+test "a change can't take another booking's hours, or a loud day that it still needs" {
+  with_loud_monday((_, fred, path) => {
+    _ = book(fred, work("breaker", "north", "16:00", "19:00", monday))
+    next_day = drilling(tuesday, "08:00", "16:00")
+    too_loud = refused_change(fred, path, next_day, 409, "no_loud_days_left")
+    expect too_loud.json_at("homes") == `["mill"]`
+    expect offers(too_loud) == ["north 08:00 10:24", "south 08:00 16:00"]
+
+    breaking = work("breaker", "north", "15:00", "17:00", monday)
+    expect offers(refused_change(fred, path, breaking, 409, "machine_busy"))
+      == ["north 15:00 16:00"]
+    expect level_at_mill(fred, monday) == "56.7"
+
+    expect fred.put(path, drilling(tuesday, "08:00", "10:24")).status() == 200
+    expect outlook(fred) == `51.0 50.0 ["2027-03-08"]`
+  })
+}
+
+test "a change keeps granted quiet and the ceilings" {
+  with_loud_monday((manager, fred, path) => {
+    quiet = scenes.request_quiet(scenes.neighbor(manager, "ann", "mill"), "12:00", "13:00", tuesday)
+    expect manager.post("{quiet}/grant", "").status() == 200
+    midday = refused_change(fred, path, drilling(tuesday, "11:00", "15:00"), 409, "quiet_period")
+    expect offers(midday) == ["north 13:00 15:00"]
+
+    early = refused_change(fred, path, drilling(monday, "06:00", "14:00"), 409, "over_ceiling")
+    expect early.json_at("homes") == `["mill"]`
+    expect offers(early) == ["south 06:00 14:00", "north 07:00 14:00"]
+    expect early.json_at("proposals.1.uses_loud_day_at") == `["mill"]`
+  })
+}
+
+test "only its foreman or the manager changes a booking, and it stays that foreman's" {
+  with_loud_monday((manager, fred, path) => {
+    (gus, ann) = (foreman(manager, "gus"), scenes.neighbor(manager, "ann", "mill"))
+    later = drilling(monday, "09:00", "17:00")
+    for body in [later, drilling(monday, "17:00", "09:00")] {
+      _ = refused_change(gus, path, body, 403, "not_yours")
+      expect ann.put(path, body).status() == 403
+      expect fred.put("/bookings/unknown", body).status() == 404
+    }
+
+    changed = manager.put(path, later)
+    expect changed.status() == 200
+    expect changed.text_at("booking.foreman") == fred.get("/me").text_at("id")
+    expect fred.delete(path).status() == 204
+  })
+}
+
+test "a change that can't be worked out is refused as a booking would be" {
+  with_loud_monday((manager, fred, path) => {
+    expect manager.put("/faces/west", `{"description":"Not yet measured"}`).status() == 200
+    for (body, status, code) in [
+      (work("saw", "north", "08:00", "09:00", monday), 400, "unknown_machine"),
+      (work("drill", "east", "08:00", "09:00", monday), 400, "unknown_face"),
+      (work("drill", "west", "08:00", "09:00", monday), 409, "missing_path"),
+      (drilling(monday, "23:00", "01:00"), 400, "bad_hours"),
+      (drilling("2027-03-28", "01:00", "02:00"), 400, "clock_change"),
+      (drilling(today, "08:59", "10:00"), 400, "in_the_past"),
+      (drilling("9999-12-31", "08:00", "09:00"), 400, "too_far_ahead"),
+    ] {
+      expect refused_change(fred, path, body, status, code).body
+        == fred.post("/bookings", body).body
+    }
+  })
+}
+
+test "a change keeps its place on a full day, and can't take one on another" {
+  with_loud_monday((_, fred, path) => {
+    for minute in 9 * 60..9 * 60 + 99 {
+      (start, end) = ("{ClockTime(minute)}", "{ClockTime(minute + 1)}")
+      _ = book(fred, work("breaker", "south", start, end, monday))
+    }
+
+    expect fred.put(path, drilling(monday, "09:00", "17:00")).status() == 200
+    other = booking_path(book(fred, work("drill", "south", "18:00", "19:00", tuesday)))
+    _ = refused_change(
+      fred,
+      other,
+      work("drill", "south", "18:00", "19:00", monday),
+      409,
+      "day_full",
+    )
+  })
+}
+
+test "a booking can be changed until its first minute is under way, and then its noise stays" {
+  with_loud_monday((_, fred, path) => {
+    scenarios.move_clock(7 * 24h - 1h - 30s)
+    expect fred.put(path, drilling(monday, "08:00", "15:00")).status() == 200
+
+    scenarios.move_clock(each(1m, 4h, 7h + 1m, 20h))
+    for body in [drilling(tuesday, "08:00", "16:00"), drilling(monday, "08:00", "14:00")] {
+      _ = refused_change(fred, path, body, 409, "already_worked")
+    }
   })
 }

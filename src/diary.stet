@@ -328,6 +328,13 @@ pub fn cancel(edit state: State, now: Now, id: Str) -> Booking? {
   done
 }
 
+// The diary as it would be if a booking that hasn't begun weren't there.
+pub fn without(state: State, now: Now, id: Str) -> State {
+  var rest = copy state
+  _ = cancel(edit rest, now, id)
+  rest
+}
+
 // An allowance may be lowered once a loud day is past, and that day may then come round again.
 pub fn check_reopened_day(state: State, date: Date) {
   claim every now: Now {

@@ -1,7 +1,7 @@
 import json
 import tasks
 import server/scenarios { Reply, TestClient }
-import ./scenes { book, ceiling, machine, today, tomorrow, with_ceilings, work }
+import ./scenes { book, ceiling, machine, offers, today, tomorrow, with_ceilings, work }
 import ./sound { Decibels }
 
 with scenarios
@@ -137,12 +137,6 @@ test "a new home's ceilings apply at once, and are then today's even if it has n
     expect (shown == "[]") == (first == plain_mill())
     save(manager, "/homes/farm", next)
     expect forecast(manager, today, "ceilings", "farm") == shown
-  })
-}
-
-fn offers(refused: Reply) -> List<Text> {
-  List.filled_by(refused.int_at("proposals.size"), i => {
-    ["face", "start", "end"].map(field => refused.text_at("proposals.{i}.{field}")).join(" ")
   })
 }
 

@@ -49,8 +49,9 @@ fn set_up_neighbor(name: Str) -> Customer {
   expect resident.get("/homes/{name}/forecast").status() == 200
   expect manager.post("{request_quiet(resident, "12:00", "14:00")}/grant", "").status() == 200
   _ = request_quiet(resident, "09:00", "11:00")
-  canceled = book(manager, work("crusher", "south", "15:00", "15:10"))
-  expect manager.delete(scenes.booking_path(canceled)).status() == 204
+  booking = scenes.booking_path(book(manager, work("crusher", "south", "15:00", "15:10")))
+  expect manager.put(booking, work("crusher", "south", "15:05", "15:15")).status() == 200
+  expect manager.delete(booking).status() == 204
   expect manager.put("/faces/spare", `{"description":"Worked out"}`).status() == 200
   Customer { people: [resident], staff: [manager], staff_only: staff_routes }
 }

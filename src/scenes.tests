@@ -131,6 +131,12 @@ pub fn book(staff: TestClient, body: Str) -> Reply {
   reply
 }
 
+pub fn offers(refused: Reply) -> List<Text> {
+  List.filled_by(refused.int_at("proposals.size"), i => {
+    ["face", "start", "end"].map(field => refused.text_at("proposals.{i}.{field}")).join(" ")
+  })
+}
+
 pub fn booking_path(accepted: Reply) -> Text { "/bookings/{accepted.text_at("booking.id")}" }
 
 pub fn quiet_hours(start: Str, end: Str, date: Str = tomorrow) -> Text {
