@@ -63,6 +63,11 @@ fn clock(minutes: Int) -> Text {
   "{(minutes % 1440 / 60).zero_pad(2)}:{(minutes % 60).zero_pad(2)}"
 }
 
+fn minutes_of(time: Str) -> Int {
+  (some(hour), some(minute)) = (time[..2].to_int(), time[3..].to_int()) else panic("it's a time")
+  hour * 60 + minute
+}
+
 fn days_of_year(day: Int) -> List<Int> {
   if day < 3 { [0, 1, 2] } else { [3] }
 }
@@ -73,6 +78,7 @@ type Model {
   pace: Int,   // how many minutes pass at a time
   reach: Int,  // how many days, from today, work and quiet are drawn from
   has_caps: Bool = false,
+  has_changes: Bool = false,  // whether each step may be followed by a change to a booking
   now: Int = 9 * 60 + 1,
   levels: Map<Text, Int> = Map.of_pairs([("drill", 80), ("breaker", 90), ("crusher", 80)]),
   faces: Set<Text> = Set.of(["north", "south"]),
@@ -326,21 +332,27 @@ fn Model.draw_span(edit self) -> Span {
   Span { start, end: start + [10, 72, 144, 145, 300][@rng.below(5)] }
 }
 
-fn Model.try_booking(edit self, manager: TestClient) {
+fn Model.draw_job(edit self) -> Job {
   var job = Job { span: @draw_span(), machine: @draw(machine_ids), face: @draw(face_ids) }
   if not @faces.has(job.face) { job.face = @draw(face_ids) }  // An unknown face is a dull case.
-  may_use_loud_days = @rng.below(4) > 0
-  Span { start, end } = job.span
-  body = scenes.work(job.machine, job.face, clock(start), clock(end), dates[job.span.day()])
-  reply =
-    manager.post("/bookings", if may_use_loud_days { body } else { scenes.keeping_loud_days(body) })
-  if start < @now or not @levels.has(job.machine) or not @faces.has(job.face) {
+  job
+}
+
+fn Job.body(self, may_use_loud_days: Bool) -> Text {
+  plain = scenes.work(@machine, @face, clock(@span.start), clock(@span.end), dates[@span.day()])
+  if may_use_loud_days { plain } else { scenes.keeping_loud_days(plain) }
+}
+
+// Checks the reply to a request for work, and adds the work if that was accepted.
+fn Model.settle_job(edit self, job: Job, may_use_loud_days: Bool, reply: Reply, success: Int) {
+  if job.span.start < @now or not @levels.has(job.machine) or not @faces.has(job.face) {
     expect reply.status() == 400
     return
   }
 
-  if reply.status() == 201 {
-    job.path = scenes.booking_path(reply)
+  var path = ""
+  if reply.status() == success {
+    path = scenes.booking_path(reply)
     expect reply.json_at("uses_loud_day_at") == json.encode(@made_loud(job))
   } else {
     @check_refusal(job, may_use_loud_days, reply)
@@ -349,8 +361,51 @@ fn Model.try_booking(edit self, manager: TestClient) {
   if not may_use_loud_days and @is_measured(job.face) and not @made_loud(job).is_empty() {
     expect reply.status() == 409
   } else {
-    @settle(@with_job(job), reply.status(), 201)
+    @settle(@with_job(Job { ..job, path }), reply.status(), success)
   }
+}
+
+fn Model.try_booking(edit self, manager: TestClient) {
+  (job, may_use_loud_days) = (@draw_job(), @rng.below(4) > 0)
+  reply = manager.post("/bookings", job.body(may_use_loud_days))
+  @settle_job(job, may_use_loud_days, reply, 201)
+}
+
+// The new work is judged as a booking would be if the old weren't there.
+fn Model.try_changing(edit self, manager: TestClient) {
+  if @jobs.is_empty() { return }
+  (job, may_use_loud_days) = (@draw_job(), @rng.below(4) > 0)
+  booked = @jobs.remove(@rng.below(@jobs.size))
+  var reply = manager.put(booked.path, job.body(may_use_loud_days))
+  if booked.span.start < @now {
+    expect reply.status() == 409 and reply.text_at("error") == "already_worked"
+  } else {
+    @settle_job(job, may_use_loud_days, reply, 200)
+  }
+
+  // Half the time, the foreman takes up one of the proposals.
+  if reply.contains("proposals") and reply.int_at("proposals.size") > 0 and @rng.below(2) == 0 {
+    offer = job.as_proposed(reply, @rng.below(reply.int_at("proposals.size")))
+    reply = manager.put(booked.path, offer.body(may_use_loud_days))
+    expect reply.status() == 200
+    @settle_job(offer, may_use_loud_days, reply, 200)
+  }
+
+  if reply.status() == 200 {
+    expect scenes.booking_path(reply) == booked.path
+  } else {
+    @jobs.push(booked)
+  }
+}
+
+fn Job.as_proposed(self, refused: Reply, i: Int) -> Job {
+  midnight = @span.day() * 1440
+  span = Span {
+    start: midnight + minutes_of(refused.text_at("proposals.{i}.start")),
+    end: midnight + minutes_of(refused.text_at("proposals.{i}.end")),
+  }
+
+  Job { ..self, span, face: refused.text_at("proposals.{i}.face") }
 }
 
 fn Model.try_canceling(edit self, manager: TestClient) {
@@ -570,6 +625,7 @@ fn Model.run(edit self) {
         else => @let_time_pass()
       }
 
+      if @has_changes and @rng.below(2) == 0 { @try_changing(manager) }
       for home in @homes.keys() { @check_forecast(manager, home) }
       @check_past_days(manager)
     }
@@ -592,5 +648,13 @@ test "the server agrees with a plain model when homes have ceilings" {
   set_time_limit(5m)
   (pace, reach) = each((7 * 60, 4), (50, 1))
   var model = Model { rng: random.new(each(120..160)), pace, reach, has_caps: true }
+  model.run()
+}
+
+test "the server agrees with a plain model when bookings are changed" {
+  set_time_limit(5m)
+  (pace, reach) = each((7 * 60, 4), (50, 1))
+  has_caps = each(false, true)
+  var model = Model { rng: random.new(each(160..180)), pace, reach, has_caps, has_changes: true }
   model.run()
 }
