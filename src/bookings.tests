@@ -357,3 +357,63 @@ test "a booking can be changed until its first minute is under way, and then its
     }
   })
 }
+
+test "changed work counts by the present figures, even in hours that come round again" {
+  with_loud_monday((manager, fred, path) => {
+    scenarios.move_clock(7 * 24h + 8h)
+    expect manager.put("/machines/drill", scenes.machine("drill", 70)).status() == 200
+    scenarios.move_clock(-10h)
+    expect level_at_mill(fred, monday) == "55.3"
+    expect fred.put(path, drilling(monday, "08:00", "16:00")).status() == 200
+    expect outlook(fred) == "45.3 null []"
+  })
+}
+
+test "a booking that races a change never gets the loud day that it's moving" {
+  with_loud_monday((manager, fred, path) => {
+    statuses = simulate(only: [], () => tasks.map_index(2, i => if i == 0 {
+      fred.put(path, drilling(tuesday, "08:00", "16:00")).status()
+    } else {
+      manager.post("/bookings", drilling("2027-03-10", "08:00", "16:00")).status()
+    }))
+
+    expect statuses == [200, 409]
+    expect outlook(fred) == `null 55.3 ["2027-03-09"]`
+  })
+}
+
+test "when two changes race for the same hours, the loser keeps its booking" {
+  with_loud_monday((manager, fred, path) => {
+    other = book(manager, work("breaker", "south", "08:00", "09:00", monday))
+    (staff, paths) = ([fred, manager], [path, booking_path(other)])
+    statuses = simulate(only: [], () => tasks.map_index(2, i => {
+      staff[i].put(paths[i], drilling(tuesday, "08:00", "09:00")).status()
+    }))
+
+    expect statuses.sorted() == [200, 409]
+    for i, status in statuses {
+      page = fred.get("/days/{if status == 200 { tuesday } else { monday }}")
+      expect page.int_at("bookings.size") == 1
+      expect "/bookings/{page.text_at("bookings.0.id")}" == paths[i]
+    }
+  })
+}
+
+test "whatever fails, a booking is on just one day, and a retry doesn't undo a later change" {
+  set_time_limit(120s)
+  with_loud_monday((_, fred, path) => {
+    retrying = fred.with_header("idempotency-key", "key")
+    next_day = drilling(tuesday, "08:00", "16:00")
+    reply = simulate(() => retrying.put(path, next_day))
+    if outlook(fred) != `null 55.3 ["2027-03-09"]` {
+      expect reply.end is not :status(200)
+      expect outlook(fred) == `55.3 null ["2027-03-08"]`
+    }
+
+    moved = retrying.put(path, next_day)
+    expect moved.status() == 200
+    expect fred.put(path, drilling(monday, "09:00", "17:00")).status() == 200
+    expect retrying.put(path, next_day).body == moved.body
+    expect outlook(fred) == `55.3 null ["2027-03-08"]`
+  })
+}

@@ -207,15 +207,25 @@ fn draw_change(edit rng: random.Rng, manager: TestClient, date: Str, has_ceiling
     7 => manager.delete(home)
     8 => manager.put("/faces/south", `{"description":"A face"}`)
     9 => manager.delete("/faces/south")
-    10 => {
-      booked = json.parse(manager.get("/days/{date}").body)
-      manager.delete("/bookings/{booked.at("bookings").item(0).at("id").opt_text() else "none"}")
-    }
+    10 => manager.delete(first_booking(manager, date))
     else => {
       hour = 10 + rng.below(10)
       manager.post("/bookings", work(machine, face, "{hour}:00", "{hour + 3}:00", date))
     }
   }
+}
+
+// Asks to change a booking on any of the dates to work on this one.
+fn draw_rebooking(edit rng: random.Rng, manager: TestClient, date: Str) -> Reply {
+  path = first_booking(manager, dates[rng.below(3)])
+  (machine, face) = (["drill", "breaker"][rng.below(2)], ["north", "south"][rng.below(2)])
+  hour = 10 + rng.below(10)
+  manager.put(path, work(machine, face, "{hour}:00", "{hour + 3}:00", date))
+}
+
+fn first_booking(manager: TestClient, date: Str) -> Text {
+  booked = json.parse(manager.get("/days/{date}").body)
+  "/bookings/{booked.at("bookings").item(0).at("id").opt_text() else "none"}"
 }
 
 fn whole_diary(manager: TestClient) -> List<Text> {
@@ -230,7 +240,7 @@ fn totals(manager: TestClient, date: Str) -> Map<Text, Map<Text, json.Tree>> {
 test "however the clock moves, each request is answered, and finished days read the same" {
   set_time_limit(5m)
   var rng = random.new(each(0..40))
-  has_ceilings = each(false, true)
+  (has_ceilings, has_rebookings) = each((false, false), (true, false), (true, true))
   with_quarry(manager => {
     var hour = 9                      // since the first date began
     var missed = Set<(Text, Text)>()  // each home, with any date on which it was away for some work
@@ -243,12 +253,19 @@ test "however the clock moves, each request is answered, and finished days read 
 
       today = dates[hour / 24]
       (diary, heard) = (whole_diary(manager), totals(manager, today))
-      status = draw_change(edit rng, manager, today, has_ceilings).status()
+      is_rebooking = has_rebookings and rng.below(3) == 0
+      status = if is_rebooking {
+        draw_rebooking(edit rng, manager, today).status()
+      } else {
+        draw_change(edit rng, manager, today, has_ceilings).status()
+      }
+
       expect status < 500
       if status >= 400 { expect whole_diary(manager) == diary }
 
       page = json.parse(diary[hour / 24])
-      is_finished = status != 201 and page.at("bookings")
+      adds_work = status == if is_rebooking { 200 } else { 201 }
+      is_finished = not adds_work and page.at("bookings")
         .items()
         .all(booking => { booking.at("end").text() <= "{(hour % 24).zero_pad(2)}:00" })
 
