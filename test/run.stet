@@ -62,6 +62,17 @@ fn set_up_site(api: web.Client) {
 }
 
 fn book(api: web.Client, date: Date, machine: Int, end: Str) -> web.Response {
+  send_work(api, "POST", "/bookings", date, machine, end)
+}
+
+fn send_work(
+  api: web.Client,
+  method: Str,
+  path: Url,
+  date: Date,
+  machine: Int,
+  end: Str,
+) -> web.Response {
   body = json.object()
     .put("machine", "m{machine}")
     .put("face", "f{machine % 50}")
@@ -69,8 +80,8 @@ fn book(api: web.Client, date: Date, machine: Int, end: Str) -> web.Response {
     .put("start", "00:00")
     .put("end", end)
     .finish()
-  request = web.Request { method: "POST", body: :bytes("application/json", body) }
-  :response(response) = api.send("/bookings", request) else panic("the server didn't answer")
+  request = web.Request { method, body: :bytes("application/json", body) }
+  :response(response) = api.send(path, request) else panic("the server didn't answer")
   response
 }
 
@@ -147,6 +158,26 @@ fn check_ceilings(api: web.Client, first: Date) {
   timed("the figures", () => _ = api.get("/figures"))
 }
 
+// The first day has room for one more booking, and the next is full.
+fn check_changes(api: web.Client, first: Date) {
+  full = day(first, 1)
+  booking = api.get("/days/{full}").json().at("bookings").item(0)
+  path: Url = "/bookings/{booking.at("id").text()}"
+  timed("a change that's refused", () => {
+    refusal = send_work(api, "PUT", path, full, 100, "24:00").json()
+    if refusal.at("proposals").item(0).at("end").text() != "02:24" { panic("a wrong proposal") }
+  })
+
+  timed(
+    "a change to another day and back",
+    () => for date in [first, full] {
+      if send_work(api, "PUT", path, date, 100, "02:24").status != 200 {
+        panic("a change was refused")
+      }
+    },
+  )
+}
+
 fn main() {
   url = settings.url("URL") else panic("URL isn't set")
   var api = web.Client { site: web.site(url) }, server = start()
@@ -156,6 +187,7 @@ fn main() {
   set_up_site(api)
   fill_diary(api, first)
   check_ceilings(api, first)
+  check_changes(api, first)
 
   _ = exec.stop(server, :kill, 0s)
   server = start()
