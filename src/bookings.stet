@@ -231,10 +231,51 @@ fn rebook(
   booking: Booking,
   may_use_loud_days: Bool,
 ) -> Response {
+  proved require diary.is_yet_to_begin(state, now, id)
+  proved require booking.next_revision == state.history.next_revision
+  claim if fails or result.status != 200 { identical(state, old state) }
+  claim if succeeds and result.status == 200 {
+    state.bookings.row(id) == booking and agreement.only_booking_differs(old state, state, id)
+  }
+
+  claim if is_kept(old state, now) {
+    succeeds == is_in_order(diary.without(old state, now, id), now, booking)
+  }
+
+  claim if succeeds and is_kept(old state, now) {
+    is_kept(state, now)
+      and (result.status == 200)
+        == agreement.allows(diary.without(old state, now, id), zone, booking, may_use_loud_days)
+  }
+
+  claim if succeeds and is_kept(old state, now) and keeps_ceilings(old state, zone, now) {
+    keeps_ceilings(state, zone, now)
+  }
+
   var draft = diary.without(state, now, id)
   reply = place(edit draft, zone, now, id, booking, may_use_loud_days, success: 200)
   if reply.status == 200 { state = draft }
   reply
+}
+
+// Each proposal passes both of the tests by which work is accepted. For a change, `state` is the
+// diary without the old booking.
+pub proof fn proposals_are_accepted(
+  state: State,
+  zone: Zone,
+  now: Now,
+  wanted: Booking,
+  may_use_loud_days: Bool,
+) {
+  require is_kept(state, now), is_in_order(state, now, wanted)
+  claim if proposals.instead_of(state, zone, wanted, may_use_loud_days) returns offers {
+    every offer in offers {
+      work = Booking { ..wanted, face: offer.face, hours: offer.hours }
+      is_in_order(state, now, work) and agreement.allows(state, zone, work, may_use_loud_days)
+    }
+  }
+
+  prove agreement.day_adds_up(state, wanted.date)
 }
 
 fn cancel(foreman: Foreman, request: Request, id: Str) -> Response {

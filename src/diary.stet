@@ -277,6 +277,7 @@ fn add_work(edit state: State, id: Str, booking: Booking) {
 
 // Work that's under way is cut short, and the part that was done is kept and returned.
 pub fn cancel(edit state: State, now: Now, id: Str) -> Booking? {
+  claim if is_kept(old state, now) and is_yet_to_begin(old state, now, id) { succeeds }
   claim if succeeds and is_kept(old state, now) { is_kept(state, now) }
   claim if succeeds and agreement.has_work_begun(old state.bookings, now) {
     same_limits(old state.exposures, state.exposures, now.today)
@@ -308,6 +309,10 @@ pub fn cancel(edit state: State, now: Now, id: Str) -> Booking? {
     fail error.conflict("That work has been done.", code: "already_worked")
   }
 
+  prove if is_kept(state, now) {
+    can_total(state.machines, state.bookings, state.homes.entries(), booking.date)
+  }
+
   done = booking.part_done(now)
   if done is some(part) { state.bookings.put(id, part) } else { state.bookings.remove(id) }
   proof agreement.other_days_stand(old state.bookings, state.bookings, id, booking.date)
@@ -328,8 +333,32 @@ pub fn cancel(edit state: State, now: Now, id: Str) -> Booking? {
   done
 }
 
+pub spec fn is_yet_to_begin(state: State, now: Now, id: Text) -> Bool {
+  state.bookings.row(id) is some(booking) and agreement.minutes_worked(booking, now) == 0
+}
+
 // The diary as it would be if a booking that hasn't begun weren't there.
 pub fn without(state: State, now: Now, id: Str) -> State {
+  proved require is_yet_to_begin(state, now, id)
+  claim if is_kept(state, now) { succeeds and is_kept(result, now) }
+  claim if succeeds {
+    result.bookings.row(id) is none and agreement.only_booking_differs(state, result, id)
+  }
+
+  claim every key: (Text, Date) {
+    if succeeds and state.bookings.row(id)?.date != key.1 {
+      result.exposures.row(key) == state.exposures.row(key)
+    }
+  }
+
+  claim if succeeds and agreement.has_work_begun(state.bookings, now) {
+    same_limits(state.exposures, result.exposures, now.today)
+  }
+
+  claim every zone: Zone {
+    if succeeds and keeps_ceilings(state, zone, now) { keeps_ceilings(result, zone, now) }
+  }
+
   var rest = copy state
   _ = cancel(edit rest, now, id)
   rest
