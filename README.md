@@ -45,17 +45,19 @@ once. One that's removed and added again keeps what it had heard and, once work 
 and ceilings.
 
 ### When the clock goes back
-The diary follows the clock, and a new `TIME_ZONE`, so hours that come round again can be booked and
-canceled. **Work in them keeps each figure that it had, until that figure is saved again.** New bookings
-count by the present figures, and work before the time on the clock stays as it was. The limits are:
-- Canceling that work, or saving a figure, can change noise that was really made, and give back its loud
-  day.
+The diary follows the clock, and a new `TIME_ZONE`, so work in hours that come round again can be booked,
+changed and canceled. **Work in them keeps each figure that it had, until that figure is saved again.**
+New and changed bookings count by the present figures, and work before the time on the clock stays as it
+was. The limits are:
+- Changing or canceling that work, or saving a figure, can change noise that was really made, and give
+  back its loud day.
 - If the work's machine has been removed, the forecast gives the day's saved level and doesn't list
   that work. A change that has to add the day up gets 409 `clock_went_back`, until the day is over or
   the machine is back. A removed face gives 409 `missing_path` in the same way. If both have been
   removed, wait for the day to end.
 - Booking or canceling on a reopened loud day gets 409 `clock_went_back` if the home's allowance no
-  longer covers it.
+  longer covers it. So does a change to or from that day, unless the day is then within its limit. Work
+  may be proposed on such a day, and then get that refusal.
 - A reopened day whose work hasn't begun, by the clock, takes a home's present limit when that home or
   any machine is saved.
 - A home that was added later has no total for a reopened day until a change adds that day up. A
@@ -174,6 +176,13 @@ src/agreement.stet states the agreement in terms of the stored rows, and most cl
   and shorter hours are the longest that would do.
 - Canceling it takes away just the part that's still to come, and touches no other booking.
 
+**Proved of a change to a booking that hasn't begun:**
+- It's accepted exactly if a new booking would be in the diary without the old one. The new work is then
+  saved under the same id, and no other booking is touched.
+- If it's refused, for any reason, the diary is just as it was.
+- Anything that's proposed from the diary without the old booking would be accepted as that change, so
+  long as nothing else has changed and its hours haven't begun.
+
 **Proved of a forecast:** only the home's residents and the quarry's staff get one. Its levels, limits
 and loud days are those of that home's saved totals. The code that makes one of its days lists just the
 ceilings in force, in order, each with the level of its loudest 60 minutes. A neighbor's forecast, or
@@ -194,10 +203,11 @@ or of a neighbor who is also a foreman.
   refusal's reason and homes, and that it carries the proposals for the work that was asked for. So are
   the homes and dates of a figure's refusal, a day's page, and a forecast's choice of dates, its lists
   of work and quiet, and its days left.
+- That a changed booking keeps its foreman is only tested.
 - That a home which is removed before any work is booked comes back to that day's limit and ceilings is
   only tested. So is that a home which is new after work has begun has its ceilings at once.
-- That a valid request is accepted is proved only of the code that books work. For other changes, and
-  for the checks below, it's only tested.
+- That a valid request is accepted is proved only of the code that books work or changes a booking. For
+  other changes, and for the checks below, it's only tested.
 
 **Checked on every change,** which isn't saved if it fails: only the manager changes figures, says who
 lives where or decides on quiet; only staff book work; and the site and each day stay within their
@@ -206,7 +216,7 @@ today's limits, and the allowance of any home whose total is saved as loud.
 
 **Only tested:** everything else, including races, crashes and retries.
 - The whole server is compared with a plain model in decibels, over drawn bookings, cancellations,
-  grants, withdrawals and changes to the figures and ceilings. It predicts each refusal and its
+  grants, withdrawals and changes to bookings, figures and ceilings. It predicts each refusal and its
   proposals, and sees that a past day's work and totals always read the same.
 - Changes are drawn while the clock jumps back and forth, and none gets 500.
 - Restarts are drawn with new and used manager names, and only the last manager added has that role.
