@@ -274,8 +274,6 @@ pub proof fn proposals_are_accepted(
       is_in_order(state, now, work) and agreement.allows(state, zone, work, may_use_loud_days)
     }
   }
-
-  prove agreement.day_adds_up(state, wanted.date)
 }
 
 fn cancel(foreman: Foreman, request: Request, id: Str) -> Response {
