@@ -147,18 +147,24 @@ A page takes `?limit=`, and `?cursor=` from the last page's `next`.
 ## What's proved and what's tested
 src/agreement.stet states the agreement in terms of the stored rows, and most claims refer to it.
 
+**The rules on noise, finished work, and what's accepted or proposed are proved only while the quarry's
+clock runs forward,** in one zone, from an empty diary. If the clock goes back, they're only tested, and
+some have the exceptions under "When the clock goes back". The hour that's repeated each autumn is outside
+the proofs too, but no work can be booked in it.
+
 **Proved of every route,** including any that's added later:
 - For today and each later day, a home's saved total is the sum of the energy of that day's bookings,
   minute by minute, and none of their figures is missing. Minutes still to come count by the present
   figures. Each day is judged by the home's present limit, apart from today once work has begun.
 - A home that has a loud day today or later is within its allowance for that year. Its loud days are
   its days over the limit, each counted once.
-- No 60 minutes with work still to come in them are over one of a home's ceilings, loud day or not.
-  Each day is judged by the home's present ceilings, apart from today once work has begun. From then
-  on, today's never change, even at a home that's removed.
-- No work is booked in a granted quiet period, and none is granted over booked work. A request for
-  quiet is never moved or decided twice, and only its requester adds it. Only they withdraw it while
-  they live at its home, and only the manager when they don't. It's the manager who says where they live.
+- No 60 minutes that lie within a ceiling's hours, and have work still to come, are over that ceiling,
+  even on a loud day. Each day is judged by the home's present ceilings, except that today's are fixed
+  once work has begun, even at a home that's removed.
+- No work is booked in a granted quiet period, and no quiet is granted over booked work.
+- A request for quiet is made only in the caller's own name, and is never moved or decided twice.
+- Only its requester withdraws a request while they live at its home, and only the manager when they
+  don't. But the manager says who lives where, so could move them out and then withdraw it.
 - Only its foreman or the manager changes or removes a booking.
 - Finished work and past days' totals never change, and removing a home doesn't remove today's.
 - A minute that has been worked keeps its level and its path to each home, even one that's removed.
@@ -166,53 +172,57 @@ src/agreement.stet states the agreement in terms of the stored rows, and most cl
   already heard, and a loud day which that has used stays used.
 
 **Proved of a booking:**
-- It's accepted and saved exactly if it's upcoming, its figures are known, its day isn't full, it
-  misses granted quiet and its machine's other work, no 60 minutes that it's in would be over a
-  ceiling, and every home that it takes over the limit has a loud day that the foreman will use. Work
-  that's refused changes nothing.
+- It's accepted and saved if all of these hold. Otherwise it's refused, and nothing changes.
+  - It hasn't begun, and is at most 366 days ahead.
+  - Its figures are known, and its day isn't full.
+  - It overlaps neither granted quiet nor its machine's other work.
+  - No 60 minutes that it's in would be over a ceiling.
+  - Any home that it takes over the limit has a loud day left, and the foreman is willing to use it.
 - It uses one loud day at each home that it takes over the limit, and none at any other.
 - Each proposal passes that same test of quiet, machine, ceilings and loud days, and names just the
-  homes that it would make loud. Those with the fewest come first. No face that would do is left out,
-  and shorter hours are the longest that would do.
+  homes that it would make loud. Those with the fewest come first.
+- The proposals include every other face that would do for all the hours asked for, and the longest part
+  of those hours that would do at the same face. Shorter hours at another face aren't looked for.
 - Canceling it takes away just the part that's still to come, and touches no other booking.
 
 **Proved of a change to a booking that hasn't begun:**
-- It's accepted exactly if a new booking would be in the diary without the old one. The new work is then
-  saved under the same id, and no other booking is touched.
+- It's accepted or refused just as a new booking would be if the old one weren't there. If it's accepted,
+  the new work is saved under the same id, and no other booking is touched.
 - If it's refused, for any reason, the diary is just as it was.
-- Anything that's proposed from the diary without the old booking would be accepted as that change, so
-  long as nothing else has changed and its hours haven't begun.
+- Anything that's proposed instead would be accepted as a change to that booking, so long as the diary
+  is the same, and neither the old hours nor the new ones have begun.
 
-**Proved of a forecast:** only the home's residents and the quarry's staff get one. Its levels, limits
-and loud days are those of that home's saved totals. The code that makes one of its days lists just the
-ceilings in force, in order, each with the level of its loudest 60 minutes. A neighbor's forecast, or
-its refusal, doesn't depend on another home's figures, ceilings or totals, present or former, or on any
-request for quiet except those granted at their own home. That says nothing of how long a reply takes,
-or of a neighbor who is also a foreman.
+**Proved of a forecast:**
+- Only the home's residents and the quarry's staff get one.
+- Each day's level and limit, and the loud days used, come from that home's saved totals.
+- A day lists just the ceilings in force, in order, each with the level of its loudest 60 minutes.
+- A neighbor's forecast, or its refusal, doesn't depend on another home's figures, ceilings or totals,
+  present or former. Nor does it depend on any request for quiet, except those granted at their own home.
+  That doesn't cover how long a reply takes, or a neighbor who is also a foreman, and so sees every home.
 
 **Where the proofs stop:**
 - They trust the library's store, and say nothing of a request that panics.
-- The totals, allowances, ceilings and finished work are proved of a diary that began empty, whose time
-  never goes back, and whose zone stays the same. What happens otherwise is only tested. Nothing checks
-  the totals of data that's loaded.
-- They share with the code the functions that turn decibels into energy, and those that find the
-  quarry's date and time, the minutes that its clocks skip, and whether a ceiling is on a date's day of
-  the week. Those are only tested, as is turning energy back into decibels.
-- They begin once a request has been read and its caller is known, and end before a reply becomes JSON.
-  Refusing the hour that the clocks change is only tested. So is putting a booking's reply together: a
-  refusal's reason and homes, and that it carries the proposals for the work that was asked for. So are
-  the homes and dates of a figure's refusal, a day's page, and a forecast's choice of dates, its lists
-  of work and quiet, and its days left.
-- That a changed booking keeps its foreman is only tested.
-- That a home which is removed before any work is booked comes back to that day's limit and ceilings is
-  only tested. So is that a home which is new after work has begun has its ceilings at once.
-- That a valid request is accepted is proved only of the code that books work or changes a booking. For
-  other changes, and for the checks below, it's only tested.
+- They're about the diary as it's stored. Nothing checks the totals of data that's loaded.
+- They take these on trust, so they're only tested: turning decibels into energy and back, the quarry's
+  date and time, the minutes that its clocks skip, and days of the week.
+- Getting from a request to the proved code is only tested. That includes knowing who the caller is,
+  passing on the work and the `may_use_loud_days` that they sent, and refusing the hour that the clocks
+  change.
+- So is putting a reply together:
+  - a booking's `uses_loud_day_at`, and a refusal's reason, homes and dates
+  - that a refusal carries the proposals that were worked out for that request
+  - a day's page
+  - a forecast's dates, work, quiet, allowance and days left, and that it passes each day's ceilings on.
+- That a valid request is carried out is proved only of booking and changing work, once the caller has
+  been let through. That a figure is saved as it was sent, or that quiet is granted when the manager says
+  so, is only tested. So is that a changed booking keeps its foreman.
+- Two rules on adding a home are only tested. One that was removed today, with no work booked, still has
+  today's limit and ceilings if it's back after work has begun. A new one has its ceilings at once.
 
 **Checked on every change,** which isn't saved if it fails: only the manager changes figures, says who
 lives where or decides on quiet; only staff book work; and the site and each day stay within their
-size limits. So are the rules above on quiet, whose booking it is, finished work, past totals and
-today's limits, and the allowance of any home whose total is saved as loud.
+size limits. These proved rules are checked as well: those on quiet, whose booking it is, finished work,
+past totals and today's limits, and that a day which is saved as loud is within the home's allowance.
 
 **Only tested:** everything else, including races, crashes and retries.
 - The whole server is compared with a plain model in decibels, over drawn bookings, cancellations,
