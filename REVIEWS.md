@@ -59,3 +59,59 @@ loud day, and the work is an 80 dB drill, 100 m away.
     `uses_loud_day_at: []`. That home then reads 55.3, and its loud day is used.
 13. **Finished work can be canceled, and its loud day comes back,** against rule 7. Work from 08:00 to 12:00
     gets 409 `already_worked` in the afternoon, and 204 after a restart in a zone where it's still early.
+
+## 2027-01-08, of 4df9d90
+This looked where the review above didn't. **It found three bugs, each in a rare setting.**
+
+### What was tried
+- Data that was written by three earlier versions (909ff00, 178e257 and 7f6ac0e). It opens with the same
+  bookings, totals and quiet, and can then be changed.
+- Years of changed distances at a full site, with the longest ids.
+- Handovers among 1,100 members, and with a missing or weak password.
+- Paging while requests are granted or withdrawn, and after a move.
+- A dismissal, a move or a cancellation while a request's body is still arriving.
+- A data folder that's a link, and one that's replaced while in use. One more booking was saved to the
+  old folder, and later ones got 503.
+- In scenes with a simulated clock and disk: changes during the hour that's repeated in London and
+  Santiago, the seconds around the new year, the leap day, a full disk and a power cut.
+
+### Bugs, worst first
+Each was seen on the built server.
+
+1. **A manager who was replaced under an earlier version is still a manager.**
+   - Input: start 178e257 with `MANAGER_NAME=meg`, and then with `max`. Start the present version on that
+     data, still with `max`.
+   - Right answer: meg has no rights, or max can take them away (rule 9). This is the very state that the
+     owner reported in the ticket at 7b4a5aa. That ticket also says that a start which adds nobody changes
+     nobody's rights, but nothing in README.md or NOTES.md excepts old data from rule 9.
+   - What it did: `GET /members` shows two managers. Meg's old token saves a face (200), and max's
+     `PUT /members/:id` for her gets 403 `outranked`. She only loses the role at a handover to a third name.
+2. **Saving a machine gets slower with every distance ever changed, until it can't be done.**
+   - Input: 100 homes with 12 ceilings, and 50 faces. Save every home again and again, with new distances
+     each time. Book one job on each of the next 365 days, and then save a machine.
+   - Right answer: 200 in about a second, as with no history, since none of the old distances applies to
+     that work. The ticket at 3a77c97 says that every route still answers at the size limits, and no limit
+     on changes is given.
+   - What it did: after 260 rounds it took 8 s (with 99 jobs a day), and after 520 it took 15 s. After 650
+     it gets 422 `over_cpu`, even for a machine with no work, so a louder machine stays at its old level.
+     A booking that was sent meanwhile waited 10 s. That's 5, 10 and 12 years of weekly surveys at the
+     largest site, so a small one is unlikely to notice.
+3. **Where the clocks go back by 30 minutes, work that's an hour apart is counted in the same 60 minutes.**
+   - Input: `TIME_ZONE=Australia/Lord_Howe`, a ceiling of 55 dB from 00:00 to 07:00, and an 80 dB drill at
+     100 m. On 2027-04-04, book 01:15 to 01:30, and then 02:00 to 02:15.
+   - Right answer: 201 (rule 5). The half hour between them happens twice, so no 60 minutes have both, and
+     each is 54.0 dB. The same jobs, an hour apart on an ordinary night, are accepted.
+   - What it did: 409 `over_ceiling`. With the ceiling at 60, both are accepted, and `loudest_db` is 57.0
+     instead of 54.0. Zones whose clocks go back a whole hour aren't affected.
+
+### For the owner to decide
+These add to the list above.
+
+14. **A handover also fails if the new password is missing, short or common,** such as `password123`. The
+    server logs a warning and starts, with the old manager in charge. README.md only warns of a name
+    that's taken. Should it refuse to start, as in 4?
+15. **A stranger can join under a name that looks like a neighbor's.** `ann` with a Cyrillic first letter is
+    accepted, and looks the same in `GET /members`. A manager who checks by name, and not by id, could give
+    the stranger Ann's forecast. Should names be limited to one alphabet?
+16. **Changing a machine's `kind` relabels its finished work.** After the drill is saved as a crusher,
+    today's forecast says that a crusher did the morning's work. The levels don't change.
