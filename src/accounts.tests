@@ -1,6 +1,6 @@
 import json
 import random
-import server/scenarios
+import server/scenarios { TestClient }
 import ./scenes { book, foreman, member_path, neighbor, with_quarry, work }
 
 with scenarios
@@ -61,6 +61,59 @@ test "a manager who has been replaced has only the rights that the new one gives
     expect manager.get("/me").json_at("is_manager") == "true"
     expect meg.get("/me").json_at("is_manager") == "false"
     expect meg.get("/me").json_at("is_foreman") == "true"
+  })
+}
+
+// Stops the server and starts it again. It either serves, or exits with a failure and answers
+// nothing.
+fn is_started(name: Str, password: Str) -> Bool {
+  if scenarios.program_is_running() { scenarios.send_sigterm() }
+  since = scenarios.checkpoint()
+  scenarios.start(["MANAGER_NAME={name}", "MANAGER_PASSWORD={password}"])
+  is_serving = scenarios.anonymous().get("/healthz").end is :status(_)
+  if not is_serving {
+    expect since.exit_codes() == [2] and since.was_logged("MANAGER_NAME")
+  }
+
+  is_serving
+}
+
+fn manager_names(manager: TestClient) -> List<Text> {
+  page = manager.get("/members")
+  List
+    .filled_by(page.int_at("items.size"), i => "items.{i}")
+    .filter(item => page.json_at("{item}.is_manager") == "true")
+    .map(item => page.text_at("{item}.name"))
+}
+
+test "a handover to a name that's taken, or with a poor password, is refused and says why" {
+  with_quarry(meg => {
+    _ = neighbor(meg, "max", "mill")
+    members = meg.get("/members").body
+    for (name, password, why) in [
+      ("max", "max password", "isn't a manager"),
+      ("mo", "", "MANAGER_PASSWORD"),
+      ("mo", "short", "password"),
+      ("mo", "password123", "password"),
+    ] {
+      since = scenarios.checkpoint()
+      expect not is_started(name, password) and since.was_logged(why)
+    }
+
+    expect is_started("", "")
+    expect meg.get("/members").body == members
+  })
+}
+
+test "a former manager's name is refused, and the present one's starts with any password" {
+  with_quarry(_ => {
+    expect is_started("mo", "mo password")
+    expect manager_names(scenes.log_in("mo")) == ["mo"]
+    expect not is_started("meg", "meg password")
+    for (name, password) in [("mo", ""), ("Mo", "another good one"), ("mo", "short")] {
+      expect is_started(name, password)
+      expect manager_names(scenes.log_in("mo")) == ["mo"]
+    }
   })
 }
 
