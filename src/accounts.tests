@@ -117,9 +117,9 @@ test "a former manager's name is refused, and the present one's starts with any 
   })
 }
 
-test "whatever the starts, only the last manager added has that role, and others keep their rights" {
+test "a start that names a manager leaves them the only one, or is refused and changes no rights" {
   set_time_limit(120s)
-  var rng = random.new(each(0..8))
+  var rng = random.new(each(0..16))
   with_quarry(meg => {
     var people = Map.of_pairs([("meg", meg), ("ann", neighbor(meg, "ann", "mill"))])
     var manager: Text = "meg", foremen = Set<Text>()
@@ -130,13 +130,20 @@ test "whatever the starts, only the last manager added has that role, and others
         expect people[manager].put(member_path(people[name]), rights).status() == 200
         foremen.add(name)
       } else {
-        restart_with_manager(name)
-        if name != "" and not people.has(name) {
+        has_good_password = rng.below(2) == 0
+        poor = ["", "short", "password123"][rng.below(3)]
+        spelling = if rng.below(2) == 0 { name } else { name.upper_ascii() }
+        is_new = name != "" and not people.has(name) and has_good_password
+        is_serving = is_started(spelling, if has_good_password { "{name} password" } else { poor })
+        expect is_serving == (is_new or name == manager or name == "")
+        if not is_serving { expect is_started("", "") }
+        if is_new {
           people[name] = scenes.log_in(name)
           manager = name
         }
       }
 
+      expect people[manager].get("/members").int_at("items.size") == people.size
       for who, member in people {
         is_staff = who == manager or foremen.has(who)
         expect (member.get("/members").status() == 200) == (who == manager)
