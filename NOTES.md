@@ -25,6 +25,7 @@
     on a loud day.
 11. A change to my booking that's refused never costs me the booking that I had.
 12. Anything that's proposed in place of my change is accepted as a change to that booking.
+13. If the server is running, and its start named a manager, that person is the only manager.
 
 ## Other rules
 - A limit is averaged over 24 hours (LAeq,24h). One that was agreed for a 10-hour working day has to be

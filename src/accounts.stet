@@ -1,8 +1,11 @@
 // Anyone may join, but can do nothing until the manager makes them a foreman or gives them a home.
 import error
 import json { Json }
+import settings
 import server/http { Anyone, NoLimit, Request, Response, SignedIn }
 import server/members
+import server/rules
+import server/saved_state { Tx }
 import server/verbs { Verbs }
 import ./access { Manager, foreman_role, manager_role }
 import ./paging { Page, PageQuery }
@@ -21,22 +24,40 @@ pub fn add_routes(edit router: http.Router<Text>) {
   })
 }
 
+// Leaves whoever MANAGER_NAME names as the only manager, or else fails. This doesn't use
+// `members.add_admin_from_env`, which only logs a warning if it can't add them.
+pub fn settle_manager() {
+  name = settings.text("MANAGER_NAME") else return
+  named = database.members().by_name(name) else return add_manager(name)
+  if named.role != manager_role {
+    fail settings.invalid("MANAGER_NAME", "a member who isn't a manager has it. Give a new name")
+  }
+}
+
 // A new manager replaces the earlier ones in the same change, so no crash can leave two.
-pub fn add_manager_from_settings() {
-  members.add_admin_from_env_with(
-    "MANAGER_NAME",
-    "MANAGER_PASSWORD",
-    database,
-    manager_role,
-    (draft, manager) => {
-      for member in draft.tx.members.list().items {
-        if member.role == manager_role and member.id != manager.id {
-          // No caller may lower a peer, but whoever starts the server may.
-          members.set_role(edit draft.tx, member.id, 0, members.allowed_by_app(), database)
-        }
-      }
-    },
-  )
+fn add_manager(name: Str) {
+  password = settings.secret("MANAGER_PASSWORD")
+    else fail settings.invalid("MANAGER_PASSWORD", "a new manager needs one")
+  {
+    hash = members.hash_password(password.expose(), database)
+    database.change(rules.no_caller(), (_, tx) => {
+      make_only_manager(edit tx, members.add_account(edit tx, name, hash, database).id)
+    })
+  } catch error.Error(e) {
+    fail settings.invalid("MANAGER_NAME", "that manager can't be added: {e}")
+  }
+}
+
+// No caller may lower a peer, but whoever starts the server may.
+fn make_only_manager(edit tx: Tx, id: Str) {
+  tx.allow_when_full()
+  for member in tx.members.list().items {
+    if member.role == manager_role and member.id != id {
+      members.set_role(edit tx, member.id, 0, members.allowed_by_app(), database)
+    }
+  }
+
+  members.set_role(edit tx, id, manager_role, members.allowed_by_app(), database)
 }
 
 // server/members limits the rate of these two itself.

@@ -57,7 +57,8 @@ test "a manager who has been replaced has only the rights that the new one gives
     expect manager.put(member_path(meg), `{"is_foreman":true}`).status() == 200
     _ = book(meg, work("drill", "north", "16:00", "17:00"))
 
-    restart_with_manager(each("meg", ""))
+    expect not is_started("meg", "meg password")
+    restart_with_manager(each("max", ""))
     expect manager.get("/me").json_at("is_manager") == "true"
     expect meg.get("/me").json_at("is_manager") == "false"
     expect meg.get("/me").json_at("is_foreman") == "true"
@@ -72,7 +73,7 @@ fn is_started(name: Str, password: Str) -> Bool {
   scenarios.start(["MANAGER_NAME={name}", "MANAGER_PASSWORD={password}"])
   is_serving = scenarios.anonymous().get("/healthz").end is :status(_)
   if not is_serving {
-    expect since.exit_codes() == [2] and since.was_logged("MANAGER_NAME")
+    expect since.exit_codes() == [2] and since.was_logged("error: MANAGER_")
   }
 
   is_serving
@@ -93,8 +94,8 @@ test "a handover to a name that's taken, or with a poor password, is refused and
     for (name, password, why) in [
       ("max", "max password", "isn't a manager"),
       ("mo", "", "MANAGER_PASSWORD"),
-      ("mo", "short", "password"),
-      ("mo", "password123", "password"),
+      ("mo", "short", "too short"),
+      ("mo", "password123", "too common"),
     ] {
       since = scenarios.checkpoint()
       expect not is_started(name, password) and since.was_logged(why)
@@ -114,6 +115,16 @@ test "a former manager's name is refused, and the present one's starts with any 
       expect is_started(name, password)
       expect manager_names(scenes.log_in("mo")) == ["mo"]
     }
+  })
+}
+
+test "a handover that can't be saved is refused" {
+  with_quarry(meg => {
+    scenarios.send_sigterm()
+    scenarios.set_disk_fault(:full)
+    expect not is_started("max", "max password")
+    scenarios.set_disk_fault(:ok)
+    expect is_started("", "") and manager_names(meg) == ["meg"]
   })
 }
 

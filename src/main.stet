@@ -40,7 +40,7 @@ fn main() {
   // Check the settings first, since opening the data may upgrade it, and that can't be undone.
   http_config.validate(host)
   with settings.Given = settings.give(quarry_zone), saved_state.Store = database.open() {
-    accounts.add_manager_from_settings()
+    accounts.settle_manager()
     cores.each(config.core_count(port), _ => {
       http.serve(
         host,
