@@ -1,6 +1,8 @@
 import json
 import random
 import server/scenarios { TestClient }
+import ./calendar
+import ./main
 import ./scenes { book, foreman, member_path, neighbor, with_quarry, work }
 
 with scenarios
@@ -70,7 +72,7 @@ test "a manager who has been replaced has only the rights that the new one gives
 fn is_started(name: Str, password: Str) -> Bool {
   if scenarios.program_is_running() { scenarios.send_sigterm() }
   since = scenarios.checkpoint()
-  scenarios.start(["MANAGER_NAME={name}", "MANAGER_PASSWORD={password}"])
+  scenarios.start(["EARLY=", "MANAGER_NAME={name}", "MANAGER_PASSWORD={password}"])
   is_serving = scenarios.anonymous().get("/healthz").end is :status(_)
   if not is_serving {
     expect since.exit_codes() == [2] and since.was_logged("error: MANAGER_")
@@ -125,6 +127,49 @@ test "a handover that can't be saved is refused" {
     expect not is_started("max", "max password")
     scenarios.set_disk_fault(:ok)
     expect is_started("", "") and manager_names(meg) == ["meg"]
+  })
+}
+
+fn either_version() -> u8 {
+  if not settings.has("EARLY") { return main.main() }
+  early_main() catch _ { return 1 }
+  0
+}
+
+// Adds a manager as version 178e257 did, which left the others their role.
+fn early_main() {
+  quarry_zone = calendar.zone_from_settings()
+  with settings.Given = settings.give(quarry_zone), saved_state.Store = database.open() {
+    members.add_admin_from_env("MANAGER_NAME", "MANAGER_PASSWORD", database, manager_role)
+  }
+}
+
+// This leaves the server stopped.
+fn add_as_early_version(name: Str) {
+  scenarios.send_sigterm()
+  since = scenarios.checkpoint()
+  scenarios.start(["EARLY=1", "MANAGER_NAME={name}", "MANAGER_PASSWORD={name} password"])
+  expect since.exit_codes() == [0]
+}
+
+test "a manager who was replaced under an early version loses that role at the next named start" {
+  scenarios.run(either_version, settings: scenes.first_settings, () => {
+    meg = scenes.set_up_quarry()
+    _ = book(meg, work("drill", "north", "08:00", "16:00"))
+    add_as_early_version("max")
+    expect not is_started("", "")
+
+    expect is_started("max", "")
+    manager = scenes.log_in("max")
+    expect manager_names(manager) == ["max"]
+    expect meg.put("/faces/west", `{"description":"A face"}`).status() == 403
+    expect meg.get("/figures").status() == 403
+    expect manager.get("/days/{scenes.tomorrow}").int_at("bookings.size") == 1
+
+    expect manager.put(member_path(meg), `{"is_foreman":true}`).status() == 200
+    for name in ["max", ""] {
+      expect is_started(name, "") and meg.get("/me").json_at("is_foreman") == "true"
+    }
   })
 }
 

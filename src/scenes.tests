@@ -8,13 +8,10 @@ import ./sound { Decibels }
 pub const today = "2027-03-01"
 pub const tomorrow = "2027-03-02"
 
-pub fn with_server(scene: fn()) {
-  scenarios.run(
-    main.main,
-    settings: ["MANAGER_NAME=meg", "MANAGER_PASSWORD=meg password", "TIME_ZONE=Europe/London"],
-    scene,
-  )
-}
+pub const first_settings: [Str] =
+  ["MANAGER_NAME=meg", "MANAGER_PASSWORD=meg password", "TIME_ZONE=Europe/London"]
+
+pub fn with_server(scene: fn()) { scenarios.run(main.main, settings: first_settings, scene) }
 
 pub fn join(name: Str) -> TestClient { enter("/join", name) }
 pub fn log_in(name: Str) -> TestClient { enter("/login", name) }
@@ -40,22 +37,22 @@ pub fn neighbor(manager: TestClient, name: Str, home_id: Str) -> TestClient {
 
 // The drill reaches the nearer home at 60 dB, so it can run for 144 minutes under a limit of 50 dB.
 // It reaches the other at 35 dB. The crusher is just as loud, and the breaker is 10 dB louder.
-pub fn with_quarry(scene: fn(TestClient)) {
-  with_server(() => {
-    manager = log_in("meg")
-    for (kind, level) in [("drill", 80), ("breaker", 90), ("crusher", 80)] {
-      expect manager.put("/machines/{kind}", machine(kind, level)).status() == 200
-    }
+pub fn set_up_quarry() -> TestClient {
+  manager = log_in("meg")
+  for (kind, level) in [("drill", 80), ("breaker", 90), ("crusher", 80)] {
+    expect manager.put("/machines/{kind}", machine(kind, level)).status() == 200
+  }
 
-    for face in ["north", "south"] {
-      expect manager.put("/faces/{face}", `{"description":"A face"}`).status() == 200
-    }
+  for face in ["north", "south"] {
+    expect manager.put("/faces/{face}", `{"description":"A face"}`).status() == 200
+  }
 
-    expect manager.put("/homes/mill", home(near: "north")).status() == 200
-    expect manager.put("/homes/farm", home(near: "south")).status() == 200
-    scene(manager)
-  })
+  expect manager.put("/homes/mill", home(near: "north")).status() == 200
+  expect manager.put("/homes/farm", home(near: "south")).status() == 200
+  manager
 }
+
+pub fn with_quarry(scene: fn(TestClient)) { with_server(() => scene(set_up_quarry())) }
 
 pub const shift_day = tomorrow
 
