@@ -146,7 +146,7 @@ fn early_main() {
 
 // This leaves the server stopped.
 fn add_as_early_version(name: Str) {
-  scenarios.send_sigterm()
+  if scenarios.program_is_running() { scenarios.send_sigterm() }
   since = scenarios.checkpoint()
   scenarios.start(["EARLY=1", "MANAGER_NAME={name}", "MANAGER_PASSWORD={name} password"])
   expect since.exit_codes() == [0]
@@ -176,33 +176,40 @@ test "a manager who was replaced under an early version loses that role at the n
 test "a start that names a manager leaves them the only one, or is refused and changes no rights" {
   set_time_limit(120s)
   var rng = random.new(each(0..16))
-  with_quarry(meg => {
-    var people = Map.of_pairs([("meg", meg), ("ann", neighbor(meg, "ann", "mill"))])
-    var manager: Text = "meg", foremen = Set<Text>()
+  added_early: List<Text> = each([], ["max"], ["max", "mo"])
+  scenarios.run(either_version, settings: scenes.first_settings, () => {
+    meg = scenes.set_up_quarry()
+    var people: Map<Text, TestClient> =
+      Map.of_pairs([("meg", meg), ("ann", neighbor(meg, "ann", "mill"))])
+    var managers: List<Text> = added_early + ["meg"], foremen = Set<Text>()
+    for name in added_early { add_as_early_version(name) }
     for _ in 0..10 {
       name = ["meg", "max", "mo", "ann", ""][rng.below(5)]
-      if people.has(name) and name != manager and rng.below(2) == 0 {
+      if managers.size == 1 and people.has(name) and managers != [name] and rng.below(2) == 0 {
         rights = json.object().put("is_foreman", true).put("home", "mill").finish()
-        expect people[manager].put(member_path(people[name]), rights).status() == 200
+        expect people[managers[0]].put(member_path(people[name]), rights).status() == 200
         foremen.add(name)
       } else {
         has_good_password = rng.below(2) == 0
         poor = ["", "short", "password123"][rng.below(3)]
         spelling = if rng.below(2) == 0 { name } else { name.upper_ascii() }
-        is_new = name != "" and not people.has(name) and has_good_password
         is_serving = is_started(spelling, if has_good_password { "{name} password" } else { poor })
-        expect is_serving == (is_new or name == manager or name == "")
-        if not is_serving { expect is_started("", "") }
-        if is_new {
-          people[name] = scenes.log_in(name)
-          manager = name
+        if name != "" {
+          expect is_serving == (managers.has(name) or (not people.has(name) and has_good_password))
+          if is_serving { managers = [name] }
+        }
+
+        expect (is_serving or is_started("", "")) == (managers.size == 1)
+        if managers.size > 1 { continue }
+        for who in added_early + managers {
+          if not people.has(who) { people[who] = scenes.log_in(who) }
         }
       }
 
-      expect people[manager].get("/members").int_at("items.size") == people.size
+      expect people[managers[0]].get("/members").int_at("items.size") == people.size
       for who, member in people {
-        is_staff = who == manager or foremen.has(who)
-        expect (member.get("/members").status() == 200) == (who == manager)
+        is_staff = managers.has(who) or foremen.has(who)
+        expect (member.get("/members").status() == 200) == managers.has(who)
         expect (member.get("/figures").status() == 200) == is_staff
         expect (member.get("/homes/mill/forecast").status() == 200) == (is_staff or who == "ann")
       }
