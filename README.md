@@ -114,10 +114,13 @@ manager an ordinary member with no rights, whatever tokens they hold. Their book
 stand, and so do the rights that they gave, so look through `GET /members`.
 
 A start that names a manager leaves that person as the only one, or is refused. A refused start says why,
-exits with 2, answers no request and changes nobody's rights.
+exits with a failure, answers no request and changes nobody's rights.
 - A new name needs a password of at least 8 characters that isn't a common one.
 - The name of a member who isn't a manager is refused, even a former manager's. Case is ignored.
 - The present manager's name starts with any password or none, and doesn't change theirs.
+
+Data from an early version may have several managers. A start that names one of them makes the others
+ordinary members with no rights, and a start that names nobody is refused until then.
 
 ## Routes
 The manager may do all that a foreman may. An error is `{"error": code, "message": …}`. Send an
@@ -232,8 +235,9 @@ past totals and today's limits, and that a day which is saved as loud is within 
   grants, withdrawals and changes to bookings, figures and ceilings. It predicts each refusal and its
   proposals, and sees that a past day's work and totals always read the same.
 - Changes are drawn while the clock jumps back and forth, and none gets 500.
-- Restarts are drawn with new and used manager names, and with good and poor passwords. Each leaves the
-  manager that it names as the only one, or is refused and changes nobody's rights.
+- Restarts are drawn with new and used manager names, and with good and poor passwords, on data with up
+  to three managers. Each leaves the manager that it names as the only one, or is refused and changes
+  nobody's rights.
 - Every route is run with and without a secret, and has to give outsiders the same replies. The secrets
   are a waiting, declined or granted request for quiet, its reason, and a home's figures, ceilings and
   loud day.

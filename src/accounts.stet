@@ -27,10 +27,20 @@ pub fn add_routes(edit router: http.Router<Text>) {
 // Leaves whoever MANAGER_NAME names as the only manager, or else fails. This doesn't use
 // `members.add_admin_from_env`, which only logs a warning if it can't add them.
 pub fn settle_manager() {
-  name = settings.text("MANAGER_NAME") else return
+  // An early version added managers without replacing any.
+  has_several = database.members().list().items.count(member => member.role == manager_role) > 1
+  name = settings.text("MANAGER_NAME") else {
+    if not has_several { return }
+    fail settings.invalid("MANAGER_NAME", "there are several managers. Name the one who stays")
+  }
+
   named = database.members().by_name(name) else return add_manager(name)
   if named.role != manager_role {
     fail settings.invalid("MANAGER_NAME", "a member who isn't a manager has it. Give a new name")
+  }
+
+  if has_several {
+    database.change(rules.no_caller(), (_, tx) => make_only_manager(edit tx, named.id))
   }
 }
 
