@@ -351,3 +351,49 @@ test "a day that comes round again has the ceilings that were replaced once work
     expect in_force(manager) == ["70.0", "70.0"]
   })
 }
+
+fn night_mill(ceiling_db: Decibels) -> Text {
+  with_ceilings(plain_mill(), [ceiling("00:00", "07:00", ceiling_db)])
+}
+
+test "a home that's saved without its ceilings is still held to them, until an empty list is sent" {
+  with_mill(manager => {
+    save(manager, "/homes/mill", night_mill(42))
+    (raised, shown) = (plain_mill().replace(":50,", ":52,"), "[{ceiling("00:00", "07:00", 42)}]")
+    saved = manager.put("/homes/mill", raised)
+    expect saved.status() == 200 and saved.json_at("limit_db") == "52.0"
+    expect saved.json_at("ceilings") == shown
+    if each(false, true) { scenarios.start([]) }
+    expect manager.get("/figures").json_at("homes.mill.ceilings") == shown
+
+    expect offers_for(manager, work("drill", "north", "00:00", "07:00", monday))
+      == ["south 00:00 07:00"]
+    _ = book(manager, work("drill", "south", "00:00", "07:00", monday))
+    expect forecast(manager, monday, "level_db") == "34.7" and loudest(manager, monday) == "40.0"
+
+    nearer = raised.replace("1000", "500")
+    expect in_the_way(manager, "/homes/mill", nearer) == ["mill", monday]
+    save(manager, "/homes/mill", with_ceilings(nearer, []))
+    expect forecast(manager, monday, "level_db") == "40.7"
+    expect forecast(manager, monday, "ceilings") == "[]"
+  })
+}
+
+test "the ceilings that a home keeps are its last saved, and one that's added has none" {
+  with_mill(manager => {
+    save(manager, "/homes/mill", night_mill(42))
+    _ = book(manager, work("drill", "south", "08:00", "16:00", today))
+    scenarios.move_clock(2h)
+    save(manager, "/homes/mill", night_mill(45))
+    expect manager.put("/homes/mill", plain_mill()).json_at("ceilings.0.ceiling_db") == "45.0"
+    expect in_force(manager) == ["42.0", "45.0"]
+
+    expect manager.delete("/homes/mill").status() == 204
+    for path in ["/homes/mill", "/homes/farm"] {
+      expect manager.put(path, plain_mill()).json_at("ceilings") == "[]"
+    }
+
+    expect forecast(manager, today, "ceilings.0.ceiling_db") == "42.0"
+    expect forecast(manager, tomorrow, "ceilings") == "[]"
+  })
+}
