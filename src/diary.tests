@@ -25,7 +25,7 @@ data Cap { days: List<Text>, start: Int, end: Int, level: Int }
 
 data House { limit: Int = 50, allowance: Int = 1, ways: Map<Text, Way>, caps: List<Cap> = [] }
 
-fn House.body(self) -> Text {
+fn House.body(self, sends_caps: Bool) -> Text {
   var paths = json.object()
   for face, way in @ways {
     path = json.object().put("distance_m", way.distance_m).put("screening_db", way.screening_db)
@@ -38,9 +38,13 @@ fn House.body(self) -> Text {
     .put("loud_days_per_year", @allowance)
     .object("paths", paths)
     .finish()
-  scenes.with_ceilings(plain, @caps.map(cap => {
+  if sends_caps { scenes.with_ceilings(plain, @ceilings()) } else { plain }
+}
+
+fn House.ceilings(self) -> List<Text> {
+  @caps.map(cap => {
     scenes.ceiling(clock(cap.start), clock(cap.end), Decibels.units(cap.level * 10), cap.days)
-  }))
+  })
 }
 
 // Times are minutes since the first date began, and a day is a position in `dates`.
@@ -449,7 +453,7 @@ fn Model.try_face(edit self, manager: TestClient) {
     if @rng.below(8) == 0 { continue }
     var house = copy @homes[home]
     house.ways[face] = Way.all[@rng.below(3)]
-    @put_home(manager, home, house)
+    @put_home(manager, home, house, sends_caps: not @has_caps or @rng.below(2) == 0)
   }
 }
 
@@ -460,7 +464,12 @@ fn Model.try_home(edit self, manager: TestClient) {
   }
 
   if @has_caps { house.caps = @draw_caps() }
-  @put_home(manager, @draw(home_ids), house)
+  home = @draw(home_ids)
+
+  // Without the list, a home keeps the ceilings that were last saved. One that's added has none.
+  sends_caps = not @has_caps or @rng.below(3) > 0
+  if not sends_caps { house.caps = @homes.get(home)?.caps else [] }
+  @put_home(manager, home, house, sends_caps)
 }
 
 fn Model.draw_caps(edit self) -> List<Cap> {
@@ -475,7 +484,7 @@ fn Model.draw_caps(edit self) -> List<Cap> {
   })
 }
 
-fn Model.put_home(edit self, manager: TestClient, home: Str, house: House) {
+fn Model.put_home(edit self, manager: TestClient, home: Str, house: House, sends_caps: Bool) {
   var changed = copy self
   changed.homes[home] = house
   changed.listen(home)
@@ -485,7 +494,11 @@ fn Model.put_home(edit self, manager: TestClient, home: Str, house: House) {
   }
 
   changed.closed_loud_days.swap_remove((home, @today()))
-  @settle_figure(changed, manager.put("/homes/{home}", house.body()))
+  reply = manager.put("/homes/{home}", house.body(sends_caps))
+  @settle_figure(changed, reply)
+  if reply.status() == 200 {
+    expect reply.json_at("ceilings") == "[{house.ceilings().join(",")}]"
+  }
 }
 
 fn Model.try_removing_machine(edit self, manager: TestClient) {
@@ -606,7 +619,7 @@ fn Model.run(edit self) {
     resident = scenes.neighbor(manager, "ann", "mill")
     if @has_caps {
       for home, house in copy @homes {
-        @put_home(manager, home, House { ..house, caps: @draw_caps() })
+        @put_home(manager, home, House { ..house, caps: @draw_caps() }, sends_caps: true)
       }
     }
 
