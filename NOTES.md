@@ -26,6 +26,7 @@
 11. A change to my booking that's refused never costs me the booking that I had.
 12. Anything that's proposed in place of my change is accepted as a change to that booking.
 13. If the server is running, and its start named a manager, that person is the only manager.
+14. Changing my home's figures never alters its ceilings unless the list is sent.
 
 ## Other rules
 - A limit is averaged over 24 hours (LAeq,24h). One that was agreed for a 10-hour working day has to be
@@ -36,7 +37,6 @@
   `over_ceiling` and `no_loud_days_left`.
 - An hour that finished work has put over a ceiling takes no more work, however faint. It blocks no
   change of figures, and no ceiling blocks canceling.
-- A home that's saved without `ceilings` loses any that it had, and is shown with an empty list.
 - Quiet stops every machine at every face, however far away.
 - Allowances run by calendar year, and nothing is carried over.
 - A day or an hour exactly at a limit is within it. Levels are shown rounded up to 0.1 dB, so one reads

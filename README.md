@@ -31,6 +31,9 @@ itself, and no loud day lifts one.
   Every proposal keeps the ceilings too.
 - Saving a machine or a home gets the same if any 60 minutes with work still to come would be over. It
   also gives the `dates` of the work that's in the way. Finished work alone never blocks it.
+- A home that's saved without `ceilings` keeps those that were last saved, just as if they'd been sent
+  again. Only `"ceilings": []` removes them. A home that's added without the list has none, even under an
+  old id, though today's still hold once work has begun.
 - Each day of a forecast lists the `ceilings` in force, each with the `loudest_db` of its loudest
   60 minutes, or null if it has no work.
 

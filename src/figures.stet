@@ -7,11 +7,13 @@ import server/http { Request, Response }
 import server/verbs { Verbs }
 import ./access { Foreman, Manager }
 import ./agreement {
-  follows_ceiling_rules, is_kept, keeps_ceilings, same_figures_worked, same_home_ceilings,
+  ceilings_held, follows_ceiling_rules, is_kept, keeps_ceilings, same_figures_worked,
+  same_home_ceilings,
 }
 import ./calendar { Now }
 import ./diary
-import ./site { Face, Home, Machine, Name }
+import ./site { Allowance, Ceilings, Face, Home, Label, Machine, Name, Paths }
+import ./sound { DailyLimit }
 import ./state { Booking, database, Exposure, FormerCeilings, State }
 
 pub fn add_routes(edit router: http.Router<Text>) {
@@ -78,21 +80,45 @@ fn put_face(caller: Manager, request: Request, id: Name, face: Face) -> Response
   })
 }
 
-fn put_home(caller: Manager, request: Request, id: Name, home: Home) -> Response {
+data SentHome {
+  address: Label,
+  limit_db: DailyLimit,
+  loud_days_per_year: Allowance,
+  paths: Paths,
+  ceilings: Ceilings?,
+}
+
+SentHome is Json { null_is_none = false }
+
+fn put_home(caller: Manager, request: Request, id: Name, sent: SentHome) -> Response {
   database.write(request, caller, (state, tx) => {
-    save_home(edit state, calendar.given_zone(), calendar.at(tx.now), id, home)
+    home = save_home(edit state, calendar.given_zone(), calendar.at(tx.now), id, sent)
     http.json_of(200, home)
   }) catch refusal {
     diary.attached_reply(refusal)
   }
 }
 
-fn save_home(edit state: State, zone: Zone, now: Now, id: Str, home: Home) {
+fn save_home(edit state: State, zone: Zone, now: Now, id: Str, sent: SentHome) -> Home {
   claim if succeeds and is_kept(old state, now) { is_kept(state, now) }
   claim if succeeds { same_figures_worked(old state, state, now) }
   claim if succeeds and keeps_ceilings(old state, zone, now) { keeps_ceilings(state, zone, now) }
   claim if succeeds { follows_ceiling_rules(old state, state, now) }
 
+  // Unless the list is sent, a home is held to the same ceilings as before, today and from then on.
+  claim every date: Date {
+    if succeeds
+        and sent.ceilings is none
+        and (old state).homes.row(id) is not none
+        and agreement.has_present_ceilings(old state, now)
+        and date >= now.today {
+      identical(ceilings_held(state, id, date), ceilings_held(old state, id, date))
+    }
+  }
+
+  SentHome { address, limit_db, loud_days_per_year, paths, ceilings: sent_ceilings } = sent
+  ceilings = sent_ceilings else state.homes.get(id)?.ceilings else []
+  home = Home { address, limit_db, loud_days_per_year, paths, ceilings }
   has_known_faces = home.paths.all((face, _) => state.faces.has(face))
   error.check(has_known_faces, "A path is from an unknown face.", code: "unknown_face")
 
@@ -108,6 +134,7 @@ fn save_home(edit state: State, zone: Zone, now: Now, id: Str, home: Home) {
   state.homes.put(id, home)
   diary.reassess(edit state, zone, now, [(id, home)])
   proof agreement.other_homes_keep_ceilings(old state, state, zone, now, id)
+  home
 }
 
 // Holds a home to the ceilings that it has had today, for the rest of the day. A new home's

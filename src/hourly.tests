@@ -128,7 +128,7 @@ test "a home's new ceilings apply today until work begins, even if it was remove
 }
 
 test "a new home's ceilings apply at once, and are then today's even if it has none" {
-  (first, next) = each((mill(70), plain_mill()), (plain_mill(), mill(70)))
+  (first, next) = each((mill(70), with_ceilings(plain_mill(), [])), (plain_mill(), mill(70)))
   with_mill(manager => {
     _ = book(manager, work("drill", "north", "08:00", "16:00", today))
     scenarios.move_clock(5h)
@@ -169,7 +169,7 @@ test "night work is offered another face, or the hours after the night's ceiling
     expect offers_for(manager, work("drill", "north", "06:00", "09:00", monday))
       == ["north 07:00 09:00", "south 06:00 09:00"]
 
-    save(manager, "/homes/mill", plain_mill())
+    save(manager, "/homes/mill", with_ceilings(plain_mill(), []))
     _ = book(manager, work("drill", "north", "02:00", "04:00", sunday))
     expect forecast(manager, sunday, "ceilings") == "[]"
   })

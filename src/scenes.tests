@@ -8,8 +8,11 @@ import ./sound { Decibels }
 pub const today = "2027-03-01"
 pub const tomorrow = "2027-03-02"
 
-pub const first_settings: [Str] =
-  ["MANAGER_NAME=meg", "MANAGER_PASSWORD=meg password", "TIME_ZONE=Europe/London"]
+pub const first_settings: [Str] = [
+  "MANAGER_NAME=meg",
+  "MANAGER_PASSWORD=meg password",
+  "TIME_ZONE=Europe/London",
+]
 
 pub fn with_server(scene: fn()) { scenarios.run(main.main, settings: first_settings, scene) }
 

@@ -3,7 +3,7 @@ import ./scenes { ceiling, home, with_ceilings, with_quarry }
 
 with scenarios
 
-test "a home's ceilings are shown as they were given, until it's saved without them" {
+test "a home's ceilings are shown as they were given, until it's saved with an empty list" {
   with_quarry(manager => {
     given = [ceiling("23:00", "24:00", 42.5, ["sun", "mon"]), ceiling("07:00", "19:00", 120)]
     shown = "[{given.join(",")}]"
@@ -13,7 +13,8 @@ test "a home's ceilings are shown as they were given, until it's saved without t
     start([])
     expect manager.get("/figures").json_at("homes.mill.ceilings") == shown
 
-    expect manager.put("/homes/mill", home(near: "north")).json_at("ceilings") == "[]"
+    emptied = manager.put("/homes/mill", with_ceilings(home(near: "north"), []))
+    expect emptied.json_at("ceilings") == "[]"
     expect manager.get("/figures").json_at("homes.mill.ceilings") == "[]"
   })
 }
