@@ -14,7 +14,8 @@
 3. Work that needs a loud day is refused if any home that it affects has none left, and refused work
    uses nobody's.
 4. No machine is booked during a quiet period that has been granted.
-5. Work that breaks no rule is accepted, and so is anything that the service proposes in its place.
+5. Work that breaks no rule is accepted, and so is anything that the service proposes in its place, even
+   after the clock has gone back.
 6. No other neighbor can read my forecast or my requests, or learn my ceilings or what I hear. Only the
    manager changes the figures or grants quiet.
 7. Noise that has been made stays in the diary. No change of figures alters what my home has already

@@ -59,8 +59,8 @@ was. The limits are:
   the machine is back. A removed face gives 409 `missing_path` in the same way. If both have been
   removed, wait for the day to end.
 - Booking or canceling on a reopened loud day gets 409 `clock_went_back` if the home's allowance no
-  longer covers it. So does a change to or from that day, unless the day is then within its limit. Work
-  may be proposed on such a day, and then get that refusal.
+  longer covers it. So does a change to or from that day, unless the day is then within its limit.
+- A proposal that would get one of those refusals is left out, so there may be none on a reopened day.
 - A reopened day whose work hasn't begun, by the clock, takes a home's present limit when that home or
   any machine is saved.
 - A home that was added later has no total for a reopened day until a change adds that day up. A
@@ -237,7 +237,8 @@ past totals and today's limits, and that a day which is saved as loud is within 
 - The whole server is compared with a plain model in decibels, over drawn bookings, cancellations,
   grants, withdrawals and changes to bookings, figures and ceilings. It predicts each refusal and its
   proposals, and sees that a past day's work and totals always read the same.
-- Changes are drawn while the clock jumps back and forth, and none gets 500.
+- Changes are drawn while the clock jumps back and forth, and none gets 500. Proposals are taken up after
+  it has gone back, and each is accepted.
 - Restarts are drawn with new and used manager names, and with good and poor passwords, on data with up
   to three managers. Each leaves the manager that it names as the only one, or is refused and changes
   nobody's rights.

@@ -175,14 +175,13 @@ fn refuse(
     :quiet_period | :machine_busy => []
   }
 
-  offers = proposals.instead_of(state, zone, wanted, may_use_loud_days)
-    .map(proposal => ProposalView {
-      kind: proposal.kind,
-      face: proposal.face,
-      start: ClockTime(proposal.hours.start),
-      end: ClockTime(proposal.hours.end),
-      uses_loud_day_at: proposal.homes_made_loud,
-    })
+  offers = proposals.to_offer(state, zone, wanted, may_use_loud_days).map(proposal => ProposalView {
+    kind: proposal.kind,
+    face: proposal.face,
+    start: ClockTime(proposal.hours.start),
+    end: ClockTime(proposal.hours.end),
+    uses_loud_day_at: proposal.homes_made_loud,
+  })
 
   refused = Refused { error: refusal, message: explain(refusal), homes, proposals: offers }
   http.json(409, json.encode(refused))
@@ -268,7 +267,7 @@ pub proof fn proposals_are_accepted(
   may_use_loud_days: Bool,
 ) {
   require is_kept(state, now), is_in_order(state, now, wanted)
-  claim if proposals.instead_of(state, zone, wanted, may_use_loud_days) returns offers {
+  claim if proposals.to_offer(state, zone, wanted, may_use_loud_days) returns offers {
     every offer in offers {
       work = Booking { ..wanted, face: offer.face, hours: offer.hours }
       is_in_order(state, now, work) and agreement.allows(state, zone, work, may_use_loud_days)

@@ -383,6 +383,41 @@ pub fn check_reopened_day(state: State, date: Date) {
   }
 }
 
+// Whether this day's saved totals are all that new work has to fit. Once the clock has gone back,
+// they may be out of date or over an allowance, or the day's work may have lost a figure.
+pub fn is_sound(state: State, date: Date) -> Bool {
+  claim every now: Now {
+    if now.today <= date and is_kept(state, now) { result }
+  }
+
+  homes = state.homes.all().to_list()
+  var draft = copy state
+  {
+    check_reopened_day(state, date)
+    total_day(edit draft, date, homes, keeps_limits: true)
+  } catch _ {
+    return false
+  }
+
+  homes.all(((id, _)) => {
+    draft.exposures.get((id, date))?.energy == state.exposures.get((id, date))?.energy
+  })
+}
+
+// Whether the day could be added up with this work in it, and would be within every allowance.
+pub fn can_take(state: State, work: Booking) -> Bool {
+  var draft = copy state
+  draft.bookings.insert("trial", work)
+  {
+    total_day(edit draft, work.date, state.homes.all().to_list(), keeps_limits: true)
+    check_reopened_day(draft, work.date)
+  } catch _ {
+    return false
+  }
+
+  true
+}
+
 // Adds up today and every later day again at these homes, after a change to the figures. It fails
 // if the booked work no longer fits, and the manager then has to cancel some of it first.
 pub fn reassess(edit state: State, zone: Zone, now: Now, homes: [(Text, Home)]) {

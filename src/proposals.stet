@@ -1,6 +1,7 @@
 // Finds what could be booked in place of work that was refused.
 import zone { Zone }
 import ./agreement { allows, day_adds_up, is_measured }
+import ./calendar { Now }
 import ./diary
 import ./hourly
 import ./hours { Hours }
@@ -49,7 +50,28 @@ spec fn are_sound(
   }
 }
 
-// Those that use the fewest loud days come first.
+// What a foreman is offered. On a day that the clock has reopened, each proposal is tried first.
+pub fn to_offer(
+  state: State,
+  zone: Zone,
+  wanted: Booking,
+  may_use_loud_days: Bool,
+) -> List<Proposal> {
+  claim succeeds == is_measured(state, wanted.face)
+  claim every now: Now {
+    if succeeds and now.today <= wanted.date and agreement.is_kept(state, now) {
+      instead_of(state, zone, wanted, may_use_loud_days) returns all and result == all
+    }
+  }
+
+  found = instead_of(state, zone, wanted, may_use_loud_days)
+  if found.is_empty() or diary.is_sound(state, wanted.date) { return found }
+  found.filter(offer => {
+    diary.can_take(state, Booking { ..wanted, face: offer.face, hours: offer.hours })
+  })
+}
+
+// Those that the day's saved totals allow. The ones that use the fewest loud days come first.
 pub fn instead_of(
   state: State,
   zone: Zone,

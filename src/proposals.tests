@@ -60,6 +60,20 @@ test "nothing is offered on a reopened loud day that's no longer allowed, but is
   })
 }
 
+test "a home that was added while the clock was ahead only rules out the offers that it can't take" {
+  with_quarry(manager => {
+    _ = book(manager, work("drill", "north", "08:00", "10:00"))
+    scenarios.move_clock(48h)
+    expect manager.put("/homes/inn", home(near: "north", limit_db: 53, loud_days: 0)).status()
+      == 200
+    scenarios.move_clock(-48h)
+
+    refused = manager.post("/bookings", work("crusher", "north", "10:00", "16:00"))
+    expect refused.json_at("homes") == `["inn"]` and offers(refused) == ["south 10:00 16:00"]
+    _ = book(manager, work("crusher", "south", "10:00", "16:00"))
+  })
+}
+
 const dates: List<Text> = ["2027-03-02", "2027-03-03"]
 const machines: List<Text> = ["drill", "breaker", "crusher"]
 const faces: List<Text> = ["north", "south"]
