@@ -394,6 +394,8 @@ pub fn is_sound(state: State, date: Date) -> Bool {
   var draft = copy state
   {
     check_reopened_day(state, date)
+
+    // allow(lost-edit): it's a dry run
     total_day(edit draft, date, homes, keeps_limits: true)
   } catch _ {
     return false
@@ -407,6 +409,8 @@ pub fn is_sound(state: State, date: Date) -> Bool {
 // Whether the day could be added up with this work in it, and would be within every allowance.
 pub fn can_take(state: State, work: Booking) -> Bool {
   var draft = copy state
+
+  // allow(lost-edit): it's a dry run
   draft.bookings.insert("trial", work)
   {
     total_day(edit draft, work.date, state.homes.all().to_list(), keeps_limits: true)
