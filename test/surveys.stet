@@ -1,7 +1,7 @@
 // Checks that old distances don't slow the built server down. It compares a site that has been
 // surveyed 650 times with one that hasn't. HOMES says how many homes they have.
-import error
 import exec
+import json
 import settings
 import system
 import time
@@ -33,31 +33,39 @@ fn stop(take server: exec.Child) {
   if exec.stop(server, :term, 60s) is not :exited(0) { panic("the server didn't stop cleanly") }
 }
 
-// The quickest of several tries, since other work on this machine can only make one slower.
-fn quickest(folder: system.Setting, request: fn(web.Client, Int) fails error.Error) -> Duration {
+// Each way that a request comes to add up what homes hear, without changing a distance.
+type Request = save_busy_machine | save_idle_machine | book_and_cancel | be_refused | read_forecast
+
+fn Request.send(self, api: web.Client, attempt: Int) {
+  machine = json.object().put("kind", "drill").put("level_db", 72 + attempt).finish()
+  date = day(time.date(Clock.now()), 5)
+  match self {
+    :save_busy_machine => put(api, "/machines/m0", machine)
+    :save_idle_machine => put(api, "/machines/m1", machine)
+    :book_and_cancel => {
+      id = book(api, date, 1, "02:00").json().at("booking").at("id").text()
+      _ = api.request("/bookings/{id}", web.Request { method: "DELETE" })
+    }
+    :be_refused => if book(api, date, 0, "03:00").json().at("proposals").items().count() != 1 {
+      panic("a wrong proposal")
+    }
+    :read_forecast => _ = api.get("/homes/h0/forecast?days=31")
+  }
+}
+
+// Keeps each request's quickest time, since other work on this machine can only make one slower.
+fn time_requests(folder: system.Setting, edit quickest: Map<Request, Duration>) {
   server = quarry.start(folder)
   api = quarry.log_in()
-  var best = forever
-  for attempt in 0..6 {
-    began = Clock.monotonic()
-    request(api, attempt)
-    best = min(best, Clock.monotonic() - began)
+  for attempt in 0..8 {
+    for request in Request.all {
+      began = Clock.monotonic()
+      request.send(api, attempt)
+      quickest[request] = min(quickest.get(request) else forever, Clock.monotonic() - began)
+    }
   }
 
   stop(server)
-  best
-}
-
-// The sites take turns, so that a busy spell can't count against just one.
-fn compare(name: Str, request: fn(web.Client, Int) fails error.Error) {
-  var fresh = forever, surveyed = forever
-  for _ in 0..3 {
-    fresh = min(fresh, quickest("fresh", request))
-    surveyed = min(surveyed, quickest("surveyed", request))
-  }
-
-  Console.print("{name}: {fresh} at first, and {surveyed} after {surveys} surveys")
-  if surveyed > fresh * 2 { panic("old distances have slowed it down") }
 }
 
 fn main() {
@@ -65,10 +73,18 @@ fn main() {
   set_up_site("fresh", homes, changes: 0)
   set_up_site("surveyed", homes, changes: surveys)
 
-  // The first machine has all of the work.
-  for i in 0..2 {
-    compare("saving machine {i}", (api, attempt) => {
-      put(api, "/machines/m{i}", `{"kind":"drill","level_db":` + "{72 + attempt}}")
-    })
+  // The sites take turns, so that a busy spell can't count against just one.
+  var fresh = Map<Request, Duration>(), surveyed = Map<Request, Duration>()
+  for _ in 0..5 {
+    time_requests("fresh", edit fresh)
+    time_requests("surveyed", edit surveyed)
+  }
+
+  for request, at_first in fresh {
+    Console.print("{request}: {at_first} at first, and {surveyed[request]} after the surveys")
+  }
+
+  if fresh.any((request, at_first) => surveyed[request] > at_first * 2) {
+    panic("old distances have slowed a request down")
   }
 }
