@@ -246,3 +246,5 @@ past totals and today's limits, and that a day which is saved as loud is within 
   are a waiting, declined or granted request for quiet, its reason, and a home's figures, ceilings and
   loud day.
 - The built server is filled with a year of bookings at its size limits, with 12 ceilings at each home.
+- It's also timed after every distance has been changed 650 times. Saving a machine, booking, canceling
+  and a forecast may take at most twice as long as at first. slow/surveys.sh does that with 100 homes.

@@ -11,7 +11,7 @@ import ./agreement {
   is_kept, is_measured, is_total, loud_days, same_limits,
 }
 import ./calendar { Now }
-import ./history { Former, FormerPaths }
+import ./history { FormerPaths, Formers }
 import ./hourly { Margins }
 import ./hours { Hours }
 import ./planning { Listener, Refusal, Situation }
@@ -607,12 +607,12 @@ spec fn can_total(
   }
 }
 
-data Source { booking: Booking, level: MachineLevel, former_levels: List<Former<MachineLevel>> }
+data Source { booking: Booking, level: MachineLevel, former_levels: Formers<MachineLevel> }
 
 spec fn Source.is_of(self, state: State, booking: Booking) -> Bool {
   @booking == booking
     and state.machines.row(booking.machine)?.level_db == @level
-    and identical(@former_levels, history.levels_of(state.history.levels, booking.machine))
+    and identical(@former_levels.value, history.levels_of(state.history.levels, booking.machine))
 }
 
 fn sources_of(state: State, rows: [(Text, Booking)]) -> List<Source> {
@@ -627,7 +627,7 @@ fn sources_of(state: State, rows: [(Text, Booking)]) -> List<Source> {
       "The date has gone back to work whose machine has since been removed.",
       code: "clock_went_back",
     )
-    former_levels = state.history.levels.get(booking.machine) else []
+    former_levels = state.history.former_levels(booking.machine)
     sources.push(Source { booking, level: machine.level_db, former_levels })
   }
 
@@ -670,7 +670,7 @@ fn total_day(edit state: State, date: Date, homes: [(Text, Home)], keeps_limits:
         or state.exposures.row(key) == (old state).exposures.row(key)
     }
 
-    former_paths = state.history.paths.get(id) else Map()
+    former_paths = state.history.former_paths(id)
     exposure = Exposure { energy: total_energy(sources, home, former_paths), limit_db: limits[at] }
     total = if sources.is_empty() { none } else { some(exposure) }
     proof agreement.day_is_heard(state, rows, acoustics(state, id), date)
@@ -705,7 +705,7 @@ fn total_energy(sources: [Source], home: Home, former_paths: FormerPaths) -> Ene
       level,
       former_levels,
       path,
-      former_paths.get(booking.face) else [],
+      history.from_face(former_paths, booking.face),
     )
   }
 
@@ -715,9 +715,9 @@ fn total_energy(sources: [Source], home: Home, former_paths: FormerPaths) -> Ene
 spec fn Source.figures(self, home: Home, former_paths: FormerPaths) -> history.Figures {
   history.Figures {
     level: some(@level),
-    levels: @former_levels,
+    levels: @former_levels.value,
     path: home.paths.get(@booking.face),
-    paths: former_paths.get(@booking.face) else [],
+    paths: history.from_face(former_paths, @booking.face),
   }
 }
 

@@ -12,9 +12,11 @@ import ./state { Booking }
 // A figure that held until this date and minute, when this revision replaced it.
 pub data Former<T> { figure: T, date: Date, minute: Minute, revision: Int }
 
-// Each list has the oldest first. They're kept once a day is over, since the date may go back.
-pub type FormerLevels = store.Table<Text, List<Former<MachineLevel>>>  // by machine
-pub type FormerPaths = Map<Text, List<Former<SoundPath>>>              // by face
+// The oldest is first. They're kept once a day is over, since the date may go back. So they only
+// grow, and are Frozen so that reading them never copies them.
+pub type Formers<T> = Frozen<List<Former<T>>>
+pub type FormerLevels = store.Table<Text, Formers<MachineLevel>>  // by machine
+pub type FormerPaths = Frozen<Map<Text, Formers<SoundPath>>>      // by face
 
 pub type History {
   pub readonly next_revision: Int = 0,
@@ -26,13 +28,28 @@ pub History is store.Tables
 
 pub fn History.new() -> History { History {} }
 
+pub fn History.former_levels(self, machine: Str) -> Formers<MachineLevel> {
+  @levels.get(machine) else Frozen.of([])
+}
+
+pub fn History.former_paths(self, home: Str) -> FormerPaths {
+  @paths.get(home) else Frozen.of(Map())
+}
+
+pub fn from_face(paths: FormerPaths, face: Str) -> [Former<SoundPath>] {
+  formers = paths.get(face) else return []
+  formers.value
+}
+
 pub spec fn levels_of(levels: FormerLevels, machine: Text) -> [Former<MachineLevel>] {
-  levels.row(machine) else []
+  formers = levels.row(machine) else return []
+  formers.value
 }
 
 pub spec fn paths_from(paths: FormerPaths?, face: Text) -> [Former<SoundPath>] {
   by_face = paths else return []
-  by_face.get(face) else []
+  formers = by_face.get(face) else return []
+  formers.value
 }
 
 // The figure that one minute of a booking counts by. It undoes each revision that came both after
@@ -156,8 +173,11 @@ pub fn History.replace_level(
     @next_revision,
   )
 
-  var formers = @levels.get(machine) else []
-  if record(edit formers, now, @next_revision, was, new) { @levels.put(machine, formers) }
+  var formers = @former_levels(machine).into_owned()
+  if record(edit formers, now, @next_revision, was, new) {
+    @levels.put(machine, Frozen.of(formers))
+  }
+
   @next_revision += 1
 }
 
@@ -186,11 +206,11 @@ pub fn History.replace_path(
     @next_revision,
   )
 
-  var by_face = @paths.get(home) else Map()
-  var formers = copy (by_face.get(face) else [])
+  var by_face = @former_paths(home).into_owned()
+  var formers = by_face.get(face)?.into_owned() else []
   if record(edit formers, now, @next_revision, was, new) {
-    by_face[face] = formers
-    @paths.put(home, by_face)
+    by_face[face] = Frozen.of(formers)
+    @paths.put(home, Frozen.of(by_face))
   }
 
   @next_revision += 1

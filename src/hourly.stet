@@ -8,18 +8,14 @@ import ./agreement {
   Acoustics, acoustics, heard_during, heard_in_minute, heard_until, home_is_within, is_over_ceiling,
 }
 import ./calendar { Now, is_an_hour }
-import ./history { Former, FormerPaths }
+import ./history { FormerPaths, Formers }
 import ./hours { Hours, Minute }
 import ./site { Ceiling, Home, Paths }
 import ./sound { Energy, MachineLevel, minutes_per_day }
 import ./state { Booking, Bookings, State }
 
 // If the date has gone back, the machine may have been removed, and only has former levels.
-pub data Source {
-  booking: Booking,
-  level: MachineLevel?,
-  former_levels: List<Former<MachineLevel>>,
-}
+pub data Source { booking: Booking, level: MachineLevel?, former_levels: Formers<MachineLevel> }
 
 // Whether these are that day's bookings, each with its machine's levels.
 pub spec fn are_sources(sources: [Source], state: State, date: Date) -> Bool {
@@ -33,7 +29,7 @@ pub fn sources_on(state: State, date: Date) -> List<Source> {
   state.booking_rows_on(date).map(((_, booking)) => Source {
     booking,
     level: state.machines.get(booking.machine)?.level_db,
-    former_levels: state.history.levels.get(booking.machine) else [],
+    former_levels: state.history.former_levels(booking.machine),
   })
 }
 
@@ -65,7 +61,7 @@ fn Source.add_to(self, edit rises: List<i128>, paths: Paths, former_paths: Forme
   }
 
   path = paths.get(@booking.face)
-  formers = former_paths.get(@booking.face) else []
+  formers = history.from_face(former_paths, @booking.face)
   var start = @booking.hours.start
   while start < @booking.hours.end {
     invariant every minute in 0..1440 {
@@ -108,7 +104,7 @@ pub fn heard_at(state: State, id: Str, home: Home, sources: [Source]) -> Heard {
     }
   }
 
-  former_paths = state.history.paths.get(id) else Map()
+  former_paths = state.history.former_paths(id)
   rises = rises_from(sources, home.paths, former_paths)
   heard = add_up(rises)
   prove every date: Date {

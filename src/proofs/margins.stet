@@ -10,16 +10,16 @@ spec fn Source.energy_at(self, paths: Paths, former_paths: FormerPaths, minute: 
 spec fn Source.figures(self, paths: Paths, former_paths: FormerPaths) -> history.Figures {
   history.Figures {
     level: @level,
-    levels: @former_levels,
+    levels: @former_levels.value,
     path: paths.get(@booking.face),
-    paths: former_paths.get(@booking.face) else [],
+    paths: history.from_face(former_paths, @booking.face),
   }
 }
 
 spec fn Source.is_of(self, state: State, booking: Booking) -> Bool {
   @booking == booking
     and @level == state.machines.row(booking.machine)?.level_db
-    and identical(@former_levels, history.levels_of(state.history.levels, booking.machine))
+    and identical(@former_levels.value, history.levels_of(state.history.levels, booking.machine))
 }
 
 spec fn are_of_rows(sources: [Source], rows: [(Text, Booking)], state: State, date: Date) -> Bool {
