@@ -1,10 +1,7 @@
 # Notes
 
 ## Open questions
-- **Can a booking be changed once its work has begun?** It can't, and gets 409 `already_worked`, since
-  replacing it would take noise that has been made out of the diary (rule 7). Its foreman can still cut
-  it short by canceling, and book the rest afresh. The alternative is to keep the minutes that were
-  worked as a booking of their own, under a new id, and to change only the rest.
+None.
 
 ## What must always hold
 1. What my home hears in a day is the sum of every booking's sound energy. Decibels are never added,
@@ -49,6 +46,8 @@
 - A machine works at one face at a time. Several may share a face.
 - A face can't be booked until every home has a distance from it.
 - Only its foreman or the manager changes or cancels a booking. A dismissed foreman's bookings stand.
+- A booking whose work has begun can't be changed, and gets 409 `already_worked`. Its foreman can cut it
+  short by canceling, and book the rest afresh.
 - A change to a booking is judged as a new booking would be if the old one weren't there, and counts by
   the present figures. An unknown id, another foreman's booking and `already_worked` come before any
   reason to refuse the new work, but after a body that can't be read.
