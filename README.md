@@ -5,7 +5,7 @@ hear over the whole day.
 
 The **manager** enters the figures and grants quiet periods. **Foremen** book work, and are offered
 shorter hours or another face if it's refused. **Neighbors** request quiet and read the forecast for
-their own address. NOTES.md has the open questions and the smaller rules.
+their own address. NOTES.md has any open questions and the smaller rules.
 
 ## How noise is counted
 A machine's `level_db` is measured 10 m away, and a home hears
@@ -43,6 +43,10 @@ booking. Those that are over or under way keep the figures that they were worked
 figure can cost a loud day for good. Once any work has begun today, a new `limit_db` and new `ceilings`
 apply from tomorrow. Each day of a forecast gives the `limit_db` that it's judged by.
 
+Every former figure is kept. That doesn't slow down saving a machine, booking or a forecast. But changing a
+home's distances writes out all of its former ones again, and removing a face does so for every home. At
+the largest site after 650 surveys, those take about 20 ms and half a second.
+
 A new home counts today's earlier work by the paths that it's added with, and its ceilings apply at
 once. One that's removed and added again keeps what it had heard and, once work has begun, today's limit
 and ceilings.
@@ -67,7 +71,7 @@ was. The limits are:
   booking that does so isn't told of the loud day that the earlier work uses there.
 - A reopened day takes a home's present ceilings, unless the home was last saved once work had begun, or
   removed, on that day or a later one. The ceilings that it had then hold until that date is over, or
-  until it's saved again.
+  until it's saved again, with or without the list.
 - So work in hours that come round again may be over a ceiling, as may work on a night that a new
   `TIME_ZONE` shortens. It stands, but saving that home or any machine gets 409 `over_ceiling` until the
   work is canceled, is over or fits.
@@ -201,6 +205,10 @@ the proofs too, but no work can be booked in it.
 - Anything that's proposed instead would be accepted as a change to that booking, so long as the diary
   is the same, and neither the old hours nor the new ones have begun.
 
+**Proved of saving a home without `ceilings`:** if it's already there, it's held to the same ceilings as
+before, today and on every later day. That a home which is added has none, and that a list which is sent
+replaces the old one, are only tested.
+
 **Proved of a forecast:**
 - Only the home's residents and the quarry's staff get one.
 - Each day's level and limit, and the loud days used, come from that home's saved totals.
@@ -215,8 +223,8 @@ the proofs too, but no work can be booked in it.
 - They take these on trust, so they're only tested: turning decibels into energy and back, the quarry's
   date and time, the minutes that its clocks skip, and days of the week.
 - Getting from a request to the proved code is only tested. That includes knowing who the caller is,
-  passing on the work and the `may_use_loud_days` that they sent, and refusing the hour that the clocks
-  change.
+  passing on the work and the `may_use_loud_days` that they sent, seeing that `ceilings` was left out, and
+  refusing the hour that the clocks change.
 - So is putting a reply together:
   - a booking's `uses_loud_day_at`, and a refusal's reason, homes and dates
   - that a refusal carries the proposals that were worked out for that request
