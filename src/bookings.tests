@@ -1,6 +1,8 @@
 import tasks
 import server/scenarios { Reply, TestClient }
-import ./scenes { book, booking_path, foreman, home, offers, today, tomorrow, with_quarry, work }
+import ./scenes {
+  book, booking_path, foreman, home, monday, offers, today, tomorrow, tuesday, with_quarry, work,
+}
 
 with scenarios
 
@@ -179,29 +181,13 @@ test "when the date goes back to a loud day that's no longer allowed, changes to
   })
 }
 
-// A scene's today is a Monday too.
-const monday = "2027-03-08"
-const tuesday = "2027-03-09"
-
 fn drilling(date: Str, start: Str, end: Str) -> Text { work("drill", "north", start, end, date) }
 
-// The mill is the only home. Both machines reach it at 60 dB from the north face, and at 40 dB from
-// the south. Fred has booked the drill for `monday`, which uses the mill's one loud day. The scene
-// gets the manager, Fred and that booking's path.
+// The mill has a ceiling of 42 dB at night. Fred has booked the drill for `monday`, which uses its
+// one loud day. The scene gets the manager, Fred and that booking's path.
 fn with_loud_monday(scene: fn(TestClient, TestClient, Str)) {
   scenes.with_server(() => {
-    manager = scenes.log_in("meg")
-    mill = home(near: "north").replace(`,"screening_db":5`, "")
-    for (path, body) in [
-      ("/machines/drill", scenes.machine("drill", 80)),
-      ("/machines/breaker", scenes.machine("breaker", 80)),
-      ("/faces/north", `{"description":"A face"}`),
-      ("/faces/south", `{"description":"A face"}`),
-      ("/homes/mill", scenes.with_ceilings(mill, [scenes.ceiling("00:00", "07:00", 42)])),
-    ] {
-      expect manager.put(path, body).status() == 200
-    }
-
+    manager = scenes.set_up_mill(scenes.night_mill(42))
     fred = foreman(manager, "fred")
     scene(manager, fred, booking_path(book(fred, drilling(monday, "08:00", "16:00"))))
   })

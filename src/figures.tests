@@ -1,9 +1,8 @@
-import json
 import tasks
 import server/scenarios { TestClient, anonymous, kill, start }
 import ./scenes {
-  book, home, join, log_in, machine, reading, shift_day, today, tomorrow, with_quarry, with_server,
-  with_shift, work,
+  book, from_face, home, home_at, home_with, join, log_in, machine, reading, shift_day, today,
+  tomorrow, with_quarry, with_server, with_shift, work,
 }
 
 with scenarios
@@ -30,11 +29,11 @@ test "a machine's figures are checked" {
 
 test "a home's figures are checked" {
   with_quarry(manager => {
-    good = home(near: "north")
+    north = from_face("north", 100)
     for bad in [
-      good.replace(`"south"`, `"west"`),
-      good.replace("1000", "0"),
-      good.replace(`"screening_db":5`, `"screening_db":-5`),
+      home_with([north, from_face("west", 1000, 5)]),
+      home_with([north, from_face("south", 0, 5)]),
+      home_with([north, from_face("south", 1000, -5)]),
       home(near: "north", limit_db: 121),
       home(near: "north", loud_days: -1),
     ] {
@@ -84,8 +83,7 @@ test "figures are refused if the booked work would no longer fit" {
       expect refused.text_at("field") == "homes.mill"
     }
 
-    unmeasured = `{"address":"The Inn","limit_db":50,"loud_days_per_year":1,"paths":{}}`
-    expect manager.put("/homes/inn", unmeasured).text_at("error") == "missing_path"
+    expect manager.put("/homes/inn", home_with([])).text_at("error") == "missing_path"
     expect manager.get("/figures").body == figures
   })
 }
@@ -194,11 +192,6 @@ test "when a booking races a stricter figure that it wouldn't fit, only one succ
 
 fn save_drill(manager: TestClient, level_db: Int) {
   expect manager.put("/machines/drill", machine("drill", level_db)).status() == 200
-}
-
-fn home_at(distance_m: Int, screening_db: Int = 0, limit_db: Int = 50) -> Text {
-  path = json.object().put("distance_m", distance_m).put("screening_db", screening_db).finish()
-  home(near: "north", limit_db: limit_db).replace(`{"distance_m":100}`, path)
 }
 
 test "no new figure gives back the loud day that a shift has used" {

@@ -1,41 +1,32 @@
 import json
 import tasks
 import server/scenarios { Reply, TestClient }
-import ./scenes { book, ceiling, machine, offers, today, tomorrow, with_ceilings, work }
+import ./scenes {
+  book, ceiling, from_face, home_with, machine, monday, night_mill, offers, plain_mill, save, today,
+  tomorrow, tuesday, with_ceilings, work,
+}
 import ./sound { Decibels }
 
 with scenarios
 
-// A scene's today is a Monday too.
-const monday = "2027-03-08"
-const tuesday = "2027-03-09"
 const sunday = "2027-03-14"
 
-// An 80 dB machine reaches it at 60 dB from the north face, and at 40 dB from the south.
-fn mill(by_day: Decibels = 62, loud_days: Int = 1) -> Text {
-  with_ceilings(plain_mill(loud_days), [
+fn mill_ceilings(by_day: Decibels) -> List<Text> {
+  [
     ceiling("07:00", "19:00", by_day, ["mon", "tue", "wed", "thu", "fri"]),
     ceiling("00:00", "07:00", 42),
-  ])
+  ]
 }
 
-fn plain_mill(loud_days: Int = 1) -> Text {
-  scenes.home(near: "north", loud_days: loud_days).replace(`,"screening_db":5`, "")
+fn mill(by_day: Decibels = 62, loud_days: Int = 1) -> Text {
+  with_ceilings(plain_mill(loud_days: loud_days), mill_ceilings(by_day))
 }
 
-fn save(manager: TestClient, path: Str, body: Str) {
-  expect manager.put(path, body).status() == 200
-}
-
-// The mill is the only home, and both machines are 80 dB. It's 07:00 today, less half a minute.
+// It's 07:00 today, less half a minute.
 fn with_mill(scene: fn(TestClient)) {
   scenes.with_server(() => {
     scenarios.move_clock(-2h - 30s)
-    manager = scenes.log_in("meg")
-    for kind in ["drill", "breaker"] { save(manager, "/machines/{kind}", machine(kind, 80)) }
-    for face in ["north", "south"] { save(manager, "/faces/{face}", `{"description":"A face"}`) }
-    save(manager, "/homes/mill", mill())
-    scene(manager)
+    scene(scenes.set_up_mill(mill()))
   })
 }
 
@@ -276,7 +267,7 @@ test "a figure's ceilings come after its paths and before its loud days, and lis
       == ["farm", "mill", today, monday, sunday]
 
     _ = book(manager, work("drill", "south", "08:00", "09:00", "2027-04-01"))
-    unmeasured = mill(50).replace(`,"south":{"distance_m":1000}`, "")
+    unmeasured = with_ceilings(home_with([from_face("north", 100)]), mill_ceilings(50))
     expect manager.put("/homes/inn", unmeasured).text_at("error") == "missing_path"
   })
 }
@@ -352,14 +343,10 @@ test "a day that comes round again has the ceilings that were replaced once work
   })
 }
 
-fn night_mill(ceiling_db: Decibels) -> Text {
-  with_ceilings(plain_mill(), [ceiling("00:00", "07:00", ceiling_db)])
-}
-
 test "a home that's saved without its ceilings is still held to them, until an empty list is sent" {
   with_mill(manager => {
     save(manager, "/homes/mill", night_mill(42))
-    (raised, shown) = (plain_mill().replace(":50,", ":52,"), "[{ceiling("00:00", "07:00", 42)}]")
+    (raised, shown) = (plain_mill(limit_db: 52), "[{ceiling("00:00", "07:00", 42)}]")
     saved = manager.put("/homes/mill", raised)
     expect saved.status() == 200 and saved.json_at("limit_db") == "52.0"
     expect saved.json_at("ceilings") == shown
@@ -371,7 +358,7 @@ test "a home that's saved without its ceilings is still held to them, until an e
     _ = book(manager, work("drill", "south", "00:00", "07:00", monday))
     expect forecast(manager, monday, "level_db") == "34.7" and loudest(manager, monday) == "40.0"
 
-    nearer = raised.replace("1000", "500")
+    nearer = home_with([from_face("north", 100), from_face("south", 500)], limit_db: 52)
     expect in_the_way(manager, "/homes/mill", nearer) == ["mill", monday]
     save(manager, "/homes/mill", with_ceilings(nearer, []))
     expect forecast(manager, monday, "level_db") == "40.7"

@@ -43,7 +43,8 @@ fn set_up_neighbor(name: Str) -> Customer {
     ceiling("08:00", "16:00", 70, ["mon", "tue"]),
     ceiling("00:00", "07:00", 42, ["sat", "sun"]),
   ]
-  figures = with_ceilings(scenes.home(near: "north").replace("By the", "{name} by the"), ceilings)
+  paths = [scenes.from_face("north", 100), scenes.from_face("south", 1000, 5)]
+  figures = with_ceilings(scenes.home_with(paths, address: "{name} by the north face"), ceilings)
   expect manager.put("/homes/{name}", figures).status() == 200
   resident = neighbor(manager, name, home_id: name)
   expect resident.get("/homes/{name}/forecast").status() == 200
@@ -127,11 +128,12 @@ test "those who see Ann's granted quiet can't tell her reason" {
   set_time_limit(5m)
   two_worlds.run(with_server, worlds => {
     People { manager, ann, cy, fred, others } = people()
+    for_sleep = scenes.quiet_hours("12:00", "14:00", reason: "Night shifts")
     _ = worlds.secretly_either(
       owner: ann,
       outsiders: others + [cy, fred],
       () => ask_and_decide(manager, ann, lunchtime, "grant"),
-      () => ask_and_decide(manager, ann, lunchtime.replace("A wedding", "Night shifts"), "grant"),
+      () => ask_and_decide(manager, ann, for_sleep, "grant"),
     )
   })
 }

@@ -8,6 +8,10 @@ import ./sound { Decibels }
 pub const today = "2027-03-01"
 pub const tomorrow = "2027-03-02"
 
+// These are next week's. A scene's today is a Monday too.
+pub const monday = "2027-03-08"
+pub const tuesday = "2027-03-09"
+
 pub const first_settings: [Str] = [
   "MANAGER_NAME=meg",
   "MANAGER_PASSWORD=meg password",
@@ -38,21 +42,33 @@ pub fn neighbor(manager: TestClient, name: Str, home_id: Str) -> TestClient {
   member
 }
 
+// Saves a figure that has to be accepted.
+pub fn save(manager: TestClient, path: Str, body: Str) {
+  expect manager.put(path, body).status() == 200
+}
+
+pub const a_face = `{"description":"A face"}`
+
+// Enters the north and south faces, these machines with their levels, and these homes. Each
+// machine's id is its kind. It returns the manager.
+fn set_up_site(machines: [(Str, Int)], homes: [(Str, Str)]) -> TestClient {
+  manager = log_in("meg")
+  for (kind, level_db) in machines { save(manager, "/machines/{kind}", machine(kind, level_db)) }
+  for face in ["north", "south"] { save(manager, "/faces/{face}", a_face) }
+  for (id, body) in homes { save(manager, "/homes/{id}", body) }
+  manager
+}
+
 // The drill reaches the nearer home at 60 dB, so it can run for 144 minutes under a limit of 50 dB.
 // It reaches the other at 35 dB. The crusher is just as loud, and the breaker is 10 dB louder.
 pub fn set_up_quarry() -> TestClient {
-  manager = log_in("meg")
-  for (kind, level) in [("drill", 80), ("breaker", 90), ("crusher", 80)] {
-    expect manager.put("/machines/{kind}", machine(kind, level)).status() == 200
-  }
+  (mill, farm) = (home(near: "north"), home(near: "south"))
+  set_up_site([("drill", 80), ("breaker", 90), ("crusher", 80)], [("mill", mill), ("farm", farm)])
+}
 
-  for face in ["north", "south"] {
-    expect manager.put("/faces/{face}", `{"description":"A face"}`).status() == 200
-  }
-
-  expect manager.put("/homes/mill", home(near: "north")).status() == 200
-  expect manager.put("/homes/farm", home(near: "south")).status() == 200
-  manager
+// The mill is the only home, and the drill and the breaker are both 80 dB.
+pub fn set_up_mill(figures: Str) -> TestClient {
+  set_up_site([("drill", 80), ("breaker", 80)], [("mill", figures)])
 }
 
 pub fn with_quarry(scene: fn(TestClient)) { with_server(() => scene(set_up_quarry())) }
@@ -65,8 +81,8 @@ pub const shift_day = tomorrow
 pub fn with_shift(level_db: Int = 80, loud_days: Int = 1, scene: fn(TestClient, Str)) {
   with_quarry(manager => {
     scenarios.move_clock(22h - 30s)
-    expect manager.put("/machines/drill", machine("drill", level_db)).status() == 200
-    expect manager.put("/homes/mill", home(near: "north", loud_days: loud_days)).status() == 200
+    save(manager, "/machines/drill", machine("drill", level_db))
+    save(manager, "/homes/mill", home(near: "north", loud_days: loud_days))
     scene(manager, booking_path(book(manager, work("drill", "north", "08:00", "16:00", shift_day))))
   })
 }
@@ -82,19 +98,54 @@ pub fn machine(kind: Str, level_db: Int) -> Text {
   json.object().put("kind", kind).put("level_db", level_db).finish()
 }
 
-pub fn home(near: Str, limit_db: Int = 50, loud_days: Int = 1) -> Text {
-  far = if near == "north" { "south" } else { "north" }
-  paths = json
-    .object()
-    .object(near, json.object().put("distance_m", 100))
-    .object(far, json.object().put("distance_m", 1000).put("screening_db", 5))
+pub data SentPath { face: Text, distance_m: Int, screening_db: Int }
+
+pub fn from_face(face: Str, distance_m: Int, screening_db: Int = 0) -> SentPath {
+  SentPath { face, distance_m, screening_db }
+}
+
+// A home without `ceilings`. A path that has no screening leaves that field out too.
+pub fn home_with(
+  paths: [SentPath],
+  limit_db: Int = 50,
+  loud_days: Int = 1,
+  address: Str = "A home",
+) -> Text {
+  var by_face = json.object()
+  for path in paths {
+    var figures = json.object().put("distance_m", path.distance_m)
+    if path.screening_db != 0 { figures = figures.put("screening_db", path.screening_db) }
+    by_face = by_face.object(path.face, figures)
+  }
 
   json.object()
-    .put("address", "By the {near} face")
+    .put("address", address)
     .put("limit_db", limit_db)
     .put("loud_days_per_year", loud_days)
-    .object("paths", paths)
+    .object("paths", by_face)
     .finish()
+}
+
+// A home for `set_up_quarry`, which is screened from its far face.
+pub fn home(near: Str, limit_db: Int = 50, loud_days: Int = 1) -> Text {
+  far = if near == "north" { "south" } else { "north" }
+  paths = [from_face(near, 100), from_face(far, 1000, 5)]
+  home_with(paths, limit_db, loud_days, "By the {near} face")
+}
+
+// The quarry's mill, with another path from the north face.
+pub fn home_at(distance_m: Int, screening_db: Int = 0, limit_db: Int = 50) -> Text {
+  home_with([from_face("north", distance_m, screening_db), from_face("south", 1000, 5)], limit_db)
+}
+
+// A home for `set_up_mill`. An 80 dB machine reaches it at 60 dB from the north face, and at 40 dB
+// from the south.
+pub fn plain_mill(limit_db: Int = 50, loud_days: Int = 1) -> Text {
+  home_with([from_face("north", 100), from_face("south", 1000)], limit_db, loud_days)
+}
+
+pub fn night_mill(ceiling_db: Decibels) -> Text {
+  with_ceilings(plain_mill(), [ceiling("00:00", "07:00", ceiling_db)])
 }
 
 pub const every_day: List<Text> = ["mon", "tue", "wed", "thu", "fri", "sat", "sun"]
@@ -108,8 +159,14 @@ pub fn ceiling(start: Str, end: Str, ceiling_db: Decibels, days: [Text] = every_
     .finish()
 }
 
+// Adds a field, whose value is already JSON, to the end of an object.
+pub fn with_field(object: Str, name: Str, value: Str) -> Text {
+  fields = object.strip_suffix("}") else panic("it's an object")
+  "{fields},{json.quote(name)}:{value}" + "}"
+}
+
 pub fn with_ceilings(home_body: Str, ceilings: [Text]) -> Text {
-  home_body.trim_suffix("}") + `,"ceilings":[` + ceilings.join(",") + "]}"
+  with_field(home_body, "ceilings", "[{ceilings.join(",")}]")
 }
 
 pub fn work(machine_id: Str, face: Str, start: Str, end: Str, date: Str = tomorrow) -> Text {
@@ -122,7 +179,7 @@ pub fn work(machine_id: Str, face: Str, start: Str, end: Str, date: Str = tomorr
     .finish()
 }
 
-pub fn keeping_loud_days(body: Str) -> Text { body.replace(`}`, `,"may_use_loud_days":false}`) }
+pub fn keeping_loud_days(body: Str) -> Text { with_field(body, "may_use_loud_days", "false") }
 
 // Books work that has to be accepted.
 pub fn book(staff: TestClient, body: Str) -> Reply {
@@ -139,13 +196,8 @@ pub fn offers(refused: Reply) -> List<Text> {
 
 pub fn booking_path(accepted: Reply) -> Text { "/bookings/{accepted.text_at("booking.id")}" }
 
-pub fn quiet_hours(start: Str, end: Str, date: Str = tomorrow) -> Text {
-  json.object()
-    .put("date", date)
-    .put("start", start)
-    .put("end", end)
-    .put("reason", "A wedding")
-    .finish()
+pub fn quiet_hours(start: Str, end: Str, date: Str = tomorrow, reason: Str = "A wedding") -> Text {
+  json.object().put("date", date).put("start", start).put("end", end).put("reason", reason).finish()
 }
 
 // Returns the new request's path.

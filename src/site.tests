@@ -1,5 +1,5 @@
 import server/scenarios { kill, start }
-import ./scenes { ceiling, home, with_ceilings, with_quarry }
+import ./scenes { ceiling, home, with_ceilings, with_field, with_quarry }
 
 with scenarios
 
@@ -25,7 +25,7 @@ test "a home's ceilings are checked" {
     expect manager.put("/homes/mill", with_ceilings(mill, List.filled(12, good))).status() == 200
     figures = manager.get("/figures").body
     expect manager.put("/homes/mill", with_ceilings(mill, List.filled(13, good))).status() == 400
-    expect manager.put("/homes/mill", with_ceilings(mill, []).replace("[]", "null")).status() == 400
+    expect manager.put("/homes/mill", with_field(mill, "ceilings", "null")).status() == 400
     for bad in [
       ceiling("07:00", "19:00", 62, []),
       ceiling("07:00", "19:00", 62, ["mon", "mon"]),
