@@ -16,6 +16,15 @@ test "joining gives no rights" {
   })
 }
 
+test "logging out ends just the session that asks" {
+  with_quarry(_ => {
+    (first, second) = (scenes.join("fred"), scenes.log_in("fred"))
+    expect first.post("/logout", "").status() == 204
+    if each(false, true) { scenarios.start([]) }
+    expect first.get("/me").status() == 401 and second.get("/me").status() == 200
+  })
+}
+
 test "a foreman reads the figures until they're dismissed, and never changes them" {
   with_quarry(manager => {
     fred = foreman(manager, "fred")

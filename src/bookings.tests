@@ -103,6 +103,16 @@ test "whatever fails, accepted work is kept, and a retry doesn't count it twice"
   })
 }
 
+test "an idempotency key can't be used again for other work" {
+  scenes.with_mill(scenes.plain_mill(), manager => {
+    retrying = manager.with_header("idempotency-key", "key")
+    _ = book(retrying, drilling(monday, "08:00", "09:00"))
+    refused = retrying.post("/bookings", drilling(monday, "10:00", "11:00"))
+    expect refused.status() == 409 and refused.text_at("error") == "key_reused"
+    expect manager.get("/days/{monday}").int_at("bookings.size") == 1
+  })
+}
+
 test "hours are read by the quarry's clock" {
   with_quarry(manager => {
     skipped = manager.post("/bookings", work("drill", "north", "01:00", "02:00", "2027-03-28"))
@@ -136,6 +146,20 @@ test "only its foreman or the manager cancels a booking" {
     expect foreman(manager, "gus").delete(path).status() == 403
     expect [fred, manager][each(0, 1)].delete(path).status() == 204
     expect fred.delete(path).status() == 404
+  })
+}
+
+test "a dismissed foreman's booking stands, and is theirs again once they're back" {
+  scenes.with_mill(scenes.plain_mill(), manager => {
+    fred = foreman(manager, "fred")
+    path = booking_path(book(fred, drilling(monday, "08:00", "16:00")))
+    expect manager.put(scenes.member_path(fred), `{}`).status() == 200
+    expect fred.put(path, drilling(monday, "09:00", "10:00")).status() == 403
+    expect fred.delete(path).status() == 403
+    expect level_at_mill(manager, monday) == "55.3"
+
+    expect manager.put(scenes.member_path(fred), `{"is_foreman":true}`).status() == 200
+    expect fred.delete(path).status() == 204
   })
 }
 

@@ -1,8 +1,8 @@
 import tasks
 import server/scenarios { TestClient, anonymous, kill, start }
 import ./scenes {
-  book, from_face, home, home_at, home_with, join, log_in, machine, reading, shift_day, today,
-  tomorrow, with_quarry, with_server, with_shift, work,
+  a_face, book, from_face, home, home_at, home_with, join, log_in, machine, plain_mill, reading,
+  save, with_mill, shift_day, today, tomorrow, with_quarry, with_server, with_shift, work,
 }
 
 with scenarios
@@ -39,6 +39,19 @@ test "a home's figures are checked" {
     ] {
       expect manager.put("/homes/mill", bad).status() == 400
     }
+  })
+}
+
+test "a site with 50 faces takes no more until one is removed, but can change those that it has" {
+  with_mill(plain_mill(), manager => {
+    for i in 0..48 { save(manager, "/faces/f{i}", a_face) }
+    refused = manager.put("/faces/west", a_face)
+    expect refused.status() == 409
+    expect refused.text_at("message") == "A site has at most 200 machines, 50 faces and 100 homes."
+
+    save(manager, "/faces/north", `{"description":"A new bench"}`)
+    expect manager.delete("/faces/f0").status() == 204
+    save(manager, "/faces/west", a_face)
   })
 }
 
@@ -285,6 +298,37 @@ test "work that's done while a home is removed counts by the paths that it comes
     scenarios.move_clock(5h)
     expect manager.put("/homes/mill", home_at(100, screening_db: 10)).status() == 200
     expect reading(manager) == "52.7, loud, 0 left"
+  })
+}
+
+test "work that's done while a home is removed doesn't count once its day is over" {
+  with_mill(plain_mill(), manager => {
+    expect manager.delete("/homes/mill").status() == 204
+    booked = book(manager, work("drill", "north", "08:00", "16:00", today))
+    scenarios.move_clock(24h)
+    save(manager, "/homes/mill", plain_mill())
+    forecast = manager.get("/homes/mill/forecast")
+    expect forecast.json_at("loud_days.0.used") == "[]" and forecast.int_at("loud_days.0.left") == 1
+
+    page = manager.get("/days/{today}")
+    expect page.json_at("bookings") == "[{booked.json_at("booking")}]"
+    expect page.json_at("homes") == `{}`
+  })
+}
+
+test "finished work takes its machine's new kind, and can keep a new home out until tomorrow" {
+  with_mill(plain_mill(), manager => {
+    _ = book(manager, work("drill", "north", "08:00", "16:00", today))
+    scenarios.move_clock(10h)
+    save(manager, "/machines/drill", machine("crusher", 80))
+    expect reading(manager) == "55.3, loud, 0 left"
+    expect manager.get("/homes/mill/forecast").text_at("days.0.work.0.kind") == "crusher"
+
+    farm = plain_mill(loud_days: 0)
+    refused = manager.put("/homes/farm", farm)
+    expect refused.status() == 409 and refused.text_at("error") == "no_loud_days_left"
+    scenarios.move_clock(24h)
+    save(manager, "/homes/farm", farm)
   })
 }
 

@@ -2,33 +2,13 @@ import json
 import tasks
 import server/scenarios { Reply, TestClient }
 import ./scenes {
-  book, ceiling, from_face, home_with, machine, monday, night_mill, offers, plain_mill, save, today,
-  tomorrow, tuesday, with_ceilings, work,
+  book, ceiling, from_face, home_with, machine, mill, mill_ceilings, monday, night_mill, offers,
+  plain_mill, save, today, tomorrow, tuesday, with_ceilings, with_mill, work,
 }
-import ./sound { Decibels }
 
 with scenarios
 
 const sunday = "2027-03-14"
-
-fn mill_ceilings(by_day: Decibels) -> List<Text> {
-  [
-    ceiling("07:00", "19:00", by_day, ["mon", "tue", "wed", "thu", "fri"]),
-    ceiling("00:00", "07:00", 42),
-  ]
-}
-
-fn mill(by_day: Decibels = 62, loud_days: Int = 1) -> Text {
-  with_ceilings(plain_mill(loud_days: loud_days), mill_ceilings(by_day))
-}
-
-// It's 07:00 today, less half a minute.
-fn with_mill(scene: fn(TestClient)) {
-  scenes.with_server(() => {
-    scenarios.move_clock(-2h - 30s)
-    scene(scenes.set_up_mill(mill()))
-  })
-}
 
 fn forecast(member: TestClient, date: Str, field: Str, home: Str = "mill") -> Text {
   member.get("/homes/{home}/forecast?from={date}&days=1").json_at("days.0.{field}")

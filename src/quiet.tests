@@ -1,7 +1,7 @@
 import json
 import random
 import tasks
-import server/scenarios { TestClient }
+import server/scenarios { Reply, TestClient }
 import ./scenes {
   book, member_path, neighbor, quiet_hours, request_quiet, today, with_quarry, work,
 }
@@ -15,6 +15,41 @@ test "only a neighbor requests quiet, and only for hours that are still to come"
     expect ann.post("/quiet-periods", quiet_hours("08:00", "14:00", today)).status() == 400
     asked = ann.post("/quiet-periods", quiet_hours("12:00", "14:00", today))
     expect asked.text_at("status") == "requested" and asked.text_at("home") == "mill"
+  })
+}
+
+test "a reason has at most 500 characters, however many bytes they take" {
+  scenes.with_mill(scenes.plain_mill(), manager => {
+    ann = neighbor(manager, "ann", "mill")
+    for (length, status) in [(500, 201), (501, 400)] {
+      body = quiet_hours("12:00", "13:00", reason: "é".repeat(length))
+      expect ann.post("/quiet-periods", body).status() == status
+    }
+  })
+}
+
+// That field of each item on a page.
+fn column(page: Reply, field: Str) -> List<Text> {
+  List.filled_by(page.int_at("items.size"), i => page.text_at("items.{i}.{field}"))
+}
+
+test "requests are listed by date, and block no work while they wait or once they're declined" {
+  scenes.with_mill(scenes.plain_mill(), manager => {
+    ann = neighbor(manager, "ann", "mill")
+    (thursday, friday, saturday) = ("2027-03-04", "2027-03-05", "2027-03-06")
+    paths = [saturday, thursday, friday].map(date => request_quiet(ann, "12:00", "13:00", date))
+    first = manager.get("/quiet-periods/waiting?limit=2")
+    expect column(first, "date") == [thursday, friday]
+    second = manager.get("/quiet-periods/waiting?limit=2&cursor={first.text_at("next")}")
+    expect column(second, "date") == [saturday] and second.json_at("next") == "null"
+
+    expect manager.post("{paths[1]}/decline", "").status() == 200
+    own = ann.get("/quiet-periods")
+    expect column(own, "date") == [thursday, friday, saturday]
+    expect column(own, "status") == ["declined", "requested", "requested"]
+    for date in [thursday, friday] {
+      _ = book(manager, work("drill", "north", "12:00", "13:00", date))
+    }
   })
 }
 

@@ -73,6 +73,14 @@ pub fn set_up_mill(figures: Str) -> TestClient {
 
 pub fn with_quarry(scene: fn(TestClient)) { with_server(() => scene(set_up_quarry())) }
 
+// It's 07:00 today, less half a minute, and the mill has these figures.
+pub fn with_mill(figures: Str = mill(), scene: fn(TestClient)) {
+  with_server(() => {
+    scenarios.move_clock(-2h - 30s)
+    scene(set_up_mill(figures))
+  })
+}
+
 pub const shift_day = tomorrow
 
 // It's 07:00 on `shift_day`, and the drill is booked by the mill from 08:00 to 16:00. The scene
@@ -142,6 +150,18 @@ pub fn home_at(distance_m: Int, screening_db: Int = 0, limit_db: Int = 50) -> Te
 // from the south.
 pub fn plain_mill(limit_db: Int = 50, loud_days: Int = 1) -> Text {
   home_with([from_face("north", 100), from_face("south", 1000)], limit_db, loud_days)
+}
+
+// The same, with a ceiling for weekdays and one for every night.
+pub fn mill(by_day: Decibels = 62, loud_days: Int = 1) -> Text {
+  with_ceilings(plain_mill(loud_days: loud_days), mill_ceilings(by_day))
+}
+
+pub fn mill_ceilings(by_day: Decibels) -> List<Text> {
+  [
+    ceiling("07:00", "19:00", by_day, ["mon", "tue", "wed", "thu", "fri"]),
+    ceiling("00:00", "07:00", 42),
+  ]
 }
 
 pub fn night_mill(ceiling_db: Decibels) -> Text {
