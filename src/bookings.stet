@@ -13,6 +13,7 @@ import ./hourly
 import ./hours { ClockTime, Hours }
 import ./planning { Refusal }
 import ./proposals { ProposalKind }
+import ./situations
 import ./sound { Decibels }
 import ./state { Booking, database, max_bookings_per_day, State }
 
@@ -167,7 +168,7 @@ fn refuse(
   refusal: Refusal,
 ) -> Response {
   margins = hourly.margins_on(state, zone, wanted.date)
-  situation = diary.situation(state, zone, wanted, may_use_loud_days, margins)
+  situation = situations.gather(state, zone, wanted, may_use_loud_days, margins)
   homes = match refusal {
     :over_ceiling => situation.homes_over_ceiling(wanted.hours)
     :no_loud_days_left => situation.homes_refusing(wanted.hours)

@@ -1,6 +1,4 @@
 // Adds up what each home hears, and books work against those totals.
-part proofs/situation
-
 import error
 import json { Json }
 import time { Date }
@@ -13,103 +11,11 @@ import ./agreement {
 import ./calendar { Now }
 import ./history { FormerPaths, Formers }
 import ./hourly { Margins }
-import ./hours { Hours }
 import ./planning { Listener, Refusal, Situation }
 import ./site { Home }
+import ./situations
 import ./sound { Energy, MachineLevel, SoundPath }
 import ./state { Booking, Bookings, Exposure, Machines, State }
-
-pub fn situation(
-  state: State,
-  zone: Zone,
-  wanted: Booking,
-  may_use_loud_days: Bool,
-  margins: [Margins],
-) -> Situation {
-  proved require hourly.are_all_margins(margins, state, zone, state.homes.entries(), wanted.date)
-  claim succeeds == is_measured(state, wanted.face)
-  claim if succeeds { state.machines.row(wanted.machine) is not none }
-  claim if succeeds {
-    every id: Text {
-      if state.quiet_periods.row(id) is some(period)
-          and period.date == wanted.date
-          and period.status is :granted {
-        result.quiet.has(period.hours)
-      }
-    }
-  }
-
-  claim every hours: Hours {
-    if succeeds and day_adds_up(state, wanted.date) {
-      decides_as_agreed(result, state, zone, Booking { ..wanted, hours }, may_use_loud_days)
-    }
-  }
-
-  Booking { date, machine, .. } = wanted
-  listeners = listeners_to(state, wanted, margins)
-  same_machine = state.bookings_on(date).filter(booking => booking.machine == machine)
-  busy = same_machine.map(booking => booking.hours)
-  quiet = state.granted_on(date).map(period => period.hours)
-  prove are_quiet_hours(quiet, state, date)
-  prove are_busy_hours(busy, state, date, machine)
-  facts = Situation { listeners, quiet, busy, may_use_loud_days }
-  prove every hours: Hours {
-    if day_adds_up(state, date) {
-      decides_as_agreed(facts, state, zone, Booking { ..wanted, hours }, may_use_loud_days)
-    }
-  } by {
-    facts_are_enough(facts, state, zone, wanted, hours, margins)
-  }
-
-  facts
-}
-
-// Deciding on this work from these facts is the same as deciding from the whole diary.
-pub spec fn decides_as_agreed(
-  facts: Situation,
-  state: State,
-  zone: Zone,
-  work: Booking,
-  may_use_loud_days: Bool,
-) -> Bool {
-  facts.allows(work.hours.start, work.hours.end) == allows(state, zone, work, may_use_loud_days)
-    and facts.made_loud(work.hours.end - work.hours.start) == agreement.homes_made_loud(state, work)
-}
-
-fn listeners_to(state: State, wanted: Booking, margins: [Margins]) -> List<Listener> {
-  proved require margins.size == state.homes.entries().size
-  claim succeeds == is_measured(state, wanted.face)
-  claim if succeeds { state.machines.row(wanted.machine) is not none }
-  claim if succeeds { are_standings(result, state, wanted, margins) }
-
-  Booking { date, machine, face, .. } = wanted
-  level = state.machines.get(machine)?.level_db else panic("only a known machine is booked")
-  var listeners = List<Listener>()
-  homes = state.homes.all().to_list()
-  for at, (id, home) in homes {
-    invariant listeners.size == at and every i in 0..at {
-      is_standing(listeners[i], state, wanted, homes[i].0, homes[i].1, margins[i])
-    }
-
-    listeners.push(Listener {
-      home: id,
-      heard: state.exposures.get((id, date))?.energy else 0,
-      budget: sound.daily_budget(state.limit_on(id, home, date)),
-      per_minute: sound.energy_per_minute(level, path_to(home, face)),
-      has_loud_day_left: state.loud_days_used(id, date.year) < home.loud_days_per_year,
-      margins: margins[at],
-    })
-  }
-
-  listeners
-}
-
-fn path_to(home: Home, face: Str) -> SoundPath {
-  home.paths.get(face) else fail error.conflict(
-    "Every home needs a distance from each face that has work.",
-    code: "missing_path",
-  )
-}
 
 // An accepted booking comes with the homes at which it uses a loud day.
 pub type Outcome = accepted(List<Text>) | refused(Refusal)
@@ -167,7 +73,7 @@ pub fn book(
   }
 
   margins = hourly.margins_on(state, zone, booking.date)
-  facts = situation(state, zone, booking, may_use_loud_days, margins)
+  facts = situations.gather(state, zone, booking, may_use_loud_days, margins)
   if facts.refusal(booking.hours) is some(refusal) { return :refused(refusal) }
 
   add_work(edit state, id, booking)
@@ -699,7 +605,7 @@ fn total_energy(sources: [Source], home: Home, former_paths: FormerPaths) -> Ene
     invariant energy == sources[..at].sum(earlier => earlier.energy_at(home, former_paths))
 
     Source { booking, level, former_levels } = source
-    path = path_to(home, booking.face)
+    path = home.path_from(booking.face)
     energy += history.energy(
       booking,
       level,

@@ -1,4 +1,4 @@
-// Decides whether work may be booked. diary.stet gathers the facts.
+// Decides whether work may be booked. situations.stet gathers the facts.
 import ./hourly { Margin, Margins }
 import ./hours { Hours, Minute }
 import ./sound { Energy }

@@ -5,6 +5,7 @@ import ./calendar { Now }
 import ./diary
 import ./hourly
 import ./hours { Hours }
+import ./situations
 import ./state { Booking, State }
 
 pub type ProposalKind = shorter_hours | another_face
@@ -108,7 +109,7 @@ pub fn instead_of(
 
   var found = List<Proposal>()
   margins = hourly.margins_on(state, zone, wanted.date)
-  here = diary.situation(state, zone, wanted, may_use_loud_days, margins)
+  here = situations.gather(state, zone, wanted, may_use_loud_days, margins)
   if here.longest_part(wanted.hours) is some(hours) {
     homes_made_loud = here.homes_made_loud(hours)
     found.push(Proposal { kind: :shorter_hours, face: wanted.face, hours, homes_made_loud })
@@ -128,7 +129,7 @@ pub fn instead_of(
     }
 
     if face == wanted.face or not homes.all(home => home.paths.has(face)) { continue }
-    there = diary.situation(state, zone, Booking { ..wanted, face }, may_use_loud_days, margins)
+    there = situations.gather(state, zone, Booking { ..wanted, face }, may_use_loud_days, margins)
 
     if there.refusal(wanted.hours) is none {
       homes_made_loud = there.homes_made_loud(wanted.hours)

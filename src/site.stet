@@ -1,4 +1,5 @@
 // The manager's figures, which describe the quarry and its surroundings.
+import error
 import json { Json }
 import time { Date }
 import ./hours { ClockTime, Hours }
@@ -46,6 +47,13 @@ pub data Home is Json {
   loud_days_per_year: Allowance,
   paths: Paths,
   ceilings: Ceilings = [],
+}
+
+pub fn Home.path_from(self, face: Str) -> SoundPath {
+  @paths.get(face) else fail error.conflict(
+    "Every home needs a distance from each face that has work.",
+    code: "missing_path",
+  )
 }
 
 // These keep it quick to add up every upcoming day again when a figure changes.

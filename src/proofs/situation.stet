@@ -1,5 +1,5 @@
 // Shows that a Situation has all that the diary says about some work.
-part of diary
+part of situations
 
 spec fn is_standing(
   listener: Listener,
