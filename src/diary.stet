@@ -1,21 +1,18 @@
-// Adds up what each home hears, and books work against those totals.
+// Books and cancels work.
 import error
-import json { Json }
 import time { Date }
 import zone { Zone }
-import server/http { Response }
 import ./agreement {
-  Acoustics, acoustics, allows, are_saved, is_among, home_is_within, keeps_ceilings, day_adds_up,
-  is_kept, is_measured, is_total, loud_days, same_limits,
+  Acoustics, acoustics, allows, day_adds_up, is_kept, is_measured, keeps_ceilings, loud_days,
+  same_limits,
 }
 import ./calendar { Now }
-import ./history { FormerPaths, Formers }
-import ./hourly { Margins }
-import ./planning { Listener, Refusal, Situation }
-import ./site { Home }
+import ./history
+import ./hourly
+import ./planning { Refusal }
 import ./situations
-import ./sound { Energy, MachineLevel, SoundPath }
-import ./state { Booking, Bookings, Exposure, Machines, State }
+import ./state { Booking, State }
+import ./totals { can_total, total_day }
 
 // An accepted booking comes with the homes at which it uses a loud day.
 pub type Outcome = accepted(List<Text>) | refused(Refusal)
@@ -326,307 +323,4 @@ pub fn can_take(state: State, work: Booking) -> Bool {
   }
 
   true
-}
-
-// Adds up today and every later day again at these homes, after a change to the figures. It fails
-// if the booked work no longer fits, and the manager then has to cancel some of it first.
-pub fn reassess(edit state: State, zone: Zone, now: Now, homes: [(Text, Home)]) {
-  proved require are_saved(state, homes)
-  claim identical(state, State { ..old state, exposures: state.exposures })
-  claim every date: Date {
-    if succeeds and is_due(state, now.today, date) {
-      are_totaled(state, homes, date)
-        and have_limits(
-          old state.exposures,
-          state.exposures,
-          homes,
-          date,
-          date == now.today and agreement.has_work_begun(state.bookings, now),
-        )
-    }
-  }
-
-  claim every key: (Text, Date) {
-    (is_among(homes, key.0) and is_due(state, now.today, key.1))
-      or state.exposures.row(key) == (old state).exposures.row(key)
-  }
-
-  claim every id: Text {
-    every year: Int {
-      is_among(homes, id)
-        or loud_days(state.exposures, id, year) == loud_days(old state.exposures, id, year)
-    }
-  }
-
-  claim if succeeds {
-    every (id, home) in homes {
-      every date: Date {
-        if is_due(state, now.today, date) and agreement.is_over(state.exposures.row((id, date))) {
-          loud_days(state.exposures, id, date.year) <= home.loud_days_per_year
-        }
-      }
-    }
-  }
-
-  claim if succeeds and agreement.has_work_begun(old state.bookings, now) {
-    same_limits(old state.exposures, state.exposures, now.today)
-  }
-
-  claim if succeeds {
-    every (id, _) in homes {
-      every date: Date { home_is_within(state, zone, now, id, date) }
-    }
-  }
-
-  dates = dates_due(state, now.today)
-  has_begun = state.has_work_begun(now)
-  for at, date in dates {
-    invariant every (id, home) in homes {
-      if has_begun {
-        agreement.limit_on(state.exposures, id, home, now.today)
-          == agreement.limit_on(old state.exposures, id, home, now.today)
-      }
-    }
-
-    invariant every day in dates[..at] {
-      have_limits(old state.exposures, state.exposures, homes, day, has_begun and day == now.today)
-    }
-
-    invariant every day in dates[..at] { are_totaled(state, homes, day) }
-
-    total_day(edit state, date, homes, keeps_limits: has_begun and date == now.today)
-  }
-
-  check_ceilings(state, zone, now, homes, dates)
-
-  // This waits until every day is done, since one may give back the loud day that another needs.
-  for (id, home) in homes { check_allowance(state, id, home, dates) }
-}
-
-data OverCeiling is Json { error: Refusal, message: Text, homes: List<Text>, dates: List<Date> }
-
-// Finished work alone is never in the way, since nobody could cancel it.
-fn check_ceilings(state: State, zone: Zone, now: Now, homes: [(Text, Home)], dates: [Date]) {
-  proved require are_saved(state, homes)
-  claim succeeds == every date in dates {
-    every (id, _) in homes { home_is_within(state, zone, now, id, date) }
-  }
-
-  var homes_over = Set<Text>(), dates_over = List<Date>()
-  for at, date in dates {
-    invariant dates_over.is_empty() == every done in dates[..at] {
-      every (id, _) in homes { home_is_within(state, zone, now, id, done) }
-    }
-
-    over = hourly.homes_over(state, zone, now, homes, date)
-    if over.is_empty() { continue }
-    homes_over.extend(over)
-    dates_over.push(date)
-  }
-
-  if dates_over.is_empty() { return }
-
-  reply = OverCeiling {
-    error: :over_ceiling,
-    message: "Work that's still to come would go over an hourly ceiling. Cancel it first.",
-    homes: homes_over.keys().sorted(),
-    dates: dates_over.sorted(),
-  }
-
-  // Only a failure can leave a change half done, and this one has no place for lists.
-  refusal = error.conflict(code: "over_ceiling")
-  fail error.with_attachment(refusal, "reply", json.encode(reply).into_bytes())
-}
-
-// Answers a refusal that came with a reply of its own, and passes any other on.
-pub fn attached_reply(refusal: error.Error) -> Response {
-  [(_, body)] = refusal.attachments() else fail refusal
-  http.json(refusal.status, body.utf8() else panic("it's JSON"))
-}
-
-fn check_allowance(state: State, id: Str, home: Home, dates: [Date]) {
-  claim succeeds == every date in dates {
-    if agreement.is_over(state.exposures.row((id, date))) {
-      loud_days(state.exposures, id, date.year) <= home.loud_days_per_year
-    }
-  }
-
-  for date in dates {
-    is_loud = state.exposures.get((id, date))?.is_loud() else false
-    if is_loud and state.loud_days_used(id, date.year) > home.loud_days_per_year {
-      refusal = error.conflict(
-        "The work booked in {date.year} would need more loud days than this home allows.",
-        code: "no_loud_days_left",
-      )
-      fail error.with_field(refusal, "homes.{id}")
-    }
-  }
-}
-
-// Today is due even if it has no work, since a home that was removed earlier today still has its
-// total from then.
-spec fn is_due(state: State, today: Date, date: Date) -> Bool {
-  date == today or (date > today and agreement.has_work(state.bookings, date))
-}
-
-fn dates_due(state: State, today: Date) -> List<Date> {
-  claim every date: Date { result.has(date) == is_due(state, today, date) }
-
-  var dates = Set.of(state.bookings_from(today).map(booking => booking.date))
-  dates.add(today)
-  dates.keys()
-}
-
-spec fn are_totaled(state: State, homes: [(Text, Home)], date: Date) -> Bool {
-  every (id, _) in homes {
-    is_total(state.exposures.row((id, date)), acoustics(state, id), state.bookings, date)
-  }
-}
-
-// Whether each of their totals has the limit that the day had before, or else the present one.
-spec fn have_limits(
-  before: agreement.Exposures,
-  after: agreement.Exposures,
-  homes: [(Text, Home)],
-  date: Date,
-  keeps_limits: Bool,
-) -> Bool {
-  every (id, home) in homes {
-    if after.row((id, date)) is some(total) {
-      total.limit_db
-        == if keeps_limits { agreement.limit_on(before, id, home, date) } else { home.limit_db }
-    }
-  }
-}
-
-spec fn can_total(
-  machines: Machines,
-  bookings: Bookings,
-  homes: [(Text, Home)],
-  date: Date,
-) -> Bool {
-  every (_, home) in homes {
-    every (_, booking) in bookings.entries() {
-      booking.date != date
-        or (machines.row(booking.machine) is not none and home.paths.has(booking.face))
-    }
-  }
-}
-
-data Source { booking: Booking, level: MachineLevel, former_levels: Formers<MachineLevel> }
-
-spec fn Source.is_of(self, state: State, booking: Booking) -> Bool {
-  @booking == booking
-    and state.machines.row(booking.machine)?.level_db == @level
-    and identical(@former_levels.value, history.levels_of(state.history.levels, booking.machine))
-}
-
-fn sources_of(state: State, rows: [(Text, Booking)]) -> List<Source> {
-  claim succeeds == every (_, booking) in rows { state.machines.row(booking.machine) is not none }
-  claim if succeeds {
-    result.size == rows.size and every i in 0..rows.size { result[i].is_of(state, rows[i].1) }
-  }
-
-  var sources = List<Source>()
-  for (_, booking) in rows {
-    machine = state.machines.get(booking.machine) else fail error.conflict(
-      "The date has gone back to work whose machine has since been removed.",
-      code: "clock_went_back",
-    )
-    former_levels = state.history.former_levels(booking.machine)
-    sources.push(Source { booking, level: machine.level_db, former_levels })
-  }
-
-  sources
-}
-
-// Works out each home's total afresh from the day's bookings. Unless it keeps the limits that the
-// day has, it takes the homes' present ones.
-fn total_day(edit state: State, date: Date, homes: [(Text, Home)], keeps_limits: Bool) {
-  proved require are_saved(state, homes)
-  claim identical(state, State { ..old state, exposures: state.exposures })
-  claim if succeeds { are_totaled(state, homes, date) }
-  claim if succeeds {
-    have_limits(old state.exposures, state.exposures, homes, date, keeps_limits)
-  }
-
-  claim if can_total(state.machines, state.bookings, homes, date) { succeeds }
-  claim agreement.counts_follow(old state.exposures, state.exposures, date)
-  claim every key: (Text, Date) {
-    (is_among(homes, key.0) and key.1 == date)
-      or state.exposures.row(key) == (old state).exposures.row(key)
-  }
-
-  if homes.is_empty() { return }
-  rows = state.booking_rows_on(date)
-  sources = sources_of(state, rows)
-  limits = homes.map(((id, home)) => if keeps_limits {
-    state.limit_on(id, home, date)
-  } else {
-    home.limit_db
-  })
-
-  for at, (id, home) in homes {
-    invariant identical(state, State { ..old state, exposures: state.exposures })
-    invariant are_totaled(state, homes[..at], date)
-    invariant have_limits(old state.exposures, state.exposures, homes[..at], date, keeps_limits)
-    invariant agreement.counts_follow(old state.exposures, state.exposures, date)
-    invariant every key: (Text, Date) {
-      (is_among(homes[..at], key.0) and key.1 == date)
-        or state.exposures.row(key) == (old state).exposures.row(key)
-    }
-
-    former_paths = state.history.former_paths(id)
-    exposure = Exposure { energy: total_energy(sources, home, former_paths), limit_db: limits[at] }
-    total = if sources.is_empty() { none } else { some(exposure) }
-    proof agreement.day_is_heard(state, rows, acoustics(state, id), date)
-    prove every i in 0..rows.size {
-      identical(sources[i].figures(home, former_paths), acoustics(state, id).figures(rows[i].1))
-    }
-
-    prove every i in 0..rows.size {
-      sources[i].energy_at(home, former_paths) == agreement.noise(acoustics(state, id), rows[i].1)
-    }
-
-    prove exposure.energy == rows.sum(row => agreement.noise(acoustics(state, id), row.1))
-    prove is_total(total, acoustics(state, id), state.bookings, date)
-    state.set_exposure(id, date, total)
-  }
-}
-
-fn total_energy(sources: [Source], home: Home, former_paths: FormerPaths) -> Energy {
-  claim succeeds == sources.all(source => home.paths.has(source.booking.face))
-  claim if succeeds {
-    result == sources.sum(source => source.energy_at(home, former_paths))
-  }
-
-  var energy: Energy = 0
-  for at, source in sources {
-    invariant energy == sources[..at].sum(earlier => earlier.energy_at(home, former_paths))
-
-    Source { booking, level, former_levels } = source
-    path = home.path_from(booking.face)
-    energy += history.energy(
-      booking,
-      level,
-      former_levels,
-      path,
-      history.from_face(former_paths, booking.face),
-    )
-  }
-
-  energy
-}
-
-spec fn Source.figures(self, home: Home, former_paths: FormerPaths) -> history.Figures {
-  history.Figures {
-    level: some(@level),
-    levels: @former_levels.value,
-    path: home.paths.get(@booking.face),
-    paths: history.from_face(former_paths, @booking.face),
-  }
-}
-
-spec fn Source.energy_at(self, home: Home, former_paths: FormerPaths) -> Int {
-  @figures(home, former_paths).energy_until(@booking, @booking.hours.end)
 }

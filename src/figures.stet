@@ -11,10 +11,12 @@ import ./agreement {
   same_home_ceilings,
 }
 import ./calendar { Now }
-import ./diary
+import ./planning { Refusal }
+import ./reassessment { OverCeiling, reassess }
 import ./site { Allowance, Ceilings, Face, Home, Label, Machine, Name, Paths }
 import ./sound { DailyLimit }
 import ./state { Booking, database, Exposure, FormerCeilings, State }
+import ./totals { drop_later_totals }
 
 pub fn add_routes(edit router: http.Router<Text>) {
   router.read("GET /figures", show)
@@ -50,12 +52,43 @@ fn show(_: Foreman, request: Request) -> Figures {
   })
 }
 
+data OverCeilingReply is Json {
+  error: Refusal,
+  message: Text,
+  homes: List<Text>,
+  dates: List<Date>,
+}
+
+// A change that's half done has to end by failing, and an Error has no place for lists. So the
+// reply leaves the change as an attachment.
+fn refusal_with_reply(over: OverCeiling) -> error.Error {
+  reply = OverCeilingReply {
+    error: :over_ceiling,
+    message: "Work that's still to come would go over an hourly ceiling. Cancel it first.",
+    homes: over.homes,
+    dates: over.dates,
+  }
+
+  refusal = error.conflict(code: "over_ceiling")
+  error.with_attachment(refusal, "reply", json.encode(reply).into_bytes())
+}
+
+// Answers a refusal that came with a reply of its own, and passes any other on.
+fn attached_reply(refusal: error.Error) -> Response {
+  [(_, body)] = refusal.attachments() else fail refusal
+  http.json(refusal.status, body.utf8() else panic("it's JSON"))
+}
+
 fn put_machine(caller: Manager, request: Request, id: Name, machine: Machine) -> Response {
   database.write(request, caller, (state, tx) => {
-    save_machine(edit state, calendar.given_zone(), calendar.at(tx.now), id, machine)
+    (zone, now) = (calendar.given_zone(), calendar.at(tx.now))
+    save_machine(edit state, zone, now, id, machine) catch OverCeiling(over) {
+      fail refusal_with_reply(over)
+    }
+
     http.json_of(200, machine)
   }) catch refusal {
-    diary.attached_reply(refusal)
+    attached_reply(refusal)
   }
 }
 
@@ -66,7 +99,7 @@ fn save_machine(edit state: State, zone: Zone, now: Now, id: Str, machine: Machi
 
   state.history.replace_level(now, id, state.machines.get(id)?.level_db, machine.level_db)
   state.machines.put(id, machine)
-  diary.reassess(edit state, zone, now, state.homes.all().to_list())
+  reassess(edit state, zone, now, state.homes.all().to_list())
   prove if is_kept(old state, now) { agreement.adds_up(state, now.today) }
   prove if is_kept(old state, now) { agreement.has_present_limits(state, now) }
   prove if is_kept(old state, now) { agreement.is_all_past(state.history, now) }
@@ -92,10 +125,14 @@ SentHome is Json { null_is_none = false }
 
 fn put_home(caller: Manager, request: Request, id: Name, sent: SentHome) -> Response {
   database.write(request, caller, (state, tx) => {
-    home = save_home(edit state, calendar.given_zone(), calendar.at(tx.now), id, sent)
+    (zone, now) = (calendar.given_zone(), calendar.at(tx.now))
+    home = save_home(edit state, zone, now, id, sent) catch OverCeiling(over) {
+      fail refusal_with_reply(over)
+    }
+
     http.json_of(200, home)
   }) catch refusal {
-    diary.attached_reply(refusal)
+    attached_reply(refusal)
   }
 }
 
@@ -132,7 +169,7 @@ fn save_home(edit state: State, zone: Zone, now: Now, id: Str, sent: SentHome) -
 
   state.history.replace_paths(now, id, state.homes.get(id)?.paths else Map(), home.paths)
   state.homes.put(id, home)
-  diary.reassess(edit state, zone, now, [(id, home)])
+  reassess(edit state, zone, now, [(id, home)])
   proof agreement.other_homes_keep_ceilings(old state, state, zone, now, id)
   home
 }
@@ -280,31 +317,5 @@ fn drop_home(edit state: State, now: Now, id: Str) {
     if keeps_ceilings(old state, zone, now) { keeps_ceilings(state, zone, now) }
   } by {
     agreement.other_homes_keep_ceilings(old state, state, zone, now, id)
-  }
-}
-
-fn drop_later_totals(edit state: State, today: Date, id: Str) {
-  claim identical(state, State { ..old state, exposures: state.exposures })
-  claim every key: (Text, Date) {
-    state.exposures.row(key)
-      == if key.0 == id and key.1 > today { none } else { (old state).exposures.row(key) }
-  }
-
-  claim every other: Text {
-    every year: Int {
-      other == id
-        or agreement.loud_days(state.exposures, other, year)
-          == agreement.loud_days(old state.exposures, other, year)
-    }
-  }
-
-  keys = state.exposures.all().under(id).keys()
-  for at, (_, date) in keys {
-    invariant every key: (Text, Date) {
-      state.exposures.row(key)
-        == if key.1 > today and keys[..at].has(key) { none } else { (old state).exposures.row(key) }
-    }
-
-    if date > today { state.set_exposure(id, date, none) }
   }
 }
