@@ -8,6 +8,7 @@ import server/verbs { Verbs }
 import ./access { Foreman }
 import ./agreement { is_kept, keeps_ceilings }
 import ./calendar { Now }
+import ./clock_back
 import ./diary
 import ./hourly
 import ./hours { ClockTime, Hours }
@@ -138,7 +139,7 @@ fn place(
         agreement.booking_keeps_ceilings(old state, state, zone, id, booking, now)
       }
 
-      diary.check_reopened_day(state, date)
+      clock_back.check_allowances(state, date)
       http.json_of(success, Accepted { booking: view(id, booking), uses_loud_day_at: homes })
     }
     :refused(refusal) => refuse(state, zone, booking, may_use_loud_days, refusal)
@@ -176,7 +177,8 @@ fn refuse(
     :quiet_period | :machine_busy => []
   }
 
-  offers = proposals.to_offer(state, zone, wanted, may_use_loud_days).map(proposal => ProposalView {
+  bookable = proposals.that_can_be_booked(state, zone, wanted, may_use_loud_days)
+  offers = bookable.map(proposal => ProposalView {
     kind: proposal.kind,
     face: proposal.face,
     start: ClockTime(proposal.hours.start),
@@ -268,7 +270,7 @@ pub proof fn proposals_are_accepted(
   may_use_loud_days: Bool,
 ) {
   require is_kept(state, now), is_in_order(state, now, wanted)
-  claim if proposals.to_offer(state, zone, wanted, may_use_loud_days) returns offers {
+  claim if proposals.that_can_be_booked(state, zone, wanted, may_use_loud_days) returns offers {
     every offer in offers {
       work = Booking { ..wanted, face: offer.face, hours: offer.hours }
       is_in_order(state, now, work) and agreement.allows(state, zone, work, may_use_loud_days)

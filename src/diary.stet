@@ -7,6 +7,7 @@ import ./agreement {
   same_limits,
 }
 import ./calendar { Now }
+import ./clock_back
 import ./history
 import ./hourly
 import ./planning { Refusal }
@@ -232,7 +233,7 @@ pub fn cancel(edit state: State, now: Now, id: Str) -> Booking? {
     agreement.heard_follows(at, old state.bookings, state.bookings, id, booking.date)
   }
 
-  check_reopened_day(state, booking.date)
+  clock_back.check_allowances(state, booking.date)
   done
 }
 
@@ -265,62 +266,4 @@ pub fn without(state: State, now: Now, id: Str) -> State {
   var rest = copy state
   _ = cancel(edit rest, now, id)
   rest
-}
-
-// An allowance may be lowered once a loud day is past, and that day may then come round again.
-pub fn check_reopened_day(state: State, date: Date) {
-  claim every now: Now {
-    if now.today <= date and is_kept(state, now) { succeeds }
-  }
-
-  for id in state.homes.all().keys() {
-    if state.exposures.get((id, date))?.is_loud() == true
-        and state.homes.get(id) is some(home)
-        and state.loud_days_used(id, date.year) > home.loud_days_per_year {
-      refusal = error.conflict(
-        "The date has gone back to a day that needs more loud days than this home now allows.",
-        code: "clock_went_back",
-      )
-      fail error.with_field(refusal, "homes.{id}")
-    }
-  }
-}
-
-// Whether this day's saved totals are all that new work has to fit. Once the clock has gone back,
-// they may be out of date or over an allowance, or the day's work may have lost a figure.
-pub fn is_sound(state: State, date: Date) -> Bool {
-  claim every now: Now {
-    if now.today <= date and is_kept(state, now) { result }
-  }
-
-  homes = state.homes.all().to_list()
-  var draft = copy state
-  {
-    check_reopened_day(state, date)
-
-    // allow(lost-edit): it's a dry run
-    total_day(edit draft, date, homes, keeps_limits: true)
-  } catch _ {
-    return false
-  }
-
-  homes.all(((id, _)) => {
-    draft.exposures.get((id, date))?.energy == state.exposures.get((id, date))?.energy
-  })
-}
-
-// Whether the day could be added up with this work in it, and would be within every allowance.
-pub fn can_take(state: State, work: Booking) -> Bool {
-  var draft = copy state
-
-  // allow(lost-edit): it's a dry run
-  draft.bookings.insert("trial", work)
-  {
-    total_day(edit draft, work.date, state.homes.all().to_list(), keeps_limits: true)
-    check_reopened_day(draft, work.date)
-  } catch _ {
-    return false
-  }
-
-  true
 }

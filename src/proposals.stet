@@ -2,7 +2,7 @@
 import zone { Zone }
 import ./agreement { allows, day_adds_up, is_measured }
 import ./calendar { Now }
-import ./diary
+import ./clock_back
 import ./hourly
 import ./hours { Hours }
 import ./situations
@@ -34,7 +34,7 @@ spec fn would_do(
 }
 
 // Each would be accepted, and names just the homes that it would make loud.
-spec fn are_sound(
+spec fn would_all_do(
   proposals: [Proposal],
   zone: Zone,
   state: State,
@@ -51,8 +51,9 @@ spec fn are_sound(
   }
 }
 
-// What a foreman is offered. On a day that the clock has reopened, each proposal is tried first.
-pub fn to_offer(
+// What a foreman is offered. That's all of those that fit the saved totals, unless the clock has
+// gone back and the totals can't be trusted. Then each is tried first.
+pub fn that_can_be_booked(
   state: State,
   zone: Zone,
   wanted: Booking,
@@ -61,19 +62,19 @@ pub fn to_offer(
   claim succeeds == is_measured(state, wanted.face)
   claim every now: Now {
     if succeeds and now.today <= wanted.date and agreement.is_kept(state, now) {
-      instead_of(state, zone, wanted, may_use_loud_days) returns all and result == all
+      that_fit_saved_totals(state, zone, wanted, may_use_loud_days) returns all and result == all
     }
   }
 
-  found = instead_of(state, zone, wanted, may_use_loud_days)
-  if found.is_empty() or diary.is_sound(state, wanted.date) { return found }
+  found = that_fit_saved_totals(state, zone, wanted, may_use_loud_days)
+  if found.is_empty() or clock_back.can_trust_totals(state, wanted.date) { return found }
   found.filter(offer => {
-    diary.can_take(state, Booking { ..wanted, face: offer.face, hours: offer.hours })
+    clock_back.can_take(state, Booking { ..wanted, face: offer.face, hours: offer.hours })
   })
 }
 
-// Those that the day's saved totals allow. The ones that use the fewest loud days come first.
-pub fn instead_of(
+// The ones that use the fewest loud days come first.
+pub fn that_fit_saved_totals(
   state: State,
   zone: Zone,
   wanted: Booking,
@@ -81,7 +82,7 @@ pub fn instead_of(
 ) -> List<Proposal> {
   spec adds_up = day_adds_up(state, wanted.date)
   claim succeeds == is_measured(state, wanted.face)
-  claim if succeeds and adds_up { are_sound(result, zone, state, wanted, may_use_loud_days) }
+  claim if succeeds and adds_up { would_all_do(result, zone, state, wanted, may_use_loud_days) }
   claim if succeeds {
     every i in 1..result.size {
       result[i - 1].homes_made_loud.size <= result[i].homes_made_loud.size
@@ -118,7 +119,7 @@ pub fn instead_of(
   homes = state.homes.all().values()
   faces = state.faces.all().keys()
   for at, face in faces {
-    invariant if adds_up { are_sound(found, zone, state, wanted, may_use_loud_days) }
+    invariant if adds_up { would_all_do(found, zone, state, wanted, may_use_loud_days) }
     invariant every earlier in faces[..at] {
       if adds_up
           and would_do(

@@ -7,7 +7,7 @@ import ./calendar { Now }
 import ./hourly
 import ./site { Home }
 import ./state { State }
-import ./totals { are_totaled, have_limits, total_day }
+import ./totals { are_totaled, have_limits, is_over_allowance, total_day }
 
 // Where and when work that's still to come would be over a ceiling. Both lists are in order.
 pub data OverCeiling { homes: List<Text>, dates: List<Date> }
@@ -84,7 +84,7 @@ pub fn reassess(edit state: State, zone: Zone, now: Now, homes: [(Text, Home)]) 
   check_ceilings(state, zone, now, homes, dates)
 
   // This waits until every day is done, since one may give back the loud day that another needs.
-  for (id, home) in homes { check_allowance(state, id, home, dates) }
+  for (id, _) in homes { check_allowance(state, id, dates) }
 }
 
 // Finished work alone is never in the way, since nobody could cancel it.
@@ -110,16 +110,15 @@ fn check_ceilings(state: State, zone: Zone, now: Now, homes: [(Text, Home)], dat
   fail OverCeiling { homes: homes_over.keys().sorted(), dates: dates_over.sorted() }
 }
 
-fn check_allowance(state: State, id: Str, home: Home, dates: [Date]) {
+fn check_allowance(state: State, id: Str, dates: [Date]) {
   claim succeeds == every date in dates {
-    if agreement.is_over(state.exposures.row((id, date))) {
+    if state.homes.row(id) is some(home) and agreement.is_over(state.exposures.row((id, date))) {
       loud_days(state.exposures, id, date.year) <= home.loud_days_per_year
     }
   }
 
   for date in dates {
-    is_loud = state.exposures.get((id, date))?.is_loud() else false
-    if is_loud and state.loud_days_used(id, date.year) > home.loud_days_per_year {
+    if is_over_allowance(state, id, date) {
       refusal = error.conflict(
         "The work booked in {date.year} would need more loud days than this home allows.",
         code: "no_loud_days_left",

@@ -186,3 +186,10 @@ pub fn drop_later_totals(edit state: State, today: Date, id: Str) {
     if date > today { state.set_exposure(id, date, none) }
   }
 }
+
+// Whether that day is loud at this home, in a year that has more loud days than the home allows.
+pub fn is_over_allowance(state: State, id: Str, date: Date) -> Bool {
+  state.exposures.get((id, date))?.is_loud() == true
+    and state.homes.read(id, home => home.loud_days_per_year) is some(allowance)
+    and state.loud_days_used(id, date.year) > allowance
+}
