@@ -4,8 +4,21 @@ import error
 import time { Date }
 import ./agreement { is_kept }
 import ./calendar { Now }
+import ./sources { Source }
 import ./state { Booking, State }
 import ./totals { is_over_allowance, total_day }
+
+// A machine may have been removed while its work was past.
+pub fn check_machines(sources: [Source]) {
+  claim succeeds == every source in sources { source.level is not none }
+
+  if sources.any(source => source.level is none) {
+    fail error.conflict(
+      "The date has gone back to work whose machine has since been removed.",
+      code: "clock_went_back",
+    )
+  }
+}
 
 // An allowance may have been lowered while this loud day was past.
 pub fn check_allowances(state: State, date: Date) {

@@ -13,6 +13,7 @@ import ./hourly { Heard }
 import ./hours { ClockTime }
 import ./site { Ceiling, Home, MachineKind }
 import ./sound { Decibels }
+import ./sources { sources_on }
 import ./state { Booking, database, Exposure, Machines, QuietPeriod, State }
 
 pub fn add_routes(edit router: http.Router<Text>) { router.read("GET /homes/:id/forecast", show) }
@@ -119,12 +120,7 @@ fn day(state: State, zone: Zone, id: Str, home: Home, date: Date) -> Day {
   ceilings = if in_force.is_empty() {
     List<CeilingView>()
   } else {
-    ceiling_views(
-      zone,
-      date,
-      in_force,
-      hourly.heard_at(state, id, home, hourly.sources_on(state, date)),
-    )
+    ceiling_views(zone, date, in_force, hourly.heard_at(state, id, home, sources_on(state, date)))
   }
 
   exposure = state.exposures.get((id, date))  // A day with no work has none.

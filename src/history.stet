@@ -343,12 +343,12 @@ pub fn steady_energy(
 // What one booking brings to one home, given the present figures and the former ones.
 pub fn energy(
   booking: Booking,
-  level: MachineLevel,
+  level: MachineLevel?,
   levels: [Former<MachineLevel>],
   path: SoundPath,
   paths: [Former<SoundPath>],
 ) -> Energy {
-  spec figures = Figures { level: some(level), levels, path: some(path), paths }
+  spec figures = Figures { level, levels, path: some(path), paths }
   claim result == figures.energy_until(booking, booking.hours.end)
 
   var total: Energy = 0, start = booking.hours.start

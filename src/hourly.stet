@@ -8,30 +8,12 @@ import ./agreement {
   Acoustics, acoustics, heard_during, heard_in_minute, heard_until, home_is_within, is_over_ceiling,
 }
 import ./calendar { Now, is_an_hour }
-import ./history { FormerPaths, Formers }
+import ./history { FormerPaths }
 import ./hours { Hours, Minute }
 import ./site { Ceiling, Home, Paths }
-import ./sound { Energy, MachineLevel, minutes_per_day }
+import ./sound { Energy, minutes_per_day }
+import ./sources { Source, are_of_rows, are_sources, sources_on }
 import ./state { Booking, Bookings, State }
-
-// If the date has gone back, the machine may have been removed, and only has former levels.
-pub data Source { booking: Booking, level: MachineLevel?, former_levels: Formers<MachineLevel> }
-
-// Whether these are that day's bookings, each with its machine's levels.
-pub spec fn are_sources(sources: [Source], state: State, date: Date) -> Bool {
-  opaque
-  any rows: List<(Text, Booking)> { are_of_rows(sources, rows, state, date) }
-}
-
-pub fn sources_on(state: State, date: Date) -> List<Source> {
-  claim are_sources(result, state, date)
-
-  state.booking_rows_on(date).map(((_, booking)) => Source {
-    booking,
-    level: state.machines.get(booking.machine)?.level_db,
-    former_levels: state.history.former_levels(booking.machine),
-  })
-}
 
 // How much more energy each minute brings than the one before it. This way a long booking takes no
 // more time than a short one.
@@ -39,11 +21,11 @@ fn rises_from(sources: [Source], paths: Paths, former_paths: FormerPaths) -> Lis
   claim result.size == 1441
   claim every minute in 0..1440 {
     energy_in(result, minute)
-      == sources.sum(source => source.energy_at(paths, former_paths, minute))
+      == sources.sum(source => source.energy_in_minute(paths, former_paths, minute))
   }
 
   var rises = List.filled(minutes_per_day + 1, i128(0))
-  for source in sources { source.add_to(edit rises, paths, former_paths) }
+  for source in sources { add_source(source, edit rises, paths, former_paths) }
   rises
 }
 
@@ -52,25 +34,27 @@ spec fn energy_in(rises: [i128], minute: Int) -> Int {
   if 0 <= minute < rises.size { rises[..minute + 1].sum() } else { 0 }
 }
 
-fn Source.add_to(self, edit rises: List<i128>, paths: Paths, former_paths: FormerPaths) {
+fn add_source(source: Source, edit rises: List<i128>, paths: Paths, former_paths: FormerPaths) {
   require rises.size == 1441
   claim rises.size == 1441
   claim every minute in 0..1440 {
     energy_in(rises, minute)
-      == energy_in(old rises, minute) + @energy_at(paths, former_paths, minute)
+      == energy_in(old rises, minute) + source.energy_in_minute(paths, former_paths, minute)
   }
 
-  path = paths.get(@booking.face)
-  formers = history.from_face(former_paths, @booking.face)
-  var start = @booking.hours.start
-  while start < @booking.hours.end {
+  path = paths.get(source.booking.face)
+  formers = history.from_face(former_paths, source.booking.face)
+  var start = source.booking.hours.start
+  while start < source.booking.hours.end {
     invariant every minute in 0..1440 {
       energy_in(rises, minute)
         == energy_in(old rises, minute)
-          + if minute < start { @energy_at(paths, former_paths, minute) } else { 0 }
+          + if minute < start { source.energy_in_minute(paths, former_paths, minute) } else { 0 }
     }
 
-    (energy, end) = history.steady_energy(@booking, @level, @former_levels, path, formers, start)
+    (energy, end) = history.steady_energy(
+      source.booking, source.level, source.former_levels, path, formers, start,
+    )
     rise_by(edit rises, start, energy)
     rise_by(edit rises, end, -energy)
     start = end

@@ -1,11 +1,12 @@
 // Keeps each home's saved total for a day in step with that day's bookings.
-import error
 import time { Date }
 import ./agreement { acoustics, are_saved, is_among, is_total }
-import ./history { FormerPaths, Formers }
+import ./clock_back
+import ./history { FormerPaths }
 import ./site { Home }
-import ./sound { Energy, MachineLevel }
-import ./state { Booking, Bookings, Exposure, Machines, State }
+import ./sound { Energy }
+import ./sources { Source, sources_on }
+import ./state { Bookings, Exposure, Machines, State }
 
 // Works out each home's total afresh from the day's bookings. Unless it keeps the limits that the
 // day has, it takes the homes' present ones.
@@ -25,8 +26,10 @@ pub fn total_day(edit state: State, date: Date, homes: [(Text, Home)], keeps_lim
   }
 
   if homes.is_empty() { return }
-  rows = state.booking_rows_on(date)
-  sources = sources_of(state, rows)
+  sources = sources_on(state, date)
+  spec rows = state.booking_rows_on(date)
+  prove sources.size == rows.size and every i in 0..rows.size { sources[i].is_of(state, rows[i].1) }
+  clock_back.check_machines(sources)
   limits = homes.map(((id, home)) => if keeps_limits {
     state.limit_on(id, home, date)
   } else {
@@ -48,11 +51,15 @@ pub fn total_day(edit state: State, date: Date, homes: [(Text, Home)], keeps_lim
     total = if sources.is_empty() { none } else { some(exposure) }
     proof agreement.day_is_heard(state, rows, acoustics(state, id), date)
     prove every i in 0..rows.size {
-      identical(sources[i].figures(home, former_paths), acoustics(state, id).figures(rows[i].1))
+      identical(
+        sources[i].figures(home.paths, former_paths),
+        acoustics(state, id).figures(rows[i].1),
+      )
     }
 
     prove every i in 0..rows.size {
-      sources[i].energy_at(home, former_paths) == agreement.noise(acoustics(state, id), rows[i].1)
+      sources[i].whole_energy(home.paths, former_paths)
+        == agreement.noise(acoustics(state, id), rows[i].1)
     }
 
     prove exposure.energy == rows.sum(row => agreement.noise(acoustics(state, id), row.1))
@@ -97,42 +104,16 @@ pub spec fn can_total(
   }
 }
 
-data Source { booking: Booking, level: MachineLevel, former_levels: Formers<MachineLevel> }
-
-spec fn Source.is_of(self, state: State, booking: Booking) -> Bool {
-  @booking == booking
-    and state.machines.row(booking.machine)?.level_db == @level
-    and identical(@former_levels.value, history.levels_of(state.history.levels, booking.machine))
-}
-
-fn sources_of(state: State, rows: [(Text, Booking)]) -> List<Source> {
-  claim succeeds == every (_, booking) in rows { state.machines.row(booking.machine) is not none }
-  claim if succeeds {
-    result.size == rows.size and every i in 0..rows.size { result[i].is_of(state, rows[i].1) }
-  }
-
-  var sources = List<Source>()
-  for (_, booking) in rows {
-    machine = state.machines.get(booking.machine) else fail error.conflict(
-      "The date has gone back to work whose machine has since been removed.",
-      code: "clock_went_back",
-    )
-    former_levels = state.history.former_levels(booking.machine)
-    sources.push(Source { booking, level: machine.level_db, former_levels })
-  }
-
-  sources
-}
-
 fn total_energy(sources: [Source], home: Home, former_paths: FormerPaths) -> Energy {
+  proved require every source in sources { source.level is not none }
   claim succeeds == sources.all(source => home.paths.has(source.booking.face))
   claim if succeeds {
-    result == sources.sum(source => source.energy_at(home, former_paths))
+    result == sources.sum(source => source.whole_energy(home.paths, former_paths))
   }
 
   var energy: Energy = 0
   for at, source in sources {
-    invariant energy == sources[..at].sum(earlier => earlier.energy_at(home, former_paths))
+    invariant energy == sources[..at].sum(earlier => earlier.whole_energy(home.paths, former_paths))
 
     Source { booking, level, former_levels } = source
     path = home.path_from(booking.face)
@@ -146,19 +127,6 @@ fn total_energy(sources: [Source], home: Home, former_paths: FormerPaths) -> Ene
   }
 
   energy
-}
-
-spec fn Source.figures(self, home: Home, former_paths: FormerPaths) -> history.Figures {
-  history.Figures {
-    level: some(@level),
-    levels: @former_levels.value,
-    path: home.paths.get(@booking.face),
-    paths: history.from_face(former_paths, @booking.face),
-  }
-}
-
-spec fn Source.energy_at(self, home: Home, former_paths: FormerPaths) -> Int {
-  @figures(home, former_paths).energy_until(@booking, @booking.hours.end)
 }
 
 pub fn drop_later_totals(edit state: State, today: Date, id: Str) {

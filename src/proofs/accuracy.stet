@@ -87,7 +87,7 @@ pub fn day_shows_ceilings(state: State, zone: Zone, id: Str, home: Home, date: D
 
   shown = day(state, zone, id, home, date)
   (ceilings, hours) = (state.ceilings_on(id, date), calendar.hours_on(zone, date))
-  heard = hourly.heard_at(state, id, home, hourly.sources_on(state, date))
+  heard = hourly.heard_at(state, id, home, sources_on(state, date))
   energies = ceilings.map(ceiling => heard.loudest(ceiling, hours))
   spec at = agreement.acoustics(state, id)
   prove heard.is_of(at, state.bookings, date)

@@ -1,34 +1,6 @@
 // Shows that a home's margins have all that its ceilings say about any work.
 part of hourly
 
-// What one booking brings to a home in one minute.
-spec fn Source.energy_at(self, paths: Paths, former_paths: FormerPaths, minute: Int) -> Int {
-  if minute < @booking.hours.start or minute >= @booking.hours.end { return 0 }
-  @figures(paths, former_paths).energy_at(@booking, minute)
-}
-
-spec fn Source.figures(self, paths: Paths, former_paths: FormerPaths) -> history.Figures {
-  history.Figures {
-    level: @level,
-    levels: @former_levels.value,
-    path: paths.get(@booking.face),
-    paths: history.from_face(former_paths, @booking.face),
-  }
-}
-
-spec fn Source.is_of(self, state: State, booking: Booking) -> Bool {
-  @booking == booking
-    and @level == state.machines.row(booking.machine)?.level_db
-    and identical(@former_levels.value, history.levels_of(state.history.levels, booking.machine))
-}
-
-spec fn are_of_rows(sources: [Source], rows: [(Text, Booking)], state: State, date: Date) -> Bool {
-  opaque
-  agreement.are_rows_of(rows, state.bookings, date)
-    and sources.size == rows.size
-    and every i in 0..rows.size { sources[i].is_of(state, rows[i].1) }
-}
-
 proof fn sources_are_heard(
   sources: [Source],
   state: State,
@@ -39,12 +11,12 @@ proof fn sources_are_heard(
 ) {
   require are_sources(sources, state, date), is_home(state, id, home, former_paths)
   claim every minute in 0..1440 {
-    sources.sum(source => source.energy_at(home.paths, former_paths, minute))
+    sources.sum(source => source.energy_in_minute(home.paths, former_paths, minute))
       == heard_in_minute(acoustics(state, id), state.bookings, date, minute)
   } by {
     prove every rows: List<(Text, Booking)> {
       if are_of_rows(sources, rows, state, date) {
-        sources.sum(source => source.energy_at(home.paths, former_paths, minute))
+        sources.sum(source => source.energy_in_minute(home.paths, former_paths, minute))
           == heard_in_minute(acoustics(state, id), state.bookings, date, minute)
       }
     } by {
@@ -65,7 +37,7 @@ proof fn sources_add_up(
 ) {
   require are_of_rows(sources, rows, state, date)
   require is_home(state, id, home, former_paths)
-  claim sources.sum(source => source.energy_at(home.paths, former_paths, minute))
+  claim sources.sum(source => source.energy_in_minute(home.paths, former_paths, minute))
     == heard_in_minute(acoustics(state, id), state.bookings, date, minute)
 
   at = acoustics(state, id)
