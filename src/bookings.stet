@@ -299,10 +299,8 @@ data DayView is Json {
 
 fn show_day(_: Foreman, request: Request, date: Date) -> DayView {
   database.read(request, state => {
-    // These include any home that has since been removed.
     var homes = Map<Text, HomeTotal>()
-    for ((id, _), exposure) in state.exposures.all_with_key(it => it.day, date).to_list() {
-      if exposure.energy == 0 { continue }  // It was removed with no work booked.
+    for ((id, _), exposure) in state.totals_on(date) {
       homes[id] = HomeTotal {
         level_db: sound.daily_level(exposure.energy),
         limit_db: exposure.limit_db,

@@ -15,7 +15,8 @@ import ./planning { Refusal }
 import ./reassessment { OverCeiling, reassess }
 import ./site { Allowance, Ceilings, Face, Home, Label, Machine, Name, Paths }
 import ./sound { DailyLimit }
-import ./state { Booking, database, Exposure, FormerCeilings, State }
+import ./state { Booking, database, State }
+import ./terms
 import ./totals { drop_later_totals }
 
 pub fn add_routes(edit router: http.Router<Text>) {
@@ -123,6 +124,13 @@ data SentHome {
 
 SentHome is Json { null_is_none = false }
 
+// If the list was left out, the home keeps the one that was last saved. One that's added has none.
+fn SentHome.fill_in_ceilings(self, state: State, id: Str) -> Home {
+  SentHome { address, limit_db, loud_days_per_year, paths, ceilings: sent_ceilings } = self
+  ceilings = sent_ceilings else state.homes.get(id)?.ceilings else []
+  Home { address, limit_db, loud_days_per_year, paths, ceilings }
+}
+
 fn put_home(caller: Manager, request: Request, id: Name, sent: SentHome) -> Response {
   database.write(request, caller, (state, tx) => {
     (zone, now) = (calendar.given_zone(), calendar.at(tx.now))
@@ -153,20 +161,12 @@ fn save_home(edit state: State, zone: Zone, now: Now, id: Str, sent: SentHome) -
     }
   }
 
-  SentHome { address, limit_db, loud_days_per_year, paths, ceilings: sent_ceilings } = sent
-  ceilings = sent_ceilings else state.homes.get(id)?.ceilings else []
-  home = Home { address, limit_db, loud_days_per_year, paths, ceilings }
-  has_known_faces = home.paths.all((face, _) => state.faces.has(face))
-  error.check(has_known_faces, "A path is from an unknown face.", code: "unknown_face")
+  home = sent.fill_in_ceilings(state, id)
+  check_faces_are_known(state, home.paths)
 
   // It may have been removed on a later date, before the clock went back.
   if not state.homes.has(id) { drop_later_totals(edit state, now.today, id) }
-  if state.has_work_begun(now) {
-    keep_ceilings(edit state, now.today, id)
-  } else {
-    state.former_ceilings.remove(id)
-  }
-
+  terms.prepare_to_save(edit state, now, id)
   state.history.replace_paths(now, id, state.homes.get(id)?.paths else Map(), home.paths)
   state.homes.put(id, home)
   reassess(edit state, zone, now, [(id, home)])
@@ -174,14 +174,9 @@ fn save_home(edit state: State, zone: Zone, now: Now, id: Str, sent: SentHome) -
   home
 }
 
-// Holds a home to the ceilings that it has had today, for the rest of the day. A new home's
-// apply at once.
-fn keep_ceilings(edit state: State, today: Date, id: Str) {
-  had = state.ceilings_held(id, today)
-
-  // One that was removed today, before the diary had ceilings, has only left a total.
-  if had is none and not state.exposures.has((id, today)) { return }
-  state.former_ceilings.put(id, FormerCeilings { ceilings: had else [], last_day: today })
+fn check_faces_are_known(state: State, paths: Paths) {
+  are_known = paths.all((face, _) => state.faces.has(face))
+  error.check(are_known, "A path is from an unknown face.", code: "unknown_face")
 }
 
 // Today's finished work counts too, since today may yet be added up again.
@@ -302,17 +297,10 @@ fn drop_home(edit state: State, now: Now, id: Str) {
     fail error.conflict("A neighbor lives there.", code: "in_use")
   }
 
-  keep_ceilings(edit state, now.today, id)
+  terms.prepare_to_remove(edit state, now.today, id, home.limit_db)
   state.history.replace_paths(now, id, home.paths, Map())
   state.homes.remove(id)
   drop_later_totals(edit state, now.today, id)
-
-  // Today's limit is kept, as its ceilings are, in case work has begun by the time that the home is
-  // back.
-  if not state.exposures.has((id, now.today)) {
-    state.set_exposure(id, now.today, Exposure { energy: 0, limit_db: home.limit_db })
-  }
-
   prove every zone: Zone {
     if keeps_ceilings(old state, zone, now) { keeps_ceilings(state, zone, now) }
   } by {

@@ -398,12 +398,3 @@ test "a home that's added again after the date goes back has no stale total for 
     expect manager.get("/homes/mill/forecast").json_at("loud_days.0.used") == "[]"
   })
 }
-
-test "a home that was removed today, before the diary had ceilings, gets its first from tomorrow" {
-  date = Date.of(2027, 3, 1) else panic("it's a date")
-  var state = State {}
-  state.exposures.put(("mill", date), Exposure { energy: 1, limit_db: 50 })
-  for id in ["mill", "farm"] { keep_ceilings(edit state, date, id) }
-  expect state.ceilings_held("mill", date)?.size == 0
-  expect state.ceilings_held("farm", date) is none
-}

@@ -15,6 +15,7 @@ import ./site { Ceiling, Home, MachineKind }
 import ./sound { Decibels }
 import ./sources { sources_on }
 import ./state { Booking, database, Exposure, Machines, QuietPeriod, State }
+import ./terms
 
 pub fn add_routes(edit router: http.Router<Text>) { router.read("GET /homes/:id/forecast", show) }
 
@@ -116,7 +117,7 @@ fn day(state: State, zone: Zone, id: Str, home: Home, date: Date) -> Day {
     .sorted_by(hours => hours.start)
     .map(hours => Quiet { start: ClockTime(hours.start), end: ClockTime(hours.end) })
 
-  in_force = state.ceilings_on(id, date)
+  in_force = terms.ceilings_on(state, id, date)
   ceilings = if in_force.is_empty() {
     List<CeilingView>()
   } else {

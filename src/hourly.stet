@@ -14,6 +14,7 @@ import ./site { Ceiling, Home, Paths }
 import ./sound { Energy, minutes_per_day }
 import ./sources { Source, are_of_rows, are_sources, sources_on }
 import ./state { Booking, Bookings, State }
+import ./terms
 
 // How much more energy each minute brings than the one before it. This way a long booking takes no
 // more time than a short one.
@@ -252,7 +253,7 @@ pub fn margins_on(state: State, zone: Zone, date: Date) -> List<Margins> {
   claim are_all_margins(result, state, zone, state.homes.entries(), date)
 
   ids = state.homes.all().keys()
-  ceilings = ids.map(id => state.ceilings_on(id, date))
+  ceilings = ids.map(id => terms.ceilings_on(state, id, date))
 
   // The proof is much quicker if it knows this first.
   prove every i, (id, _) in state.homes.entries() {
@@ -319,7 +320,7 @@ pub fn homes_over(
       == (agreement.is_among(homes, id) and not home_is_within(state, zone, now, id, date))
   }
 
-  ceilings = homes.map(((id, _)) => state.ceilings_on(id, date))
+  ceilings = homes.map(((id, _)) => terms.ceilings_on(state, id, date))
   if ceilings.all(own => own.is_empty()) { return [] }
 
   (sources, hours) = (sources_on(state, date), hours_to_come(state, zone, now, date))

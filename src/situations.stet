@@ -10,6 +10,7 @@ import ./planning { Listener, Situation }
 import ./site { Home }
 import ./sound
 import ./state { Booking, State }
+import ./terms
 
 pub fn gather(
   state: State,
@@ -86,7 +87,7 @@ fn listeners_to(state: State, wanted: Booking, margins: [Margins]) -> List<Liste
     listeners.push(Listener {
       home: id,
       heard: state.exposures.get((id, date))?.energy else 0,
-      budget: sound.daily_budget(state.limit_on(id, home, date)),
+      budget: sound.daily_budget(terms.limit_on(state, id, home, date)),
       per_minute: sound.energy_per_minute(level, home.path_from(face)),
       has_loud_day_left: state.loud_days_used(id, date.year) < home.loud_days_per_year,
       margins: margins[at],

@@ -7,7 +7,7 @@ import ./agreement { has_present_ceilings, is_kept, is_over, keeps_ceilings, lou
 import ./calendar { Now }
 import ./history { History }
 import ./hours { Hours }
-import ./site { Ceiling, Ceilings, Face, Home, Machine, max_faces, max_homes, max_machines }
+import ./site { Ceilings, Face, Home, Machine, max_faces, max_homes, max_machines }
 import ./sound { DailyLimit, Energy }
 
 pub data Booking {
@@ -49,6 +49,12 @@ pub const max_bookings_per_day = 100
 pub data Exposure { energy: Energy, limit_db: DailyLimit }
 
 pub fn Exposure.is_loud(self) -> Bool { @energy > sound.daily_budget(@limit_db) }
+
+// A home that's removed on a day with no work has no total, so this holds its limit for that day.
+// It can't be mistaken for a total, since even the faintest minute of work brings some energy.
+pub fn Exposure.only_a_limit(limit_db: DailyLimit) -> Exposure { Exposure { energy: 0, limit_db } }
+
+pub fn Exposure.is_only_a_limit(self) -> Bool { @energy == 0 }
 
 // There's no counter of loud days that could drift. They're the rows in `loud`, and a home has one
 // row for each day with work, and for the day that it's removed.
@@ -242,27 +248,12 @@ pub fn State.loud_dates(self, home: Str, year: Int) -> List<Date> {
   dates.sorted()
 }
 
-// The limit that a day is judged by.
-pub fn State.limit_on(self, id: Str, home: Home, date: Date) -> DailyLimit {
-  claim result == agreement.limit_on(@exposures, id, home, date)
-
-  @exposures.get((id, date))?.limit_db else home.limit_db
-}
-
-// The list that a home is held to on that date, or none if there's no such home then.
-pub fn State.ceilings_held(self, id: Str, date: Date) -> Ceilings? {
-  if @former_ceilings.get(id) is some(former) and date <= former.last_day { return former.ceilings }
-
-  // Every booking asks, so this leaves its paths uncopied.
-  @homes.read(id, home => copy home.ceilings)
-}
-
-// Those that are in force at a home on that day, in the order that they were given.
-pub fn State.ceilings_on(self, id: Str, date: Date) -> List<Ceiling> {
-  claim identical(result, agreement.ceilings_on(self, id, date))
-
-  ceilings = @ceilings_held(id, date) else return []
-  ceilings.filter(ceiling => ceiling.is_on(date))
+// What each home hears on that day, even one that has since been removed.
+pub fn State.totals_on(self, date: Date) -> List<((Text, Date), Exposure)> {
+  @exposures
+    .all_with_key(it => it.day, date)
+    .to_list()
+    .filter(((_, exposure)) => not exposure.is_only_a_limit())
 }
 
 pub fn State.set_exposure(edit self, home: Str, date: Date, exposure: Exposure?) {
@@ -377,7 +368,9 @@ pub State is saved_state.Stored {
     proved require kept_same_totals
 
     keeps_today = after.exposures.all_changes(before.exposures, ((id, date), earlier, later) => {
-      date != now.today or after.homes.has(id) or (earlier is none and later?.energy == 0)
+      date != now.today
+        or after.homes.has(id)
+        or (earlier is none and later?.is_only_a_limit() == true)
     })
 
     kept_today = tx.keeps_rule("a home that's removed keeps today's total", keeps_today)

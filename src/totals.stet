@@ -7,6 +7,7 @@ import ./site { Home }
 import ./sound { Energy }
 import ./sources { Source, sources_on }
 import ./state { Bookings, Exposure, Machines, State }
+import ./terms
 
 // Works out each home's total afresh from the day's bookings. Unless it keeps the limits that the
 // day has, it takes the homes' present ones.
@@ -31,7 +32,7 @@ pub fn total_day(edit state: State, date: Date, homes: [(Text, Home)], keeps_lim
   prove sources.size == rows.size and every i in 0..rows.size { sources[i].is_of(state, rows[i].1) }
   clock_back.check_machines(sources)
   limits = homes.map(((id, home)) => if keeps_limits {
-    state.limit_on(id, home, date)
+    terms.limit_on(state, id, home, date)
   } else {
     home.limit_db
   })

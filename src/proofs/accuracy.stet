@@ -86,7 +86,7 @@ pub fn day_shows_ceilings(state: State, zone: Zone, id: Str, home: Home, date: D
   claim result.shows_ceilings(state, zone, id, date)
 
   shown = day(state, zone, id, home, date)
-  (ceilings, hours) = (state.ceilings_on(id, date), calendar.hours_on(zone, date))
+  (ceilings, hours) = (terms.ceilings_on(state, id, date), calendar.hours_on(zone, date))
   heard = hourly.heard_at(state, id, home, sources_on(state, date))
   energies = ceilings.map(ceiling => heard.loudest(ceiling, hours))
   spec at = agreement.acoustics(state, id)
