@@ -151,7 +151,7 @@ pub spec fn limit_on(exposures: Exposures, id: Text, home: Home, date: Date) -> 
 }
 
 // Whether each total that was saved for that day is still there, and has the same limit.
-pub spec fn same_limits(before: Exposures, after: Exposures, date: Date) -> Bool {
+pub spec fn no_limit_changes_on(before: Exposures, after: Exposures, date: Date) -> Bool {
   every id: Text {
     if before.row((id, date)) is some(total) { after.row((id, date))?.limit_db == total.limit_db }
   }
@@ -398,7 +398,7 @@ pub proof fn noise_made_stays(before: State, after: State, now: Now, id: Text) {
   require same_work_done(before.bookings, after.bookings, now),
     same_figures_worked(before, after, now)
   require if has_work_begun(before.bookings, now) {
-    same_limits(before.exposures, after.exposures, now.today)
+    no_limit_changes_on(before.exposures, after.exposures, now.today)
   }
 
   claim heard_so_far(acoustics(before, id), before.bookings, now)

@@ -4,7 +4,7 @@ import time { Date }
 import zone { Zone }
 import ./agreement {
   Acoustics, acoustics, allows, day_adds_up, is_kept, is_measured, keeps_ceilings, loud_days,
-  same_limits,
+  no_limit_changes_on,
 }
 import ./calendar { Now }
 import ./clock_back
@@ -37,7 +37,9 @@ pub fn book(
   }
 
   claim every date: Date {
-    if succeeds { same_limits(old state.exposures, state.exposures, date) }
+    if succeeds {
+      no_limit_changes_on(old state.exposures, state.exposures, date)
+    }
   }
 
   claim identical(state, State {
@@ -95,7 +97,9 @@ fn add_work(edit state: State, id: Str, booking: Booking) {
 
   claim if day_adds_up(old state, booking.date) { succeeds }
   claim every date: Date {
-    if succeeds { same_limits(old state.exposures, state.exposures, date) }
+    if succeeds {
+      no_limit_changes_on(old state.exposures, state.exposures, date)
+    }
   }
 
   claim identical(state, State {
@@ -184,7 +188,7 @@ pub fn cancel(edit state: State, now: Now, id: Str) -> Booking? {
   claim if is_kept(old state, now) and is_yet_to_begin(old state, now, id) { succeeds }
   claim if succeeds and is_kept(old state, now) { is_kept(state, now) }
   claim if succeeds and agreement.has_work_begun(old state.bookings, now) {
-    same_limits(old state.exposures, state.exposures, now.today)
+    no_limit_changes_on(old state.exposures, state.exposures, now.today)
   }
 
   claim identical(state, State {
@@ -256,7 +260,7 @@ pub fn without(state: State, now: Now, id: Str) -> State {
   }
 
   claim if succeeds and agreement.has_work_begun(state.bookings, now) {
-    same_limits(state.exposures, result.exposures, now.today)
+    no_limit_changes_on(state.exposures, result.exposures, now.today)
   }
 
   claim every zone: Zone {

@@ -2,7 +2,7 @@
 import error
 import time { Date }
 import zone { Zone }
-import ./agreement { are_saved, home_is_within, is_among, loud_days, same_limits }
+import ./agreement { are_saved, home_is_within, is_among, loud_days, no_limit_changes_on }
 import ./calendar { Now }
 import ./hourly
 import ./site { Home }
@@ -53,7 +53,7 @@ pub fn reassess(edit state: State, zone: Zone, now: Now, homes: [(Text, Home)]) 
   }
 
   claim if succeeds and agreement.has_work_begun(old state.bookings, now) {
-    same_limits(old state.exposures, state.exposures, now.today)
+    no_limit_changes_on(old state.exposures, state.exposures, now.today)
   }
 
   claim if succeeds {

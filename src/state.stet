@@ -1,13 +1,14 @@
-// The stored data, and the rules that every change to it has to follow.
+// The stored data. rules.stet has the rules that every change to it has to follow.
+part rules
+
 import time { Date }
-import server/saved_state { Tx }
+import server/saved_state
 import server/store
-import ./access { foreman_role, manager_role }
-import ./agreement { has_present_ceilings, is_kept, is_over, keeps_ceilings, loud_days }
+import ./agreement { is_over, loud_days }
 import ./calendar { Now }
 import ./history { History }
 import ./hours { Hours }
-import ./site { Ceilings, Face, Home, Machine, max_faces, max_homes, max_machines }
+import ./site { Ceilings, Face, Home, Machine }
 import ./sound { DailyLimit, Energy }
 
 pub data Booking {
@@ -29,10 +30,6 @@ pub fn Booking.part_done(self, now: Now) -> Booking? {
   if not now.has_begun(@date, @hours) { return none }
   if now.has_ended(@date, @hours) { return self }
   Booking { ..self, hours: Hours { start: @hours.start, end: now.minute } }
-}
-
-fn Booking.is_part_of(self, whole: Booking) -> Bool {
-  @date == whole.date and whole.hours.start <= @hours.start and @hours.end <= whole.hours.end
 }
 
 // This is by day number, since a proof can follow a range of integers but not one of dates.
@@ -268,191 +265,4 @@ pub fn State.set_exposure(edit self, home: Str, date: Date, exposure: Exposure?)
   } else {
     @exposures.remove((home, date))
   }
-}
-
-pub State is saved_state.Stored {
-  keeps_members = true
-
-  fn rules(before: State, after: State, edit tx: Tx) {
-    // A new table won't compile until it's listed here.
-    State {
-      machines: _,
-      faces: _,
-      homes: _,
-      history: _,
-      former_ceilings: _,
-      residents,
-      bookings: _,
-      exposures: _,
-      quiet_periods: _,
-    } = after
-
-    same_residents = residents.all_changes(before.residents, (_, _, _) => false)
-    tx.guard_rule(
-      "only the manager says who lives where",
-      same_residents or tx.role >= manager_role,
-    )
-
-    figure_rules(before, after, edit tx)
-    booking_rules(before, after, edit tx)
-    loud_day_rules(before, after, edit tx)
-    quiet_rules(before, after, edit tx)
-
-    // Work or quiet may be saved first, so this takes two rules. They're only proved of each route
-    // if they stand here, and not in a helper.
-    work_is_clear = after.bookings.all_changes(before.bookings, (_, earlier, saved) => {
-      booking = saved else return true
-      if earlier is some(whole) and booking.is_part_of(whole) { return true }
-      after.is_free_of_quiet(booking.date, booking.hours)
-    })
-
-    kept_work_is_clear = tx.keeps_rule("no work is booked in a granted quiet period", work_is_clear)
-    proved require kept_work_is_clear
-
-    quiet_is_clear = after.quiet_periods.all_changes(before.quiet_periods, (_, _, saved) => {
-      period = saved else return true
-      period.status is not :granted or after.is_free_of_work(period.date, period.hours)
-    })
-
-    kept_quiet_is_clear =
-      tx.keeps_rule("no quiet period is granted over booked work", quiet_is_clear)
-    proved require kept_quiet_is_clear
-
-    // Otherwise work could be let in by moving a granted period, or by declining it after all.
-    is_final = after.quiet_periods.all_changes(before.quiet_periods, (_, earlier, later) => {
-      (some(was), some(period)) = (earlier, later) else return true
-      was.status is :requested and period == QuietPeriod { ..was, status: period.status }
-    })
-
-    kept_final = tx.keeps_rule("a request for quiet only changes by being decided, once", is_final)
-    proved require kept_final
-
-    // Or by deleting it.
-    by_requester = after.quiet_periods.all_changes(before.quiet_periods, (_, earlier, later) => {
-      match (earlier, later) {
-        (none, some(period)) => period.requester == tx.user_id
-        (some(period), none) => if before.residents.get(period.requester) == period.home {
-          period.requester == tx.user_id
-        } else {
-          tx.role >= manager_role
-        }
-        else => true
-      }
-    })
-
-    kept_by_requester = tx.keeps_rule(
-      "only its requester adds or withdraws quiet, or the manager withdraws it once they've left",
-      by_requester,
-    )
-    proved require kept_by_requester
-
-    by_own_foreman = after.bookings.all_old_rows(before.bookings, booking => {
-      booking.foreman == tx.user_id or tx.role >= manager_role
-    })
-
-    kept_by_own_foreman =
-      tx.keeps_rule("only its foreman or the manager changes a booking", by_own_foreman)
-    proved require kept_by_own_foreman
-
-    now = calendar.at(tx.now)
-    same_work = after.bookings.all_changes(before.bookings, (_, earlier, later) => {
-      earlier?.part_done(now) == later?.part_done(now)
-    })
-
-    kept_same_work = tx.keeps_rule("work that has been done never changes", same_work)
-    proved require kept_same_work
-
-    same_totals =
-      after.exposures.all_changes(before.exposures, ((_, date), _, _) => date >= now.today)
-    kept_same_totals = tx.keeps_rule("a past day's totals never change", same_totals)
-    proved require kept_same_totals
-
-    keeps_today = after.exposures.all_changes(before.exposures, ((id, date), earlier, later) => {
-      date != now.today
-        or after.homes.has(id)
-        or (earlier is none and later?.is_only_a_limit() == true)
-    })
-
-    kept_today = tx.keeps_rule("a home that's removed keeps today's total", keeps_today)
-    proved require kept_today
-
-    same_limit = after.exposures.all_changes(before.exposures, ((_, date), earlier, later) => {
-      date != now.today
-        or earlier is none
-        or later?.limit_db == earlier?.limit_db
-        or not before.has_work_begun(now)
-    })
-
-    kept_same_limit = tx.keeps_rule("once work has begun, today's limits never change", same_limit)
-    proved require kept_same_limit
-
-    // Checking the totals as the server runs would mean adding up each day twice, so that's only
-    // proved. `agreement.noise_made_stays` draws rule 7 for today's totals from these lines.
-    if not tx.skips_proof {
-      proved require if is_kept(before, now) { is_kept(after, now) }
-      proved require agreement.same_work_done(before.bookings, after.bookings, now)
-      proved require agreement.same_figures_worked(before, after, now)
-      proved require if agreement.has_work_begun(before.bookings, now) {
-        agreement.same_limits(before.exposures, after.exposures, now.today)
-      }
-
-      zone = calendar.given_zone()
-      proved require if is_kept(before, now) and keeps_ceilings(before, zone, now) {
-        keeps_ceilings(after, zone, now)
-      }
-
-      proved require if has_present_ceilings(before, now) { has_present_ceilings(after, now) }
-      proved require if agreement.has_work_begun(before.bookings, now) {
-        agreement.same_ceilings(before, after, now.today)
-      }
-    }
-  }
-}
-
-inline fn figure_rules(before: State, after: State, edit tx: Tx) {
-  unchanged = after.machines.all_changes(before.machines, (_, _, _) => false)
-    and after.faces.all_changes(before.faces, (_, _, _) => false)
-    and after.homes.all_changes(before.homes, (_, _, _) => false)
-    and after.former_ceilings.all_changes(before.former_ceilings, (_, _, _) => false)
-    and after.history.next_revision == before.history.next_revision
-  tx.guard_rule("only the manager changes the figures", unchanged or tx.role >= manager_role)
-
-  within_limits = after.machines.size() <= max_machines
-    and after.faces.size() <= max_faces
-    and after.homes.size() <= max_homes
-  tx.guard_rule(
-    "the site stays within its size limits",
-    within_limits,
-    message: "A site has at most 200 machines, 50 faces and 100 homes.",
-  )
-}
-
-inline fn booking_rules(before: State, after: State, edit tx: Tx) {
-  by_foreman = after.bookings.all_changes(before.bookings, (_, _, _) => tx.role >= foreman_role)
-  tx.guard_rule("only a foreman or the manager books work", by_foreman)
-
-  within_limit = after.bookings.all_new_values(
-    before.bookings,
-    booking => booking.date,
-    date => after.bookings.count_by(it => it.day, date.day_number()) <= max_bookings_per_day,
-  )
-  tx.guard_rule("a day has at most 100 bookings", within_limit)
-}
-
-inline fn loud_day_rules(before: State, after: State, edit tx: Tx) {
-  within_allowance = after.exposures.all_changes(before.exposures, ((id, date), _, exposure) => {
-    if exposure?.is_loud() != true { return true }
-    after.homes.get(id) is some(home)
-      and after.loud_days_used(id, date.year) <= home.loud_days_per_year
-  })
-
-  tx.guard_rule("a loud day is within its home's allowance", within_allowance)
-}
-
-inline fn quiet_rules(before: State, after: State, edit tx: Tx) {
-  by_manager = after.quiet_periods.all_changes(before.quiet_periods, (_, earlier, later) => {
-    later is none or (earlier is none and later?.status == :requested) or tx.role >= manager_role
-  })
-
-  tx.guard_rule("only the manager decides on a quiet period", by_manager)
 }
