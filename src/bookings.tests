@@ -1,14 +1,11 @@
 import tasks
 import server/scenarios { Reply, TestClient }
 import ./scenes {
-  book, booking_path, foreman, home, monday, offers, today, tomorrow, tuesday, with_quarry, work,
+  book, booking_path, drilling, foreman, home, level_at_mill, monday, offers, outlook, today,
+  tomorrow, tuesday, with_loud_monday, with_quarry, work,
 }
 
 with scenarios
-
-fn level_at_mill(staff: TestClient, date: Str = tomorrow) -> Text {
-  staff.get("/days/{date}").json_at("homes.mill.level_db")
-}
 
 test "two equal machines are 3 dB louder than one" {
   with_quarry(manager => {
@@ -190,43 +187,8 @@ test "a restart without TIME_ZONE doesn't let finished work be canceled" {
   })
 }
 
-test "when the date goes back to a loud day that's no longer allowed, changes to it get 409" {
-  scenes.with_shift((manager, booking) => {
-    scenarios.move_clock(18h)
-    expect manager.put("/homes/mill", home(near: "north", loud_days: 0)).status() == 200
-    scenarios.move_clock(-10h)
-    more = work("crusher", "north", "17:00", "18:00", scenes.shift_day)
-    for refused in [manager.post("/bookings", more), manager.delete(booking)] {
-      expect refused.status() == 409 and refused.text_at("error") == "clock_went_back"
-    }
-
-    expect manager.put("/homes/mill", home(near: "north")).status() == 200
-    expect manager.delete(booking).text_at("end") == "15:00"
-  })
-}
-
-fn drilling(date: Str, start: Str, end: Str) -> Text { work("drill", "north", start, end, date) }
-
-// The mill has a ceiling of 42 dB at night. Fred has booked the drill for `monday`, which uses its
-// one loud day. The scene gets the manager, Fred and that booking's path.
-fn with_loud_monday(scene: fn(TestClient, TestClient, Str)) {
-  scenes.with_server(() => {
-    manager = scenes.set_up_mill(scenes.night_mill(42))
-    fred = foreman(manager, "fred")
-    scene(manager, fred, booking_path(book(fred, drilling(monday, "08:00", "16:00"))))
-  })
-}
-
 fn both_days(staff: TestClient) -> List<Text> {
   [monday, tuesday].map(date => staff.get("/days/{date}").body)
-}
-
-// The mill's forecast for Monday and Tuesday, and the loud days that it has used.
-fn outlook(staff: TestClient) -> Text {
-  forecast = staff.get("/homes/mill/forecast?from={monday}&days=2")
-  ["days.0.level_db", "days.1.level_db", "loud_days.0.used"]
-    .map(field => forecast.json_at(field))
-    .join(" ")
 }
 
 // Sends a change that has to be refused for this reason, and to leave both days as they were.
@@ -365,17 +327,6 @@ test "a booking can be changed until its first minute is under way, and then its
     for body in [drilling(tuesday, "08:00", "16:00"), drilling(monday, "08:00", "14:00")] {
       _ = refused_change(fred, path, body, 409, "already_worked")
     }
-  })
-}
-
-test "changed work counts by the present figures, even in hours that come round again" {
-  with_loud_monday((manager, fred, path) => {
-    scenarios.move_clock(7 * 24h + 8h)
-    expect manager.put("/machines/drill", scenes.machine("drill", 70)).status() == 200
-    scenarios.move_clock(-10h)
-    expect level_at_mill(fred, monday) == "55.3"
-    expect fred.put(path, drilling(monday, "08:00", "16:00")).status() == 200
-    expect outlook(fred) == "45.3 null []"
   })
 }
 

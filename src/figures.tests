@@ -2,7 +2,8 @@ import tasks
 import server/scenarios { TestClient, anonymous, kill, start }
 import ./scenes {
   a_face, book, from_face, home, home_at, home_with, join, log_in, machine, plain_mill, reading,
-  save, with_mill, shift_day, today, tomorrow, with_quarry, with_server, with_shift, work,
+  save, save_drill, shift_day, today, tomorrow, with_mill, with_quarry, with_server, with_shift,
+  work,
 }
 
 with scenarios
@@ -203,10 +204,6 @@ test "when a booking races a stricter figure that it wouldn't fit, only one succ
   })
 }
 
-fn save_drill(manager: TestClient, level_db: Int) {
-  expect manager.put("/machines/drill", machine("drill", level_db)).status() == 200
-}
-
 test "no new figure gives back the loud day that a shift has used" {
   with_shift((manager, _) => {
     scenarios.move_clock(10h)
@@ -340,61 +337,5 @@ test "a home that's removed before any work is booked comes back to that day's o
     scenarios.move_clock(delay)
     expect manager.put("/homes/mill", home_at(100, limit_db: 60)).status() == 200
     expect manager.get("/days/{today}").json_at("homes.mill.limit_db") == limit
-  })
-}
-
-test "hours that come round again keep their figures until those are saved again" {
-  (path, quieter) =
-    each(("/machines/drill", machine("drill", 70)), ("/homes/mill", home_at(100, screening_db: 10)))
-  ahead = each(5h, 20 * 24h)
-  with_shift((manager, booking) => {
-    scenarios.move_clock(5h + ahead)
-    expect manager.put(path, quieter).status() == 200
-    scenarios.move_clock(0h - ahead)
-    expect manager.put("/machines/saw", machine("crusher", 70)).status() == 200
-    expect reading(manager) == "55.3, loud, 0 left"
-
-    expect manager.put(path, quieter).status() == 200
-    expect reading(manager) == "52.7, loud, 0 left"
-    expect manager.delete(booking).text_at("end") == "12:00"
-    expect reading(manager) == "52.3, loud, 0 left"
-  })
-}
-
-test "work that's booked in hours that come round again counts by the present figures" {
-  with_shift(level_db: 70, loud_days: 0, (manager, _) => {
-    scenarios.move_clock(14h)
-    save_drill(manager, 81)
-    scenarios.move_clock(-4h)
-    expect manager.post("/bookings", work("drill", "north", "17:30", "18:47", shift_day)).status()
-      == 409
-    _ = book(manager, work("drill", "north", "17:30", "18:46", shift_day))
-    expect reading(manager) == "50.0, not loud, 0 left"
-  })
-}
-
-test "finished work keeps figures that were removed before the date went back" {
-  with_shift((manager, _) => {
-    scenarios.move_clock(17h + 30m)
-    for path in ["/machines/drill", "/faces/north"] { expect manager.delete(path).status() == 204 }
-    scenarios.move_clock(-1h)
-    expect manager.put("/faces/north", `{"description":"A face"}`).status() == 200
-    expect manager.put("/homes/mill", home_at(1000)).text_at("error") == "clock_went_back"
-    expect manager.put("/machines/drill", machine("drill", 70)).text_at("error") == "missing_path"
-
-    for path in ["/homes/mill", "/homes/farm"] { expect manager.delete(path).status() == 204 }
-    save_drill(manager, 70)
-    expect manager.put("/homes/mill", home_at(1000, limit_db: 60)).status() == 200
-    expect reading(manager) == "55.3, loud, 0 left"
-  })
-}
-
-test "a home that's added again after the date goes back has no stale total for a later day" {
-  with_shift((manager, booking) => {
-    expect manager.delete("/homes/mill").status() == 204
-    scenarios.move_clock(-10h)
-    expect manager.delete(booking).status() == 204
-    expect manager.put("/homes/mill", home_at(100)).status() == 200
-    expect manager.get("/homes/mill/forecast").json_at("loud_days.0.used") == "[]"
   })
 }

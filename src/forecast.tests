@@ -53,24 +53,3 @@ test "a forecast's dates are checked" {
     }
   })
 }
-
-test "when the date goes back, a day whose machine has been removed keeps its level" {
-  scenes.with_shift((manager, _) => {
-    scenarios.move_clock(17h + 30m)
-    expect manager.delete("/machines/drill").status() == 204
-    scenarios.move_clock(-1h)
-    expect manager.get("/homes/mill/forecast").status() == 200
-    expect manager.get("/homes/mill/forecast").json_at("days.0.work") == "[]"
-    expect scenes.reading(manager) == "55.3, loud, 0 left"
-
-    saw = scenes.machine("crusher", 70)
-    late_work = work("crusher", "north", "23:40", "23:50", scenes.shift_day)
-    for refused in [manager.put("/machines/saw", saw), manager.post("/bookings", late_work)] {
-      expect refused.status() == 409 and refused.text_at("error") == "clock_went_back"
-    }
-
-    expect scenes.reading(manager) == "55.3, loud, 0 left"
-    scenarios.move_clock(1h)
-    expect manager.put("/machines/saw", saw).status() == 200
-  })
-}

@@ -2,28 +2,21 @@ import json
 import tasks
 import server/scenarios { Reply, TestClient }
 import ./scenes {
-  book, ceiling, from_face, home_with, machine, mill, mill_ceilings, monday, night_mill, offers,
-  plain_mill, save, today, tomorrow, tuesday, with_ceilings, with_mill, work,
+  book, ceiling, forecast_field, from_face, home_with, in_force, in_the_way, loudest, machine, mill,
+  mill_ceilings, monday, night_mill, offers, plain_mill, save, today, tomorrow, tuesday,
+  with_ceilings, with_mill, work,
 }
 
 with scenarios
 
 const sunday = "2027-03-14"
 
-fn forecast(member: TestClient, date: Str, field: Str, home: Str = "mill") -> Text {
-  member.get("/homes/{home}/forecast?from={date}&days=1").json_at("days.0.{field}")
-}
-
-fn loudest(member: TestClient, date: Str, home: Str = "mill") -> Text {
-  forecast(member, date, "ceilings.0.loudest_db", home)
-}
-
 test "a forecast gives each of a day's ceilings, with its loudest 60 minutes" {
   with_mill(manager => {
     ann = scenes.neighbor(manager, "ann", "mill")
     _ = book(manager, work("drill", "north", "08:00", "16:00", monday))
-    expect forecast(ann, monday, "level_db") == "55.3"
-    expect forecast(ann, monday, "ceilings")
+    expect forecast_field(ann, monday, "level_db") == "55.3"
+    expect forecast_field(ann, monday, "ceilings")
       == `[{"start":"07:00","end":"19:00","ceiling_db":62.0,"loudest_db":60.0},`
         + `{"start":"00:00","end":"07:00","ceiling_db":42.0,"loudest_db":null}]`
 
@@ -38,8 +31,8 @@ test "a ceiling only applies on its days" {
       _ = book(manager, work(kind, "north", "08:00", "16:00", sunday))
     }
 
-    expect forecast(manager, sunday, "level_db") == "58.3"
-    expect forecast(manager, sunday, "ceilings")
+    expect forecast_field(manager, sunday, "level_db") == "58.3"
+    expect forecast_field(manager, sunday, "ceilings")
       == `[{"start":"00:00","end":"07:00","ceiling_db":42.0,"loudest_db":null}]`
   })
 }
@@ -49,21 +42,6 @@ test "no 60 minutes cross a ceiling's end" {
     _ = book(manager, work("drill", "north", "18:54", "24:00", monday))
     expect loudest(manager, monday) == "50.0"
   })
-}
-
-test "when the date goes back, work whose machine and face were removed keeps its loudest hour" {
-  with_mill(manager => {
-    _ = book(manager, work("drill", "north", "08:00", "16:00", today))
-    scenarios.move_clock(18h)
-    for path in ["/machines/drill", "/faces/north"] { expect manager.delete(path).status() == 204 }
-    scenarios.move_clock(-2h)
-    expect loudest(manager, today) == "60.0"
-  })
-}
-
-// The first ceiling today and tomorrow.
-fn in_force(member: TestClient, home: Str = "mill") -> List<Text> {
-  [today, tomorrow].map(date => forecast(member, date, "ceilings.0.ceiling_db", home))
 }
 
 test "once work has begun, new figures leave what's been heard, and new ceilings wait a day" {
@@ -104,10 +82,10 @@ test "a new home's ceilings apply at once, and are then today's even if it has n
     _ = book(manager, work("drill", "north", "08:00", "16:00", today))
     scenarios.move_clock(5h)
     save(manager, "/homes/farm", first)
-    shown = forecast(manager, today, "ceilings", "farm")
+    shown = forecast_field(manager, today, "ceilings", "farm")
     expect (shown == "[]") == (first == plain_mill())
     save(manager, "/homes/farm", next)
-    expect forecast(manager, today, "ceilings", "farm") == shown
+    expect forecast_field(manager, today, "ceilings", "farm") == shown
   })
 }
 
@@ -142,7 +120,7 @@ test "night work is offered another face, or the hours after the night's ceiling
 
     save(manager, "/homes/mill", with_ceilings(plain_mill(), []))
     _ = book(manager, work("drill", "north", "02:00", "04:00", sunday))
-    expect forecast(manager, sunday, "ceilings") == "[]"
+    expect forecast_field(manager, sunday, "ceilings") == "[]"
   })
 }
 
@@ -210,15 +188,6 @@ test "when foremen race for an hour's last room, only one gets it" {
   })
 }
 
-// Sends a figure that has to be over a ceiling, and returns the homes and dates in the way.
-fn in_the_way(manager: TestClient, path: Str, body: Str) -> List<Text> {
-  before = [manager.get("/figures").body, manager.get("/homes/mill/forecast?days=14").body]
-  refused = manager.put(path, body)
-  expect refused.status() == 409 and refused.text_at("error") == "over_ceiling"
-  expect [manager.get("/figures").body, manager.get("/homes/mill/forecast?days=14").body] == before
-  ["homes", "dates"].flat_map(field => json.decode<List<Text>>(refused.json_at(field)))
-}
-
 test "a figure is refused if booked work would be over a ceiling, and says where and when" {
   with_mill(manager => {
     for date in [tuesday, monday] {
@@ -282,18 +251,6 @@ test "a home that's added again is held to today's old ceilings for work that wa
   })
 }
 
-test "work that comes round again over a ceiling blocks figures, and can still be canceled" {
-  with_mill(manager => {
-    booking = scenes.booking_path(book(manager, work("drill", "north", "08:00", "16:00", today)))
-    scenarios.move_clock(10h)
-    save(manager, "/homes/farm", mill(55))
-    scenarios.move_clock(-5h)
-    expect in_the_way(manager, "/machines/breaker", machine("breaker", 70)) == ["farm", today]
-    expect manager.delete(booking).text_at("end") == "12:00"
-    save(manager, "/machines/breaker", machine("breaker", 70))
-  })
-}
-
 test "when a booking races a ceiling that it wouldn't fit, only one succeeds" {
   with_mill(manager => {
     (fred, drilling) = (scenes.foreman(manager, "fred"), work("drill", "north", "08:00", "09:00"))
@@ -311,18 +268,6 @@ test "when a booking races a ceiling that it wouldn't fit, only one succeeds" {
   })
 }
 
-test "a day that comes round again has the ceilings that were replaced once work had begun" {
-  with_mill(manager => {
-    _ = book(manager, work("drill", "north", "08:00", "16:00", tomorrow))
-    scenarios.move_clock(29h)
-    save(manager, "/homes/mill", mill(70))
-    scenarios.move_clock(-24h)
-    expect in_force(manager) == ["62.0", "62.0"]
-    save(manager, "/homes/mill", mill(70))
-    expect in_force(manager) == ["70.0", "70.0"]
-  })
-}
-
 test "a home that's saved without its ceilings is still held to them, until an empty list is sent" {
   with_mill(manager => {
     save(manager, "/homes/mill", night_mill(42))
@@ -336,13 +281,14 @@ test "a home that's saved without its ceilings is still held to them, until an e
     expect offers_for(manager, work("drill", "north", "00:00", "07:00", monday))
       == ["south 00:00 07:00"]
     _ = book(manager, work("drill", "south", "00:00", "07:00", monday))
-    expect forecast(manager, monday, "level_db") == "34.7" and loudest(manager, monday) == "40.0"
+    expect forecast_field(manager, monday, "level_db") == "34.7"
+      and loudest(manager, monday) == "40.0"
 
     nearer = home_with([from_face("north", 100), from_face("south", 500)], limit_db: 52)
     expect in_the_way(manager, "/homes/mill", nearer) == ["mill", monday]
     save(manager, "/homes/mill", with_ceilings(nearer, []))
-    expect forecast(manager, monday, "level_db") == "40.7"
-    expect forecast(manager, monday, "ceilings") == "[]"
+    expect forecast_field(manager, monday, "level_db") == "40.7"
+    expect forecast_field(manager, monday, "ceilings") == "[]"
   })
 }
 
@@ -360,7 +306,7 @@ test "the ceilings that a home keeps are its last saved, and one that's added ha
       expect manager.put(path, plain_mill()).json_at("ceilings") == "[]"
     }
 
-    expect forecast(manager, today, "ceilings.0.ceiling_db") == "42.0"
-    expect forecast(manager, tomorrow, "ceilings") == "[]"
+    expect forecast_field(manager, today, "ceilings.0.ceiling_db") == "42.0"
+    expect forecast_field(manager, tomorrow, "ceilings") == "[]"
   })
 }

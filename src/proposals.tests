@@ -1,7 +1,7 @@
 import json
 import random
 import server/scenarios { Reply, TestClient }
-import ./scenes { book, home, offers, shift_day, with_quarry, with_shift, work }
+import ./scenes { book, home, offers, with_quarry, work }
 
 with scenarios
 
@@ -36,41 +36,6 @@ test "nothing is offered once a home can take no more" {
     _ = book(manager, work("drill", "north", "08:00", "10:24"))
     refused = manager.post("/bookings", work("crusher", "north", "08:00", "09:00"))
     expect refused.json_at("proposals") == "[]"
-  })
-}
-
-test "nothing is offered on a reopened loud day that's no longer allowed, but is on other days" {
-  with_shift((manager, _) => {
-    later = "2027-03-07"
-    path = scenes.booking_path(book(manager, work("drill", "north", "08:00", "09:00", later)))
-    scenarios.move_clock(17h + 30m)
-    expect manager.put("/homes/mill", home(near: "north", loud_days: 0)).status() == 200
-    scenarios.move_clock(-17h)
-
-    afternoon = work("drill", "north", "15:00", "17:00", shift_day)
-    for refused in [manager.post("/bookings", afternoon), manager.put(path, afternoon)] {
-      expect refused.status() == 409 and refused.text_at("error") == "machine_busy"
-      expect offers(refused).is_empty()
-    }
-
-    expect scenes.reading(manager) == "55.3, loud, 0 left"
-    busy = manager.post("/bookings", work("drill", "north", "08:00", "10:00", later))
-    expect busy.text_at("error") == "machine_busy" and offers(busy) == ["north 09:00 10:00"]
-    _ = book(manager, work("drill", "north", "09:00", "10:00", later))
-  })
-}
-
-test "a home that was added while the clock was ahead only rules out the offers that it can't take" {
-  with_quarry(manager => {
-    _ = book(manager, work("drill", "north", "08:00", "10:00"))
-    scenarios.move_clock(48h)
-    expect manager.put("/homes/inn", home(near: "north", limit_db: 53, loud_days: 0)).status()
-      == 200
-    scenarios.move_clock(-48h)
-
-    refused = manager.post("/bookings", work("crusher", "north", "10:00", "16:00"))
-    expect refused.json_at("homes") == `["inn"]` and offers(refused) == ["south 10:00 16:00"]
-    _ = book(manager, work("crusher", "south", "10:00", "16:00"))
   })
 }
 

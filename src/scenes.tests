@@ -47,6 +47,10 @@ pub fn save(manager: TestClient, path: Str, body: Str) {
   expect manager.put(path, body).status() == 200
 }
 
+pub fn save_drill(manager: TestClient, level_db: Int) {
+  save(manager, "/machines/drill", machine("drill", level_db))
+}
+
 pub const a_face = `{"description":"A face"}`
 
 // Enters the north and south faces, these machines with their levels, and these homes. Each
@@ -95,11 +99,55 @@ pub fn with_shift(level_db: Int = 80, loud_days: Int = 1, scene: fn(TestClient, 
   })
 }
 
+// The mill has a ceiling of 42 dB at night. Fred has booked the drill for `monday`, which uses its
+// one loud day. The scene gets the manager, Fred and that booking's path.
+pub fn with_loud_monday(scene: fn(TestClient, TestClient, Str)) {
+  with_server(() => {
+    manager = set_up_mill(night_mill(42))
+    fred = foreman(manager, "fred")
+    scene(manager, fred, booking_path(book(fred, drilling(monday, "08:00", "16:00"))))
+  })
+}
+
 // What a home's forecast says of today.
 pub fn reading(member: TestClient, home_id: Str = "mill") -> Text {
   forecast = member.get("/homes/{home_id}/forecast")
   verdict = if forecast.json_at("days.0.is_loud") == "true" { "loud" } else { "not loud" }
   "{forecast.json_at("days.0.level_db")}, {verdict}, {forecast.int_at("loud_days.0.left")} left"
+}
+
+pub fn level_at_mill(staff: TestClient, date: Str = tomorrow) -> Text {
+  staff.get("/days/{date}").json_at("homes.mill.level_db")
+}
+
+// The mill's forecast for Monday and Tuesday, and the loud days that it has used.
+pub fn outlook(staff: TestClient) -> Text {
+  forecast = staff.get("/homes/mill/forecast?from={monday}&days=2")
+  ["days.0.level_db", "days.1.level_db", "loud_days.0.used"]
+    .map(field => forecast.json_at(field))
+    .join(" ")
+}
+
+pub fn forecast_field(member: TestClient, date: Str, field: Str, home: Str = "mill") -> Text {
+  member.get("/homes/{home}/forecast?from={date}&days=1").json_at("days.0.{field}")
+}
+
+pub fn loudest(member: TestClient, date: Str, home: Str = "mill") -> Text {
+  forecast_field(member, date, "ceilings.0.loudest_db", home)
+}
+
+// The first ceiling today and tomorrow.
+pub fn in_force(member: TestClient, home: Str = "mill") -> List<Text> {
+  [today, tomorrow].map(date => forecast_field(member, date, "ceilings.0.ceiling_db", home))
+}
+
+// Sends a figure that has to be over a ceiling, and returns the homes and dates in the way.
+pub fn in_the_way(manager: TestClient, path: Str, body: Str) -> List<Text> {
+  before = [manager.get("/figures").body, manager.get("/homes/mill/forecast?days=14").body]
+  refused = manager.put(path, body)
+  expect refused.status() == 409 and refused.text_at("error") == "over_ceiling"
+  expect [manager.get("/figures").body, manager.get("/homes/mill/forecast?days=14").body] == before
+  ["homes", "dates"].flat_map(field => json.decode<List<Text>>(refused.json_at(field)))
 }
 
 pub fn machine(kind: Str, level_db: Int) -> Text {
@@ -197,6 +245,10 @@ pub fn work(machine_id: Str, face: Str, start: Str, end: Str, date: Str = tomorr
     .put("start", start)
     .put("end", end)
     .finish()
+}
+
+pub fn drilling(date: Str, start: Str, end: Str) -> Text {
+  work("drill", "north", start, end, date)
 }
 
 pub fn keeping_loud_days(body: Str) -> Text { with_field(body, "may_use_loud_days", "false") }
