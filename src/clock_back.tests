@@ -1,10 +1,13 @@
 // Every test of a clock that goes back, whichever routes it uses.
-import server/scenarios
+import json
+import random
+import server/scenarios { Reply, TestClient }
 import ./scenes {
   book, booking_path, drilling, home, home_at, in_force, in_the_way, level_at_mill, loudest,
   machine, mill, monday, offers, outlook, reading, save, save_drill, shift_day, today, tomorrow,
   with_loud_monday, with_mill, with_quarry, with_shift, work,
 }
+import ./sound { Decibels }
 
 with scenarios
 
@@ -177,5 +180,163 @@ test "a home that was added while the clock was ahead only rules out the offers 
     refused = manager.post("/bookings", work("crusher", "north", "10:00", "16:00"))
     expect refused.json_at("homes") == `["inn"]` and offers(refused) == ["south 10:00 16:00"]
     _ = book(manager, work("crusher", "south", "10:00", "16:00"))
+  })
+}
+
+const dates: List<Text> = ["2027-03-01", "2027-03-02", "2027-03-03"]
+const face_ids: List<Text> = ["north", "south"]
+const home_ids: List<Text> = ["mill", "farm", "inn"]
+
+// Makes up requests for the two drawn tests below. Many are refused, which is fine.
+type Draw { rng: random.Rng, machine_ids: List<Text>, has_ceilings: Bool = false }
+
+fn Draw.below(edit self, limit: Int) -> Int { @rng.below(limit) }
+fn Draw.one_of(edit self, choices: [Text]) -> Text { choices[@below(choices.size)] }
+
+// Saves or removes a machine, a home or a face.
+fn Draw.figure(edit self, manager: TestClient) -> Reply {
+  (machine_path, home_path) = ("/machines/{@one_of(@machine_ids)}", "/homes/{@one_of(home_ids)}")
+  match @below(11) {
+    0 | 1 => manager.put(machine_path, machine("drill", 70 + @below(25)))
+    2 | 3 => manager.delete(machine_path)
+    4..=7 => manager.put(home_path, @home_body())
+    8 => manager.delete(home_path)
+    9 => manager.put("/faces/south", scenes.a_face)
+    else => manager.delete("/faces/south")
+  }
+}
+
+fn Draw.home_body(edit self) -> Text {
+  plain = home(@one_of(face_ids), 45 + @below(10), [0, 0, 1, 1, 2][@below(5)])
+  if not @has_ceilings { return plain }
+  scenes.with_ceilings(plain, [scenes.ceiling("07:00", "19:00", Decibels.units(500 + @below(250)))])
+}
+
+data Job { machine: Text, face: Text, start: Text, end: Text, date: Text }
+
+fn Job.body(self, may_use_loud_days: Bool = true) -> Text {
+  plain = work(@machine, @face, @start, @end, @date)
+  if may_use_loud_days { plain } else { scenes.keeping_loud_days(plain) }
+}
+
+fn Draw.job(edit self, date: Str) -> Job {
+  (machine_id, face, hour) = (@one_of(@machine_ids), @one_of(face_ids), 10 + @below(10))
+  Job { machine: machine_id, face, start: "{hour}:00", end: "{hour + 1 + @below(5)}:00", date }
+}
+
+// The path of the booking at that position on a day's page.
+fn booking_at(manager: TestClient, date: Str, position: Int) -> Text? {
+  page = json.parse(manager.get("/days/{date}").body)
+  "/bookings/{try page.at("bookings").item(position).at("id").opt_text()}"
+}
+
+fn first_booking(manager: TestClient, date: Str) -> Text {
+  booking_at(manager, date, 0) else "/bookings/none"
+}
+
+// Changes a figure, or books or cancels work on this date.
+fn Draw.change(edit self, manager: TestClient, date: Str) -> Reply {
+  match @below(16) {
+    0..=9 => @figure(manager)
+    10 => manager.delete(first_booking(manager, date))
+    else => manager.post("/bookings", @job(date).body())
+  }
+}
+
+fn whole_diary(manager: TestClient) -> List<Text> {
+  dates.map(date => manager.get("/days/{date}").body) + [manager.get("/figures").body]
+}
+
+// Each home's level, limit and verdict on that day's page.
+fn shown_totals(manager: TestClient, date: Str) -> Map<Text, Map<Text, json.Tree>> {
+  json.decode<Map<Text, Map<Text, json.Tree>>>(manager.get("/days/{date}").json_at("homes"))
+}
+
+test "however the clock moves, each request is answered, and finished days read the same" {
+  set_time_limit(5m)
+  rng = random.new(each(0..80))
+  (has_ceilings, has_rebookings) = each((false, false), (true, false), (true, true))
+  var draw = Draw { rng, machine_ids: ["drill", "breaker"], has_ceilings }
+  with_quarry(manager => {
+    var hour = 9                      // since the first date began
+    var missed = Set<(Text, Text)>()  // each home, with any date on which it was away for some work
+    for _ in 0..80 {
+      if draw.below(4) == 0 {
+        next = 9 + draw.below(60)
+        scenarios.move_clock(1h * (next - hour))
+        hour = next
+      }
+
+      date = dates[hour / 24]
+      (diary, heard) = (whole_diary(manager), shown_totals(manager, date))
+      is_rebooking = has_rebookings and draw.below(3) == 0
+      status = if is_rebooking {
+        manager.put(first_booking(manager, draw.one_of(dates)), draw.job(date).body()).status()
+      } else {
+        draw.change(manager, date).status()
+      }
+
+      expect status < 500
+      if status >= 400 { expect whole_diary(manager) == diary }
+
+      page = json.parse(diary[hour / 24])
+      adds_work = status == if is_rebooking { 200 } else { 201 }
+      is_finished = not adds_work and page.at("bookings")
+        .items()
+        .all(booking => { booking.at("end").text() <= "{(hour % 24).zero_pad(2)}:00" })
+
+      (saved, figures) = (shown_totals(manager, date), json.parse(manager.get("/figures").body))
+      for home, total in heard {
+        if is_finished and not missed.has((home, date)) { expect saved[home] == total }
+      }
+
+      for home in home_ids {
+        if figures.at("homes").at(home).at("address").opt_text() is none {
+          if not is_finished { missed.add((home, date)) }
+          for later in dates[hour / 24 + 1..] { missed.add((home, later)) }
+          continue
+        }
+
+        forecast = manager.get("/homes/{home}/forecast")
+        expect forecast.status() == 200
+        total = saved.get(home) else continue
+        for name, value in total {
+          expect json.decode<json.Tree>(forecast.json_at("days.0.{name}")) == value
+        }
+      }
+    }
+  })
+}
+
+// Asks for work on a later day, or to change a booking to it, and takes up any one of the proposals
+// instead.
+fn Draw.take_up_a_proposal(edit self, manager: TestClient) {
+  (wanted, may_use_loud_days) = (@job(@one_of(dates[1..])), @below(3) > 0)
+  changed = booking_at(manager, @one_of(dates[1..]), @below(6))
+  refused = ask(manager, changed, wanted.body(may_use_loud_days))
+  if not refused.contains("proposals") or offers(refused).is_empty() { return }
+
+  offer = @one_of(offers(refused))
+  [face, start, end] = offer.words().list() else panic("an offer has three words")
+  taken = ask(manager, changed, Job { ..wanted, face, start, end }.body(may_use_loud_days))
+  expect taken.status() == if changed is none { 201 } else { 200 }
+}
+
+// Asks to change the booking at that path to this work, or for a new booking if there's none.
+fn ask(manager: TestClient, changed: Text?, body: Str) -> Reply {
+  if changed is some(path) { manager.put(path, body) } else { manager.post("/bookings", body) }
+}
+
+test "whatever has changed while the clock was ahead, anything that's proposed is accepted" {
+  set_time_limit(5m)
+  var draw = Draw { rng: random.new(each(0..300)), machine_ids: ["drill", "breaker", "crusher"] }
+  with_quarry(manager => {
+    for _ in 0..4 {
+      for _ in 0..6 { draw.take_up_a_proposal(manager) }
+      ahead = 1h * (24 + draw.below(60))
+      scenarios.move_clock(ahead)
+      for _ in 0..3 { _ = draw.figure(manager) }
+      scenarios.move_clock(0h - ahead)
+    }
   })
 }

@@ -1,6 +1,4 @@
 // Tests that cover every route.
-import json
-import random
 import server/access_test { Customer }
 import server/request_search
 import server/scenarios { Reply, TestClient, anonymous }
@@ -186,110 +184,6 @@ test "whichever settings a restart leaves out, the server never runs by another 
       expect canceled.status() == 200 and canceled.text_at("end") == "{hour}:31"
     } else {
       expect since.exit_codes() == [2]
-    }
-  })
-}
-
-const dates: List<Text> = ["2027-03-01", "2027-03-02", "2027-03-03"]
-const home_ids: List<Text> = ["mill", "farm", "inn"]
-
-// Sends one of the changes that add a day up, or that take away a figure which that needs.
-fn draw_change(edit rng: random.Rng, manager: TestClient, date: Str, has_ceilings: Bool) -> Reply {
-  (machine, face) = (["drill", "breaker"][rng.below(2)], ["north", "south"][rng.below(2)])
-  home = "/homes/{home_ids[rng.below(3)]}"
-  match rng.below(16) {
-    0 | 1 => manager.put("/machines/{machine}", scenes.machine("drill", 70 + rng.below(25)))
-    2 | 3 => manager.delete("/machines/{machine}")
-    4..=6 => {
-      plain = scenes.home(face, 45 + rng.below(10), rng.below(3))
-      if not has_ceilings { return manager.put(home, plain) }
-      ceiling_db = Decibels.units(500 + rng.below(250))
-      manager.put(home, with_ceilings(plain, [ceiling("07:00", "19:00", ceiling_db)]))
-    }
-    7 => manager.delete(home)
-    8 => manager.put("/faces/south", `{"description":"A face"}`)
-    9 => manager.delete("/faces/south")
-    10 => manager.delete(first_booking(manager, date))
-    else => {
-      hour = 10 + rng.below(10)
-      manager.post("/bookings", work(machine, face, "{hour}:00", "{hour + 3}:00", date))
-    }
-  }
-}
-
-// Asks to change a booking on any of the dates to work on this one.
-fn draw_rebooking(edit rng: random.Rng, manager: TestClient, date: Str) -> Reply {
-  path = first_booking(manager, dates[rng.below(3)])
-  (machine, face) = (["drill", "breaker"][rng.below(2)], ["north", "south"][rng.below(2)])
-  hour = 10 + rng.below(10)
-  manager.put(path, work(machine, face, "{hour}:00", "{hour + 3}:00", date))
-}
-
-fn first_booking(manager: TestClient, date: Str) -> Text {
-  booked = json.parse(manager.get("/days/{date}").body)
-  "/bookings/{booked.at("bookings").item(0).at("id").opt_text() else "none"}"
-}
-
-fn whole_diary(manager: TestClient) -> List<Text> {
-  dates.map(date => manager.get("/days/{date}").body) + [manager.get("/figures").body]
-}
-
-// Each home's level, limit and verdict on that day's page.
-fn totals(manager: TestClient, date: Str) -> Map<Text, Map<Text, json.Tree>> {
-  json.decode<Map<Text, Map<Text, json.Tree>>>(manager.get("/days/{date}").json_at("homes"))
-}
-
-test "however the clock moves, each request is answered, and finished days read the same" {
-  set_time_limit(5m)
-  var rng = random.new(each(0..40))
-  (has_ceilings, has_rebookings) = each((false, false), (true, false), (true, true))
-  with_quarry(manager => {
-    var hour = 9                      // since the first date began
-    var missed = Set<(Text, Text)>()  // each home, with any date on which it was away for some work
-    for _ in 0..80 {
-      if rng.below(4) == 0 {
-        next = 9 + rng.below(60)
-        scenarios.move_clock(1h * (next - hour))
-        hour = next
-      }
-
-      today = dates[hour / 24]
-      (diary, heard) = (whole_diary(manager), totals(manager, today))
-      is_rebooking = has_rebookings and rng.below(3) == 0
-      status = if is_rebooking {
-        draw_rebooking(edit rng, manager, today).status()
-      } else {
-        draw_change(edit rng, manager, today, has_ceilings).status()
-      }
-
-      expect status < 500
-      if status >= 400 { expect whole_diary(manager) == diary }
-
-      page = json.parse(diary[hour / 24])
-      adds_work = status == if is_rebooking { 200 } else { 201 }
-      is_finished = not adds_work and page.at("bookings")
-        .items()
-        .all(booking => { booking.at("end").text() <= "{(hour % 24).zero_pad(2)}:00" })
-
-      (saved, figures) = (totals(manager, today), json.parse(manager.get("/figures").body))
-      for home, total in heard {
-        if is_finished and not missed.has((home, today)) { expect saved[home] == total }
-      }
-
-      for home in home_ids {
-        if figures.at("homes").at(home).at("address").opt_text() is none {
-          if not is_finished { missed.add((home, today)) }
-          for later in dates[hour / 24 + 1..] { missed.add((home, later)) }
-          continue
-        }
-
-        forecast = manager.get("/homes/{home}/forecast")
-        expect forecast.status() == 200
-        total = saved.get(home) else continue
-        for name, value in total {
-          expect json.decode<json.Tree>(forecast.json_at("days.0.{name}")) == value
-        }
-      }
     }
   })
 }
