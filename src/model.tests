@@ -1,5 +1,5 @@
-// Compares the server with a plain model, which works in decibels and floats from the textbook
-// formula. It calls none of the server's code.
+// Compares the whole server with a plain model, which works in decibels and floats from the
+// textbook formula. It calls none of the server's code.
 import json
 import random
 import server/scenarios { Reply, TestClient }
@@ -20,12 +20,17 @@ table Way  | distance_m: Int | screening_db: Int | loss_db: Int {
   far      | 1000            | 5                 | 45
 }
 
-// A ceiling. Its times are minutes since midnight.
-data Cap { days: List<Text>, start: Int, end: Int, level: Int }
+// Its times are minutes since midnight.
+data Ceiling { days: List<Text>, start: Int, end: Int, level: Int }
 
-data House { limit: Int = 50, allowance: Int = 1, ways: Map<Text, Way>, caps: List<Cap> = [] }
+data Home {
+  limit: Int = 50,
+  allowance: Int = 1,
+  ways: Map<Text, Way>,
+  ceilings: List<Ceiling> = [],
+}
 
-fn House.body(self, sends_caps: Bool) -> Text {
+fn Home.body(self, sends_ceilings: Bool) -> Text {
   var paths = json.object()
   for face, way in @ways {
     path = json.object().put("distance_m", way.distance_m).put("screening_db", way.screening_db)
@@ -33,17 +38,22 @@ fn House.body(self, sends_caps: Bool) -> Text {
   }
 
   plain = json.object()
-    .put("address", "A house")
+    .put("address", "A home")
     .put("limit_db", @limit)
     .put("loud_days_per_year", @allowance)
     .object("paths", paths)
     .finish()
-  if sends_caps { scenes.with_ceilings(plain, @ceilings()) } else { plain }
+  if sends_ceilings { scenes.with_ceilings(plain, @ceiling_bodies()) } else { plain }
 }
 
-fn House.ceilings(self) -> List<Text> {
-  @caps.map(cap => {
-    scenes.ceiling(clock(cap.start), clock(cap.end), Decibels.units(cap.level * 10), cap.days)
+fn Home.ceiling_bodies(self) -> List<Text> {
+  @ceilings.map(ceiling => {
+    scenes.ceiling(
+      clock(ceiling.start),
+      clock(ceiling.end),
+      Decibels.units(ceiling.level * 10),
+      ceiling.days,
+    )
   })
 }
 
@@ -55,8 +65,8 @@ data Request { span: Span, path: Text, is_granted: Bool }
 // Some minutes that were worked today, and the machine's level at the time.
 data Stint { face: Text, level: Int, span: Span }
 
-fn Stint.energy(self, house: House) -> F64 {
-  F64(10).pow(F64(@level - house.ways[@face].loss_db) / 10) * F64(@span.minutes())
+fn Stint.energy(self, home: Home) -> F64 {
+  F64(10).pow(F64(@level - home.ways[@face].loss_db) / 10) * F64(@span.minutes())
 }
 
 fn Span.day(self) -> Int { @start / 1440 }
@@ -81,21 +91,21 @@ type Model {
   rng: random.Rng,
   pace: Int,   // how many minutes pass at a time
   reach: Int,  // how many days, from today, work and quiet are drawn from
-  has_caps: Bool = false,
+  has_ceilings: Bool = false,
   has_changes: Bool = false,  // whether each step may be followed by a change to a booking
   now: Int = 9 * 60 + 1,
   levels: Map<Text, Int> = Map.of_pairs([("drill", 80), ("breaker", 90), ("crusher", 80)]),
   faces: Set<Text> = Set.of(["north", "south"]),
-  homes: Map<Text, House> = Map.of_pairs([
-    ("mill", House { ways: Map.of_pairs([("north", Way.near), ("south", Way.far)]) }),
-    ("farm", House { ways: Map.of_pairs([("north", Way.far), ("south", Way.near)]) }),
+  homes: Map<Text, Home> = Map.of_pairs([
+    ("mill", Home { ways: Map.of_pairs([("north", Way.near), ("south", Way.far)]) }),
+    ("farm", Home { ways: Map.of_pairs([("north", Way.far), ("south", Way.near)]) }),
   ]),
   jobs: List<Job> = [],
   requests: List<Request> = [],
   stints: List<Stint> = [],
   heard: Map<Text, List<F64>> = Map(),  // the energy of each stint, at any home that has had it
   limits_today: Map<Text, Int> = Map.of_pairs([("mill", 50), ("farm", 50)]),
-  caps_today: Map<Text, List<Cap>> = Map.of_pairs([("mill", []), ("farm", [])]),
+  ceilings_today: Map<Text, List<Ceiling>> = Map.of_pairs([("mill", []), ("farm", [])]),
   // Each is a home and a day, which is over or on which the home was removed.
   closed_loud_days: Set<(Text, Int)> = Set(),
   past_days: Map<Int, Text> = Map(),  // each one's work and totals, as shown when it had just ended
@@ -103,15 +113,15 @@ type Model {
 
 fn Model.today(self) -> Int { @now / 1440 }
 
-fn Model.level(self, home: Str, day: Int, extra: [Job] = []) -> F64 {
-  so_far = if day == @today() and @heard.has(home) { @heard[home].sum() } else { 0 }
-  to_come = (@jobs + extra).sum(job => @energy_to_come(@homes[home], day, job))
+fn Model.level(self, home_id: Str, day: Int, extra: [Job] = []) -> F64 {
+  so_far = if day == @today() and @heard.has(home_id) { @heard[home_id].sum() } else { 0 }
+  to_come = (@jobs + extra).sum(job => @energy_to_come(@homes[home_id], day, job))
   10 * ((so_far + to_come) / 1440).log10()
 }
 
-fn Model.energy_to_come(self, house: House, day: Int, job: Job) -> F64 {
+fn Model.energy_to_come(self, home: Home, day: Int, job: Job) -> F64 {
   if job.span.day() != day { return 0 }
-  @stint(job, until: job.span.end)?.energy(house) else 0
+  @stint(job, until: job.span.end)?.energy(home) else 0
 }
 
 // The part of a job that's worked between now and then.
@@ -122,34 +132,34 @@ fn Model.stint(self, job: Job, until: Int) -> Stint? {
 }
 
 // A home hears each stint once, by the paths that it has then.
-fn Model.listen(edit self, home: Str) {
-  house = @homes[home]
-  edit heard = @heard.get_or_insert(home, [])
+fn Model.listen(edit self, home_id: Str) {
+  home = @homes[home_id]
+  edit heard = @heard.get_or_insert(home_id, [])
   for stint in @stints[heard.size..] {
-    if not house.ways.has(stint.face) { return }  // Such a home is refused.
-    heard.push(stint.energy(house))
+    if not home.ways.has(stint.face) { return }  // Such a home is refused.
+    heard.push(stint.energy(home))
   }
 }
 
-fn Model.limit(self, home: Str, day: Int) -> Int {
-  if day == @today() { @limits_today[home] } else { @homes[home].limit }
+fn Model.limit(self, home_id: Str, day: Int) -> Int {
+  if day == @today() { @limits_today[home_id] } else { @homes[home_id].limit }
 }
 
-fn Model.is_loud(self, home: Str, day: Int, extra: [Job] = []) -> Bool {
-  if day < @today() { return @closed_loud_days.has((home, day)) }
-  @level(home, day, extra) > F64(@limit(home, day)) + 1e-9
+fn Model.is_loud(self, home_id: Str, day: Int, extra: [Job] = []) -> Bool {
+  if day < @today() { return @closed_loud_days.has((home_id, day)) }
+  @level(home_id, day, extra) > F64(@limit(home_id, day)) + 1e-9
 }
 
-fn Model.loud_days(self, home: Str, in_year_of: Int) -> List<Int> {
-  days_of_year(in_year_of).filter(day => @is_loud(home, day))
+fn Model.loud_days(self, home_id: Str, in_year_of: Int) -> List<Int> {
+  days_of_year(in_year_of).filter(day => @is_loud(home_id, day))
 }
 
-fn Model.caps(self, home: Str, day: Int) -> List<Cap> {
-  all = if day == @today() { @caps_today[home] } else { @homes[home].caps }
-  all.filter(cap => cap.days.has(weekdays[day]))
+fn Model.ceilings(self, home_id: Str, day: Int) -> List<Ceiling> {
+  all = if day == @today() { @ceilings_today[home_id] } else { @homes[home_id].ceilings }
+  all.filter(ceiling => ceiling.days.has(weekdays[day]))
 }
 
-fn Cap.hours(self, day: Int) -> List<Span> {
+fn Ceiling.hours(self, day: Int) -> List<Span> {
   List.filled_by(@end - @start - 59, i => {
     start = day * 1440 + @start + i
     Span { start, end: start + 60 }
@@ -157,11 +167,11 @@ fn Cap.hours(self, day: Int) -> List<Span> {
 }
 
 // Each stint that a home has heard today or has yet to hear, with its energy.
-fn Model.sounds(self, home: Str, extra: [Job] = []) -> List<(Span, F64)> {
-  heard = @heard.get(home) else []
+fn Model.sounds(self, home_id: Str, extra: [Job] = []) -> List<(Span, F64)> {
+  heard = @heard.get(home_id) else []
   to_come = (@jobs + extra).filter_map(job => @stint(job, until: job.span.end))
   List.filled_by(heard.size, i => (@stints[i].span, heard[i]))
-    + to_come.map(stint => (stint.span, stint.energy(@homes[home])))
+    + to_come.map(stint => (stint.span, stint.energy(@homes[home_id])))
 }
 
 fn hour_level(sounds: [(Span, F64)], hour: Span) -> F64 {
@@ -174,29 +184,29 @@ fn hour_level(sounds: [(Span, F64)], hour: Span) -> F64 {
 }
 
 // Whether any 60 minutes of that day that meet these spans would be over a ceiling.
-fn Model.is_over_cap(self, home: Str, day: Int, spans: [Span], extra: [Job] = []) -> Bool {
-  @caps(home, day).any(cap => {
-    sounds = @sounds(home, extra)
-    cap.hours(day).any(hour => {
-      spans.any(span => span.meets(hour)) and hour_level(sounds, hour) > F64(cap.level) + 1e-9
+fn Model.is_over_ceiling(self, home_id: Str, day: Int, spans: [Span], extra: [Job] = []) -> Bool {
+  @ceilings(home_id, day).any(ceiling => {
+    sounds = @sounds(home_id, extra)
+    ceiling.hours(day).any(hour => {
+      spans.any(span => span.meets(hour)) and hour_level(sounds, hour) > F64(ceiling.level) + 1e-9
     })
   })
 }
 
 // Each home and day at which work that's still to come is over a ceiling.
-fn Model.over_caps(self) -> List<(Text, Int)> {
+fn Model.over_ceilings(self) -> List<(Text, Int)> {
   to_come = @jobs.filter_map(job => @stint(job, until: job.span.end)?.span)
   var found = List<(Text, Int)>()
-  for home in @homes.keys() {
+  for home_id in @homes.keys() {
     for day in @today()..dates.size {
-      if @is_over_cap(home, day, to_come) { found.push((home, day)) }
+      if @is_over_ceiling(home_id, day, to_come) { found.push((home_id, day)) }
     }
   }
 
   found
 }
 
-fn Model.is_measured(self, face: Str) -> Bool { @homes.all((_, house) => house.ways.has(face)) }
+fn Model.is_measured(self, face: Str) -> Bool { @homes.all((_, home) => home.ways.has(face)) }
 
 fn Model.is_quiet(self, span: Span) -> Bool {
   @requests.any(request => request.is_granted and request.span.meets(span))
@@ -213,9 +223,9 @@ fn Model.keeps_agreement(self) -> Bool {
     if job.span.day() >= @today() and not is_known { return false }
   }
 
-  @over_caps().is_empty() and @homes.all((home, house) => [0, 3].all(day_of_year => {
-    loud = @loud_days(home, day_of_year)
-    loud.size <= house.allowance or loud.all(day => day < @today())
+  @over_ceilings().is_empty() and @homes.all((home_id, home) => [0, 3].all(day_of_year => {
+    loud = @loud_days(home_id, day_of_year)
+    loud.size <= home.allowance or loud.all(day => day < @today())
   }))
 }
 
@@ -231,11 +241,11 @@ fn Model.settle_figure(edit self, take changed: Model, reply: Reply) {
     upcoming = changed.jobs.filter(job => job.span.day() >= @today())
     if upcoming.any(job => not changed.is_measured(job.face)) {
       expect reply.text_at("error") == "missing_path"
-    } else if changed.over_caps().is_empty() {
+    } else if changed.over_ceilings().is_empty() {
       expect reply.text_at("error") == "no_loud_days_left"
     } else {
-      over = changed.over_caps()
-      homes = home_ids.filter(home => over.any(it => it.0 == home))
+      over = changed.over_ceilings()
+      homes = home_ids.filter(home_id => over.any(it => it.0 == home_id))
       days = dates.filter(date => over.any(it => dates[it.1] == date))
       expect reply.text_at("error") == "over_ceiling"
       expect reply.json_at("homes") == json.encode(homes)
@@ -251,7 +261,7 @@ fn Model.with_job(self, job: Job) -> Model { Model { ..self, jobs: @jobs + [job]
 fn Model.made_loud(self, job: Job) -> List<Text> {
   day = job.span.day()
   home_ids.filter(
-    home => @homes.has(home) and @is_loud(home, day, [job]) and not @is_loud(home, day)
+    home_id => @homes.has(home_id) and @is_loud(home_id, day, [job]) and not @is_loud(home_id, day)
   )
 }
 
@@ -263,14 +273,16 @@ fn Model.clash(self, job: Job) -> Objection? {
   if @is_quiet(span) { return Objection { code: "quiet_period" } }
   is_busy = @jobs.any(other => other.machine == machine and other.span.meets(span))
   if is_busy { return Objection { code: "machine_busy" } }
-  homes =
-    home_ids.filter(home => @homes.has(home) and @is_over_cap(home, span.day(), [span], [job]))
+  homes = home_ids.filter(
+    home_id => @homes.has(home_id) and @is_over_ceiling(home_id, span.day(), [span], [job])
+  )
   if homes.is_empty() { none } else { Objection { code: "over_ceiling", homes } }
 }
 
 fn Model.excess(self, job: Job, may_use_loud_days: Bool) -> Objection? {
   loud = @made_loud(job)
-  spent = loud.filter(home => @loud_days(home, job.span.day()).size >= @homes[home].allowance)
+  spent =
+    loud.filter(home_id => @loud_days(home_id, job.span.day()).size >= @homes[home_id].allowance)
   if not spent.is_empty() { return Objection { code: "no_loud_days_left", homes: spent } }
   if may_use_loud_days or loud.is_empty() { return none }
   Objection { code: "needs_loud_day", homes: loud }
@@ -449,33 +461,33 @@ fn Model.try_face(edit self, manager: TestClient) {
   face = @draw(face_ids.filter(id => not @faces.has(id)) + ["west"])
   expect manager.put("/faces/{face}", `{"description":"A face"}`).status() == 200
   @faces.add(face)
-  for home in @homes.keys() {
+  for home_id in @homes.keys() {
     if @rng.below(8) == 0 { continue }
-    var house = copy @homes[home]
-    house.ways[face] = Way.all[@rng.below(3)]
-    @put_home(manager, home, house, sends_caps: not @has_caps or @rng.below(2) == 0)
+    var home = copy @homes[home_id]
+    home.ways[face] = Way.all[@rng.below(3)]
+    @put_home(manager, home_id, home, sends_ceilings: not @has_ceilings or @rng.below(2) == 0)
   }
 }
 
 fn Model.try_home(edit self, manager: TestClient) {
-  var house = House { limit: 45 + @rng.below(11), allowance: @rng.below(3), ways: Map() }
+  var home = Home { limit: 45 + @rng.below(11), allowance: @rng.below(3), ways: Map() }
   for face in @faces.keys() {
-    if @rng.below(12) > 0 { house.ways[face] = Way.all[@rng.below(3)] }
+    if @rng.below(12) > 0 { home.ways[face] = Way.all[@rng.below(3)] }
   }
 
-  if @has_caps { house.caps = @draw_caps() }
-  home = @draw(home_ids)
+  if @has_ceilings { home.ceilings = @draw_ceilings() }
+  home_id = @draw(home_ids)
 
   // Without the list, a home keeps the ceilings that were last saved. One that's added has none.
-  sends_caps = not @has_caps or @rng.below(3) > 0
-  if not sends_caps { house.caps = @homes.get(home)?.caps else [] }
-  @put_home(manager, home, house, sends_caps)
+  sends_ceilings = not @has_ceilings or @rng.below(3) > 0
+  if not sends_ceilings { home.ceilings = @homes.get(home_id)?.ceilings else [] }
+  @put_home(manager, home_id, home, sends_ceilings)
 }
 
-fn Model.draw_caps(edit self) -> List<Cap> {
+fn Model.draw_ceilings(edit self) -> List<Ceiling> {
   List.filled_by(@rng.below(4), _ => {
     start = 7 * 60 + @rng.below(8 * 60)
-    Cap {
+    Ceiling {
       days: weekdays.filter(_ => @rng.below(4) > 0) + ["mon"],
       start,
       end: start + [60, 61, 200, 500][@rng.below(4)],
@@ -484,20 +496,20 @@ fn Model.draw_caps(edit self) -> List<Cap> {
   })
 }
 
-fn Model.put_home(edit self, manager: TestClient, home: Str, house: House, sends_caps: Bool) {
+fn Model.put_home(edit self, manager: TestClient, home_id: Str, home: Home, sends_ceilings: Bool) {
   var changed = copy self
-  changed.homes[home] = house
-  changed.listen(home)
-  if @stints.is_empty() or not @limits_today.has(home) {
-    changed.limits_today[home] = house.limit
-    changed.caps_today[home] = house.caps
+  changed.homes[home_id] = home
+  changed.listen(home_id)
+  if @stints.is_empty() or not @limits_today.has(home_id) {
+    changed.limits_today[home_id] = home.limit
+    changed.ceilings_today[home_id] = home.ceilings
   }
 
-  changed.closed_loud_days.swap_remove((home, @today()))
-  reply = manager.put("/homes/{home}", house.body(sends_caps))
+  changed.closed_loud_days.swap_remove((home_id, @today()))
+  reply = manager.put("/homes/{home_id}", home.body(sends_ceilings))
   @settle_figure(changed, reply)
   if reply.status() == 200 {
-    expect reply.json_at("ceilings") == "[{house.ceilings().join(",")}]"
+    expect reply.json_at("ceilings") == "[{home.ceiling_bodies().join(",")}]"
   }
 }
 
@@ -522,53 +534,53 @@ fn Model.try_removing_face(edit self, manager: TestClient) {
 
   var changed = copy self
   changed.faces.swap_remove(face)
-  for home in @homes.keys() { changed.homes[home].ways.retain((id, _) => id != face) }
+  for home_id in @homes.keys() { changed.homes[home_id].ways.retain((id, _) => id != face) }
   @settle(changed, status, 204)
 }
 
 fn Model.try_removing_home(edit self, manager: TestClient) {
-  home = @draw(home_ids)
-  status = if not @homes.has(home) { 404 } else if home == "mill" { 409 } else { 204 }
-  expect manager.delete("/homes/{home}").status() == status
+  home_id = @draw(home_ids)
+  status = if not @homes.has(home_id) { 404 } else if home_id == "mill" { 409 } else { 204 }
+  expect manager.delete("/homes/{home_id}").status() == status
   if status == 204 {
-    @close_day(home)
-    @homes.retain((id, _) => id != home)
+    @close_day(home_id)
+    @homes.retain((id, _) => id != home_id)
   }
 }
 
-fn Model.close_day(edit self, home: Str) {
-  if @is_loud(home, @today()) { @closed_loud_days.add((home, @today())) }
+fn Model.close_day(edit self, home_id: Str) {
+  if @is_loud(home_id, @today()) { @closed_loud_days.add((home_id, @today())) }
 }
 
 fn Model.let_time_pass(edit self) {
   later = @now + @pace
   if later / 1440 >= dates.size { return }
   if later / 1440 > @today() {
-    for home in @homes.keys() { @close_day(home) }
+    for home_id in @homes.keys() { @close_day(home_id) }
     @stints = []
     @heard = Map()
-    @limits_today = Map.of(@homes.keys(), home => (home, @homes[home].limit))
-    @caps_today = Map.of(@homes.keys(), home => (home, @homes[home].caps))
+    @limits_today = Map.of(@homes.keys(), home_id => (home_id, @homes[home_id].limit))
+    @ceilings_today = Map.of(@homes.keys(), home_id => (home_id, @homes[home_id].ceilings))
   }
 
   @stints += @jobs
     .filter(job => job.span.day() == later / 1440)
     .filter_map(job => @stint(job, until: later))
-  for home in @homes.keys() { @listen(home) }
+  for home_id in @homes.keys() { @listen(home_id) }
   @now = later
   scenarios.move_clock(1m * @pace)
 }
 
-fn Model.check_caps(self, forecast: Reply, list: Str, home: Str, day: Int) {
-  (caps, sounds) = (@caps(home, day), @sounds(home))
-  expect forecast.int_at("{list}.size") == caps.size
-  for i, cap in caps {
-    expect forecast.text_at("{list}.{i}.start") == clock(cap.start)
-    expect forecast.text_at("{list}.{i}.end") == clock(cap.end)
-    expect forecast.json_at("{list}.{i}.ceiling_db") == "{cap.level}.0"
+fn Model.check_ceilings(self, forecast: Reply, list: Str, home_id: Str, day: Int) {
+  (ceilings, sounds) = (@ceilings(home_id, day), @sounds(home_id))
+  expect forecast.int_at("{list}.size") == ceilings.size
+  for i, ceiling in ceilings {
+    expect forecast.text_at("{list}.{i}.start") == clock(ceiling.start)
+    expect forecast.text_at("{list}.{i}.end") == clock(ceiling.end)
+    expect forecast.json_at("{list}.{i}.ceiling_db") == "{ceiling.level}.0"
 
     var loudest = -F64.infinity()
-    for hour in cap.hours(day) { loudest = max(loudest, hour_level(sounds, hour)) }
+    for hour in ceiling.hours(day) { loudest = max(loudest, hour_level(sounds, hour)) }
     if forecast.json_at("{list}.{i}.loudest_db").to_float() is some(shown) {
       expect -1e-6 < shown - loudest < 0.1 + 1e-6
     } else {
@@ -577,29 +589,30 @@ fn Model.check_caps(self, forecast: Reply, list: Str, home: Str, day: Int) {
   }
 }
 
-fn Model.check_forecast(self, manager: TestClient, home: Str) {
-  forecast = manager.get("/homes/{home}/forecast?days={dates.size - @today()}")
+fn Model.check_forecast(self, manager: TestClient, home_id: Str) {
+  forecast = manager.get("/homes/{home_id}/forecast?days={dates.size - @today()}")
   for day in @today()..dates.size {
     entry = "days.{day - @today()}"
-    expect forecast.json_at("{entry}.is_loud") == "{@is_loud(home, day)}"
-    expect forecast.json_at("{entry}.limit_db") == "{@limit(home, day)}.0"
+    expect forecast.json_at("{entry}.is_loud") == "{@is_loud(home_id, day)}"
+    expect forecast.json_at("{entry}.limit_db") == "{@limit(home_id, day)}.0"
     expect forecast.int_at("{entry}.work.size") == @jobs.count(job => job.span.day() == day)
     granted = @requests.count(request => request.is_granted and request.span.day() == day)
-    expect forecast.int_at("{entry}.quiet_periods.size") == if home == "mill" { granted } else { 0 }
+    expect forecast.int_at("{entry}.quiet_periods.size")
+      == if home_id == "mill" { granted } else { 0 }
     if forecast.json_at("{entry}.level_db").to_float() is some(shown) {
-      expect -1e-6 < shown - @level(home, day) < 0.1 + 1e-6
+      expect -1e-6 < shown - @level(home_id, day) < 0.1 + 1e-6
     } else {
       expect not @jobs.any(job => job.span.day() == day)
     }
 
-    @check_caps(forecast, "{entry}.ceilings", home, day)
+    @check_ceilings(forecast, "{entry}.ceilings", home_id, day)
   }
 
   years: List<Int> = if @today() < 3 { [0, 3] } else { [3] }
   for i, day_of_year in years {
-    used = @loud_days(home, day_of_year).map(day => dates[day])
+    used = @loud_days(home_id, day_of_year).map(day => dates[day])
     expect forecast.json_at("loud_days.{i}.used") == json.encode(used)
-    expect forecast.int_at("loud_days.{i}.left") == max(@homes[home].allowance - used.size, 0)
+    expect forecast.int_at("loud_days.{i}.left") == max(@homes[home_id].allowance - used.size, 0)
   }
 }
 
@@ -617,9 +630,14 @@ fn Model.run(edit self) {
     scenarios.move_clock(303 * 24h)
     manager = scenes.log_in("meg")
     resident = scenes.neighbor(manager, "ann", "mill")
-    if @has_caps {
-      for home, house in copy @homes {
-        @put_home(manager, home, House { ..house, caps: @draw_caps() }, sends_caps: true)
+    if @has_ceilings {
+      for home_id, home in copy @homes {
+        @put_home(
+          manager,
+          home_id,
+          Home { ..home, ceilings: @draw_ceilings() },
+          sends_ceilings: true,
+        )
       }
     }
 
@@ -639,7 +657,7 @@ fn Model.run(edit self) {
       }
 
       if @has_changes and @rng.below(2) == 0 { @try_changing(manager) }
-      for home in @homes.keys() { @check_forecast(manager, home) }
+      for home_id in @homes.keys() { @check_forecast(manager, home_id) }
       @check_past_days(manager)
     }
   })
@@ -660,14 +678,21 @@ test "the server agrees with a plain model while figures change during a day's w
 test "the server agrees with a plain model when homes have ceilings" {
   set_time_limit(5m)
   (pace, reach) = each((7 * 60, 4), (50, 1))
-  var model = Model { rng: random.new(each(120..160)), pace, reach, has_caps: true }
+  var model = Model { rng: random.new(each(120..160)), pace, reach, has_ceilings: true }
   model.run()
 }
 
 test "the server agrees with a plain model when bookings are changed" {
   set_time_limit(5m)
   (pace, reach) = each((7 * 60, 4), (50, 1))
-  has_caps = each(false, true)
-  var model = Model { rng: random.new(each(160..180)), pace, reach, has_caps, has_changes: true }
+  has_ceilings = each(false, true)
+  var model = Model {
+    rng: random.new(each(160..180)),
+    pace,
+    reach,
+    has_ceilings,
+    has_changes: true,
+  }
+
   model.run()
 }
