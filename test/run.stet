@@ -1,4 +1,5 @@
-// Fills the built server to its limits, with real sockets and files.
+// Fills the built server to its limits, with real sockets and files, and then checks and times
+// the slowest requests.
 import exec
 import json
 import tasks
@@ -31,35 +32,51 @@ fn fill_day(api: web.Client, date: Date) {
   if statuses.any(status => status != 201) { panic("a booking was refused") }
 }
 
+// Books every day but the first to the full.
 fn fill_diary(api: web.Client, first: Date) {
-  timed("a week of bookings", () => for offset in 1..8 { fill_day(api, day(first, offset)) })
+  timed(
+    "booking a week at 100 homes",
+    () => for offset in 1..8 { fill_day(api, day(first, offset)) },
+  )
 
   // It would take minutes to check each of a year's bookings at every home.
-  for i in 1..100 {
-    _ = api.request("/homes/h{i}", web.Request { method: "DELETE" })
-  }
+  for i in 1..100 { remove_home(api, i) }
+  timed("booking the rest of the year at one home", () => {
+    for offset in 8..days { fill_day(api, day(first, offset)) }
+  })
 
-  timed("the rest of the year", () => for offset in 8..days { fill_day(api, day(first, offset)) })
-  timed("99 homes that are added again", () => for i in 1..100 { put(api, "/homes/h{i}", home()) })
+  timed(
+    "adding the other 99 homes again",
+    () => for i in 1..100 { put(api, "/homes/h{i}", home()) },
+  )
+}
 
+fn remove_home(api: web.Client, i: Int) {
+  _ = api.request("/homes/h{i}", web.Request { method: "DELETE" })
+}
+
+fn check_new_figures(api: web.Client) {
+  timed("saving a machine", () => put(api, "/machines/m199", `{"kind":"breaker","level_db":90}`))
+  timed("removing a home and adding it again", () => {
+    remove_home(api, 99)
+    put(api, "/homes/h99", home())
+  })
+}
+
+// The first day is still empty.
+fn check_refused_bookings(api: web.Client, first: Date) {
   if book(api, day(first, 1), 100, "00:01").json().at("error").text() != "day_full" {
     panic("a day took a 101st booking")
   }
 
-  timed("a new figure", () => put(api, "/machines/m199", `{"kind":"breaker","level_db":90}`))
-  timed("a home that's removed and added again", () => {
-    _ = api.request("/homes/h99", web.Request { method: "DELETE" })
-    put(api, "/homes/h99", home())
-  })
-
-  timed("a refusal", () => {
+  timed("refusing a booking that's over the daily limits", () => {
     refusal = book(api, first, 199, "24:00").json()
     if refusal.at("proposals").item(0).at("end").text() != "02:24" { panic("a wrong proposal") }
   })
 }
 
 fn check_ceilings(api: web.Client, first: Date) {
-  timed("a figure that's over them all year", () => {
+  timed("refusing a level that's over the ceilings all year", () => {
     body = `{"kind":"drill","level_db":70.1}`
     request = web.Request { method: "PUT", body: :bytes("application/json", body) }
     :response(response) = api.send("/machines/m0", request) else panic("the server didn't answer")
@@ -74,19 +91,21 @@ fn check_ceilings(api: web.Client, first: Date) {
     if book(api, first, i, "01:00").status != 201 { panic("a booking was refused") }
   }
 
-  timed("work that's over them", () => {
+  timed("refusing a booking that's over the ceilings", () => {
     refusal = book(api, first, 199, "24:00").json()
     if refusal.at("error").text() != "over_ceiling" { panic("a wrong reason") }
     if refusal.at("proposals").item(0).at("start").text() != "01:00" { panic("a wrong proposal") }
   })
+}
 
-  timed("a month's forecast", () => {
+fn check_reads(api: web.Client, first: Date) {
+  timed("reading a month's forecast", () => {
     forecast = api.get("/homes/h0/forecast?from={day(first, 1)}&days=31").json()
     loudest = forecast.at("days").item(30).at("ceilings").item(11).at("loudest_db")
     if loudest.float() != 70 { panic("a wrong level") }
   })
 
-  timed("the figures", () => _ = api.get("/figures"))
+  timed("reading all the figures", () => _ = api.get("/figures"))
 }
 
 // The first day has room for one more booking, and the next is full.
@@ -94,13 +113,13 @@ fn check_changes(api: web.Client, first: Date) {
   full = day(first, 1)
   booking = api.get("/days/{full}").json().at("bookings").item(0)
   path: Url = "/bookings/{booking.at("id").text()}"
-  timed("a change that's refused", () => {
+  timed("refusing a change to a booking", () => {
     refusal = send_work(api, "PUT", path, full, 100, "24:00").json()
     if refusal.at("proposals").item(0).at("end").text() != "02:24" { panic("a wrong proposal") }
   })
 
   timed(
-    "a change to another day and back",
+    "moving a booking to another day and back",
     () => for date in [first, full] {
       if send_work(api, "PUT", path, date, 100, "02:24").status != 200 {
         panic("a change was refused")
@@ -115,7 +134,10 @@ fn main() {
   first = day(time.date(Clock.now()), 2)  // It's still to come if midnight passes meanwhile.
   set_up_site(api)
   fill_diary(api, first)
+  check_new_figures(api)
+  check_refused_bookings(api, first)
   check_ceilings(api, first)
+  check_reads(api, first)
   check_changes(api, first)
 
   _ = exec.stop(server, :kill, 0s)
