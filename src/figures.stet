@@ -170,6 +170,8 @@ fn save_home(edit state: State, zone: Zone, now: Now, id: Str, sent: SentHome) -
   state.history.replace_paths(now, id, state.homes.get(id)?.paths else Map(), home.paths)
   state.homes.put(id, home)
   reassess(edit state, zone, now, [(id, home)])
+
+  // `reassess` has checked this home's ceilings, and nothing has changed at the others.
   proof agreement.other_homes_keep_ceilings(old state, state, zone, now, id)
   home
 }
@@ -233,15 +235,7 @@ fn drop_face(edit state: State, now: Now, id: Str) {
 
   // A later face with the same name mustn't inherit its distances.
   for home_id in state.homes.all().keys() {
-    invariant identical(state.bookings, old state.bookings)
-      and identical(state.exposures, old state.exposures)
-    invariant if is_kept(old state, now) { is_kept(state, now) }
     invariant same_figures_worked(old state, state, now)
-    invariant same_home_ceilings(old state, state)
-    invariant every zone: Zone {
-      if keeps_ceilings(old state, zone, now) { keeps_ceilings(state, zone, now) }
-    }
-
     invariant state.history.next_revision >= (old state).history.next_revision
 
     drop_path(edit state, now, home_id, id)
@@ -304,6 +298,7 @@ fn drop_home(edit state: State, now: Now, id: Str) {
   prove every zone: Zone {
     if keeps_ceilings(old state, zone, now) { keeps_ceilings(state, zone, now) }
   } by {
+    // Nothing has changed at the homes that are left.
     agreement.other_homes_keep_ceilings(old state, state, zone, now, id)
   }
 }

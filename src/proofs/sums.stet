@@ -255,6 +255,7 @@ proof fn part_done_is_heard(
       history.hours_change_no_figure(figures.paths, figures.path, booking, kept, minute)
     }
 
+    // Each minute brings as much as it did, so their sum does too.
     history.energy_is_covered(was, booking, end, figures, kept, kept.hours.end)
   }
 }
